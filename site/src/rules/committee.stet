@@ -1,0 +1,103 @@
+// The officers, and the families that their relationships join them into.
+import json { Json }
+import unicode
+
+pub const max_officers = 10
+
+pub type Name = Text where not it.is_blank(), "can't be blank"
+
+pub data Officer is Json { key id: Text, name: Name, island: Name, offices: List<Text> }
+
+pub table Kinship | label: Str {
+  partner         | "spouse or partner"
+  parent          | "parent"
+  child           | "child"
+  sibling         | "brother or sister"
+  cousin          | "cousin"
+  in_law          | "in-law"
+  relative        | "relative"
+}
+
+pub Kinship is Json
+
+// The officer whose id is `one` is the `kinship` of the officer whose id is `other`.
+pub data Tie is Json { one: Text, kinship: Kinship, other: Text }
+
+// Someone who was entered twice, once for each office, could sign twice. So no two officers may
+// have the same name.
+pub data Committee is Json { officers: List<Officer> = [], ties: List<Tie> = [] }
+  where officers.size <= max_officers and are_different(officers)
+
+fn are_different(officers: [Officer]) -> Bool {
+  officers.all(one => {
+    officers.count(other => one.id == other.id or is_same_name(one.name, other.name)) == 1
+  })
+}
+
+// Case and spacing make no difference to a name.
+pub fn is_same_name(one: Str, other: Str) -> Bool {
+  unicode.name_key(tidy(one)) == unicode.name_key(tidy(other))
+}
+
+// The text with one space between its words, and none round them.
+pub fn tidy(text: Str) -> Text { unicode.trim(text).words().map(word => "{word}").join(" ") }
+
+pub fn Committee.find(self, id: Str) -> read Officer? {
+  @officers.first_where(officer => officer.id == id)
+}
+
+// Whether the officers at these two positions have a relationship written down.
+pub fn Committee.are_tied(self, one: Int, other: Int) -> Bool {
+  require 0 <= one < @officers.size and 0 <= other < @officers.size
+
+  @ties.any(tie => tie.one == @officers[one].id and tie.other == @officers[other].id)
+}
+
+// A way to number the officers in which relatives always share a number.
+pub spec fn Committee.keeps_ties(self, family: [Int]) -> Bool {
+  family.size == @officers.size
+    and every one in 0..family.size { @keeps_ties_of(one, family, family.size) }
+}
+
+pub spec fn Committee.keeps_ties_of(self, one: Int, family: [Int], up_to: Int) -> Bool {
+  0 <= one < family.size == @officers.size and up_to <= family.size and every other in 0..up_to {
+    if @are_tied(one, other) { family[one] == family[other] }
+  }
+}
+
+// Officers share a number only if a chain of relationships leaves no choice.
+pub spec fn Committee.joins_no_strangers(self, family: [Int]) -> Bool {
+  family.size == @officers.size and every rival: List<Int> {
+    if @keeps_ties(rival) {
+      every one in 0..family.size {
+        every other in 0..family.size {
+          if family[one] == family[other] { rival[one] == rival[other] }
+        }
+      }
+    }
+  }
+}
+
+// Gives each officer the number of their family. A relative's relative is family too.
+pub fn Committee.families(self) -> List<Int> {
+  claim @keeps_ties(result) and @joins_no_strangers(result)
+
+  var family = List.filled_by(@officers.size, at => at)
+  for one in 0..@officers.size {
+    invariant @joins_no_strangers(family)
+    invariant every done in 0..one { @keeps_ties_of(done, family, @officers.size) }
+
+    for other in 0..@officers.size {
+      invariant @joins_no_strangers(family) and @keeps_ties_of(one, family, other)
+      invariant every done in 0..one { @keeps_ties_of(done, family, @officers.size) }
+
+      if @are_tied(one, other) { family = merged(family, family[one], family[other]) }
+    }
+  }
+
+  family
+}
+
+fn merged(family: [Int], kept: Int, dropped: Int) -> List<Int> {
+  family.map(number => if number == dropped { kept } else { number })
+}
