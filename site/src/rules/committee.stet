@@ -101,3 +101,16 @@ pub fn Committee.families(self) -> List<Int> {
 fn merged(family: [Int], kept: Int, dropped: Int) -> List<Int> {
   family.map(number => if number == dropped { kept } else { number })
 }
+
+// An officer with the number of their family. The rules know a member by their place in the roster.
+pub data Member { officer: Officer, family: Int }
+
+pub fn Committee.roster(self) -> List<Member> {
+  claim result.size == @officers.size
+  claim every at, member in result {
+    member.officer == @officers[at] and member.family == @families()[at]
+  }
+
+  family = @families()
+  List.filled_by(@officers.size, at => Member { officer: @officers[at], family: family[at] })
+}

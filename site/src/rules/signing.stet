@@ -1,0 +1,101 @@
+// What a signing rule is, and what it means for people to satisfy one. groups.stet does the search.
+import json { Json }
+import ./committee { Member, Officer }
+
+pub const max_seats = 5
+pub const max_ways = 4
+
+// One signature that a rule asks for, and who may give it.
+pub type Seat = anyone | office(Text) | person(id: Text)
+pub Seat is Json
+
+// One way of signing, such as the treasurer plus any committee member.
+pub data Way is Json { seats: List<Seat> } where 1 <= seats.size <= max_seats
+
+// Any one of the ways is enough. With `bars_relatives`, no two signers may be of one family.
+pub data Rule is Json { ways: List<Way>, bars_relatives: Bool } where 1 <= ways.size <= max_ways
+
+// People who sign together. `signers` has their places in the roster, in the order of the seats.
+pub data Group { way: Way, signers: List<Int> }
+
+pub fn may_fill(officer: Officer, seat: Seat) -> Bool {
+  match seat {
+    :anyone => true
+    :office(title) => officer.offices.has(title)
+    :person(id) => officer.id == id
+  }
+}
+
+// This is what it means to satisfy a rule: some of the people can fill all the seats of one way.
+pub spec fn satisfies(roster: [Member], rule: Rule, people: [Int]) -> Bool {
+  any group: Group {
+    is_valid(roster, rule, group) and is_among(group.signers, people)
+  }
+}
+
+pub spec fn is_valid(roster: [Member], rule: Rule, group: Group) -> Bool {
+  rule.ways.has(group.way)
+    and group.signers.size == group.way.seats.size
+    and is_seated(roster, rule.bars_relatives, group)
+}
+
+// Each signer so far may fill their seat, and nobody fills two, whatever offices they hold.
+pub spec fn is_seated(roster: [Member], bars_relatives: Bool, group: Group) -> Bool {
+  group.signers.size <= group.way.seats.size
+    and (every at, signer in group.signers {
+      0 <= signer < roster.size and may_fill(roster[signer].officer, group.way.seats[at])
+    })
+    and every later, one in group.signers {
+      every earlier in 0..later {
+        one != group.signers[earlier]
+          and if bars_relatives { roster[one].family != roster[group.signers[earlier]].family }
+      }
+    }
+}
+
+pub fn is_among(signers: [Int], people: [Int]) -> Bool { signers.all(signer => people.has(signer)) }
+
+// The list is right, and it's complete.
+pub spec fn are_smallest(roster: [Member], rule: Rule, groups: [Group]) -> Bool {
+  (every group in groups { is_valid(roster, rule, group) })
+    and (every group: Group {
+      if is_valid(roster, rule, group) { has_one_among(groups, group.signers) }
+    })
+    and none_contains_another(groups)
+}
+
+pub fn has_one_among(groups: [Group], people: [Int]) -> Bool {
+  groups.any(group => is_among(group.signers, people))
+}
+
+pub spec fn none_contains_another(groups: [Group]) -> Bool {
+  every i, one in groups {
+    every j, other in groups { i == j or not is_among(one.signers, other.signers) }
+  }
+}
+
+// The brief's promise about each group that's listed, in its own words.
+pub proof fn listed_groups_are_minimal(
+  roster: [Member],
+  rule: Rule,
+  groups: [Group],
+  group: Group,
+) {
+  require are_smallest(roster, rule, groups) and groups.has(group)
+  claim satisfies(roster, rule, group.signers)
+  claim every removed in group.signers {
+    not satisfies(roster, rule, group.signers.filter(signer => signer != removed))
+  }
+}
+
+// The branch needs only the list: people satisfy the rule just when a listed group is among them.
+pub proof fn the_list_decides(roster: [Member], rule: Rule, groups: [Group], people: [Int]) {
+  require are_smallest(roster, rule, groups)
+  claim satisfies(roster, rule, people) == has_one_among(groups, people)
+}
+
+// However many offices someone holds, they can't pay alone where every way asks for two signatures.
+pub proof fn nobody_signs_twice(roster: [Member], rule: Rule, person: Int) {
+  require every way in rule.ways { way.seats.size >= 2 }
+  claim not satisfies(roster, rule, [person, person])
+}
