@@ -1,0 +1,36 @@
+// All that the secretary has entered. A draft may have any number of faults, which a review finds.
+import json { Json }
+import ./amounts { Limits }
+import ./committee { Committee }
+import ./signing { Rule }
+
+pub const max_instructions = 8
+
+pub data Details is Json {
+  cooperative: Text = "",
+  bank: Text = "",
+  account: Text = "",
+  currency: Text = "$",
+  // The island where payments are made.
+  home_island: Text = "",
+}
+
+pub data Instruction is Json { key id: Text, limits: Limits, rule: Rule }
+
+pub data Draft is Json { details: Details, committee: Committee, instructions: List<Instruction> }
+  where instructions.size <= max_instructions and have_own_ids(instructions)
+
+fn have_own_ids(instructions: [Instruction]) -> Bool {
+  instructions.all(one => instructions.count(other => other.id == one.id) == 1)
+}
+
+pub fn Draft.blank() -> Draft {
+  Draft { details: Details {}, committee: Committee {}, instructions: [] }
+}
+
+// Until an island is named, payments are taken to be made where the first officer lives.
+pub fn Draft.home_island(self) -> Text {
+  if not @details.home_island.is_empty() { return @details.home_island }
+  first = @committee.officers.first() else return ""
+  first.island
+}
