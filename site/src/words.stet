@@ -1,0 +1,108 @@
+// Puts amounts, people and rules into plain English.
+import ./rules/amounts { Limit, Span }
+import ./rules/committee { Committee, tidy }
+import ./rules/review { Review }
+import ./rules/signing { Rule, Seat, Way }
+
+// A sign such as £ touches its figures, and a code such as FJD doesn't.
+pub fn money(currency: Str, amount: Int) -> Text {
+  is_code = currency.bytes.last() is some('a'..='z' | 'A'..='Z')
+  "{currency}{if is_code { " " } else { "" }}{amount.with_commas()}"
+}
+
+// Reads "5000", "5,000" or "£5 000". Anything that might have a decimal mark is refused, since
+// "5.000" and "5,00" mean very different things in different places.
+pub fn read_amount(currency: Str, typed: Str) -> Limit? {
+  text = tidy(typed)
+  figures = (text.strip_prefix(currency) else text).trim().replace(" ", ",")
+  parts = figures.split(',').list()
+  if parts.size > 1 and not (1 <= parts[0].size <= 3 and parts[1..].all(it => it.size == 3)) {
+    return none
+  }
+
+  Limit.of(try figures.replace(",", "").parse_digits(10))
+}
+
+pub fn span(currency: Str, amounts: Span) -> Text {
+  first = money(currency, amounts.first)
+  if amounts.is_empty() { return "no amount" }
+  match amounts.last {
+    none => if amounts.first == 1 { "any amount" } else { "{first} or more" }
+    some(last) if last == amounts.first => "exactly {first}"
+    some(last) => "{first} to {money(currency, last)}"
+  }
+}
+
+pub table number(n: Int) -> Str {
+  0    => "no"
+  1    => "one"
+  2    => "two"
+  3    => "three"
+  4    => "four"
+  5    => "five"
+  else => "several"
+}
+
+pub fn signatures(count: Int) -> Text {
+  "{number(count)} {if count == 1 { "signature" } else { "signatures" }}"
+}
+
+pub fn capitalized(text: Str) -> Text {
+  if text.bytes.first() is not some('a'..='z') { return text }
+  text[..1].upper_ascii() + text[1..]
+}
+
+// Gives "A", "A and B" or "A, B and C".
+pub fn series(items: [Text], last_link: Str = "and") -> Text {
+  if items.size < 2 { return items.join("") }
+  "{items[..items.size - 1].join(", ")} {last_link} {items[items.size - 1]}"
+}
+
+pub fn names(review: Review, people: [Int], last_link: Str = "and") -> Text {
+  series(people.map(place => Text(review.officer(place).name)), last_link: last_link)
+}
+
+pub fn rule(committee: Committee, signing: Rule) -> Text {
+  signing.ways.map(it => way(committee, it)).join("; or ")
+}
+
+// Seats that are alike are counted together, as in "the Treasurer plus any two Committee members".
+// Seats that anyone may fill come last, since they're for other people than those already named.
+pub fn way(committee: Committee, signing: Way) -> Text {
+  var counts = Map<Seat, Int>()
+  for seat in signing.seats.sorted_by(it => it == :anyone) { counts.get_or_insert(seat, 0) += 1 }
+  text = counts.map((seat, count) => seats(committee, seat, count, counts.size > 1)).join(" plus ")
+  if signing.seats.size == 1 { "{text} alone" } else { text }
+}
+
+fn seats(committee: Committee, seat: Seat, count: Int, has_others: Bool) -> Text {
+  match seat {
+    :anyone => any_of(count, if has_others { "other officer" } else { "officer" })
+    :office(title) => {
+      holders = committee.officers.count(officer => officer.offices.has(title))
+      if count == 1 and holders <= 1 { "the {title}" } else { any_of(count, title) }
+    }
+    :person(id) => List.filled(count, person(committee, id)).join(" plus ")
+  }
+}
+
+pub fn person(committee: Committee, id: Str) -> Text {
+  officer = committee.find(id) else return "a former officer"
+  officer.name
+}
+
+fn any_of(count: Int, title: Str) -> Text {
+  if count == 1 { "any {title}" } else { "any {number(count)} {plural(title)}" }
+}
+
+fn plural(title: Str) -> Text {
+  for link in [" of ", " at ", " for "] {
+    if title.cut_text(link) is (head, some(tail)) { return "{plural(head)}{link}{tail}" }
+  }
+
+  for (one, many) in [("man", "men"), ("ry", "ries"), ("ty", "ties"), ("s", "ses")] {
+    if title.strip_suffix(one) is some(stem) { return "{stem}{many}" }
+  }
+
+  "{title}s"
+}
