@@ -114,3 +114,10 @@ pub fn Committee.roster(self) -> List<Member> {
   family = @families()
   List.filled_by(@officers.size, at => Member { officer: @officers[at], family: family[at] })
 }
+
+// The places of each family's members, for the families that have more than one officer.
+pub fn shared_families(roster: [Member]) -> List<List<Int>> {
+  var families = Map<Int, List<Int>>()
+  for place, member in roster { families.get_or_insert(member.family, []).push(place) }
+  families.values().filter(places => places.size > 1)
+}

@@ -34,3 +34,17 @@ pub fn Draft.home_island(self) -> Text {
   first = @committee.officers.first() else return ""
   first.island
 }
+
+// The home island, and then the others that have an officer on them.
+pub fn Draft.islands(self) -> List<Text> {
+  distinct([@home_island()] + @committee.officers.map(officer => Text(officer.island)))
+}
+
+fn distinct(names: [Text]) -> List<Text> {
+  var kept = List<Text>()
+  for name in names {
+    if not name.is_empty() and not kept.has(name) { kept.push(name) }
+  }
+
+  kept
+}

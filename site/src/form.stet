@@ -1,0 +1,34 @@
+// The draft that's being filled in, which is saved in the browser, and all that follows from it.
+import storage
+import extra/undo
+import ./rules/draft { Draft }
+import ./rules/review { Review }
+import ./rules/sample { sample }
+import ./words
+
+var history = undo.History<Draft>.new(max_steps: 200)
+
+// After another tab has saved, Undo here would erase its work.
+live store = storage.slot("mandate", sample(), on.outside_change: @history.clear())
+
+pub live draft = @store.value
+pub live review = Review(@draft)
+pub live can_undo = @history.can_undo()
+pub live can_redo = @history.can_redo()
+
+// Makes a change as one step that can be undone.
+pub fn change(make_change: fn(edit Draft)) {
+  var changed = copy @draft
+  @history.change(edit changed, make_change)
+  if changed != @draft { @store.set(changed) }
+}
+
+pub fn undo_change() {
+  var earlier = copy @draft
+  if @history.undo(edit earlier) { @store.set(earlier) }
+}
+
+pub fn redo_change() {
+  var later = copy @draft
+  if @history.redo(edit later) { @store.set(later) }
+}
