@@ -55,3 +55,7 @@ h1, h2, h3 { font-family: var(--font-heading) }
 .sheet > header > button { flex: none }
 .sheet h2 { margin: 0; font-size: 1.35rem }
 .sheet p { margin: 0 }
+
+.field { display: grid; gap: 0.35rem }
+.toolbar { --gap: 0.25rem; background: none }
+.toolbar > button { color: #fff }

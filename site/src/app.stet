@@ -1,5 +1,6 @@
 // A bank form that turns a cooperative's signing instructions into the groups who can sign.
 import icons { Icon }
+import widgets/toasts
 import ./form
 import ./views/people { People }
 
@@ -12,6 +13,19 @@ view Page() {
         <p>"Tell the bank who can sign for what, and see what your instructions really allow."</p>
       </hgroup>
     </div>
+    <Toolbar/>
   </header>
   <main class="desk"><People/></main>
+  <toasts.ToastList/>
+}
+
+view Toolbar() {
+  <div class="row toolbar dark">
+    <button class="ghost" disabled={not form.can_undo} on.click={form.undo_change()}>
+      <Icon name={icons.undo_2}/>"Undo"
+    </button>
+    <button class="ghost" disabled={not form.can_redo} on.click={form.redo_change()}>
+      <Icon name={icons.redo_2}/>"Redo"
+    </button>
+  </div>
 }

@@ -16,8 +16,8 @@ pub live review = Review(@draft)
 pub live can_undo = @history.can_undo()
 pub live can_redo = @history.can_redo()
 
-// Makes a change as one step that can be undone.
-pub fn change(make_change: fn(edit Draft)) {
+// Makes a change as one step that can be undone. If it fails, nothing changes.
+pub fn change<E>(make_change: fn(edit Draft) fails E) fails E {
   var changed = copy @draft
   @history.change(edit changed, make_change)
   if changed != @draft { @store.set(changed) }

@@ -1,6 +1,7 @@
 // Puts amounts, people and rules into plain English.
 import ./rules/amounts { Limit, Span }
-import ./rules/committee { Committee, tidy }
+import ./rules/committee { Committee }
+import ./rules/names { tidy }
 import ./rules/review { Review }
 import ./rules/signing { Rule, Seat, Way }
 
@@ -45,11 +46,6 @@ pub table number(n: Int) -> Str {
 
 pub fn signatures(count: Int) -> Text {
   "{number(count)} {if count == 1 { "signature" } else { "signatures" }}"
-}
-
-pub fn capitalized(text: Str) -> Text {
-  if text.bytes.first() is not some('a'..='z') { return text }
-  text[..1].upper_ascii() + text[1..]
 }
 
 // Gives "A", "A and B" or "A, B and C".

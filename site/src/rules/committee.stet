@@ -1,6 +1,6 @@
 // The officers, and the families that their relationships join them into.
 import json { Json }
-import unicode
+import ./names { is_same_name }
 
 pub const max_officers = 10
 
@@ -33,14 +33,6 @@ fn are_different(officers: [Officer]) -> Bool {
     officers.count(other => one.id == other.id or is_same_name(one.name, other.name)) == 1
   })
 }
-
-// Case and spacing make no difference to a name.
-pub fn is_same_name(one: Str, other: Str) -> Bool {
-  unicode.name_key(tidy(one)) == unicode.name_key(tidy(other))
-}
-
-// The text with one space between its words, and none round them.
-pub fn tidy(text: Str) -> Text { unicode.trim(text).words().map(word => "{word}").join(" ") }
 
 pub fn Committee.find(self, id: Str) -> read Officer? {
   @officers.first_where(officer => officer.id == id)

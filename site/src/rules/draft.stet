@@ -2,6 +2,7 @@
 import json { Json }
 import ./amounts { Limits }
 import ./committee { Committee }
+import ./names { distinct }
 import ./signing { Rule }
 
 pub const max_instructions = 8
@@ -38,13 +39,4 @@ pub fn Draft.home_island(self) -> Text {
 // The home island, and then the others that have an officer on them.
 pub fn Draft.islands(self) -> List<Text> {
   distinct([@home_island()] + @committee.officers.map(officer => Text(officer.island)))
-}
-
-fn distinct(names: [Text]) -> List<Text> {
-  var kept = List<Text>()
-  for name in names {
-    if not name.is_empty() and not kept.has(name) { kept.push(name) }
-  }
-
-  kept
 }

@@ -1,0 +1,55 @@
+import ./committee { shared_families }
+import ./sample { sample }
+
+test "a known island or office keeps its spelling, and an office is held once" {
+  var draft = sample()
+  offices: List<Text> = ["treasurer ", "TREASURER", "harbour  master", "Harbour Master", " "]
+  save_officer(edit draft, Entry {
+    id: "new",
+    name: " Ana  Leask ",
+    island: "selkie holm",
+    offices,
+  })
+
+  expect draft.committee.officers.last() == Officer {
+    id: "new",
+    name: "Ana Leask",
+    island: "Selkie Holm",
+    offices: ["Treasurer", "Harbour master"],
+  }
+}
+
+test "nobody can be entered twice, but an officer can keep their own name" {
+  var draft = sample()
+  expect save_officer(edit draft, Entry {
+    id: "new",
+    name: "erlend tait",
+    island: "Norra",
+  }) fails :name_taken("Erlend Tait")
+
+  save_officer(edit draft, Entry { id: "Erlend Tait", name: "Erlend Tait", island: "Haldersay" })
+  expect draft.committee.officers.size == 6 and draft.committee.officers[1].island == "Haldersay"
+}
+
+test "an eleventh officer is refused, and the tenth can still be changed" {
+  var draft = Draft.blank()
+  for n in 1..=10 {
+    save_officer(edit draft, Entry { id: "{n}", name: "No. {n}", island: "Norra" })
+  }
+
+  expect save_officer(edit draft, Entry { id: "11", name: "Ana", island: "Norra" }) fails :too_many
+  save_officer(edit draft, Entry { id: "10", name: "Ana", island: "Norra" })
+}
+
+test "two officers stay one family when the one who linked them leaves" {
+  var draft = sample()
+  add_tie(edit draft, Tie { one: "Priya Nair", kinship: :partner, other: "Magnus Tait" })
+  remove_officer(edit draft, "Magnus Tait")
+  expect shared_families(draft.committee.roster()) == [[0, 2], [1, 3]]
+}
+
+test "a pair's new relationship replaces their old one" {
+  var draft = sample()
+  add_tie(edit draft, Tie { one: "Magnus Tait", kinship: :cousin, other: "Erlend Tait" })
+  expect draft.committee.ties.map(tie => tie.kinship) == [:parent, :cousin]
+}

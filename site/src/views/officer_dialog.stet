@@ -1,0 +1,96 @@
+// The dialog in which an officer is added, changed or removed.
+import text_search
+import widgets/combobox { Combobox, MultiSelect, Option }
+import widgets/dialog { AlertDialog }
+import widgets/toasts
+import ../form
+import ../rules/committee { max_officers }
+import ../rules/officers { Entry, Refusal, known_offices, remove_officer, save_officer }
+
+// A stray click outside it doesn't close it, since that would lose what was typed.
+pub view OfficerDialog(first: Entry, on.close) {
+  var entry = first
+  var office_search = ""
+  var problem: Text? = none
+  live is_new = form.draft.committee.find(first.id) is none
+  live title = if @is_new { "Add an officer" } else { "Change an officer" }
+
+  fn save() {
+    typed = copy @entry
+    form.change((edit draft) => save_officer(edit draft, typed)) catch refusal {
+      @problem = explain(refusal)
+      return
+    }
+
+    on.close()
+  }
+
+  fn remove() {
+    form.change((edit draft) => remove_officer(edit draft, first.id))
+    toasts.show("Removed {first.name}. Undo will bring them back.")
+    on.close()
+  }
+
+  <AlertDialog aria-label={@title} on.close={on.close()}>
+    <h2>{@title}</h2>
+    <form on.submit={save()}>
+      <label>"Name" <input autofocus autocomplete="off" value={edit @entry.name}/></label>
+      <div class="field">
+        <label for="island">"Lives on"</label>
+        <Combobox
+          id="island"
+          placeholder="The name of an island"
+          no_options=""
+          text={@entry.island}
+          options={matching(form.draft.islands(), @entry.island).filter(it => it != @entry.island)}
+          on.input={@entry.island = value}
+          on.pick={@entry.island = value}
+        >
+          view row(island) { {island} }
+        </Combobox>
+      </div>
+      <div class="field">
+        <label for="offices">"Offices"</label>
+        <MultiSelect
+          id="offices"
+          allows_custom={true}
+          no_options=""
+          chosen={options(@entry.offices)}
+          options={options(matching(known_offices(form.draft), @office_search))}
+          on.search={@office_search = value}
+          on.change={@entry.offices = value.map(it => it.value)}
+        />
+        <small class="muted">
+          "Pick or type each one. However many they hold, they sign only once."
+        </small>
+      </div>
+      if @problem is some(message) { <p class="alert danger" role="alert">{message}</p> }
+      <footer>
+        <button class="primary">"Save"</button>
+        <button type="button" on.click={on.close()}>"Cancel"</button>
+        if not @is_new {
+          <button type="button" class="ghost danger end" on.click={remove()}>
+            "Remove officer"
+          </button>
+        }
+      </footer>
+    </form>
+  </AlertDialog>
+}
+
+fn matching(names: [Text], typed: Str) -> List<Text> {
+  names.filter(name => text_search.contains(name, typed))
+}
+
+fn options(titles: [Text]) -> List<Option> {
+  titles.map(title => Option { value: title, label: title })
+}
+
+fn explain(refusal: Refusal) -> Text {
+  match refusal {
+    :no_name => "Enter the officer's name."
+    :name_taken(name) => "{name} is already an officer. If this is the same person, add the office to their entry. If not, add something that tells them apart."
+    :no_island => "Enter the island that they live on."
+    :too_many => "The form has room for {max_officers} officers."
+  }
+}

@@ -1,0 +1,74 @@
+import test_tabs { css, open_tab }
+import ../helpers { add_officer }
+
+with test_tabs
+
+test "each officer is shown on their own island" {
+  tab = open_tab("/")
+  expect tab.texts(css(".island h3")) == ["Haldersay Home", "Norra", "Selkie Holm"]
+  expect tab.texts(css(`[aria-label="Norra"] strong`)) == ["Erlend Tait", "Magnus Tait"]
+  expect tab.texts(css(`[aria-label="Norra"] .family`)) == ["Family B", "Family B"]
+  expect tab.count(css(`[aria-label="Selkie Holm"] .family`)) == 0
+}
+
+test "a new officer appears on their island, and is still there after a reload" {
+  tab = open_tab("/")
+  add_officer(tab, "Ana Leask", "norra", "manager, Harbour master")
+  tab.reload()
+  expect tab.texts(css(`[aria-label="Norra"] strong`))
+    == ["Erlend Tait", "Magnus Tait", "Ana Leask"]
+  expect tab.texts(css(`[aria-label="Change Ana Leask"] small`)) == ["Manager", "Harbour master"]
+}
+
+test "an officer who is entered again for a second office is refused" {
+  tab = open_tab("/")
+  add_officer(tab, "erlend tait", "Norra", "Secretary")
+  expect tab.has_text(css("dialog .alert"), "Erlend Tait is already an officer.")
+  tab.click("Cancel")
+  expect tab.count(css(".island strong")) == 6 and tab.is_disabled("Undo")
+}
+
+test "a half-filled entry is refused, and is forgotten when it's canceled" {
+  tab = open_tab("/")
+  tab.click("Add officer")
+  tab.click("Save")
+  expect tab.is_visible("Enter the officer's name.")
+  tab.type("Name", "Ana")
+  tab.click("Save")
+  expect tab.is_visible("Enter the island that they live on.")
+  tab.click("Cancel")
+  tab.click("Add officer")
+  expect tab.value("Name") == ""
+}
+
+test "an island leaves the chart when its last officer moves" {
+  tab = open_tab("/")
+  tab.click("Change Callum Reid")
+  tab.type("Lives on", "Norra")
+  tab.click("Save")
+  expect tab.texts(css(".island h3")) == ["Haldersay Home", "Norra"]
+}
+
+test "removing an officer can be undone and redone" {
+  tab = open_tab("/")
+  tab.click("Change Erlend Tait")
+  tab.click("Remove officer")
+  expect tab.texts(css(`[aria-label="Norra"] :is(strong, .family)`)) == ["Magnus Tait"]
+  tab.click("Undo")
+  expect tab.count(css(`[aria-label="Norra"] .family`)) == 2
+  tab.click("Redo")
+  expect tab.count(css(".island strong")) == 5
+}
+
+test "two tabs share one draft, and Undo in one can't erase the other's work" {
+  (first, second) = (open_tab("/"), open_tab("/"))
+  add_officer(first, "Ana Leask", "Norra", "Manager")
+  first.click("Add officer")
+  first.type("Name", "Bo Leask")
+  first.type("Lives on", "Norra")
+  add_officer(second, "Bo Leask", "Haldersay", "Manager")
+  first.click("Save")
+  expect first.has_text(css("dialog .alert"), "Bo Leask is already an officer.")
+  first.click("Cancel")
+  expect first.is_disabled("Undo") and first.count(css(".island strong")) == 8
+}
