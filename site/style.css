@@ -37,7 +37,7 @@ h1, h2, h3 { font-family: var(--font-heading) }
 .masthead h1 { margin: 0; font-size: 1.7rem; line-height: 1.15 }
 .masthead hgroup p { margin: 0; color: #c3dbe1 }
 
-.desk { padding: 1.25rem var(--gutter) 4rem }
+.desk { display: grid; gap: 1rem; padding: 1.25rem var(--gutter) 4rem }
 
 /* A part of the form */
 
@@ -59,3 +59,7 @@ h1, h2, h3 { font-family: var(--font-heading) }
 .field { display: grid; gap: 0.35rem }
 .toolbar { --gap: 0.25rem; background: none }
 .toolbar > button { color: #fff }
+
+/* Controls that are read as one sentence. */
+.sentence { display: flex; flex-flow: row wrap; align-items: center; gap: 0.5rem; max-width: none }
+.sentence > :is(select, input) { width: auto; max-width: 100% }

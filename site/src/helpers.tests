@@ -8,3 +8,15 @@ pub fn add_officer(tab: BrowserTab, name: Str, island: Str, offices: Str) {
   tab.paste("Offices", offices)
   tab.click("Save")
 }
+
+// Types into a field, and enters it.
+pub fn fill(tab: BrowserTab, field: Str, text: Str) {
+  tab.type(field, text)
+  tab.press("enter")
+}
+
+pub fn relate(tab: BrowserTab, one: Str, other: Str) {
+  tab.type("First relative", one)
+  tab.type("Second relative", other)
+  tab.click("Add relationship")
+}

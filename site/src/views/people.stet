@@ -4,11 +4,15 @@ import page
 import ../form
 import ../rules/committee { Officer, max_officers }
 import ../rules/officers { Entry }
+import ./account { Account }
 import ./chart { Chart, Marker }
+import ./families { Families }
 import ./officer_dialog { OfficerDialog }
 
 pub view People() {
   <Officers/>
+  <Families/>
+  <Account/>
 }
 
 view Officers() {

@@ -1,5 +1,5 @@
 import test_tabs { css, open_tab }
-import ../helpers { add_officer }
+import ../helpers { add_officer, fill, relate }
 
 with test_tabs
 
@@ -71,4 +71,37 @@ test "two tabs share one draft, and Undo in one can't erase the other's work" {
   expect first.has_text(css("dialog .alert"), "Bo Leask is already an officer.")
   first.click("Cancel")
   expect first.is_disabled("Undo") and first.count(css(".island strong")) == 8
+}
+
+test "a marriage joins two families, and removing it parts them" {
+  tab = open_tab("/")
+  relate(tab, "Inga Isbister", "Magnus Tait")
+  expect tab.texts(css(".island .family")) == ["Family A", "Family A", "Family A", "Family A"]
+  expect tab.texts(css(".ties li span")) == [
+    "Morag Isbister is Inga Isbister's parent",
+    "Erlend Tait is Magnus Tait's brother or sister",
+    "Inga Isbister is Magnus Tait's spouse or partner",
+  ]
+
+  tab.click("Remove the relationship of Inga Isbister and Magnus Tait")
+  expect tab.texts(css(".island .family")) == ["Family A", "Family A", "Family B", "Family B"]
+}
+
+test "a relationship needs two different people who are still officers" {
+  tab = open_tab("/")
+  relate(tab, "Priya Nair", "Priya Nair")
+  expect tab.is_visible("Choose two different officers.")
+  tab.type("Second relative", "Callum Reid")
+  tab.click("Change Callum Reid")
+  tab.click("Remove officer")
+  tab.click("Add relationship")
+  expect tab.is_visible("Choose the two officers.") and tab.count(css(".ties li")) == 2
+}
+
+test "the home island comes first on the chart, even if no officer lives there" {
+  tab = open_tab("/")
+  fill(tab, "Home island", " norra")
+  expect tab.texts(css(".island h3")) == ["Norra Home", "Haldersay", "Selkie Holm"]
+  fill(tab, "Home island", "Mainland")
+  expect tab.texts(css(`[aria-label="Mainland"] p`)) == ["No officer lives here."]
 }

@@ -1,0 +1,55 @@
+// The details that head the mandate.
+import ../form
+import ../rules/draft { Details }
+import ../rules/names { respelled, tidy }
+
+pub view Account() {
+  live details = form.draft.details
+
+  fn set(changed: Details) { form.change((edit draft) => draft.details = copy changed) }
+
+  fn set_home(typed: Str) {
+    islands = form.draft.committee.officers.map(officer => Text(officer.island))
+    set(Details { ..@details, home_island: respelled(typed, islands) })
+  }
+
+  <section class="sheet">
+    <h2>"Whose account is it?"</h2>
+    <div class="fields">
+      <Detail
+        id="cooperative"
+        label="Cooperative"
+        text={@details.cooperative}
+        on.set={set(Details { ..@details, cooperative: value })}
+      />
+      <Detail
+        label="Home island"
+        hint="Where payments are made"
+        placeholder={form.draft.home_island()}
+        text={@details.home_island}
+        on.set={set_home(value)}
+      />
+      <Detail label="Bank" text={@details.bank} on.set={set(Details { ..@details, bank: value })}/>
+      <Detail
+        label="Account number"
+        text={@details.account}
+        on.set={set(Details { ..@details, account: value })}
+      />
+      <Detail
+        label="Currency"
+        hint="A sign or a code, such as $ or FJD"
+        maxlength="5"
+        text={@details.currency}
+        on.set={set(Details { ..@details, currency: value })}
+      />
+    </div>
+  </section>
+}
+
+view Detail(label: Str, text: Text, hint: Str = "", on.set: Text, ...input) {
+  <label>
+    {label}
+    <input aria-label={label} value={text} on.change={on.set(tidy(value))} .../>
+    if not hint.is_empty() { <small>{hint}</small> }
+  </label>
+}
