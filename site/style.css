@@ -12,6 +12,7 @@
   --shallows: light-dark(#dff1f1, #194554);
   --land: light-dark(#f6eccd, #37392b);
   --coast: light-dark(#a8935a, #8a8355);
+  --lead: 5.25rem;
   --page-width: 78rem;
   --gutter: max(1rem, (100% - var(--page-width)) / 2);
 }
@@ -37,7 +38,24 @@ h1, h2, h3 { font-family: var(--font-heading) }
 .masthead h1 { margin: 0; font-size: 1.7rem; line-height: 1.15 }
 .masthead hgroup p { margin: 0; color: #c3dbe1 }
 
-.desk { display: grid; gap: 1rem; padding: 1.25rem var(--gutter) 4rem }
+.steps { padding: 0 var(--gutter); border-bottom: 1px solid var(--border); background: var(--card) }
+.steps [role=tablist] { border: 0; box-shadow: none }
+.steps [role=tab] { gap: 0.5rem; height: 3rem; font-size: 0.95rem }
+
+.step-number {
+  display: grid;
+  place-items: center;
+  width: 1.4rem;
+  height: 1.4rem;
+  border-radius: 50%;
+  background: var(--accent);
+  font-size: 0.75rem;
+}
+
+[aria-selected=true] > .step-number { background: var(--primary); color: var(--primary-foreground) }
+
+.desk { display: grid; grid-template-columns: minmax(0, 1fr); gap: 1.25rem; align-items: start; padding: 1.25rem var(--gutter) 4rem }
+.pages { display: grid; grid-template-columns: minmax(0, 1fr); gap: 1rem; margin: 0; padding: 0 }
 
 /* A part of the form */
 
@@ -63,3 +81,22 @@ h1, h2, h3 { font-family: var(--font-heading) }
 /* Controls that are read as one sentence. */
 .sentence { display: flex; flex-flow: row wrap; align-items: center; gap: 0.5rem; max-width: none }
 .sentence > :is(select, input) { width: auto; max-width: 100% }
+
+/* A line of an instruction, with its opening words in the margin. */
+.way { display: grid; gap: 0.25rem 0; align-items: baseline }
+.way > .lead { color: var(--muted-foreground) }
+
+@media (min-width: 40rem) {
+  .way { grid-template-columns: var(--lead) minmax(0, 1fr) }
+}
+
+.amount { width: auto; font-variant-numeric: tabular-nums }
+.amount input { width: auto; min-width: 4.5rem; field-sizing: content }
+
+.eyebrow {
+  color: var(--muted-foreground);
+  font-size: 0.72rem;
+  font-weight: 600;
+  letter-spacing: 0.08em;
+  text-transform: uppercase;
+}

@@ -1,7 +1,10 @@
 // A bank form that turns a cooperative's signing instructions into the groups who can sign.
 import icons { Icon }
+import widgets/tabs
 import widgets/toasts
 import ./form
+import ./steps { Step }
+import ./views/instructions { Instructions }
 import ./views/people { People }
 
 view Page() {
@@ -15,7 +18,27 @@ view Page() {
     </div>
     <Toolbar/>
   </header>
-  <main class="desk"><People/></main>
+  <nav class="steps">
+    <tabs.Tabs
+      id="steps"
+      aria-label="Parts of the form"
+      items={Step.all}
+      selected={steps.current}
+      on.select={steps.open(value)}
+    >
+      view label(step) {
+        <span class="step-number" aria-hidden="true">{Int(step) + 1}</span>{step.label}
+      }
+    </tabs.Tabs>
+  </nav>
+  <main class="desk">
+    <tabs.Panel id="steps" class="pages">
+      match steps.current {
+        :officers => <People/>
+        :instructions => <Instructions/>
+      }
+    </tabs.Panel>
+  </main>
   <toasts.ToastList/>
 }
 

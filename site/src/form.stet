@@ -1,7 +1,7 @@
 // The draft that's being filled in, which is saved in the browser, and all that follows from it.
 import storage
 import extra/undo
-import ./rules/draft { Draft }
+import ./rules/draft { Draft, Instruction }
 import ./rules/review { Review }
 import ./rules/sample { sample }
 import ./words
@@ -31,4 +31,12 @@ pub fn undo_change() {
 pub fn redo_change() {
   var later = copy @draft
   if @history.redo(edit later) { @store.set(later) }
+}
+
+pub fn change_instruction(id: Str, make_change: fn(edit Instruction)) {
+  change((edit changed) => {
+    if edit changed.instructions.first_where(it => it.id == id) is some(found) {
+      make_change(edit found)
+    }
+  })
 }

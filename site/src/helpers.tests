@@ -1,5 +1,5 @@
 // Steps that several page tests take.
-import test_tabs { BrowserTab }
+import test_tabs { BrowserTab, css }
 
 pub fn add_officer(tab: BrowserTab, name: Str, island: Str, offices: Str) {
   tab.click("Add officer")
@@ -19,4 +19,13 @@ pub fn relate(tab: BrowserTab, one: Str, other: Str) {
   tab.type("First relative", one)
   tab.type("Second relative", other)
   tab.click("Add relationship")
+}
+
+// The control that has this label in one instruction's card.
+pub fn in_card(number: Int, label: Str) -> Text {
+  css("#instruction-{number} [aria-label=\"{label}\"]")
+}
+
+pub fn button_in_card(number: Int, text: Str) -> Text {
+  css("#instruction-{number} button", text: text)
 }

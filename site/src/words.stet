@@ -71,6 +71,8 @@ pub fn way(committee: Committee, signing: Way) -> Text {
   if signing.seats.size == 1 { "{text} alone" } else { text }
 }
 
+pub fn seat(committee: Committee, one: Seat) -> Text { seats(committee, one, 1, false) }
+
 fn seats(committee: Committee, seat: Seat, count: Int, has_others: Bool) -> Text {
   match seat {
     :anyone => any_of(count, if has_others { "other officer" } else { "officer" })

@@ -122,3 +122,21 @@ pub fn divide(spans: [Span]) -> List<Stretch> {
     first = (span.last else return stretches) + 1
   }
 }
+
+// Words a span as a committee would, with round numbers: "above 500" and not "from 501".
+pub fn Span.limits(self) -> Limits {
+  claim if not @is_empty() { result.span() == self }
+
+  is_above = @first > max_limit or (@first > 1 and @first % 10 == 1)
+  (start, low) = if is_above { (Start.above, @first - 1) } else { (Start.from, @first + 0) }
+  match @last {
+    none => Limits { start, low, end: :no_limit, high: 0 }
+    some(last) if last % 10 == 9 and last < max_limit => Limits {
+      start,
+      low,
+      end: :below,
+      high: last + 1,
+    }
+    some(last) => Limits { start, low, end: :up_to, high: max(last, 0) }
+  }
+}

@@ -1,0 +1,27 @@
+import ./sample { sample }
+
+fn spans(draft: Draft) -> List<Span> { draft.instructions.map(it => it.limits.span()) }
+
+test "a new instruction fills the first gap, in its place among the others" {
+  var draft = sample()
+  expect add_instruction(edit draft, "new") is none
+  expect draft.instructions[1].id == "new" and spans(draft)[1] == Span { first: 500, last: 500 }
+}
+
+test "each instruction that's added to a blank form leaves no gap and no overlap" {
+  var draft = Draft.blank()
+  for count in 1..=max_instructions {
+    _ = add_instruction(edit draft, "{count}")
+    stretches = divide(spans(draft))
+    expect stretches.size == count
+    for at, stretch in stretches { expect stretch.covered_by == [at] }
+  }
+
+  expect spans(draft)[1] == Span { first: 1001, last: 10_000 }
+}
+
+test "an upper limit that's turned on lies above the lower one" {
+  var limits = Limits { start: :above, low: 25_000, end: :no_limit, high: 0 }
+  set_end(edit limits, :below)
+  expect limits.span() == Span { first: 25_001, last: 99_999 }
+}

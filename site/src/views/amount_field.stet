@@ -1,0 +1,31 @@
+// A field for a whole amount of money.
+import widgets/toasts
+import ../form
+import ../rules/amounts { Limit, max_limit }
+import ../words
+
+// If what's typed isn't an amount, the field goes back to the one that it had.
+pub view AmountField(label: Str, amount: Int, on.set: Limit) {
+  live currency = form.draft.details.currency
+
+  fn enter(typed: Str) {
+    match words.read_amount(@currency, typed) {
+      some(read) => on.set(read)
+      none => toasts.show(
+        "“{typed}” wasn't entered. Use a whole amount of up to 12 figures, such as 2,500.",
+        kind: :error,
+      )
+    }
+  }
+
+  <span class="input amount">
+    <span aria-hidden="true">{@currency}</span>
+    <input
+      aria-label={label}
+      inputmode="numeric"
+      autocomplete="off"
+      value={amount.with_commas()}
+      on.change={enter(value)}
+    />
+  </span>
+}

@@ -1,0 +1,107 @@
+// The controls for an instruction's ways of signing, in which each choice is one signature.
+import icons { Icon }
+import ../form
+import ../rules/instructions { any_two }
+import ../rules/officers { held_offices, known_offices }
+import ../rules/signing { Rule, Seat, Way, max_seats, max_ways }
+import ../words
+
+pub view RuleEditor(rule: Rule, on.set: Rule) {
+  fn set_ways(ways: List<Way>) { on.set(Rule { ..rule, ways }) }
+
+  fn set_way(at: Int, seats: List<Seat>) {
+    var ways = copy rule.ways
+    if seats.is_empty() { _ = ways.remove(at) } else { ways[at] = Way { seats } }
+    set_ways(ways)
+  }
+
+  <div class="ways" tabindex="-1">
+    for at, way in rule.ways key at {
+      <WayEditor
+        number={at + 1}
+        seats={way.seats}
+        is_only={rule.ways.size == 1}
+        on.set={set_way(at, value)}
+      />
+    }
+    <div class="row more">
+      <button
+        class="ghost small"
+        disabled={rule.ways.size >= max_ways}
+        on.click={set_ways(rule.ways + [any_two()])}
+      >
+        <Icon name={icons.split}/>"Another way to sign"
+      </button>
+      <label>
+        <input
+          type="checkbox"
+          checked={rule.bars_relatives}
+          on.change={on.set(Rule { ..rule, bars_relatives: checked })}
+        />
+        "Relatives may not sign together"
+      </label>
+    </div>
+  </div>
+}
+
+// Removing a way's last seat removes the way, unless it's the only one.
+view WayEditor(number: Int, seats: List<Seat>, is_only: Bool, on.set: List<Seat>) {
+  fn splice(at: Int, with_seats: List<Seat>) {
+    on.set(seats[..at].list() + with_seats + seats[at + 1..])
+  }
+
+  <div class="way">
+    <span class="lead">
+      if number == 1 { "Signed by" } else { "or by" }
+    </span>
+    <div class="sentence">
+      for at, seat in seats key at {
+        place = "signature {at + 1} of way {number}"
+        <span class="seat">
+          if at > 0 { <span class="muted">"plus"</span> }
+          <SeatChoice label="Who gives {place}" seat={seat} on.set={splice(at, [value])}/>
+          if seats.size > 1 or not is_only {
+            <button class="ghost icon small" aria-label="Remove {place}" on.click={splice(at, [])}>
+              <Icon name={icons.x}/>
+            </button>
+          }
+        </span>
+      }
+      if seats.size < max_seats {
+        <button
+          class="ghost small"
+          aria-label="Add a signature to way {number}"
+          on.click={on.set(seats + [Seat.anyone])}
+        >
+          <Icon name={icons.plus}/>"Signature"
+        </button>
+      }
+    </div>
+  </div>
+}
+
+view SeatChoice(label: Str, seat: Seat, on.set: Seat) {
+  live choices = seat_choices(seat)
+
+  <select aria-label={label} value={@choices.find(seat) else 0} on.change={on.set(@choices[value])}>
+    for at, choice in @choices key at { <option value={at}>{seat_label(choice)}</option> }
+  </select>
+}
+
+// The seat's own choice is offered even if it names someone who has gone.
+fn seat_choices(current: Seat) -> List<Seat> {
+  var choices: List<Seat> = [:anyone]
+  for title in known_offices(form.draft) { choices.push(:office(title)) }
+  for officer in form.draft.committee.officers { choices.push(:person(officer.id)) }
+  if not choices.has(current) { choices.push(current) }
+  choices
+}
+
+fn seat_label(seat: Seat) -> Text {
+  label = words.seat(form.draft.committee, seat)
+  if seat is :office(title) and not held_offices(form.draft).has(title) {
+    "{label} (vacant)"
+  } else {
+    label
+  }
+}
