@@ -58,6 +58,11 @@ pub fn names(review: Review, people: [Int], last_link: Str = "and") -> Text {
   series(people.map(place => Text(review.officer(place).name)), last_link: last_link)
 }
 
+// People who sign together, as in "Ana Leask + Bo Tait".
+pub fn signers(review: Review, people: [Int]) -> Text {
+  people.map(place => Text(review.officer(place).name)).join(" + ")
+}
+
 pub fn rule(committee: Committee, signing: Rule) -> Text {
   signing.ways.map(it => way(committee, it)).join("; or ")
 }

@@ -11,11 +11,14 @@ import ../rules/review { Band }
 import ../steps
 import ../words
 import ./amount_field { AmountField }
+import ./group_list { GroupList }
+import ./ladder { Ladder }
 import ./rule_editor { RuleEditor }
 
 pub view Instructions() {
   live is_full = form.draft.instructions.size >= max_instructions
 
+  <Ladder/>
   for band in form.review.bands key band.instruction.id { <InstructionCard band={band}/> }
   <div class="row">
     <button class="primary" id="add-instruction" disabled={@is_full} on.click={add()}>
@@ -73,6 +76,7 @@ view InstructionCard(band: Band) {
       rule={band.instruction.rule}
       on.set={form.change_instruction(@id, (edit it) => it.rule = copy value)}
     />
+    <GroupList band={band}/>
   </section>
 }
 

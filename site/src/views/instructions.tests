@@ -64,3 +64,71 @@ test "a way goes with its last signature, but an instruction always keeps one" {
   for _ in 0..3 { tab.click(button_in_card(1, "Another way to sign")) }
   expect tab.is_disabled(button_in_card(1, "Another way to sign"))
 }
+
+fn groups(tab: BrowserTab, number: Int) -> List<Text> {
+  tab.texts(css("#instruction-{number} .groups li"))
+}
+
+fn reliance(tab: BrowserTab, number: Int) -> List<Text> {
+  tab.texts(css("#instruction-{number} .reliance li"))
+}
+
+test "an instruction lists its smallest groups, and marks those of one family" {
+  tab = open_instructions()
+  expect groups(tab, 1) == ["Erlend Tait", "Inga Isbister"]
+  expect groups(tab, 2) == [
+    "Erlend Tait + Morag Isbister",
+    "Erlend Tait + Magnus Tait one family",
+    "Erlend Tait + Priya Nair",
+    "Erlend Tait + Callum Reid",
+    "Morag Isbister + Inga Isbister one family",
+  ]
+
+  expect tab.texts(css(".result h3")).map(text => text.replace(" can sign", ""))
+    == ["2 smallest groups", "5 smallest groups", "10 smallest groups", "1 smallest group"]
+}
+
+test "barring relatives drops their groups, and shows whom the rest rely on" {
+  tab = open_instructions()
+  expect reliance(tab, 2) == ["With no boats running, it can be signed on Haldersay or Norra."]
+  tab.click(css("#instruction-2 [type=checkbox]"))
+  expect groups(tab, 2)
+    == ["Erlend Tait + Morag Isbister", "Erlend Tait + Priya Nair", "Erlend Tait + Callum Reid"]
+  expect reliance(tab, 2) == ["No island can sign by itself.", "Every group needs Erlend Tait."]
+}
+
+test "the groups follow each change to the signatures" {
+  tab = open_instructions()
+  tab.type(in_card(4, "Who gives signature 1 of way 1"), "Callum Reid")
+  expect groups(tab, 4) == ["Callum Reid + Erlend Tait"]
+  tab.click(in_card(4, "Add a signature to way 1"))
+  tab.click(in_card(4, "Remove signature 2 of way 1"))
+  expect groups(tab, 4).size == 5 and reliance(tab, 4)[1] == "Every group needs Callum Reid."
+  tab.type(in_card(4, "Who gives signature 2 of way 1"), "the Manager (vacant)")
+  expect tab.is_visible("No group of these officers can sign.")
+}
+
+test "a long list of groups shows twelve until the rest are asked for" {
+  tab = open_instructions()
+  tab.click(button_in_card(4, "Another way to sign"))
+  expect groups(tab, 4).size == 12
+  tab.click("Show all 15")
+  expect groups(tab, 4).size == 15
+}
+
+test "the chart has a slip for each signature, and shows gaps, overlaps and shortcuts" {
+  tab = open_instructions()
+  expect tab.texts(css(".ladder li")) == [
+    "One signature £1 to £499",
+    "Not covered Exactly £500",
+    "Two signatures £501 to £5,000",
+    "Three signatures £5,001 to £20,000",
+    "Two signatures: a shortcut £20,001 or more",
+  ]
+
+  expect [1, 2, 3, 4, 5].map(at => tab.count(css(".ladder li:nth-child({at}) .signed")))
+    == [1, 0, 2, 3, 2]
+  expect tab.count(css(".saved")) == 1 and tab.count(css(".ladder li:last-child .saved")) == 1
+  fill(tab, in_card(1, "Upper limit"), "600")
+  expect tab.texts(css(".ladder li"))[1] == "Overlap £501 to £599"
+}

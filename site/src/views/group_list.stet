@@ -1,0 +1,63 @@
+// The smallest groups that can sign under one instruction, and whom they rely on.
+import icons { Icon }
+import ../form
+import ../rules/review { Band }
+import ../rules/signing { Group }
+import ../rules/warnings { can_sign_on, indispensable, is_one_family }
+import ../words
+
+const shown_at_first = 12
+
+pub view GroupList(band: Band) {
+  var shows_all = false
+  live count = band.groups.size
+  live shown = if @shows_all { band.groups } else { band.groups.first_items(shown_at_first).list() }
+
+  <div class="result">
+    if @count == 0 {
+      <p class="danger">"No group of these officers can sign."</p>
+    } else {
+      <h3>"{@count.with_noun("smallest group", "smallest groups")} can sign"</h3>
+      <ul class="groups">
+        for at, group in @shown key at { <GroupPill group={group}/> }
+      </ul>
+      if @count > shown_at_first {
+        <button class="link" on.click={@shows_all = not @shows_all}>
+          if @shows_all { "Show fewer" } else { "Show all {@count}" }
+        </button>
+      }
+      <Reliance band={band}/>
+    }
+  </div>
+}
+
+view GroupPill(group: Group) {
+  live is_family = is_one_family(form.review.roster, group)
+
+  <li class.kin={@is_family}>
+    <span class="names">{words.signers(form.review, group.signers)}</span>
+    if @is_family { <small><Icon name={icons.house}/>"one family"</small> }
+  </li>
+}
+
+view Reliance(band: Band) {
+  live islands =
+    form.draft.islands().filter(island => can_sign_on(form.review.roster, band, island))
+  live needed = indispensable(band)
+
+  <ul class="reliance">
+    <li>
+      <Icon name={icons.sailboat}/>
+      if @islands.is_empty() {
+        "No island can sign by itself."
+      } else {
+        "With no boats running, it can be signed on {words.series(@islands, last_link: "or")}."
+      }
+    </li>
+    if not @needed.is_empty() {
+      <li>
+        <Icon name={icons.key_round}/>"Every group needs {words.names(form.review, @needed)}."
+      </li>
+    }
+  </ul>
+}
