@@ -38,7 +38,7 @@ h1, h2, h3 { font-family: var(--font-heading) }
 .masthead h1 { margin: 0; font-size: 1.7rem; line-height: 1.15 }
 .masthead hgroup p { margin: 0; color: #c3dbe1 }
 
-.steps { padding: 0 var(--gutter); border-bottom: 1px solid var(--border); background: var(--card) }
+.steps { display: flex; flex-wrap: wrap; justify-content: space-between; align-items: center; gap: 0 1rem; padding: 0 var(--gutter); border-bottom: 1px solid var(--border); background: var(--card) }
 .steps [role=tablist] { border: 0; box-shadow: none }
 .steps [role=tab] { gap: 0.5rem; height: 3rem; font-size: 0.95rem }
 
@@ -56,6 +56,10 @@ h1, h2, h3 { font-family: var(--font-heading) }
 
 .desk { display: grid; grid-template-columns: minmax(0, 1fr); gap: 1.25rem; align-items: start; padding: 1.25rem var(--gutter) 4rem }
 .pages { display: grid; grid-template-columns: minmax(0, 1fr); gap: 1rem; margin: 0; padding: 0 }
+
+@media (min-width: 64rem) {
+  .desk { grid-template-columns: minmax(0, 1fr) 22.5rem }
+}
 
 /* A part of the form */
 

@@ -4,6 +4,7 @@ import widgets/tabs
 import widgets/toasts
 import ./form
 import ./steps { Step }
+import ./views/findings_panel { FindingsPanel, Status }
 import ./views/instructions { Instructions }
 import ./views/people { People }
 
@@ -30,6 +31,7 @@ view Page() {
         <span class="step-number" aria-hidden="true">{Int(step) + 1}</span>{step.label}
       }
     </tabs.Tabs>
+    <Status/>
   </nav>
   <main class="desk">
     <tabs.Panel id="steps" class="pages">
@@ -38,6 +40,7 @@ view Page() {
         :instructions => <Instructions/>
       }
     </tabs.Panel>
+    <FindingsPanel/>
   </main>
   <toasts.ToastList/>
 }

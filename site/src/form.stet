@@ -2,8 +2,10 @@
 import storage
 import extra/undo
 import ./rules/draft { Draft, Instruction }
+import ./rules/mandate { find_blockers }
 import ./rules/review { Review }
 import ./rules/sample { sample }
+import ./rules/warnings { find_warnings }
 import ./words
 
 var history = undo.History<Draft>.new(max_steps: 200)
@@ -13,6 +15,8 @@ live store = storage.slot("mandate", sample(), on.outside_change: @history.clear
 
 pub live draft = @store.value
 pub live review = Review(@draft)
+pub live blockers = find_blockers(@review)
+pub live warnings = find_warnings(@review)
 pub live can_undo = @history.can_undo()
 pub live can_redo = @history.can_redo()
 

@@ -1,5 +1,5 @@
 // Steps that several page tests take.
-import test_tabs { BrowserTab, css }
+import test_tabs { BrowserTab, css, open_tab }
 
 pub fn add_officer(tab: BrowserTab, name: Str, island: Str, offices: Str) {
   tab.click("Add officer")
@@ -28,4 +28,10 @@ pub fn in_card(number: Int, label: Str) -> Text {
 
 pub fn button_in_card(number: Int, text: Str) -> Text {
   css("#instruction-{number} button", text: text)
+}
+
+pub fn open_instructions() -> BrowserTab {
+  tab = open_tab("/")
+  tab.click("Instructions")
+  tab
 }

@@ -27,7 +27,7 @@ pub spec fn bands_with(bands: [Band], amount: Int) -> Int {
   bands.map(band => band.span).count(span => span.has(amount))
 }
 
-pub fn blockers(review: Review) -> List<Blocker> {
+pub fn find_blockers(review: Review) -> List<Blocker> {
   claim result.is_empty() == is_complete(review)
 
   var found = amount_blockers(review) + band_blockers(review.bands)
@@ -75,7 +75,7 @@ pub fn finish(review: Review) -> Mandate? {
   claim (result is not none) == is_complete(review)
   claim if result is some(mandate) { mandate.review == review }
 
-  if blockers(review).is_empty() { Mandate { review } } else { none }
+  if find_blockers(review).is_empty() { Mandate { review } } else { none }
 }
 
 // The bands from the smallest amounts to the largest.

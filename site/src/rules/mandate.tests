@@ -9,32 +9,32 @@ fn mended() -> Draft {
 }
 
 test "one missing amount is enough to stop the mandate" {
-  expect blockers(Review(sample())) == [:gap(Span { first: 500, last: 500 })]
+  expect find_blockers(Review(sample())) == [:gap(Span { first: 500, last: 500 })]
   expect finish(Review(sample())) is none
   expect finish(Review(mended())) is not none
 }
 
 test "a blank form lacks a name, and covers nothing" {
-  expect blockers(Review(Draft.blank())) == [:gap(Span { first: 1, last: none }), :no_name]
+  expect find_blockers(Review(Draft.blank())) == [:gap(Span { first: 1, last: none }), :no_name]
 }
 
 test "one shared amount is enough to stop the mandate" {
   var draft = mended()
   draft.instructions[2].limits.start = :from
-  expect blockers(Review(draft))
+  expect find_blockers(Review(draft))
     == [:overlap(Stretch { span: Span { first: 5000, last: 5000 }, covered_by: [1, 2] })]
 }
 
 test "a band that needs the same person twice can't be signed" {
   var draft = mended()
   draft.instructions[3].rule.ways[0] = Way { seats: [:office("Chair"), :person("Morag Isbister")] }
-  expect blockers(Review(draft)) == [:unsignable(3)]
+  expect find_blockers(Review(draft)) == [:unsignable(3)]
 }
 
 test "an instruction whose limits are backward covers nothing" {
   var draft = mended()
   draft.instructions[1].limits.high = 400
-  expect blockers(Review(draft)) == [:gap(Span { first: 501, last: 5000 }), :backward(1)]
+  expect find_blockers(Review(draft)) == [:gap(Span { first: 501, last: 5000 }), :backward(1)]
 }
 
 test "the mandate's bands are in order, however they were entered" {

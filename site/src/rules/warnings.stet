@@ -12,7 +12,7 @@ pub type Warning =
   | idle_way(band: Int, way: Int)  // The band can be signed, but never in this way.
 
 // A band that covers nothing, or that nobody can sign, has a worse fault already.
-pub fn warnings(review: Review) -> List<Warning> {
+pub fn find_warnings(review: Review) -> List<Warning> {
   review.bands.filter(is_usable).flat_map(band => warnings_about(review, band))
 }
 

@@ -9,11 +9,11 @@ fn with_ways(take draft: Draft, band: Int, ways: List<List<Seat>>) -> Draft {
 }
 
 fn shortcuts(draft: Draft) -> List<Warning> {
-  warnings(Review(draft)).filter(warning => warning is :shortcut(_, _))
+  find_warnings(Review(draft)).filter(warning => warning is :shortcut(_, _))
 }
 
 test "the sample has a family pair, a shortcut and a crossing" {
-  expect warnings(Review(sample())) == [:one_family(1), :shortcut(3, 2), :crossing(3)]
+  expect find_warnings(Review(sample())) == [:one_family(1), :shortcut(3, 2), :crossing(3)]
 }
 
 test "a shortcut goes by the amounts, and not by the order of entry" {
@@ -52,7 +52,8 @@ test "a group is one family only if all its members are" {
 test "a crossing depends on which island is home" {
   var draft = sample()
   draft.details.home_island = "Norra"
-  expect warnings(Review(draft)).filter(it => it is :crossing(_)) == [:crossing(2), :crossing(3)]
+  expect find_warnings(Review(draft)).filter(it => it is :crossing(_))
+    == [:crossing(2), :crossing(3)]
 }
 
 test "only those in every group are indispensable" {
@@ -62,5 +63,5 @@ test "only those in every group are indispensable" {
 
 test "a way that asks for a vacant office is idle" {
   draft = with_ways(sample(), 0, [[:office("Secretary")], [:office("Auditor")]])
-  expect warnings(Review(draft)).first() == Warning.idle_way(0, 1)
+  expect find_warnings(Review(draft)).first() == Warning.idle_way(0, 1)
 }

@@ -1,13 +1,7 @@
-import test_tabs { BrowserTab, css, open_tab }
-import ../helpers { button_in_card, fill, in_card }
+import test_tabs { BrowserTab, css }
+import ../helpers { button_in_card, fill, in_card, open_instructions }
 
 with test_tabs
-
-fn open_instructions() -> BrowserTab {
-  tab = open_tab("/")
-  tab.click("Instructions")
-  tab
-}
 
 fn headings(tab: BrowserTab) -> List<Text> { tab.texts(css(".instruction h2")) }
 

@@ -1,0 +1,122 @@
+// Explains each blocker and warning to the secretary.
+import ./rules/mandate { Blocker }
+import ./rules/names { capitalized }
+import ./rules/review { Band, Review }
+import ./rules/signing { Group, Rule, Way, may_fill }
+import ./rules/groups { smallest_groups }
+import ./rules/warnings {
+  Warning, bypassing_groups, family_groups, fewest_signatures, indispensable,
+}
+import ./words
+
+pub data Finding { title: Text, detail: Text }
+
+pub fn for_blocker(review: Review, blocker: Blocker) -> Finding {
+  currency = review.draft.details.currency
+  match blocker {
+    :gap(span) => Finding {
+      title: if review.bands.is_empty() {
+        "There are no instructions yet"
+      } else {
+        "Nothing covers {words.span(currency, span)}"
+      },
+      detail: "The branch wouldn't know whose signatures to ask for.",
+    }
+    :overlap(stretch) => Finding {
+      title: "Instructions overlap for {words.span(currency, stretch.span)}",
+      detail: "The branch wouldn't know whether to follow instruction {words.series(stretch.covered_by.map(at => "{at + 1}"), last_link: "or")}.",
+    }
+    :backward(at) => Finding {
+      title: "Instruction {at + 1} covers no amount",
+      detail: "There's no whole amount between its lower and its upper limit.",
+    }
+    :unsignable(at) => {
+      rule = review.bands[at].instruction.rule
+      Finding {
+        title: "Nobody can sign under instruction {at + 1}",
+        detail: rule.ways.map(way => why_unfilled(review, way)).join(" "),
+      }
+    }
+    :no_name => Finding {
+      title: "The cooperative has no name",
+      detail: "The mandate has to say whose it is.",
+    }
+  }
+}
+
+pub fn for_warning(review: Review, warning: Warning) -> Finding {
+  match warning {
+    :shortcut(at, lower) => shortcut(review, review.bands[at], review.bands[lower])
+    :one_family(at) => Finding {
+      title: "One family can pay {amounts(review, review.bands[at])}",
+      detail: "{some_groups(review, family_groups(review.roster, review.bands[at]))} can sign with nobody from outside their family.",
+    }
+    :crossing(at) => crossing(review, review.bands[at])
+    :idle_way(at, way) => Finding {
+      title: "One way to sign for {amounts(review, review.bands[at])} can't be used",
+      detail: why_unfilled(review, review.bands[at].instruction.rule.ways[way]),
+    }
+  }
+}
+
+fn shortcut(review: Review, higher: Band, lower: Band) -> Finding {
+  (fewer, more) = (fewest_signatures(higher), fewest_signatures(lower))
+  if fewer < more {
+    return Finding {
+      title: "A larger payment needs fewer signatures",
+      detail: "Paying {amounts(review, higher)} takes {words.signatures(fewer)}, but paying {amounts(review, lower)} takes {words.number(more)}.",
+    }
+  }
+
+  Finding {
+    title: "Some people can pay more, but not less",
+    detail: "{some_groups(review, bypassing_groups(higher, lower))} can pay {amounts(review, higher)}, but would need someone else to pay {amounts(review, lower)}.",
+  }
+}
+
+fn crossing(review: Review, band: Band) -> Finding {
+  home = review.draft.home_island()
+  away = indispensable(band).map(place => review.officer(place)).filter(it => it.island != home)
+  needed = if away.is_empty() {
+    "someone from another island"
+  } else {
+    words.series(away.map(officer => "{officer.name} from {officer.island}"))
+  }
+
+  Finding {
+    title: "Paying {amounts(review, band)} depends on a boat",
+    detail: "The officers on {home} can't sign by themselves. Every group needs {needed}.",
+  }
+}
+
+// Says why no group of officers can sign in this way.
+fn why_unfilled(review: Review, way: Way) -> Text {
+  if review.roster.is_empty() { return "There are no officers yet." }
+  for seat in way.seats {
+    if review.roster.any(member => may_fill(member.officer, seat)) { continue }
+    return if seat is :office(title) {
+      "Nobody holds the office of {title}."
+    } else {
+      "It names someone who is no longer an officer."
+    }
+  }
+
+  asked = capitalized(words.way(review.draft.committee, way))
+  if smallest_groups(review.roster, Rule { ways: [way], bars_relatives: false }).is_empty() {
+    "“{asked}” takes {words.number(way.seats.size)} different people, and nobody can sign twice."
+  } else {
+    "Every group for “{asked}” has relatives in it, who may not sign together."
+  }
+}
+
+fn amounts(review: Review, band: Band) -> Text {
+  words.span(review.draft.details.currency, band.span)
+}
+
+// Names a few of the groups, and counts the rest.
+fn some_groups(review: Review, groups: [Group]) -> Text {
+  var named = groups.first_items(if groups.size > 3 { 2 } else { 3 })
+    .map(it => words.signers(review, it.signers))
+  if groups.size > named.size { named.push("{groups.size - named.size} other groups") }
+  named.join(", or ") + if named.size > 1 { "," } else { "" }
+}

@@ -1,0 +1,83 @@
+// What the form has found, beside whichever part is being filled in.
+import icons { Icon }
+import ../findings { Finding }
+import ../form
+import ../rules/mandate { Blocker }
+import ../rules/warnings { Warning }
+import ../steps
+
+pub view FindingsPanel() {
+  <aside class="findings" id="findings" tabindex="-1" aria-label="Findings">
+    if form.blockers.is_empty() {
+      <p class="all-clear">
+        <Icon name={icons.circle_check}/>
+        "Every whole amount falls in exactly one band, and every band can be signed."
+      </p>
+    } else {
+      <h2>"To mend first"</h2>
+      <ul class="blockers">
+        for blocker in form.blockers key blocker { <BlockerCard blocker={blocker}/> }
+      </ul>
+    }
+    if not form.warnings.is_empty() {
+      <h2>"Did the committee mean this?"</h2>
+      <ul class="warnings">
+        for warning in form.warnings key warning { <WarningCard warning={warning}/> }
+      </ul>
+    }
+  </aside>
+}
+
+view BlockerCard(blocker: Blocker) {
+  <Card icon={icons.octagon_alert} finding={findings.for_blocker(form.review, blocker)}>
+    match blocker {
+      :backward(at) | :unsignable(at) => <InstructionLink at={at}/>
+      :no_name => <button class="link" on.click={steps.show(:officers, "cooperative")}>
+        "Enter its name"
+      </button>
+      :gap(_) | :overlap(_) => {}
+    }
+  </Card>
+}
+
+view WarningCard(warning: Warning) {
+  live (icon, at) = match warning {
+    :shortcut(band, _) => (icons.trending_down, band)
+    :one_family(band) => (icons.house, band)
+    :crossing(band) => (icons.sailboat, band)
+    :idle_way(band, _) => (icons.pen_off, band)
+  }
+
+  <Card icon={@icon} finding={findings.for_warning(form.review, warning)}>
+    <InstructionLink at={@at}/>
+  </Card>
+}
+
+view Card(icon: icons.Drawing, finding: Finding, children: view()) {
+  <li>
+    <Icon name={icon}/>
+    <div>
+      <h3>{finding.title}</h3>
+      <p>{finding.detail}</p>
+      <div class="actions">children()</div>
+    </div>
+  </li>
+}
+
+view InstructionLink(at: Int) {
+  <button class="link" on.click={steps.show_instruction(at + 1)}>"See instruction {at + 1}"</button>
+}
+
+// A count of the findings, which stays in sight when they don't.
+pub view Status() {
+  <button class="plain summary" on.click={steps.show(steps.current, "findings")}>
+    if form.blockers.is_empty() {
+      <span class="badge success">"Ready for the branch"</span>
+    } else {
+      <span class="badge danger">"{form.blockers.size} to mend"</span>
+    }
+    if not form.warnings.is_empty() {
+      <span class="badge warning">"{form.warnings.size} to consider"</span>
+    }
+  </button>
+}

@@ -1,0 +1,95 @@
+import test_tabs { BrowserTab, css, open_tab }
+import ../helpers { button_in_card, fill, in_card, open_instructions, relate }
+
+with test_tabs
+
+fn blockers(tab: BrowserTab) -> List<Text> { tab.texts(css(".blockers :is(h3, p)")) }
+
+fn warnings(tab: BrowserTab) -> List<Text> { tab.texts(css(".warnings :is(h3, p)")) }
+
+test "the first screen says what's wrong with the sample" {
+  tab = open_tab("/")
+  expect tab.texts(css(".summary .badge")) == ["1 to mend", "3 to consider"]
+  expect blockers(tab)[0] == "Nothing covers exactly £500"
+  expect warnings(tab) == [
+    "One family can pay £501 to £5,000",
+    "Erlend Tait + Magnus Tait, or Morag Isbister + Inga Isbister, can sign with nobody from outside their family.",
+    "A larger payment needs fewer signatures",
+    "Paying £20,001 or more takes two signatures, but paying £5,001 to £20,000 takes three.",
+    "Paying £20,001 or more depends on a boat",
+    "The officers on Haldersay can't sign by themselves. Every group needs Erlend Tait from Norra.",
+  ]
+}
+
+test "a finding leads to its instruction" {
+  tab = open_tab("/")
+  tab.click("See instruction 2")
+  expect tab.is_focused(css("#instruction-2"))
+}
+
+test "the findings follow the limits" {
+  tab = open_instructions()
+  tab.type(in_card(1, "Kind of upper limit"), "up to")
+  expect blockers(tab).is_empty() and tab.is_visible("Ready for the branch")
+  fill(tab, in_card(3, "Lower limit"), "4000")
+  expect blockers(tab) == [
+    "Instructions overlap for £4,001 to £5,000",
+    "The branch wouldn't know whether to follow instruction 2 or 3.",
+  ]
+
+  fill(tab, in_card(3, "Lower limit"), "20000")
+  expect tab.texts(css(".blockers h3"))
+    == ["Nothing covers £5,001 to £20,000", "Instruction 3 covers no amount"]
+}
+
+test "a chair who is also treasurer can't give both signatures" {
+  tab = open_tab("/")
+  tab.click("Change Erlend Tait")
+  tab.click("Remove officer")
+  expect blockers(tab)[2..]
+    == ["Nobody can sign under instruction 4", "Nobody holds the office of Treasurer."]
+  expect warnings(tab)[..2]
+    == ["One way to sign for £1 to £499 can't be used", "Nobody holds the office of Treasurer."]
+  tab.click("Change Morag Isbister")
+  tab.paste("Offices", "Treasurer,")
+  tab.click("Save")
+  expect blockers(tab)[3]
+    == "“The Chair plus the Treasurer” takes two different people, and nobody can sign twice."
+}
+
+test "barring relatives can leave nobody to sign, and the form says why" {
+  tab = open_tab("/")
+  relate(tab, "Inga Isbister", "Magnus Tait")
+  tab.click("Instructions")
+  tab.click(css("#instruction-4 [type=checkbox]"))
+  expect blockers(tab)[3]
+    == "Every group for “The Chair plus the Treasurer” has relatives in it, who may not sign together."
+}
+
+test "an instruction that names an officer who has left says so" {
+  tab = open_instructions()
+  tab.type(in_card(4, "Who gives signature 1 of way 1"), "Callum Reid")
+  tab.click("Officers")
+  tab.click("Change Callum Reid")
+  tab.click("Remove officer")
+  expect blockers(tab)[3] == "It names someone who is no longer an officer."
+}
+
+test "a shortcut is found even where the count of signatures is the same" {
+  tab = open_instructions()
+  tab.click(button_in_card(3, "Another way to sign"))
+  expect warnings(tab).has("Some people can pay more, but not less")
+
+  // Of the 15 pairs, 5 can sign under instruction 2.
+  expect warnings(tab)[3]
+    == "Morag Isbister + Magnus Tait, or Morag Isbister + Priya Nair, or 8 other groups, can pay £5,001 to £20,000, but would need someone else to pay £501 to £5,000."
+}
+
+test "a crossing is found even where no one person is needed" {
+  tab = open_tab("/")
+  fill(tab, "Home island", "Selkie Holm")
+  expect warnings(tab)[..2] == [
+    "Paying £1 to £499 depends on a boat",
+    "The officers on Selkie Holm can't sign by themselves. Every group needs someone from another island.",
+  ]
+}
