@@ -1,6 +1,7 @@
 // Explains each blocker and warning to the secretary.
 import ./rules/mandate { Blocker }
 import ./rules/names { capitalized }
+import ./rules/repairs { Repair }
 import ./rules/review { Band, Review }
 import ./rules/signing { Group, Rule, Way, may_fill }
 import ./rules/groups { smallest_groups }
@@ -119,4 +120,16 @@ fn some_groups(review: Review, groups: [Group]) -> Text {
     .map(it => words.signers(review, it.signers))
   if groups.size > named.size { named.push("{groups.size - named.size} other groups") }
   named.join(", or ") + if named.size > 1 { "," } else { "" }
+}
+
+// What a repair's button says.
+pub fn for_repair(review: Review, repair: Repair) -> Text {
+  currency = review.draft.details.currency
+  match repair {
+    :end_at(at, some(last)) => "End instruction {at + 1} at {words.money(currency, last)}"
+    :end_at(at, none) => "Take the upper limit off instruction {at + 1}"
+    :start_at(at, first) => "Start instruction {at + 1} at {words.money(currency, first)}"
+    :cover(span) => "Add an instruction for {words.span(currency, span)}"
+    :bar_relatives(at) => "Bar relatives in instruction {at + 1}"
+  }
 }

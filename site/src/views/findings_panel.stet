@@ -1,8 +1,11 @@
 // What the form has found, beside whichever part is being filled in.
 import icons { Icon }
+import page
+import widgets/toasts
 import ../findings { Finding }
 import ../form
 import ../rules/mandate { Blocker }
+import ../rules/repairs { Repair }
 import ../rules/warnings { Warning }
 import ../steps
 
@@ -35,7 +38,14 @@ view BlockerCard(blocker: Blocker) {
       :no_name => <button class="link" on.click={steps.show(:officers, "cooperative")}>
         "Enter its name"
       </button>
-      :gap(_) | :overlap(_) => {}
+      :gap(span) => <Repairs offered={repairs.for_gap(form.review, span)}/>
+      :overlap(stretch) => {
+        offered = repairs.for_overlap(form.review, stretch)
+        <Repairs offered={offered}/>
+        if offered.is_empty() {
+          for at in stretch.covered_by { <InstructionLink at={at}/> }
+        }
+      }
     }
   </Card>
 }
@@ -49,6 +59,9 @@ view WarningCard(warning: Warning) {
   }
 
   <Card icon={@icon} finding={findings.for_warning(form.review, warning)}>
+    if warning is :one_family(band) {
+      <Repairs offered={repairs.for_one_family(form.review, band)}/>
+    }
     <InstructionLink at={@at}/>
   </Card>
 }
@@ -62,6 +75,26 @@ view Card(icon: icons.Drawing, finding: Finding, children: view()) {
       <div class="actions">children()</div>
     </div>
   </li>
+}
+
+view Repairs(offered: List<Repair>) {
+  for repair in offered key repair {
+    // The second click of a double click would land on whichever finding had moved up.
+    <button class="small" on.click={if event.click_count < 2 { make(repair) }}>
+      {findings.for_repair(form.review, repair)}
+    </button>
+  }
+}
+
+fn make(repair: Repair) {
+  (label, id) = (findings.for_repair(form.review, repair), page.uuid())
+  form.change((edit draft) => repairs.apply(edit draft, repair, id))
+
+  // A new instruction still needs its signers to be chosen.
+  match form.draft.instructions.find_where(it => it.id == id) {
+    some(at) => steps.show_instruction(at + 1)
+    none => toasts.show("Done: {label}.", kind: :success)
+  }
 }
 
 view InstructionLink(at: Int) {

@@ -93,3 +93,42 @@ test "a crossing is found even where no one person is needed" {
     "The officers on Selkie Holm can't sign by themselves. Every group needs someone from another island.",
   ]
 }
+
+test "the gap can be closed from either side, and Undo opens it again" {
+  tab = open_instructions()
+  tab.click("End instruction 1 at £500")
+  expect tab.texts(css(".instruction h2"))[..2] == ["£1 to £500", "£501 to £5,000"]
+  expect tab.is_visible("Ready for the branch")
+  tab.click("Undo")
+  tab.click("Start instruction 2 at £500")
+  expect tab.texts(css(".instruction h2"))[..2] == ["£1 to £499", "£500 to £5,000"]
+}
+
+test "a gap can have an instruction of its own, which opens to be filled in" {
+  tab = open_tab("/")
+  tab.click("Add an instruction for exactly £500")
+  expect tab.is_focused(css("#instruction-2"))
+    and tab.texts(css("#instruction-2 h2")) == ["Exactly £500"]
+}
+
+test "an overlap can be given up by either instruction" {
+  tab = open_instructions()
+  fill(tab, in_card(1, "Upper limit"), "1000")
+  expect tab.texts(css(".blockers button"))
+    == ["End instruction 1 at £500", "Start instruction 2 at £1,000"]
+  tab.click("Start instruction 2 at £1,000")
+  expect blockers(tab).is_empty()
+}
+
+test "barring relatives trades the family's finding for a crossing" {
+  tab = open_tab("/")
+  tab.click("Bar relatives in instruction 2")
+  expect warnings(tab)[0] == "Paying £501 to £5,000 depends on a boat"
+}
+
+test "a double click makes one repair" {
+  tab = open_instructions()
+  fill(tab, in_card(2, "Upper limit"), "4000")
+  tab.double_click("End instruction 1 at £500")
+  expect tab.texts(css(".blockers h3")) == ["Nothing covers £4,001 to £5,000"]
+}
