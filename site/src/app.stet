@@ -7,6 +7,7 @@ import ./steps { Step }
 import ./views/findings_panel { FindingsPanel, Status }
 import ./views/instructions { Instructions }
 import ./views/people { People }
+import ./views/trial { Trial }
 
 view Page() {
   <header class="masthead">
@@ -38,6 +39,7 @@ view Page() {
       match steps.current {
         :officers => <People/>
         :instructions => <Instructions/>
+        :trial => <Trial/>
       }
     </tabs.Panel>
     <FindingsPanel/>

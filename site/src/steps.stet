@@ -3,6 +3,7 @@
 pub table Step | label: Str {
   officers     | "Officers"
   instructions | "Instructions"
+  trial        | "Try a payment"
 }
 
 pub var current = Step.officers

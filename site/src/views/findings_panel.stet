@@ -79,8 +79,7 @@ view Card(icon: icons.Drawing, finding: Finding, children: view()) {
 
 view Repairs(offered: List<Repair>) {
   for repair in offered key repair {
-    // The second click of a double click would land on whichever finding had moved up.
-    <button class="small" on.click={if event.click_count < 2 { make(repair) }}>
+    <button class="small" on.click={make(repair)}>
       {findings.for_repair(form.review, repair)}
     </button>
   }

@@ -1,0 +1,91 @@
+// The third part of the form: a payment to try, with the answer that the branch would give.
+import icons { Icon }
+import ../form
+import ../rules/review { Verdict }
+import ../verdicts
+import ../words
+import ./chart { Chart, Marker }
+
+var typed_amount = "2,500"
+
+// These are ids, since an officer's place changes when another is removed.
+var signed = List<Text>()
+
+live amount = words.read_amount(form.draft.details.currency, @typed_amount)
+live people = form.review.people(place => @signed.has(form.review.officer(place).id))
+
+fn toggle(id: Str) {
+  if @signed.has(id) { @signed.retain(other => other != id) } else { @signed.push(id) }
+}
+
+pub view Trial() {
+  <section class="sheet">
+    <hgroup>
+      <h2>"Would the branch pay it?"</h2>
+      <p>"Enter an amount, and pick the officers who sign."</p>
+    </hgroup>
+    <Cheque/>
+    if form.review.roster.is_empty() {
+      <p class="empty">"Add some officers first."</p>
+    } else {
+      <Chart>
+        view person(place) {
+          officer = form.draft.committee.officers.get(place) else return
+          <button
+            class="plain signer"
+            aria-label={officer.name}
+            aria-pressed={@signed.has(officer.id)}
+            on.click={toggle(officer.id)}
+          >
+            <Marker place={place}/>
+            <span class="tick"><Icon name={icons.check}/></span>
+          </button>
+        }
+      </Chart>
+    }
+  </section>
+}
+
+view Cheque() {
+  <div class="cheque">
+    <div class="top">
+      <strong>{form.draft.details.cooperative}</strong>
+      <span class="input amount">
+        <span aria-hidden="true">{form.draft.details.currency}</span>
+        <input
+          aria-label="Amount"
+          inputmode="numeric"
+          autocomplete="off"
+          value={edit @typed_amount}
+        />
+      </span>
+    </div>
+    <div class="lines">
+      <ul aria-label="Signatures">
+        for place in @people { <li>{form.review.officer(place).name}</li> }
+      </ul>
+      if not @people.is_empty() {
+        <button class="link" on.click={@signed = []}>"Clear signatures"</button>
+      }
+    </div>
+    <div class="answer" role="status">
+      if @amount is some(paid) and paid >= 1 {
+        <Answer verdict={form.review.decide(paid, @people)}/>
+      } else {
+        <p>"Enter a whole amount of 1 or more, in up to 12 figures."</p>
+      }
+    </div>
+  </div>
+}
+
+view Answer(verdict: Verdict) {
+  <strong class="stamp" class.paid={verdict is :pay(_, _)}>{verdicts.heading(verdict)}</strong>
+  <div>
+    <p>{verdicts.explain(form.review, verdict, @people)}</p>
+    if verdict is :pay(at, _) | :refuse(at) and form.review.bands.get(at) is some(band) {
+      <small class="muted">
+        "Instruction {band.number} asks for {words.rule(form.draft.committee, band.instruction.rule)}."
+      </small>
+    }
+  </div>
+}
