@@ -104,3 +104,10 @@ h1, h2, h3 { font-family: var(--font-heading) }
   letter-spacing: 0.08em;
   text-transform: uppercase;
 }
+
+/* Paper gets only the part of the form that's open, which is usually the mandate. */
+@media print {
+  html, body { background: none }
+  .masthead, .steps, .desk > aside, .screen-only { display: none !important }
+  .desk, .pages { display: block; padding: 0 }
+}

@@ -5,6 +5,7 @@ import widgets/toasts
 import ./form
 import ./steps { Step }
 import ./views/findings_panel { FindingsPanel, Status }
+import ./views/finishing { Finishing }
 import ./views/instructions { Instructions }
 import ./views/people { People }
 import ./views/trial { Trial }
@@ -40,6 +41,7 @@ view Page() {
         :officers => <People/>
         :instructions => <Instructions/>
         :trial => <Trial/>
+        :mandate => <Finishing/>
       }
     </tabs.Panel>
     <FindingsPanel/>

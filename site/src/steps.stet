@@ -4,6 +4,7 @@ pub table Step | label: Str {
   officers     | "Officers"
   instructions | "Instructions"
   trial        | "Try a payment"
+  mandate      | "Mandate"
 }
 
 pub var current = Step.officers

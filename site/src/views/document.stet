@@ -1,0 +1,177 @@
+// The mandate that's printed for the branch. It can only be drawn from a finished Mandate.
+import fields
+import extra/data_table
+import ../findings
+import ../rules/examples { worked_examples }
+import ../rules/mandate { Mandate }
+import ../rules/names { capitalized }
+import ../rules/review { Band, Review }
+import ../rules/warnings { find_warnings }
+import ../verdicts
+import ../words
+
+pub view Document(mandate: Mandate) {
+  live details = mandate.review.draft.details
+
+  <article class="document light">
+    <header>
+      <p class="eyebrow">"Signing mandate"</p>
+      <h2>{@details.cooperative}</h2>
+      <dl>
+        <div><dt>"To"</dt><dd>{@details.bank}</dd></div>
+        <div><dt>"Account"</dt><dd>{@details.account}</dd></div>
+      </dl>
+    </header>
+    <Directions/>
+    <Signatories mandate={mandate}/>
+    for at, band in mandate.bands() key band.instruction.id {
+      <BandSection review={mandate.review} band={band} letter={band_letter(at)}/>
+    }
+    <Notes review={mandate.review}/>
+    <Adoption/>
+  </article>
+}
+
+fn band_letter(at: Int) -> Text { "{Char(u8(65 + at))}" }
+
+view Directions() {
+  <section>
+    <h3>"How to check a payment"</h3>
+    <ol>
+      <li>
+        "Find the band for its amount, after rounding up to a whole amount. Every whole amount is in exactly one band, and each band includes both its limits."
+      </li>
+      <li>
+        "Pay it only if everyone in one of that band's groups has signed. Extra signatures do no harm."
+      </li>
+      <li>"Count each person once, however many offices they hold."</li>
+    </ol>
+  </section>
+}
+
+data Signatory { name: Text, offices: Text, island: Text, bands: Text, specimen: Text = "" }
+Signatory is fields.Fields
+
+view Signatories(mandate: Mandate) {
+  live columns = [
+    column("name", "Name"),
+    column("offices", "Offices"),
+    column("island", "Island"),
+    column("bands", "Signs in bands"),
+    data_table.column("specimen", "Specimen signature", sortable: false, cell_class: "specimen"),
+  ]
+  live rows = signatories(mandate)
+  live table = data_table.table(@rows, row => row.name, @columns)
+
+  <section class="signatories">
+    <h3>"The officers"</h3>
+    <data_table.Table table={@table} label="The officers"/>
+  </section>
+}
+
+fn signatories(mandate: Mandate) -> List<Signatory> {
+  bands = mandate.bands()
+  List.filled_by(mandate.review.roster.size, place => {
+    officer = mandate.review.officer(place)
+    var letters = List<Text>()
+    for at, band in bands {
+      if band.groups.any(group => group.signers.has(place)) { letters.push(band_letter(at)) }
+    }
+
+    Signatory {
+      name: officer.name,
+      offices: officer.offices.join(", "),
+      island: officer.island,
+      bands: if letters.is_empty() { "None" } else { letters.join(", ") },
+    }
+  })
+}
+
+view BandSection(review: Review, band: Band, letter: Str) {
+  <section class="band" aria-label="Band {letter}">
+    <h3>
+      <span class="letter">"Band {letter}"</span>
+      " {capitalized(words.span(review.draft.details.currency, band.span))}"
+    </h3>
+    <p class="rule">
+      "Signed by {words.rule(review.draft.committee, band.instruction.rule)}."
+      if band.instruction.rule.bars_relatives { " No two of them may be of one family." }
+    </p>
+    <h4>
+      if band.groups.size == 1 {
+        "The only group that can sign"
+      } else {
+        "Any one of these {band.groups.size} groups can sign"
+      }
+    </h4>
+    <ol class="groups">
+      for at, group in band.groups key at { <li>{words.signers(review, group.signers)}</li> }
+    </ol>
+    <Examples review={review} band={band} letter={letter}/>
+  </section>
+}
+
+data ExampleRow { amount: Text, signers: Text, answer: Text, reason: Text }
+ExampleRow is fields.Fields
+
+view Examples(review: Review, band: Band, letter: Str) {
+  live columns = [
+    data_table.column("amount", "Amount", sortable: false, numeric: true),
+    column("signers", "Signatures"),
+    column("answer", "Answer"),
+    column("reason", "Why"),
+  ]
+  live rows = worked_examples(review, band).map(example => ExampleRow {
+    amount: words.money(review.draft.details.currency, example.amount),
+    signers: if example.people.is_empty() { "None" } else { words.signers(review, example.people) },
+    answer: verdicts.heading(example.verdict),
+    reason: verdicts.explain(review, example.verdict, example.people),
+  })
+
+  live table = data_table.table(@rows, row => "{row.amount} {row.signers}", @columns)
+
+  <div class="examples">
+    <h4>"Worked examples"</h4>
+    <data_table.Table table={@table} label="Worked examples for band {letter}">
+      view cell(row, field) {
+        if field == "answer" {
+          <strong class={if row.answer == "Pay" { "success" } else { "danger" }}>
+            {row.answer}
+          </strong>
+        } else {
+          "{@table.cell_text(row, field)}"
+        }
+      }
+    </data_table.Table>
+  </div>
+}
+
+// A printed table has nothing to sort, and has to wrap its text to fit the sheet.
+fn column(field: Str, label: Str) -> data_table.Column {
+  data_table.column(field, label, sortable: false, cell_class: "wrap")
+}
+
+view Notes(review: Review) {
+  live notes = find_warnings(review).map(warning => findings.for_warning(review, warning))
+
+  if not @notes.is_empty() {
+    <section class="notes">
+      <h3>"For the committee to note before signing"</h3>
+      <ul>
+        for at, note in @notes key at { <li><strong>"{note.title}."</strong>" {note.detail}"</li> }
+      </ul>
+    </section>
+  }
+}
+
+view Adoption() {
+  <section class="adoption">
+    <h3>"Adoption"</h3>
+    <p>
+      "The committee has resolved that the bank should act on this mandate, in place of any earlier one."
+    </p>
+    <div class="blanks">
+      <span>"Date of the meeting"</span><span>"Chair of the meeting"</span><span>"Secretary"</span>
+    </div>
+  </section>
+}
