@@ -38,7 +38,7 @@ h1, h2, h3 { font-family: var(--font-heading) }
 .masthead h1 { margin: 0; font-size: 1.7rem; line-height: 1.15 }
 .masthead hgroup p { margin: 0; color: #c3dbe1 }
 
-.steps { display: flex; flex-wrap: wrap; justify-content: space-between; align-items: center; gap: 0 1rem; padding: 0 var(--gutter); border-bottom: 1px solid var(--border); background: var(--card) }
+.steps { outline: none; display: flex; flex-wrap: wrap; justify-content: space-between; align-items: center; gap: 0 1rem; padding: 0 var(--gutter); border-bottom: 1px solid var(--border); background: var(--card) }
 .steps [role=tablist] { border: 0; box-shadow: none }
 .steps [role=tab] { gap: 0.5rem; height: 3rem; font-size: 0.95rem }
 
@@ -79,8 +79,7 @@ h1, h2, h3 { font-family: var(--font-heading) }
 .sheet p { margin: 0 }
 
 .field { display: grid; gap: 0.35rem }
-.toolbar { --gap: 0.25rem; background: none }
-.toolbar > button { color: #fff }
+.next { justify-self: end; border: 1px solid var(--input); background: var(--card) }
 
 /* Controls that are read as one sentence. */
 .sentence { display: flex; flex-flow: row wrap; align-items: center; gap: 0.5rem; max-width: none }

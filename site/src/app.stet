@@ -1,5 +1,7 @@
 // A bank form that turns a cooperative's signing instructions into the groups who can sign.
 import icons { Icon }
+import widgets/dialog
+import widgets/shortcuts { Command }
 import widgets/tabs
 import widgets/toasts
 import ./form
@@ -8,9 +10,42 @@ import ./views/findings_panel { FindingsPanel, Status }
 import ./views/finishing { Finishing }
 import ./views/instructions { Instructions }
 import ./views/people { People }
+import ./views/toolbar { Toolbar, Welcome }
 import ./views/trial { Trial }
 
+type Shortcut = undo | redo
+
+const commands: List<Command<Shortcut>> = [
+  Command { id: :undo, label: "Undo", keys: "mod+z" },
+  Command { id: :redo, label: "Redo", keys: "mod+shift+z" },
+]
+
 view Page() {
+  var listener = shortcuts.Listener()
+
+  fn press(key: KeyEvent) {
+    // A text field has an undo of its own.
+    if key.in_text_field { return }
+    shortcut = @listener.press(key, commands) else return
+    match shortcut {
+      :undo => form.undo_change()
+      :redo => form.redo_change()
+    }
+  }
+
+  <div on.keydown={press(event)}>
+    <Masthead/>
+    <Steps/>
+    <main class="desk">
+      <tabs.Panel id="steps" class="pages"><OpenStep/></tabs.Panel>
+      <FindingsPanel/>
+    </main>
+    <dialog.ConfirmDialog/>
+    <toasts.ToastList class="screen-only"/>
+  </div>
+}
+
+view Masthead() {
   <header class="masthead">
     <div class="title">
       <Icon name={icons.ship_wheel}/>
@@ -21,7 +56,10 @@ view Page() {
     </div>
     <Toolbar/>
   </header>
-  <nav class="steps">
+}
+
+view Steps() {
+  <nav class="steps" id="top" tabindex="-1">
     <tabs.Tabs
       id="steps"
       aria-label="Parts of the form"
@@ -35,27 +73,21 @@ view Page() {
     </tabs.Tabs>
     <Status/>
   </nav>
-  <main class="desk">
-    <tabs.Panel id="steps" class="pages">
-      match steps.current {
-        :officers => <People/>
-        :instructions => <Instructions/>
-        :trial => <Trial/>
-        :mandate => <Finishing/>
-      }
-    </tabs.Panel>
-    <FindingsPanel/>
-  </main>
-  <toasts.ToastList/>
 }
 
-view Toolbar() {
-  <div class="row toolbar dark">
-    <button class="ghost" disabled={not form.can_undo} on.click={form.undo_change()}>
-      <Icon name={icons.undo_2}/>"Undo"
+view OpenStep() {
+  match steps.current {
+    :officers => {
+      <Welcome/>
+      <People/>
+    }
+    :instructions => <Instructions/>
+    :trial => <Trial/>
+    :mandate => <Finishing/>
+  }
+  if Step.all.get(Int(steps.current) + 1) is some(next) {
+    <button class="next screen-only" on.click={steps.show(next, "top")}>
+      "Next: {next.label}"<Icon name={icons.arrow_right}/>
     </button>
-    <button class="ghost" disabled={not form.can_redo} on.click={form.redo_change()}>
-      <Icon name={icons.redo_2}/>"Redo"
-    </button>
-  </div>
+  }
 }

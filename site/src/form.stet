@@ -17,6 +17,7 @@ pub live draft = @store.value
 pub live review = Review(@draft)
 pub live blockers = find_blockers(@review)
 pub live warnings = find_warnings(@review)
+pub live is_unreadable = @store.is_unreadable
 pub live can_undo = @history.can_undo()
 pub live can_redo = @history.can_redo()
 

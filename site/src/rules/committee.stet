@@ -1,12 +1,13 @@
 // The officers, and the families that their relationships join them into.
 import json { Json }
-import ./names { is_same_name }
+import ./names { distinct, is_same_name }
 
 pub const max_officers = 10
 
 pub type Name = Text where not it.is_blank(), "can't be blank"
 
 pub data Officer is Json { key id: Text, name: Name, island: Name, offices: List<Text> }
+  where distinct(offices) == offices
 
 pub table Kinship | label: Str {
   partner         | "spouse or partner"
@@ -21,12 +22,16 @@ pub table Kinship | label: Str {
 pub Kinship is Json
 
 // The officer whose id is `one` is the `kinship` of the officer whose id is `other`.
-pub data Tie is Json { one: Text, kinship: Kinship, other: Text }
+pub data Tie is Json { one: Text, kinship: Kinship, other: Text } where one != other
 
 // Someone who was entered twice, once for each office, could sign twice. So no two officers may
 // have the same name.
 pub data Committee is Json { officers: List<Officer> = [], ties: List<Tie> = [] }
-  where officers.size <= max_officers and are_different(officers)
+  where officers.size <= max_officers
+    and are_different(officers)
+    and ties.all(tie => has_id(officers, tie.one) and has_id(officers, tie.other))
+
+fn has_id(officers: [Officer], id: Str) -> Bool { officers.any(officer => officer.id == id) }
 
 fn are_different(officers: [Officer]) -> Bool {
   officers.all(one => {

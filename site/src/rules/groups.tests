@@ -1,4 +1,5 @@
 import ./committee { Officer }
+import ./names { distinct }
 import ./signing { Seat }
 
 fn member(id: Str, offices: List<Text>, family: Int) -> Member {
@@ -90,7 +91,7 @@ fn seat_for(ask: Ask) -> Seat {
 
 test "the groups agree with the model" (all: Sketches, choices: Choices, bars_relatives: Bool) {
   roster = List.filled_by(all.size, at => {
-    member("{at}", all[at].offices.map(office => "{office}"), all[at].family)
+    member("{at}", distinct(all[at].offices.map(office => "{office}")), all[at].family)
   })
 
   rule = either(choices.map(asks => asks.map(seat_for)), bars_relatives: bars_relatives)

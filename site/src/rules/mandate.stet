@@ -14,7 +14,7 @@ pub type Blocker =
 pub spec fn is_complete(review: Review) -> Bool {
   covers_each_amount_once(review.bands)
     and (every band in review.bands { not band.span.is_empty() and not band.groups.is_empty() })
-    and not review.draft.details.cooperative.is_empty()
+    and not review.draft.details.cooperative.is_blank()
 }
 
 pub spec fn covers_each_amount_once(bands: [Band]) -> Bool {
@@ -31,7 +31,7 @@ pub fn find_blockers(review: Review) -> List<Blocker> {
   claim result.is_empty() == is_complete(review)
 
   var found = amount_blockers(review) + band_blockers(review.bands)
-  if review.draft.details.cooperative.is_empty() { found.push(:no_name) }
+  if review.draft.details.cooperative.is_blank() { found.push(:no_name) }
   found
 }
 

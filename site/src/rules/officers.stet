@@ -49,9 +49,9 @@ pub fn held_offices(draft: Draft) -> List<Text> {
 
 // A family doesn't end when one of them leaves office, so their relatives stay related.
 pub fn remove_officer(edit draft: Draft, id: Str) {
-  relatives = draft.committee.ties.filter_map(tie => other_end(tie, id))
-  draft.committee.officers.retain(officer => officer.id != id)
+  relatives = distinct(draft.committee.ties.filter_map(tie => other_end(tie, id)))
   draft.committee.ties.retain(tie => other_end(tie, id) is none)
+  draft.committee.officers.retain(officer => officer.id != id)
   for at in 1..relatives.size {
     (one, other) = (relatives[at - 1], relatives[at])
     if not draft.committee.ties.any(tie => other_end(tie, one) == other) {

@@ -1,0 +1,108 @@
+import json
+import test_tabs { BrowserTab, css, open_tab }
+import ./helpers { add_officer, fill, in_card }
+import ./rules/sample { sample }
+
+with test_tabs
+
+fn officers(tab: BrowserTab) -> List<Text> { tab.texts(css(".island strong")) }
+
+fn open_file(tab: BrowserTab, text: Str) {
+  tab.add_file("draft.json", "application/json", text.bytes)
+  tab.type(css("input[type=file]"), "draft.json")
+}
+
+test "a secretary goes from a blank form to a finished mandate" {
+  tab = open_tab("/")
+  tab.click("Start your own")
+  expect tab.texts(css(".blockers h3"))
+    == ["There are no instructions yet", "The cooperative has no name"]
+  add_officer(tab, "Mere Vula", "Lakeba", "Treasurer, Committee member")
+  add_officer(tab, "Josefa Ledua", "Lakeba", "Committee member,")
+  add_officer(tab, "Sala Tui", "Oneata", "Committee member,")
+  tab.click("Enter its name")
+  expect tab.is_focused("Cooperative")
+  fill(tab, "Cooperative", "Lau Reef Fishers")
+  fill(tab, "Currency", "FJD")
+  tab.click("Next: Instructions")
+  tab.click("Add instruction")
+  tab.click("Add instruction")
+  tab.type(in_card(2, "Who gives signature 1 of way 1"), "the Treasurer")
+  tab.type(in_card(2, "Who gives signature 2 of way 1"), "any Committee member")
+  tab.reload()
+  tab.click("Mandate")
+  expect tab.texts(css(".band h3")) == ["Band A FJD 1 to FJD 1,000", "Band B FJD 1,001 or more"]
+  expect tab.texts(css(".band .groups li")) == [
+    "Mere Vula + Josefa Ledua", "Mere Vula + Sala Tui", "Josefa Ledua + Sala Tui",
+    "Mere Vula + Josefa Ledua", "Mere Vula + Sala Tui",
+  ]
+
+  expect tab.texts(css(".summary .badge")) == ["Ready for the branch"]
+}
+
+test "every part of a blank form says what it lacks" {
+  tab = open_tab("/")
+  tab.click("Start your own")
+  expect tab.has_text(css(".empty"), "There are no officers yet.")
+  tab.click("Add an instruction for any amount")
+  expect tab.texts(css(".blockers p"))[0] == "There are no officers yet."
+  expect tab.texts(css(".ladder li")) == ["Nobody can sign Any amount"]
+  tab.click("Try a payment")
+  expect tab.is_visible("Add some officers first.")
+  tab.click("Mandate")
+  expect tab.is_visible("The mandate can't be finished yet")
+}
+
+test "work is only replaced after asking, and the keys can undo that" {
+  tab = open_tab("/")
+  add_officer(tab, "Ana Leask", "Norra", "Manager")
+  tab.click("Start your own")
+  tab.click("Cancel")
+  expect officers(tab).size == 7
+  tab.click("New")
+  tab.click("A blank form")
+  tab.click("Replace")
+  expect officers(tab).is_empty()
+  tab.press("ctrl+z")
+  expect officers(tab).size == 7
+  tab.press("ctrl+shift+z")
+  expect officers(tab).is_empty()
+}
+
+test "a draft that's downloaded can be opened on another computer" {
+  tab = open_tab("/")
+  add_officer(tab, "Ana Leask", "Norra", "Manager")
+  tab.click("Download")
+  other = open_tab("/", browser: "the treasurer's")
+  open_file(other, tab.downloads()[0].text())
+  expect officers(other) == officers(tab) and officers(other).has("Ana Leask")
+}
+
+test "a file that breaks the form's rules changes nothing" {
+  good = json.encode(sample())
+  for bad in [
+    "Minutes of the annual meeting",
+    good.replace(`"name":"Priya Nair"`, `"name":"Erlend Tait"`),
+    good.replace(`"other":"Inga Isbister"`, `"other":"Nobody"`),
+    good.replace(`["Secretary"]`, `["Secretary","Secretary"]`),
+    good.replace(`[{"office":"Treasurer"}]`, "[]"),
+    good.replace(`"id":"gear"`, `"id":"boats"`),
+  ] {
+    tab = open_tab("/")
+    open_file(tab, bad)
+    expect tab.has_text(css(".toast"), "That file isn't a draft from this form")
+      and tab.is_disabled("Undo")
+  }
+}
+
+test "a saved draft that can't be read isn't passed off as the example" {
+  tab = open_tab("/")
+  tab.store(:local, "mandate", "\{")
+  tab.reload()
+  expect tab.has_text(css(".alert"), "can't be read")
+}
+
+test "no run of clicks and typing breaks the page" {
+  set_time_limit(120s)
+  simulate(only: [], () => open_tab("/").run_random_steps(60))
+}
