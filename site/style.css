@@ -6,6 +6,8 @@
   --radius: 8px;
   --font-heading: "Iowan Old Style", "Palatino Linotype", Palatino, Georgia, "Liberation Serif", serif;
   --desk: light-dark(#f4f0e6, #12171a);
+  --card: light-dark(#fff, #1a2226);
+  --muted: light-dark(#f7f5f0, #202a2f);
   --navy: light-dark(#0e3442, #0b2530);
   --sea: light-dark(#bfdfe6, #10303c);
   --sea-line: light-dark(#0f657718, #ffffff0d);
@@ -79,7 +81,9 @@ h1, h2, h3 { font-family: var(--font-heading) }
 .sheet p { margin: 0 }
 
 .field { display: grid; gap: 0.35rem }
-.next { justify-self: end; border: 1px solid var(--input); background: var(--card) }
+.outlined { border: 1px solid var(--input); background: var(--card) }
+.outlined:hover { background: var(--accent) }
+.next { justify-self: end }
 
 /* Controls that are read as one sentence. */
 .sentence { display: flex; flex-flow: row wrap; align-items: center; gap: 0.5rem; max-width: none }
@@ -102,6 +106,14 @@ h1, h2, h3 { font-family: var(--font-heading) }
   font-weight: 600;
   letter-spacing: 0.08em;
   text-transform: uppercase;
+}
+
+@media (max-width: 40rem) {
+  .masthead { padding-block: 0.8rem 0.4rem }
+  .step-number { display: none }
+  .steps { gap: 0.5rem; padding-bottom: 0.5rem }
+  .steps [role=tablist] { flex: 1 0 100%; justify-content: space-between; gap: 0.5rem }
+  .sheet:not(.instruction) > header { flex-wrap: wrap; gap: 0.6rem }
 }
 
 /* Paper gets only the part of the form that's open, which is usually the mandate. */

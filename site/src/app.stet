@@ -86,7 +86,7 @@ view OpenStep() {
     :mandate => <Finishing/>
   }
   if Step.all.get(Int(steps.current) + 1) is some(next) {
-    <button class="next screen-only" on.click={steps.show(next, "top")}>
+    <button class="next outlined screen-only" on.click={steps.show(next, "top")}>
       "Next: {next.label}"<Icon name={icons.arrow_right}/>
     </button>
   }

@@ -106,3 +106,14 @@ test "no run of clicks and typing breaks the page" {
   set_time_limit(120s)
   simulate(only: [], () => open_tab("/").run_random_steps(60))
 }
+
+test "every part of the form fits a phone, with all four tabs in sight" {
+  tab = open_tab("/")
+  tab.resize(360, 740)
+  tab.click("End instruction 1 at £500")
+  for step in ["Officers", "Instructions", "Try a payment", "Mandate"] {
+    tab.click(step)
+    expect not tab.overflows_horizontally(css("html"))
+    expect not tab.overflows_horizontally(css("[role=tablist]"))
+  }
+}

@@ -1,9 +1,10 @@
 .sea {
+  position: relative;
   display: flex;
   flex-wrap: wrap;
   justify-content: space-evenly;
   align-items: center;
-  gap: 1.25rem 2.25rem;
+  gap: 2rem 2.25rem;
   padding: 1.75rem 1.25rem;
   overflow: hidden;
   border-radius: var(--radius);
@@ -12,6 +13,9 @@
     linear-gradient(90deg, var(--sea-line) 1px, transparent 1px) center / 5rem 5rem,
     var(--sea);
 }
+
+.compass { position: absolute; right: 0.75rem; bottom: 0.75rem; width: 3.5rem; fill: var(--primary-text); opacity: 0.4 }
+.compass circle { fill: none; stroke: var(--primary-text); stroke-width: 0.6 }
 
 .island {
   position: relative;
@@ -81,6 +85,7 @@ h3 small {
 
 @media (max-width: 40rem) {
   .sea { padding-inline: 0.5rem }
+  .compass { display: none }
   .island { padding-inline: 1.5rem }
 }
 

@@ -9,6 +9,10 @@ import ../rules/warnings { residents }
 // `person` draws the officer who has a given place in the roster.
 pub view Chart(person: view(Int)) {
   <div class="sea">
+    <svg class="compass" viewBox="-20 -20 40 40" aria-hidden="true">
+      <circle r="12"/>
+      <path d="M0-20 3-3 20 0 3 3 0 20-3 3-20 0-3-3Z"/>
+    </svg>
     for at, island in form.draft.islands() key island {
       people = residents(form.review.roster, island)
       <section class="island" aria-label={island}>

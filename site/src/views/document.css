@@ -4,8 +4,7 @@
   gap: 1.75rem;
   padding: clamp(1rem, 4vw, 3rem);
   border-top: 6px solid var(--primary);
-  --background: #fff;
-  background: var(--background);
+  background: #fff;
   box-shadow: 0 1px 2px #0002, 0 8px 28px #0002;
   color: var(--foreground);
   overflow-wrap: break-word;
@@ -31,6 +30,7 @@ dd:empty { width: 12rem; border-bottom: 1px solid var(--input) }
 .groups li, .examples, .notes, .adoption { break-inside: avoid }
 
 .document :global(table) { font-size: 0.85rem }
+.document :global(:is(table, tr, td, th, div:has(> table))) { background: none }
 .document :global(:is(td, th)) { min-width: 0; padding-block: 0.4rem }
 .examples :global(th:nth-child(1)) { width: 5rem }
 .examples :global(th:nth-child(2)) { width: 34% }

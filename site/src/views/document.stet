@@ -65,7 +65,7 @@ view Signatories(mandate: Mandate) {
 
   <section class="signatories">
     <h3>"The officers"</h3>
-    <data_table.Table table={@table} label="The officers"/>
+    <data_table.Table table={@table} label="The officers" cards={false}/>
   </section>
 }
 

@@ -79,7 +79,7 @@ view Card(icon: icons.Drawing, finding: Finding, children: view()) {
 
 view Repairs(offered: List<Repair>) {
   for repair in offered key repair {
-    <button class="small" on.click={make(repair)}>
+    <button class="small outlined" on.click={make(repair)}>
       {findings.for_repair(form.review, repair)}
     </button>
   }

@@ -36,6 +36,20 @@ pub view OfficerDialog(first: Entry, on.close) {
     <form on.submit={save()}>
       <label>"Name" <input autofocus autocomplete="off" value={edit @entry.name}/></label>
       <div class="field">
+        <label for="offices">"Offices"</label>
+        <MultiSelect
+          id="offices"
+          placeholder={if @entry.offices.is_empty() { "Pick or type each one" } else { "" }}
+          allows_custom={true}
+          no_options=""
+          chosen={options(@entry.offices)}
+          options={options(matching(known_offices(form.draft), @office_search))}
+          on.search={@office_search = value}
+          on.change={@entry.offices = value.map(it => it.value)}
+        />
+        <small class="muted">"However many they hold, they give one signature."</small>
+      </div>
+      <div class="field">
         <label for="island">"Lives on"</label>
         <Combobox
           id="island"
@@ -48,21 +62,6 @@ pub view OfficerDialog(first: Entry, on.close) {
         >
           view row(island) { {island} }
         </Combobox>
-      </div>
-      <div class="field">
-        <label for="offices">"Offices"</label>
-        <MultiSelect
-          id="offices"
-          allows_custom={true}
-          no_options=""
-          chosen={options(@entry.offices)}
-          options={options(matching(known_offices(form.draft), @office_search))}
-          on.search={@office_search = value}
-          on.change={@entry.offices = value.map(it => it.value)}
-        />
-        <small class="muted">
-          "Pick or type each one. However many they hold, they sign only once."
-        </small>
       </div>
       if @problem is some(message) { <p class="alert danger" role="alert">{message}</p> }
       <footer>

@@ -49,7 +49,7 @@ pub view Welcome() {
       <span>
         "This is an invented cooperative, whose instructions sound better than they are. Try mending them."
       </span>
-      <button class="small" on.click={start_from(Draft.blank())}>"Start your own"</button>
+      <button class="small outlined" on.click={start_from(Draft.blank())}>"Start your own"</button>
     </p>
   }
 }
