@@ -122,3 +122,9 @@ h1, h2, h3 { font-family: var(--font-heading) }
   .masthead, .steps, .desk > aside, .screen-only { display: none !important }
   .desk, .pages { display: block; padding: 0 }
 }
+
+/* The branch can tell if a sheet is missing. */
+@page {
+  margin: 14mm 14mm 16mm;
+  @bottom-right { content: "Page " counter(page) " of " counter(pages); font: 8pt sans-serif }
+}

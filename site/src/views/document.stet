@@ -131,7 +131,7 @@ view Examples(review: Review, band: Band, letter: Str) {
   live table = data_table.table(@rows, row => "{row.amount} {row.signers}", @columns)
 
   <div class="examples">
-    <h4>"Worked examples"</h4>
+    <h4>"Worked examples for band {letter}"</h4>
     <data_table.Table table={@table} label="Worked examples for band {letter}">
       view cell(row, field) {
         if field == "answer" {

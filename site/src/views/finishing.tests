@@ -1,5 +1,9 @@
+import json
 import test_tabs { BrowserTab, css, open_tab }
 import ../helpers { fill, in_card, open_instructions }
+import ../rules/committee { Committee, Officer }
+import ../rules/sample { sample }
+import ../rules/signing { Seat, Way }
 
 with test_tabs
 
@@ -76,4 +80,26 @@ test "the bands are lettered by amount, and say when relatives are barred" {
     == ["Band A £1 to £5,000", "Band B £5,001 to £20,000", "Band C £20,001 or more"]
   expect tab.texts(css(".rule")).map(text => text.ends_with("No two of them may be of one family."))
     == [true, false, false]
+}
+
+test "the largest committee gets every one of its groups printed" {
+  var draft = sample()
+  officers = List.filled_by(10, at => Officer {
+    id: "{at}",
+    name: "Officer {at}",
+    island: "Norra",
+    offices: [],
+  })
+
+  draft.committee = Committee { officers }
+  draft.instructions.truncate(1)
+  draft.instructions[0].limits.end = :no_limit
+  draft.instructions[0].rule.ways = [Way { seats: List.filled(5, Seat.anyone) }]
+
+  tab = open_tab("/")
+  tab.store(:local, "mandate", json.encode(draft))
+  expect tab.is_disabled("Add officer")
+  tab.click("Mandate")
+  expect Set.of(tab.texts(in_band("A", ".groups li"))).size == 252
+  expect tab.count(css(".signatories tbody tr")) == 10
 }
