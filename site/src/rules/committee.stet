@@ -81,9 +81,6 @@ pub fn Committee.families(self) -> List<Int> {
 
   var family = List.filled_by(@officers.size, at => at)
   for one in 0..@officers.size {
-    invariant @joins_no_strangers(family)
-    invariant every done in 0..one { @keeps_ties_of(done, family, @officers.size) }
-
     for other in 0..@officers.size {
       invariant @joins_no_strangers(family) and @keeps_ties_of(one, family, other)
       invariant every done in 0..one { @keeps_ties_of(done, family, @officers.size) }

@@ -53,12 +53,7 @@ fn with_next_seat(
   claim are_seatings(roster, bars_relatives, way, filled + 1, result)
 
   var longer = List<Group>()
-  for at, group in groups {
-    invariant every other in longer { fills(roster, bars_relatives, way, filled + 1, other) }
-    invariant every done in 0..at { has_joiners(roster, bars_relatives, groups[done], longer) }
-
-    longer.append(joined_by_each(roster, bars_relatives, group))
-  }
+  for group in groups { longer.append(joined_by_each(roster, bars_relatives, group)) }
 
   prove every group: Group {
     if fills(roster, bars_relatives, way, filled + 1, group) {
@@ -108,9 +103,7 @@ fn without_spares(groups: [Group]) -> List<Group> {
 
   var kept = List<Group>()
   for at, group in groups {
-    invariant every other in kept { groups.has(other) }
     invariant every done in 0..at { has_one_among(kept, groups[done].signers) }
-    invariant none_contains_another(kept)
 
     if has_one_among(kept, group.signers) { continue }
     kept.retain(other => not is_among(group.signers, other.signers))

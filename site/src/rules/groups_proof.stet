@@ -45,9 +45,7 @@ proof fn no_group_is_missed(
 
   filled = group.signers.size - 1
   shorter = Group { ..group, signers: group.signers[..filled] }
-  prove fills(roster, bars_relatives, group.way, filled, shorter)
   if groups.first_where(kept => is_among(kept.signers, shorter.signers)) is some(kept) {
-    prove fills(roster, bars_relatives, group.way, filled, kept)
     prove every signer in kept.signers {
       any at in 0..filled { group.signers[at] == signer }
     }

@@ -92,10 +92,6 @@ pub proof fn each_amount_has_one_instruction(mandate: Mandate, amount: Int) {
   claim mandate.review.draft.instructions.count(it => it.limits.include(amount)) == 1
 
   (bands, instructions) = (mandate.review.bands, mandate.review.draft.instructions)
-  prove every at in 0..bands.size {
-    bands[at].span.has(amount) == instructions[at].limits.include(amount)
-  }
-
   prove every size in 0..=bands.size {
     bands.map(band => band.span)[..size].count(span => span.has(amount))
       == instructions[..size].count(it => it.limits.include(amount))

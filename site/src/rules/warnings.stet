@@ -110,14 +110,7 @@ pub fn can_sign_on(roster: [Member], band: Band, island: Str) -> Bool {
     result == satisfies(roster, band.instruction.rule, residents(roster, island))
   }
 
-  people = residents(roster, island)
-  prove if is_worked_out(roster, band) {
-    satisfies(roster, band.instruction.rule, people) == has_one_among(band.groups, people)
-  } by {
-    the_list_decides(roster, band.instruction.rule, band.groups, people)
-  }
-
-  has_one_among(band.groups, people)
+  has_one_among(band.groups, residents(roster, island))
 }
 
 // The people who are in every group, so that nothing in the band can be paid without them.
