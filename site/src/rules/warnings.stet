@@ -13,12 +13,35 @@ pub type Warning =
 
 // A band that covers nothing, or that nobody can sign, has a worse fault already.
 pub fn find_warnings(review: Review) -> List<Warning> {
-  review.bands.filter(is_usable).flat_map(band => warnings_about(review, band))
+  claim every band in review.bands {
+    if is_usable(band) { warns_of(review, band, result) }
+  }
+
+  var found = List<Warning>()
+  for at, band in review.bands {
+    invariant every done in review.bands[..at] {
+      if is_usable(done) { warns_of(review, done, found) }
+    }
+
+    if is_usable(band) { found.append(warnings_about(review, band)) }
+  }
+
+  found
+}
+
+// None of the three things that the brief asks about goes unmentioned.
+spec fn warns_of(review: Review, band: Band, found: [Warning]) -> Bool {
+  at = band.number - 1
+  (if bypassed_band(review.bands, band) is some(lower) { found.has(:shortcut(at, lower)) })
+    and (if not family_groups(review.roster, band).is_empty() { found.has(:one_family(at)) })
+    and (can_sign_on(review.roster, band, review.draft.home_island()) or found.has(:crossing(at)))
 }
 
 pub fn is_usable(band: Band) -> Bool { not band.span.is_empty() and not band.groups.is_empty() }
 
 fn warnings_about(review: Review, band: Band) -> List<Warning> {
+  claim warns_of(review, band, result)
+
   at = band.number - 1
   var found = List<Warning>()
   if bypassed_band(review.bands, band) is some(lower) { found.push(:shortcut(at, lower)) }
