@@ -36,11 +36,30 @@ h1, h2, h3 { font-family: var(--font-heading) }
 }
 
 .masthead .title { display: flex; align-items: center; gap: 0.9rem }
-.masthead .title > svg { flex: none; width: 2.5rem; height: 2.5rem; color: #e9c877; stroke-width: 1.4 }
+
+.masthead .title > svg {
+  flex: none;
+  width: 2.5rem;
+  height: 2.5rem;
+  color: #e9c877;
+  stroke-width: 1.4;
+}
+
 .masthead h1 { margin: 0; font-size: 1.7rem; line-height: 1.15 }
 .masthead hgroup p { margin: 0; color: #c3dbe1 }
 
-.steps { outline: none; display: flex; flex-wrap: wrap; justify-content: space-between; align-items: center; gap: 0 1rem; padding: 0 var(--gutter); border-bottom: 1px solid var(--border); background: var(--card) }
+.steps {
+  outline: none;
+  display: flex;
+  flex-wrap: wrap;
+  justify-content: space-between;
+  align-items: center;
+  gap: 0 1rem;
+  padding: 0 var(--gutter);
+  border-bottom: 1px solid var(--border);
+  background: var(--card);
+}
+
 .steps [role=tablist] { border: 0; box-shadow: none }
 .steps [role=tab] { gap: 0.5rem; height: 3rem; font-size: 0.95rem }
 
@@ -56,7 +75,14 @@ h1, h2, h3 { font-family: var(--font-heading) }
 
 [aria-selected=true] > .step-number { background: var(--primary); color: var(--primary-foreground) }
 
-.desk { display: grid; grid-template-columns: minmax(0, 1fr); gap: 1.25rem; align-items: start; padding: 1.25rem var(--gutter) 4rem }
+.desk {
+  display: grid;
+  grid-template-columns: minmax(0, 1fr);
+  gap: 1.25rem;
+  align-items: start;
+  padding: 1.25rem var(--gutter) 4rem;
+}
+
 .pages { display: grid; grid-template-columns: minmax(0, 1fr); gap: 1rem; margin: 0; padding: 0 }
 
 @media (min-width: 64rem) {

@@ -14,7 +14,15 @@
     var(--sea);
 }
 
-.compass { position: absolute; right: 0.75rem; bottom: 0.75rem; width: 3.5rem; fill: var(--primary-text); opacity: 0.4 }
+.compass {
+  position: absolute;
+  right: 0.75rem;
+  bottom: 0.75rem;
+  width: 3.5rem;
+  fill: var(--primary-text);
+  opacity: 0.4;
+}
+
 .compass circle { fill: none; stroke: var(--primary-text); stroke-width: 0.6 }
 
 .island {
@@ -81,7 +89,14 @@ h3 small {
 .people > :global(button:hover) { background: color-mix(in srgb, var(--card) 60%, transparent) }
 .people :global(.avatar) { width: 2.5rem; height: 2.5rem; box-shadow: 0 0 0 2px var(--card) }
 .people strong { font-size: 0.875rem }
-.people small { color: var(--foreground); font-size: 0.75rem; font-weight: 400; line-height: 1.25; opacity: 0.8 }
+
+.people small {
+  color: var(--foreground);
+  font-size: 0.75rem;
+  font-weight: 400;
+  line-height: 1.25;
+  opacity: 0.8;
+}
 
 @media (max-width: 40rem) {
   .sea { padding-inline: 0.5rem }
@@ -89,4 +104,8 @@ h3 small {
   .island { padding-inline: 1.5rem }
 }
 
-.family { margin-top: 0.15rem; font-size: 0.72rem; box-shadow: inset 0 0 0 1px color-mix(in srgb, currentColor 35%, transparent) }
+.family {
+  margin-top: 0.15rem;
+  font-size: 0.72rem;
+  box-shadow: inset 0 0 0 1px color-mix(in srgb, currentColor 35%, transparent);
+}

@@ -13,7 +13,14 @@
 header { padding-bottom: 1.1rem; border-bottom: 3px double var(--foreground) }
 h2 { margin: 0.2rem 0 0.9rem; font-size: 1.9rem; line-height: 1.15 }
 h3 { margin: 0 0 0.5rem; font-size: 1.2rem; break-after: avoid }
-h4 { margin: 0.9rem 0 0.3rem; color: var(--muted-foreground); font: 600 0.8rem var(--font-sans); break-after: avoid }
+
+h4 {
+  margin: 0.9rem 0 0.3rem;
+  color: var(--muted-foreground);
+  font: 600 0.8rem var(--font-sans);
+  break-after: avoid;
+}
+
 p, ol, ul, dl, dd { margin: 0 }
 li { margin: 0 0 0.2rem }
 dl { display: flex; flex-wrap: wrap; gap: 0.4rem 2.5rem }
@@ -25,7 +32,16 @@ dd { font-weight: 600 }
 dd:empty { width: 12rem; border-bottom: 1px solid var(--input) }
 
 .band { padding-top: 1.1rem; border-top: 1px solid var(--foreground) }
-.letter { margin-inline-end: 0.3rem; padding: 0.1rem 0.5rem; border: 1.5px solid; border-radius: 4px; color: var(--primary-text); font-size: 1rem }
+
+.letter {
+  margin-inline-end: 0.3rem;
+  padding: 0.1rem 0.5rem;
+  border: 1.5px solid;
+  border-radius: 4px;
+  color: var(--primary-text);
+  font-size: 1rem;
+}
+
 .groups { columns: 19rem; column-gap: 2.25rem; padding-inline-start: 2rem }
 .groups li, .examples, .notes, .adoption { break-inside: avoid }
 
@@ -35,10 +51,22 @@ dd:empty { width: 12rem; border-bottom: 1px solid var(--input) }
 .examples :global(th:nth-child(1)) { width: 5rem }
 .examples :global(th:nth-child(2)) { width: 34% }
 .examples :global(th:nth-child(3)) { width: 4.5rem }
-.signatories :global(.specimen) { width: 30%; height: 3.1rem; border-bottom: 1px solid var(--input) }
+
+.signatories :global(.specimen) {
+  width: 30%;
+  height: 3.1rem;
+  border-bottom: 1px solid var(--input);
+}
 
 .blanks { display: grid; grid-template-columns: repeat(auto-fit, minmax(9rem, 1fr)); gap: 0 1.5rem }
-.blanks span { margin-top: 3rem; padding-top: 0.25rem; border-top: 1px solid var(--foreground); color: var(--muted-foreground); font-size: 0.8rem }
+
+.blanks span {
+  margin-top: 3rem;
+  padding-top: 0.25rem;
+  border-top: 1px solid var(--foreground);
+  color: var(--muted-foreground);
+  font-size: 0.8rem;
+}
 
 @media print {
   .document { display: block; padding: 0; border: 0; box-shadow: none }

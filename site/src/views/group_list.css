@@ -21,6 +21,14 @@ li { display: flex; align-items: center; gap: 0.4rem; margin: 0; overflow-wrap: 
 }
 
 .groups .kin { border-color: var(--warning-mark); background: var(--warning-soft) }
-.kin small { display: inline-flex; flex: none; align-items: center; gap: 0.2rem; color: var(--warning) }
+
+.kin small {
+  display: inline-flex;
+  flex: none;
+  align-items: center;
+  gap: 0.2rem;
+  color: var(--warning);
+}
+
 .reliance { gap: 0.25rem 1.25rem; color: var(--muted-foreground); font-size: 0.85rem }
 .reliance :global(svg) { flex: none }

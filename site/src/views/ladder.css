@@ -49,7 +49,16 @@ li { display: grid; grid-row: span 2; grid-template-rows: subgrid; margin: 0 }
 
 .pile:hover .slip { border-color: var(--ink) }
 .slip.saved { border: 1.5px dashed var(--ink); background: none }
-.slip svg { width: 4.5rem; height: 1.5rem; fill: none; stroke: var(--ink); stroke-width: 1.2; stroke-linecap: round; stroke-linejoin: round }
+
+.slip svg {
+  width: 4.5rem;
+  height: 1.5rem;
+  fill: none;
+  stroke: var(--ink);
+  stroke-width: 1.2;
+  stroke-linecap: round;
+  stroke-linejoin: round;
+}
 
 .fault {
   justify-content: center;
@@ -64,7 +73,16 @@ li { display: grid; grid-row: span 2; grid-template-rows: subgrid; margin: 0 }
 @media (max-width: 40rem) {
   .ladder { grid: none / 7rem minmax(0, 1fr); grid-auto-flow: row }
   li { grid-area: auto / span 2; grid-template: auto / subgrid }
-  .amounts { order: -1; align-content: center; padding: 0.25rem 0.5rem 0.25rem 0; border-top: 0; border-inline-end: 2px solid var(--foreground); text-align: end }
+
+  .amounts {
+    order: -1;
+    align-content: center;
+    padding: 0.25rem 0.5rem 0.25rem 0;
+    border-top: 0;
+    border-inline-end: 2px solid var(--foreground);
+    text-align: end;
+  }
+
   .pile, .fault { flex-flow: row wrap; justify-content: start; margin: 4px 0 4px 6px }
   .fault { padding: 0.5rem }
   .count { width: 100%; text-align: start }

@@ -9,12 +9,34 @@
     color-mix(in srgb, var(--land) 35%, var(--card));
 }
 
-.top, .lines { display: flex; flex-wrap: wrap; justify-content: space-between; align-items: center; gap: 0.25rem 1rem }
+.top, .lines {
+  display: flex;
+  flex-wrap: wrap;
+  justify-content: space-between;
+  align-items: center;
+  gap: 0.25rem 1rem;
+}
+
 .top strong { font: 600 1.1rem var(--font-heading) }
 .top .amount { background: var(--card) }
 .top .amount, .top input { font-size: 1.15rem; font-weight: 600 }
-.lines { min-height: 2.6rem; align-items: end; padding-bottom: 0.2rem; border-bottom: 1px solid var(--coast) }
-ul { display: flex; flex: 1 1 14rem; flex-wrap: wrap; gap: 0 1.5rem; margin: 0; padding: 0; list-style: none }
+
+.lines {
+  min-height: 2.6rem;
+  align-items: end;
+  padding-bottom: 0.2rem;
+  border-bottom: 1px solid var(--coast);
+}
+
+ul {
+  display: flex;
+  flex: 1 1 14rem;
+  flex-wrap: wrap;
+  gap: 0 1.5rem;
+  margin: 0;
+  padding: 0;
+  list-style: none;
+}
 
 li {
   margin: 0;
