@@ -71,7 +71,7 @@ fn shortcut(review: Review, higher: Band, lower: Band) -> Finding {
 
   Finding {
     title: "Some people can pay more, but not less",
-    detail: "{some_groups(review, bypassing_groups(higher, lower))} can pay {amounts(review, higher)}, but would need someone else to pay {amounts(review, lower)}.",
+    detail: "{some_groups(review, bypassing_groups(higher, lower))} can pay {amounts(review, higher)}, but would need more signatures for {amounts(review, lower)}.",
   }
 }
 

@@ -82,7 +82,7 @@ test "a shortcut is found even where the count of signatures is the same" {
 
   // Of the 15 pairs, 5 can sign under instruction 2.
   expect warnings(tab)[3]
-    == "Morag Isbister + Magnus Tait, or Morag Isbister + Priya Nair, or 8 other groups, can pay £5,001 to £20,000, but would need someone else to pay £501 to £5,000."
+    == "Morag Isbister + Magnus Tait, or Morag Isbister + Priya Nair, or 8 other groups, can pay £5,001 to £20,000, but would need more signatures for £501 to £5,000."
 }
 
 test "a crossing is found even where no one person is needed" {
