@@ -39,3 +39,9 @@ test "a way of signing reads as a sentence would" {
   expect worded([:anyone, :person("Priya Nair")]) == "Priya Nair plus any other officer"
   expect worded([:person("gone"), member]) == "a former officer plus any Committee member"
 }
+
+test "an office that two people share can be filled by either" {
+  var committee = sample().committee
+  committee.officers[4].offices.push("Treasurer")
+  expect way(committee, Way { seats: [:office("Treasurer")] }) == "any Treasurer alone"
+}

@@ -103,3 +103,16 @@ test "the largest committee gets every one of its groups printed" {
   expect Set.of(tab.texts(in_band("A", ".groups li"))).size == 252
   expect tab.count(css(".signatories tbody tr")) == 10
 }
+
+test "the mandate is headed by the details that were entered, and needs a name" {
+  tab = open_mandate()
+  tab.click("Officers")
+  fill(tab, "Account number", "77")
+  fill(tab, "Bank", "Harbour Savings")
+  tab.click("Mandate")
+  expect tab.texts(css(".document dd")) == ["Harbour Savings", "77"]
+  tab.click("Officers")
+  fill(tab, "Cooperative", "  ")
+  tab.click("Mandate")
+  expect tab.is_visible("The mandate can't be finished yet")
+}

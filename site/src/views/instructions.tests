@@ -126,3 +126,23 @@ test "the chart has a slip for each signature, and shows gaps, overlaps and shor
   fill(tab, in_card(1, "Upper limit"), "600")
   expect tab.texts(css(".ladder li"))[1] == "Overlap £501 to £599"
 }
+
+test "the controls show the rule as it stands, after Undo too" {
+  tab = open_instructions()
+  (seat, bar) =
+    (in_card(4, "Who gives signature 1 of way 1"), css("#instruction-4 [type=checkbox]"))
+  chair = tab.value(seat)
+  expect chair != tab.value(in_card(4, "Who gives signature 2 of way 1"))
+  tab.type(seat, "any officer")
+  tab.click(bar)
+  expect tab.value(seat) != chair and tab.is_checked(bar)
+  tab.click("Undo")
+  tab.click("Undo")
+  expect tab.value(seat) == chair and not tab.is_checked(bar)
+}
+
+test "a column of the chart leads to its own instruction" {
+  tab = open_instructions()
+  tab.click(css(".ladder li:nth-child(4) button"))
+  expect tab.is_focused(css("#instruction-3"))
+}

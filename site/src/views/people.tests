@@ -105,3 +105,21 @@ test "the home island comes first on the chart, even if no officer lives there" 
   fill(tab, "Home island", "Mainland")
   expect tab.texts(css(`[aria-label="Mainland"] p`)) == ["No officer lives here."]
 }
+
+test "a renamed officer keeps their offices and relatives, and gains an office that's only typed" {
+  tab = open_tab("/")
+  tab.click("Change Erlend Tait")
+  tab.type("Name", "Erlend Leask")
+  tab.type("Offices", "Harbour master")
+  tab.click("Save")
+  expect tab.texts(css(`[aria-label="Change Erlend Leask"] small`))
+    == ["Treasurer", "Committee member", "Harbour master"]
+  expect tab.is_visible("Erlend Leask is Magnus Tait's brother or sister")
+}
+
+test "a relationship is of the kind that was chosen" {
+  tab = open_tab("/")
+  tab.type("Relationship", "child")
+  relate(tab, "Priya Nair", "Callum Reid")
+  expect tab.texts(css(".ties li span")).last() == "Priya Nair is Callum Reid's child"
+}
