@@ -107,6 +107,15 @@ pub fn is_one_family(roster: [Member], group: Group) -> Bool {
 }
 
 pub fn family_groups(roster: [Member], band: Band) -> List<Group> {
+  claim if is_worked_out(roster, band) {
+    every group in band.groups {
+      result.has(group)
+        == (group.signers.size >= 2 and every one in group.signers {
+          every other in group.signers { roster[one].family == roster[other].family }
+        })
+    }
+  }
+
   claim if is_worked_out(roster, band) and band.instruction.rule.bars_relatives {
     result.is_empty()
   }
