@@ -26,7 +26,7 @@ pub view Finishing() {
       <h2>"The mandate can't be finished yet"</h2>
       <p class="muted">
         "It needs the cooperative's name, exactly one instruction for every whole amount, and a group that can sign under each. "
-        "It will appear here once you've dealt with the {form.blockers.size.with_noun("finding", "findings")} under “To mend first”."
+        "It will appear here once you've dealt with everything under “To mend first”."
       </p>
     </section>
   }

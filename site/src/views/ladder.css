@@ -1,6 +1,6 @@
 .ladder {
   display: grid;
-  grid-auto-columns: minmax(6.5rem, 1fr);
+  grid-auto-columns: minmax(6rem, 1fr);
   grid-auto-flow: column;
   grid-template-rows: minmax(5.5rem, auto) auto;
   margin: 0;
