@@ -1,5 +1,7 @@
 // Steps that several page tests take.
+import json
 import test_tabs { BrowserTab, css, open_tab }
+import ./rules/draft { Draft }
 
 pub fn add_officer(tab: BrowserTab, name: Str, island: Str, offices: Str) {
   tab.click("Add officer")
@@ -33,5 +35,20 @@ pub fn button_in_card(number: Int, text: Str) -> Text {
 pub fn open_instructions() -> BrowserTab {
   tab = open_tab("/")
   tab.click("Instructions")
+  tab
+}
+
+// The example's mandate, once its gap has been closed.
+pub fn open_mandate() -> BrowserTab {
+  tab = open_tab("/")
+  tab.click("Mandate")
+  tab.click("End instruction 1 at £500")
+  tab
+}
+
+pub fn open_draft(draft: Draft, step: Str) -> BrowserTab {
+  tab = open_tab("/")
+  tab.store(:local, "mandate", json.encode(draft))
+  tab.click(step)
   tab
 }

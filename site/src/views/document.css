@@ -71,4 +71,7 @@ dd:empty { width: 12rem; border-bottom: 1px solid var(--input) }
 @media print {
   .document { display: block; padding: 0; border: 0; box-shadow: none }
   section { margin-top: 1.4rem }
+
+  /* Paper can't scroll, and has no room beyond its margins. */
+  .document :global(div:has(> table)) { margin-inline: 0; padding-inline: 0; overflow: visible }
 }

@@ -1,18 +1,11 @@
 import json
 import test_tabs { BrowserTab, css, open_tab }
-import ../helpers { fill, in_card, open_instructions }
+import ../helpers { fill, in_card, open_instructions, open_mandate }
 import ../rules/committee { Committee, Officer }
 import ../rules/sample { sample }
 import ../rules/signing { Seat, Way }
 
 with test_tabs
-
-fn open_mandate() -> BrowserTab {
-  tab = open_tab("/")
-  tab.click("Mandate")
-  tab.click("End instruction 1 at £500")
-  tab
-}
 
 fn in_band(letter: Str, selector: Str) -> Text { css("[aria-label=\"Band {letter}\"] {selector}") }
 

@@ -1,0 +1,82 @@
+import test_tabs { BrowserTab, css }
+import ../helpers { open_draft, open_mandate }
+import ../rules/committee { Committee, Officer }
+import ../rules/sample { sample }
+import ../rules/signing { Seat, Way }
+
+with test_tabs
+
+// The branch acts on these words, so a change to this file needs reading as a clerk would read it.
+const sample_mandate: Str = embed "golden/sample_mandate.txt"
+
+// A4, less the margins in style.css.
+const sheet_width = 688
+
+fn line() -> Text {
+  css(".document :is(h2, h3, h4, p, dl > div, li, tr, .blanks span)")
+}
+
+fn start_printing(tab: BrowserTab) {
+  tab.resize(sheet_width, 1000)
+  tab.set_printing(true)
+}
+
+fn expect_fits_the_sheet(tab: BrowserTab) {
+  for box in tab.bounding_boxes(line()) {
+    expect box.x >= 0.0 and box.x + box.width <= F64(sheet_width) and box.height >= 10.0
+  }
+
+  expect not tab.overflows_horizontally(css("html"))
+}
+
+test "the directions ask for a whole group, round up, and count each person once" {
+  expect open_mandate().texts(css(".document > section:first-of-type li")) == [
+    "Find the band for its amount, after rounding up to a whole amount. Every whole amount is in exactly one band, and each band includes both its limits.",
+    "Pay it only if everyone in one of that band's groups has signed. Extra signatures do no harm.",
+    "Count each person once, however many offices they hold.",
+  ]
+}
+
+test "the example's mandate is right to the word, on the screen and on paper" {
+  tab = open_mandate()
+  expected = sample_mandate.lines().map(text => Text(text))
+  expect tab.texts(line()) == expected
+  start_printing(tab)
+
+  expect tab.texts(line()) == expected
+  expect_fits_the_sheet(tab)
+}
+
+test "paper gets the mandate, and none of the form around it" {
+  tab = open_mandate()
+  around = [".masthead", ".steps", ".findings", ".toast", "button.primary"]
+  for part in around { expect tab.is_visible(css(part)) }
+  start_printing(tab)
+  for part in around { expect not tab.is_visible(css(part)) }
+  expect tab.texts(css("body")) == tab.texts(css(".document"))
+}
+
+test "long names and long lists stay on the sheet" {
+  var draft = sample()
+  draft.committee = Committee {
+    officers: List.filled_by(10, at => Officer {
+      id: "{at}",
+      name: "Ratu Epenisa Rokocakobau Tuivanuavou-Nailatikau {at}",
+      island: "Taumatawhakatangihangakoauau",
+      offices: ["Assistant harbour superintendent", "Committee member"],
+    }),
+  }
+
+  draft.instructions.truncate(1)
+  draft.instructions[0].limits.end = :no_limit
+  draft.instructions[0].rule.ways = [Way { seats: List.filled(5, Seat.office("Committee member")) }]
+  tab = open_draft(draft, "Mandate")
+  start_printing(tab)
+  expect tab.texts(css(".groups li")).size == 252
+  expect_fits_the_sheet(tab)
+
+  // There's room to sign.
+  for box in tab.bounding_boxes(css("td.specimen")) {
+    expect box.width >= 100.0 and box.height >= 40.0
+  }
+}
