@@ -1,0 +1,146 @@
+#!/usr/bin/env node
+// Prints the built page to a PDF in Chromium, and reads the PDF back. A page test can apply the
+// print styles, but can't see pale ink, or what is lost when the mandate is split into sheets.
+import assert from "node:assert/strict";
+import { spawn } from "node:child_process";
+import { once } from "node:events";
+import { existsSync, mkdtempSync, readFileSync, rmSync } from "node:fs";
+import { createServer } from "node:http";
+import { tmpdir } from "node:os";
+import { extname, join } from "node:path";
+import { legibleSheets } from "./support/pdf.mjs";
+
+const types = { ".html": "text/html", ".js": "text/javascript", ".css": "text/css" };
+const server = createServer((request, response) => {
+  const file = join(process.env.SITE, request.url === "/" ? "index.html" : request.url);
+  if (!existsSync(file)) return response.writeHead(404).end();
+  response.writeHead(200, { "content-type": types[extname(file)] ?? "application/octet-stream" });
+  response.end(readFileSync(file));
+}).listen(0, "127.0.0.1");
+await once(server, "listening");
+const address = `http://127.0.0.1:${server.address().port}`;
+
+// Chromium keeps its sandbox, unless whoever runs this has turned that off for the page tests.
+const sandbox = process.env.STET_NO_BROWSER_SANDBOX === "1" ? ["--no-sandbox"] : [];
+const profile = mkdtempSync(join(tmpdir(), "mandate-"));
+const chromium = spawn(
+  process.env.CHROME_PATH || "chromium",
+  ["--headless", ...sandbox, "--remote-debugging-pipe", `--user-data-dir=${profile}`],
+  { stdio: ["ignore", "ignore", "pipe", "pipe", "pipe"] },
+);
+
+const waiting = new Map();
+let unread = "", lastId = 0, sessionId;
+chromium.stdio[4].setEncoding("utf8").on("data", (chunk) => {
+  const messages = (unread + chunk).split("\0");
+  unread = messages.pop();
+  for (const text of messages) {
+    const message = JSON.parse(text);
+    waiting.get(message.id)?.(message);
+  }
+});
+
+async function send(method, params = {}) {
+  const id = ++lastId;
+  chromium.stdio[3].write(JSON.stringify({ id, method, params, sessionId }) + "\0");
+  const { result, error } = await new Promise((resolve) => waiting.set(id, resolve));
+  assert(!error, `${method}: ${error?.message}`);
+  return result;
+}
+
+// Runs a function in the page until it gives a true value, and returns that.
+async function inPage(run, argument) {
+  const expression = `(${run})(${JSON.stringify(argument)})`;
+  for (let tries = 0; tries < 300; tries++) {
+    const { result } = await send("Runtime.evaluate", { expression, returnByValue: true });
+    if (result.value) return result.value;
+    await new Promise((resolve) => setTimeout(resolve, 100));
+  }
+  assert.fail(`the page never did this: ${expression}`);
+}
+
+const click = (label) => inPage((label) => {
+  const buttons = [...document.querySelectorAll("button")];
+  const button = buttons.find((it) => it.innerText.endsWith(label));
+  button?.click();
+  return button !== undefined;
+}, label);
+
+const squeezed = (text) => text.normalize("NFKC").replace(/\s/g, "").toLowerCase();
+
+async function expectPrinted(title, groupCount) {
+  await inPage(() => window.print = () => window.hasPrinted = true);
+  await click("Mandate");
+  await click("Print");
+  await inPage(() => window.hasPrinted);
+  const read = (selector) => inPage(
+    (selector) => [...document.querySelectorAll(selector)].map((it) => it.textContent),
+    selector,
+  );
+  assert.equal((await read(".document .groups li")).length, groupCount);
+  const shown = await read(".document :is(h2, h3, h4, p, dd, li, td, .blanks span)");
+
+  const { data } = await send("Page.printToPDF", { paperWidth: 8.27, paperHeight: 11.69 });
+  const sheets = legibleSheets(Buffer.from(data, "base64")).map(squeezed);
+  let paper = sheets.map((text, at) => {
+    const footer = squeezed(`Page ${at + 1} of ${sheets.length}`);
+    assert(text.includes(footer), `${title}: sheet ${at + 1} isn't numbered`);
+    assert(text !== footer, `${title}: sheet ${at + 1} is blank`);
+    return text.replace(footer, "");
+  }).join("");
+
+  // Each text is crossed off once, the longest first, since a short one may be part of another.
+  for (const text of shown.sort((one, other) => other.length - one.length)) {
+    assert(paper.includes(squeezed(text)), `${title}: this can't be read on the paper: ${text}`);
+    paper = paper.replace(squeezed(text), "|");
+  }
+  console.log(`${title}: all of it is on ${sheets.length} numbered sheets`);
+}
+
+// Ten officers and eight bands, in each of which any five can sign.
+function largestDraft() {
+  const count = (size, make) => Array.from({ length: size }, (_, at) => make(at));
+  const ways = count(4, () => ({ seats: count(5, () => "anyone") }));
+  const officer = (at) => ({ id: `${at}`, name: `Officer ${at}`, island: "Norra", offices: [] });
+  return {
+    details: { cooperative: "Ten Boats" },
+    committee: { officers: count(10, officer) },
+    instructions: count(8, (at) => ({
+      id: `${at}`,
+      limits: { start: "above", low: at, end: at < 7 ? "up_to" : "no_limit", high: at + 1 },
+      rule: { ways, bars_relatives: false },
+    })),
+  };
+}
+
+const limit = setTimeout(() => chromium.kill("SIGKILL"), 120_000);
+
+// Chromium's helpers share its standard error, so this waits until they've left the profile too.
+chromium.stderr.resume();
+const exited = once(chromium, "close");
+
+async function check() {
+  const { targetId } = await send("Target.createTarget", { url: "about:blank" });
+  ({ sessionId } = await send("Target.attachToTarget", { targetId, flatten: true }));
+  await send("Page.navigate", { url: `${address}/` });
+  await click("End instruction 1 at £500");
+  for (const value of ["light", "dark"]) {
+    const features = [{ name: "prefers-color-scheme", value }];
+    await send("Emulation.setEmulatedMedia", { features });
+    await expectPrinted(`The example, from a ${value} screen`, 18);
+  }
+
+  await inPage((text) => !localStorage.setItem("mandate", text), JSON.stringify(largestDraft()));
+  await send("Page.navigate", { url: `${address}/index.html` });
+  await expectPrinted("The largest mandate", 8 * 252);
+}
+
+try {
+  await Promise.race([check(), exited.then(() => assert.fail("Chromium ended or timed out"))]);
+} finally {
+  clearTimeout(limit);
+  chromium.kill();
+  await exited;
+  server.close();
+  rmSync(profile, { recursive: true, force: true, maxRetries: 5 });
+}
