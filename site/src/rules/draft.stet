@@ -31,6 +31,11 @@ pub fn Draft.blank() -> Draft {
 
 // Until an island is named, payments are taken to be made where the first officer lives.
 pub fn Draft.home_island(self) -> Text {
+  claim if @details.home_island != "" { result == @details.home_island }
+  claim if @details.home_island == "" and @committee.officers.size > 0 {
+    result == @committee.officers[0].island
+  }
+
   if not @details.home_island.is_empty() { return @details.home_island }
   first = @committee.officers.first() else return ""
   first.island

@@ -2,7 +2,7 @@
 import ./committee { Member }
 import ./groups { smallest_groups }
 import ./review { Band, Review, is_worked_out }
-import ./signing { Group, Rule, has_one_among, satisfies, the_list_decides }
+import ./signing { Group, Rule, has_one_among, is_among, is_valid, satisfies, the_list_decides }
 
 // A band is given by its position in the review.
 pub type Warning =
@@ -11,44 +11,114 @@ pub type Warning =
   | crossing(band: Int)            // The officers on the home island can't sign by themselves.
   | idle_way(band: Int, way: Int)  // The band can be signed, but never in this way.
 
+// When a warning is true. This goes by the rules and the officers, and calls none of the code that
+// looks for warnings.
+pub spec fn is_true(review: Review, warning: Warning) -> Bool {
+  (roster, bands) = (review.roster, review.bands)
+  match warning {
+    :shortcut(at, lower) => is_in_use(bands, at)
+      and is_in_use(bands, lower)
+      and bands[lower].span.first < bands[at].span.first
+      and any group in bands[at].groups {
+        not satisfies(roster, bands[lower].instruction.rule, group.signers)
+      }
+    :one_family(at) => is_in_use(bands, at)
+      and any group in bands[at].groups { are_one_family(roster, group.signers) }
+    :crossing(at) => is_in_use(bands, at)
+      and not lives_on(roster, bands[at].instruction.rule, review.draft.home_island())
+    :idle_way(at, way) => is_in_use(bands, at) and is_idle(roster, bands[at].instruction.rule, way)
+  }
+}
+
 // A band that covers nothing, or that nobody can sign, has a worse fault already.
+pub spec fn is_in_use(bands: [Band], at: Int) -> Bool {
+  0 <= at < bands.size and bands[at].span.has(bands[at].span.first) and bands[at].groups.size > 0
+}
+
+pub spec fn are_one_family(roster: [Member], people: [Int]) -> Bool {
+  people.size >= 2 and (every one in people { 0 <= one < roster.size }) and every one in people {
+    every other in people { roster[one].family == roster[other].family }
+  }
+}
+
+// Some group that satisfies the rule lives wholly on the island.
+pub spec fn lives_on(roster: [Member], rule: Rule, island: Str) -> Bool {
+  any group: Group {
+    is_valid(roster, rule, group)
+      and every signer in group.signers { roster[signer].officer.island == island }
+  }
+}
+
+pub spec fn is_idle(roster: [Member], rule: Rule, way: Int) -> Bool {
+  0 <= way < rule.ways.size and every group: Group {
+    if is_valid(roster, rule, group) { group.way != rule.ways[way] }
+  }
+}
+
+// A band that's a shortcut past several others gets one warning for them all.
+pub spec fn is_given(found: [Warning], warning: Warning) -> Bool {
+  match warning {
+    :shortcut(at, _) => any given in found { given is :shortcut(band, _) and band == at }
+    else => found.has(warning)
+  }
+}
+
+spec fn Warning.band(self) -> Int {
+  match self {
+    :shortcut(at, _) | :one_family(at) | :crossing(at) | :idle_way(at, _) => at
+  }
+}
+
+// There's no false alarm, and nothing goes unmentioned.
 pub fn find_warnings(review: Review) -> List<Warning> {
-  claim every band in review.bands {
-    if is_usable(band) { warns_of(review, band, result) }
+  claim every warning in result { is_true(review, warning) }
+  claim every warning: Warning {
+    if is_true(review, warning) { is_given(result, warning) }
   }
 
   var found = List<Warning>()
   for at, band in review.bands {
-    invariant every done in review.bands[..at] {
-      if is_usable(done) { warns_of(review, done, found) }
+    invariant every warning in found { is_true(review, warning) }
+    invariant every warning: Warning {
+      if is_true(review, warning) and warning.band() < at { is_given(found, warning) }
     }
 
-    if is_usable(band) { found.append(warnings_about(review, band)) }
+    if is_usable(band) { found.append(warnings_about(review, at)) }
   }
 
   found
 }
 
-// None of the three things that the brief asks about goes unmentioned.
-spec fn warns_of(review: Review, band: Band, found: [Warning]) -> Bool {
-  at = band.number - 1
-  (if bypassed_band(review.bands, band) is some(lower) { found.has(:shortcut(at, lower)) })
-    and (if not family_groups(review.roster, band).is_empty() { found.has(:one_family(at)) })
-    and (can_sign_on(review.roster, band, review.draft.home_island()) or found.has(:crossing(at)))
-}
-
 pub fn is_usable(band: Band) -> Bool { not band.span.is_empty() and not band.groups.is_empty() }
 
-fn warnings_about(review: Review, band: Band) -> List<Warning> {
-  claim warns_of(review, band, result)
+fn warnings_about(review: Review, at: Int) -> List<Warning> {
+  proved require is_in_use(review.bands, at)
+  claim every warning in result { is_true(review, warning) }
+  claim every warning: Warning {
+    if is_true(review, warning) and warning.band() == at { is_given(result, warning) }
+  }
 
-  at = band.number - 1
+  proof bypasses_is_exact(review, at)
+  band = review.bands[at]
   var found = List<Warning>()
   if bypassed_band(review.bands, band) is some(lower) { found.push(:shortcut(at, lower)) }
   if not family_groups(review.roster, band).is_empty() { found.push(:one_family(at)) }
   if not can_sign_on(review.roster, band, review.draft.home_island()) { found.push(:crossing(at)) }
-  for way in idle_ways(review.roster, band.instruction.rule) { found.push(:idle_way(at, way)) }
-  found
+  found + idle_ways(review.roster, band.instruction.rule).map(way => Warning.idle_way(at, way))
+}
+
+proof fn bypasses_is_exact(review: Review, at: Int) {
+  require is_in_use(review.bands, at)
+  claim every lower in 0..review.bands.size {
+    is_true(review, :shortcut(at, lower)) == bypasses(review.bands[at], review.bands[lower])
+  }
+
+  prove every lower in review.bands {
+    every group in review.bands[at].groups {
+      satisfies(review.roster, lower.instruction.rule, group.signers)
+        == has_one_among(lower.groups, group.signers)
+    }
+  }
 }
 
 // The fewest signatures that will do, or 0 if nobody can sign.
@@ -61,6 +131,13 @@ pub fn fewest_signatures(band: Band) -> Int {
 
 // The groups that can sign for `higher`, but would need more signatures for `lower`.
 pub fn bypassing_groups(higher: Band, lower: Band) -> List<Group> {
+  claim every group: Group {
+    result.has(group)
+      == (higher.groups.has(group) and every other in lower.groups {
+        any signer in other.signers { not group.signers.has(signer) }
+      })
+  }
+
   higher.groups.filter(group => not has_one_among(lower.groups, group.signers))
 }
 
@@ -74,7 +151,7 @@ pub fn bypasses(higher: Band, lower: Band) -> Bool {
 // needs the most signatures, and of those the last.
 pub fn bypassed_band(bands: [Band], higher: Band) -> Int? {
   claim (result is none) == every lower in bands { not bypasses(higher, lower) }
-  claim if result is some(at) { bypasses(higher, bands[at]) }
+  claim if result is some(at) { 0 <= at < bands.size and bypasses(higher, bands[at]) }
 
   var found: Int? = none, most = 0
   for at, lower in bands {
@@ -100,8 +177,43 @@ pub proof fn no_shortcut_is_missed(roster: [Member], higher: Band, lower: Band, 
   the_list_decides(roster, lower.instruction.rule, lower.groups, people)
 }
 
+// The brief's own words: a larger payment that needs fewer signatures is always a shortcut.
+pub proof fn fewer_signatures_is_a_shortcut(review: Review, at: Int, lower: Int, few: Group) {
+  require is_in_use(review.bands, at) and is_in_use(review.bands, lower)
+  require review.bands[lower].span.first < review.bands[at].span.first
+  require review.bands[at].groups.has(few)
+  require every group in review.bands[lower].groups { few.signers.size < group.signers.size }
+  claim is_true(review, :shortcut(at, lower))
+
+  band = review.bands[lower]
+  the_list_decides(review.roster, band.instruction.rule, band.groups, few.signers)
+  if band.groups.first_where(group => is_among(group.signers, few.signers)) is some(group) {
+    pigeonhole(group.signers, signer => signer, few.signers)
+  }
+}
+
+// With no warning, a family can make a payment only if one of them could make it alone.
+pub proof fn no_family_pays_unnoticed(review: Review, at: Int, family: [Int]) {
+  require is_in_use(review.bands, at) and are_one_family(review.roster, family)
+  require satisfies(review.roster, review.bands[at].instruction.rule, family)
+  require not is_true(review, :one_family(at))
+  claim any one in family {
+    satisfies(review.roster, review.bands[at].instruction.rule, [one])
+  }
+
+  band = review.bands[at]
+  the_list_decides(review.roster, band.instruction.rule, band.groups, family)
+  if band.groups.first_where(group => is_among(group.signers, family)) is some(group) {
+    prove not are_one_family(review.roster, group.signers)
+    prove group.signers.size == 1
+    prove satisfies(review.roster, band.instruction.rule, [group.signers[0]])
+  }
+}
+
 // One person signing alone isn't a family.
 pub fn is_one_family(roster: [Member], group: Group) -> Bool {
+  claim result == are_one_family(roster, group.signers)
+
   group.signers.size >= 2
     and group.signers.all(signer => roster[signer].family == roster[group.signers[0]].family)
 }
@@ -116,6 +228,7 @@ pub fn family_groups(roster: [Member], band: Band) -> List<Group> {
     }
   }
 
+  claim every group in result { band.groups.has(group) }
   claim if is_worked_out(roster, band) and band.instruction.rule.bars_relatives {
     result.is_empty()
   }
@@ -140,6 +253,7 @@ pub fn residents(roster: [Member], island: Str) -> List<Int> {
 pub fn can_sign_on(roster: [Member], band: Band, island: Str) -> Bool {
   claim if is_worked_out(roster, band) {
     result == satisfies(roster, band.instruction.rule, residents(roster, island))
+      and result == lives_on(roster, band.instruction.rule, island)
   }
 
   has_one_among(band.groups, residents(roster, island))
@@ -147,12 +261,19 @@ pub fn can_sign_on(roster: [Member], band: Band, island: Str) -> Bool {
 
 // The people who are in every group, so that nothing in the band can be paid without them.
 pub fn indispensable(band: Band) -> List<Int> {
+  claim every person: Int {
+    result.has(person)
+      == (band.groups.size > 0 and every group in band.groups { group.signers.has(person) })
+  }
+
   first = band.groups.first() else return []
   first.signers.filter(signer => band.groups.all(group => group.signers.has(signer)))
 }
 
 // The positions of the ways whose seats these officers can't fill.
 fn idle_ways(roster: [Member], rule: Rule) -> List<Int> {
+  claim every way: Int { result.has(way) == is_idle(roster, rule, way) }
+
   var found = List<Int>()
   for at, way in rule.ways {
     if smallest_groups(roster, Rule { ..rule, ways: [way] }).is_empty() { found.push(at) }

@@ -1,4 +1,4 @@
-import ./committee { Tie }
+import ./committee { Committee, Officer, Tie }
 import ./draft { Draft }
 import ./sample { sample }
 import ./signing { Seat, Way }
@@ -64,4 +64,39 @@ test "only those in every group are indispensable" {
 test "a way that asks for a vacant office is idle" {
   draft = with_ways(sample(), 0, [[:office("Secretary")], [:office("Auditor")]])
   expect find_warnings(Review(draft)).first() == Warning.idle_way(0, 1)
+}
+
+test "a way that only relatives could fill is idle once they're barred" {
+  var draft = sample()
+  expect not find_warnings(Review(draft)).any(it => it is :idle_way(_, _))
+  draft.instructions[1].rule.bars_relatives = true
+  expect find_warnings(Review(draft)).filter(it => it is :idle_way(_, _)) == [:idle_way(1, 1)]
+}
+
+test "among 252 groups, one family's is noticed, and none is imagined" {
+  var draft = with_ways(sample(), 0, [List.filled(5, Seat.anyone)])
+  draft.instructions.truncate(1)
+  draft.committee = Committee {
+    officers: List.filled_by(10, at => Officer {
+      id: "{at}",
+      name: "Officer {at}",
+      island: "Haldersay",
+      offices: [],
+    }),
+  }
+
+  for at in 5..9 {
+    expect find_warnings(Review(draft)).is_empty()
+    draft.committee.ties.push(Tie { one: "{at}", kinship: :cousin, other: "9" })
+  }
+
+  expect find_warnings(Review(draft)) == [:one_family(0)]
+}
+
+test "with no home island named, it's the first officer's" {
+  var draft = sample()
+  draft.details.home_island = ""
+  draft.committee.officers.reverse()
+  expect draft.home_island() == "Selkie Holm"
+  expect find_warnings(Review(draft)).count(it => it is :crossing(_)) == 4
 }

@@ -124,6 +124,12 @@ test "barring relatives trades the family's finding for a crossing" {
   tab = open_tab("/")
   tab.click("Bar relatives in instruction 2")
   expect warnings(tab)[0] == "Paying £501 to £5,000 depends on a boat"
+
+  // The Chair and the Secretary are mother and daughter.
+  expect warnings(tab)[2..4] == [
+    "One way to sign for £501 to £5,000 can't be used",
+    "Every group for “The Chair plus the Secretary” has relatives in it, who may not sign together.",
+  ]
 }
 
 test "a double click makes one repair" {
