@@ -2,6 +2,8 @@
 import json { Json }
 import ./names { distinct, is_same_name }
 
+part committee_proof
+
 pub const max_officers = 10
 
 pub type Name = Text where not it.is_blank(), "can't be blank"
@@ -96,6 +98,20 @@ fn merged(family: [Int], kept: Int, dropped: Int) -> List<Int> {
   family.map(number => if number == dropped { kept } else { number })
 }
 
+// Some people, by their ids, who are set apart from everyone else.
+pub spec data Side { ids: List<Text> }
+
+pub spec fn parts_no_relatives(side: Side, ties: [Tie]) -> Bool {
+  every tie in ties { side.ids.has(tie.one) == side.ids.has(tie.other) }
+}
+
+// A chain of relationships joins two people: they can't be set apart without parting relatives.
+pub spec fn are_family(ties: [Tie], one: Str, other: Str) -> Bool {
+  every side: Side {
+    if parts_no_relatives(side, ties) { side.ids.has(one) == side.ids.has(other) }
+  }
+}
+
 // An officer with the number of their family. The rules know a member by their place in the roster.
 pub data Member { officer: Officer, family: Int }
 
@@ -105,7 +121,22 @@ pub fn Committee.roster(self) -> List<Member> {
     member.officer == @officers[at] and member.family == @families()[at]
   }
 
+  claim every one in result {
+    every other in result {
+      (one.family == other.family) == are_family(@ties, one.officer.id, other.officer.id)
+    }
+  }
+
   family = @families()
+  prove every one in 0..family.size {
+    every other in 0..family.size {
+      (family[one] == family[other]) == are_family(@ties, @officers[one].id, @officers[other].id)
+    }
+  } by {
+    numbered_alike_are_family(self, family, one, other)
+    family_are_numbered_alike(self, family, one, other)
+  }
+
   List.filled_by(@officers.size, at => Member { officer: @officers[at], family: family[at] })
 }
 

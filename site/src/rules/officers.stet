@@ -1,7 +1,9 @@
 // Changes to a draft's officers and their relationships.
-import ./committee { Name, Officer, Tie, max_officers }
+import ./committee { Name, Officer, Side, Tie, are_family, max_officers, parts_no_relatives }
 import ./draft { Draft }
 import ./names { capitalized, distinct, is_same_name, respelled, tidy }
+
+part officers_proof
 
 const usual_offices: List<Text> = [
   "Chair", "Vice-chair", "Secretary", "Treasurer", "Committee member", "Manager",
@@ -49,15 +51,51 @@ pub fn held_offices(draft: Draft) -> List<Text> {
 
 // A family doesn't end when one of them leaves office, so their relatives stay related.
 pub fn remove_officer(edit draft: Draft, id: Str) {
-  relatives = distinct(draft.committee.ties.filter_map(tie => other_end(tie, id)))
-  draft.committee.ties.retain(tie => other_end(tie, id) is none)
-  draft.committee.officers.retain(officer => officer.id != id)
-  for at in 1..relatives.size {
-    (one, other) = (relatives[at - 1], relatives[at])
-    if not draft.committee.ties.any(tie => other_end(tie, one) == other) {
-      draft.committee.ties.push(Tie { one, kinship: :relative, other })
+  claim draft.committee.officers == old draft.committee.officers.filter(it => it.id != id)
+  claim draft.details == old draft.details and draft.instructions == old draft.instructions
+
+  // Relatives who were barred from signing together still are, and nobody else is.
+  claim every one in draft.committee.officers {
+    every other in draft.committee.officers {
+      are_family(draft.committee.ties, one.id, other.id)
+        == are_family(old draft.committee.ties, one.id, other.id)
     }
   }
+
+  draft.committee.ties = ties_without(draft.committee.ties, id)
+  draft.committee.officers.retain(officer => officer.id != id)
+}
+
+// Each of this person's relatives is tied to the next in their place.
+fn ties_without(ties: [Tie], id: Str) -> List<Tie> {
+  claim every one: Text {
+    every other: Text {
+      if one != id and other != id {
+        are_family(result, one, other) == are_family(ties, one, other)
+      }
+    }
+  }
+
+  relatives = ties.filter_map(tie => other_end(tie, id))
+  var kept = ties.filter(tie => other_end(tie, id) is none)
+  for at in 1..relatives.size {
+    invariant is_bridged(ties, id, relatives, at, kept)
+
+    (one, other) = (relatives[at - 1], relatives[at])
+    if one != other and not kept.any(tie => other_end(tie, one) == other) {
+      kept.push(Tie { one, kinship: :relative, other })
+    }
+  }
+
+  prove every one: Text {
+    every other: Text {
+      if one != id and other != id { are_family(kept, one, other) == are_family(ties, one, other) }
+    }
+  } by {
+    families_are_kept(ties, id, relatives, kept, one, other)
+  }
+
+  kept
 }
 
 // Two people have one relationship, so this replaces any that they had.

@@ -1,5 +1,8 @@
 import ./committee { shared_families }
+import ./instructions { any_two }
+import ./review { Review }
 import ./sample { sample }
+import ./signing { Rule }
 
 test "a known island or office keeps its spelling, and an office is held once" {
   var draft = sample()
@@ -46,6 +49,28 @@ test "two officers stay one family when the one who linked them leaves" {
   add_tie(edit draft, Tie { one: "Priya Nair", kinship: :partner, other: "Magnus Tait" })
   remove_officer(edit draft, "Magnus Tait")
   expect shared_families(draft.committee.roster()) == [[0, 2], [1, 3]]
+}
+
+test "four relatives of one officer are still barred from signing together once she leaves" {
+  var draft = sample()
+  draft.committee.ties = ["Morag Isbister", "Erlend Tait", "Inga Isbister", "Magnus Tait"].map(
+    other => Tie { one: "Priya Nair", kinship: :cousin, other }
+  )
+  draft.instructions[1].rule = Rule { ways: [any_two()], bars_relatives: true }
+  remove_officer(edit draft, "Priya Nair")
+  expect shared_families(draft.committee.roster()) == [[0, 1, 2, 3]]
+  expect Review(draft).decide(900, [0, 1, 2, 3]) is :refuse(1)
+  expect Review(draft).decide(900, [3, 4]) is :pay(1, _)
+}
+
+// A file that's opened can have such an id, and can give a pair two relationships.
+test "a relative whose id is empty, or who is related twice over, stays in the family" {
+  var draft = sample()
+  save_officer(edit draft, Entry { id: "", name: "Ana Leask", island: "Norra" })
+  draft.committee.ties.push(Tie { one: "", kinship: :cousin, other: "Magnus Tait" })
+  draft.committee.ties.push(Tie { one: "Magnus Tait", kinship: :in_law, other: "" })
+  remove_officer(edit draft, "Magnus Tait")
+  expect shared_families(draft.committee.roster()) == [[0, 2], [1, 5]]
 }
 
 test "a pair's new relationship replaces their old one" {
