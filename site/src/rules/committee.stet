@@ -115,17 +115,23 @@ pub spec fn are_family(ties: [Tie], one: Str, other: Str) -> Bool {
 // An officer with the number of their family. The rules know a member by their place in the roster.
 pub data Member { officer: Officer, family: Int }
 
+pub spec fn is_roster_of(committee: Committee, roster: [Member]) -> Bool {
+  roster.size == committee.officers.size
+    and (every at, member in roster { member.officer == committee.officers[at] })
+    and every one in roster {
+      every other in roster {
+        (one.family == other.family) == are_family(committee.ties, one.officer.id, other.officer.id)
+      }
+    }
+}
+
 pub fn Committee.roster(self) -> List<Member> {
   claim result.size == @officers.size
   claim every at, member in result {
     member.officer == @officers[at] and member.family == @families()[at]
   }
 
-  claim every one in result {
-    every other in result {
-      (one.family == other.family) == are_family(@ties, one.officer.id, other.officer.id)
-    }
-  }
+  claim is_roster_of(self, result)
 
   family = @families()
   prove every one in 0..family.size {

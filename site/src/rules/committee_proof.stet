@@ -43,7 +43,7 @@ proof fn family_are_numbered_alike(committee: Committee, family: [Int], one: Int
   prove parts_no_relatives(side, committee.ties)
 }
 
-proof fn ids_differ(committee: Committee) {
+pub proof fn ids_differ(committee: Committee) {
   claim every i, one in committee.officers {
     every j, other in committee.officers { i == j or one.id != other.id }
   }

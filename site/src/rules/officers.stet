@@ -16,6 +16,17 @@ pub type Refusal = no_name | name_taken(Text) | no_island | too_many
 
 // Adds the officer, or replaces the one who has this id.
 pub fn save_officer(edit draft: Draft, entry: Entry) {
+  claim if fails { identical(draft, old draft) }
+  claim draft.details == old draft.details and draft.instructions == old draft.instructions
+  claim draft.committee.ties == old draft.committee.ties
+  claim every officer: Officer {
+    if officer.id != entry.id {
+      draft.committee.officers.has(officer) == (old draft.committee.officers).has(officer)
+    }
+  }
+
+  claim if succeeds { draft.committee.officers.any(it => it.id == entry.id) }
+
   others = draft.committee.officers.filter(officer => officer.id != entry.id)
   name = Name.of(tidy(entry.name)) else fail Refusal.no_name
   if others.first_where(officer => is_same_name(officer.name, name)) is some(namesake) {
@@ -100,6 +111,16 @@ fn ties_without(ties: [Tie], id: Str) -> List<Tie> {
 
 // Two people have one relationship, so this replaces any that they had.
 pub fn add_tie(edit draft: Draft, tie: Tie) {
+  claim every it: Tie {
+    draft.committee.ties.has(it)
+      == if (it.one, it.other) == (tie.one, tie.other)
+          or (it.other, it.one) == (tie.one, tie.other) {
+            it == tie
+          } else {
+            (old draft.committee.ties).has(it)
+          }
+  }
+
   draft.committee.ties.retain(it => other_end(it, tie.one) != tie.other)
   draft.committee.ties.push(tie)
 }

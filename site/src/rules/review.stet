@@ -1,9 +1,9 @@
 // What a draft comes to: who can sign under each instruction, and what covers each amount.
 import ./amounts { Span, Stretch, covering, divide, is_division }
-import ./committee { Member, Officer }
+import ./committee { Committee, Member, Officer, are_family, ids_differ, is_roster_of }
 import ./draft { Draft, Instruction }
 import ./groups { smallest_groups }
-import ./signing { Group, are_smallest, is_among, is_valid, satisfies, the_list_decides }
+import ./signing { Group, Rule, are_smallest, is_among, is_valid, satisfies, the_list_decides }
 
 // An instruction, worked out. The form calls it by its `number`, which counts from 1.
 pub data Band { key number: Int, instruction: Instruction, span: Span, groups: List<Group> }
@@ -14,6 +14,7 @@ pub type Review {
   pub readonly bands: List<Band>,
   pub readonly stretches: List<Stretch>,
 }
+  claim is_roster_of(@draft.committee, @roster)
   claim @bands.size == @draft.instructions.size
   claim every at, band in @bands {
     band.number == at + 1 and band.instruction == @draft.instructions[at]
@@ -71,4 +72,37 @@ pub fn Review.decide(self, amount: Int, people: [Int]) -> Verdict {
   proof the_list_decides(@roster, band.instruction.rule, band.groups, people)
   group = band.groups.first_where(it => is_among(it.signers, people)) else return :refuse(at)
   :pay(at, group)
+}
+
+// Money leaves only as the secretary's own entries allow. This names nothing that's worked out from
+// them, and none of the helpers that the search for groups shares with its claims.
+pub proof fn a_payment_follows_the_draft(review: Review, amount: Int, people: [Int]) {
+  claim if review.decide(amount, people) is :pay(at, group) {
+    0 <= at < review.draft.instructions.size
+      and review.draft.instructions[at].limits.include(amount)
+      and is_signed(review.draft.committee, review.draft.instructions[at].rule, group, people)
+  }
+
+  ids_differ(review.draft.committee)
+}
+
+// Each seat has the signature of a different officer who may give it, and barred relatives don't
+// sign together.
+pub spec fn is_signed(committee: Committee, rule: Rule, group: Group, people: [Int]) -> Bool {
+  (officers, signers) = (committee.officers, group.signers)
+  rule.ways.has(group.way)
+    and signers.size == group.way.seats.size
+    and (every signer in signers { people.has(signer) and 0 <= signer < officers.size })
+    and (every at, seat in group.way.seats {
+      (if seat is :office(title) { officers[signers[at]].offices.has(title) })
+        and (if seat is :person(id) { officers[signers[at]].id == id })
+    })
+    and every later, one in signers {
+      every earlier in 0..later {
+        officers[one].id != officers[signers[earlier]].id
+          and if rule.bars_relatives {
+            not are_family(committee.ties, officers[one].id, officers[signers[earlier]].id)
+          }
+      }
+    }
 }

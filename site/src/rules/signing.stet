@@ -19,6 +19,13 @@ pub data Rule is Json { ways: List<Way>, bars_relatives: Bool } where 1 <= ways.
 pub data Group { way: Way, signers: List<Int> }
 
 pub fn may_fill(officer: Officer, seat: Seat) -> Bool {
+  claim if seat == :anyone { result }
+  claim if seat is :office(title) {
+    result == any held in officer.offices { held == title }
+  }
+
+  claim if seat is :person(id) { result == (id == officer.id) }
+
   match seat {
     :anyone => true
     :office(title) => officer.offices.has(title)
@@ -53,7 +60,13 @@ pub spec fn is_seated(roster: [Member], bars_relatives: Bool, group: Group) -> B
     }
 }
 
-pub fn is_among(signers: [Int], people: [Int]) -> Bool { signers.all(signer => people.has(signer)) }
+pub fn is_among(signers: [Int], people: [Int]) -> Bool {
+  claim result == every signer in signers {
+    any person in people { person == signer }
+  }
+
+  signers.all(signer => people.has(signer))
+}
 
 // The list is right, and it's complete.
 pub spec fn are_smallest(roster: [Member], rule: Rule, groups: [Group]) -> Bool {
