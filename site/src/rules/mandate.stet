@@ -1,7 +1,8 @@
 // When a draft is fit to give to the bank. The page can only print a Mandate, and `finish` is the
 // only way to get one.
-import ./amounts { Span, Stretch }
+import ./amounts { Span, Stretch, is_true_of }
 import ./review { Band, Review }
+import ./signing { Group, is_valid }
 
 // Something that has to be mended first. A band is given by its position in the review.
 pub type Blocker =
@@ -27,8 +28,44 @@ pub spec fn bands_with(bands: [Band], amount: Int) -> Int {
   bands.map(band => band.span).count(span => span.has(amount))
 }
 
+// What it means for a blocker to be true of a draft.
+pub spec fn is_true(review: Review, blocker: Blocker) -> Bool {
+  bands = review.bands
+  match blocker {
+    :gap(span) => not span.is_empty() and every amount: Int {
+      if span.has(amount) { bands_with(bands, amount) == 0 }
+    }
+    :overlap(stretch) =>
+      stretch.covered_by.size > 1 and is_true_of(bands.map(band => band.span), stretch)
+    :backward(at) => 0 <= at < bands.size and every amount: Int { not bands[at].span.has(amount) }
+    :unsignable(at) => 0 <= at < bands.size and every group: Group {
+      not is_valid(review.roster, bands[at].instruction.rule, group)
+    }
+    :no_name => review.draft.details.cooperative.is_blank()
+  }
+}
+
+// Each amount that's in no band is in a gap that was found, and each that's in several, an overlap.
+pub spec fn names_each_amount(bands: [Band], found: [Blocker]) -> Bool {
+  every amount: Int {
+    if amount >= 1 and bands_with(bands, amount) != 1 {
+      any blocker in found {
+        (blocker is :gap(span) and span.has(amount))
+          or (blocker is :overlap(stretch) and stretch.span.has(amount))
+      }
+    }
+  }
+}
+
 pub fn find_blockers(review: Review) -> List<Blocker> {
   claim result.is_empty() == is_complete(review)
+  claim every blocker in result { is_true(review, blocker) }
+  claim names_each_amount(review.bands, result)
+  claim every blocker: Blocker {
+    if blocker is :backward(_) | :unsignable(_) | :no_name and is_true(review, blocker) {
+      result.has(blocker)
+    }
+  }
 
   var found = amount_blockers(review) + band_blockers(review.bands)
   if review.draft.details.cooperative.is_blank() { found.push(:no_name) }
@@ -37,11 +74,17 @@ pub fn find_blockers(review: Review) -> List<Blocker> {
 
 fn amount_blockers(review: Review) -> List<Blocker> {
   claim result.is_empty() == covers_each_amount_once(review.bands)
+  claim every blocker in result { is_true(review, blocker) }
+  claim names_each_amount(review.bands, result)
 
   var found = List<Blocker>()
   for at, stretch in review.stretches {
     invariant found.is_empty()
       == every done in 0..at { review.stretches[done].covered_by.size == 1 }
+    invariant every blocker in found { is_true(review, blocker) }
+    invariant every done in review.stretches[..at] {
+      done.covered_by.size == 1 or found.has(:gap(done.span)) or found.has(:overlap(done))
+    }
 
     if stretch.covered_by.is_empty() { found.push(:gap(stretch.span)) }
     if stretch.covered_by.size > 1 { found.push(:overlap(stretch)) }
@@ -58,6 +101,13 @@ fn amount_blockers(review: Review) -> List<Blocker> {
 fn band_blockers(bands: [Band]) -> List<Blocker> {
   claim result.is_empty()
     == every band in bands { not band.span.is_empty() and not band.groups.is_empty() }
+  claim every blocker: Blocker {
+    result.has(blocker) == match blocker {
+      :backward(at) => 0 <= at < bands.size and bands[at].span.is_empty()
+      :unsignable(at) => 0 <= at < bands.size and bands[at].groups.is_empty()
+      else => false
+    }
+  }
 
   var found = List<Blocker>()
   for at, band in bands {
