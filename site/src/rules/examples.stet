@@ -15,6 +15,10 @@ pub fn worked_examples(review: Review, band: Band) -> List<Example> {
     example.verdict == review.decide(example.amount, example.people)
   }
 
+  claim if not band.span.is_empty() {
+    every example in result { band.span.has(example.amount) }
+  }
+
   (accepted(band) + refused(review, band)).map(payment => Example {
     amount: payment.amount,
     people: payment.people,
@@ -23,6 +27,10 @@ pub fn worked_examples(review: Review, band: Band) -> List<Example> {
 }
 
 fn accepted(band: Band) -> List<Payment> {
+  claim if not band.span.is_empty() {
+    every it in result { band.span.has(it.amount) }
+  }
+
   first = band.groups.first() else return []
   last = band.groups[band.groups.size - 1]
   lowest = Payment { amount: band.span.first, people: first.signers }
@@ -32,6 +40,10 @@ fn accepted(band: Band) -> List<Payment> {
 
 // One of each kind of mistake that a clerk could make in this band.
 fn refused(review: Review, band: Band) -> List<Payment> {
+  claim if not band.span.is_empty() {
+    every it in result { band.span.has(it.amount) }
+  }
+
   var found = List<Payment>()
   if just_over_the_limit(review, band) is some(people) {
     found.push(Payment { amount: band.span.first, people })
@@ -96,6 +108,8 @@ fn first_refused(band: Band, groups: [Group]) -> List<Int>? {
 
 // An amount well inside the span, which is a round number if there's room for one.
 fn middle(span: Span) -> Int {
+  claim span.is_empty() or span.has(result)
+
   exact = (span.first + (span.last else max(span.first * 4, 2000))) / 2
   var unit = 1
   while unit * 100 <= exact { unit *= 10 }

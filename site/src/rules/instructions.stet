@@ -24,9 +24,18 @@ pub fn add_instruction(edit draft: Draft, id: Str) -> Int? {
   top.covered_by[0]
 }
 
+// The instructions are as they were, with one among them for just these amounts.
+pub spec fn has_one_more(before: [Instruction], span: Span, after: [Instruction]) -> Bool {
+  any at, added in after {
+    after.without(at) == before and (span.is_empty() or added.limits.span() == span)
+  }
+}
+
 // Adds an instruction for these amounts, before the first that's for larger ones.
 pub fn insert_instruction(edit draft: Draft, id: Str, span: Span) {
   require draft.instructions.size < max_instructions
+  claim draft.committee == old draft.committee and draft.details == old draft.details
+  claim has_one_more(old draft.instructions, span, draft.instructions)
 
   next = draft.instructions.find_where(it => it.limits.span().first > span.first)
   draft.instructions.insert(next else draft.instructions.size, new_instruction(id, span))

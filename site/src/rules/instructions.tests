@@ -25,3 +25,15 @@ test "an upper limit that's turned on lies above the lower one" {
   set_end(edit limits, :below)
   expect limits.span() == Span { first: 25_001, last: 99_999 }
 }
+
+test "making room at the top changes only the upper limit of the highest instruction" {
+  var draft = sample()
+  draft.instructions[0].limits.end = :up_to
+  draft.instructions.reverse()
+  var expected = copy draft.instructions
+  expected[0].limits = Limits { start: :above, low: 20_000, end: :up_to, high: 100_000 }
+  expect add_instruction(edit draft, "new") == 0
+  expect draft.instructions[..4] == expected
+  expect draft.instructions[4].rule
+    == Rule { ways: [Way { seats: [:anyone, :anyone] }], bars_relatives: false }
+}

@@ -35,7 +35,20 @@ pub fn completions(band: Band, people: [Int]) -> List<List<Int>> {
     band.groups.any(group => group.signers.all(signer => people.has(signer) or more.has(signer)))
   }
 
+  // Nobody is asked to sign again, and no group is nearer to complete.
+  claim result.is_empty() == band.groups.is_empty()
+  claim every more in result {
+    (every signer in more { not people.has(signer) }) and every group in band.groups {
+      more.size <= group.signers.count(signer => not people.has(signer))
+    }
+  }
+
   missing = band.groups.map(group => group.signers.filter(signer => not people.has(signer)))
   fewest = missing.map(more => more.size).min() else 0
+  prove every at, group in band.groups {
+    fewest <= missing[at].size
+      and missing[at].size == group.signers.count(signer => not people.has(signer))
+  }
+
   missing.filter(more => more.size == fewest)
 }

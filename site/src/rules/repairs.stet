@@ -1,8 +1,8 @@
 // Changes that the form offers to make, each of which mends one finding.
 import ./amounts { First, Last, Span, Stretch }
-import ./draft { Draft, max_instructions }
+import ./draft { Draft, Instruction, max_instructions }
 import ./groups { smallest_groups }
-import ./instructions { insert_instruction }
+import ./instructions { has_one_more, insert_instruction }
 import ./review { Review }
 import ./signing { Rule }
 
@@ -49,8 +49,35 @@ pub fn for_one_family(review: Review, band: Int) -> List<Repair> {
   if smallest_groups(review.roster, stricter).is_empty() { [] } else { [:bar_relatives(band)] }
 }
 
+// A repair does what its button says to its own instruction, and nothing else. So none of them lets
+// anyone new sign under an instruction.
+pub spec fn is_repaired(before: Instruction, at: Int, repair: Repair, after: Instruction) -> Bool {
+  (was, now) = (before.limits.span(), after.limits.span())
+  match repair {
+    :end_at(band, last) if band == at => after.rule == before.rule and every amount: Int {
+      now.has(amount) == Span { first: was.first, last }.has(amount)
+    }
+    :start_at(band, first) if band == at => after.rule == before.rule
+      and now == Span { first, last: was.last }
+    :bar_relatives(band) if band == at => after.limits == before.limits
+      and after.rule.ways == before.rule.ways
+      and after.rule.bars_relatives
+    else => after == before
+  }
+}
+
 // A new instruction gets the id `new_id`. A limit that isn't moved keeps its wording.
 pub fn apply(edit draft: Draft, repair: Repair, new_id: Str) {
+  spec before = old draft.instructions
+  claim draft.committee == old draft.committee and draft.details == old draft.details
+  claim if repair is not :cover(_) {
+    draft.instructions.size == before.size and every at, instruction in draft.instructions {
+      is_repaired(before[at], at, repair, instruction)
+    }
+  }
+
+  claim if repair is :cover(span) { has_one_more(before, span, draft.instructions) }
+
   match repair {
     :end_at(band, last) => {
       edit limits = draft.instructions[band].limits

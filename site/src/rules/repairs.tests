@@ -48,3 +48,19 @@ test "barring relatives isn't offered when only relatives can sign" {
   expect for_one_family(Review(draft), 1) == [:bar_relatives(1)]
   expect for_one_family(Review(draft), 3).is_empty()
 }
+
+test "the top band can lose its limit, and a full form isn't offered another instruction" {
+  var draft = with_limits([(:from, 1, :up_to, 10)])
+  top = Span { first: 11, last: none }
+  expect for_gap(Review(draft), top) == [:end_at(0, none), :cover(top)]
+  for at in 1..max_instructions {
+    draft.instructions.push(Instruction { ..draft.instructions[0], id: "{at}" })
+  }
+
+  expect not for_gap(Review(draft), top).has(:cover(top))
+}
+
+test "a band isn't offered an overlap to give up if it would be left with nothing" {
+  review = Review(with_limits([(:from, 1, :no_limit, 0), (:from, 1, :up_to, 10)]))
+  expect for_overlap(review, review.stretches[0]) == [:start_at(0, 11)]
+}
