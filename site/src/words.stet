@@ -12,7 +12,7 @@ pub fn money(currency: Str, amount: Int) -> Text {
 }
 
 // Reads "5000", "5,000" or "£5 000". Anything that might have a decimal mark is refused, since
-// "5.000" and "5,00" mean very different things in different places.
+// "5.000", "5,00" and "0,500" mean very different things in different places.
 pub fn read_amount(currency: Str, typed: Str) -> Limit? {
   text = tidy(typed)
   figures = (text.strip_prefix(currency) else text).trim().replace(" ", ",")
@@ -21,6 +21,7 @@ pub fn read_amount(currency: Str, typed: Str) -> Limit? {
     return none
   }
 
+  if parts.size > 1 and parts[0].starts_with("0") { return none }
   Limit.of(try figures.replace(",", "").parse_digits(10))
 }
 

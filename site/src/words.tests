@@ -14,11 +14,15 @@ expect plural("Deputy secretary") == "Deputy secretaries"
 expect plural("Member at large") == "Members at large"
 
 test "an amount may have its sign and its thousands marked" {
-  for typed in ["12500", "12,500", " £12 500 "] { expect read_amount("£", typed) == 12_500 }
+  for typed in ["12500", "12,500", " £12 500 ", "12\u{202f}500"] {
+    expect read_amount("£", typed) == 12_500
+  }
 }
 
 test "an amount that could be misread is refused" {
-  for typed in ["", "5.000", "5,00", "499.50", "-5", "5k", ",500", "1000,000", "1000000000000"] {
+  for typed in [
+    "", "5.000", "5,00", "499.50", "-5", "5k", ",500", "1000,000", "1000000000000", "0,500",
+  ] {
     expect read_amount("£", typed) is none
   }
 }

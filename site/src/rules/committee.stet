@@ -1,6 +1,6 @@
 // The officers, and the families that their relationships join them into.
 import json { Json }
-import ./names { distinct, is_same_name }
+import ./names { distinct, is_same_saved_name }
 
 part committee_proof
 
@@ -37,7 +37,7 @@ fn has_id(officers: [Officer], id: Str) -> Bool { officers.any(officer => office
 
 fn are_different(officers: [Officer]) -> Bool {
   officers.all(one => {
-    officers.count(other => one.id == other.id or is_same_name(one.name, other.name)) == 1
+    officers.count(other => one.id == other.id or is_same_saved_name(one.name, other.name)) == 1
   })
 }
 

@@ -1,13 +1,23 @@
 // The names of people, islands and offices, as someone types them.
 import unicode
 
-// Case and spacing make no difference to a name.
-pub fn is_same_name(one: Str, other: Str) -> Bool {
-  unicode.name_key(tidy(one)) == unicode.name_key(tidy(other))
+// Case and spacing make no difference to a name, and nor do characters that can't be seen.
+pub fn is_same_name(one: Str, other: Str) -> Bool { key_of(one) == key_of(other) }
+
+fn key_of(name: Str) -> Text {
+  unicode.name_key(tidy(unicode.split_where(name, unicode.is_default_ignorable).join("")))
 }
 
-// The text with one space between its words, and none round them.
-pub fn tidy(text: Str) -> Text { unicode.trim(text).words().map(word => "{word}").join(" ") }
+// What a saved draft is held to. It knows only ASCII's spaces inside a name, and has to stay that
+// way, since a stricter test would make some drafts that are already saved unreadable.
+pub fn is_same_saved_name(one: Str, other: Str) -> Bool {
+  unicode.name_key(saved_form(one)) == unicode.name_key(saved_form(other))
+}
+
+fn saved_form(text: Str) -> Text { unicode.trim(text).words().map(word => "{word}").join(" ") }
+
+// The text with one plain space between its words, and none round them.
+pub fn tidy(text: Str) -> Text { unicode.words(text).join(" ") }
 
 pub fn capitalized(text: Str) -> Text {
   if text.bytes.first() is not some('a'..='z') { return text }

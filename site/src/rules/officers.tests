@@ -34,6 +34,12 @@ test "nobody can be entered twice, but an officer can keep their own name" {
   expect draft.committee.officers.size == 6 and draft.committee.officers[1].island == "Haldersay"
 }
 
+test "nobody can be entered again by pasting their name with a space that doesn't break" {
+  var draft = sample()
+  entry = Entry { id: "new", name: "Erlend\u{a0}Tait", island: "Norra" }
+  expect save_officer(edit draft, entry) fails :name_taken("Erlend Tait")
+}
+
 test "an eleventh officer is refused, and the tenth can still be changed" {
   var draft = Draft.blank()
   for n in 1..=10 {

@@ -1,0 +1,31 @@
+test "a name that's pasted with other spaces is the same name" {
+  for pasted in [
+    "erlend  TAIT",
+    "Erlend\tTait",
+    "Erlend\u{a0}Tait",
+    "\u{3000}Erlend \u{202f}Tait",
+    "Erlend\u{200b} Tait",
+    "Er\u{ad}lend Tait",
+    "Erlend \u{200b} Tait",
+  ] {
+    expect is_same_name(pasted, "Erlend Tait")
+  }
+}
+
+test "an accent may be typed either way, but it counts" {
+  expect is_same_name("S\u{ed}le", "SI\u{301}LE")
+  expect not is_same_name("S\u{ed}le", "Sile")
+}
+
+expect not is_same_name("Erlend Tait", "Erlend Tait Jr")
+expect tidy("\u{a0}Erlend\u{a0} Tait\n") == "Erlend Tait"
+
+// Otherwise an entry that the form had let in would break the rule on saved drafts.
+test "names that a saved draft can't have together can't be entered together" (
+  one: Text,
+  other: Text,
+) {
+  for spelling in [copy other, " {one.upper_ascii()}\u{a0}", one.replace(" ", " \t")] {
+    if is_same_saved_name(one, spelling) { expect is_same_name(one, spelling) }
+  }
+}
