@@ -43,6 +43,12 @@ pub fn completions(band: Band, people: [Int]) -> List<List<Int>> {
     }
   }
 
+  // No choice that's as short is left out.
+  claim every group in band.groups {
+    lacking = group.signers.filter(signer => not people.has(signer))
+    result.has(lacking) or every more in result { more.size < lacking.size }
+  }
+
   missing = band.groups.map(group => group.signers.filter(signer => not people.has(signer)))
   fewest = missing.map(more => more.size).min() else 0
   prove every at, group in band.groups {
