@@ -2,6 +2,7 @@
 import json
 import test_tabs { BrowserTab, css, open_tab }
 import ./rules/draft { Draft }
+import ./rules/sample { sample }
 
 pub fn add_officer(tab: BrowserTab, name: Str, island: Str, offices: Str) {
   tab.click("Add officer")
@@ -51,4 +52,10 @@ pub fn open_draft(draft: Draft, step: Str) -> BrowserTab {
   tab.store(:local, "mandate", json.encode(draft))
   tab.click(step)
   tab
+}
+
+// What the browser has saved. Until the first change it has nothing, and shows the example.
+pub fn saved_draft(tab: BrowserTab) -> Draft {
+  saved = tab.stored(:local, "mandate") else return sample()
+  json.try_decode<Draft>(saved) else panic("the saved draft can't be read")
 }
