@@ -1,6 +1,7 @@
 import json
 import test_tabs { BrowserTab, css, open_tab }
-import ./helpers { add_officer, fill, in_card }
+import ./helpers { add_officer, fill, in_card, open_draft, relate, saved_draft }
+import ./rules/draft { Draft, Instruction }
 import ./rules/sample { sample }
 
 with test_tabs
@@ -78,8 +79,48 @@ test "a draft that's downloaded can be opened on another computer" {
   expect officers(other) == officers(tab) and officers(other).has("Ana Leask")
 }
 
+test "a file brings the whole draft, and undo and redo each restore all of one" {
+  tab = open_tab("/")
+  relate(tab, "Priya Nair", "Callum Reid")
+  fill(tab, "Bank", "Harbour Savings")
+  tab.click("End instruction 1 at £500")
+  tab.click("Bar relatives in instruction 2")
+  entered = saved_draft(tab)
+  tab.click("Download")
+
+  other = open_tab("/", browser: "the treasurer's")
+  open_file(other, tab.downloads()[0].text())
+  expect saved_draft(other) == entered
+  other.click("Undo")
+  expect saved_draft(other) == sample()
+  other.click("Redo")
+  expect saved_draft(other) == entered
+}
+
+test "a file or the example replaces even one changed limit only after asking" {
+  var entered = sample()
+  entered.instructions[0].limits.high = 600
+  tab = open_draft(entered, "Instructions")
+  open_file(tab, json.encode(Draft.blank()))
+  tab.click("Cancel")
+  tab.click("New")
+  tab.click("The example")
+  expect saved_draft(tab) == entered
+  tab.click("Replace")
+  expect saved_draft(tab) == sample()
+}
+
+test "the keys for undo are left to a text field that has the focus" {
+  tab = open_tab("/")
+  tab.click("End instruction 1 at £500")
+  tab.press_in("Bank", "ctrl+z")
+  expect tab.is_visible("Ready for the branch")
+}
+
 test "a file that breaks the form's rules changes nothing" {
   good = json.encode(sample())
+  more =
+    List.filled_by(5, at => json.encode(Instruction { ..sample().instructions[0], id: "{at}" }))
   for bad in [
     "Minutes of the annual meeting",
     good.replace(`"name":"Priya Nair"`, `"name":"Erlend Tait"`),
@@ -87,6 +128,7 @@ test "a file that breaks the form's rules changes nothing" {
     good.replace(`["Secretary"]`, `["Secretary","Secretary"]`),
     good.replace(`[{"office":"Treasurer"}]`, "[]"),
     good.replace(`"id":"gear"`, `"id":"boats"`),
+    good.replace(`"instructions":[`, `"instructions":[` + more.join(",") + ","),
   ] {
     tab = open_tab("/")
     open_file(tab, bad)

@@ -22,6 +22,19 @@ test "a known island or office keeps its spelling, and an office is held once" {
   }
 }
 
+test "a vacant office that an instruction asks for is filled however it's typed" {
+  var draft = sample()
+  draft.instructions[0].rule.ways[0].seats = [:office("Harbour Master")]
+  save_officer(edit draft, Entry {
+    id: "new",
+    name: "Ana",
+    island: "Norra",
+    offices: ["harbour master"],
+  })
+
+  expect Review(draft).decide(100, [6]) is :pay(0, _)
+}
+
 test "nobody can be entered twice, but an officer can keep their own name" {
   var draft = sample()
   expect save_officer(edit draft, Entry {

@@ -1,5 +1,6 @@
 import test_tabs { css, open_tab }
-import ../helpers { add_officer, fill, relate }
+import ../helpers { add_officer, fill, open_draft, relate, saved_draft }
+import ../rules/sample { sample }
 
 with test_tabs
 
@@ -122,4 +123,34 @@ test "a relationship is of the kind that was chosen" {
   tab.type("Relationship", "child")
   relate(tab, "Priya Nair", "Callum Reid")
   expect tab.texts(css(".ties li span")).last() == "Priya Nair is Callum Reid's child"
+}
+
+test "removing one of an officer's relationships leaves the others" {
+  tab = open_tab("/")
+  relate(tab, "Morag Isbister", "Priya Nair")
+  relate(tab, "Callum Reid", "Priya Nair")
+  tab.click("Remove the relationship of Morag Isbister and Priya Nair")
+  expect tab.texts(css(".ties li span")) == [
+    "Morag Isbister is Inga Isbister's parent",
+    "Erlend Tait is Magnus Tait's brother or sister",
+    "Callum Reid is Priya Nair's spouse or partner",
+  ]
+}
+
+test "an officer who is opened and saved is just as they were" {
+  var draft = sample()
+  draft.committee.officers[1].offices.extend(["Manager", "Harbour master"])
+  tab = open_draft(draft, "Officers")
+  tab.click("Change Erlend Tait")
+  tab.click("Save")
+  expect saved_draft(tab) == draft
+}
+
+test "an island has one spelling, whether the home or an officer's was entered first" {
+  tab = open_tab("/")
+  fill(tab, "Home island", "selkie holm")
+  expect tab.texts(css(".island h3")) == ["Selkie Holm Home", "Haldersay", "Norra"]
+  fill(tab, "Home island", "Fair Isle")
+  add_officer(tab, "Ana Leask", "fair isle", "Manager")
+  expect tab.texts(css(`[aria-label="Fair Isle"] strong`)) == ["Ana Leask"]
 }
