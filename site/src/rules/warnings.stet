@@ -152,9 +152,19 @@ pub fn bypasses(higher: Band, lower: Band) -> Bool {
 pub fn bypassed_band(bands: [Band], higher: Band) -> Int? {
   claim (result is none) == every lower in bands { not bypasses(higher, lower) }
   claim if result is some(at) { 0 <= at < bands.size and bypasses(higher, bands[at]) }
+  claim if result is some(at) {
+    every lower in bands {
+      if bypasses(higher, lower) { fewest_signatures(lower) <= fewest_signatures(bands[at]) }
+    }
+  }
 
   var found: Int? = none, most = 0
   for at, lower in bands {
+    invariant if found is some(best) { 0 <= best < at and most == fewest_signatures(bands[best]) }
+    invariant every done in bands[..at] {
+      if bypasses(higher, done) { found is not none and fewest_signatures(done) <= most }
+    }
+
     if bypasses(higher, lower) and (found is none or fewest_signatures(lower) >= most) {
       (found, most) = (at, fewest_signatures(lower))
     }

@@ -80,3 +80,23 @@ test "long names and long lists stay on the sheet" {
     expect box.width >= 100.0 and box.height >= 40.0
   }
 }
+
+test "every warning beside the form is printed, and a bar on relatives is spelled out" {
+  var draft = sample()
+  draft.details.home_island = "Selkie Holm"
+  draft.instructions[0].limits.end = :up_to
+  draft.instructions[1].rule.bars_relatives = true
+  tab = open_draft(draft, "Mandate")
+  beside = tab.texts(css(".warnings :is(h3, p)")).chunks(2).map(parts => parts.join(". "))
+
+  // Each band has a crossing, the second has an idle way, and the last two are shortcuts.
+  expect beside.size == 7 and tab.texts(css(".notes li")) == beside
+  expect tab.texts(css(".rule"))[1]
+    == "Signed by the Treasurer plus any Committee member; or the Chair plus the Secretary. No two of them may be of one family."
+}
+
+test "a refusal isn't colored as a payment" {
+  tab = open_mandate()
+  expect tab.texts(css(".examples .success")) == List.filled(8, Text("Pay"))
+  expect tab.texts(css(".examples .danger")) == List.filled(8, Text("Refuse"))
+}

@@ -1,5 +1,6 @@
 import test_tabs { BrowserTab, css, open_tab }
-import ../helpers { button_in_card, fill, in_card, open_instructions, relate }
+import ../helpers { button_in_card, fill, in_card, open_draft, open_instructions, relate }
+import ../rules/sample { sample }
 
 with test_tabs
 
@@ -37,6 +38,8 @@ test "the findings follow the limits" {
     "The branch wouldn't know whether to follow instruction 2 or 3.",
   ]
 
+  expect tab.texts(css(".summary .badge"))[0] == "1 to mend"
+    and not tab.is_visible(css(".all-clear"))
   fill(tab, in_card(3, "Lower limit"), "20000")
   expect tab.texts(css(".blockers h3"))
     == ["Nothing covers £5,001 to £20,000", "Instruction 3 covers no amount"]
@@ -137,4 +140,28 @@ test "a double click makes one repair" {
   fill(tab, in_card(2, "Upper limit"), "4000")
   tab.double_click("End instruction 1 at £500")
   expect tab.texts(css(".blockers h3")) == ["Nothing covers £4,001 to £5,000"]
+}
+
+test "an instruction that nobody can sign gives a reason for each way, and leads to its card" {
+  var draft = sample()
+  draft.instructions[0].limits.end = :up_to
+  draft.instructions[2].rule.ways[0].seats[0] = :office("Auditor")
+  draft.instructions[2].rule.ways[1].seats[1] = :office("Manager")
+  tab = open_draft(draft, "Officers")
+  expect blockers(tab) == [
+    "Nobody can sign under instruction 3",
+    "Nobody holds the office of Auditor. Nobody holds the office of Manager.",
+  ]
+
+  tab.click(css(".blockers button"))
+  expect tab.is_focused(css("#instruction-3"))
+}
+
+test "the amounts above the highest limit are a gap, which taking the limit off closes" {
+  tab = open_instructions()
+  tab.click("End instruction 1 at £500")
+  tab.type(in_card(4, "Kind of upper limit"), "up to")
+  expect blockers(tab)[0] == "Nothing covers £100,001 or more"
+  tab.click("Take the upper limit off instruction 4")
+  expect blockers(tab).is_empty()
 }

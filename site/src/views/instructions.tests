@@ -146,3 +146,10 @@ test "a column of the chart leads to its own instruction" {
   tab.click(css(".ladder li:nth-child(4) button"))
   expect tab.is_focused(css("#instruction-3"))
 }
+
+test "every island that can sign by itself is named" {
+  tab = open_instructions()
+  tab.type(in_card(1, "Who gives signature 1 of way 1"), "any officer")
+  expect reliance(tab, 1)
+    == ["With no boats running, it can be signed on Haldersay, Norra or Selkie Holm."]
+}

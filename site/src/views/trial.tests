@@ -38,6 +38,7 @@ test "the answer changes at each limit, as the amount is typed" {
   ] {
     tab.type("Amount", amount)
     expect answer(tab)[0] == heading
+    expect tab.is_visible(css(".stamp.paid")) == (heading == "Pay")
   }
 }
 
