@@ -99,6 +99,18 @@ pub proof fn listed_groups_are_minimal(
   claim every removed in group.signers {
     not satisfies(roster, rule, group.signers.filter(signer => signer != removed))
   }
+
+  // A listed group among the rest would be inside this one, and so would be this one.
+  prove every removed in group.signers {
+    not satisfies(roster, rule, group.signers.filter(signer => signer != removed))
+  } by {
+    rest = group.signers.filter(signer => signer != removed)
+    the_list_decides(roster, rule, groups, rest)
+    if groups.first_where(other => is_among(other.signers, rest)) is some(other) {
+      prove is_among(other.signers, group.signers)
+      prove other == group
+    }
+  }
 }
 
 // The branch needs only the list: people satisfy the rule just when a listed group is among them.
