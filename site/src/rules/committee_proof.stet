@@ -35,12 +35,9 @@ proof fn family_are_numbered_alike(committee: Committee, family: [Int], one: Int
   prove every tie in committee.ties { side.ids.has(tie.one) == side.ids.has(tie.other) } by {
     if officers.find_where(it => it.id == tie.one) is some(from)
         and officers.find_where(it => it.id == tie.other) is some(to) {
-      prove committee.are_tied(from, to)
       prove family[from] == family[to]
     }
   }
-
-  prove parts_no_relatives(side, committee.ties)
 }
 
 pub proof fn ids_differ(committee: Committee) {

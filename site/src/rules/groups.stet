@@ -103,6 +103,7 @@ fn without_spares(groups: [Group]) -> List<Group> {
 
   var kept = List<Group>()
   for at, group in groups {
+    // A group is dropped only for one that it contains.
     invariant every done in 0..at { has_one_among(kept, groups[done].signers) }
 
     if has_one_among(kept, group.signers) { continue }

@@ -46,6 +46,7 @@ proof fn no_group_is_missed(
   filled = group.signers.size - 1
   shorter = Group { ..group, signers: group.signers[..filled] }
   if groups.first_where(kept => is_among(kept.signers, shorter.signers)) is some(kept) {
+    // The kept group has only earlier signers, so the last is neither one of them nor barred.
     prove every signer in kept.signers {
       any at in 0..filled { group.signers[at] == signer }
     }

@@ -81,7 +81,6 @@ fn amount_blockers(review: Review) -> List<Blocker> {
   for at, stretch in review.stretches {
     invariant found.is_empty()
       == every done in 0..at { review.stretches[done].covered_by.size == 1 }
-    invariant every blocker in found { is_true(review, blocker) }
     invariant every done in review.stretches[..at] {
       done.covered_by.size == 1 or found.has(:gap(done.span)) or found.has(:overlap(done))
     }

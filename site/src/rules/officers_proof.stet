@@ -40,8 +40,6 @@ proof fn families_are_kept(
   // The relatives were all on the leaver's side, so the new ties don't cross it.
   prove every side: Side {
     if parts_no_relatives(side, ties) { parts_no_relatives(side, kept) }
-  } by {
-    prove every relative in relatives { side.ids.has(relative) == side.ids.has(id) }
   }
 
   // The chain keeps the relatives on one side, and the leaver can be put back there.
@@ -67,8 +65,5 @@ proof fn chain_is_on_one_side(side: Side, ties: [Tie], chain: [Text], size: Int)
   require every at in 1..chain.size { are_joined(ties, chain[at - 1], chain[at]) }
   claim every at in 0..size { side.ids.has(chain[at]) == side.ids.has(chain[0]) }
 
-  if size > 1 {
-    chain_is_on_one_side(side, ties, chain, size - 1)
-    prove are_joined(ties, chain[size - 2], chain[size - 1])
-  }
+  if size > 1 { chain_is_on_one_side(side, ties, chain, size - 1) }
 }

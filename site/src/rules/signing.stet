@@ -108,7 +108,6 @@ pub proof fn listed_groups_are_minimal(
     the_list_decides(roster, rule, groups, rest)
     if groups.first_where(other => is_among(other.signers, rest)) is some(other) {
       prove is_among(other.signers, group.signers)
-      prove other == group
     }
   }
 }

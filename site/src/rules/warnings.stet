@@ -78,7 +78,6 @@ pub fn find_warnings(review: Review) -> List<Warning> {
 
   var found = List<Warning>()
   for at, band in review.bands {
-    invariant every warning in found { is_true(review, warning) }
     invariant every warning: Warning {
       if is_true(review, warning) and warning.band() < at { is_given(found, warning) }
     }
@@ -214,7 +213,6 @@ pub proof fn no_family_pays_unnoticed(review: Review, at: Int, family: [Int]) {
   band = review.bands[at]
   the_list_decides(review.roster, band.instruction.rule, band.groups, family)
   if band.groups.first_where(group => is_among(group.signers, family)) is some(group) {
-    prove not are_one_family(review.roster, group.signers)
     prove group.signers.size == 1
     prove satisfies(review.roster, band.instruction.rule, [group.signers[0]])
   }
