@@ -154,3 +154,16 @@ test "an island has one spelling, whether the home or an officer's was entered f
   add_officer(tab, "Ana Leask", "fair isle", "Manager")
   expect tab.texts(css(`[aria-label="Fair Isle"] strong`)) == ["Ana Leask"]
 }
+
+test "three relatives are still one family when the officer who linked them is removed" {
+  tab = open_tab("/")
+  relate(tab, "Priya Nair", "Morag Isbister")
+  relate(tab, "Callum Reid", "Morag Isbister")
+  tab.click("Change Morag Isbister")
+  tab.click("Remove officer")
+  expect tab.texts(css(".ties li span")) == [
+    "Erlend Tait is Magnus Tait's brother or sister",
+    "Inga Isbister is Priya Nair's relative",
+    "Priya Nair is Callum Reid's relative",
+  ]
+}
