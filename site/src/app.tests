@@ -115,6 +115,8 @@ test "the keys for undo are left to a text field that has the focus" {
   tab.click("End instruction 1 at £500")
   tab.press_in("Bank", "ctrl+z")
   expect tab.is_visible("Ready for the branch")
+  tab.press_in("Download", "ctrl+z")
+  expect not tab.is_visible("Ready for the branch")
 }
 
 test "a file that breaks the form's rules changes nothing" {
