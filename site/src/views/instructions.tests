@@ -1,5 +1,5 @@
 import test_tabs { BrowserTab, css }
-import ../helpers { button_in_card, fill, in_card, open_instructions }
+import ../helpers { button_in_card, fill, in_card, open_instructions, saved_draft }
 
 with test_tabs
 
@@ -152,4 +152,11 @@ test "every island that can sign by itself is named" {
   tab.type(in_card(1, "Who gives signature 1 of way 1"), "any officer")
   expect reliance(tab, 1)
     == ["With no boats running, it can be signed on Haldersay, Norra or Selkie Holm."]
+}
+
+test "a double click removes one signature" {
+  tab = open_instructions()
+  tab.double_click(in_card(3, "Remove signature 2 of way 1"))
+  expect saved_draft(tab).instructions[2].rule.ways[0].seats
+    == [:office("Treasurer"), :office("Committee member")]
 }

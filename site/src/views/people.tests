@@ -1,5 +1,6 @@
 import test_tabs { css, open_tab }
 import ../helpers { add_officer, fill, open_draft, relate, saved_draft }
+import ../rules/committee { Tie }
 import ../rules/sample { sample }
 
 with test_tabs
@@ -166,4 +167,12 @@ test "three relatives are still one family when the officer who linked them is r
     "Inga Isbister is Priya Nair's relative",
     "Priya Nair is Callum Reid's relative",
   ]
+}
+
+test "a double click removes one relationship" {
+  var draft = sample()
+  draft.committee.ties[1] = Tie { one: "Morag Isbister", kinship: :parent, other: "Erlend Tait" }
+  tab = open_draft(draft, "Officers")
+  tab.double_click("Remove the relationship of Morag Isbister and Inga Isbister")
+  expect tab.texts(css(".ties li span")) == ["Morag Isbister is Erlend Tait's parent"]
 }
