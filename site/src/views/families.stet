@@ -19,7 +19,8 @@ pub view Families() {
         <div class="family-row">
           <FamilyBadge family={family}/>
           <ul>
-            for at, tie in @committee.ties key at {
+            // A row that moves up gets a new button, which the rest of a double click can't press.
+            for at, tie in @committee.ties key (at, tie) {
               if places.any(place => form.review.officer(place).id == tie.one) {
                 <TieRow tie={tie}/>
               }

@@ -1,4 +1,6 @@
 // The controls for an instruction's ways of signing, in which each choice is one signature.
+// Ways and seats can be alike, so each is keyed by its place and by how many there are. When one is
+// removed the next gets a new button, which the rest of a double click can't press.
 import icons { Icon }
 import ../form
 import ../rules/instructions { any_two }
@@ -16,7 +18,7 @@ pub view RuleEditor(rule: Rule, on.set: Rule) {
   }
 
   <div class="ways" tabindex="-1">
-    for at, way in rule.ways key at {
+    for at, way in rule.ways key (at, rule.ways.size) {
       <WayEditor
         number={at + 1}
         seats={way.seats}
@@ -55,7 +57,7 @@ view WayEditor(number: Int, seats: List<Seat>, is_only: Bool, on.set: List<Seat>
       if number == 1 { "Signed by" } else { "or by" }
     </span>
     <div class="sentence">
-      for at, seat in seats key at {
+      for at, seat in seats key (at, seats.size) {
         place = "signature {at + 1} of way {number}"
         <span class="seat">
           if at > 0 { <span class="muted">"plus"</span> }
