@@ -1,6 +1,6 @@
 import json
 import test_tabs { BrowserTab, css, open_tab }
-import ../helpers { fill, in_card, open_instructions, open_mandate }
+import ../helpers { fill, in_card, open_draft, open_instructions, open_mandate }
 import ../rules/committee { Committee, Officer }
 import ../rules/sample { sample }
 import ../rules/signing { Seat, Way }
@@ -108,4 +108,20 @@ test "the mandate is headed by the details that were entered, and needs a name" 
   fill(tab, "Cooperative", "  ")
   tab.click("Mandate")
   expect tab.is_visible("The mandate can't be finished yet")
+}
+
+test "a saved draft that has one person twice gets no mandate until that's mended" {
+  var draft = sample()
+  draft.instructions[0].limits.end = :up_to
+  draft.committee.officers[3].name = "Erlend\u{a0}Tait"
+  tab = open_draft(draft, "Mandate")
+  expect tab.count(css(".document")) == 0
+  expect tab.texts(css(".blockers h3")) == ["Two officers are called Erlend Tait"]
+
+  tab.click("See the officers")
+  tab.click(css(`[aria-label="Norra"] button:last-child`))
+  tab.type("Name", "Erlend Tait Jr")
+  tab.click("Save")
+  tab.click("Mandate")
+  expect tab.texts(in_band("B", ".groups li")).has("Erlend Tait + Erlend Tait Jr")
 }
