@@ -1,6 +1,7 @@
 // When a draft is fit to give to the bank. The page can only print a Mandate, and `finish` is the
 // only way to get one.
 import ./amounts { Span, Stretch, is_true_of }
+import ./names { is_same_name }
 import ./review { Band, Review }
 import ./signing { Group, is_valid }
 
@@ -152,4 +153,12 @@ pub proof fn each_amount_can_be_paid(mandate: Mandate, amount: Int, everyone: [I
   require amount >= 1 and every place in 0..mandate.review.roster.size { everyone.has(place) }
   claim mandate.review.decide(amount, everyone) is :pay(_, _)
   claim mandate.review.decide(amount, []) is :refuse(_)
+}
+
+// The branch knows people only by name, so a name that's on the mandate twice could sign twice.
+pub proof fn nobody_is_listed_twice(mandate: Mandate) {
+  spec officers = mandate.review.draft.committee.officers
+  claim every later, officer in officers {
+    every earlier in 0..later { not is_same_name(officers[earlier].name, officer.name) }
+  }
 }
