@@ -38,6 +38,10 @@ pub fn for_blocker(review: Review, blocker: Blocker) -> Finding {
         detail: rule.ways.map(way => why_unfilled(review, way)).join(" "),
       }
     }
+    :namesake(at) => Finding {
+      title: "Two officers are called {review.officer(at).name}",
+      detail: "If they're one person, who could then sign twice, remove one entry and give the other all their offices. If not, add something that tells them apart.",
+    }
     :no_name => Finding {
       title: "The cooperative has no name",
       detail: "The mandate has to say whose it is.",

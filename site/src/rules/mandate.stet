@@ -1,6 +1,7 @@
 // When a draft is fit to give to the bank. The page can only print a Mandate, and `finish` is the
 // only way to get one.
 import ./amounts { Span, Stretch, is_true_of }
+import ./committee { Officer }
 import ./names { is_same_name }
 import ./review { Band, Review }
 import ./signing { Group, is_valid }
@@ -11,12 +12,19 @@ pub type Blocker =
   | overlap(Stretch)
   | backward(band: Int)  // Its limits leave no amount between them.
   | unsignable(band: Int)
+  | namesake(officer: Int)  // An earlier officer has this one's name.
   | no_name
 
 pub spec fn is_complete(review: Review) -> Bool {
   covers_each_amount_once(review.bands)
     and (every band in review.bands { not band.span.is_empty() and not band.groups.is_empty() })
+    and (every at in 0..review.roster.size { not is_namesake(review.draft.committee.officers, at) })
     and not review.draft.details.cooperative.is_blank()
+}
+
+pub spec fn is_namesake(officers: [Officer], at: Int) -> Bool {
+  0 <= at < officers.size
+    and any earlier in 0..at { is_same_name(officers[earlier].name, officers[at].name) }
 }
 
 pub spec fn covers_each_amount_once(bands: [Band]) -> Bool {
@@ -42,6 +50,7 @@ pub spec fn is_true(review: Review, blocker: Blocker) -> Bool {
     :unsignable(at) => 0 <= at < bands.size and every group: Group {
       not is_valid(review.roster, bands[at].instruction.rule, group)
     }
+    :namesake(at) => is_namesake(review.draft.committee.officers, at)
     :no_name => review.draft.details.cooperative.is_blank()
   }
 }
@@ -63,12 +72,14 @@ pub fn find_blockers(review: Review) -> List<Blocker> {
   claim every blocker in result { is_true(review, blocker) }
   claim names_each_amount(review.bands, result)
   claim every blocker: Blocker {
-    if blocker is :backward(_) | :unsignable(_) | :no_name and is_true(review, blocker) {
+    if blocker is :backward(_) | :unsignable(_) | :namesake(_) | :no_name
+        and is_true(review, blocker) {
       result.has(blocker)
     }
   }
 
   var found = amount_blockers(review) + band_blockers(review.bands)
+  found.append(namesakes(review.draft.committee.officers))
   if review.draft.details.cooperative.is_blank() { found.push(:no_name) }
   found
 }
@@ -113,6 +124,23 @@ fn band_blockers(bands: [Band]) -> List<Blocker> {
   for at, band in bands {
     if band.span.is_empty() { found.push(:backward(at)) }
     if band.groups.is_empty() { found.push(:unsignable(at)) }
+  }
+
+  found
+}
+
+// The form refuses to enter such an officer, but a saved draft or a file may have one.
+fn namesakes(officers: [Officer]) -> List<Blocker> {
+  claim result.is_empty() == every at in 0..officers.size { not is_namesake(officers, at) }
+  claim every blocker: Blocker {
+    result.has(blocker) == (blocker is :namesake(at) and is_namesake(officers, at))
+  }
+
+  var found = List<Blocker>()
+  for at, officer in officers {
+    if officers[..at].any(earlier => is_same_name(earlier.name, officer.name)) {
+      found.push(:namesake(at))
+    }
   }
 
   found

@@ -9,7 +9,8 @@ fn key_of(name: Str) -> Text {
 }
 
 // What a saved draft is held to. It knows only ASCII's spaces inside a name, and has to stay that
-// way, since a stricter test would make some drafts that are already saved unreadable.
+// way, since a stricter test would make some drafts that are already saved unreadable. A pair
+// that only `is_same_name` finds stops the mandate instead.
 pub fn is_same_saved_name(one: Str, other: Str) -> Bool {
   unicode.name_key(saved_form(one)) == unicode.name_key(saved_form(other))
 }

@@ -35,6 +35,9 @@ view BlockerCard(blocker: Blocker) {
   <Card icon={icons.octagon_alert} finding={findings.for_blocker(form.review, blocker)}>
     match blocker {
       :backward(at) | :unsignable(at) => <InstructionLink at={at}/>
+      :namesake(_) => <button class="link" on.click={steps.show(:officers, "top")}>
+        "See the officers"
+      </button>
       :no_name => <button class="link" on.click={steps.show(:officers, "cooperative")}>
         "Enter its name"
       </button>
