@@ -97,3 +97,11 @@ test "a pair's new relationship replaces their old one" {
   add_tie(edit draft, Tie { one: "Magnus Tait", kinship: :cousin, other: "Erlend Tait" })
   expect draft.committee.ties.map(tie => tie.kinship) == [:parent, :cousin]
 }
+
+// A phone or a word processor curls an apostrophe as it's typed.
+test "nobody can be entered again with a curled apostrophe" {
+  var draft = sample()
+  save_officer(edit draft, Entry { id: "one", name: "Sean O'Neill", island: "Norra" })
+  entry = Entry { id: "other", name: "Sean O\u{2019}Neill", island: "Norra" }
+  expect save_officer(edit draft, entry) fails :name_taken("Sean O'Neill")
+}
