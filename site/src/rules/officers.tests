@@ -105,3 +105,43 @@ test "nobody can be entered again with a curled apostrophe" {
   entry = Entry { id: "other", name: "Sean O\u{2019}Neill", island: "Norra" }
   expect save_officer(edit draft, entry) fails :name_taken("Sean O'Neill")
 }
+
+// Each row is one thing to a reader, in the ways that keyboards and documents write it.
+const spellings: List<List<Text>> = [
+  ["a", "A", "a\u{ad}", "\u{200e}a"],
+  ["\u{101}", "a\u{304}", "\u{100}"],
+  [" ", "  ", "\u{a0}", "\u{202f}"],
+  ["'", "\u{2019}", "\u{2018}", "\u{2bb}", "\u{2bc}", "`", "\u{b4}", "\u{2032}"],
+  ["-", "\u{2010}", "\u{2011}", "\u{2012}", "\u{2013}", "\u{2014}", "\u{2212}"],
+]
+
+type Row = Int where 0 <= it <= 4
+type Rows = List<Row> where it.size <= 5
+
+fn spelled(rows: [Row], choice: Size) -> Text {
+  "T{rows.map(row => "{spellings[row][choice % spellings[row].size]}u").join("")}"
+}
+
+test "names, islands and offices are the same just when they read the same" (
+  rows: Rows,
+  other_rows: Rows,
+  choice: u8,
+  other_choice: u8,
+) {
+  first = spelled(rows, choice)
+  for second_rows in [copy rows, other_rows] {
+    (second, reads_the_same) = (spelled(second_rows, other_choice), second_rows == rows)
+    var draft = Draft.blank()
+    save_officer(edit draft, Entry { id: "1", name: first, island: first, offices: [first] })
+    save_officer(edit draft, Entry { id: "2", name: "Ana", island: second, offices: [second] })
+    expect (draft.islands().size == 1) == reads_the_same
+    expect (held_offices(draft).size == 1) == reads_the_same
+
+    again = Entry { id: "3", name: second, island: "Norra" }
+    if reads_the_same {
+      expect save_officer(edit draft, again) fails :name_taken(_)
+    } else {
+      save_officer(edit draft, again)
+    }
+  }
+}
