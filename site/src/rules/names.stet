@@ -1,11 +1,24 @@
 // The names of people, islands and offices, as someone types them.
 import unicode
 
-// Case and spacing make no difference to a name, and nor do characters that can't be seen.
+// Case and spacing make no difference to a name, and nor do characters that can't be seen, or the
+// shape of an apostrophe or a hyphen.
 pub fn is_same_name(one: Str, other: Str) -> Bool { key_of(one) == key_of(other) }
 
 fn key_of(name: Str) -> Text {
-  unicode.name_key(tidy(unicode.split_where(name, unicode.is_default_ignorable).join("")))
+  visible = tidy(unicode.split_where(name, unicode.is_default_ignorable).join(""))
+  var key = ""
+  for mark in unicode.name_key(visible).chars { key.push_char(plain(mark)) }
+  key
+}
+
+// The ʻokina of Pacific names is among the apostrophes, since it's usually typed as one.
+fn plain(mark: Char) -> Char {
+  match mark {
+    '‘' | '’' | 'ʻ' | 'ʼ' | '`' | '´' | '′' => '\''
+    '\u{2010}'..='\u{2014}' | '\u{2212}' => '-'
+    else => mark
+  }
 }
 
 // What a saved draft is held to. It knows only ASCII's spaces inside a name, and has to stay that
