@@ -28,6 +28,10 @@ test "an amount that could be misread is refused" {
   }
 }
 
+test "a comma after thousands that are spaced is a decimal mark" {
+  expect read_amount("TND", "2 500,000") is none
+}
+
 test "any amount that's shown reads back" (amount: Limit) {
   for currency in ["£", "FJD", ""] {
     expect read_amount(currency, money(currency, amount)) == amount
