@@ -96,3 +96,12 @@ test "a signature whose officer has left doesn't pass for any officer's" {
   tab.type(seat, "a former officer")
   expect tab.value(seat) == shown
 }
+
+test "the down arrow gets past the vacant offices, to the officers by name" {
+  tab = open_instructions()
+  for _ in 0..12 {
+    tab.press_in(in_card(4, "Who gives signature 1 of way 1"), "down")
+  }
+
+  expect saved_draft(tab).instructions[3].rule.ways[0].seats[0] == :person("Callum Reid")
+}
