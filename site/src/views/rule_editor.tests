@@ -1,5 +1,5 @@
 import test_tabs { css, wait }
-import ../helpers { button_in_card, in_card, open_instructions, saved_draft }
+import ../helpers { button_in_card, in_card, open_draft, open_instructions, saved_draft }
 import ../rules/sample { sample }
 
 with test_tabs
@@ -104,4 +104,17 @@ test "the down arrow gets past the vacant offices, to the officers by name" {
   }
 
   expect saved_draft(tab).instructions[3].rule.ways[0].seats[0] == :person("Callum Reid")
+}
+
+test "whoever is chosen for a signature, the choices keep their places" {
+  var draft = sample()
+  draft.instructions[2].rule.ways[0].seats = [:office("Trustee"), :office("Auditor")]
+  tab = open_draft(draft, "Instructions")
+  seat = "#instruction-2 .seat:first-child select[aria-label$=\"way 1\"]"
+  choices = tab.texts(css("{seat} option"))
+  expect choices.size == 15
+  for choice in choices {
+    tab.type(css(seat), choice)
+    expect tab.texts(css("{seat} option")) == choices
+  }
 }
