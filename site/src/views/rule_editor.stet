@@ -4,6 +4,7 @@
 import icons { Icon }
 import ../form
 import ../rules/instructions { any_two }
+import ../rules/names { distinct }
 import ../rules/officers { held_offices, known_offices }
 import ../rules/signing { Rule, Seat, Way, max_seats, max_ways }
 import ../words
@@ -90,10 +91,12 @@ view SeatChoice(label: Str, seat: Seat, on.set: Seat) {
   </select>
 }
 
-// The seat's own choice is offered even if it names someone who has gone.
+// The seat's own choice is offered even if it names someone who has gone. Vacant offices are
+// sorted, since the arrow keys would go round in circles if choosing one could change their order.
 fn seat_choices(current: Seat) -> List<Seat> {
   var choices: List<Seat> = [:anyone]
-  for title in known_offices(form.draft) { choices.push(:office(title)) }
+  titles = distinct(held_offices(form.draft) + known_offices(form.draft).sorted())
+  for title in titles { choices.push(:office(title)) }
   for officer in form.draft.committee.officers { choices.push(:person(officer.id)) }
   if not choices.has(current) { choices.push(current) }
   choices
