@@ -176,3 +176,10 @@ test "a double click removes one relationship" {
   tab.double_click("Remove the relationship of Morag Isbister and Inga Isbister")
   expect tab.texts(css(".ties li span")) == ["Morag Isbister is Erlend Tait's parent"]
 }
+
+test "an account number that's still being typed isn't lost at a reload" {
+  tab = open_tab("/")
+  tab.type("Account number", "7700 1234")
+  tab.reload()
+  expect tab.value("Account number") == "7700 1234"
+}
