@@ -1,6 +1,6 @@
 import json
 import test_tabs { BrowserTab, css, open_tab }
-import ./helpers { add_officer, fill, in_card, open_draft, relate, saved_draft }
+import ./helpers { add_officer, each_match, fill, in_card, open_draft, relate, saved_draft }
 import ./rules/draft { Draft, Instruction }
 import ./rules/sample { sample }
 
@@ -136,6 +136,28 @@ test "a file that breaks the form's rules changes nothing" {
     open_file(tab, bad)
     expect tab.has_text(css(".toast"), "That file isn't a draft from this form")
       and tab.is_disabled("Undo")
+  }
+}
+
+test "what's typed in any field is saved as Enter would save it, however the page is left" {
+  (step, field_count) = each(("Officers", 5), ("Instructions", 7))
+  leaving = each("reload", "close", "hide")
+  entering = open_tab("/", browser: "one")
+  entering.click(step)
+  fields = each_match(entering, ".pages", "input:not([type=checkbox])")
+  expect fields.size == field_count
+  for at, field in fields {
+    fill(entering, field, "{700 + at}")
+    tab = open_tab("/", browser: "other")
+    tab.click(step)
+    tab.type(field, "{700 + at}")
+    match leaving {
+      "reload" => tab.reload()
+      "close" => tab.close()
+      else => tab.hide()
+    }
+
+    expect saved_draft(open_tab("/", browser: "other")) == saved_draft(entering)
   }
 }
 

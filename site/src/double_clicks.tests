@@ -1,7 +1,7 @@
 // Removing a row brings the next one's button under the pointer. Here the rows are all alike, so
 // that it lands exactly there.
-import test_tabs { BrowserTab, css, wait }
-import ./helpers { open_draft, saved_draft }
+import test_tabs { BrowserTab, wait }
+import ./helpers { each_match, open_draft, saved_draft }
 import ./rules/committee { Committee, Officer, Tie }
 import ./rules/draft { Draft, Instruction }
 import ./rules/sample { sample }
@@ -42,28 +42,15 @@ fn outcome(tab: BrowserTab, steps: fn()) -> Draft {
   after
 }
 
-// A selector for each button under `within` that removes something.
-fn remove_buttons(tab: BrowserTab, within: Str) -> List<Text> {
-  var found = List<Text>()
-  if tab.count(css("{within} [aria-label^=Remove]")) == 0 { return found }
-  for nth in 1..=tab.count(css("{within} > *")) {
-    child = "{within} > :nth-child({nth})"
-    if tab.count(css("{child}[aria-label^=Remove]")) == 1 { found.push(child) }
-    found.append(remove_buttons(tab, child))
-  }
-
-  found
-}
-
 test "a double click on any button that removes something does what one click does" {
   set_time_limit(120s)
   (step, button_count) = each(("Officers", 5), ("Instructions", 14))
   tab = open_draft(alike_rows(), step)
-  buttons = remove_buttons(tab, ".pages")
+  buttons = each_match(tab, ".pages", "[aria-label^=Remove]")
   expect buttons.size == button_count
   for button in buttons {
-    once = outcome(tab, () => tab.click(css(button)))
-    twice = outcome(tab, () => tab.double_click(css(button)))
+    once = outcome(tab, () => tab.click(button))
+    twice = outcome(tab, () => tab.double_click(button))
     expect once != alike_rows() and twice == once
   }
 }

@@ -33,6 +33,19 @@ pub fn button_in_card(number: Int, text: Str) -> Text {
   css("#instruction-{number} button", text: text)
 }
 
+// A target for each element under `within` that matches the selector.
+pub fn each_match(tab: BrowserTab, within: Str, selector: Str) -> List<Text> {
+  var found = List<Text>()
+  if tab.count(css("{within} {selector}")) == 0 { return found }
+  for nth in 1..=tab.count(css("{within} > *")) {
+    child = "{within} > :nth-child({nth})"
+    if tab.count(css("{child}:is({selector})")) == 1 { found.push(css(child)) }
+    found.append(each_match(tab, child, selector))
+  }
+
+  found
+}
+
 pub fn open_instructions() -> BrowserTab {
   tab = open_tab("/")
   tab.click("Instructions")
