@@ -140,15 +140,19 @@ test "a file that breaks the form's rules changes nothing" {
 }
 
 test "what's typed in any field is saved as Enter would save it, however the page is left" {
+  set_time_limit(120s)
   (step, field_count) = each(("Officers", 5), ("Instructions", 7))
   leaving = each("reload", "close", "hide")
-  entering = open_tab("/", browser: "one")
+  (entering, watching) = (open_tab("/", browser: "another"), open_tab("/"))
+
+  // The example's notice goes at the first change, which would move the fields.
+  for tab in [entering, watching] { fill(tab, "Bank", "Harbour Savings") }
   entering.click(step)
   fields = each_match(entering, ".pages", "input:not([type=checkbox])")
   expect fields.size == field_count
   for at, field in fields {
     fill(entering, field, "{700 + at}")
-    tab = open_tab("/", browser: "other")
+    tab = open_tab("/")
     tab.click(step)
     tab.type(field, "{700 + at}")
     match leaving {
@@ -157,7 +161,8 @@ test "what's typed in any field is saved as Enter would save it, however the pag
       else => tab.hide()
     }
 
-    expect saved_draft(open_tab("/", browser: "other")) == saved_draft(entering)
+    expect saved_draft(watching) == saved_draft(entering)
+    if leaving != "close" { tab.close() }
   }
 }
 

@@ -2,6 +2,7 @@
 import ../form
 import ../rules/draft { Details }
 import ../rules/names { respelled, tidy }
+import ./text_field { TextField }
 
 pub view Account() {
   live details = form.draft.details
@@ -46,10 +47,10 @@ pub view Account() {
   </section>
 }
 
-view Detail(label: Str, text: Text, hint: Str = "", on.set: Text, ...input) {
+view Detail(label: Str, text: Text, hint: Str = "", on.set: Text, ...TextField) {
   <label>
     {label}
-    <input aria-label={label} value={text} on.change={on.set(tidy(value))} .../>
+    <TextField aria-label={label} text={text} on.set={on.set(tidy(value))} .../>
     if not hint.is_empty() { <small>{hint}</small> }
   </label>
 }

@@ -3,6 +3,7 @@ import widgets/toasts
 import ../form
 import ../rules/amounts { Limit, max_limit }
 import ../words
+import ./text_field { TextField }
 
 // If what's typed isn't an amount, the field goes back to the one that it had.
 pub view AmountField(label: Str, amount: Int, on.set: Limit) {
@@ -20,12 +21,12 @@ pub view AmountField(label: Str, amount: Int, on.set: Limit) {
 
   <span class="input amount">
     <span aria-hidden="true">{@currency}</span>
-    <input
+    <TextField
       aria-label={label}
       inputmode="numeric"
       autocomplete="off"
-      value={amount.with_commas()}
-      on.change={enter(value)}
+      text={amount.with_commas()}
+      on.set={enter(value)}
     />
   </span>
 }
