@@ -183,3 +183,15 @@ test "an account number that's still being typed isn't lost at a reload" {
   tab.reload()
   expect tab.value("Account number") == "7700 1234"
 }
+
+test "an office that was taken away in another tab isn't given back by a dialog that was open" {
+  (first, second) = (open_tab("/"), open_tab("/"))
+  first.click("Change Erlend Tait")
+  second.click("Change Erlend Tait")
+  second.click("Remove: Treasurer")
+  second.click("Save")
+  first.type("Lives on", "Haldersay")
+  first.click("Save")
+  expect first.texts(css(`[aria-label="Haldersay"] [aria-label="Change Erlend Tait"] small`))
+    == ["Committee member"]
+}
