@@ -1,4 +1,4 @@
-import test_tabs { css, open_tab }
+import test_tabs { BrowserTab, css, open_tab }
 import ../helpers { add_officer, fill, open_draft, relate, saved_draft }
 import ../rules/committee { Tie }
 import ../rules/sample { sample }
@@ -194,4 +194,35 @@ test "an office that was taken away in another tab isn't given back by a dialog 
   first.click("Save")
   expect first.texts(css(`[aria-label="Haldersay"] [aria-label="Change Erlend Tait"] small`))
     == ["Committee member"]
+}
+
+type Change = rename | move | add_manager | add_auditor | drop_treasurer | drop_member
+
+fn make(tab: BrowserTab, change: Change) {
+  match change {
+    :rename => tab.type("Name", "Erlend Leask")
+    :move => tab.type("Lives on", "Fair Isle")
+    :add_manager => tab.paste("Offices", "Manager,")
+    :add_auditor => tab.paste("Offices", "Auditor,")
+    :drop_treasurer => tab.click("Remove: Treasurer")
+    :drop_member => tab.click("Remove: Committee member")
+  }
+
+  tab.click("Save")
+}
+
+test "two tabs that change an officer at once both get their way" (one: Change, other: Change) {
+  (first, second) = (open_tab("/"), open_tab("/"))
+  for tab in [first, second] { tab.click("Change Erlend Tait") }
+  make(first, one)
+  make(second, other)
+
+  changes = [one, other]
+  erlend = saved_draft(first).committee.officers[1]
+  expect erlend.name == if changes.has(:rename) { "Erlend Leask" } else { "Erlend Tait" }
+  expect erlend.island == if changes.has(:move) { "Fair Isle" } else { "Norra" }
+  expect erlend.offices.has("Manager") == changes.has(:add_manager)
+  expect erlend.offices.has("Auditor") == changes.has(:add_auditor)
+  expect erlend.offices.has("Treasurer") != changes.has(:drop_treasurer)
+  expect erlend.offices.has("Committee member") != changes.has(:drop_member)
 }
