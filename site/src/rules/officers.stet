@@ -12,6 +12,18 @@ const usual_offices: List<Text> = [
 // An officer's details, as they were typed.
 pub data Entry { id: Text, name: Text = "", island: Text = "", offices: List<Text> = [] }
 
+// Another tab may have changed the officer since their details were `opened`. Whatever this entry
+// has left alone is as it is `now`.
+pub fn Entry.brought_up_to_date(self, opened: Entry, now: Officer) -> Entry {
+  kept = @offices.filter(title => now.offices.has(title) or not opened.offices.has(title))
+  Entry {
+    id: @id,
+    name: if @name == opened.name { now.name } else { @name },
+    island: if @island == opened.island { now.island } else { @island },
+    offices: kept + now.offices.filter(title => not opened.offices.has(title)),
+  }
+}
+
 pub type Refusal = no_name | name_taken(Text) | no_island | too_many
 
 // Adds the officer, or replaces the one who has this id.

@@ -16,7 +16,11 @@ pub view OfficerDialog(first: Entry, on.close) {
   live title = if @is_new { "Add an officer" } else { "Change an officer" }
 
   fn save() {
-    typed = copy @entry
+    typed = match form.draft.committee.find(first.id) {
+      some(now) => @entry.brought_up_to_date(first, now)
+      none => copy @entry
+    }
+
     form.change((edit draft) => save_officer(edit draft, typed)) catch refusal {
       @problem = explain(refusal)
       return

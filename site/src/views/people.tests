@@ -211,7 +211,8 @@ fn make(tab: BrowserTab, change: Change) {
   tab.click("Save")
 }
 
-test "two tabs that change an officer at once both get their way" (one: Change, other: Change) {
+test "two tabs that change an officer at once both get their way" {
+  (one, other) = (Change.all[each(0..Change.all.size)], Change.all[each(0..Change.all.size)])
   (first, second) = (open_tab("/"), open_tab("/"))
   for tab in [first, second] { tab.click("Change Erlend Tait") }
   make(first, one)
