@@ -1,8 +1,45 @@
 // Steps that several page tests take.
 import json
 import test_tabs { BrowserTab, css, open_tab }
-import ./rules/draft { Draft }
+import ./rules/amounts { Limits }
+import ./rules/committee { Committee, Name, Officer }
+import ./rules/draft { Details, Draft, Instruction }
 import ./rules/sample { sample }
+import ./rules/signing { Rule, Seat, Way }
+
+pub const chair = Seat.office("Chair")
+pub const treasurer = Seat.office("Treasurer")
+pub const secretary = Seat.office("Secretary")
+
+// A small cooperative with no relatives, and one instruction for every amount.
+pub fn naviti(ways: List<List<Seat>>) -> Draft {
+  officers: List<Officer> = [
+    officer("Ana", "Chair", "Naviti"),
+    officer("Bo", "Treasurer", "Waya"),
+    officer("Cal", "Secretary", "Naviti"),
+    officer("Dee", "Committee member", "Naviti"),
+  ]
+
+  limits = Limits { start: :from, low: 1, end: :no_limit, high: 0 }
+  Draft {
+    details: Details { cooperative: "Yasawa Fishers", home_island: "Naviti" },
+    committee: Committee { officers },
+    instructions: [Instruction { id: "first", limits, rule: either(ways) }],
+  }
+}
+
+pub fn officer(name: Name, office: Text, island: Name) -> Officer {
+  Officer { id: name, name, island, offices: [office] }
+}
+
+fn either(ways: List<List<Seat>>) -> Rule {
+  Rule { ways: ways.map(seats => Way { seats }), bars_relatives: false }
+}
+
+pub fn remove_officer(tab: BrowserTab, name: Str) {
+  tab.click("Change {name}")
+  tab.click("Remove officer")
+}
 
 pub fn add_officer(tab: BrowserTab, name: Str, island: Str, offices: Str) {
   tab.click("Add officer")

@@ -1,6 +1,9 @@
 import json
-import test_tabs { BrowserTab, css, open_tab }
-import ../helpers { fill, in_card, open_draft, open_instructions, open_mandate }
+import test_tabs { BrowserTab, css, open_tab, wait }
+import ../helpers {
+  chair, fill, in_card, naviti, open_draft, open_instructions, open_mandate, remove_officer,
+  secretary, treasurer,
+}
 import ../rules/committee { Committee, Officer }
 import ../rules/sample { sample }
 import ../rules/signing { Seat, Way }
@@ -124,4 +127,24 @@ test "a saved draft that has one person twice gets no mandate until that's mende
   tab.click("Save")
   tab.click("Mandate")
   expect tab.texts(in_band("B", ".groups li")).has("Erlend Tait + Erlend Tait Jr")
+}
+
+test "a way that names an officer who has gone stops the mandate until it's removed" {
+  tab = open_draft(naviti([[chair, treasurer], [:person("Dee"), secretary]]), "Officers")
+  remove_officer(tab, "Dee")
+  tab.click("Mandate")
+  expect tab.count(css(".document")) == 0
+  expect tab.texts(css(".blockers h3"))
+    == ["Instruction 1 names someone who is no longer an officer"]
+  expect tab.texts(css(".warnings h3")) == ["Paying any amount depends on a boat"]
+
+  tab.click(css(".blockers button"))
+  expect tab.is_focused(css("#instruction-1"))
+  for _ in 0..2 {
+    tab.click(in_card(1, "Remove signature 1 of way 2"))
+    wait(1s)
+  }
+
+  tab.click("Mandate")
+  expect tab.texts(in_band("A", ".groups li")) == ["Ana + Bo"]
 }
