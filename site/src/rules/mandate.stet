@@ -4,7 +4,7 @@ import ./amounts { Span, Stretch, is_true_of }
 import ./committee { Officer }
 import ./names { is_same_name }
 import ./review { Band, Review }
-import ./signing { Group, is_valid }
+import ./signing { Group, Way, is_valid }
 
 // Something that has to be mended first. A band is given by its position in the review.
 pub type Blocker =
@@ -189,4 +189,12 @@ pub proof fn nobody_is_listed_twice(mandate: Mandate) {
   claim every later, officer in officers {
     every earlier in 0..later { not is_same_name(officers[earlier].name, officer.name) }
   }
+}
+
+// The mandate prints each way of signing, and a clerk could pay on one that names someone who has
+// gone.
+pub proof fn everyone_named_is_an_officer(mandate: Mandate, way: Way, id: Text) {
+  require mandate.review.draft.instructions.any(it => it.rule.ways.has(way))
+  require way.seats.has(:person(id))
+  claim mandate.review.draft.committee.officers.any(officer => officer.id == id)
 }
