@@ -38,6 +38,10 @@ pub fn for_blocker(review: Review, blocker: Blocker) -> Finding {
         detail: rule.ways.map(way => why_unfilled(review, way)).join(" "),
       }
     }
+    :former_officer(at) => Finding {
+      title: "Instruction {at + 1} names someone who is no longer an officer",
+      detail: "The branch might still accept their signature. Choose someone else, or remove that way of signing.",
+    }
     :namesake(at) => Finding {
       title: "Two officers are called {review.officer(at).name}",
       detail: "If they're one person, who could then sign twice, remove one entry and give the other all their offices. If not, add something that tells them apart.",

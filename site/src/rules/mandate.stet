@@ -1,7 +1,7 @@
 // When a draft is fit to give to the bank. The page can only print a Mandate, and `finish` is the
 // only way to get one.
 import ./amounts { Span, Stretch, is_true_of }
-import ./committee { Officer }
+import ./committee { Committee, Officer }
 import ./names { is_same_name }
 import ./review { Band, Review }
 import ./signing { Group, Way, is_valid }
@@ -12,14 +12,20 @@ pub type Blocker =
   | overlap(Stretch)
   | backward(band: Int)  // Its limits leave no amount between them.
   | unsignable(band: Int)
-  | namesake(officer: Int)  // An earlier officer has this one's name.
+  | former_officer(band: Int)  // It can be signed, but one of its ways names someone who has gone.
+  | namesake(officer: Int)     // An earlier officer has this one's name.
   | no_name
 
 pub spec fn is_complete(review: Review) -> Bool {
   covers_each_amount_once(review.bands)
     and (every band in review.bands { not band.span.is_empty() and not band.groups.is_empty() })
+    and (every band in review.bands { not names_former_officer(review.draft.committee, band) })
     and (every at in 0..review.roster.size { not is_namesake(review.draft.committee.officers, at) })
     and not review.draft.details.cooperative.is_blank()
+}
+
+pub spec fn names_former_officer(committee: Committee, band: Band) -> Bool {
+  any way in band.instruction.rule.ways { way.names_former_officer(committee) }
 }
 
 pub spec fn is_namesake(officers: [Officer], at: Int) -> Bool {
@@ -50,6 +56,9 @@ pub spec fn is_true(review: Review, blocker: Blocker) -> Bool {
     :unsignable(at) => 0 <= at < bands.size and every group: Group {
       not is_valid(review.roster, bands[at].instruction.rule, group)
     }
+    :former_officer(at) => 0 <= at < bands.size
+      and not bands[at].groups.is_empty()
+      and names_former_officer(review.draft.committee, bands[at])
     :namesake(at) => is_namesake(review.draft.committee.officers, at)
     :no_name => review.draft.details.cooperative.is_blank()
   }
@@ -72,13 +81,13 @@ pub fn find_blockers(review: Review) -> List<Blocker> {
   claim every blocker in result { is_true(review, blocker) }
   claim names_each_amount(review.bands, result)
   claim every blocker: Blocker {
-    if blocker is :backward(_) | :unsignable(_) | :namesake(_) | :no_name
+    if blocker is :backward(_) | :unsignable(_) | :former_officer(_) | :namesake(_) | :no_name
         and is_true(review, blocker) {
       result.has(blocker)
     }
   }
 
-  var found = amount_blockers(review) + band_blockers(review.bands)
+  var found = amount_blockers(review) + band_blockers(review.draft.committee, review.bands)
   found.append(namesakes(review.draft.committee.officers))
   if review.draft.details.cooperative.is_blank() { found.push(:no_name) }
   found
@@ -109,13 +118,20 @@ fn amount_blockers(review: Review) -> List<Blocker> {
   found
 }
 
-fn band_blockers(bands: [Band]) -> List<Blocker> {
-  claim result.is_empty()
-    == every band in bands { not band.span.is_empty() and not band.groups.is_empty() }
+fn band_blockers(committee: Committee, bands: [Band]) -> List<Blocker> {
+  claim result.is_empty() == every band in bands {
+    not band.span.is_empty()
+      and not band.groups.is_empty()
+      and not names_former_officer(committee, band)
+  }
+
   claim every blocker: Blocker {
     result.has(blocker) == match blocker {
       :backward(at) => 0 <= at < bands.size and bands[at].span.is_empty()
       :unsignable(at) => 0 <= at < bands.size and bands[at].groups.is_empty()
+      :former_officer(at) => 0 <= at < bands.size
+        and not bands[at].groups.is_empty()
+        and names_former_officer(committee, bands[at])
       else => false
     }
   }
@@ -123,7 +139,11 @@ fn band_blockers(bands: [Band]) -> List<Blocker> {
   var found = List<Blocker>()
   for at, band in bands {
     if band.span.is_empty() { found.push(:backward(at)) }
-    if band.groups.is_empty() { found.push(:unsignable(at)) }
+    if band.groups.is_empty() {
+      found.push(:unsignable(at))
+    } else if band.instruction.rule.ways.any(way => way.names_former_officer(committee)) {
+      found.push(:former_officer(at))
+    }
   }
 
   found

@@ -43,3 +43,11 @@ test "the mandate's bands are in order, however they were entered" {
   mandate = finish(Review(draft)) else panic("the draft is complete")
   expect mandate.bands().map(band => band.number) == [4, 3, 2, 1]
 }
+
+test "an instruction that names someone who has gone is one thing to mend" {
+  var draft = mended()
+  draft.instructions[0].rule.ways.push(Way { seats: [:person("Ana"), :person("Bo")] })
+  draft.instructions[0].rule.ways.push(Way { seats: [:office("Auditor"), :person("Ana")] })
+  draft.instructions[3].rule.ways[0].seats[0] = :person("Ana")
+  expect find_blockers(Review(draft)) == [:former_officer(0), :unsignable(3)]
+}

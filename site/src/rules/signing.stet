@@ -1,6 +1,6 @@
 // What a signing rule is, and what it means for people to satisfy one. groups.stet does the search.
 import json { Json }
-import ./committee { Member, Officer }
+import ./committee { Committee, Member, Officer }
 
 pub const max_seats = 5
 pub const max_ways = 4
@@ -31,6 +31,14 @@ pub fn may_fill(officer: Officer, seat: Seat) -> Bool {
     :office(title) => officer.offices.has(title)
     :person(id) => officer.id == id
   }
+}
+
+pub fn Way.names_former_officer(self, committee: Committee) -> Bool {
+  claim result == any seat in @seats {
+    seat is :person(id) and every officer in committee.officers { officer.id != id }
+  }
+
+  @seats.any(seat => seat is :person(id) and committee.find(id) is none)
 }
 
 // This is what it means to satisfy a rule: some of the people can fill all the seats of one way.

@@ -26,7 +26,7 @@ pub spec fn is_true(review: Review, warning: Warning) -> Bool {
       and any group in bands[at].groups { are_one_family(roster, group.signers) }
     :crossing(at) => is_in_use(bands, at)
       and not lives_on(roster, bands[at].instruction.rule, review.draft.home_island())
-    :idle_way(at, way) => is_in_use(bands, at) and is_idle(roster, bands[at].instruction.rule, way)
+    :idle_way(at, way) => is_in_use(bands, at) and is_idle(review, bands[at].instruction.rule, way)
   }
 }
 
@@ -49,10 +49,13 @@ pub spec fn lives_on(roster: [Member], rule: Rule, island: Str) -> Bool {
   }
 }
 
-pub spec fn is_idle(roster: [Member], rule: Rule, way: Int) -> Bool {
-  0 <= way < rule.ways.size and every group: Group {
-    if is_valid(roster, rule, group) { group.way != rule.ways[way] }
-  }
+// A way that names someone who has gone stops the mandate instead.
+pub spec fn is_idle(review: Review, rule: Rule, way: Int) -> Bool {
+  0 <= way < rule.ways.size
+    and not rule.ways[way].names_former_officer(review.draft.committee)
+    and every group: Group {
+      if is_valid(review.roster, rule, group) { group.way != rule.ways[way] }
+    }
 }
 
 // A band that's a shortcut past several others gets one warning for them all.
@@ -103,7 +106,7 @@ fn warnings_about(review: Review, at: Int) -> List<Warning> {
   if bypassed_band(review.bands, band) is some(lower) { found.push(:shortcut(at, lower)) }
   if not family_groups(review.roster, band).is_empty() { found.push(:one_family(at)) }
   if not can_sign_on(review.roster, band, review.draft.home_island()) { found.push(:crossing(at)) }
-  found + idle_ways(review.roster, band.instruction.rule).map(way => Warning.idle_way(at, way))
+  found + idle_ways(review, band.instruction.rule).map(way => Warning.idle_way(at, way))
 }
 
 proof fn bypasses_is_exact(review: Review, at: Int) {
@@ -279,12 +282,13 @@ pub fn indispensable(band: Band) -> List<Int> {
 }
 
 // The positions of the ways whose seats these officers can't fill.
-fn idle_ways(roster: [Member], rule: Rule) -> List<Int> {
-  claim every way: Int { result.has(way) == is_idle(roster, rule, way) }
+fn idle_ways(review: Review, rule: Rule) -> List<Int> {
+  claim every way: Int { result.has(way) == is_idle(review, rule, way) }
 
   var found = List<Int>()
   for at, way in rule.ways {
-    if smallest_groups(roster, Rule { ..rule, ways: [way] }).is_empty() { found.push(at) }
+    if way.names_former_officer(review.draft.committee) { continue }
+    if smallest_groups(review.roster, Rule { ..rule, ways: [way] }).is_empty() { found.push(at) }
   }
 
   found

@@ -34,7 +34,7 @@ pub view FindingsPanel() {
 view BlockerCard(blocker: Blocker) {
   <Card icon={icons.octagon_alert} finding={findings.for_blocker(form.review, blocker)}>
     match blocker {
-      :backward(at) | :unsignable(at) => <InstructionLink at={at}/>
+      :backward(at) | :unsignable(at) | :former_officer(at) => <InstructionLink at={at}/>
       :namesake(_) => <button class="link" on.click={steps.show(:officers, "top")}>
         "See the officers"
       </button>
