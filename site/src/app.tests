@@ -1,17 +1,12 @@
 import json
 import test_tabs { BrowserTab, css, open_tab }
-import ./helpers { add_officer, each_match, fill, in_card, open_draft, relate, saved_draft }
+import ./helpers { add_officer, each_match, fill, in_card, open_draft, open_file, relate, saved_draft }
 import ./rules/draft { Draft, Instruction }
 import ./rules/sample { sample }
 
 with test_tabs
 
 fn officers(tab: BrowserTab) -> List<Text> { tab.texts(css(".island strong")) }
-
-fn open_file(tab: BrowserTab, text: Str) {
-  tab.add_file("draft.json", "application/json", text.bytes)
-  tab.type(css("input[type=file]"), "draft.json")
-}
 
 test "a secretary goes from a blank form to a finished mandate" {
   tab = open_tab("/")

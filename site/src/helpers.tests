@@ -104,6 +104,11 @@ pub fn open_draft(draft: Draft, step: Str) -> BrowserTab {
   tab
 }
 
+pub fn open_file(tab: BrowserTab, text: Str) {
+  tab.add_file("draft.json", "application/json", text.bytes)
+  tab.type(css("input[type=file]"), "draft.json")
+}
+
 // What the browser has saved. Until the first change it has nothing, and shows the example.
 pub fn saved_draft(tab: BrowserTab) -> Draft {
   saved = tab.stored(:local, "mandate") else return sample()
