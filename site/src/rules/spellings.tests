@@ -1,0 +1,70 @@
+import ./amounts { Limits }
+import ./committee { Committee, Name, Officer }
+import ./draft { Details, Draft, Instruction }
+import ./mandate { find_blockers }
+import ./names { distinct }
+import ./review { Review }
+import ./signing { Rule, Seat, Way }
+import ./warnings { find_warnings }
+
+// Each row is one name. It serves for an island and for an office, which mustn't be confused.
+const spelled: List<List<Name>> = [
+  ["Vava'u", "Vava’u", "vavaʻu"],
+  ["Ice plant", "Ice Plant", "ice\u{a0}plant "],
+  ["Vice-chair", "VICE–CHAIR", "Vice-\u{200b}chair"],
+]
+
+type Trio = Int where 0 <= it <= 2
+data Word { name: Trio, spelling: Trio }
+type Words = List<Word> where 1 <= it.size <= 2
+data Person { island: Word, offices: Words }
+type People = List<Person> where 2 <= it.size <= 5
+type Ways = List<Words> where 1 <= it.size <= 2
+data Sketch { home: Word?, people: People, lower: Ways, higher: Ways }
+
+fn as_drawn(word: Word) -> Name { spelled[word.name][word.spelling] }
+
+fn Sketch.draft(self, spell: fn(Word) -> Name) -> Draft {
+  officers = List.filled_by(@people.size, at => Officer {
+    id: "{at}",
+    name: "Officer {at}",
+    island: spell(@people[at].island),
+    offices: distinct(@people[at].offices.map(word => Text(spell(word)))),
+  })
+
+  rules = [@lower, @higher].map(ways => Rule {
+    ways: ways.map(words => Way { seats: words.map(word => Seat.office(spell(word))) }),
+    bars_relatives: false,
+  })
+
+  limits = [
+    Limits { start: :from, low: 1, end: :up_to, high: 500 },
+    Limits { start: :above, low: 500, end: :no_limit, high: 0 },
+  ]
+
+  Draft {
+    details: Details {
+      cooperative: "Five Boats",
+      home_island: if @home is some(word) { spell(word) } else { "" },
+    },
+    committee: Committee { officers },
+    instructions: List.filled_by(2, at => Instruction {
+      id: "{at}",
+      limits: limits[at],
+      rule: rules[at],
+    }),
+  }
+}
+
+fn signers(review: Review) -> List<List<List<Int>>> {
+  review.bands.map(band => band.groups.map(group => group.signers))
+}
+
+test "no choice of spellings changes who can sign, or what's found" (sketch: Sketch) {
+  mixed = Review(sketch.draft(as_drawn))
+  plain = Review(sketch.draft(word => copy spelled[word.name][0]))
+  expect signers(mixed) == signers(plain)
+  expect find_warnings(mixed) == find_warnings(plain)
+  expect find_blockers(mixed) == find_blockers(plain)
+  expect mixed.draft.islands().size == plain.draft.islands().size
+}
