@@ -1,6 +1,8 @@
 import json
 import test_tabs { BrowserTab, css, open_tab }
-import ./helpers { add_officer, each_match, fill, in_card, open_draft, open_file, relate, saved_draft }
+import ./helpers {
+  add_officer, each_match, fill, in_card, open_draft, open_file, relate, saved_draft,
+}
 import ./rules/draft { Draft, Instruction }
 import ./rules/sample { sample }
 

@@ -3,6 +3,7 @@ import storage
 import extra/undo
 import ./rules/draft { Draft, Instruction }
 import ./rules/mandate { find_blockers }
+import ./rules/officers { known_offices }
 import ./rules/review { Review }
 import ./rules/sample { sample }
 import ./rules/warnings { find_warnings }
@@ -13,8 +14,11 @@ var history = undo.History<Draft>.new(max_steps: 200)
 // After another tab has saved, Undo here would erase its work.
 live store = storage.slot("mandate", sample(), on.outside_change: @history.clear())
 
-pub live draft = @store.value
-pub live review = Review(@draft)
+pub live review = Review(@store.value)
+
+// This has one spelling of each island and office, whatever was saved.
+pub live draft = @review.draft
+pub live offices = known_offices(@draft)
 pub live blockers = find_blockers(@review)
 pub live warnings = find_warnings(@review)
 pub live is_unreadable = @store.is_unreadable

@@ -37,3 +37,11 @@ test "a saved draft or a file with several spellings has one island and one offi
     expect tab.is_disabled("Undo") == is_saved
   }
 }
+
+test "a usual office isn't offered as vacant while someone has it in another spelling" {
+  var draft = naviti([[chair]])
+  draft.committee.officers[0].offices = ["CHAIR"]
+  tab = open_draft(draft, "Instructions")
+  expect tab.texts(css(".seat option")).filter(it => it.lower_ascii().contains("the chair"))
+    == ["the CHAIR"]
+}

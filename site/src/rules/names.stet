@@ -38,14 +38,50 @@ pub fn capitalized(text: Str) -> Text {
   text[..1].upper_ascii() + text[1..]
 }
 
-// The rules compare islands and offices exactly, so a name that's already in use keeps its
-// spelling.
+// The spelling that each of some names goes by. Of those that read the same, it's the first.
+pub type Spellings { by_key: Map<Text, Text> }
+  claim every key, name in @by_key { key_of(name) == key and name != "" }
+
+pub fn Spellings.new(names: [Text]) -> Spellings {
+  claim every name in names { name == "" or result.knows(name) }
+
+  var by_key = Map<Text, Text>()
+  for at, name in names {
+    invariant every key, kept in by_key { key_of(kept) == key and kept != "" }
+    invariant every done in names[..at] { done == "" or by_key.has(key_of(done)) }
+
+    key = key_of(name)
+    if name != "" and not by_key.has(key) { by_key[key] = name }
+  }
+
+  Spellings { by_key }
+}
+
+pub spec fn Spellings.knows(self, name: Str) -> Bool { @by_key.has(key_of(name)) }
+
+pub spec fn Spellings.keeps(self, name: Str) -> Bool {
+  (@by_key.get(key_of(name)) else name) == name
+}
+
+// A name that isn't among them stays as it is.
+pub fn Spellings.of(self, name: Str) -> Text {
+  claim is_same_name(result, name) and (name == "" or result != "")
+  claim @keeps(result) and @knows(result) == @knows(name)
+
+  @by_key.get(key_of(name)) else name
+}
+
+pub fn Spellings.all(self) -> List<Text> { @by_key.values() }
+
+// A name that's already in use keeps its spelling.
 pub fn respelled(typed: Str, known: [Text]) -> Text {
   known.first_where(name => is_same_name(name, typed)) else capitalized(tidy(typed))
 }
 
 // The names in their order, without blanks or repeats.
 pub fn distinct(names: [Text]) -> List<Text> {
+  claim every name: Text { result.has(name) == (name != "" and names.has(name)) }
+
   var kept = List<Text>()
   for name in names {
     if not name.is_empty() and not kept.has(name) { kept.push(name) }

@@ -1,7 +1,8 @@
 // Changes to a draft's officers and their relationships.
 import ./committee { Name, Officer, Side, Tie, are_family, max_officers, parts_no_relatives }
 import ./draft { Draft }
-import ./names { capitalized, distinct, is_same_name, respelled, tidy }
+import ./names { Spellings, capitalized, distinct, is_same_name, respelled, tidy }
+import ./spellings { offices_in }
 
 part officers_proof
 
@@ -60,12 +61,7 @@ pub fn save_officer(edit draft: Draft, entry: Entry) {
 
 // The offices that someone holds, those that an instruction asks for, and the usual ones.
 pub fn known_offices(draft: Draft) -> List<Text> {
-  var asked_for = List<Text>()
-  for seat in draft.instructions.flat_map(it => it.rule.ways.flat_map(way => way.seats)) {
-    if seat is :office(title) { asked_for.push(title) }
-  }
-
-  distinct(held_offices(draft) + asked_for + usual_offices)
+  Spellings(offices_in(draft) + usual_offices).all()
 }
 
 pub fn held_offices(draft: Draft) -> List<Text> {

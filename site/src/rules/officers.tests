@@ -107,7 +107,7 @@ test "nobody can be entered again with a curled apostrophe" {
 }
 
 // Each row is one thing to a reader, in the ways that keyboards and documents write it.
-const spellings: List<List<Text>> = [
+const letters: List<List<Text>> = [
   ["a", "A", "a\u{ad}", "\u{200e}a"],
   ["\u{101}", "a\u{304}", "\u{100}"],
   [" ", "  ", "\u{a0}", "\u{202f}"],
@@ -119,7 +119,7 @@ type Row = Int where 0 <= it <= 4
 type Rows = List<Row> where it.size <= 5
 
 fn spelled(rows: [Row], choice: Size) -> Text {
-  "T{rows.map(row => "{spellings[row][choice % spellings[row].size]}u").join("")}"
+  "T{rows.map(row => "{letters[row][choice % letters[row].size]}u").join("")}"
 }
 
 test "names, islands and offices are the same just when they read the same" (

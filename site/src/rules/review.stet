@@ -3,7 +3,16 @@ import ./amounts { Span, Stretch, covering, divide, is_division }
 import ./committee { Committee, Member, Officer, are_family, ids_differ, is_roster_of }
 import ./draft { Draft, Instruction }
 import ./groups { smallest_groups }
-import ./signing { Group, Rule, are_smallest, is_among, is_valid, satisfies, the_list_decides }
+import ./names { is_same_name }
+import ./signing {
+  Group, Rule, are_smallest, is_among, is_valid, may_fill, satisfies, the_list_decides,
+}
+import ./spellings {
+  are_alike, has_one_spelling, is_exact, is_exact_in, officers_are_alike, ways_are_alike,
+  with_one_spelling,
+}
+
+part review_proof
 
 // An instruction, worked out. The form calls it by its `number`, which counts from 1.
 pub data Band { key number: Int, instruction: Instruction, span: Span, groups: List<Group> }
@@ -14,6 +23,7 @@ pub type Review {
   pub readonly bands: List<Band>,
   pub readonly stretches: List<Stretch>,
 }
+  claim has_one_spelling(@draft)
   claim is_roster_of(@draft.committee, @roster)
   claim @bands.size == @draft.instructions.size
   claim every at, band in @bands {
@@ -27,9 +37,10 @@ pub spec fn is_worked_out(roster: [Member], band: Band) -> Bool {
     and are_smallest(roster, band.instruction.rule, band.groups)
 }
 
-pub fn Review.new(draft: Draft) -> Review {
-  claim result.draft == draft and result.roster == draft.committee.roster()
+pub fn Review.new(entered: Draft) -> Review {
+  claim are_alike(entered, result.draft) and result.roster == result.draft.committee.roster()
 
+  draft = with_one_spelling(entered)
   roster = draft.committee.roster()
   var bands = List<Band>()
   for at, instruction in draft.instructions {
@@ -72,6 +83,31 @@ pub fn Review.decide(self, amount: Int, people: [Int]) -> Verdict {
   proof the_list_decides(@roster, band.instruction.rule, band.groups, people)
   group = band.groups.first_where(it => is_among(it.signers, people)) else return :refuse(at)
   :pay(at, group)
+}
+
+// Which of its spellings an island or an office has never changes who can sign.
+pub proof fn spelling_changes_no_signers(one: Review, other: Review, at: Int, people: [Int]) {
+  require are_alike(one.draft, other.draft) and 0 <= at < one.bands.size
+  claim if satisfies(one.roster, one.bands[at].instruction.rule, people) {
+    satisfies(other.roster, other.bands[at].instruction.rule, people)
+  }
+
+  (rule, other_rule) = (one.bands[at].instruction.rule, other.bands[at].instruction.rule)
+  the_list_decides(one.roster, rule, one.bands[at].groups, people)
+  if one.bands[at].groups.first_where(it => is_among(it.signers, people)) is some(group)
+      and rule.ways.find(group.way) is some(way) {
+    other_way = other_rule.ways[way]
+    prove ways_are_alike(group.way, other_way)
+    prove is_valid(one.roster, rule, group)
+    prove every seat in 0..group.signers.size {
+      may_fill(other.roster[group.signers[seat]].officer, other_way.seats[seat])
+    } by {
+      fills_the_same_seat(one, other, at, way, seat, group.signers[seat])
+    }
+
+    families_are_the_same(one, other)
+    prove is_valid(other.roster, other_rule, Group { ..group, way: other_way })
+  }
 }
 
 // Money leaves only as the secretary's own entries allow. This names nothing that's worked out from

@@ -1,10 +1,6 @@
 import ./amounts { Limits }
-import ./committee { Committee, Name, Officer }
-import ./draft { Details, Draft, Instruction }
 import ./mandate { find_blockers }
-import ./names { distinct }
 import ./review { Review }
-import ./signing { Rule, Seat, Way }
 import ./warnings { find_warnings }
 
 // Each row is one name. It serves for an island and for an office, which mustn't be confused.
@@ -67,4 +63,21 @@ test "no choice of spellings changes who can sign, or what's found" (sketch: Ske
   expect find_warnings(mixed) == find_warnings(plain)
   expect find_blockers(mixed) == find_blockers(plain)
   expect mixed.draft.islands().size == plain.draft.islands().size
+}
+
+test "each is spelled as its first officer has it, or else as its first instruction does" {
+  (island, held, vacant) = (0, 1, 2)
+  sketch = Sketch {
+    home: Word { name: island, spelling: 0 },
+    people: [2, 1].map(spelling => Person {
+      island: Word { name: island, spelling },
+      offices: [Word { name: held, spelling: spelling - 1 }, Word { name: held, spelling }],
+    }),
+    lower: [[Word { name: held, spelling: 0 }, Word { name: vacant, spelling: 1 }]],
+    higher: [[Word { name: vacant, spelling: 0 }]],
+  }
+
+  draft = with_one_spelling(sketch.draft(as_drawn))
+  expect draft.islands() == ["vavaʻu"]
+  expect offices_in(draft) == ["Ice Plant", "Ice Plant", "Ice Plant", "VICE–CHAIR", "VICE–CHAIR"]
 }

@@ -5,7 +5,7 @@ import widgets/dialog { AlertDialog }
 import widgets/toasts
 import ../form
 import ../rules/committee { max_officers }
-import ../rules/officers { Entry, Refusal, known_offices, remove_officer, save_officer }
+import ../rules/officers { Entry, Refusal, remove_officer, save_officer }
 
 // A stray click outside it doesn't close it, since that would lose what was typed.
 pub view OfficerDialog(first: Entry, on.close) {
@@ -47,7 +47,7 @@ pub view OfficerDialog(first: Entry, on.close) {
           allows_custom={true}
           no_options=""
           chosen={options(@entry.offices)}
-          options={options(matching(known_offices(form.draft), @office_search))}
+          options={options(matching(form.offices, @office_search))}
           on.search={@office_search = value}
           on.change={@entry.offices = value.map(it => it.value)}
         />

@@ -5,7 +5,7 @@ import icons { Icon }
 import ../form
 import ../rules/instructions { any_two }
 import ../rules/names { distinct }
-import ../rules/officers { held_offices, known_offices }
+import ../rules/officers { held_offices }
 import ../rules/signing { Rule, Seat, Way, max_seats, max_ways }
 import ../words
 
@@ -95,7 +95,7 @@ view SeatChoice(label: Str, seat: Seat, on.set: Seat) {
 // sorted, since the arrow keys would go round in circles if choosing one could change their order.
 fn seat_choices(current: Seat) -> List<Seat> {
   var choices: List<Seat> = [:anyone]
-  titles = distinct(held_offices(form.draft) + known_offices(form.draft).sorted())
+  titles = distinct(held_offices(form.draft) + form.offices.sorted())
   for title in titles { choices.push(:office(title)) }
   for officer in form.draft.committee.officers { choices.push(:person(officer.id)) }
   if not choices.has(current) { choices.push(current) }

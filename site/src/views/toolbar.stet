@@ -9,6 +9,7 @@ import widgets/toasts
 import ../form
 import ../rules/draft { Draft }
 import ../rules/sample { sample }
+import ../rules/spellings { with_one_spelling }
 import ../steps
 
 const largest_file = 1_000_000
@@ -63,7 +64,7 @@ action open_file(file: File) {
 
   text = if Files.size(file) <= largest_file { await Files.read_text(file) } else { none }
   match json.try_decode<Draft>(text else "") {
-    some(opened) => start_from(opened)
+    some(opened) => start_from(with_one_spelling(opened))
     none =>
       toasts.show("That file isn't a draft from this form, so nothing was changed.", kind: :error)
   }
