@@ -83,3 +83,91 @@ test "retyping an officer's island or office corrects it everywhere, as one step
   expect tab.texts(css(".band .groups li")) == ["Ana + Bo", "Ana + Cal"]
   expect tab.texts(css(".signatories td:nth-child(3)")) == List.filled(4, Text("Selkie Holm"))
 }
+
+// Each row is one name, which serves for an island and for an office.
+const spelled: List<List<Name>> = [
+  ["Vava'u", "Vava’u", "VAVAʻU"],
+  ["Ice plant", "Ice Plant", "Ice PLANT"],
+]
+
+type Pair = Int where 0 <= it <= 1
+type Trio = Int where 0 <= it <= 2
+type Field = island(who: Pair) | office(who: Pair) | home
+data Typing { field: Field, name: Pair, spelling: Trio }
+type Typings = List<Typing> where it.size <= 5
+
+// Which name each field has, and how each name is spelled. The instruction asks for both offices.
+data Model {
+  islands: List<Pair> = [0, 0],
+  home: Pair = 0,
+  offices: List<Pair> = [0, 0],
+  island_spellings: List<Trio> = [0, 0],
+  office_spellings: List<Trio> = [0, 0],
+}
+
+fn Model.island(self, name: Pair) -> Name { spelled[name][@island_spellings[name]] }
+
+fn Model.office(self, name: Pair) -> Name { spelled[name][@office_spellings[name]] }
+
+fn Model.draft(self) -> Draft {
+  var draft = naviti([[:office(@office(0))], [:office(@office(1))]])
+  draft.details.home_island = @island(@home)
+  draft.committee.officers = List.filled_by(2, who => {
+    officer(Name("No. {who}"), @office(@offices[who]), @island(@islands[who]))
+  })
+
+  draft
+}
+
+fn Model.enter(edit self, typing: Typing) {
+  name = typing.name
+  is_new_island = @home != name and not @islands.has(name)
+  match typing.field {
+    :island(who) => {
+      if is_new_island or @islands[who] == name { @island_spellings[name] = typing.spelling }
+      @islands[who] = name
+    }
+    :office(who) => {
+      if @offices[who] == name { @office_spellings[name] = typing.spelling }
+      @offices[who] = name
+    }
+    :home => {
+      if is_new_island or @home == name { @island_spellings[name] = typing.spelling }
+      @home = name
+    }
+  }
+}
+
+test "what's retyped is corrected everywhere, and what's newly given takes the spelling in use" (
+  typings: Typings,
+) {
+  set_time_limit(120s)
+  var model = Model {}
+  tab = open_draft(model.draft(), "Officers")
+  for typing in typings {
+    text = spelled[typing.name][typing.spelling]
+    match typing.field {
+      :island(who) => {
+        tab.click("Change No. {who}")
+        tab.type("Lives on", text)
+        tab.click("Save")
+      }
+      :office(who) => {
+        tab.click("Change No. {who}")
+        tab.click("Remove: {model.office(model.offices[who])}")
+        tab.type("Offices", text)
+        tab.click("Save")
+      }
+      :home => fill(tab, "Home island", text)
+    }
+
+    before = model.draft()
+    model.enter(typing)
+    expect saved_draft(tab) == model.draft()
+    if model.draft() != before {
+      tab.click("Undo")
+      expect saved_draft(tab) == before
+      tab.click("Redo")
+    }
+  }
+}
