@@ -69,11 +69,15 @@ test "retyping an officer's island or office corrects it everywhere, as one step
   expect saved_draft(tab) == selkie_holm() and tab.is_disabled("Undo")
   tab.click("Redo")
 
-  // The old spelling may be taken off first or left there, and the new one entered or only typed.
+  // The old spelling may be taken off first, or left there.
   tab.click("Change Cal")
   if each(true, false) { tab.click("Remove: Ice plant manager") }
-  tab.type("Offices", "Ice Plant Manager")
-  if each(true, false) { tab.press("enter") }
+  match each("type", "enter", "paste") {
+    "type" => tab.type("Offices", "Ice Plant Manager")
+    "enter" => fill(tab, "Offices", "Ice Plant Manager")
+    else => tab.paste("Offices", "Ice Plant Manager,")
+  }
+
   tab.click("Save")
   expect saved_draft(tab) == selkie_holm(island: "Selkie Holm", office: "Ice Plant Manager")
 
@@ -82,6 +86,19 @@ test "retyping an officer's island or office corrects it everywhere, as one step
   expect tab.texts(css(".rule")) == ["Signed by the Chair plus any Ice Plant Manager."]
   expect tab.texts(css(".band .groups li")) == ["Ana + Bo", "Ana + Cal"]
   expect tab.texts(css(".signatories td:nth-child(3)")) == List.filled(4, Text("Selkie Holm"))
+}
+
+test "an office that's taken off by mistake can be picked again" {
+  tab = open_draft(selkie_holm(), "Officers")
+  tab.click("Change Cal")
+  tab.type("Offices", "ice")
+  expect tab.count(css("[role=option]")) == 1 and tab.has_text(css("[role=option]"), "Vice-chair")
+  tab.type("Offices", "")
+  tab.click("Remove: Ice plant manager")
+  tab.type("Offices", "ice")
+  tab.click(css("[role=option]", text: "Ice plant manager (put back)"))
+  tab.click("Save")
+  expect saved_draft(tab) == selkie_holm()
 }
 
 // Each row is one name, which serves for an island and for an office.
@@ -149,14 +166,13 @@ test "what's retyped is corrected everywhere, and what's newly given takes the s
     match typing.field {
       :island(who) => {
         tab.click("Change No. {who}")
-        tab.type("Lives on", text)
-        tab.click("Save")
+        fill(tab, "Lives on", text)
       }
       :office(who) => {
         tab.click("Change No. {who}")
         tab.click("Remove: {model.office(model.offices[who])}")
-        tab.type("Offices", text)
-        tab.click("Save")
+        fill(tab, "Offices", text)
+        tab.press_in("Name", "enter")
       }
       :home => fill(tab, "Home island", text)
     }

@@ -5,6 +5,8 @@ import unicode
 // shape of an apostrophe or a hyphen.
 pub fn is_same_name(one: Str, other: Str) -> Bool { key_of(one) == key_of(other) }
 
+pub fn has_same_name(names: [Text], name: Str) -> Bool { names.any(it => is_same_name(it, name)) }
+
 fn key_of(name: Str) -> Text {
   visible = tidy(unicode.split_where(name, unicode.is_default_ignorable).join(""))
   var key = ""
@@ -76,6 +78,13 @@ pub fn Spellings.all(self) -> List<Text> { @by_key.values() }
 // A name that's already in use keeps its spelling.
 pub fn respelled(typed: Str, known: [Text]) -> Text {
   known.first_where(name => is_same_name(name, typed)) else capitalized(tidy(typed))
+}
+
+// Those of the typed names that spell one of `own` in a new way.
+pub fn retyped(typed: [Text], own: [Text]) -> List<Text> {
+  typed
+    .filter(name => not own.has(name) and has_same_name(own, name))
+    .map(name => capitalized(tidy(name)))
 }
 
 // The names in their order, without blanks or repeats.

@@ -1,8 +1,10 @@
 // Changes to a draft's officers and their relationships.
 import ./committee { Name, Officer, Side, Tie, are_family, max_officers, parts_no_relatives }
 import ./draft { Draft }
-import ./names { Spellings, capitalized, distinct, is_same_name, respelled, tidy }
-import ./spellings { offices_in }
+import ./names {
+  Spellings, capitalized, distinct, has_same_name, is_same_name, respelled, retyped, tidy,
+}
+import ./spellings { are_alike, officers_are_alike, offices_in, with_one_spelling }
 
 part officers_proof
 
@@ -16,25 +18,66 @@ pub data Entry { id: Text, name: Text = "", island: Text = "", offices: List<Tex
 // Another tab may have changed the officer since their details were `opened`. Whatever this entry
 // has left alone is as it is `now`.
 pub fn Entry.brought_up_to_date(self, opened: Entry, now: Officer) -> Entry {
-  kept = @offices.filter(title => now.offices.has(title) or not opened.offices.has(title))
+  kept = @offices.filter_map(title => up_to_date(title, opened.offices, now.offices))
   Entry {
     id: @id,
     name: if @name == opened.name { now.name } else { @name },
-    island: if @island == opened.island { now.island } else { @island },
-    offices: kept + now.offices.filter(title => not opened.offices.has(title)),
+    island: up_to_date(@island, [opened.island], [now.island]) else now.island,
+    offices: kept + now.offices.filter(title => not has_same_name(opened.offices, title)),
   }
+}
+
+// An island or an office in the entry, or none if another tab has taken it from the officer. It has
+// the spelling that they have now, unless it was retyped.
+fn up_to_date(entered: Text, opened: [Text], now: [Text]) -> Text? {
+  current = now.first_where(it => is_same_name(it, entered))
+  if not has_same_name(opened, entered) { return current else entered }
+  if current is none or opened.has(entered) { current } else { entered }
 }
 
 pub type Refusal = no_name | name_taken(Text) | no_island | too_many
 
-// Adds the officer, or replaces the one who has this id.
+// Adds the officer, or replaces the one who has this id. If their own island or office was retyped,
+// its spelling is corrected everywhere.
 pub fn save_officer(edit draft: Draft, entry: Entry) {
+  spec was = old draft.committee.officers
+  claim if fails { identical(draft, old draft) }
+  claim are_alike(Draft { ..old draft, committee: draft.committee }, draft)
+  claim draft.committee.ties == old draft.committee.ties
+  claim draft.committee.officers.size >= was.size
+  claim every at, officer in draft.committee.officers {
+    if at < was.size {
+      officers_are_alike(was[at], officer) or was[at].id == officer.id == entry.id
+    } else {
+      officer.id == entry.id
+    }
+  }
+
+  claim if succeeds { draft.committee.officers.any(it => it.id == entry.id) }
+
+  before = copy draft.committee.find(entry.id)
+  enter_officer(edit draft, entry)
+  if before is some(own) {
+    draft = with_one_spelling(
+      draft,
+      new_islands: retyped([entry.island], [own.island]),
+      new_offices: retyped(entry.offices, own.offices),
+    )
+  }
+}
+
+// Their island and offices take the spellings that are in use.
+fn enter_officer(edit draft: Draft, entry: Entry) {
+  spec was = old draft.committee.officers
   claim if fails { identical(draft, old draft) }
   claim draft.details == old draft.details and draft.instructions == old draft.instructions
   claim draft.committee.ties == old draft.committee.ties
-  claim every officer: Officer {
-    if officer.id != entry.id {
-      draft.committee.officers.has(officer) == (old draft.committee.officers).has(officer)
+  claim draft.committee.officers.size >= was.size
+  claim every at, officer in draft.committee.officers {
+    if at < was.size {
+      was[at] == officer or was[at].id == officer.id == entry.id
+    } else {
+      officer.id == entry.id
     }
   }
 
@@ -46,8 +89,7 @@ pub fn save_officer(edit draft: Draft, entry: Entry) {
     fail Refusal.name_taken(namesake.name)
   }
 
-  islands = others.map(officer => Text(officer.island)) + [draft.details.home_island]
-  island = Name.of(respelled(entry.island, islands)) else fail Refusal.no_island
+  island = Name.of(respelled(entry.island, draft.islands())) else fail Refusal.no_island
   if others.size >= max_officers { fail Refusal.too_many }
 
   titles = known_offices(draft) + entry.offices.map(title => capitalized(tidy(title)))

@@ -145,3 +145,32 @@ test "names, islands and offices are the same just when they read the same" (
     }
   }
 }
+
+test "a spelling that's corrected in one tab outlasts a dialog in another, and undoes nothing" {
+  opened = Entry { id: "1", name: "Ana", island: "Fair isle", offices: ["Vice chair"] }
+
+  // The columns are what this tab entered, what the other saved, and what's meant by the two.
+  (entered, saved, meant) = each(
+    (("Fair isle", "Vice chair"), ("Fair Isle", "Vice Chair"), ("Fair Isle", "Vice Chair")),
+    (("Norra", "Manager"), ("Fair Isle", "Vice Chair"), ("Norra", "Manager")),
+    (("Fair Isle", "Vice Chair"), ("Norra", "Manager"), ("Norra", "Manager")),
+    (("NORRA", "MANAGER"), ("Norra", "Manager"), ("Norra", "Manager")),
+  )
+
+  now = Officer { id: "1", name: "Ana", island: Name(saved.0), offices: [saved.1] }
+  var draft = Draft.blank()
+  draft.committee.officers.push(now)
+  entry = Entry { ..opened, island: entered.0, offices: [entered.1] }
+  save_officer(edit draft, entry.brought_up_to_date(opened, now))
+  expect draft.committee.officers == [Officer { ..now, island: Name(meant.0), offices: [meant.1] }]
+}
+
+test "a spelling isn't corrected by an entry that's refused, or by one that leaves it alone" {
+  var draft = sample()
+  draft.committee.officers[5].island = "selkie holm"
+  before = copy draft
+  entry = Entry { id: "Callum Reid", island: "Selkie Holm", offices: ["Committee member"] }
+  expect save_officer(edit draft, entry) fails :no_name
+  save_officer(edit draft, Entry { ..entry, name: "Callum Reid", island: "selkie holm" })
+  expect draft == before
+}

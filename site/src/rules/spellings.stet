@@ -2,7 +2,7 @@
 // so a review begins by giving each just one.
 import ./committee { Committee, Name, Officer }
 import ./draft { Details, Draft, Instruction }
-import ./names { Spellings, distinct, is_same_name }
+import ./names { Spellings, distinct, is_same_name, respelled, retyped }
 import ./signing { Rule, Seat, Way }
 
 // Two drafts differ in nothing but how their islands and offices are spelled.
@@ -69,13 +69,18 @@ pub spec fn is_exact_in(officer: Officer, rule: Rule) -> Bool {
 
 pub spec fn is_exact(one: Str, other: Str) -> Bool { is_same_name(one, other) == (one == other) }
 
-// Each island and office is spelled as the first officer who has it spells it.
-pub fn with_one_spelling(draft: Draft) -> Draft {
+// Each island and office is spelled as the first officer who has it spells it, unless a new
+// spelling is given for it.
+pub fn with_one_spelling(
+  draft: Draft,
+  new_islands: [Text] = [],
+  new_offices: [Text] = [],
+) -> Draft {
   claim are_alike(draft, result) and has_one_spelling(result)
 
   (officers, home) = (draft.committee.officers, draft.details.home_island)
-  islands = Spellings(officers.map(officer => Text(officer.island)))
-  offices = Spellings(offices_in(draft))
+  islands = Spellings(new_islands.list() + officers.map(officer => Text(officer.island)))
+  offices = Spellings(new_offices.list() + offices_in(draft))
   Draft {
     details: Details {
       ..draft.details,
@@ -83,13 +88,20 @@ pub fn with_one_spelling(draft: Draft) -> Draft {
     },
     committee: Committee {
       officers: officers.map(officer => spell_officer(officer, islands, offices)),
-      ties: draft.committee.ties,
+      ties: copy draft.committee.ties,
     },
     instructions: draft.instructions.map(it => Instruction {
       ..it,
       rule: spell_rule(it.rule, offices),
     }),
   }
+}
+
+// Retyping the home island corrects its spelling everywhere. Any other takes the spelling in use.
+pub fn set_home_island(edit draft: Draft, typed: Text) {
+  new_islands = retyped([typed], [draft.details.home_island])
+  draft.details.home_island = respelled(typed, draft.committee.officers.map(it => Text(it.island)))
+  draft = with_one_spelling(draft, new_islands: new_islands)
 }
 
 // The offices that someone holds, and then those that an instruction asks for.

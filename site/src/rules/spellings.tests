@@ -1,6 +1,7 @@
 import ./amounts { Limits }
 import ./mandate { find_blockers }
 import ./review { Review }
+import ./sample { sample }
 import ./warnings { find_warnings }
 
 // Each row is one name. It serves for an island and for an office, which mustn't be confused.
@@ -80,4 +81,13 @@ test "each is spelled as its first officer has it, or else as its first instruct
   draft = with_one_spelling(sketch.draft(as_drawn))
   expect draft.islands() == ["vavaʻu"]
   expect offices_in(draft) == ["Ice Plant", "Ice Plant", "Ice Plant", "VICE–CHAIR", "VICE–CHAIR"]
+}
+
+test "a blank home island has no spelling to correct, and takes the one in use" {
+  var draft = sample()
+  draft.details.home_island = ""
+  set_home_island(edit draft, "HALDERSAY")
+  expect draft == sample()
+  set_home_island(edit draft, "")
+  expect draft.details.home_island == ""
 }

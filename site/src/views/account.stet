@@ -1,18 +1,14 @@
 // The details that head the mandate.
 import ../form
 import ../rules/draft { Details }
-import ../rules/names { respelled, tidy }
+import ../rules/names { tidy }
+import ../rules/spellings { set_home_island }
 import ./text_field { TextField }
 
 pub view Account() {
   live details = form.draft.details
 
   fn set(changed: Details) { form.change((edit draft) => draft.details = copy changed) }
-
-  fn set_home(typed: Str) {
-    islands = form.draft.committee.officers.map(officer => Text(officer.island))
-    set(Details { ..@details, home_island: respelled(typed, islands) })
-  }
 
   <section class="sheet">
     <h2>"Whose account is it?"</h2>
@@ -28,7 +24,7 @@ pub view Account() {
         hint="Where payments are made"
         placeholder={form.draft.home_island()}
         text={@details.home_island}
-        on.set={set_home(value)}
+        on.set={form.change((edit draft) => set_home_island(edit draft, value))}
       />
       <Detail label="Bank" text={@details.bank} on.set={set(Details { ..@details, bank: value })}/>
       <Detail

@@ -5,6 +5,7 @@ import widgets/dialog { AlertDialog }
 import widgets/toasts
 import ../form
 import ../rules/committee { max_officers }
+import ../rules/names { has_same_name, is_same_name }
 import ../rules/officers { Entry, Refusal, remove_officer, save_officer }
 
 // A stray click outside it doesn't close it, since that would lose what was typed.
@@ -47,7 +48,8 @@ pub view OfficerDialog(first: Entry, on.close) {
           allows_custom={true}
           no_options=""
           chosen={options(@entry.offices)}
-          options={options(matching(form.offices, @office_search))}
+          options={matching(form.offices, @office_search)
+            .map(title => offer(title, first.offices, @office_search))}
           on.search={@office_search = value}
           on.change={@entry.offices = value.map(it => it.value)}
         />
@@ -87,6 +89,14 @@ fn matching(names: [Text], typed: Str) -> List<Text> {
 
 fn options(titles: [Text]) -> List<Option> {
   titles.map(title => Option { value: title, label: title })
+}
+
+// The field takes what's typed or pasted for the option that it matches, whatever its case. That
+// would lose a new spelling of one of the officer's `own` offices.
+fn offer(title: Text, own: [Text], typed: Str) -> Option {
+  if not has_same_name(own, title) { return Option { value: title, label: title } }
+  if is_same_name(typed, title) { return Option { value: typed, label: typed } }
+  Option { value: title, label: "{title} (put back)" }
 }
 
 fn explain(refusal: Refusal) -> Text {
