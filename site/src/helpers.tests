@@ -1,7 +1,7 @@
 // Steps that several page tests take.
 import json
 import test_tabs { BrowserTab, css, open_tab }
-import ./rules/amounts { Limits }
+import ./rules/amounts { Limit, Limits }
 import ./rules/committee { Committee, Name, Officer }
 import ./rules/draft { Details, Draft, Instruction }
 import ./rules/sample { sample }
@@ -25,6 +25,19 @@ pub fn naviti(ways: List<List<Seat>>) -> Draft {
     details: Details { cooperative: "Yasawa Fishers", home_island: "Naviti" },
     committee: Committee { officers },
     instructions: [Instruction { id: "first", limits, rule: either(ways) }],
+  }
+}
+
+// The same cooperative, with one way to sign up to a limit and another above it.
+pub fn two_bands(lower: List<Seat>, limit: Limit, higher: List<Seat>) -> Draft {
+  up_to = Limits { start: :from, low: 1, end: :up_to, high: limit }
+  above = Limits { start: :above, low: limit, end: :no_limit, high: 0 }
+  Draft {
+    ..naviti([lower]),
+    instructions: [
+      Instruction { id: "lower", limits: up_to, rule: either([lower]) },
+      Instruction { id: "higher", limits: above, rule: either([higher]) },
+    ],
   }
 }
 

@@ -1,5 +1,8 @@
 import test_tabs { BrowserTab, css }
-import ../helpers { button_in_card, fill, in_card, open_instructions, saved_draft }
+import ../helpers {
+  button_in_card, chair, fill, in_card, open_draft, open_instructions, saved_draft, secretary,
+  two_bands,
+}
 
 with test_tabs
 
@@ -131,14 +134,14 @@ test "the controls show the rule as it stands, after Undo too" {
   tab = open_instructions()
   (seat, bar) =
     (in_card(4, "Who gives signature 1 of way 1"), css("#instruction-4 [type=checkbox]"))
-  chair = tab.value(seat)
-  expect chair != tab.value(in_card(4, "Who gives signature 2 of way 1"))
+  at_first = tab.value(seat)
+  expect at_first != tab.value(in_card(4, "Who gives signature 2 of way 1"))
   tab.type(seat, "any officer")
   tab.click(bar)
-  expect tab.value(seat) != chair and tab.is_checked(bar)
+  expect tab.value(seat) != at_first and tab.is_checked(bar)
   tab.click("Undo")
   tab.click("Undo")
-  expect tab.value(seat) == chair and not tab.is_checked(bar)
+  expect tab.value(seat) == at_first and not tab.is_checked(bar)
 }
 
 test "a column of the chart leads to its own instruction" {
@@ -159,4 +162,15 @@ test "a double click removes one signature" {
   tab.double_click(in_card(3, "Remove signature 2 of way 1"))
   expect saved_draft(tab).instructions[2].rule.ways[0].seats
     == [:office("Treasurer"), :office("Committee member")]
+}
+
+test "with no room above the top band, no instruction is added, and the form says why" {
+  draft = two_bands([chair, secretary], 999_999_999_999, [chair, secretary])
+  tab = open_draft(draft, "Instructions")
+  tab.click("Add instruction")
+  expect saved_draft(tab) == draft and tab.is_disabled("Undo")
+  expect tab.is_visible("Ready for the branch")
+  expect tab.is_visible(
+    "There's no room for another instruction. Instruction 2 already starts above $999,999,999,999, which is the highest that a limit can be."
+  )
 }
