@@ -10,6 +10,11 @@ pub fn any_two() -> Way { Way { seats: [:anyone, :anyone] } }
 pub fn add_instruction(edit draft: Draft, id: Str) -> Int? {
   require draft.instructions.size < max_instructions
 
+  // An instruction that covers nothing afterward was like that already.
+  claim every it in draft.instructions {
+    if it.limits.span().is_empty() { (old draft.instructions).has(it) }
+  }
+
   stretches = divide(draft.instructions.map(it => it.limits.span()))
   if stretches.first_where(it => it.covered_by.is_empty()) is some(gap) {
     insert_instruction(edit draft, id, gap.span)
