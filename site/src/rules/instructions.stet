@@ -5,10 +5,14 @@ import ./signing { Rule, Way }
 
 pub fn any_two() -> Way { Way { seats: [:anyone, :anyone] } }
 
+// The highest instruction, which is at this position, starts above every limit that it could have.
+pub data NoRoom { at: Int }
+
 // Adds an instruction for the first amounts that have none. If they all have one, it takes over
 // the top of the highest, whose position is returned.
 pub fn add_instruction(edit draft: Draft, id: Str) -> Int? {
   require draft.instructions.size < max_instructions
+  claim if fails { identical(draft, old draft) }
 
   // An instruction that covers nothing afterward was like that already.
   claim every it in draft.instructions {
@@ -22,11 +26,14 @@ pub fn add_instruction(edit draft: Draft, id: Str) -> Int? {
   }
 
   top = stretches[stretches.size - 1]
+  at = top.covered_by[0]
+  if draft.instructions[at].limits.span().first > max_limit { fail NoRoom { at } }
+
   split = round_number_above(top.span.first)
-  edit limits = draft.instructions[top.covered_by[0]].limits
+  edit limits = draft.instructions[at].limits
   (limits.end, limits.high) = (:up_to, split)
   draft.instructions.push(new_instruction(id, Span { first: split + 1, last: none }))
-  top.covered_by[0]
+  at
 }
 
 // The instructions are as they were, with one among them for just these amounts.

@@ -37,3 +37,14 @@ test "making room at the top changes only the upper limit of the highest instruc
   expect draft.instructions[4].rule
     == Rule { ways: [Way { seats: [:anyone, :anyone] }], bars_relatives: false }
 }
+
+test "a top band that starts at the highest limit has room for just one more" {
+  var draft = sample()
+  draft.instructions[0].limits.end = :up_to
+  draft.instructions[2].limits.high = max_limit - 1
+  draft.instructions[3].limits.low = max_limit - 1
+  expect add_instruction(edit draft, "new") == 3
+  expect spans(draft)[3..]
+    == [Span { first: max_limit, last: max_limit }, Span { first: max_limit + 1, last: none }]
+  expect add_instruction(edit draft, "newer") fails NoRoom { at: 4 }
+}

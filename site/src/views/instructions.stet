@@ -3,7 +3,7 @@ import icons { Icon }
 import page
 import widgets/toasts
 import ../form
-import ../rules/amounts { End, Limits, Start }
+import ../rules/amounts { End, Limits, Start, max_limit }
 import ../rules/draft { max_instructions }
 import ../rules/instructions { add_instruction, set_end }
 import ../rules/names { capitalized }
@@ -33,7 +33,15 @@ pub view Instructions() {
 fn add() {
   id = page.uuid()
   var shortened: Int? = none
-  form.change((edit draft) => shortened = add_instruction(edit draft, id))
+  form.change((edit draft) => shortened = add_instruction(edit draft, id)) catch no_room {
+    highest = words.money(form.draft.details.currency, max_limit)
+    toasts.show(
+      "There's no room for another instruction. Instruction {no_room.at + 1} already starts above {highest}, which is the highest that a limit can be.",
+      kind: :error,
+    )
+    return
+  }
+
   if shortened is some(at) {
     amounts = words.span(form.draft.details.currency, form.review.bands[at].span)
     toasts.show("To make room, instruction {at + 1} now covers {amounts}.")
