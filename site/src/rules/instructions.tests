@@ -6,6 +6,8 @@ test "a new instruction fills the first gap, in its place among the others" {
   var draft = sample()
   expect add_instruction(edit draft, "new") is none
   expect draft.instructions[1].id == "new" and spans(draft)[1] == Span { first: 500, last: 500 }
+  expect draft.instructions[1].rule
+    == Rule { ways: [Way { seats: [:anyone, :anyone] }], bars_relatives: false }
 }
 
 test "each instruction that's added to a blank form leaves no gap and no overlap" {
@@ -34,8 +36,7 @@ test "making room at the top changes only the upper limit of the highest instruc
   expected[0].limits = Limits { start: :above, low: 20_000, end: :up_to, high: 100_000 }
   expect add_instruction(edit draft, "new") == 0
   expect draft.instructions[..4] == expected
-  expect draft.instructions[4].rule
-    == Rule { ways: [Way { seats: [:anyone, :anyone] }], bars_relatives: false }
+  expect draft.instructions[4].rule == sample().instructions[3].rule
 }
 
 test "a top band that starts at the highest limit has room for just one more" {

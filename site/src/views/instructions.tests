@@ -1,7 +1,7 @@
 import test_tabs { BrowserTab, css }
 import ../helpers {
   button_in_card, chair, fill, in_card, open_draft, open_instructions, saved_draft, secretary,
-  two_bands,
+  treasurer, two_bands,
 }
 
 with test_tabs
@@ -173,4 +173,15 @@ test "with no room above the top band, no instruction is added, and the form say
   expect tab.is_visible(
     "There's no room for another instruction. Instruction 2 already starts above $999,999,999,999, which is the highest that a limit can be."
   )
+}
+
+test "a new top band keeps the rule that it takes over from" {
+  var draft = two_bands([treasurer], 500, [chair, treasurer, secretary])
+  draft.instructions[1].rule.bars_relatives = true
+  tab = open_draft(draft, "Instructions")
+  tab.click("Add instruction")
+  expect headings(tab) == ["$1 to $500", "$501 to $1,000", "$1,001 or more"]
+  expect tab.is_checked(css("#instruction-3 [type=checkbox]"))
+  expect groups(tab, 3) == ["Ana + Bo + Cal"]
+  expect tab.texts(css(".warnings h3")) == headings(tab).map(it => "Paying {it} depends on a boat")
 }

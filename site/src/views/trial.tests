@@ -1,5 +1,5 @@
 import test_tabs { BrowserTab, css, open_tab }
-import ../helpers { open_instructions }
+import ../helpers { chair, open_draft, open_instructions, secretary, treasurer, two_bands }
 
 with test_tabs
 
@@ -76,4 +76,13 @@ test "a signature stays with its officer when another is removed" {
   expect tab.texts(css(".cheque li")) == ["Inga Isbister"]
   tab.click(css(".signer[aria-pressed=true]"))
   expect answer(tab) == ["Refuse", "Nobody has signed."]
+}
+
+test "adding a top band doesn't let any two officers pay" {
+  var draft = two_bands([treasurer], 500, [chair, treasurer, secretary])
+  draft.instructions[1].rule.bars_relatives = true
+  tab = open_draft(draft, "Instructions")
+  tab.click("Add instruction")
+  expect try_payment(tab, "2,000", ["Cal", "Dee"])[0] == "Refuse"
+  expect try_payment(tab, "2,000", ["Ana", "Bo", "Cal"])[0] == "Pay"
 }
