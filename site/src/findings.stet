@@ -6,7 +6,7 @@ import ./rules/review { Band, Review }
 import ./rules/signing { Group, Rule, Way, may_fill }
 import ./rules/groups { smallest_groups }
 import ./rules/warnings {
-  Warning, bypassing_groups, family_groups, fewest_signatures, indispensable,
+  Warning, bypassing_groups, family_groups, fewest_signatures, indispensable, sole_signers,
 }
 import ./words
 
@@ -55,6 +55,7 @@ pub fn for_blocker(review: Review, blocker: Blocker) -> Finding {
 
 pub fn for_warning(review: Review, warning: Warning) -> Finding {
   match warning {
+    :one_person(at) => one_person(review, review.bands[at])
     :shortcut(at, lower) => shortcut(review, review.bands[at], review.bands[lower])
     :one_family(at) => Finding {
       title: "One family can pay {amounts(review, review.bands[at])}",
@@ -65,6 +66,13 @@ pub fn for_warning(review: Review, warning: Warning) -> Finding {
       title: "One way to sign for {amounts(review, review.bands[at])} can't be used",
       detail: why_unfilled(review, review.bands[at].instruction.rule.ways[way]),
     }
+  }
+}
+
+fn one_person(review: Review, band: Band) -> Finding {
+  Finding {
+    title: "One person can pay {amounts(review, band)}",
+    detail: "{words.names(review, sole_signers(band), last_link: "or")} can sign alone, with no upper limit.",
   }
 }
 

@@ -6,6 +6,7 @@ import ./signing { Group, Rule, has_one_among, is_among, is_valid, satisfies, th
 
 // A band is given by its position in the review.
 pub type Warning =
+  | one_person(band: Int)            // It has no upper limit, and someone can sign it alone.
   | shortcut(band: Int, lower: Int)  // Some people can pay this much, but can't pay less.
   | one_family(band: Int)
   | crossing(band: Int)            // The officers on the home island can't sign by themselves.
@@ -16,6 +17,9 @@ pub type Warning =
 pub spec fn is_true(review: Review, warning: Warning) -> Bool {
   (roster, bands) = (review.roster, review.bands)
   match warning {
+    :one_person(at) => is_in_use(bands, at)
+      and bands[at].instruction.limits.end == :no_limit
+      and any group in bands[at].groups { group.signers.size == 1 }
     :shortcut(at, lower) => is_in_use(bands, at)
       and is_in_use(bands, lower)
       and bands[lower].span.first < bands[at].span.first
@@ -68,7 +72,7 @@ pub spec fn is_given(found: [Warning], warning: Warning) -> Bool {
 
 spec fn Warning.band(self) -> Int {
   match self {
-    :shortcut(at, _) | :one_family(at) | :crossing(at) | :idle_way(at, _) => at
+    :one_person(at) | :shortcut(at, _) | :one_family(at) | :crossing(at) | :idle_way(at, _) => at
   }
 }
 
@@ -103,6 +107,7 @@ fn warnings_about(review: Review, at: Int) -> List<Warning> {
   proof bypasses_is_exact(review, at)
   band = review.bands[at]
   var found = List<Warning>()
+  if band.span.last is none and not sole_signers(band).is_empty() { found.push(:one_person(at)) }
   if bypassed_band(review.bands, band) is some(lower) { found.push(:shortcut(at, lower)) }
   if not family_groups(review.roster, band).is_empty() { found.push(:one_family(at)) }
   if not can_sign_on(review.roster, band, review.draft.home_island()) { found.push(:crossing(at)) }
@@ -120,6 +125,34 @@ proof fn bypasses_is_exact(review: Review, at: Int) {
       satisfies(review.roster, lower.instruction.rule, group.signers)
         == has_one_among(lower.groups, group.signers)
     }
+  }
+}
+
+// The people who are each a group by themselves.
+pub fn sole_signers(band: Band) -> List<Int> {
+  claim every person: Int {
+    result.has(person) == any group in band.groups { group.signers == [person] }
+  }
+
+  claim result.is_empty() == every group in band.groups { group.signers.size != 1 }
+
+  band.groups.filter(group => group.signers.size == 1).map(group => group.signers[0])
+}
+
+// Whoever can pay without limit on their own signature is warned of, and is among those named.
+pub proof fn nobody_pays_alone_unnoticed(review: Review, at: Int, person: Int) {
+  require 0 <= at < review.bands.size and review.bands[at].span.last is none
+  require satisfies(review.roster, review.bands[at].instruction.rule, [person])
+  claim is_true(review, :one_person(at)) and sole_signers(review.bands[at]).has(person)
+
+  band = review.bands[at]
+  the_list_decides(review.roster, band.instruction.rule, band.groups, [person])
+  if band.groups.first_where(group => is_among(group.signers, [person])) is some(group) {
+    prove is_valid(review.roster, band.instruction.rule, group)
+    prove every at_seat in 0..group.signers.size { group.signers[at_seat] == person }
+    prove group.signers.size >= 1
+    if group.signers.size > 1 { prove group.signers[1] != group.signers[0] }
+    prove group.signers == [person]
   }
 }
 

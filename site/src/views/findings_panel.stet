@@ -55,6 +55,7 @@ view BlockerCard(blocker: Blocker) {
 
 view WarningCard(warning: Warning) {
   live (icon, at) = match warning {
+    :one_person(band) => (icons.user, band)
     :shortcut(band, _) => (icons.trending_down, band)
     :one_family(band) => (icons.house, band)
     :crossing(band) => (icons.sailboat, band)

@@ -1,5 +1,8 @@
 import test_tabs { BrowserTab, css, open_tab }
-import ../helpers { button_in_card, fill, in_card, open_draft, open_instructions, relate }
+import ../helpers {
+  button_in_card, chair, fill, in_card, naviti, open_draft, open_instructions, relate, secretary,
+  treasurer, two_bands,
+}
 import ../rules/sample { sample }
 
 with test_tabs
@@ -164,4 +167,24 @@ test "the amounts above the highest limit are a gap, which taking the limit off 
   expect blockers(tab)[0] == "Nothing covers £100,001 or more"
   tab.click("Take the upper limit off instruction 4")
   expect blockers(tab).is_empty()
+}
+
+test "one person who can pay any amount is named, on a mandate that's still finished" {
+  tab = open_draft(naviti([[chair, treasurer], [chair]]), "Mandate")
+  expect warnings(tab)
+    == ["One person can pay any amount", "Ana can sign alone, with no upper limit."]
+  expect tab.texts(css(".document .notes li")) == [warnings(tab).join(". ")]
+}
+
+test "everyone who can pay alone in the top band is named" {
+  tab = open_draft(two_bands([:anyone], 500, [:anyone]), "Officers")
+  expect warnings(tab) == [
+    "One person can pay $501 or more",
+    "Ana, Bo, Cal or Dee can sign alone, with no upper limit.",
+  ]
+}
+
+test "one person may pay up to a limit, however high, with no warning" {
+  tab = open_draft(two_bands([chair], each(500, 999_999_999_999), [chair, secretary]), "Officers")
+  expect tab.texts(css(".summary .badge")) == ["Ready for the branch"]
 }
