@@ -1,6 +1,6 @@
 // Changes to a draft's officers and their relationships.
 import ./committee { Name, Officer, Side, Tie, are_family, max_officers, parts_no_relatives }
-import ./draft { Draft }
+import ./draft { Details, Draft }
 import ./names {
   Spellings, capitalized, distinct, has_same_name, is_same_name, respelled, retyped, tidy,
 }
@@ -110,10 +110,19 @@ pub fn held_offices(draft: Draft) -> List<Text> {
   distinct(draft.committee.officers.flat_map(officer => officer.offices))
 }
 
-// A family doesn't end when one of them leaves office, so their relatives stay related.
+// A family doesn't end when one of them leaves office, so their relatives stay related. Nor does
+// the home island move, so a blank one is filled in if it would.
 pub fn remove_officer(edit draft: Draft, id: Str) {
+  spec home_was = (old draft).home_island()
   claim draft.committee.officers == old draft.committee.officers.filter(it => it.id != id)
-  claim draft.details == old draft.details and draft.instructions == old draft.instructions
+  claim draft.instructions == old draft.instructions
+  claim draft.committee.officers.is_empty() or draft.home_island() == home_was
+  claim draft.details
+    == if draft.committee.officers.first() is some(first) and first.island != home_was {
+      Details { ..old draft.details, home_island: home_was }
+    } else {
+      old draft.details
+    }
 
   // Relatives who were barred from signing together still are, and nobody else is.
   claim every one in draft.committee.officers {
@@ -123,8 +132,12 @@ pub fn remove_officer(edit draft: Draft, id: Str) {
     }
   }
 
+  home = draft.home_island()
   draft.committee.ties = ties_without(draft.committee.ties, id)
   draft.committee.officers.retain(officer => officer.id != id)
+  if not draft.committee.officers.is_empty() and draft.home_island() != home {
+    draft.details.home_island = home
+  }
 }
 
 // Each of this person's relatives is tied to the next in their place.

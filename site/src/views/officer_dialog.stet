@@ -31,8 +31,11 @@ pub view OfficerDialog(first: Entry, on.close) {
   }
 
   fn remove() {
+    before = copy form.draft.details.home_island
     form.change((edit draft) => remove_officer(edit draft, first.id))
     toasts.show("Removed {first.name}. Undo will bring them back.")
+    home = form.draft.details.home_island
+    if home != before { toasts.show("The home island has been filled in as {home}, so that it doesn't move.") }
     on.close()
   }
 

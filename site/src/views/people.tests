@@ -1,5 +1,7 @@
 import test_tabs { BrowserTab, css, open_tab }
-import ../helpers { add_officer, fill, open_draft, relate, saved_draft }
+import ../helpers {
+  add_officer, fill, naviti, open_draft, relate, remove_officer, saved_draft, secretary, treasurer,
+}
 import ../rules/committee { Tie }
 import ../rules/sample { sample }
 
@@ -226,4 +228,28 @@ test "two tabs that change an officer at once both get their way" {
   expect erlend.offices.has("Auditor") == changes.has(:add_auditor)
   expect erlend.offices.has("Treasurer") != changes.has(:drop_treasurer)
   expect erlend.offices.has("Committee member") != changes.has(:drop_member)
+}
+
+test "a blank home island is filled in when a removal would move it, in the same step of Undo" {
+  var draft = naviti([[treasurer, secretary]])
+  draft.details.home_island = ""
+  tab = open_draft(draft, "Officers")
+  remove_officer(tab, "Ana")
+  expect tab.value("Home island") == "Naviti"
+  expect tab.is_visible("The home island has been filled in as Naviti, so that it doesn't move.")
+  expect tab.texts(css(".warnings p"))
+    == ["The officers on Naviti can't sign by themselves. Every group needs Bo from Waya."]
+  tab.click("Undo")
+  expect saved_draft(tab) == draft and tab.value("Home island") == "" and tab.is_disabled("Undo")
+}
+
+test "a blank home island stays blank if a removal leaves it where it was, or leaves nobody" {
+  var draft = naviti([[treasurer, secretary]])
+  draft.details.home_island = ""
+  draft.committee.officers[2].island = "NAVITI"
+  tab = open_draft(draft, "Officers")
+  for name in ["Bo", "Ana", "Dee", "Cal"] {
+    remove_officer(tab, name)
+    expect tab.value("Home island") == "" and not tab.has_text(css("body"), "filled in as")
+  }
 }
