@@ -170,6 +170,19 @@ test "a saved draft that can't be read isn't passed off as the example" {
   expect tab.has_text(css(".alert"), "can't be read")
 }
 
+test "a saved draft that can't be read can be downloaded before a change replaces it" {
+  tab = open_tab("/")
+  tab.store(:local, "mandate", `{ broken`)
+  tab.reload()
+  expect officers(tab).has("Morag Isbister")
+  expect tab.has_text(css(".alert"), "Any change will replace what was saved.")
+  tab.click("Download what was saved")
+  expect tab.downloads().map(file => file.text()) == [`{ broken`]
+
+  tab.click("End instruction 1 at £500")
+  expect tab.count(css(".alert")) == 0 and saved_draft(tab).instructions[0].limits.end == :up_to
+}
+
 test "no run of clicks and typing breaks the page" {
   set_time_limit(120s)
   simulate(only: [], () => open_tab("/").run_random_steps(60))
