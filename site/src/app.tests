@@ -183,6 +183,25 @@ test "a saved draft that can't be read can be downloaded before a change replace
   expect tab.count(css(".alert")) == 0 and saved_draft(tab).instructions[0].limits.end == :up_to
 }
 
+// Each part of the form has buttons that change the draft, so each has to offer it.
+test "whatever can't be read is handed back exactly, in every part of the form" (
+  kept: u16,
+  ending: Text,
+  step: Step,
+) {
+  set_time_limit(120s)
+  good = json.encode(sample())
+  damaged = good.first_bytes(kept % good.size) + ending
+  if json.try_decode<Draft>(damaged) is not none { return }
+
+  tab = open_tab("/")
+  tab.store(:local, "mandate", damaged)
+  tab.click(step.label)
+  tab.click("Download what was saved")
+  expect tab.downloads().map(file => file.text()) == [damaged]
+  expect tab.stored(:local, "mandate") == damaged
+}
+
 test "no run of clicks and typing breaks the page" {
   set_time_limit(120s)
   simulate(only: [], () => open_tab("/").run_random_steps(60))
