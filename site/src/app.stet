@@ -10,7 +10,7 @@ import ./views/findings_panel { FindingsPanel, Status }
 import ./views/finishing { Finishing }
 import ./views/instructions { Instructions }
 import ./views/people { People }
-import ./views/toolbar { Toolbar, Welcome }
+import ./views/toolbar { Toolbar, UnreadableNotice, Welcome }
 import ./views/trial { Trial }
 
 type Shortcut = undo | redo
@@ -76,6 +76,7 @@ view Steps() {
 }
 
 view OpenStep() {
+  <UnreadableNotice/>
   match steps.current {
     :officers => {
       <Welcome/>

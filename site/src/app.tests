@@ -171,13 +171,14 @@ test "a saved draft that can't be read isn't passed off as the example" {
 }
 
 test "a saved draft that can't be read can be downloaded before a change replaces it" {
+  saved = each(`{ broken`, "", " \u{feff}£\r\n")
   tab = open_tab("/")
-  tab.store(:local, "mandate", `{ broken`)
+  tab.store(:local, "mandate", saved)
   tab.reload()
   expect officers(tab).has("Morag Isbister")
   expect tab.has_text(css(".alert"), "Any change will replace what was saved.")
   tab.click("Download what was saved")
-  expect tab.downloads().map(file => file.text()) == [`{ broken`]
+  expect tab.downloads().map(file => file.text()) == [saved]
 
   tab.click("End instruction 1 at £500")
   expect tab.count(css(".alert")) == 0 and saved_draft(tab).instructions[0].limits.end == :up_to

@@ -9,10 +9,12 @@ import ./rules/sample { sample }
 import ./rules/warnings { find_warnings }
 import ./words
 
+const storage_key = "mandate"
+
 var history = undo.History<Draft>.new(max_steps: 200)
 
 // After another tab has saved, Undo here would erase its work.
-live store = storage.slot("mandate", sample(), on.outside_change: @history.clear())
+live store = storage.slot(storage_key, sample(), on.outside_change: @history.clear())
 
 pub live review = Review(@store.value)
 
@@ -24,6 +26,9 @@ pub live warnings = find_warnings(@review)
 pub live is_unreadable = @store.is_unreadable
 pub live can_undo = @history.can_undo()
 pub live can_redo = @history.can_redo()
+
+// What the browser holds, even if it can't be read as a draft.
+pub fn saved_text() -> Text? { Storage.get(:local, storage_key) }
 
 // Makes a change as one step that can be undone. If it fails, nothing changes.
 pub fn change<E>(make_change: fn(edit Draft) fails E) fails E {

@@ -2,13 +2,16 @@
 .toolbar :global(button.ghost) { color: #fff }
 .toolbar :global(button.ghost:hover:enabled) { background: #fff2 }
 
-.welcome {
+.welcome, .unreadable {
   display: flex;
   flex-wrap: wrap;
   justify-content: space-between;
   align-items: center;
   gap: 0.4rem 1rem;
   margin: 0;
+}
+
+.welcome {
   padding: 0.45rem 0.5rem 0.45rem 1.25rem;
   border: 1px dashed var(--primary-text);
   border-radius: var(--radius);

@@ -39,13 +39,21 @@ pub view Toolbar() {
   </div>
 }
 
-// Says so while the form holds the example, or if what was saved can't be read.
-pub view Welcome() {
+// This is drawn in every part of the form, since a change can be made in any of them.
+pub view UnreadableNotice() {
   if form.is_unreadable {
-    <p class="alert warning screen-only" role="alert">
-      "The draft that this browser had saved can't be read, so this is the example."
+    <p class="alert warning unreadable screen-only" role="alert">
+      <span>
+        "The draft that this browser had saved can't be read, so this is the example. Any change will replace what was saved."
+      </span>
+      <button class="small outlined" on.click={download_saved_text()}>"Download what was saved"</button>
     </p>
-  } else if form.draft.details == sample().details {
+  }
+}
+
+// Says so while the form holds the example.
+pub view Welcome() {
+  if not form.is_unreadable and form.draft.details == sample().details {
     <p class="welcome screen-only">
       <span>
         "This is an invented cooperative, whose instructions sound better than they are. Try mending them."
@@ -57,6 +65,10 @@ pub view Welcome() {
 
 fn download() {
   Files.download(File([json.pretty(json.encode(form.draft))], "signing-mandate.json"))
+}
+
+fn download_saved_text() {
+  if form.saved_text() is some(text) { Files.download(File([text], "signing-mandate-unreadable.txt")) }
 }
 
 action open_file(file: File) {
