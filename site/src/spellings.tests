@@ -101,6 +101,17 @@ test "an office that's taken off by mistake can be picked again" {
   expect saved_draft(tab) == selkie_holm()
 }
 
+test "an office that's retyped and entered isn't taken for a longer one" {
+  var draft = selkie_holm()
+  draft.committee.officers[2].offices = ["Manager"]
+  tab = open_draft(draft, "Officers")
+  tab.click("Change Cal")
+  tab.click("Remove: Manager")
+  fill(tab, "Offices", "MANAGER")
+  tab.click("Save")
+  expect saved_draft(tab).committee.officers[2].offices == ["MANAGER"]
+}
+
 // Each row is one name, which serves for an island and for an office.
 const spelled: List<List<Name>> = [
   ["Vava'u", "Vava’u", "VAVAʻU"],
