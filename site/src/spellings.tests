@@ -112,6 +112,22 @@ test "an office that's retyped and entered isn't taken for a longer one" {
   expect saved_draft(tab).committee.officers[2].offices == ["MANAGER"]
 }
 
+test "an office that's typed in full is the one that Enter gives, whatever others there are" {
+  titles: List<Text> = ["Vice-chair", "Chair", "Chair's aide", "Deputy chair’s aide"]
+  var draft = selkie_holm()
+  draft.committee.officers[0].offices = if each(true, false) { titles } else { titles.reversed() }
+  title = titles[each(0..titles.size)]
+  tab = open_draft(draft, "Officers")
+  tab.click("Change Cal")
+  fill(
+    tab,
+    "Offices",
+    if each(true, false) { title } else { title.lower_ascii().replace("'", "’") },
+  )
+  tab.press_in("Name", "enter")
+  expect saved_draft(tab).committee.officers[2].offices == ["Ice plant manager", title]
+}
+
 // Each row is one name, which serves for an island and for an office.
 const spelled: List<List<Name>> = [
   ["Vava'u", "Vava’u", "VAVAʻU"],
