@@ -86,8 +86,10 @@ pub view OfficerDialog(first: Entry, on.close) {
   </AlertDialog>
 }
 
+// Enter picks the first, so that has to be the one that was typed in full, if there is one.
 fn matching(names: [Text], typed: Str) -> List<Text> {
-  names.filter(name => text_search.contains(name, typed))
+  names.filter(name => is_same_name(name, typed))
+    + names.filter(name => text_search.contains(name, typed) and not is_same_name(name, typed))
 }
 
 fn options(titles: [Text]) -> List<Option> {
