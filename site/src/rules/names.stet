@@ -48,10 +48,7 @@ pub fn Spellings.new(names: [Text]) -> Spellings {
   claim every name in names { name == "" or result.knows(name) }
 
   var by_key = Map<Text, Text>()
-  for at, name in names {
-    invariant every key, kept in by_key { key_of(kept) == key and kept != "" }
-    invariant every done in names[..at] { done == "" or by_key.has(key_of(done)) }
-
+  for name in names {
     key = key_of(name)
     if name != "" and not by_key.has(key) { by_key[key] = name }
   }

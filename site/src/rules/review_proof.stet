@@ -42,6 +42,4 @@ proof fn families_are_the_same(one: Review, other: Review) {
         == (other.roster[a].family == other.roster[b].family)
     }
   }
-
-  prove every at in 0..one.roster.size { one.roster[at].officer.id == other.roster[at].officer.id }
 }

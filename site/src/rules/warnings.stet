@@ -148,11 +148,8 @@ pub proof fn nobody_pays_alone_unnoticed(review: Review, at: Int, person: Int) {
   band = review.bands[at]
   the_list_decides(review.roster, band.instruction.rule, band.groups, [person])
   if band.groups.first_where(group => is_among(group.signers, [person])) is some(group) {
-    prove is_valid(review.roster, band.instruction.rule, group)
-    prove every at_seat in 0..group.signers.size { group.signers[at_seat] == person }
-    prove group.signers.size >= 1
+    prove every seat in 0..group.signers.size { group.signers[seat] == person }
     if group.signers.size > 1 { prove group.signers[1] != group.signers[0] }
-    prove group.signers == [person]
   }
 }
 
@@ -320,6 +317,11 @@ fn idle_ways(review: Review, rule: Rule) -> List<Int> {
 
   var found = List<Int>()
   for at, way in rule.ways {
+    // Without this, the proof needs a long search.
+    invariant every done: Int {
+      found.has(done) == (done < at and is_idle(review, rule, done))
+    }
+
     if way.names_former_officer(review.draft.committee) { continue }
     if smallest_groups(review.roster, Rule { ..rule, ways: [way] }).is_empty() { found.push(at) }
   }

@@ -35,7 +35,10 @@ pub view OfficerDialog(first: Entry, on.close) {
     form.change((edit draft) => remove_officer(edit draft, first.id))
     toasts.show("Removed {first.name}. Undo will bring them back.")
     home = form.draft.details.home_island
-    if home != before { toasts.show("The home island has been filled in as {home}, so that it doesn't move.") }
+    if home != before {
+      toasts.show("The home island has been filled in as {home}, so that it doesn't move.")
+    }
+
     on.close()
   }
 

@@ -46,7 +46,9 @@ pub view UnreadableNotice() {
       <span>
         "The draft that this browser had saved can't be read, so this is the example. Any change will replace what was saved."
       </span>
-      <button class="small outlined" on.click={download_saved_text()}>"Download what was saved"</button>
+      <button class="small outlined" on.click={download_saved_text()}>
+        "Download what was saved"
+      </button>
     </p>
   }
 }
@@ -68,7 +70,9 @@ fn download() {
 }
 
 fn download_saved_text() {
-  if form.saved_text() is some(text) { Files.download(File([text], "signing-mandate-unreadable.txt")) }
+  if form.saved_text() is some(text) {
+    Files.download(File([text], "signing-mandate-unreadable.txt"))
+  }
 }
 
 action open_file(file: File) {
