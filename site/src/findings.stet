@@ -42,6 +42,14 @@ pub fn for_blocker(review: Review, blocker: Blocker) -> Finding {
       title: "Instruction {at + 1} names someone who is no longer an officer",
       detail: "The branch might still accept their signature. Choose someone else, or remove that way of signing.",
     }
+    :unconnected(at) => Finding {
+      title: "{review.payees[at].name} is connected to no officer",
+      detail: "Nobody would stand aside from a payment to them. Connect them to an officer, or remove them from the payees.",
+    }
+    :namesake(at) if at >= review.roster.size => Finding {
+      title: "Two payees are called {review.payees[at].name}",
+      detail: "The branch couldn't tell who stands aside. Every officer is a payee already, so remove one entry, or add something that tells them apart.",
+    }
     :namesake(at) => Finding {
       title: "Two officers are called {review.officer(at).name}",
       detail: "If they're one person, who could then sign twice, remove one entry and give the other all their offices. If not, add something that tells them apart.",

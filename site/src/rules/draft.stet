@@ -3,6 +3,7 @@ import json { Json }
 import ./amounts { Limits }
 import ./committee { Committee }
 import ./names { distinct }
+import ./payees { Payee, max_payees }
 import ./signing { Rule }
 
 pub const max_instructions = 8
@@ -18,11 +19,27 @@ pub data Details is Json {
 
 pub data Instruction is Json { key id: Text, limits: Limits, rule: Rule }
 
-pub data Draft is Json { details: Details, committee: Committee, instructions: List<Instruction> }
-  where instructions.size <= max_instructions and have_own_ids(instructions)
+// `payees` has those who aren't officers.
+pub data Draft is Json {
+  details: Details,
+  committee: Committee,
+  instructions: List<Instruction>,
+  payees: List<Payee> = [],
+}
+  where instructions.size <= max_instructions
+    and have_own_ids(instructions)
+    and payees.size <= max_payees
+    and payees.all(payee => fits_in(payee, payees, committee))
 
 fn have_own_ids(instructions: [Instruction]) -> Bool {
   instructions.all(one => instructions.count(other => other.id == one.id) == 1)
+}
+
+// The payee's id is nobody else's, and they're connected only to officers.
+fn fits_in(payee: Payee, payees: [Payee], committee: Committee) -> Bool {
+  payees.count(other => other.id == payee.id) == 1
+    and committee.find(payee.id) is none
+    and payee.connections.all(id => committee.find(id) is not none)
 }
 
 pub fn Draft.blank() -> Draft {

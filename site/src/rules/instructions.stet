@@ -15,6 +15,7 @@ pub fn add_instruction(edit draft: Draft, id: Str) -> Int? {
   require draft.instructions.size < max_instructions
   claim if fails { identical(draft, old draft) }
   claim draft.committee == old draft.committee and draft.details == old draft.details
+  claim draft.payees == old draft.payees
   claim if succeeds and result is some(at) {
     is_split(old draft.instructions, at, draft.instructions)
   }
@@ -97,6 +98,7 @@ pub spec fn has_one_more(before: [Instruction], span: Span, after: [Instruction]
 pub fn insert_instruction(edit draft: Draft, id: Str, span: Span) {
   require draft.instructions.size < max_instructions
   claim draft.committee == old draft.committee and draft.details == old draft.details
+  claim draft.payees == old draft.payees
   claim has_one_more(old draft.instructions, span, draft.instructions)
 
   next = draft.instructions.find_where(it => it.limits.span().first > span.first)

@@ -1,26 +1,29 @@
 // When a draft is fit to give to the bank. The page can only print a Mandate, and `finish` is the
 // only way to get one.
 import ./amounts { Span, Stretch, is_true_of }
-import ./committee { Committee, Officer }
+import ./committee { Committee }
 import ./names { is_same_name }
+import ./payees { Payee }
 import ./review { Band, Review }
 import ./signing { Group, Way, is_valid }
 
-// Something that has to be mended first. A band is given by its position in the review.
+// Something that has to be mended first. A band or a payee is given by its position in the review.
 pub type Blocker =
   | gap(Span)
   | overlap(Stretch)
   | backward(band: Int)  // Its limits leave no amount between them.
   | unsignable(band: Int)
   | former_officer(band: Int)  // It can be signed, but one of its ways names someone who has gone.
-  | namesake(officer: Int)     // An earlier officer has this one's name.
+  | unconnected(payee: Int)
+  | namesake(payee: Int)  // An earlier payee, who may be an officer, has this one's name.
   | no_name
 
 pub spec fn is_complete(review: Review) -> Bool {
   covers_each_amount_once(review.bands)
     and (every band in review.bands { not band.span.is_empty() and not band.groups.is_empty() })
     and (every band in review.bands { not names_former_officer(review.draft.committee, band) })
-    and (every at in 0..review.roster.size { not is_namesake(review.draft.committee.officers, at) })
+    and (every payee in review.payees { not payee.connections.is_empty() })
+    and (every at in 0..review.payees.size { not is_namesake(review.payees, at) })
     and not review.draft.details.cooperative.is_blank()
 }
 
@@ -28,9 +31,9 @@ pub spec fn names_former_officer(committee: Committee, band: Band) -> Bool {
   any way in band.instruction.rule.ways { way.names_former_officer(committee) }
 }
 
-pub spec fn is_namesake(officers: [Officer], at: Int) -> Bool {
-  0 <= at < officers.size
-    and any earlier in 0..at { is_same_name(officers[earlier].name, officers[at].name) }
+pub spec fn is_namesake(payees: [Payee], at: Int) -> Bool {
+  0 <= at < payees.size
+    and any earlier in 0..at { is_same_name(payees[earlier].name, payees[at].name) }
 }
 
 pub spec fn covers_each_amount_once(bands: [Band]) -> Bool {
@@ -59,7 +62,8 @@ pub spec fn is_true(review: Review, blocker: Blocker) -> Bool {
     :former_officer(at) => 0 <= at < bands.size
       and not bands[at].groups.is_empty()
       and names_former_officer(review.draft.committee, bands[at])
-    :namesake(at) => is_namesake(review.draft.committee.officers, at)
+    :unconnected(at) => 0 <= at < review.payees.size and review.payees[at].connections.is_empty()
+    :namesake(at) => is_namesake(review.payees, at)
     :no_name => review.draft.details.cooperative.is_blank()
   }
 }
@@ -81,14 +85,14 @@ pub fn find_blockers(review: Review) -> List<Blocker> {
   claim every blocker in result { is_true(review, blocker) }
   claim names_each_amount(review.bands, result)
   claim every blocker: Blocker {
-    if blocker is :backward(_) | :unsignable(_) | :former_officer(_) | :namesake(_) | :no_name
-        and is_true(review, blocker) {
+    if blocker is not :gap(_) and blocker is not :overlap(_) and is_true(review, blocker) {
       result.has(blocker)
     }
   }
 
-  var found = amount_blockers(review) + band_blockers(review.draft.committee, review.bands)
-  found.append(namesakes(review.draft.committee.officers))
+  var found = amount_blockers(review) + unconnected(review.payees)
+  found.append(band_blockers(review.draft.committee, review.bands))
+  found.append(namesakes(review.payees))
   if review.draft.details.cooperative.is_blank() { found.push(:no_name) }
   found
 }
@@ -149,16 +153,33 @@ fn band_blockers(committee: Committee, bands: [Band]) -> List<Blocker> {
   found
 }
 
-// The form refuses to enter such an officer, but a saved draft or a file may have one.
-fn namesakes(officers: [Officer]) -> List<Blocker> {
-  claim result.is_empty() == every at in 0..officers.size { not is_namesake(officers, at) }
+fn unconnected(payees: [Payee]) -> List<Blocker> {
+  claim result.is_empty() == every payee in payees { not payee.connections.is_empty() }
   claim every blocker: Blocker {
-    result.has(blocker) == (blocker is :namesake(at) and is_namesake(officers, at))
+    result.has(blocker)
+      == (blocker is :unconnected(at)
+        and 0 <= at < payees.size
+        and payees[at].connections.is_empty())
   }
 
   var found = List<Blocker>()
-  for at, officer in officers {
-    if officers[..at].any(earlier => is_same_name(earlier.name, officer.name)) {
+  for at, payee in payees {
+    if payee.connections.is_empty() { found.push(:unconnected(at)) }
+  }
+
+  found
+}
+
+// The form refuses to enter such an officer or payee, but a saved draft or a file may have one.
+fn namesakes(payees: [Payee]) -> List<Blocker> {
+  claim result.is_empty() == every at in 0..payees.size { not is_namesake(payees, at) }
+  claim every blocker: Blocker {
+    result.has(blocker) == (blocker is :namesake(at) and is_namesake(payees, at))
+  }
+
+  var found = List<Blocker>()
+  for at, payee in payees {
+    if payees[..at].any(earlier => is_same_name(earlier.name, payee.name)) {
       found.push(:namesake(at))
     }
   }
@@ -203,11 +224,18 @@ pub proof fn each_amount_can_be_paid(mandate: Mandate, amount: Int, everyone: [I
   claim mandate.review.decide(amount, []) is :refuse(_)
 }
 
-// The branch knows people only by name, so a name that's on the mandate twice could sign twice.
+// The branch knows people only by name, so a name that's on the mandate twice could sign twice,
+// or be paid as the wrong payee.
 pub proof fn nobody_is_listed_twice(mandate: Mandate) {
   spec officers = mandate.review.draft.committee.officers
   claim every later, officer in officers {
     every earlier in 0..later { not is_same_name(officers[earlier].name, officer.name) }
+  }
+
+  claim every later, payee in mandate.review.payees {
+    every earlier in 0..later {
+      not is_same_name(mandate.review.payees[earlier].name, payee.name)
+    }
   }
 }
 

@@ -4,6 +4,7 @@ import ./draft { Details, Draft }
 import ./names {
   Spellings, capitalized, distinct, has_same_name, is_same_name, respelled, retyped, tidy,
 }
+import ./payees { Payee }
 import ./spellings { are_alike, officers_are_alike, offices_in, with_one_spelling }
 
 part officers_proof
@@ -35,7 +36,7 @@ fn up_to_date(entered: Text, opened: [Text], now: [Text]) -> Text? {
   if current is none or opened.has(entered) { current } else { entered }
 }
 
-pub type Refusal = no_name | name_taken(Text) | no_island | too_many
+pub type Refusal = no_name | name_taken(Text) | name_of_payee(Text) | no_island | too_many
 
 // Adds the officer, or replaces the one who has this id. If their own island or office was retyped,
 // its spelling is corrected everywhere.
@@ -71,6 +72,7 @@ fn enter_officer(edit draft: Draft, entry: Entry) {
   spec was = old draft.committee.officers
   claim if fails { identical(draft, old draft) }
   claim draft.details == old draft.details and draft.instructions == old draft.instructions
+  claim draft.payees == old draft.payees
   claim draft.committee.ties == old draft.committee.ties
   claim draft.committee.officers.size >= was.size
   claim every at, officer in draft.committee.officers {
@@ -87,6 +89,10 @@ fn enter_officer(edit draft: Draft, entry: Entry) {
   name = Name.of(tidy(entry.name)) else fail Refusal.no_name
   if others.first_where(officer => is_same_name(officer.name, name)) is some(namesake) {
     fail Refusal.name_taken(namesake.name)
+  }
+
+  if draft.payees.first_where(payee => is_same_name(payee.name, name)) is some(namesake) {
+    fail Refusal.name_of_payee(namesake.name)
   }
 
   island = Name.of(respelled(entry.island, draft.islands())) else fail Refusal.no_island
@@ -124,6 +130,13 @@ pub fn remove_officer(edit draft: Draft, id: Str) {
       old draft.details
     }
 
+  // Each payee stays, and loses just the connection to this officer.
+  claim draft.payees.size == old draft.payees.size and every at, was in old draft.payees {
+    draft.payees[at].id == was.id
+      and draft.payees[at].name == was.name
+      and draft.payees[at].connections == was.connections.filter(it => it != id)
+  }
+
   // Relatives who were barred from signing together still are, and nobody else is.
   claim every one in draft.committee.officers {
     every other in draft.committee.officers {
@@ -133,6 +146,8 @@ pub fn remove_officer(edit draft: Draft, id: Str) {
   }
 
   home = draft.home_island()
+  draft.payees =
+    draft.payees.map(it => Payee { ..it, connections: it.connections.filter(other => other != id) })
   draft.committee.ties = ties_without(draft.committee.ties, id)
   draft.committee.officers.retain(officer => officer.id != id)
   if not draft.committee.officers.is_empty() and draft.home_island() != home {

@@ -70,6 +70,7 @@ pub spec fn is_repaired(before: Instruction, at: Int, repair: Repair, after: Ins
 pub fn apply(edit draft: Draft, repair: Repair, new_id: Str) {
   spec before = old draft.instructions
   claim draft.committee == old draft.committee and draft.details == old draft.details
+  claim draft.payees == old draft.payees
   claim if repair is not :cover(_) {
     draft.instructions.size == before.size and every at, instruction in draft.instructions {
       is_repaired(before[at], at, repair, instruction)

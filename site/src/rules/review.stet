@@ -4,6 +4,7 @@ import ./committee { Committee, Member, Officer, are_family, ids_differ, is_rost
 import ./draft { Draft, Instruction }
 import ./groups { smallest_groups }
 import ./names { is_same_name }
+import ./payees { Payee, all_payees, are_payees_of }
 import ./signing {
   Group, Rule, are_smallest, is_among, is_valid, may_fill, satisfies, the_list_decides,
 }
@@ -20,11 +21,13 @@ pub data Band { key number: Int, instruction: Instruction, span: Span, groups: L
 pub type Review {
   pub readonly draft: Draft,
   pub readonly roster: List<Member>,
+  pub readonly payees: List<Payee>,
   pub readonly bands: List<Band>,
   pub readonly stretches: List<Stretch>,
 }
   claim has_one_spelling(@draft)
   claim is_roster_of(@draft.committee, @roster)
+  claim are_payees_of(@draft, @payees)
   claim @bands.size == @draft.instructions.size
   claim every at, band in @bands {
     band.number == at + 1 and band.instruction == @draft.instructions[at]
@@ -49,7 +52,7 @@ pub fn Review.new(entered: Draft) -> Review {
   }
 
   stretches = divide(bands.map(band => band.span))
-  Review { draft, roster, bands, stretches }
+  Review { draft, roster, payees: all_payees(draft), bands, stretches }
 }
 
 pub fn Review.officer(self, place: Int) -> read Officer { @roster[place].officer }

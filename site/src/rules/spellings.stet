@@ -12,6 +12,7 @@ pub spec fn are_alike(one: Draft, other: Draft) -> Bool {
     and is_same_name(home, other_home)
     and (home == "") == (other_home == "")
     and one.committee.ties == other.committee.ties
+    and one.payees == other.payees
     and one.committee.officers.size == other.committee.officers.size
     and (every at, officer in one.committee.officers {
       officers_are_alike(officer, other.committee.officers[at])
@@ -94,6 +95,7 @@ pub fn with_one_spelling(
       ..it,
       rule: spell_rule(it.rule, offices),
     }),
+    payees: copy draft.payees,
   }
 }
 

@@ -35,8 +35,17 @@ view BlockerCard(blocker: Blocker) {
   <Card icon={icons.octagon_alert} finding={findings.for_blocker(form.review, blocker)}>
     match blocker {
       :backward(at) | :unsignable(at) | :former_officer(at) => <InstructionLink at={at}/>
-      :namesake(_) => <button class="link" on.click={steps.show(:officers, "top")}>
+      :namesake(at) if at < form.review.roster.size => <button
+        class="link"
+        on.click={steps.show(:officers, "top")}
+      >
         "See the officers"
+      </button>
+      :unconnected(_) | :namesake(_) => <button
+        class="link"
+        on.click={steps.show(:officers, "payees")}
+      >
+        "See the payees"
       </button>
       :no_name => <button class="link" on.click={steps.show(:officers, "cooperative")}>
         "Enter its name"

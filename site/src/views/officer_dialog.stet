@@ -111,6 +111,7 @@ fn explain(refusal: Refusal) -> Text {
   match refusal {
     :no_name => "Enter the officer's name."
     :name_taken(name) => "{name} is already an officer. If this is the same person, add the office to their entry. If not, add something that tells them apart."
+    :name_of_payee(name) => "{name} is already a payee. If this is the same person, remove them from the payees first, since every officer is one. If not, add something that tells them apart."
     :no_island => "Enter the island that they live on."
     :too_many => "The form has room for {max_officers} officers."
   }

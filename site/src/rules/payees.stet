@@ -1,0 +1,95 @@
+// Those whom an officer has an interest in paying, and changes to them.
+import json { Json }
+import ./committee { Name, Officer }
+import ./draft { Draft }
+import ./names { is_same_name, tidy }
+
+// Besides the officers.
+pub const max_payees = 12
+
+// `connections` has the ids of officers.
+pub data Payee is Json { key id: Text, name: Name, connections: List<Text> }
+
+pub fn as_payee(officer: Officer) -> Payee {
+  Payee { id: officer.id, name: officer.name, connections: [officer.id] }
+}
+
+// Every officer is a payee, connected to themself. They come first, in their own order.
+pub spec fn are_payees_of(draft: Draft, payees: [Payee]) -> Bool {
+  officers = draft.committee.officers
+  payees.size == officers.size + draft.payees.size
+    and (every at, officer in officers {
+      payees[at].id == officer.id
+        and payees[at].name == officer.name
+        and payees[at].connections == [officer.id]
+    })
+    and every at, payee in draft.payees { payees[officers.size + at] == payee }
+}
+
+pub fn all_payees(draft: Draft) -> List<Payee> {
+  claim are_payees_of(draft, result)
+
+  draft.committee.officers.map(as_payee) + draft.payees
+}
+
+// A payee's details, as they were entered.
+pub data Entry { id: Text, name: Text = "", connections: List<Text> = [] }
+
+// Another tab may have changed the payee since their details were `opened`. Whatever this entry has
+// left alone is as it is `now`.
+pub fn Entry.brought_up_to_date(self, opened: Entry, now: Payee) -> Entry {
+  added = @connections.filter(id => not opened.connections.has(id))
+  kept = now.connections.filter(id => @connections.has(id) or not opened.connections.has(id))
+  Entry {
+    id: @id,
+    name: if @name == opened.name { now.name } else { @name },
+    connections: kept + added,
+  }
+}
+
+pub type Refusal = no_name | name_taken(Text) | no_connection | too_many
+
+// Adds the payee, or replaces the one who has this id.
+pub fn save_payee(edit draft: Draft, entry: Entry) {
+  spec was = old draft.payees
+  claim if fails { identical(draft, old draft) }
+  claim draft.details == old draft.details and draft.instructions == old draft.instructions
+
+  // So a connection makes nobody family.
+  claim draft.committee == old draft.committee
+  claim draft.payees.size >= was.size
+  claim every at, payee in draft.payees {
+    if at < was.size {
+      was[at] == payee or was[at].id == payee.id == entry.id
+    } else {
+      payee.id == entry.id
+    }
+  }
+
+  claim if succeeds {
+    any payee in draft.payees {
+      payee.id == entry.id
+        and payee.connections.size > 0
+        and every officer in draft.committee.officers {
+          payee.connections.has(officer.id) == entry.connections.has(officer.id)
+        }
+    }
+  }
+
+  name = Name.of(tidy(entry.name)) else fail Refusal.no_name
+  if all_payees(draft).first_where(it => it.id != entry.id and is_same_name(it.name, name))
+      is some(namesake) {
+    fail Refusal.name_taken(namesake.name)
+  }
+
+  // Another tab may have removed an officer who was chosen.
+  connections = draft.committee.officers.map(it => it.id).filter(id => entry.connections.has(id))
+  if connections.is_empty() { fail Refusal.no_connection }
+
+  payee = Payee { id: entry.id, name, connections }
+  match draft.payees.find_where(it => it.id == entry.id) {
+    some(place) => draft.payees[place] = payee
+    none if draft.payees.size >= max_payees => fail Refusal.too_many
+    none => draft.payees.push(payee)
+  }
+}
