@@ -62,6 +62,16 @@ pub fn add_officer(tab: BrowserTab, name: Str, island: Str, offices: Str) {
   tab.click("Save")
 }
 
+pub fn add_payee(tab: BrowserTab, name: Str, connected: [Str]) {
+  tab.click("Add payee")
+  tab.type("Name", name)
+  for it in connected { tick(tab, it) }
+  tab.click("Save")
+}
+
+// Connects or disconnects an officer, in a payee's dialog.
+pub fn tick(tab: BrowserTab, name: Str) { tab.click(css("dialog label", text: name)) }
+
 // Types into a field, and enters it.
 pub fn fill(tab: BrowserTab, field: Str, text: Str) {
   tab.type(field, text)

@@ -1,4 +1,4 @@
-// The first part of the form: the officers, their islands and their families.
+// The first part of the form: the officers, their islands, their families and their payees.
 import icons { Icon }
 import page
 import ../form
@@ -8,10 +8,12 @@ import ./account { Account }
 import ./chart { Chart, Marker }
 import ./families { Families }
 import ./officer_dialog { OfficerDialog }
+import ./payee_list { PayeeList }
 
 pub view People() {
   <Officers/>
   <Families/>
+  <PayeeList/>
   <Account/>
 }
 

@@ -1,0 +1,123 @@
+import test_tabs { BrowserTab, css, open_tab }
+import ../helpers { add_officer, add_payee, naviti, open_draft, remove_officer, saved_draft, tick }
+
+with test_tabs
+
+fn open_officers() -> BrowserTab { open_draft(naviti([[:anyone, :anyone]]), "Officers") }
+
+fn payees(tab: BrowserTab) -> List<Text> { tab.texts(css("#payees li :is(strong, small)")) }
+
+test "a payee is added, changed and removed, each as one step of Undo" {
+  tab = open_officers()
+  expect tab.is_visible("There are no other payees.")
+  add_payee(tab, "Sea Spray", ["Dee", "Ana"])
+  expect payees(tab) == ["Sea Spray", "Connected to Ana and Dee"]
+  expect tab.count(css(".family")) == 0
+
+  tab.click("Change Sea Spray")
+  tab.type("Name", "Sea Spray II")
+  for name in ["Ana", "Bo"] { tick(tab, name) }
+  tab.click("Save")
+  tab.click("Change Sea Spray II")
+  tab.click("Remove payee")
+  expect payees(tab).is_empty()
+  tab.click("Undo")
+  expect payees(tab) == ["Sea Spray II", "Connected to Bo and Dee"]
+  tab.click("Undo")
+  tab.reload()
+  expect payees(tab) == ["Sea Spray", "Connected to Ana and Dee"]
+}
+
+test "a half-filled payee is refused" {
+  tab = open_officers()
+  add_payee(tab, " ", [])
+  expect tab.is_visible("Enter the payee's name.")
+  tab.type("Name", "Reef Store")
+  tab.click("Save")
+  expect tab.is_visible("Choose at least one officer that they're connected to.")
+  tab.click("Cancel")
+  expect payees(tab).is_empty() and tab.is_disabled("Undo")
+}
+
+test "a name that reads like a payee's or an officer's is refused to both" {
+  tab = open_officers()
+  add_payee(tab, "Sea Spray", ["Ana", "Dee"])
+  before = saved_draft(tab)
+  for (typed, taken) in [("sea  spray", "Sea Spray"), ("ANA", "Ana")] {
+    add_payee(tab, typed, ["Bo"])
+    expect tab.has_text(css("dialog .alert"), "{taken} is already a payee")
+    tab.click("Cancel")
+  }
+
+  add_officer(tab, "Sea Spray", "Naviti", "Manager")
+  expect tab.has_text(css("dialog .alert"), "Sea Spray is already a payee.")
+  expect saved_draft(tab) == before
+}
+
+test "twelve payees fill the form" {
+  tab = open_officers()
+  for n in 1..=max_payees { add_payee(tab, "No. {n}", ["Ana"]) }
+  expect saved_draft(tab).payees.size == 12 and tab.is_disabled("Add payee")
+}
+
+test "a payee whose only officer is removed has to be connected again" {
+  tab = open_officers()
+  add_payee(tab, "Reef Store", ["Dee"])
+  remove_officer(tab, "Dee")
+  expect payees(tab) == ["Reef Store", "Connected to no officer"]
+  expect tab.texts(css(".blockers h3")) == ["Reef Store is connected to no officer"]
+  tab.click("See the payees")
+  expect tab.is_focused(css("#payees"))
+  tab.click("Change Reef Store")
+  tick(tab, "Cal")
+  tab.click("Save")
+  expect tab.is_visible("Ready for the branch")
+}
+
+test "a saved payee who has an officer's name stops the mandate until that's mended" {
+  var draft = naviti([[:anyone, :anyone]])
+  draft.payees = [Payee { id: "shop", name: "ANA", connections: ["Bo"] }]
+  tab = open_draft(draft, "Officers")
+  expect tab.texts(css(".blockers h3")) == ["Two payees are called ANA"]
+  tab.click("Change ANA")
+  tab.type("Name", "Ana's Store")
+  tab.click("Save")
+  expect tab.is_visible("Ready for the branch")
+}
+
+type Change = rename | add_bo | add_cal | drop_ana
+
+fn make(tab: BrowserTab, change: Change) {
+  match change {
+    :rename => tab.type("Name", "Sea Spray II")
+    :add_bo => tick(tab, "Bo")
+    :add_cal => tick(tab, "Cal")
+    :drop_ana => tick(tab, "Ana")
+  }
+
+  tab.click("Save")
+}
+
+test "two tabs that change a payee at once both get their way" {
+  changes = [Change.all[each(0..Change.all.size)], Change.all[each(0..Change.all.size)]]
+  (first, second) = (open_officers(), open_tab("/"))
+  add_payee(first, "Sea Spray", ["Ana", "Dee"])
+  for tab in [first, second] { tab.click("Change Sea Spray") }
+  make(first, changes[0])
+  make(second, changes[1])
+
+  boat = saved_draft(first).payees[0]
+  expect boat.name == if changes.has(:rename) { "Sea Spray II" } else { "Sea Spray" }
+  expect ["Ana", "Bo", "Cal", "Dee"].map(id => boat.connections.has(id))
+    == [not changes.has(:drop_ana), changes.has(:add_bo), changes.has(:add_cal), true]
+}
+
+test "an officer who is removed in another tab isn't connected by a dialog that was open" {
+  (first, second) = (open_officers(), open_tab("/"))
+  first.click("Add payee")
+  first.type("Name", "Sea Spray")
+  for name in ["Ana", "Dee"] { tick(first, name) }
+  remove_officer(second, "Dee")
+  first.click("Save")
+  expect payees(second) == ["Sea Spray", "Connected to Ana"]
+}
