@@ -5,7 +5,7 @@ import ./rules/amounts { Limit, Limits }
 import ./rules/committee { Committee, Name, Officer }
 import ./rules/draft { Details, Draft, Instruction }
 import ./rules/sample { sample }
-import ./rules/signing { Rule, Seat, Way }
+import ./rules/signing { Aside, Rule, Seat, Way }
 
 pub const chair = Seat.office("Chair")
 pub const treasurer = Seat.office("Treasurer")
@@ -39,6 +39,13 @@ pub fn two_bands(lower: List<Seat>, limit: Limit, higher: List<Seat>) -> Draft {
       Instruction { id: "higher", limits: above, rule: either([higher]) },
     ],
   }
+}
+
+// The same cooperative, whose one instruction has some officers stand aside.
+pub fn with_aside(ways: List<List<Seat>>, aside: Aside = :connected, stand_in: List<Seat>? = none) -> Draft {
+  var draft = naviti(ways)
+  draft.instructions[0].rule = Rule { ..either(ways), aside, stand_in: stand_in.map(seats => Way { seats }) }
+  draft
 }
 
 pub fn officer(name: Name, office: Text, island: Name) -> Officer {

@@ -60,8 +60,7 @@ pub spec fn is_repaired(before: Instruction, at: Int, repair: Repair, after: Ins
     :start_at(band, first) if band == at => after.rule == before.rule
       and now == Span { first, last: was.last }
     :bar_relatives(band) if band == at => after.limits == before.limits
-      and after.rule.ways == before.rule.ways
-      and after.rule.bars_relatives
+      and after.rule == Rule { ..before.rule, bars_relatives: true }
     else => after == before
   }
 }

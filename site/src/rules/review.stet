@@ -5,6 +5,9 @@ import ./draft { Draft, Instruction }
 import ./groups { smallest_groups }
 import ./names { is_same_name }
 import ./payees { Payee, all_payees, are_payees_of }
+import ./payments {
+  anyone_else, are_stand_ins, can_pay, is_valid_for, stand_in_groups, terms_for, the_terms_decide,
+}
 import ./signing {
   Group, Rule, are_smallest, is_among, is_valid, may_fill, satisfies, the_list_decides,
 }
@@ -15,8 +18,16 @@ import ./spellings {
 
 part review_proof
 
-// An instruction, worked out. The form calls it by its `number`, which counts from 1.
-pub data Band { key number: Int, instruction: Instruction, span: Span, groups: List<Group> }
+// An instruction, worked out. The form calls it by its `number`, which counts from 1. Its
+// `groups` can pay anyone else, and `terms_for` finds which of them, or of `stand_ins`, can pay a
+// payee.
+pub data Band {
+  key number: Int,
+  instruction: Instruction,
+  span: Span,
+  groups: List<Group>,
+  stand_ins: List<Group>,
+}
 
 pub type Review {
   pub readonly draft: Draft,
@@ -38,6 +49,7 @@ pub type Review {
 pub spec fn is_worked_out(roster: [Member], band: Band) -> Bool {
   band.span == band.instruction.limits.span()
     and are_smallest(roster, band.instruction.rule, band.groups)
+    and are_stand_ins(roster, band.instruction.rule, band.stand_ins)
 }
 
 pub fn Review.new(entered: Draft) -> Review {
@@ -48,7 +60,14 @@ pub fn Review.new(entered: Draft) -> Review {
   var bands = List<Band>()
   for at, instruction in draft.instructions {
     groups = smallest_groups(roster, instruction.rule)
-    bands.push(Band { number: at + 1, instruction, span: instruction.limits.span(), groups })
+    stand_ins = stand_in_groups(roster, instruction.rule)
+    bands.push(Band {
+      number: at + 1,
+      instruction,
+      span: instruction.limits.span(),
+      groups,
+      stand_ins,
+    })
   }
 
   stretches = divide(bands.map(band => band.span))
@@ -65,26 +84,26 @@ pub fn Review.people(self, test: fn(Int) -> Bool) -> List<Int> {
 // What the branch should do with a payment. A band is given by its position in `bands`.
 pub type Verdict = pay(band: Int, group: Group) | refuse(band: Int) | uncovered | overlapping
 
-pub fn Review.decide(self, amount: Int, people: [Int]) -> Verdict {
+pub fn Review.decide(self, amount: Int, people: [Int], payee: Payee = anyone_else) -> Verdict {
   spec bands_with_amount = @bands.map(band => band.span).count(span => span.has(amount))
   claim (result is :uncovered) == (bands_with_amount == 0)
   claim (result is :overlapping) == (bands_with_amount > 1)
   claim if result is :pay(at, group) {
     @bands[at].span.has(amount)
       and is_among(group.signers, people)
-      and is_valid(@roster, @bands[at].instruction.rule, group)
+      and is_valid_for(@roster, @bands[at].instruction.rule, payee, group)
   }
 
   claim if result is :refuse(at) {
-    @bands[at].span.has(amount) and not satisfies(@roster, @bands[at].instruction.rule, people)
+    @bands[at].span.has(amount) and not can_pay(@roster, @bands[at].instruction.rule, payee, people)
   }
 
   found = covering(@bands.map(band => band.span), amount)
   if found.size > 1 { return :overlapping }
   at = found.first() else return :uncovered
-  band = @bands[at]
-  proof the_list_decides(@roster, band.instruction.rule, band.groups, people)
-  group = band.groups.first_where(it => is_among(it.signers, people)) else return :refuse(at)
+  terms = terms_for(@roster, @bands[at], payee)
+  proof the_terms_decide(@roster, @bands[at], payee, terms, people)
+  group = terms.groups.first_where(it => is_among(it.signers, people)) else return :refuse(at)
   :pay(at, group)
 }
 

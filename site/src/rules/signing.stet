@@ -12,8 +12,32 @@ pub Seat is Json
 // One way of signing, such as the treasurer plus any committee member.
 pub data Way is Json { seats: List<Seat> } where 1 <= seats.size <= max_seats
 
+// Who stands aside from a payment to a payee.
+pub table Aside | label: Str {
+  nobody        | "nobody"
+  connected     | "the connected officers"
+  families      | "the connected officers and their families"
+}
+
+pub Aside is Json
+
 // Any one of the ways is enough. With `bars_relatives`, no two signers may be of one family.
-pub data Rule is Json { ways: List<Way>, bars_relatives: Bool } where 1 <= ways.size <= max_ways
+// payments.stet says what `aside` and `stand_in` do, and the rest of this file leaves them out.
+pub data Rule is Json {
+  ways: List<Way>,
+  bars_relatives: Bool,
+  aside: Aside = :nobody,
+  stand_in: Way? = none,
+} where 1 <= ways.size <= max_ways and (aside != :nobody or stand_in is none)
+
+pub spec fn Rule.offers(self, way: Way) -> Bool { @ways.has(way) or @stand_in == way }
+
+// Its ways, and then any stand-in.
+pub fn Rule.all_ways(self) -> List<Way> {
+  claim every way: Way { result.has(way) == @offers(way) }
+
+  if @stand_in is some(way) { @ways + [way] } else { @ways }
+}
 
 // People who sign together. `signers` has their places in the roster, in the order of the seats.
 pub data Group { way: Way, signers: List<Int> }

@@ -35,6 +35,11 @@ pub spec fn officers_are_alike(one: Officer, other: Officer) -> Bool {
 
 pub spec fn rules_are_alike(one: Rule, other: Rule) -> Bool {
   one.bars_relatives == other.bars_relatives
+    and one.aside == other.aside
+    and (match (one.stand_in, other.stand_in) {
+      (some(way), some(other_way)) => ways_are_alike(way, other_way)
+      else => one.stand_in is none and other.stand_in is none
+    })
     and one.ways.size == other.ways.size
     and every at, way in one.ways { ways_are_alike(way, other.ways[at]) }
 }
@@ -59,11 +64,14 @@ pub spec fn has_one_spelling(draft: Draft) -> Bool {
 }
 
 pub spec fn is_exact_in(officer: Officer, rule: Rule) -> Bool {
-  every way in rule.ways {
-    every seat in way.seats {
-      if seat is :office(title) {
-        every held in officer.offices { is_exact(held, title) }
-      }
+  (every way in rule.ways { is_exact_in_way(officer, way) })
+    and if rule.stand_in is some(way) { is_exact_in_way(officer, way) }
+}
+
+pub spec fn is_exact_in_way(officer: Officer, way: Way) -> Bool {
+  every seat in way.seats {
+    if seat is :office(title) {
+      every held in officer.offices { is_exact(held, title) }
     }
   }
 }
@@ -112,7 +120,7 @@ pub fn offices_in(draft: Draft) -> List<Text> {
     every title in officer.offices { result.has(title) }
   }
 
-  seats = draft.instructions.flat_map(it => it.rule.ways.flat_map(way => way.seats))
+  seats = draft.instructions.flat_map(it => it.rule.all_ways().flat_map(way => way.seats))
   draft.committee.officers.flat_map(officer => officer.offices)
     + seats.filter_map(seat => if seat is :office(title) { title } else { none })
 }
@@ -133,16 +141,26 @@ fn spell_officer(officer: Officer, islands: Spellings, offices: Spellings) -> Of
 
 fn spell_rule(rule: Rule, offices: Spellings) -> Rule {
   claim rules_are_alike(rule, result)
-  claim every way in result.ways {
-    every seat in way.seats {
-      if seat is :office(title) { offices.keeps(title) }
-    }
-  }
+  claim every way in result.ways { is_spelled(way, offices) }
+  claim if result.stand_in is some(way) { is_spelled(way, offices) }
 
   Rule {
     ..rule,
-    ways: rule.ways.map(way => Way { seats: way.seats.map(seat => spell_seat(seat, offices)) }),
+    ways: rule.ways.map(way => spell_way(way, offices)),
+    stand_in: rule.stand_in.map(way => spell_way(way, offices)),
   }
+}
+
+spec fn is_spelled(way: Way, offices: Spellings) -> Bool {
+  every seat in way.seats {
+    if seat is :office(title) { offices.keeps(title) }
+  }
+}
+
+fn spell_way(way: Way, offices: Spellings) -> Way {
+  claim ways_are_alike(way, result) and is_spelled(result, offices)
+
+  Way { seats: way.seats.map(seat => spell_seat(seat, offices)) }
 }
 
 fn spell_seat(seat: Seat, offices: Spellings) -> Seat {
