@@ -1,6 +1,7 @@
 // Explains each blocker and warning to the secretary.
 import ./rules/mandate { Blocker }
 import ./rules/names { capitalized }
+import ./rules/payments { unpayable }
 import ./rules/repairs { Repair }
 import ./rules/review { Band, Review }
 import ./rules/signing { Group, Rule, Way, may_fill }
@@ -42,6 +43,7 @@ pub fn for_blocker(review: Review, blocker: Blocker) -> Finding {
       title: "Instruction {at + 1} names someone who is no longer an officer",
       detail: "The branch might still accept their signature. Choose someone else, or remove that way of signing.",
     }
+    :unpayable(at) => no_group(review, review.bands[at])
     :unconnected(at) => Finding {
       title: "{review.payees[at].name} is connected to no officer",
       detail: "Nobody would stand aside from a payment to them. Connect them to an officer, or remove them from the payees.",
@@ -61,6 +63,24 @@ pub fn for_blocker(review: Review, blocker: Blocker) -> Finding {
   }
 }
 
+fn no_group(review: Review, band: Band) -> Finding {
+  payees = words.payees(review, unpayable(review.roster, band, review.payees))
+  remedy = match band.instruction.rule.stand_in {
+    none => "Add a stand-in, or another way to sign."
+    some(way) if band.stand_ins.is_empty() => "Its stand-in can't be used. {why_unfilled(review, way)}"
+    some(_) => "So has every group for its stand-in."
+  }
+
+  Finding {
+    title: if band.span.is_empty() {
+      "Nobody can pay {payees}"
+    } else {
+      "Nobody can pay {amounts(review, band)} to {payees}"
+    },
+    detail: "Every group under instruction {band.number} has someone in it who stands aside. {remedy}",
+  }
+}
+
 pub fn for_warning(review: Review, warning: Warning) -> Finding {
   match warning {
     :one_person(at) => one_person(review, review.bands[at])
@@ -73,6 +93,13 @@ pub fn for_warning(review: Review, warning: Warning) -> Finding {
     :idle_way(at, way) => Finding {
       title: "One way to sign for {amounts(review, review.bands[at])} can't be used",
       detail: why_unfilled(review, review.bands[at].instruction.rule.ways[way]),
+    }
+    :idle_stand_in(at) => {
+      way = review.bands[at].instruction.rule.stand_in else panic("the warning is about a stand-in")
+      Finding {
+        title: "The stand-in for {amounts(review, review.bands[at])} can't be used",
+        detail: why_unfilled(review, way),
+      }
     }
   }
 }

@@ -59,6 +59,11 @@ pub fn names(review: Review, people: [Int], last_link: Str = "and") -> Text {
   series(people.map(place => Text(review.officer(place).name)), last_link: last_link)
 }
 
+// Any of the payees at these positions, as in "Ana Leask or Sea Spray".
+pub fn payees(review: Review, places: [Int]) -> Text {
+  series(places.map(place => Text(review.payees[place].name)), last_link: "or")
+}
+
 // People who sign together, as in "Ana Leask + Bo Tait".
 pub fn signers(review: Review, people: [Int]) -> Text {
   people.map(place => Text(review.officer(place).name)).join(" + ")

@@ -4,6 +4,7 @@ import ./amounts { Span, Stretch, is_true_of }
 import ./committee { Committee }
 import ./names { is_same_name }
 import ./payees { Payee }
+import ./payments { anyone_else, is_payable, unpayable }
 import ./review { Band, Review }
 import ./signing { Group, Way, is_valid }
 
@@ -14,6 +15,7 @@ pub type Blocker =
   | backward(band: Int)  // Its limits leave no amount between them.
   | unsignable(band: Int)
   | former_officer(band: Int)  // It can be signed, but one of its ways names someone who has gone.
+  | unpayable(band: Int)       // It can be signed, but not for some of the payees.
   | unconnected(payee: Int)
   | namesake(payee: Int)  // An earlier payee, who may be an officer, has this one's name.
   | no_name
@@ -22,13 +24,21 @@ pub spec fn is_complete(review: Review) -> Bool {
   covers_each_amount_once(review.bands)
     and (every band in review.bands { not band.span.is_empty() and not band.groups.is_empty() })
     and (every band in review.bands { not names_former_officer(review.draft.committee, band) })
+    and (every band in review.bands { not strands_a_payee(review, band) })
     and (every payee in review.payees { not payee.connections.is_empty() })
     and (every at in 0..review.payees.size { not is_namesake(review.payees, at) })
     and not review.draft.details.cooperative.is_blank()
 }
 
 pub spec fn names_former_officer(committee: Committee, band: Band) -> Bool {
-  any way in band.instruction.rule.ways { way.names_former_officer(committee) }
+  any way: Way {
+    band.instruction.rule.offers(way) and way.names_former_officer(committee)
+  }
+}
+
+pub spec fn strands_a_payee(review: Review, band: Band) -> Bool {
+  band.groups.size > 0
+    and any payee in review.payees { not is_payable(review.roster, band.instruction.rule, payee) }
 }
 
 pub spec fn is_namesake(payees: [Payee], at: Int) -> Bool {
@@ -62,6 +72,7 @@ pub spec fn is_true(review: Review, blocker: Blocker) -> Bool {
     :former_officer(at) => 0 <= at < bands.size
       and not bands[at].groups.is_empty()
       and names_former_officer(review.draft.committee, bands[at])
+    :unpayable(at) => 0 <= at < bands.size and strands_a_payee(review, bands[at])
     :unconnected(at) => 0 <= at < review.payees.size and review.payees[at].connections.is_empty()
     :namesake(at) => is_namesake(review.payees, at)
     :no_name => review.draft.details.cooperative.is_blank()
@@ -92,6 +103,7 @@ pub fn find_blockers(review: Review) -> List<Blocker> {
 
   var found = amount_blockers(review) + unconnected(review.payees)
   found.append(band_blockers(review.draft.committee, review.bands))
+  found.append(payment_blockers(review))
   found.append(namesakes(review.payees))
   if review.draft.details.cooperative.is_blank() { found.push(:no_name) }
   found
@@ -145,9 +157,24 @@ fn band_blockers(committee: Committee, bands: [Band]) -> List<Blocker> {
     if band.span.is_empty() { found.push(:backward(at)) }
     if band.groups.is_empty() {
       found.push(:unsignable(at))
-    } else if band.instruction.rule.ways.any(way => way.names_former_officer(committee)) {
+    } else if band.instruction.rule.all_ways().any(way => way.names_former_officer(committee)) {
       found.push(:former_officer(at))
     }
+  }
+
+  found
+}
+
+fn payment_blockers(review: Review) -> List<Blocker> {
+  claim result.is_empty() == every band in review.bands { not strands_a_payee(review, band) }
+  claim every blocker: Blocker {
+    result.has(blocker) == (blocker is :unpayable(_) and is_true(review, blocker))
+  }
+
+  var found = List<Blocker>()
+  for at, band in review.bands {
+    if band.groups.is_empty() or band.instruction.rule.aside == :nobody { continue }
+    if not unpayable(review.roster, band, review.payees).is_empty() { found.push(:unpayable(at)) }
   }
 
   found
@@ -217,11 +244,12 @@ pub proof fn each_amount_has_one_instruction(mandate: Mandate, amount: Int) {
   }
 }
 
-// The cooperative is never locked out of its money, and the branch never pays without a signature.
-pub proof fn each_amount_can_be_paid(mandate: Mandate, amount: Int, everyone: [Int]) {
+// The cooperative can pay any amount to any payee, and the branch never pays without a signature.
+pub proof fn each_amount_can_be_paid(mandate: Mandate, amount: Int, everyone: [Int], payee: Payee) {
   require amount >= 1 and every place in 0..mandate.review.roster.size { everyone.has(place) }
-  claim mandate.review.decide(amount, everyone) is :pay(_, _)
-  claim mandate.review.decide(amount, []) is :refuse(_)
+  require payee == anyone_else or mandate.review.payees.has(payee)
+  claim mandate.review.decide(amount, everyone, payee: payee) is :pay(_, _)
+  claim mandate.review.decide(amount, [], payee: payee) is :refuse(_)
 }
 
 // The branch knows people only by name, so a name that's on the mandate twice could sign twice,
@@ -242,7 +270,7 @@ pub proof fn nobody_is_listed_twice(mandate: Mandate) {
 // The mandate prints each way of signing, and a clerk could pay on one that names someone who has
 // gone.
 pub proof fn everyone_named_is_an_officer(mandate: Mandate, way: Way, id: Text) {
-  require mandate.review.draft.instructions.any(it => it.rule.ways.has(way))
+  require mandate.review.draft.instructions.any(it => it.rule.offers(way))
   require way.seats.has(:person(id))
   claim mandate.review.draft.committee.officers.any(officer => officer.id == id)
 }

@@ -130,6 +130,27 @@ fn groups_without(groups: [Group], people: [Int]) -> List<Group> {
   groups.filter(group => group.signers.all(signer => not people.has(signer)))
 }
 
+pub spec fn is_payable(roster: [Member], rule: Rule, payee: Payee) -> Bool {
+  any group: Group { is_valid_for(roster, rule, payee, group) }
+}
+
+// The positions of the payees who have no group.
+pub fn unpayable(roster: [Member], band: Band, payees: [Payee]) -> List<Int> {
+  claim if is_worked_out(roster, band) {
+    every at: Int {
+      result.has(at)
+        == (0 <= at < payees.size and not is_payable(roster, band.instruction.rule, payees[at]))
+    }
+  }
+
+  var found = List<Int>()
+  for at, payee in payees {
+    if terms_for(roster, band, payee).groups.is_empty() { found.push(at) }
+  }
+
+  found
+}
+
 // The band with just the groups that can pay on these terms.
 pub fn under_terms(band: Band, terms: Terms) -> Band {
   Band {

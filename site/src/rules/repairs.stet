@@ -1,9 +1,9 @@
 // Changes that the form offers to make, each of which mends one finding.
 import ./amounts { First, Last, Span, Stretch }
 import ./draft { Draft, Instruction, max_instructions }
-import ./groups { smallest_groups }
 import ./instructions { has_one_more, insert_instruction }
-import ./review { Review }
+import ./payments { unpayable }
+import ./review { Review, work_out }
 import ./signing { Rule }
 
 // A band is given by its position in the review.
@@ -43,10 +43,19 @@ pub fn for_overlap(review: Review, overlap: Stretch) -> List<Repair> {
   found
 }
 
-// Relatives aren't barred if that would leave nobody who can sign.
-pub fn for_one_family(review: Review, band: Int) -> List<Repair> {
-  stricter = Rule { ..review.bands[band].instruction.rule, bars_relatives: true }
-  if smallest_groups(review.roster, stricter).is_empty() { [] } else { [:bar_relatives(band)] }
+// Relatives aren't barred if that would leave nobody who can sign, or take a payee's last group.
+pub fn for_one_family(review: Review, at: Int) -> List<Repair> {
+  band = review.bands[at]
+  rule = Rule { ..band.instruction.rule, bars_relatives: true }
+  stricter = work_out(review.roster, band.number, Instruction { ..band.instruction, rule })
+  if stricter.groups.is_empty() { return [] }
+
+  stranded = unpayable(review.roster, band, review.payees)
+  if unpayable(review.roster, stricter, review.payees).all(payee => stranded.has(payee)) {
+    [:bar_relatives(at)]
+  } else {
+    []
+  }
 }
 
 // A repair does what its button says to its own instruction, and nothing else. So none of them lets

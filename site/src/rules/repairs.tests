@@ -2,6 +2,7 @@ import ./amounts { End, Limits, Start }
 import ./committee { Tie }
 import ./draft { Instruction }
 import ./sample { sample }
+import ./signing { Way }
 
 type Small = Int where 0 <= it <= 22
 type Sketches = List<(Start, Small, End, Small)> where it.size <= 5
@@ -63,4 +64,14 @@ test "the top band can lose its limit, and a full form isn't offered another ins
 test "a band isn't offered an overlap to give up if it would be left with nothing" {
   review = Review(with_limits([(:from, 1, :no_limit, 0), (:from, 1, :up_to, 10)]))
   expect for_overlap(review, review.stretches[0]) == [:start_at(0, 11)]
+}
+
+test "barring relatives isn't offered when it would take a payee's last group" {
+  var draft = sample()
+  draft.instructions[1].rule.aside = :connected
+
+  // Only the Chair and her daughter can pay the Treasurer.
+  expect for_one_family(Review(draft), 1).is_empty()
+  draft.instructions[1].rule.stand_in = Way { seats: [:anyone, :anyone] }
+  expect for_one_family(Review(draft), 1) == [:bar_relatives(1)]
 }

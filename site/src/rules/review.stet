@@ -52,23 +52,26 @@ pub spec fn is_worked_out(roster: [Member], band: Band) -> Bool {
     and are_stand_ins(roster, band.instruction.rule, band.stand_ins)
 }
 
+pub fn work_out(roster: [Member], number: Int, instruction: Instruction) -> Band {
+  claim result.number == number and result.instruction == instruction
+  claim is_worked_out(roster, result)
+
+  Band {
+    number,
+    instruction,
+    span: instruction.limits.span(),
+    groups: smallest_groups(roster, instruction.rule),
+    stand_ins: stand_in_groups(roster, instruction.rule),
+  }
+}
+
 pub fn Review.new(entered: Draft) -> Review {
   claim are_alike(entered, result.draft) and result.roster == result.draft.committee.roster()
 
   draft = with_one_spelling(entered)
   roster = draft.committee.roster()
   var bands = List<Band>()
-  for at, instruction in draft.instructions {
-    groups = smallest_groups(roster, instruction.rule)
-    stand_ins = stand_in_groups(roster, instruction.rule)
-    bands.push(Band {
-      number: at + 1,
-      instruction,
-      span: instruction.limits.span(),
-      groups,
-      stand_ins,
-    })
-  }
+  for at, instruction in draft.instructions { bands.push(work_out(roster, at + 1, instruction)) }
 
   stretches = divide(bands.map(band => band.span))
   Review { draft, roster, payees: all_payees(draft), bands, stretches }

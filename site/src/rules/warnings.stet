@@ -1,6 +1,7 @@
 // What a committee may not have meant, though a bank could act on it.
 import ./committee { Member }
 import ./groups { smallest_groups }
+import ./payments { fills_stand_in }
 import ./review { Band, Review, is_worked_out }
 import ./signing { Group, Rule, has_one_among, is_among, is_valid, satisfies, the_list_decides }
 
@@ -11,6 +12,7 @@ pub type Warning =
   | one_family(band: Int)
   | crossing(band: Int)            // The officers on the home island can't sign by themselves.
   | idle_way(band: Int, way: Int)  // The band can be signed, but never in this way.
+  | idle_stand_in(band: Int)
 
 // When a warning is true. This goes by the rules and the officers, and calls none of the code that
 // looks for warnings.
@@ -31,6 +33,12 @@ pub spec fn is_true(review: Review, warning: Warning) -> Bool {
     :crossing(at) => is_in_use(bands, at)
       and not lives_on(roster, bands[at].instruction.rule, review.draft.home_island())
     :idle_way(at, way) => is_in_use(bands, at) and is_idle(review, bands[at].instruction.rule, way)
+    :idle_stand_in(at) => is_in_use(bands, at)
+      and bands[at].instruction.rule.stand_in is some(way)
+      and not way.names_former_officer(review.draft.committee)
+      and every group: Group {
+        not fills_stand_in(roster, bands[at].instruction.rule, group)
+      }
   }
 }
 
@@ -73,6 +81,7 @@ pub spec fn is_given(found: [Warning], warning: Warning) -> Bool {
 spec fn Warning.band(self) -> Int {
   match self {
     :one_person(at) | :shortcut(at, _) | :one_family(at) | :crossing(at) | :idle_way(at, _) => at
+    :idle_stand_in(at) => at
   }
 }
 
@@ -111,7 +120,18 @@ fn warnings_about(review: Review, at: Int) -> List<Warning> {
   if bypassed_band(review.bands, band) is some(lower) { found.push(:shortcut(at, lower)) }
   if not family_groups(review.roster, band).is_empty() { found.push(:one_family(at)) }
   if not can_sign_on(review.roster, band, review.draft.home_island()) { found.push(:crossing(at)) }
-  found + idle_ways(review, band.instruction.rule).map(way => Warning.idle_way(at, way))
+  found.append(idle_ways(review, band.instruction.rule).map(way => Warning.idle_way(at, way)))
+  if has_idle_stand_in(review, at) { found.push(:idle_stand_in(at)) }
+  found
+}
+
+fn has_idle_stand_in(review: Review, at: Int) -> Bool {
+  proved require is_in_use(review.bands, at)
+  claim result == is_true(review, :idle_stand_in(at))
+
+  band = review.bands[at]
+  way = band.instruction.rule.stand_in else return false
+  band.stand_ins.is_empty() and not way.names_former_officer(review.draft.committee)
 }
 
 proof fn bypasses_is_exact(review: Review, at: Int) {

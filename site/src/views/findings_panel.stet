@@ -34,7 +34,9 @@ pub view FindingsPanel() {
 view BlockerCard(blocker: Blocker) {
   <Card icon={icons.octagon_alert} finding={findings.for_blocker(form.review, blocker)}>
     match blocker {
-      :backward(at) | :unsignable(at) | :former_officer(at) => <InstructionLink at={at}/>
+      :backward(at) | :unsignable(at) | :former_officer(at) | :unpayable(at) => <InstructionLink
+        at={at}
+      />
       :namesake(at) if at < form.review.roster.size => <button
         class="link"
         on.click={steps.show(:officers, "top")}
@@ -68,7 +70,7 @@ view WarningCard(warning: Warning) {
     :shortcut(band, _) => (icons.trending_down, band)
     :one_family(band) => (icons.house, band)
     :crossing(band) => (icons.sailboat, band)
-    :idle_way(band, _) => (icons.pen_off, band)
+    :idle_way(band, _) | :idle_stand_in(band) => (icons.pen_off, band)
   }
 
   <Card icon={@icon} finding={findings.for_warning(form.review, warning)}>

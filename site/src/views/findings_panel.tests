@@ -1,9 +1,10 @@
 import test_tabs { BrowserTab, css, open_tab }
 import ../helpers {
   button_in_card, chair, fill, in_card, naviti, open_draft, open_instructions, relate, secretary,
-  treasurer, two_bands,
+  treasurer, two_bands, with_aside,
 }
 import ../rules/sample { sample }
+import ../rules/signing { Seat }
 
 with test_tabs
 
@@ -187,4 +188,42 @@ test "everyone who can pay alone in the top band is named" {
 test "one person may pay up to a limit, however high, with no warning" {
   tab = open_draft(two_bands([chair], each(500, 999_999_999_999), [chair, secretary]), "Officers")
   expect tab.texts(css(".summary .badge")) == ["Ready for the branch"]
+}
+
+test "one finding names every payee who has no group, and says what the stand-in lacks" {
+  (stand_in, remedy) = each(
+    (none, "Add a stand-in, or another way to sign."),
+    (some([treasurer, chair].list()), "So has every group for its stand-in."),
+    (
+      some([Seat.office("Auditor")].list()),
+      "Its stand-in can't be used. Nobody holds the office of Auditor.",
+    ),
+  )
+
+  tab = open_draft(with_aside([[chair, treasurer]], stand_in: stand_in), "Mandate")
+  expect blockers(tab) == [
+    "Nobody can pay any amount to Ana or Bo",
+    "Every group under instruction 1 has someone in it who stands aside. {remedy}",
+  ]
+
+  expect tab.count(css(".document")) == 0
+  tab.click(css(".blockers button"))
+  expect tab.is_focused(css("#instruction-1"))
+}
+
+test "where nobody can sign at all, no payee is named" {
+  tab = open_draft(with_aside([[:office("Auditor")]], stand_in: [secretary]), "Officers")
+  expect tab.texts(css(".blockers h3")) == ["Nobody can sign under instruction 1"]
+}
+
+test "a stand-in that nobody needs is still held to the rules on vacancies and former officers" {
+  tab = open_draft(with_aside([[:anyone, :anyone]], stand_in: [:office("Auditor")]), "Officers")
+  expect blockers(tab).is_empty()
+  expect warnings(tab)
+    == ["The stand-in for any amount can't be used", "Nobody holds the office of Auditor."]
+
+  other = open_draft(with_aside([[:anyone, :anyone]], stand_in: [:person("gone")]), "Officers")
+  expect other.texts(css(".blockers h3"))
+    == ["Instruction 1 names someone who is no longer an officer"]
+  expect warnings(other).is_empty()
 }
