@@ -113,6 +113,17 @@ pub fn each_match(tab: BrowserTab, within: Str, selector: Str) -> List<Text> {
   found
 }
 
+pub fn try_payment(tab: BrowserTab, amount: Str, signers: [Str], to: Str? = none) -> List<Text> {
+  tab.click("Try a payment")
+  if tab.is_visible("Clear signatures") { tab.click("Clear signatures") }
+  tab.type("Amount", amount)
+  if to is some(payee) { tab.type("Pay to", payee) }
+  for name in signers { tab.click(css(".signer[aria-label=\"{name}\"]")) }
+  answer(tab)
+}
+
+pub fn answer(tab: BrowserTab) -> List<Text> { tab.texts(css(".answer :is(.stamp, p)")) }
+
 pub fn open_instructions() -> BrowserTab {
   tab = open_tab("/")
   tab.click("Instructions")

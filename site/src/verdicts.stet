@@ -1,7 +1,9 @@
 // Explains a verdict on a payment, for the secretary and for the branch.
+import ./rules/payees { Payee }
+import ./rules/payments { Terms, anyone_else, terms_for, under_terms }
 import ./rules/refusals { completions, reason_for }
 import ./rules/review { Band, Review, Verdict }
-import ./rules/signing { Group }
+import ./rules/signing { Group, Rule }
 import ./words
 
 pub table heading(verdict: Verdict) -> Str {
@@ -10,12 +12,39 @@ pub table heading(verdict: Verdict) -> Str {
   else       => "The branch can't tell"
 }
 
-pub fn explain(review: Review, verdict: Verdict, people: [Int]) -> Text {
-  match verdict {
-    :pay(_, group) => acceptance(review, group, people)
-    :refuse(at) => refusal(review, review.bands[at], people)
-    :uncovered => "No instruction covers this amount."
-    :overlapping => "More than one instruction covers this amount."
+pub fn explain(
+  review: Review,
+  verdict: Verdict,
+  people: [Int],
+  payee: Payee = anyone_else,
+) -> Text {
+  band = match verdict {
+    :pay(at, _) | :refuse(at) => review.bands[at]
+    :uncovered => return "No instruction covers this amount."
+    :overlapping => return "More than one instruction covers this amount."
+  }
+
+  terms = terms_for(review.roster, band, payee)
+  counted = people.filter(person => not terms.aside.has(person))
+  outcome = if verdict is :pay(_, group) {
+    acceptance(review, group, counted)
+  } else if people.is_empty() {
+    "Nobody has signed."
+  } else if terms.groups.is_empty() and not band.groups.is_empty() {
+    "No group of officers can pay this amount to {payee.name}."
+  } else {
+    refusal(review, band, terms, counted)
+  }
+
+  stand_in = if terms.uses_stand_in { "The stand-in applies. " } else { "" }
+  uncounted(review, people.filter(person => terms.aside.has(person))) + stand_in + outcome
+}
+
+fn uncounted(review: Review, people: [Int]) -> Text {
+  match people.size {
+    0 => ""
+    1 => "{words.names(review, people)} stands aside, so that signature doesn't count. "
+    else => "{words.names(review, people)} stand aside, so those signatures don't count. "
   }
 }
 
@@ -38,16 +67,20 @@ fn acceptance(review: Review, group: Group, people: [Int]) -> Text {
   }
 }
 
-fn refusal(review: Review, band: Band, people: [Int]) -> Text {
-  if people.is_empty() { return "Nobody has signed." }
-  reason = match reason_for(review.roster, band.instruction.rule, people) {
+fn refusal(review: Review, band: Band, terms: Terms, people: [Int]) -> Text {
+  rule = match band.instruction.rule.stand_in {
+    some(way) if terms.uses_stand_in => Rule { ..band.instruction.rule, ways: [way] }
+    else => band.instruction.rule
+  }
+
+  reason = match reason_for(review.roster, rule, people) {
     :relatives => "Relatives may not sign together. "
     :two_offices(person, offices) =>
       "{review.officer(person).name} is {words.series(offices)}, but counts once. "
     :short => ""
   }
 
-  reason + what_is_missing(review, completions(band, people))
+  reason + what_is_missing(review, completions(under_terms(band, terms), people))
 }
 
 fn what_is_missing(review: Review, options: [List<Int>]) -> Text {

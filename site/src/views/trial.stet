@@ -1,6 +1,7 @@
 // The third part of the form: a payment to try, with the answer that the branch would give.
 import icons { Icon }
 import ../form
+import ../rules/payments { anyone_else, terms_for }
 import ../rules/review { Verdict }
 import ../verdicts
 import ../words
@@ -10,9 +11,19 @@ var typed_amount = "2,500"
 
 // These are ids, since an officer's place changes when another is removed.
 var signed = List<Text>()
+var payee_id: Text? = none
 
 live amount = words.read_amount(form.draft.details.currency, @typed_amount)
 live people = form.review.people(place => @signed.has(form.review.officer(place).id))
+live payee_at = form.review.payees.find_where(it => @payee_id == it.id)
+live payee = if @payee_at is some(at) { form.review.payees[at] } else { anyone_else }
+
+// A payee who is removed stays unchosen, even if Undo brings them back.
+task forget_removed_payee {
+  run while @payee_id is not none and @payee_at is none
+
+  @payee_id = none
+}
 
 fn toggle(id: Str) {
   if @signed.has(id) { @signed.retain(other => other != id) } else { @signed.push(id) }
@@ -22,7 +33,7 @@ pub view Trial() {
   <section class="sheet">
     <hgroup>
       <h2>"Would the branch pay it?"</h2>
-      <p>"Enter an amount, and pick the officers who sign."</p>
+      <p>"Enter an amount, choose who is paid, and pick the officers who sign."</p>
     </hgroup>
     <Cheque/>
     if form.review.roster.is_empty() {
@@ -60,6 +71,7 @@ view Cheque() {
         />
       </span>
     </div>
+    <PayTo/>
     <div class="lines">
       <ul aria-label="Signatures">
         for place in @people { <li>{form.review.officer(place).name}</li> }
@@ -70,7 +82,7 @@ view Cheque() {
     </div>
     <div class="answer" role="status">
       if @amount is some(paid) and paid >= 1 {
-        <Answer verdict={form.review.decide(paid, @people)}/>
+        <Answer verdict={form.review.decide(paid, @people, payee: @payee)}/>
       } else {
         <p>"Enter a whole amount of 1 or more, in up to 12 figures."</p>
       }
@@ -78,13 +90,34 @@ view Cheque() {
   </div>
 }
 
+// The choices go by position, since a payee can have any name and any id.
+view PayTo() {
+  fn choose(at: Int) { @payee_id = form.review.payees.get(at)?.id }
+
+  <label class="sentence">
+    "Pay to"
+    <select
+      aria-label="Pay to"
+      value={if @payee_at is some(at) { Int(at) } else { -1 }}
+      on.change={choose(value)}
+    >
+      <option value={-1}>{anyone_else.name}</option>
+      for at, it in form.review.payees key at { <option value={at}>{it.name}</option> }
+    </select>
+  </label>
+}
+
 view Answer(verdict: Verdict) {
   <strong class="stamp" class.paid={verdict is :pay(_, _)}>{verdicts.heading(verdict)}</strong>
   <div>
-    <p>{verdicts.explain(form.review, verdict, @people)}</p>
+    <p>{verdicts.explain(form.review, verdict, @people, payee: @payee)}</p>
     if verdict is :pay(at, _) | :refuse(at) and form.review.bands.get(at) is some(band) {
       <small class="muted">
         "Instruction {band.number} asks for {words.rule(form.draft.committee, band.instruction.rule)}."
+        if band.instruction.rule.stand_in is some(way)
+            and terms_for(form.review.roster, band, @payee).uses_stand_in {
+          " Its stand-in is {words.way(form.draft.committee, way)}."
+        }
       </small>
     }
   </div>

@@ -1,17 +1,11 @@
-import test_tabs { BrowserTab, css, open_tab }
-import ../helpers { chair, open_draft, open_instructions, secretary, treasurer, two_bands }
+import test_tabs { css, open_tab }
+import ../helpers {
+  add_payee, answer, chair, open_draft, open_instructions, remove_officer, secretary, treasurer,
+  try_payment, two_bands, with_aside,
+}
+import ../rules/committee { Tie }
 
 with test_tabs
-
-fn try_payment(tab: BrowserTab, amount: Str, signers: [Str]) -> List<Text> {
-  tab.click("Try a payment")
-  if tab.is_visible("Clear signatures") { tab.click("Clear signatures") }
-  tab.type("Amount", amount)
-  for name in signers { tab.click(css(".signer[aria-label=\"{name}\"]")) }
-  answer(tab)
-}
-
-fn answer(tab: BrowserTab) -> List<Text> { tab.texts(css(".answer :is(.stamp, p)")) }
 
 test "the treasurer counts once, and needs a committee member beside him" {
   tab = open_tab("/")
@@ -85,4 +79,61 @@ test "adding a top band doesn't let any two officers pay" {
   tab.click("Add instruction")
   expect try_payment(tab, "2,000", ["Cal", "Dee"])[0] == "Refuse"
   expect try_payment(tab, "2,000", ["Ana", "Bo", "Cal"])[0] == "Pay"
+}
+
+test "the answer names those who stand aside, and asks only for signatures that would count" {
+  var draft = with_aside([[:anyone, :anyone]], aside: :families)
+  draft.committee.ties = [Tie { one: "Bo", kinship: :sibling, other: "Cal" }]
+  tab = open_draft(draft, "Try a payment")
+  expect tab.texts(css(".cheque option")) == ["Anyone else", "Ana", "Bo", "Cal", "Dee"]
+  expect try_payment(tab, "100", ["Bo", "Cal"])[0] == "Pay"
+  expect try_payment(tab, "100", ["Bo", "Cal"], to: "Bo") == [
+    "Refuse",
+    "Bo and Cal stand aside, so those signatures don't count. It needs at least two more: Ana and Dee.",
+  ]
+
+  expect try_payment(tab, "100", ["Ana", "Bo", "Cal", "Dee"], to: "Ana") == [
+    "Pay",
+    "Ana stands aside, so that signature doesn't count. Signed by Bo as an officer and Cal as an officer. It doesn't need Dee.",
+  ]
+}
+
+test "the answer says when the stand-in applies, and explains a refusal by the stand-in" {
+  var draft = with_aside([[chair, treasurer]], stand_in: [:anyone, :anyone])
+  draft.committee.ties = [Tie { one: "Cal", kinship: :cousin, other: "Dee" }]
+  draft.instructions[0].rule.bars_relatives = true
+  tab = open_draft(draft, "Try a payment")
+  expect try_payment(tab, "100", ["Cal", "Dee"], to: "Ana")
+    == ["Refuse", "The stand-in applies. Relatives may not sign together. It also needs Bo."]
+  expect tab.texts(css(".answer small"))
+    == ["Instruction 1 asks for the Chair plus the Treasurer. Its stand-in is any two officers."]
+  expect try_payment(tab, "100", ["Ana", "Cal"], to: "Dee") == ["Refuse", "It also needs Bo."]
+  expect tab.texts(css(".answer small")) == ["Instruction 1 asks for the Chair plus the Treasurer."]
+}
+
+test "nobody is sent for more signatures when a payee has no group" {
+  tab = open_draft(with_aside([[chair, treasurer]]), "Try a payment")
+  expect try_payment(tab, "100", ["Bo"], to: "Ana")
+    == ["Refuse", "No group of officers can pay this amount to Ana."]
+}
+
+test "the payee stays chosen when another is removed, and is forgotten when they are" {
+  tab = open_draft(with_aside([[:anyone, :anyone]]), "Try a payment")
+  anyone = tab.value("Pay to")
+  tab.click("Officers")
+  add_payee(tab, "Sea Spray", ["Dee"])
+  is_officer = each(true, false)
+  _ = try_payment(tab, "100", ["Cal", "Dee"], to: if is_officer { "Dee" } else { "Sea Spray" })
+  tab.click("Officers")
+  remove_officer(tab, "Ana")
+  tab.click("Try a payment")
+  expect answer(tab)[1] == "Dee stands aside, so that signature doesn't count. It also needs Bo."
+
+  tab.click("Officers")
+  tab.click(if is_officer { "Change Dee" } else { "Change Sea Spray" })
+  tab.click(if is_officer { "Remove officer" } else { "Remove payee" })
+  tab.click("Try a payment")
+  expect tab.value("Pay to") == anyone
+  tab.click("Undo")
+  expect tab.value("Pay to") == anyone and answer(tab)[0] == "Pay"
 }
