@@ -1,13 +1,14 @@
 // Explains each blocker and warning to the secretary.
 import ./rules/mandate { Blocker }
 import ./rules/names { capitalized }
+import ./rules/payee_warnings { Concern, bands_for }
 import ./rules/payments { unpayable }
 import ./rules/repairs { Repair }
 import ./rules/review { Band, Review }
 import ./rules/signing { Group, Rule, Way, may_fill }
 import ./rules/groups { smallest_groups }
 import ./rules/warnings {
-  Warning, bypassing_groups, family_groups, fewest_signatures, indispensable, sole_signers,
+  Warning, bypassed_band, bypassing_groups, family_groups, fewest_signatures, indispensable, sole_signers,
 }
 import ./words
 
@@ -85,10 +86,7 @@ pub fn for_warning(review: Review, warning: Warning) -> Finding {
   match warning {
     :one_person(at) => one_person(review, review.bands[at])
     :shortcut(at, lower) => shortcut(review, review.bands[at], review.bands[lower])
-    :one_family(at) => Finding {
-      title: "One family can pay {amounts(review, review.bands[at])}",
-      detail: "{some_groups(review, family_groups(review.roster, review.bands[at]))} can sign with nobody from outside their family.",
-    }
+    :one_family(at) => one_family(review, review.bands[at])
     :crossing(at) => crossing(review, review.bands[at])
     :idle_way(at, way) => Finding {
       title: "One way to sign for {amounts(review, review.bands[at])} can't be used",
@@ -101,6 +99,53 @@ pub fn for_warning(review: Review, warning: Warning) -> Finding {
         detail: why_unfilled(review, way),
       }
     }
+    :for_payees(at, concern, named) => for_payees(review, at, concern, named)
+  }
+}
+
+// Payees for whom the reason is the same are put together.
+fn for_payees(review: Review, at: Int, concern: Concern, named: [Int]) -> Finding {
+  var reasons = Map<Text, List<Int>>()
+  for place in named {
+    reason = reason_in(review, bands_for(review, review.payees[place]), at, concern)
+    reasons.get_or_insert(reason, []).push(place)
+  }
+
+  payees = words.payees(review, named)
+  payments = "{amounts(review, review.bands[at])} to {payees}"
+  Finding {
+    title: match concern {
+      :one_person => "One person can pay {payments}"
+      :shortcut => "Some people can pay more to {payees}, but not less"
+      :one_family => "One family can pay {payments}"
+      :crossing => "Paying {payments} depends on a boat"
+      :fewer_signatures => "Paying {payments} takes fewer signatures"
+    },
+    detail: reasons
+      .map((reason, places) => if reasons.size == 1 { reason } else { "To {words.payees(review, places)}: {reason}" })
+      .join(" "),
+  }
+}
+
+// `bands` has one payee's groups.
+fn reason_in(review: Review, bands: [Band], at: Int, concern: Concern) -> Text {
+  band = bands[at]
+  match concern {
+    :one_person => one_person(review, band).detail
+    :shortcut => {
+      lower = bypassed_band(bands, band) else panic("a shortcut gets past some band")
+      shortcut(review, band, bands[lower]).detail
+    }
+    :one_family => one_family(review, band).detail
+    :crossing => crossing(review, band).detail
+    :fewer_signatures => "The stand-in takes {words.signatures(fewest_signatures(band))}, where the band takes {words.number(fewest_signatures(review.bands[at]))}."
+  }
+}
+
+fn one_family(review: Review, band: Band) -> Finding {
+  Finding {
+    title: "One family can pay {amounts(review, band)}",
+    detail: "{some_groups(review, family_groups(review.roster, band))} can sign with nobody from outside their family.",
   }
 }
 

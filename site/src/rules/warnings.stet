@@ -1,11 +1,12 @@
 // What a committee may not have meant, though a bank could act on it.
 import ./committee { Member }
 import ./groups { smallest_groups }
+import ./payee_warnings { Concern, find_payee_warnings, is_named }
 import ./payments { fills_stand_in }
 import ./review { Band, Review, is_worked_out }
 import ./signing { Group, Rule, has_one_among, is_among, is_valid, satisfies, the_list_decides }
 
-// A band is given by its position in the review.
+// A band or a payee is given by its position in the review.
 pub type Warning =
   | one_person(band: Int)            // It has no upper limit, and someone can sign it alone.
   | shortcut(band: Int, lower: Int)  // Some people can pay this much, but can't pay less.
@@ -13,6 +14,7 @@ pub type Warning =
   | crossing(band: Int)            // The officers on the home island can't sign by themselves.
   | idle_way(band: Int, way: Int)  // The band can be signed, but never in this way.
   | idle_stand_in(band: Int)
+  | for_payees(band: Int, concern: Concern, payees: List<Int>)
 
 // When a warning is true. This goes by the rules and the officers, and calls none of the code that
 // looks for warnings.
@@ -39,6 +41,8 @@ pub spec fn is_true(review: Review, warning: Warning) -> Bool {
       and every group: Group {
         not fills_stand_in(roster, bands[at].instruction.rule, group)
       }
+    :for_payees(at, concern, named) => named.size > 0
+      and every place: Int { named.has(place) == is_named(review, at, concern, place) }
   }
 }
 
@@ -74,6 +78,9 @@ pub spec fn is_idle(review: Review, rule: Rule, way: Int) -> Bool {
 pub spec fn is_given(found: [Warning], warning: Warning) -> Bool {
   match warning {
     :shortcut(at, _) => any given in found { given is :shortcut(band, _) and band == at }
+    :for_payees(at, concern, _) => any given in found {
+      given is :for_payees(band, its_concern, _) and band == at and its_concern == concern
+    }
     else => found.has(warning)
   }
 }
@@ -81,7 +88,7 @@ pub spec fn is_given(found: [Warning], warning: Warning) -> Bool {
 spec fn Warning.band(self) -> Int {
   match self {
     :one_person(at) | :shortcut(at, _) | :one_family(at) | :crossing(at) | :idle_way(at, _) => at
-    :idle_stand_in(at) => at
+    :idle_stand_in(at) | :for_payees(at, _, _) => at
   }
 }
 
@@ -101,7 +108,7 @@ pub fn find_warnings(review: Review) -> List<Warning> {
     if is_usable(band) { found.append(warnings_about(review, at)) }
   }
 
-  found
+  found + find_payee_warnings(review)
 }
 
 pub fn is_usable(band: Band) -> Bool { not band.span.is_empty() and not band.groups.is_empty() }

@@ -66,15 +66,16 @@ view BlockerCard(blocker: Blocker) {
 
 view WarningCard(warning: Warning) {
   live (icon, at) = match warning {
-    :one_person(band) => (icons.user, band)
-    :shortcut(band, _) => (icons.trending_down, band)
-    :one_family(band) => (icons.house, band)
-    :crossing(band) => (icons.sailboat, band)
+    :one_person(band) | :for_payees(band, :one_person, _) => (icons.user, band)
+    :shortcut(band, _) | :for_payees(band, :shortcut | :fewer_signatures, _) =>
+      (icons.trending_down, band)
+    :one_family(band) | :for_payees(band, :one_family, _) => (icons.house, band)
+    :crossing(band) | :for_payees(band, :crossing, _) => (icons.sailboat, band)
     :idle_way(band, _) | :idle_stand_in(band) => (icons.pen_off, band)
   }
 
   <Card icon={@icon} finding={findings.for_warning(form.review, warning)}>
-    if warning is :one_family(band) {
+    if warning is :one_family(band) | :for_payees(band, :one_family, _) {
       <Repairs offered={repairs.for_one_family(form.review, band)}/>
     }
     <InstructionLink at={@at}/>

@@ -227,3 +227,15 @@ test "a stand-in that nobody needs is still held to the rules on vacancies and f
     == ["Instruction 1 names someone who is no longer an officer"]
   expect warnings(other).is_empty()
 }
+
+test "a warning about several payees gives each their own reason, and is printed" {
+  tab = open_draft(with_aside([[chair, secretary]], stand_in: [:anyone]), "Mandate")
+  expect warnings(tab) == [
+    "One person can pay any amount to Ana or Cal",
+    "To Ana: Bo, Cal or Dee can sign alone, with no upper limit. To Cal: Ana, Bo or Dee can sign alone, with no upper limit.",
+    "Paying any amount to Ana or Cal takes fewer signatures",
+    "The stand-in takes one signature, where the band takes two.",
+  ]
+
+  expect tab.texts(css(".document .notes li")) == warnings(tab).chunks(2).map(it => it.join(". "))
+}
