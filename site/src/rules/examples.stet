@@ -1,28 +1,33 @@
 // Worked examples for the branch. The search here only chooses which payments are worth showing.
 // Each verdict comes from `Review.decide`, so a poor choice could be dull, but not wrong.
 import ./amounts { Span }
+import ./exceptions { exceptions }
 import ./groups { smallest_groups }
+import ./payees { Payee }
+import ./payments { anyone_else }
 import ./refusals { reason_for }
 import ./review { Band, Review, Verdict }
 import ./signing { Group, Rule, has_one_among }
 
-data Payment { amount: Int, people: List<Int> }
-pub data Example { amount: Int, people: List<Int>, verdict: Verdict }
+data Payment { amount: Int, people: List<Int>, payee: Payee = anyone_else }
+pub data Example { amount: Int, people: List<Int>, payee: Payee, verdict: Verdict }
 
-// Payments at the band's two ends that should be made, and then some near misses.
+// Payments at the band's two ends that should be made, then some near misses, and then any that
+// name a payee.
 pub fn worked_examples(review: Review, band: Band) -> List<Example> {
   claim every example in result {
-    example.verdict == review.decide(example.amount, example.people)
+    example.verdict == review.decide(example.amount, example.people, payee: example.payee)
   }
 
   claim if not band.span.is_empty() {
     every example in result { band.span.has(example.amount) }
   }
 
-  (accepted(band) + refused(review, band)).map(payment => Example {
+  (accepted(band) + refused(review, band) + to_payees(review, band)).map(payment => Example {
     amount: payment.amount,
     people: payment.people,
-    verdict: review.decide(payment.amount, payment.people),
+    payee: payment.payee,
+    verdict: review.decide(payment.amount, payment.people, payee: payment.payee),
   })
 }
 
@@ -60,6 +65,38 @@ fn refused(review: Review, band: Band) -> List<Payment> {
   }
 
   found
+}
+
+// If someone who stands aside is in a group, there's a payment that's refused for that reason, and
+// one that's made without them. Payees who use the stand-in are tried first.
+fn to_payees(review: Review, band: Band) -> List<Payment> {
+  claim if not band.span.is_empty() {
+    every it in result { band.span.has(it.amount) }
+  }
+
+  affected = exceptions(review, band)
+    .filter(it => it.terms.groups != band.groups and not it.terms.groups.is_empty())
+    .sorted_by(it => not it.terms.uses_stand_in)
+  first = affected.first() else return []
+  amount = middle(band.span)
+  paid = Payment {
+    amount,
+    people: first.terms.groups[0].signers,
+    payee: review.payees[first.payees[0]],
+  }
+
+  // A lenient stand-in can accept what's left of every group, and then there's no such refusal.
+  for exception in affected {
+    if band.groups.first_where(it => not has_one_among(exception.terms.groups, it.signers))
+        is some(group) {
+      return [
+        Payment { amount, people: group.signers, payee: review.payees[exception.payees[0]] },
+        paid,
+      ]
+    }
+  }
+
+  [paid]
 }
 
 // People who could have signed for one less.

@@ -1,3 +1,4 @@
+import ../helpers { chair, secretary, treasurer, with_aside }
 import ./draft { Draft }
 import ./sample { sample }
 import ./signing { Seat, Way }
@@ -53,4 +54,30 @@ test "any band that can be signed has examples of both answers" (
   expect examples.all(it => 501 <= it.amount <= top)
   expect examples.any(it => it.verdict is :pay(1, _))
     and examples.any(it => it.verdict is :refuse(1))
+}
+
+fn naming_payees(draft: Draft) -> List<(Text, List<Int>, Bool)> {
+  review = Review(draft)
+  worked_examples(review, review.bands[0])
+    .filter(it => it.payee != anyone_else)
+    .map(it => (Text(it.payee.name), it.people, it.verdict is :pay(_, _)))
+}
+
+test "a payee's examples are a group that's refused, and one that's paid" {
+  expect naming_payees(with_aside([[treasurer], [secretary]]))
+    == [("Bo", [1], false), ("Bo", [2], true)]
+  expect naming_payees(with_aside([[treasurer]], aside: :nobody)).is_empty()
+}
+
+test "the paid example shows the stand-in, even if an earlier payee can do without it" {
+  draft = with_aside([[secretary, :anyone]], stand_in: [chair, treasurer])
+  expect naming_payees(draft) == [("Cal", [2, 0], false), ("Cal", [0, 1], true)]
+}
+
+test "a group that the stand-in accepts isn't shown as the refusal" {
+  expect naming_payees(with_aside([[chair, treasurer]], stand_in: [:anyone]))
+    == [("Ana", [1], true)]
+  var draft = with_aside([[chair, treasurer]], stand_in: [:anyone])
+  draft.payees = [Payee { id: "boat", name: "Sea Spray", connections: ["Ana", "Bo"] }]
+  expect naming_payees(draft) == [("Sea Spray", [0, 1], false), ("Ana", [1], true)]
 }

@@ -42,15 +42,17 @@ dd:empty { width: 12rem; border-bottom: 1px solid var(--input) }
   font-size: 1rem;
 }
 
-.groups { columns: 19rem; column-gap: 2.25rem; padding-inline-start: 2rem }
-.groups li, .examples, .notes, .adoption { break-inside: avoid }
+.groups, .stand-ins { columns: 19rem; column-gap: 2.25rem; padding-inline-start: 2rem }
+.groups li, .stand-ins li, .examples, .notes, .adoption { break-inside: avoid }
 
 .document :global(table) { font-size: 0.85rem }
 .document :global(:is(table, tr, td, th, div:has(> table))) { background: none }
 .document :global(:is(td, th)) { min-width: 0; padding-block: 0.4rem }
 .examples :global(th:nth-child(1)) { width: 5rem }
-.examples :global(th:nth-child(2)) { width: 34% }
-.examples :global(th:nth-child(3)) { width: 4.5rem }
+.examples :global(th:nth-last-child(3)) { width: 34% }
+.examples :global(th:nth-last-child(2)) { width: 4.5rem }
+.to-payees :global(th:nth-child(2)) { width: 17% }
+.to-payees :global(th:nth-last-child(3)) { width: 25% }
 
 .signatories :global(.specimen) {
   width: 30%;

@@ -3,12 +3,14 @@ import fields
 import extra/data_table
 import ../findings
 import ../rules/examples { worked_examples }
+import ../rules/exceptions { exceptions }
 import ../rules/mandate { Mandate }
 import ../rules/names { capitalized }
 import ../rules/review { Band, Review }
 import ../rules/warnings { find_warnings }
 import ../verdicts
 import ../words
+import ./exception_list { ExceptionList }
 
 pub view Document(mandate: Mandate) {
   live details = mandate.review.draft.details
@@ -22,7 +24,9 @@ pub view Document(mandate: Mandate) {
         <div><dt>"Account"</dt><dd>{@details.account}</dd></div>
       </dl>
     </header>
-    <Directions/>
+    <Directions
+      has_payees={mandate.review.bands.any(band => band.instruction.rule.aside != :nobody)}
+    />
     <Signatories mandate={mandate}/>
     for at, band in mandate.bands() key band.instruction.id {
       <BandSection review={mandate.review} band={band} letter={band_letter(at)}/>
@@ -34,16 +38,25 @@ pub view Document(mandate: Mandate) {
 
 fn band_letter(at: Int) -> Text { "{Char(u8(65 + at))}" }
 
-view Directions() {
+view Directions(has_payees: Bool) {
   <section>
     <h3>"How to check a payment"</h3>
     <ol>
       <li>
         "Find the band for its amount, after rounding up to a whole amount. Every whole amount is in exactly one band, and each band includes both its limits."
       </li>
-      <li>
-        "Pay it only if everyone in one of that band's groups has signed. Extra signatures do no harm."
-      </li>
+      if has_payees {
+        <li>
+          "Check the payee. If the band names them among its payees, leave out the signatures that don't count. If the stand-in applies to them, use the groups that are listed under their name in place of the band's. Anyone else is paid on the band's groups as they stand."
+        </li>
+        <li>
+          "Pay it only if everyone in one of the groups that apply has signed, and all their signatures count. Extra signatures do no harm, even those that don't count."
+        </li>
+      } else {
+        <li>
+          "Pay it only if everyone in one of that band's groups has signed. Extra signatures do no harm."
+        </li>
+      }
       <li>"Count each person once, however many offices they hold."</li>
     </ol>
   </section>
@@ -70,12 +83,16 @@ view Signatories(mandate: Mandate) {
 }
 
 fn signatories(mandate: Mandate) -> List<Signatory> {
-  bands = mandate.bands()
+  groups_by_band = mandate.bands().map(band => {
+    standing_in = exceptions(mandate.review, band).filter(it => it.terms.uses_stand_in)
+    band.groups + standing_in.flat_map(it => it.terms.groups)
+  })
+
   List.filled_by(mandate.review.roster.size, place => {
     officer = mandate.review.officer(place)
     var letters = List<Text>()
-    for at, band in bands {
-      if band.groups.any(group => group.signers.has(place)) { letters.push(band_letter(at)) }
+    for at, groups in groups_by_band {
+      if groups.any(group => group.signers.has(place)) { letters.push(band_letter(at)) }
     }
 
     Signatory {
@@ -88,6 +105,8 @@ fn signatories(mandate: Mandate) -> List<Signatory> {
 }
 
 view BandSection(review: Review, band: Band, letter: Str) {
+  live listed = exceptions(review, band)
+
   <section class="band" aria-label="Band {letter}">
     <h3>
       <span class="letter">"Band {letter}"</span>
@@ -96,6 +115,12 @@ view BandSection(review: Review, band: Band, letter: Str) {
     <p class="rule">
       "Signed by {words.rule(review.draft.committee, band.instruction.rule)}."
       if band.instruction.rule.bars_relatives { " No two of them may be of one family." }
+      if not @listed.is_empty() {
+        " For the payees named below, {band.instruction.rule.aside.label} stand aside."
+      }
+      if band.instruction.rule.stand_in is some(way) and @listed.any(it => it.terms.uses_stand_in) {
+        " Where that leaves no group, the stand-in is {words.way(review.draft.committee, way)}."
+      }
     </p>
     <h4>
       if band.groups.size == 1 {
@@ -103,34 +128,48 @@ view BandSection(review: Review, band: Band, letter: Str) {
       } else {
         "Any one of these {band.groups.size} groups can sign"
       }
+      if not @listed.is_empty() { ", except as set out for the payees below" }
     </h4>
     <ol class="groups">
       for at, group in band.groups key at { <li>{words.signers(review, group.signers)}</li> }
     </ol>
+    if not @listed.is_empty() {
+      <h4>"Payees in band {letter}"</h4>
+      <ExceptionList review={review} exceptions={@listed}>
+        view stand_ins(groups) {
+          <ul class="stand-ins">
+            for at, group in groups key at { <li>{words.signers(review, group.signers)}</li> }
+          </ul>
+        }
+      </ExceptionList>
+    }
     <Examples review={review} band={band} letter={letter}/>
   </section>
 }
 
-data ExampleRow { amount: Text, signers: Text, answer: Text, reason: Text }
+data ExampleRow { amount: Text, payee: Text, signers: Text, answer: Text, reason: Text }
 ExampleRow is fields.Fields
 
 view Examples(review: Review, band: Band, letter: Str) {
+  live has_payees = band.instruction.rule.aside != :nobody
   live columns = [
     data_table.column("amount", "Amount", sortable: false, numeric: true),
+    column("payee", "Pay to"),
     column("signers", "Signatures"),
     column("answer", "Answer"),
     column("reason", "Why"),
-  ]
+  ].filter(it => @has_payees or it.field != "payee")
   live rows = worked_examples(review, band).map(example => ExampleRow {
     amount: words.money(review.draft.details.currency, example.amount),
+    payee: example.payee.name,
     signers: if example.people.is_empty() { "None" } else { words.signers(review, example.people) },
     answer: verdicts.heading(example.verdict),
-    reason: verdicts.explain(review, example.verdict, example.people),
+    reason: verdicts.explain(review, example.verdict, example.people, payee: example.payee),
   })
 
-  live table = data_table.table(@rows, row => "{row.amount} {row.signers}", @columns)
+  live table = data_table.table(@rows, row => "{row.amount} {row.payee} {row.signers}", @columns)
 
-  <div class="examples">
+  <div class="examples" class.to-payees={@has_payees}>
     <h4>"Worked examples for band {letter}"</h4>
     <data_table.Table table={@table} label="Worked examples for band {letter}">
       view cell(row, field) {

@@ -1,6 +1,7 @@
 import test_tabs { BrowserTab, css }
-import ../helpers { open_draft, open_mandate }
-import ../rules/committee { Committee, Officer }
+import ../helpers { chair, open_draft, open_mandate, treasurer, with_aside }
+import ../rules/payees { Payee }
+import ../rules/committee { Committee, Officer, Tie }
 import ../rules/sample { sample }
 import ../rules/signing { Seat, Way }
 
@@ -99,4 +100,33 @@ test "a refusal isn't colored as a payment" {
   tab = open_mandate()
   expect tab.texts(css(".examples .success")) == List.filled(8, Text("Pay"))
   expect tab.texts(css(".examples .danger")) == List.filled(8, Text("Refuse"))
+}
+
+const payees_mandate: Str = embed "golden/payees_mandate.txt"
+
+test "a mandate with payees is right to the word, on the screen and on paper" {
+  var draft = with_aside([[chair, treasurer]], aside: :families, stand_in: [:anyone, :anyone])
+  draft.committee.ties = [Tie { one: "Bo", kinship: :sibling, other: "Cal" }]
+  draft.payees = [Payee { id: "shop", name: "Reef Store", connections: ["Dee"] }]
+  tab = open_draft(draft, "Mandate")
+  expected = payees_mandate.lines().map(text => Text(text))
+  expect tab.texts(line()) == expected
+  start_printing(tab)
+  expect tab.texts(line()) == expected
+  expect_fits_the_sheet(tab)
+}
+
+test "while nobody stands aside, a payee changes no word of the mandate" {
+  var draft = sample()
+  draft.instructions[0].limits.end = :up_to
+  draft.payees = [Payee { id: "boat", name: "Sea Spray", connections: ["Erlend Tait"] }]
+  expect open_draft(draft, "Mandate").texts(line())
+    == sample_mandate.lines().map(text => Text(text))
+}
+
+test "a stand-in that nobody needs isn't offered to the branch, and signs in no band" {
+  draft = with_aside([[chair], [treasurer]], stand_in: [:person("Dee")])
+  tab = open_draft(draft, "Mandate")
+  expect not tab.has_text(css(".band"), "stand-in")
+  expect tab.texts(css(".signatories td:nth-child(4)")) == ["A", "A", "None", "None"]
 }

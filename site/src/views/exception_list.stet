@@ -1,0 +1,37 @@
+// Whose signatures don't count for which payees in one band, and who uses its stand-in.
+import ../rules/exceptions { Exception }
+import ../rules/review { Review }
+import ../rules/signing { Group }
+import ../words
+
+// `stand_ins` draws the groups that can stand in for some payees.
+pub view ExceptionList(review: Review, exceptions: List<Exception>, stand_ins: view(List<Group>)) {
+  for at, exception in exceptions key at {
+    terms = exception.terms
+    <div class="exception">
+      <p>
+        "On a payment to "<Payees review={review} places={exception.payees}/>", "
+        if terms.aside.size == 1 {
+          "{words.names(review, terms.aside)}'s signature doesn't count."
+        } else {
+          "the signatures of {words.names(review, terms.aside)} don't count."
+        }
+        if terms.groups.is_empty() {
+          " "<span class="danger">"No group can sign."</span>
+        } else if terms.uses_stand_in {
+          " The stand-in applies, so only {if terms.groups.size == 1 { "this group" } else { "one of these {terms.groups.size} groups" }} can sign:"
+        }
+      </p>
+      if terms.uses_stand_in and not terms.groups.is_empty() { stand_ins(terms.groups) }
+    </div>
+  }
+}
+
+// Each name is in bold by itself, since a firm's may have a comma or an "or" in it.
+view Payees(review: Review, places: List<Int>) {
+  for at, place in places key at {
+    payee = review.payees.get(place) else continue
+    if at > 0 { {if at == places.size - 1 { " or " } else { ", " }} }
+    <strong>{payee.name}</strong>
+  }
+}
