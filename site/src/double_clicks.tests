@@ -26,7 +26,7 @@ fn alike_rows() -> Draft {
   ways = [1, 1, 1, 3].map(size => Way { seats: List.filled(size, Seat.anyone) })
   instructions = List.filled_by(2, at => Instruction {
     ..sample().instructions[at],
-    rule: Rule { ways, bars_relatives: false },
+    rule: Rule { ways, bars_relatives: false, aside: :connected, stand_in: ways[at * 3] },
   })
 
   Draft { ..sample(), committee: Committee { officers, ties }, instructions }
@@ -44,7 +44,7 @@ fn outcome(tab: BrowserTab, steps: fn()) -> Draft {
 
 test "a double click on any button that removes something does what one click does" {
   set_time_limit(120s)
-  (step, button_count) = each(("Officers", 5), ("Instructions", 14))
+  (step, button_count) = each(("Officers", 5), ("Instructions", 18))
   tab = open_draft(alike_rows(), step)
   buttons = each_match(tab, ".pages", "[aria-label^=Remove]")
   expect buttons.size == button_count

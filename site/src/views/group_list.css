@@ -32,3 +32,7 @@ li { display: flex; align-items: center; gap: 0.4rem; margin: 0; overflow-wrap: 
 
 .reliance { gap: 0.25rem 1.25rem; color: var(--muted-foreground); font-size: 0.85rem }
 .reliance :global(svg) { flex: none }
+
+.payees { justify-self: stretch; padding-top: 0.7rem; border-top: 1px solid var(--border) }
+.payees h3 { margin-bottom: 0.45rem }
+.payees > p, .payees .link { margin-top: 0.45rem }

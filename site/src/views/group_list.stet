@@ -1,34 +1,57 @@
-// The smallest groups that can sign under one instruction, and whom they rely on.
+// The smallest groups that can sign under one instruction, whom they rely on, and how that
+// differs for its payees.
 import icons { Icon }
 import ../form
+import ../rules/exceptions { exceptions }
 import ../rules/review { Band }
 import ../rules/signing { Group }
 import ../rules/warnings { can_sign_on, indispensable, is_one_family }
 import ../words
+import ./exception_list { ExceptionList }
 
 const shown_at_first = 12
 
 pub view GroupList(band: Band) {
-  var shows_all = false
   live count = band.groups.size
-  live shown = if @shows_all { band.groups } else { band.groups.first_items(shown_at_first).list() }
+  live listed = exceptions(form.review, band)
 
   <div class="result">
     if @count == 0 {
       <p class="danger">"No group of these officers can sign."</p>
     } else {
-      <h3>"{@count.with_noun("smallest group", "smallest groups")} can sign"</h3>
-      <ul class="groups">
-        for at, group in @shown key at { <GroupPill group={group}/> }
-      </ul>
-      if @count > shown_at_first {
-        <button class="link" on.click={@shows_all = not @shows_all}>
-          if @shows_all { "Show fewer" } else { "Show all {@count}" }
-        </button>
-      }
+      <h3>
+        "{@count.with_noun("smallest group", "smallest groups")} can sign"
+        if not @listed.is_empty() { ", except as set out for the payees below" }
+      </h3>
+      <GroupPills groups={band.groups}/>
       <Reliance band={band}/>
+      if not @listed.is_empty() {
+        <div class="payees">
+          <h3>"Payees"</h3>
+          <ExceptionList review={form.review} exceptions={@listed}>
+            view stand_ins(groups) { <GroupPills groups={groups}/> }
+          </ExceptionList>
+          if band.instruction.rule.stand_in is not none and not @listed.any(it => it.terms.uses_stand_in) {
+            <p class="muted">"No payee needs the stand-in."</p>
+          }
+        </div>
+      }
     }
   </div>
+}
+
+view GroupPills(groups: List<Group>) {
+  var shows_all = false
+  live shown = if @shows_all { groups } else { groups.first_items(shown_at_first).list() }
+
+  <ul class="groups">
+    for at, group in @shown key at { <GroupPill group={group}/> }
+  </ul>
+  if groups.size > shown_at_first {
+    <button class="link" on.click={@shows_all = not @shows_all}>
+      if @shows_all { "Show fewer" } else { "Show all {groups.size}" }
+    </button>
+  }
 }
 
 view GroupPill(group: Group) {

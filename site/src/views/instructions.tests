@@ -1,7 +1,7 @@
 import test_tabs { BrowserTab, css }
 import ../helpers {
   button_in_card, chair, fill, in_card, open_draft, open_instructions, saved_draft, secretary,
-  treasurer, two_bands,
+  treasurer, two_bands, with_aside,
 }
 
 with test_tabs
@@ -184,4 +184,36 @@ test "a new top band keeps the rule that it takes over from" {
   expect tab.is_checked(css("#instruction-3 [type=checkbox]"))
   expect groups(tab, 3) == ["Ana + Bo + Cal"]
   expect tab.texts(css(".warnings h3")) == headings(tab).map(it => "Paying {it} depends on a boat")
+}
+
+test "the card says whose signatures don't count, who has no group, and who uses the stand-in" {
+  tab = open_draft(with_aside([[chair, :anyone]]), "Instructions")
+  expect tab.texts(css(".result > h3"))
+    == ["3 smallest groups can sign, except as set out for the payees below"]
+  expect tab.texts(css(".payees :is(p, li)")) == [
+    "On a payment to Ana, Ana's signature doesn't count. No group can sign.",
+    "On a payment to Bo, Bo's signature doesn't count.",
+    "On a payment to Cal, Cal's signature doesn't count.",
+    "On a payment to Dee, Dee's signature doesn't count.",
+  ]
+
+  tab.click("Add a stand-in")
+  tab.type("Who gives signature 1 of the stand-in", "the Treasurer")
+  expect tab.texts(css(".payees :is(p, li)"))[..3] == [
+    "On a payment to Ana, Ana's signature doesn't count. The stand-in applies, so only one of these 2 groups can sign:",
+    "Bo + Cal",
+    "Bo + Dee",
+  ]
+
+  tab.click("Another way to sign")
+  expect tab.is_visible("No payee needs the stand-in.") and tab.count(css(".payees li")) == 0
+}
+
+test "an instruction for a gap starts with nobody standing aside" {
+  var draft = with_aside([[chair]], stand_in: [secretary])
+  draft.instructions[0].limits.low = 500
+  tab = open_draft(draft, "Instructions")
+  tab.click(each("Add instruction", "Add an instruction for $1 to $499"))
+  added = saved_draft(tab).instructions[0].rule
+  expect added.aside == :nobody and added.stand_in is none
 }

@@ -13,7 +13,12 @@ pub view Ladder() {
   <section class="sheet">
     <hgroup>
       <h2>"Who can sign for what?"</h2>
-      <p>"The fewest signatures that a payment needs, from the smallest amounts to the largest."</p>
+      <p>
+        "The fewest signatures that a payment needs, from the smallest amounts to the largest."
+        if form.draft.instructions.any(it => it.rule.aside != :nobody) {
+          " Where someone stands aside, a payment to a payee may need more, or fewer."
+        }
+      </p>
     </hgroup>
     <ol class="ladder" tabindex="0" aria-label="Signatures by amount">
       for stretch in form.review.stretches key stretch.span.first { <Rung stretch={stretch}/> }

@@ -2,11 +2,12 @@
 // Ways and seats can be alike, so each is keyed by its place and by how many there are. When one is
 // removed the next gets a new button, which the rest of a double click can't press.
 import icons { Icon }
+import widgets/toasts
 import ../form
 import ../rules/instructions { any_two }
 import ../rules/names { distinct }
 import ../rules/officers { held_offices }
-import ../rules/signing { Rule, Seat, Way, max_seats, max_ways }
+import ../rules/signing { Aside, Rule, Seat, Way, max_seats, max_ways }
 import ../words
 
 pub view RuleEditor(rule: Rule, on.set: Rule) {
@@ -21,7 +22,8 @@ pub view RuleEditor(rule: Rule, on.set: Rule) {
   <div class="ways" tabindex="-1">
     for at, way in rule.ways key (at, rule.ways.size) {
       <WayEditor
-        number={at + 1}
+        lead={if at == 0 { "Signed by" } else { "or by" }}
+        name="way {at + 1}"
         seats={way.seats}
         is_only={rule.ways.size == 1}
         on.set={set_way(at, value)}
@@ -44,22 +46,62 @@ pub view RuleEditor(rule: Rule, on.set: Rule) {
         "Relatives may not sign together"
       </label>
     </div>
+    <AsideEditor rule={rule} on.set={on.set(value)}/>
   </div>
 }
 
+view AsideEditor(rule: Rule, on.set: Rule) {
+  fn set_stand_in(seats: List<Seat>) {
+    on.set(Rule { ..rule, stand_in: if seats.is_empty() { none } else { Way { seats } } })
+  }
+
+  fn set_aside(aside: Aside) {
+    if aside == :nobody and rule.stand_in is not none {
+      toasts.show("With nobody standing aside, the stand-in has gone too. Undo will bring it back.")
+    }
+
+    on.set(Rule { ..rule, aside, stand_in: if aside == :nobody { none } else { rule.stand_in } })
+  }
+
+  <div class="way">
+    <span class="lead">"For payees"</span>
+    <div class="sentence aside">
+      <select aria-label="Who stands aside" value={rule.aside} on.change={set_aside(value)}>
+        for aside in Aside.all { <option value={aside.name}>{aside.label}</option> }
+      </select>
+      if rule.aside == :nobody { "stands aside" } else { "stand aside" }
+      if rule.aside != :nobody and rule.stand_in is none {
+        <button class="ghost small" on.click={set_stand_in(any_two().seats)}>
+          <Icon name={icons.plus}/>"Add a stand-in"
+        </button>
+      }
+    </div>
+  </div>
+  if rule.stand_in is some(way) {
+    <WayEditor
+      lead="Stand-in"
+      name="the stand-in"
+      seats={way.seats}
+      is_only={false}
+      on.set={set_stand_in(value)}
+    />
+    <small class="muted hint">
+      "It applies only to a payee for whom standing aside leaves no group."
+    </small>
+  }
+}
+
 // Removing a way's last seat removes the way, unless it's the only one.
-view WayEditor(number: Int, seats: List<Seat>, is_only: Bool, on.set: List<Seat>) {
+view WayEditor(lead: Str, name: Str, seats: List<Seat>, is_only: Bool, on.set: List<Seat>) {
   fn splice(at: Int, with_seats: List<Seat>) {
     on.set(seats[..at].list() + with_seats + seats[at + 1..])
   }
 
   <div class="way">
-    <span class="lead">
-      if number == 1 { "Signed by" } else { "or by" }
-    </span>
+    <span class="lead">{lead}</span>
     <div class="sentence">
       for at, seat in seats key (at, seats.size) {
-        place = "signature {at + 1} of way {number}"
+        place = "signature {at + 1} of {name}"
         <span class="seat">
           if at > 0 { <span class="muted">"plus"</span> }
           <SeatChoice label="Who gives {place}" seat={seat} on.set={splice(at, [value])}/>
@@ -73,7 +115,7 @@ view WayEditor(number: Int, seats: List<Seat>, is_only: Bool, on.set: List<Seat>
       if seats.size < max_seats {
         <button
           class="ghost small"
-          aria-label="Add a signature to way {number}"
+          aria-label="Add a signature to {name}"
           on.click={on.set(seats + [Seat.anyone])}
         >
           <Icon name={icons.plus}/>"Signature"

@@ -1,5 +1,7 @@
 import test_tabs { css, wait }
-import ../helpers { button_in_card, in_card, open_draft, open_instructions, saved_draft }
+import ../helpers {
+  button_in_card, chair, in_card, naviti, open_draft, open_instructions, saved_draft, with_aside,
+}
 import ../rules/sample { sample }
 
 with test_tabs
@@ -13,6 +15,10 @@ type Edit =
   | remove_seat(way: Place, seat: Place)
   | add_way
   | toggle_bar
+  | set_aside(Aside)
+  | add_to_stand_in
+  | choose_in_stand_in(seat: Place, pick: Pick)
+  | remove_from_stand_in(seat: Place)
 
 type Edits = List<Edit> where it.size <= 10
 
@@ -27,6 +33,7 @@ const picks: List<(Text, Seat)> = [
 fn expect_edits_agree(edits: [Edit]) {
   tab = open_instructions()
   var ways = sample().instructions[1].rule.ways.map(way => copy way.seats), is_barred = false
+  var aside = Aside.nobody, stand_in = List<Seat>()
   for step in edits {
     match step {
       :choose(way, seat, pick) => {
@@ -57,6 +64,30 @@ fn expect_edits_agree(edits: [Edit]) {
         tab.click(css("#instruction-2 [type=checkbox]"))
         is_barred = not is_barred
       }
+      :set_aside(chosen) => {
+        tab.type(in_card(2, "Who stands aside"), chosen.label)
+        aside = chosen
+        if aside == :nobody { stand_in = [] }
+      }
+      :add_to_stand_in => {
+        (start, more) =
+          (button_in_card(2, "Add a stand-in"), in_card(2, "Add a signature to the stand-in"))
+        expect tab.is_visible(start) == (aside != :nobody and stand_in.is_empty())
+        expect tab.is_visible(more) == (1 <= stand_in.size < 5)
+        if aside == :nobody or stand_in.size == 5 { continue }
+        tab.click(if stand_in.is_empty() { start } else { more })
+        stand_in.grow_by(if stand_in.is_empty() { 2 } else { 1 }, :anyone)
+      }
+      :choose_in_stand_in(seat, pick) => if not stand_in.is_empty() {
+        at = seat % stand_in.size
+        tab.type(in_card(2, "Who gives signature {at + 1} of the stand-in"), picks[pick].0)
+        stand_in[at] = picks[pick].1
+      }
+      :remove_from_stand_in(seat) => if not stand_in.is_empty() {
+        at = seat % stand_in.size
+        tab.click(in_card(2, "Remove signature {at + 1} of the stand-in"))
+        _ = stand_in.remove(at)
+      }
     }
 
     // A quick second press in the same place would be ignored as a double click.
@@ -65,6 +96,8 @@ fn expect_edits_agree(edits: [Edit]) {
     expected.instructions[1].rule = Rule {
       ways: ways.map(seats => Way { seats }),
       bars_relatives: is_barred,
+      aside,
+      stand_in: if stand_in.is_empty() { none } else { Way { seats: stand_in } },
     }
 
     expect saved_draft(tab) == expected
@@ -82,6 +115,23 @@ test "relatives stay barred while the second way grows to five signatures, and g
   expect_edits_agree(
     [Edit.toggle_bar].list() + grow + [Edit.choose(1, 4, 3)] + shrink + [Edit.toggle_bar]
   )
+}
+
+test "a stand-in grows to five signatures beside four ways, and goes with its last" {
+  ways = List.filled(2, Edit.add_way) + [Edit.set_aside(:connected)]
+  grow = List.filled(5, Edit.add_to_stand_in) + [Edit.choose_in_stand_in(4, 3), Edit.toggle_bar]
+  shrink = List.filled(5, Edit.remove_from_stand_in(0))
+  expect_edits_agree(ways + grow + [Edit.set_aside(:families)] + shrink + [Edit.add_to_stand_in])
+}
+
+test "the stand-in goes when nobody stands aside, and one Undo brings both back" {
+  draft = with_aside([[chair]], stand_in: [:anyone])
+  tab = open_draft(draft, "Instructions")
+  tab.type("Who stands aside", "nobody")
+  expect saved_draft(tab) == naviti([[chair]])
+  expect tab.has_text(css(".toast"), "the stand-in has gone too")
+  tab.click("Undo")
+  expect saved_draft(tab) == draft
 }
 
 test "a signature whose officer has left doesn't pass for any officer's" {
