@@ -1,0 +1,196 @@
+// Officers are kept from signing payments to themselves and their own. These are the cases that the
+// cooperative gave, each followed through the whole form.
+import test_tabs { BrowserTab, css, open_tab, wait }
+import ./helpers {
+  add_payee, button_in_card, chair, in_card, open_draft, open_file, relate, remove_officer,
+  saved_draft, secretary, treasurer, try_payment, two_bands, with_aside,
+}
+import ./rules/committee { Tie }
+import ./rules/payees { Payee }
+import ./rules/signing { Seat, Way }
+
+with test_tabs
+
+const families = "the connected officers and their families"
+
+fn blockers(tab: BrowserTab) -> List<Text> { tab.texts(css(".blockers h3")) }
+
+fn warnings(tab: BrowserTab) -> List<Text> { tab.texts(css(".warnings h3")) }
+
+fn is_paid(tab: BrowserTab, payee: Str, signers: [Str], amount: Str = "100") -> Bool {
+  try_payment(tab, amount, signers, to: payee)[0] == "Pay"
+}
+
+fn on_mandate(tab: BrowserTab, selector: Str) -> List<Text> {
+  tab.click("Mandate")
+  tab.texts(css(".document {selector}"))
+}
+
+// The groups that the mandate lists under the first band's payee who is at this position.
+fn stand_ins(tab: BrowserTab, nth: Int) -> List<Text> {
+  on_mandate(tab, ".exception:nth-child({nth} of .exception) li")
+}
+
+fn chair_and_treasurer(stand_in: List<Seat>) -> BrowserTab {
+  open_draft(with_aside([[chair, treasurer]], stand_in: stand_in), "Officers")
+}
+
+test "an officer can't sign his own payment, and nor can his brother once families stand aside" {
+  var draft = with_aside([[:anyone, :anyone]])
+  draft.committee.ties = [Tie { one: "Bo", kinship: :sibling, other: "Cal" }]
+  tab = open_draft(draft, "Officers")
+  expect try_payment(tab, "100", ["Ana", "Bo"], to: "Bo")
+    == ["Refuse", "Bo stands aside, so that signature doesn't count. It also needs Cal or Dee."]
+  expect is_paid(tab, "Bo", ["Ana", "Bo", "Dee"]) and is_paid(tab, "Bo", ["Ana", "Cal"])
+  expect is_paid(tab, "Anyone else", ["Ana", "Bo"])
+
+  tab.click("Instructions")
+  tab.type("Who stands aside", families)
+  expect try_payment(tab, "100", ["Ana", "Cal"], to: "Bo")
+    == ["Refuse", "Cal stands aside, so that signature doesn't count. It also needs Dee."]
+  expect is_paid(tab, "Anyone else", ["Ana", "Bo"])
+  expect on_mandate(tab, ".exception") == [
+    "On a payment to Ana, Ana's signature doesn't count.",
+    "On a payment to Bo or Cal, the signatures of Bo and Cal don't count.",
+    "On a payment to Dee, Dee's signature doesn't count.",
+  ]
+}
+
+test "a stand-in finishes a mandate under which the Chair and the Treasurer couldn't be paid" {
+  tab = open_draft(with_aside([[chair, treasurer]]), "Mandate")
+  expect tab.count(css(".document")) == 0
+  expect blockers(tab) == ["Nobody can pay any amount to Ana or Bo"]
+  tab.click("Instructions")
+  tab.click("Add a stand-in")
+  expect stand_ins(tab, 1) == ["Bo + Cal", "Bo + Dee", "Cal + Dee"]
+  expect stand_ins(tab, 2) == ["Ana + Cal", "Ana + Dee", "Cal + Dee"]
+  expect on_mandate(tab, ".signatories td:nth-child(4)") == ["A", "A", "A", "A"]
+  expect on_mandate(tab, ".examples td")
+    .chunks(5)
+    .any(row => row[1..4] == ["Ana", "Ana + Bo", "Refuse"])
+  expect warnings(tab) == ["Paying any amount depends on a boat"]
+  expect not is_paid(tab, "Dee", ["Ana", "Cal"]) and not is_paid(tab, "Anyone else", ["Cal", "Dee"])
+}
+
+test "cousins who stand in are one family, and barring them leaves a payee waiting for a boat" {
+  tab = chair_and_treasurer([:anyone, :anyone])
+  relate(tab, "Cal", "Dee")
+  expect warnings(tab)
+    == ["Paying any amount depends on a boat", "One family can pay any amount to Ana or Bo"]
+  tab.click("Bar relatives in instruction 1")
+  expect warnings(tab)
+    == ["Paying any amount depends on a boat", "Paying any amount to Ana depends on a boat"]
+  expect stand_ins(tab, 1) == ["Bo + Cal", "Bo + Dee"]
+}
+
+test "a stand-in of one person is warned of, and a new top band keeps it" {
+  tab = chair_and_treasurer([secretary])
+  expect blockers(tab).is_empty()
+  expect tab.texts(css(".warnings :is(h3, p)"))[2..] == [
+    "One person can pay any amount to Ana or Bo",
+    "Cal can sign alone, with no upper limit.",
+    "Paying any amount to Ana or Bo takes fewer signatures",
+    "The stand-in takes one signature, where the band takes two.",
+  ]
+
+  rule = saved_draft(tab).instructions[0].rule
+  tab.click("Instructions")
+  tab.click("Add instruction")
+  expect saved_draft(tab).instructions.map(it => it.rule) == [rule, rule]
+  for amount in ["1,000", "1,001"] { expect is_paid(tab, "Bo", ["Cal"], amount: amount) }
+}
+
+test "two officers who share a boat both stand aside from it, and aren't family" {
+  var draft = with_aside([[:anyone, :anyone]], aside: :families)
+  draft.instructions[0].rule.bars_relatives = true
+  tab = open_draft(draft, "Officers")
+  add_payee(tab, "Sea Spray", ["Ana", "Dee"])
+  expect warnings(tab) == ["Paying any amount to Sea Spray depends on a boat"]
+  expect is_paid(tab, "Sea Spray", ["Bo", "Cal"])
+  for one in ["Bo", "Cal"] { expect not is_paid(tab, "Sea Spray", ["Ana", "Dee", one]) }
+  expect is_paid(tab, "Bo", ["Ana", "Dee"]) and is_paid(tab, "Anyone else", ["Ana", "Dee"])
+  expect is_paid(tab, "Ana", ["Dee", "Cal"])
+}
+
+test "standing aside from only the smaller payments makes the larger a shortcut" {
+  var draft = two_bands([treasurer], 500, [chair, treasurer])
+  draft.instructions[0].rule.ways.push(Way { seats: [secretary] })
+  draft.instructions[0].rule.aside = :connected
+  tab = open_draft(draft, "Officers")
+  expect is_paid(tab, "Bo", ["Ana", "Bo"], amount: "501")
+  expect not is_paid(tab, "Bo", ["Ana", "Bo"], amount: "500")
+  expect tab.texts(css(".warnings :is(h3, p)")) == [
+    "Paying $501 or more depends on a boat",
+    "The officers on Naviti can't sign by themselves. Every group needs Bo from Waya.",
+    "Paying $1 to $500 to Cal depends on a boat",
+    "The officers on Naviti can't sign by themselves. Every group needs Bo from Waya.",
+    "Some people can pay more to Bo, but not less",
+    "Ana + Bo can pay $501 or more, but would need more signatures for $1 to $500.",
+  ]
+}
+
+test "removing an officer leaves their payee, and any stand-in that names them, to be mended" {
+  is_named = each(false, true)
+  stand_in: List<Seat> = if is_named { [secretary, :person("Dee")] } else { [:anyone, :anyone] }
+  var draft = with_aside([[chair, treasurer]], stand_in: stand_in)
+  draft.payees = [Payee { id: "shop", name: "Reef Store", connections: ["Dee"] }]
+  tab = open_draft(draft, "Officers")
+  remove_officer(tab, "Dee")
+  to_mend: List<Text> = [
+    "Reef Store is connected to no officer",
+    "Instruction 1 names someone who is no longer an officer",
+    "Nobody can pay any amount to Ana or Bo",
+  ]
+
+  expect blockers(tab) == to_mend.first_items(if is_named { 3 } else { 1 })
+  tab.click("Undo")
+  expect saved_draft(tab) == draft and on_mandate(tab, "h2") == ["Yasawa Fishers"]
+}
+
+const older_example: Str = embed "views/golden/example_before_payees.json"
+const sample_mandate: Str = embed "views/golden/sample_mandate.txt"
+
+fn expect_magnus_is_paid_by_stand_in(tab: BrowserTab) {
+  expect tab.is_visible("Ready for the branch")
+  expect is_paid(
+    tab,
+    "Magnus Tait",
+    ["Morag Isbister", "Priya Nair", "Callum Reid"],
+    amount: "25,000",
+  )
+  expect not is_paid(tab, "Magnus Tait", ["Morag Isbister", "Erlend Tait"], amount: "25,000")
+}
+
+test "an older draft opens as it was, and keeps its stand-in through a reload and a download" {
+  set_time_limit(120s)
+  tab = open_tab("/")
+  tab.click("Start your own")
+  if each(true, false) {
+    open_file(tab, older_example)
+  } else {
+    tab.store(:local, "mandate", older_example)
+  }
+
+  tab.click("End instruction 1 at £500")
+  expect on_mandate(tab, ":is(h2, h3, h4, p, dl > div, li, tr, .blanks span)")
+    == sample_mandate.lines().map(text => Text(text))
+  expect tab.texts(css(".warnings :is(h3, p)")).chunks(2).map(parts => parts.join(". "))
+    == on_mandate(tab, ".notes li")
+
+  tab.click("Instructions")
+  for number in 1..=4 { tab.type(in_card(number, "Who stands aside"), families) }
+  expect blockers(tab) == [
+    "Nobody can pay £20,001 or more to Morag Isbister, Erlend Tait, Inga Isbister or Magnus Tait",
+  ]
+  tab.click(button_in_card(4, "Add a stand-in"))
+  wait(1s)
+  tab.click(in_card(4, "Add a signature to the stand-in"))
+  expect_magnus_is_paid_by_stand_in(tab)
+  tab.reload()
+  expect_magnus_is_paid_by_stand_in(tab)
+
+  tab.click("Download")
+  other = open_tab("/", browser: "the treasurer's")
+  open_file(other, tab.downloads()[0].text())
+  expect_magnus_is_paid_by_stand_in(other)
+}
