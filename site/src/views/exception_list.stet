@@ -19,7 +19,7 @@ pub view ExceptionList(review: Review, exceptions: List<Exception>, stand_ins: v
         if terms.groups.is_empty() {
           " "<span class="danger">"No group can sign."</span>
         } else if terms.uses_stand_in {
-          " The stand-in applies, so only {if terms.groups.size == 1 { "this group" } else { "one of these {terms.groups.size} groups" }} can sign:"
+          " The stand-in applies, and {if terms.groups.size == 1 { "this group" } else { "any one of these {terms.groups.size} groups" }} can sign instead:"
         }
       </p>
       if terms.uses_stand_in and not terms.groups.is_empty() { stand_ins(terms.groups) }

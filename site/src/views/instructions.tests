@@ -200,7 +200,7 @@ test "the card says whose signatures don't count, who has no group, and who uses
   tab.click("Add a stand-in")
   tab.type("Who gives signature 1 of the stand-in", "the Treasurer")
   expect tab.texts(css(".payees :is(p, li)"))[..3] == [
-    "On a payment to Ana, Ana's signature doesn't count. The stand-in applies, so only one of these 2 groups can sign:",
+    "On a payment to Ana, Ana's signature doesn't count. The stand-in applies, and any one of these 2 groups can sign instead:",
     "Bo + Cal",
     "Bo + Dee",
   ]

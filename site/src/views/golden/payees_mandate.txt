@@ -18,11 +18,11 @@ Signed by the Chair plus the Treasurer. For the payees named below, the connecte
 The only group that can sign, except as set out for the payees below
 Ana + Bo
 Payees in band A
-On a payment to Ana, Ana's signature doesn't count. The stand-in applies, so only one of these 3 groups can sign:
+On a payment to Ana, Ana's signature doesn't count. The stand-in applies, and any one of these 3 groups can sign instead:
 Bo + Cal
 Bo + Dee
 Cal + Dee
-On a payment to Bo or Cal, the signatures of Bo and Cal don't count. The stand-in applies, so only this group can sign:
+On a payment to Bo or Cal, the signatures of Bo and Cal don't count. The stand-in applies, and this group can sign instead:
 Ana + Dee
 On a payment to Dee or Reef Store, Dee's signature doesn't count.
 Worked examples for band A
