@@ -6,11 +6,13 @@ import ./helpers { open_draft }
 import ./rules/amounts { Limits }
 import ./rules/committee { Committee, Officer, Tie }
 import ./rules/draft { Details, Draft, Instruction }
-import ./rules/signing { Rule, Seat, Way }
+import ./rules/payees { Payee }
+import ./rules/signing { Aside, Rule, Seat, Way }
 
 with test_tabs
 
 const names: List<Text> = ["Ana", "Bo", "Cy", "Di", "Ed"]
+const payee_names: List<Text> = names + ["Boat", "Shop"]
 const titles: List<Text> = ["Chair", "Treasurer"]
 
 type Person = Int where 0 <= it <= 4
@@ -20,13 +22,43 @@ type Asks = List<Ask> where 1 <= it.size <= 3
 type Ways = List<Asks> where 1 <= it.size <= 3
 type Width = Int where 1 <= it <= 1200
 type Pairs = List<(Person, Person)> where it.size <= 3
+type People = List<Person> where 1 <= it.size <= 3
+type Firms = List<People> where it.size <= 2
 type Clauses = List<Clause> where 1 <= it.size <= 3
 
 // It covers the next `width` amounts, or all the rest if it's the last.
-data Clause { width: Width, says_above: Bool, says_below: Bool, ways: Ways, bars_relatives: Bool }
+data Clause {
+  width: Width,
+  says_above: Bool,
+  says_below: Bool,
+  ways: Ways,
+  bars_relatives: Bool,
+  aside: Aside,
+  stand_in: Asks?,
+}
 
-// Ana is the Chair and Bo the Treasurer, and anyone may hold those offices too.
-data Minutes { also_holds: List<(Person, Title)>, ties: Pairs, clauses: Clauses, is_reversed: Bool }
+// Ana is the Chair and Bo the Treasurer, and anyone may hold those offices too. Each of `firms` is
+// a payee, and has the officers that it's connected to.
+data Minutes {
+  also_holds: List<(Person, Title)>,
+  ties: Pairs,
+  away: People,
+  firms: Firms,
+  clauses: Clauses,
+  is_reversed: Bool,
+}
+
+const everyone: List<Int> = [0, 1, 2, 3, 4]
+
+// A payee is given by their place in `payee_names`.
+const anyone_else = -1
+
+fn Minutes.payees(self) -> List<Int> { List.filled_by(names.size + @firms.size, at => Int(at)) }
+
+fn Minutes.with_nobody_aside(take self) -> Minutes {
+  for edit clause in @clauses { clause.aside = :nobody }
+  self
+}
 
 fn Minutes.holds(self, person: Int, title: Int) -> Bool {
   person == title or @also_holds.any(((who, what)) => who == person and what == title)
@@ -58,17 +90,54 @@ fn Minutes.can_seat(self, asks: [Ask], free: [Int], bars_relatives: Bool) -> Boo
   })
 }
 
-fn Minutes.allow(self, amount: Int, people: [Int]) -> Bool {
+fn Minutes.clause_for(self, amount: Int) -> Clause {
   var at = @clauses.size - 1
   while @first_amount(at) > amount { at -= 1 }
-  @clauses[at].ways.any(asks => @can_seat(asks, people, @clauses[at].bars_relatives))
+  @clauses[at]
+}
+
+fn Minutes.stands_aside(self, clause: Clause, payee: Int, person: Int) -> Bool {
+  connected = everyone.filter(
+    it => it == payee or (payee >= names.size and @firms[payee - names.size].any(one => one == it))
+  )
+  match clause.aside {
+    :nobody => false
+    :connected => connected.has(person)
+    :families => connected.any(it => @are_related(it, person))
+  }
+}
+
+fn Minutes.can_sign(self, clause: Clause, payee: Int, people: [Int], ways: [Asks]) -> Bool {
+  counted = people.filter(it => not @stands_aside(clause, payee, it))
+  ways.any(asks => @can_seat(asks, counted, clause.bars_relatives))
+}
+
+// The stand-in, if it applies to this payee.
+fn Minutes.stand_in(self, clause: Clause, payee: Int) -> Asks? {
+  has_lost_all = @can_sign(clause, anyone_else, everyone, clause.ways)
+    and not @can_sign(clause, payee, everyone, clause.ways)
+  if has_lost_all { clause.stand_in } else { none }
+}
+
+fn Minutes.allow(self, amount: Int, people: [Int], payee: Int = anyone_else) -> Bool {
+  clause = @clause_for(amount)
+  match @stand_in(clause, payee) {
+    some(asks) => @can_sign(clause, payee, people, [asks])
+    none => @can_sign(clause, payee, people, clause.ways)
+  }
+}
+
+// The sets of people who can pay, with nobody to spare.
+fn Minutes.groups(self, amount: Int, payee: Int) -> List<List<Int>> {
+  enough = subsets().filter(people => @allow(amount, people, payee: payee))
+  enough.filter(people => people.all(gone => not enough.has(people.filter(it => it != gone))))
 }
 
 fn Minutes.draft(self) -> Draft {
   officers = List.filled_by(names.size, at => Officer {
     id: "{at}",
     name: names[at],
-    island: "Norra",
+    island: if @away.any(it => it == at) { "Waya" } else { "Norra" },
     offices: [0, 1].filter(title => @holds(at, title)).map(title => copy titles[title]),
   })
 
@@ -78,9 +147,14 @@ fn Minutes.draft(self) -> Draft {
   var instructions = List.filled_by(@clauses.size, at => @instruction(at))
   if @is_reversed { instructions.reverse() }
   Draft {
-    details: Details { cooperative: "Five Boats" },
+    details: Details { cooperative: "Five Boats", home_island: "Norra" },
     committee: Committee { officers, ties },
     instructions,
+    payees: List.filled_by(@firms.size, at => Payee {
+      id: "firm {at}",
+      name: payee_names[names.size + at],
+      connections: @firms[at].map(it => "{it}"),
+    }),
   }
 }
 
@@ -100,7 +174,14 @@ fn Minutes.instruction(self, at: Int) -> Instruction {
   }
 
   ways = clause.ways.map(asks => Way { seats: asks.map(seat_for) })
-  Instruction { id: "{at}", limits, rule: Rule { ways, bars_relatives: clause.bars_relatives } }
+  stand_in = if clause.aside == :nobody {
+    none
+  } else {
+    clause.stand_in.map(asks => Way { seats: asks.map(seat_for) })
+  }
+
+  rule = Rule { ways, bars_relatives: clause.bars_relatives, aside: clause.aside, stand_in }
+  Instruction { id: "{at}", limits, rule }
 }
 
 fn seat_for(ask: Ask) -> Seat {
@@ -117,7 +198,47 @@ data PrintedBand {
   first: Int,
   last: Int,
   groups: List<List<Int>>,
-  examples: List<Text>,
+  exceptions: List<PrintedException>,
+  examples: List<PrintedExample>,
+}
+
+data PrintedException { payees: List<Int>, uncounted: List<Int>, stand_ins: List<List<Int>> }
+data PrintedExample { amount: Int, payee: Int, people: List<Int>, answer: Text }
+
+// This follows the mandate's steps, and knows nothing else.
+fn PrintedBand.pays(self, people: [Int], payee: Int) -> Bool {
+  var groups = copy @groups, counted = people.list()
+  if @exceptions.first_where(it => it.payees.has(payee)) is some(exception) {
+    counted.retain(it => not exception.uncounted.has(it))
+    if not exception.stand_ins.is_empty() { groups = copy exception.stand_ins }
+  }
+
+  groups.any(group => group.all(it => counted.has(it)))
+}
+
+fn read_payee(text: Str) -> Int {
+  if text == "Anyone else" { return anyone_else }
+  payee_names.find_where(it => it == text) else panic("no such payee")
+}
+
+fn read_exception(tab: BrowserTab, place: Str) -> PrintedException {
+  payees = tab.texts(css("{place} strong"))
+  (_, rest) = tab.texts(css("{place} p"))[0].cut_text("{payees[payees.size - 1]}, ")
+  (sentence, _) = (rest else panic("no signature is named")).cut('.')
+  PrintedException {
+    payees: payees.map(read_payee),
+    uncounted: everyone.filter(it => sentence.contains(names[it])),
+    stand_ins: tab.texts(css("{place} li")).map(read_people),
+  }
+}
+
+fn read_example(cells: [Text]) -> PrintedExample {
+  PrintedExample {
+    amount: read_money(cells[0]) else panic("an example has no amount"),
+    payee: if cells.size == 5 { read_payee(cells[1]) } else { anyone_else },
+    people: read_people(cells[cells.size - 3]),
+    answer: cells[cells.size - 2],
+  }
 }
 
 fn read_money(text: Str) -> Int? { (try text.strip_prefix("$")).replace(",", "").to_int() }
@@ -138,7 +259,12 @@ fn read_band(tab: BrowserTab, letter: Str) -> PrintedBand {
     first: amounts.first() else 1,
     last: if has_no_limit { Int.max_value() } else { amounts[amounts.size - 1] },
     groups: tab.texts(css("{section} .groups li")).map(read_people),
-    examples: tab.texts(css("{section} tbody td")),
+    exceptions: List.filled_by(tab.count(css("{section} .exception")), at => {
+      read_exception(tab, "{section} .exception:nth-child({at + 1} of .exception)")
+    }),
+    examples: tab.texts(css("{section} tbody td"))
+      .chunks(tab.count(css("{section} th")))
+      .map(read_example),
   }
 }
 
@@ -146,12 +272,19 @@ fn subsets() -> List<List<Int>> {
   List.filled_by(32, bits => [0, 1, 2, 3, 4].filter(at => (bits >> at) & 1 == 1))
 }
 
-test "a clerk who follows the mandate pays just what the minutes allow" (minutes: Minutes) {
+test "a clerk who follows the mandate pays just what the minutes allow" (drawn: Minutes) {
   set_time_limit(120s)
+  expect_clerk_agrees(drawn.with_nobody_aside())
+  if drawn.clauses.any(it => it.aside != :nobody) { expect_clerk_agrees(drawn) }
+}
+
+fn expect_clerk_agrees(minutes: Minutes) {
   tab = open_draft(minutes.draft(), "Mandate")
   firsts = List.filled_by(minutes.clauses.size, at => minutes.first_amount(at))
-  if firsts.any(amount => not minutes.allow(amount, [0, 1, 2, 3, 4])) {
+  payees = minutes.payees() + [anyone_else]
+  if firsts.any(amount => payees.any(payee => not minutes.allow(amount, everyone, payee: payee))) {
     expect tab.is_visible("The mandate can't be finished yet")
+    tab.close()
     return
   }
 
@@ -160,8 +293,9 @@ test "a clerk who follows the mandate pays just what the minutes allow" (minutes
     found = bands.filter(band => band.first <= amount <= band.last)
     expect found.size == 1
     for people in subsets() {
-      expect found[0].groups.any(group => group.all(it => people.has(it)))
-        == minutes.allow(amount, people)
+      for payee in payees {
+        expect found[0].pays(people, payee) == minutes.allow(amount, people, payee: payee)
+      }
     }
   }
 
@@ -172,17 +306,115 @@ test "a clerk who follows the mandate pays just what the minutes allow" (minutes
       }
     }
 
-    answers = band.examples.chunks(4).map(row => copy row[2])
-    expect answers.has("Pay") and answers.has("Refuse")
-    for row in band.examples.chunks(4) {
-      amount = read_money(row[0]) else panic("an example has no amount")
-      expect band.first <= amount <= band.last
-      expect row[2] == if minutes.allow(amount, read_people(row[1])) { "Pay" } else { "Refuse" }
-    }
+    expect_exceptions_agree(minutes, band)
+    expect_examples_agree(minutes, band)
   }
 
   for person, listed in tab.texts(css(".signatories td:nth-child(4)")) {
-    letters = bands.filter(band => band.groups.any(it => it.has(person))).map(it => copy it.letter)
+    letters = bands
+      .filter(
+        band => payees.any(payee => minutes.groups(band.first, payee).any(it => it.has(person)))
+      )
+      .map(it => copy it.letter)
     expect listed == if letters.is_empty() { "None" } else { letters.join(", ") }
   }
+
+  tab.close()
+}
+
+fn expect_exceptions_agree(minutes: Minutes, band: PrintedBand) {
+  clause = minutes.clause_for(band.first)
+  expect band.exceptions.flat_map(it => it.payees).sorted()
+    == minutes.payees().filter(_ => clause.aside != :nobody)
+  expect Set.of(band.exceptions.map(it => it.uncounted)).size == band.exceptions.size
+  for exception in band.exceptions {
+    for payee in exception.payees {
+      expect exception.uncounted == everyone.filter(it => minutes.stands_aside(clause, payee, it))
+      expect exception.stand_ins.map(it => it.sorted()).sorted()
+        == minutes.groups(band.first, payee)
+          .filter(_ => minutes.stand_in(clause, payee) is not none)
+          .sorted()
+    }
+  }
+}
+
+fn expect_examples_agree(minutes: Minutes, band: PrintedBand) {
+  for it in band.examples {
+    expect band.first <= it.amount <= band.last
+    expect it.answer
+      == if minutes.allow(it.amount, it.people, payee: it.payee) { "Pay" } else { "Refuse" }
+  }
+
+  answers = band.examples.filter(it => it.payee == anyone_else).map(it => copy it.answer)
+  expect answers.has("Pay") and answers.has("Refuse")
+
+  (clause, named) =
+    (minutes.clause_for(band.first), band.examples.filter(it => it.payee != anyone_else))
+  expect named.any(it => it.answer == "Pay") == (clause.aside != :nobody)
+  expect named.any(it => it.answer == "Pay" and minutes.stand_in(clause, it.payee) is not none)
+    == minutes.payees().any(payee => minutes.stand_in(clause, payee) is not none)
+  expect named.any(it => it.answer == "Refuse" and minutes.allow(it.amount, it.people))
+    == minutes.payees().any(payee => {
+      band.groups.any(group => not minutes.allow(band.first, group, payee: payee))
+    })
+}
+
+// What's said about payments to a payee, in the words that a finding's title has.
+const kinds: List<Text> = ["One person", "but not less", "One family", "a boat", "takes fewer"]
+
+fn Minutes.is_worrying(self, at: Int, kind: Str, payee: Int) -> Bool {
+  amount = @first_amount(at)
+  groups = @groups(amount, payee)
+  match kind {
+    "One person" => at == @clauses.size - 1 and groups.any(it => it.size == 1)
+    "but not less" => List.filled_by(at, lower => @first_amount(lower)).any(less => {
+      @allow(less, everyone, payee: payee) and groups.any(it => not @allow(less, it, payee: payee))
+    })
+    "One family" => groups.any(it => it.size > 1 and it.all(one => @are_related(it[0], one)))
+    "a boat" => not groups.is_empty() and groups.all(it => @away.any(one => it.has(one)))
+    else => @stand_in(@clauses[at], payee) is some(asks)
+      and not groups.is_empty()
+      and @groups(amount, anyone_else).all(it => asks.size < it.size)
+  }
+}
+
+test "the findings name just the payees that the minutes give cause for" (minutes: Minutes) {
+  set_time_limit(120s)
+  tab = open_draft(minutes.draft(), "Officers")
+  for at, clause in minutes.clauses {
+    number = if minutes.is_reversed { minutes.clauses.size - at } else { at + 1 }
+    amount = minutes.first_amount(at)
+    stranded = minutes.payees().filter(payee => {
+      minutes.allow(amount, everyone) and not minutes.allow(amount, everyone, payee: payee)
+    })
+
+    expect payees_named(tab, ".blockers", number, "Nobody can pay")
+      == [stranded].filter(it => not it.is_empty())
+    for kind in kinds {
+      has_it_already = minutes.is_worrying(at, kind, anyone_else)
+      named = minutes.payees().filter(payee => {
+        minutes.is_worrying(at, kind, payee)
+          and (not has_it_already or minutes.stand_in(clause, payee) is not none)
+      })
+
+      expect (kind, payees_named(tab, ".warnings", number, kind))
+        == (kind, [named].filter(it => not it.is_empty()))
+    }
+  }
+}
+
+// The payees in the title of each finding of this kind that leads to an instruction, and has any.
+fn payees_named(tab: BrowserTab, list: Str, number: Int, kind: Str) -> List<List<Int>> {
+  links = tab.texts(css("{list} li .link"))
+  var found = List<List<Int>>()
+  for at, title in tab.texts(css("{list} h3")) {
+    if links[at] != "See instruction {number}" or not title.contains(kind) { continue }
+    named = title.replace(",", "")
+      .words()
+      .list()
+      .filter_map(word => payee_names.find_where(it => it == word))
+    if not named.is_empty() { found.push(named.map(it => Int(it))) }
+  }
+
+  found
 }
