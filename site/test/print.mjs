@@ -77,7 +77,7 @@ async function expectPrinted(title, groupCount) {
     (selector) => [...document.querySelectorAll(selector)].map((it) => it.textContent),
     selector,
   );
-  assert.equal((await read(".document .groups li")).length, groupCount);
+  assert.equal((await read(".document :is(.groups, .stand-ins) li")).length, groupCount);
   const shown = await read(".document :is(h2, h3, h4, p, dd, li, td, .blanks span)");
 
   const { data } = await send("Page.printToPDF", { paperWidth: 8.27, paperHeight: 11.69 });
@@ -113,11 +113,33 @@ function largestDraft() {
   };
 }
 
+// The same, with twelve more payees. Five officers have to sign by name, so those five and all the
+// twelve use the stand-in, which is any five.
+function largestDraftWithPayees() {
+  const draft = largestDraft();
+  const seats = ["0", "1", "2", "3", "4"].map((person) => ({ person }));
+  for (const it of draft.instructions) {
+    it.rule = { ...it.rule, ways: [{ seats }], aside: "connected", stand_in: it.rule.ways[0] };
+  }
+
+  draft.payees = Array.from({ length: 12 }, (_, at) => ({
+    id: `boat ${at}`,
+    name: `Boat ${at}`,
+    connections: [`${at % 5}`, `${5 + Math.floor(at / 5)}`],
+  }));
+  return draft;
+}
+
 const limit = setTimeout(() => chromium.kill("SIGKILL"), 120_000);
 
 // Chromium's helpers share its standard error, so this waits until they've left the profile too.
 chromium.stderr.resume();
 const exited = once(chromium, "close");
+
+async function open(draft) {
+  await inPage((text) => !localStorage.setItem("mandate", text), JSON.stringify(draft));
+  await send("Page.navigate", { url: `${address}/index.html` });
+}
 
 async function check() {
   const { targetId } = await send("Target.createTarget", { url: "about:blank" });
@@ -130,9 +152,10 @@ async function check() {
     await expectPrinted(`The example, from a ${value} screen`, 18);
   }
 
-  await inPage((text) => !localStorage.setItem("mandate", text), JSON.stringify(largestDraft()));
-  await send("Page.navigate", { url: `${address}/index.html` });
+  await open(largestDraft());
   await expectPrinted("The largest mandate", 8 * 252);
+  await open(largestDraftWithPayees());
+  await expectPrinted("The largest mandate with payees", 8 * (1 + 5 * 126 + 12 * 56));
 }
 
 try {
