@@ -8,7 +8,8 @@ import ./rules/review { Band, Review }
 import ./rules/signing { Group, Rule, Way, may_fill }
 import ./rules/groups { smallest_groups }
 import ./rules/warnings {
-  Warning, bypassed_band, bypassing_groups, family_groups, fewest_signatures, indispensable, sole_signers,
+  Warning, bypassed_band, bypassing_groups, family_groups, fewest_signatures, indispensable,
+  sole_signers,
 }
 import ./words
 
@@ -68,7 +69,8 @@ fn no_group(review: Review, band: Band) -> Finding {
   payees = words.payees(review, unpayable(review.roster, band, review.payees))
   remedy = match band.instruction.rule.stand_in {
     none => "Add a stand-in, or another way to sign."
-    some(way) if band.stand_ins.is_empty() => "Its stand-in can't be used. {why_unfilled(review, way)}"
+    some(way) if band.stand_ins.is_empty() =>
+      "Its stand-in can't be used. {why_unfilled(review, way)}"
     some(_) => "So has every group for its stand-in."
   }
 
@@ -122,7 +124,11 @@ fn for_payees(review: Review, at: Int, concern: Concern, named: [Int]) -> Findin
       :fewer_signatures => "Paying {payments} takes fewer signatures"
     },
     detail: reasons
-      .map((reason, places) => if reasons.size == 1 { reason } else { "To {words.payees(review, places)}: {reason}" })
+      .map((reason, places) => if reasons.size == 1 {
+        reason
+      } else {
+        "To {words.payees(review, places)}: {reason}"
+      })
       .join(" "),
   }
 }

@@ -42,9 +42,18 @@ pub fn two_bands(lower: List<Seat>, limit: Limit, higher: List<Seat>) -> Draft {
 }
 
 // The same cooperative, whose one instruction has some officers stand aside.
-pub fn with_aside(ways: List<List<Seat>>, aside: Aside = :connected, stand_in: List<Seat>? = none) -> Draft {
+pub fn with_aside(
+  ways: List<List<Seat>>,
+  aside: Aside = :connected,
+  stand_in: List<Seat>? = none,
+) -> Draft {
   var draft = naviti(ways)
-  draft.instructions[0].rule = Rule { ..either(ways), aside, stand_in: stand_in.map(seats => Way { seats }) }
+  draft.instructions[0].rule = Rule {
+    ..either(ways),
+    aside,
+    stand_in: stand_in.map(seats => Way { seats }),
+  }
+
   draft
 }
 

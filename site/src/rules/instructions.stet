@@ -1,6 +1,7 @@
 // Changes to a draft's instructions.
 import ./amounts { End, Limit, Limits, Span, divide, max_limit }
 import ./draft { Draft, Instruction, max_instructions }
+import ./payees { Payee }
 import ./review { Review }
 import ./signing { Rule, Way }
 
@@ -69,10 +70,14 @@ pub proof fn a_split_changes_no_answer(
   after: Review,
   amount: Int,
   people: [Int],
+  payee: Payee,
 ) {
   require before.roster == after.roster
   require is_split(before.draft.instructions, at, after.draft.instructions)
-  claim match (before.decide(amount, people), after.decide(amount, people)) {
+  claim match (
+    before.decide(amount, people, payee: payee),
+    after.decide(amount, people, payee: payee),
+  ) {
     (:pay(_, _), :pay(_, _)) | (:refuse(_), :refuse(_)) => true
     (was, now) => was == now
   }

@@ -2,10 +2,10 @@
 // only way to get one.
 import ./amounts { Span, Stretch, is_true_of }
 import ./committee { Committee }
-import ./names { is_same_name }
+import ./names { are_told_apart, is_same_name }
 import ./payees { Payee }
-import ./payments { anyone_else, is_payable, unpayable }
-import ./review { Band, Review }
+import ./payments { anyone_else, is_payable, is_valid_for, the_ways_decide, unpayable }
+import ./review { Band, Review, is_worked_out }
 import ./signing { Group, Way, is_valid }
 
 // Something that has to be mended first. A band or a payee is given by its position in the review.
@@ -43,7 +43,7 @@ pub spec fn strands_a_payee(review: Review, band: Band) -> Bool {
 
 pub spec fn is_namesake(payees: [Payee], at: Int) -> Bool {
   0 <= at < payees.size
-    and any earlier in 0..at { is_same_name(payees[earlier].name, payees[at].name) }
+    and any earlier in 0..at { not are_told_apart(payees[earlier].name, payees[at].name) }
 }
 
 pub spec fn covers_each_amount_once(bands: [Band]) -> Bool {
@@ -173,11 +173,28 @@ fn payment_blockers(review: Review) -> List<Blocker> {
 
   var found = List<Blocker>()
   for at, band in review.bands {
-    if band.groups.is_empty() or band.instruction.rule.aside == :nobody { continue }
-    if not unpayable(review.roster, band, review.payees).is_empty() { found.push(:unpayable(at)) }
+    if has_unpayable(review, band) { found.push(:unpayable(at)) }
   }
 
   found
+}
+
+fn has_unpayable(review: Review, band: Band) -> Bool {
+  proved require is_worked_out(review.roster, band)
+  claim result == strands_a_payee(review, band)
+
+  if band.groups.is_empty() { return false }
+  if band.instruction.rule.aside == :nobody {
+    prove every payee in review.payees {
+      is_valid_for(review.roster, band.instruction.rule, payee, band.groups[0])
+    } by {
+      the_ways_decide(review.roster, band.instruction.rule, payee)
+    }
+
+    return false
+  }
+
+  not unpayable(review.roster, band, review.payees).is_empty()
 }
 
 fn unconnected(payees: [Payee]) -> List<Blocker> {
@@ -205,13 +222,24 @@ fn namesakes(payees: [Payee]) -> List<Blocker> {
   }
 
   var found = List<Blocker>()
-  for at, payee in payees {
-    if payees[..at].any(earlier => is_same_name(earlier.name, payee.name)) {
-      found.push(:namesake(at))
-    }
+  for at in 0..payees.size {
+    if repeats_a_name(payees, at) { found.push(:namesake(at)) }
   }
 
   found
+}
+
+fn repeats_a_name(payees: [Payee], at: Int) -> Bool {
+  require 0 <= at < payees.size
+  claim result == is_namesake(payees, at)
+
+  for earlier in 0..at {
+    invariant every done in 0..earlier { are_told_apart(payees[done].name, payees[at].name) }
+
+    if is_same_name(payees[earlier].name, payees[at].name) { return true }
+  }
+
+  false
 }
 
 pub type Mandate { pub readonly review: Review }
@@ -264,6 +292,13 @@ pub proof fn nobody_is_listed_twice(mandate: Mandate) {
     every earlier in 0..later {
       not is_same_name(mandate.review.payees[earlier].name, payee.name)
     }
+  }
+
+  payees = mandate.review.payees
+  prove every later, payee in payees {
+    every earlier in 0..later { are_told_apart(payees[earlier].name, payee.name) }
+  } by {
+    prove not is_namesake(payees, later)
   }
 }
 

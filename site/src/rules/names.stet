@@ -23,6 +23,11 @@ fn plain(mark: Char) -> Char {
   }
 }
 
+// A type's claim has to say that the comparison returns, or all that relies on it would assume so.
+pub spec fn are_told_apart(one: Str, other: Str) -> Bool {
+  is_same_name(one, other) returns _ and not is_same_name(one, other)
+}
+
 // What a saved draft is held to. It knows only ASCII's spaces inside a name, and has to stay that
 // way, since a stricter test would make some drafts that are already saved unreadable. A pair
 // that only `is_same_name` finds stops the mandate instead.
@@ -42,7 +47,10 @@ pub fn capitalized(text: Str) -> Text {
 
 // The spelling that each of some names goes by. Of those that read the same, it's the first.
 pub type Spellings { by_key: Map<Text, Text> }
-  claim every key, name in @by_key { key_of(name) == key and name != "" }
+  // Without `returns`, every claim that relies on this one would have to assume it.
+  claim every key, name in @by_key {
+    key_of(name) returns _ and key_of(name) == key and name != ""
+  }
 
 pub fn Spellings.new(names: [Text]) -> Spellings {
   claim every name in names { name == "" or result.knows(name) }
@@ -56,10 +64,12 @@ pub fn Spellings.new(names: [Text]) -> Spellings {
   Spellings { by_key }
 }
 
-pub spec fn Spellings.knows(self, name: Str) -> Bool { @by_key.has(key_of(name)) }
+pub spec fn Spellings.knows(self, name: Str) -> Bool {
+  key_of(name) returns _ and @by_key.has(key_of(name))
+}
 
 pub spec fn Spellings.keeps(self, name: Str) -> Bool {
-  (@by_key.get(key_of(name)) else name) == name
+  key_of(name) returns _ and (@by_key.get(key_of(name)) else name) == name
 }
 
 // A name that isn't among them stays as it is.

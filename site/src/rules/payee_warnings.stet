@@ -1,14 +1,17 @@
 // What a committee may not have meant about payments to its payees.
 import ./payees { Payee }
 import ./payments {
-  anyone_else, calls_for_stand_in, can_pay, is_listed_for, is_valid_for, terms_for, under_terms,
+  anyone_else, are_groups_for, calls_for_stand_in, can_pay, is_listed_for, is_valid_for, terms_for,
+  the_payees_groups_decide, the_ways_decide, under_terms,
 }
 import ./review { Band, Review }
-import ./signing { Group, has_one_among }
+import ./signing { Group, has_one_among, is_among }
 import ./warnings {
-  Warning, are_one_family, bypasses, fewest_signatures, is_in_use, is_one_family, is_usable,
-  residents, sole_signers,
+  Warning, are_one_family, bypasses, fewest_signatures, is_in_use, is_one_family, is_true,
+  is_usable, residents, sole_signers,
 }
+
+part payee_warnings_proof
 
 // The first four are as they are for anyone else. The last is a stand-in that takes fewer
 // signatures than the band's smallest group.
@@ -64,16 +67,68 @@ pub spec fn is_named(review: Review, at: Int, concern: Concern, place: Int) -> B
     }
 }
 
+pub spec fn names_just_those(review: Review, at: Int, concern: Concern, named: [Int]) -> Bool {
+  every place: Int { named.has(place) == is_named(review, at, concern, place) }
+}
+
+pub spec fn is_raised(found: [Warning], at: Int, concern: Concern) -> Bool {
+  any given in found {
+    given is :for_payees(band, its_concern, _) and band == at and its_concern == concern
+  }
+}
+
+pub spec fn are_true(review: Review, found: [Warning]) -> Bool {
+  every warning in found {
+    warning is :for_payees(at, concern, named)
+      and named.size > 0
+      and names_just_those(review, at, concern, named)
+  }
+}
+
+pub spec fn misses_nobody(review: Review, found: [Warning], at: Int) -> Bool {
+  every concern: Concern {
+    every place: Int {
+      if is_named(review, at, concern, place) { is_raised(found, at, concern) }
+    }
+  }
+}
+
 pub fn find_payee_warnings(review: Review) -> List<Warning> {
+  claim are_true(review, result)
+  claim every at: Int { misses_nobody(review, result, at) }
+
   var found = List<Warning>()
-  if review.bands.all(band => band.instruction.rule.aside == :nobody) { return found }
+  if review.bands.all(band => band.instruction.rule.aside == :nobody) {
+    proof nobody_is_named(review)
+    return found
+  }
 
   by_payee = review.payees.map(payee => bands_for(review, payee))
   for at in 0..review.bands.size {
-    for concern in Concern.all {
-      named = named_payees(review, by_payee, at, concern)
-      if not named.is_empty() { found.push(:for_payees(at, concern, named)) }
+    invariant are_true(review, found)
+    invariant every done in 0..at { misses_nobody(review, found, done) }
+
+    found.append(warnings_in(review, by_payee, at))
+  }
+
+  found
+}
+
+fn warnings_in(review: Review, by_payee: [List<Band>], at: Int) -> List<Warning> {
+  proved require 0 <= at < review.bands.size and are_by_payee(review, by_payee)
+  claim are_true(review, result) and misses_nobody(review, result, at)
+
+  var found = List<Warning>()
+  for done, concern in Concern.all {
+    invariant are_true(review, found)
+    invariant every earlier in Concern.all[..done] {
+      every place: Int {
+        if is_named(review, at, earlier, place) { is_raised(found, at, earlier) }
+      }
     }
+
+    named = named_payees(review, by_payee, at, concern)
+    if not named.is_empty() { found.push(:for_payees(at, concern, named)) }
   }
 
   found
@@ -81,18 +136,29 @@ pub fn find_payee_warnings(review: Review) -> List<Warning> {
 
 // Each band, with just the groups that can pay the payee.
 pub fn bands_for(review: Review, payee: Payee) -> List<Band> {
+  claim are_bands_for(review, payee, result)
+
   review.bands.map(band => under_terms(band, terms_for(review.roster, band, payee)))
 }
 
 fn named_payees(review: Review, by_payee: [List<Band>], at: Int, concern: Concern) -> List<Int> {
+  proved require 0 <= at < review.bands.size and are_by_payee(review, by_payee)
+  claim names_just_those(review, at, concern, result)
+
+  proof anyone_else_has_the_bands(review)
   is_given_already = arises(review, review.bands, at, concern)
   var named = List<Int>()
   for place, payee in review.payees {
-    if is_given_already and not terms_for(review.roster, review.bands[at], payee).uses_stand_in {
-      continue
+    invariant every done: Int {
+      named.has(done) == (done < place and is_named(review, at, concern, done))
     }
 
-    if arises(review, by_payee[place], at, concern) { named.push(place) }
+    is_left_out =
+      is_given_already and not terms_for(review.roster, review.bands[at], payee).uses_stand_in
+    is_wanted = not is_left_out and arises(review, by_payee[place], at, concern)
+    prove are_bands_for(review, payee, by_payee[place])
+    prove is_wanted == is_named(review, at, concern, place)
+    if is_wanted { named.push(place) }
   }
 
   named
@@ -100,13 +166,73 @@ fn named_payees(review: Review, by_payee: [List<Band>], at: Int, concern: Concer
 
 // `bands` has one payee's groups.
 fn arises(review: Review, bands: [Band], at: Int, concern: Concern) -> Bool {
+  proved require 0 <= at < bands.size
+  claim every payee: Payee {
+    if are_bands_for(review, payee, bands) { result == holds_for(review, at, concern, payee) }
+  }
+
   band = bands[at]
-  is_usable(band) and match concern {
+  home = residents(review.roster, review.draft.home_island())
+  is_found = is_usable(band) and match concern {
     :one_person => band.span.last is none and not sole_signers(band).is_empty()
     :shortcut => bands.any(lower => bypasses(band, lower))
     :one_family => band.groups.any(group => is_one_family(review.roster, group))
-    :crossing =>
-      not has_one_among(band.groups, residents(review.roster, review.draft.home_island()))
+    :crossing => not has_one_among(band.groups, home)
     :fewer_signatures => fewest_signatures(band) < fewest_signatures(review.bands[at])
+  }
+
+  prove every payee: Payee {
+    if are_bands_for(review, payee, bands) { is_found == holds_for(review, at, concern, payee) }
+  } by {
+    if are_bands_for(review, payee, bands) {
+      usable_is_in_use(review, payee, bands, at)
+      shortcuts_are_exact(review, payee, bands, at)
+      crossings_are_exact(review, payee, bands, at, home)
+      cases concern
+    }
+  }
+
+  is_found
+}
+
+// What `is_named` takes for the band's own warnings are those that it's given.
+pub proof fn anyone_else_has_the_bands_warnings(review: Review, at: Int) {
+  require 0 <= at < review.bands.size
+  claim holds_for(review, at, :one_person, anyone_else) == is_true(review, :one_person(at))
+  claim holds_for(review, at, :one_family, anyone_else) == is_true(review, :one_family(at))
+  claim holds_for(review, at, :crossing, anyone_else) == is_true(review, :crossing(at))
+  claim every lower in 0..review.bands.size {
+    is_shortcut_for(review, at, lower, anyone_else) == is_true(review, :shortcut(at, lower))
+  }
+
+  anyone_else_has_the_bands(review)
+  usable_is_in_use(review, anyone_else, review.bands, at)
+  the_ways_decide(review.roster, review.bands[at].instruction.rule, anyone_else)
+  prove every lower in 0..review.bands.size {
+    is_shortcut_for(review, at, lower, anyone_else) == is_true(review, :shortcut(at, lower))
+  } by {
+    usable_is_in_use(review, anyone_else, review.bands, lower)
+    the_ways_decide(review.roster, review.bands[lower].instruction.rule, anyone_else)
+  }
+}
+
+// Whoever can pay a payee without limit on their own signature is warned of, in one way or the
+// other.
+pub proof fn nobody_pays_a_payee_alone_unnoticed(review: Review, at: Int, place: Int, person: Int) {
+  require 0 <= at < review.bands.size and review.bands[at].span.last is none
+  require 0 <= place < review.payees.size
+  require can_pay(review.roster, review.bands[at].instruction.rule, review.payees[place], [person])
+  claim is_true(review, :one_person(at)) or is_named(review, at, :one_person, place)
+
+  (band, payee) = (review.bands[at], review.payees[place])
+  rule = band.instruction.rule
+  listed = if calls_for_stand_in(review.roster, rule, payee) { band.stand_ins } else { band.groups }
+  anyone_else_has_the_bands_warnings(review, at)
+  prove has_one_among(listed, [person])
+  if listed.first_where(group => is_among(group.signers, [person])) is some(group) {
+    prove every seat in 0..group.signers.size { group.signers[seat] == person }
+    if group.signers.size > 1 { prove group.signers[1] != group.signers[0] }
+    prove is_listed_for(review.roster, band, payee, group)
+    prove is_in_use_for(review, at, payee)
   }
 }

@@ -85,6 +85,12 @@ pub spec fn is_listed_for(roster: [Member], band: Band, payee: Payee, group: Gro
     }
 }
 
+pub spec fn are_groups_for(roster: [Member], band: Band, payee: Payee, groups: [Group]) -> Bool {
+  every group: Group {
+    groups.has(group) == is_listed_for(roster, band, payee, group)
+  }
+}
+
 pub spec fn are_terms(roster: [Member], band: Band, payee: Payee, terms: Terms) -> Bool {
   rule = band.instruction.rule
   (every place: Int {
@@ -117,6 +123,10 @@ fn standing_aside(roster: [Member], rule: Rule, payee: Payee) -> List<Int> {
   if rule.aside == :nobody { return found }
   connected = roster.filter(member => payee.connections.has(member.officer.id))
   for place, member in roster {
+    invariant every done: Int {
+      found.has(done) == (done < place and stands_aside(roster, rule, payee, done))
+    }
+
     if payee.connections.has(member.officer.id)
         or (rule.aside == :families and connected.any(it => it.family == member.family)) {
       found.push(place)
@@ -145,7 +155,23 @@ pub fn unpayable(roster: [Member], band: Band, payees: [Payee]) -> List<Int> {
 
   var found = List<Int>()
   for at, payee in payees {
-    if terms_for(roster, band, payee).groups.is_empty() { found.push(at) }
+    invariant if is_worked_out(roster, band) {
+      every done: Int {
+        found.has(done)
+          == (0 <= done < at and not is_payable(roster, band.instruction.rule, payees[done]))
+      }
+    }
+
+    terms = terms_for(roster, band, payee)
+    prove if is_worked_out(roster, band) {
+      terms.groups.is_empty() != is_payable(roster, band.instruction.rule, payee)
+    } by {
+      if is_worked_out(roster, band) {
+        the_payees_groups_are_complete(roster, band, payee, terms.groups)
+      }
+    }
+
+    if terms.groups.is_empty() { found.push(at) }
   }
 
   found
@@ -162,15 +188,87 @@ pub fn under_terms(band: Band, terms: Terms) -> Band {
   }
 }
 
-// People can pay a payee just when one of the payee's groups is among them.
-pub proof fn the_terms_decide(
+// Each of a payee's groups can pay them, and any group that can pay them contains one.
+pub proof fn the_payees_groups_are_complete(
   roster: [Member],
   band: Band,
   payee: Payee,
-  terms: Terms,
+  groups: [Group],
+) {
+  require is_worked_out(roster, band) and are_groups_for(roster, band, payee, groups)
+
+  spec rule = band.instruction.rule
+  claim every group in groups { is_valid_for(roster, rule, payee, group) }
+  claim every group: Group {
+    if is_valid_for(roster, rule, payee, group) { has_one_among(groups, group.signers) }
+  }
+
+  claim groups.is_empty() != is_payable(roster, rule, payee)
+
+  prove every group: Group {
+    if is_valid_for(roster, rule, payee, group) { has_one_among(groups, group.signers) }
+  } by {
+    listed = if calls_for_stand_in(roster, rule, payee) { band.stand_ins } else { band.groups }
+    if is_valid_for(roster, rule, payee, group) {
+      prove has_one_among(listed, group.signers)
+      if listed.first_where(it => is_among(it.signers, group.signers)) is some(smallest) {
+        prove all_count(roster, rule, payee, smallest.signers)
+        prove groups.has(smallest)
+      }
+    }
+  }
+
+  if groups.first() is some(first) { prove is_valid_for(roster, rule, payee, first) }
+}
+
+// People can pay a payee just when one of the payee's groups is among them.
+pub proof fn the_payees_groups_decide(
+  roster: [Member],
+  band: Band,
+  payee: Payee,
+  groups: [Group],
   people: [Int],
 ) {
-  require is_worked_out(roster, band) and are_terms(roster, band, payee, terms)
-  claim every group in terms.groups { is_valid_for(roster, band.instruction.rule, payee, group) }
-  claim can_pay(roster, band.instruction.rule, payee, people) == has_one_among(terms.groups, people)
+  require is_worked_out(roster, band) and are_groups_for(roster, band, payee, groups)
+  claim every group in groups { is_valid_for(roster, band.instruction.rule, payee, group) }
+  claim can_pay(roster, band.instruction.rule, payee, people) == has_one_among(groups, people)
+
+  the_payees_groups_are_complete(roster, band, payee, groups)
+}
+
+// Each of a payee's groups would fail if any member were removed.
+pub proof fn the_payees_groups_are_minimal(
+  roster: [Member],
+  band: Band,
+  payee: Payee,
+  groups: [Group],
+  group: Group,
+  removed: Int,
+) {
+  require is_worked_out(roster, band) and are_groups_for(roster, band, payee, groups)
+  require groups.has(group) and group.signers.has(removed)
+  claim can_pay(roster, band.instruction.rule, payee, group.signers)
+  claim not can_pay(
+    roster,
+    band.instruction.rule,
+    payee,
+    group.signers.filter(signer => signer != removed),
+  )
+
+  rest = group.signers.filter(signer => signer != removed)
+  the_payees_groups_decide(roster, band, payee, groups, rest)
+  if groups.first_where(other => is_among(other.signers, rest)) is some(other) {
+    prove is_among(other.signers, group.signers)
+    prove other == group
+  }
+}
+
+// Where nobody stands aside for a payee, only the ordinary ways matter.
+pub proof fn the_ways_decide(roster: [Member], rule: Rule, payee: Payee) {
+  require rule.aside == :nobody or payee.connections.is_empty()
+  claim not calls_for_stand_in(roster, rule, payee)
+  claim every group: Group { all_count(roster, rule, payee, group.signers) }
+  claim every group: Group {
+    is_valid_for(roster, rule, payee, group) == is_valid(roster, rule, group)
+  }
 }

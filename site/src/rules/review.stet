@@ -6,14 +6,16 @@ import ./groups { smallest_groups }
 import ./names { is_same_name }
 import ./payees { Payee, all_payees, are_payees_of }
 import ./payments {
-  anyone_else, are_stand_ins, can_pay, is_valid_for, stand_in_groups, terms_for, the_terms_decide,
+  all_count, anyone_else, are_stand_ins, calls_for_stand_in, fills_stand_in, stands_aside,
+  the_ways_decide, can_pay, is_valid_for, stand_in_groups, terms_for, the_payees_groups_decide,
 }
 import ./signing {
-  Group, Rule, are_smallest, is_among, is_valid, may_fill, satisfies, the_list_decides,
+  Aside, Group, Rule, Way, is_seated, are_smallest, is_among, is_valid, may_fill, satisfies,
+  the_list_decides,
 }
 import ./spellings {
-  are_alike, has_one_spelling, is_exact, is_exact_in, officers_are_alike, ways_are_alike,
-  with_one_spelling,
+  are_alike, has_one_spelling, is_exact, is_exact_in, is_exact_in_way, rules_are_alike,
+  officers_are_alike, ways_are_alike, with_one_spelling,
 }
 
 part review_proof
@@ -105,7 +107,7 @@ pub fn Review.decide(self, amount: Int, people: [Int], payee: Payee = anyone_els
   if found.size > 1 { return :overlapping }
   at = found.first() else return :uncovered
   terms = terms_for(@roster, @bands[at], payee)
-  proof the_terms_decide(@roster, @bands[at], payee, terms, people)
+  proof the_payees_groups_decide(@roster, @bands[at], payee, terms.groups, people)
   group = terms.groups.first_where(it => is_among(it.signers, people)) else return :refuse(at)
   :pay(at, group)
 }
@@ -117,22 +119,28 @@ pub proof fn spelling_changes_no_signers(one: Review, other: Review, at: Int, pe
     satisfies(other.roster, other.bands[at].instruction.rule, people)
   }
 
-  (rule, other_rule) = (one.bands[at].instruction.rule, other.bands[at].instruction.rule)
-  the_list_decides(one.roster, rule, one.bands[at].groups, people)
-  if one.bands[at].groups.first_where(it => is_among(it.signers, people)) is some(group)
-      and rule.ways.find(group.way) is some(way) {
-    other_way = other_rule.ways[way]
-    prove ways_are_alike(group.way, other_way)
-    prove is_valid(one.roster, rule, group)
-    prove every seat in 0..group.signers.size {
-      may_fill(other.roster[group.signers[seat]].officer, other_way.seats[seat])
-    } by {
-      fills_the_same_seat(one, other, at, way, seat, group.signers[seat])
-    }
+  each_group_has_its_like(one, other, at)
+}
 
-    families_are_the_same(one, other)
-    prove is_valid(other.roster, other_rule, Group { ..group, way: other_way })
+// Nor does it change who can pay a payee.
+pub proof fn spelling_changes_no_payers(
+  one: Review,
+  other: Review,
+  at: Int,
+  payee: Payee,
+  people: [Int],
+) {
+  require are_alike(one.draft, other.draft) and 0 <= at < one.bands.size
+  claim if can_pay(one.roster, one.bands[at].instruction.rule, payee, people) {
+    can_pay(other.roster, other.bands[at].instruction.rule, payee, people)
   }
+
+  likeness_is_mutual(one.draft, other.draft)
+  the_same_stand_aside(one, other, at, payee)
+  each_group_has_its_like(one, other, at)
+  each_group_has_its_like(other, one, at)
+  prove calls_for_stand_in(one.roster, one.bands[at].instruction.rule, payee)
+    == calls_for_stand_in(other.roster, other.bands[at].instruction.rule, payee)
 }
 
 // Money leaves only as the secretary's own entries allow. This names nothing that's worked out from
@@ -145,14 +153,112 @@ pub proof fn a_payment_follows_the_draft(review: Review, amount: Int, people: [I
   }
 
   ids_differ(review.draft.committee)
+  prove every band in review.bands {
+    not calls_for_stand_in(review.roster, band.instruction.rule, anyone_else)
+  } by {
+    the_ways_decide(review.roster, band.instruction.rule, anyone_else)
+  }
+}
+
+// The same for a payment to a payee, which may be made on the stand-in. None of the signatures that
+// it's made on is that of someone with an interest.
+pub proof fn nobody_pays_their_own(review: Review, amount: Int, people: [Int], payee: Payee) {
+  spec (committee, instructions) = (review.draft.committee, review.draft.instructions)
+  claim if review.decide(amount, people, payee: payee) is :pay(at, group) {
+    0 <= at < instructions.size
+      and instructions[at].limits.include(amount)
+      and instructions[at].rule.offers(group.way)
+      and fills_each_seat(committee, instructions[at].rule, group, people)
+      and every signer in group.signers {
+        not has_interest(committee, instructions[at].rule.aside, payee, committee.officers[signer])
+      }
+  }
+
+  ids_differ(review.draft.committee)
+}
+
+pub spec fn has_interest(
+  committee: Committee,
+  aside: Aside,
+  payee: Payee,
+  officer: Officer,
+) -> Bool {
+  (aside != :nobody and payee.connections.has(officer.id))
+    or (aside == :families and any other in committee.officers {
+      payee.connections.has(other.id) and are_family(committee.ties, other.id, officer.id)
+    })
+}
+
+// A payment gets the same answer with and without the signature of someone who stands aside.
+pub proof fn standing_aside_counts_for_nothing(
+  review: Review,
+  amount: Int,
+  people: [Int],
+  payee: Payee,
+  person: Int,
+) {
+  require 0 <= person < review.roster.size
+  require every it in review.draft.instructions {
+    if it.limits.include(amount) {
+      has_interest(
+        review.draft.committee,
+        it.rule.aside,
+        payee,
+        review.draft.committee.officers[person],
+      )
+    }
+  }
+
+  claim are_the_same(
+    review.decide(amount, people, payee: payee),
+    review.decide(amount, people.filter(it => it != person), payee: payee),
+  )
+
+  prove every band in review.bands {
+    if band.span.has(amount) {
+      stands_aside(review.roster, band.instruction.rule, payee, person)
+    }
+  }
+}
+
+// Two drafts that differ only in their payees, who stands aside and their stand-ins give anyone
+// else the same answer.
+pub proof fn anyone_else_is_paid_as_before(one: Review, other: Review, amount: Int, people: [Int]) {
+  require one.roster == other.roster and one.bands.size == other.bands.size
+  require every at, it in one.draft.instructions {
+    it.limits == other.draft.instructions[at].limits
+      and it.rule.ways == other.draft.instructions[at].rule.ways
+      and it.rule.bars_relatives == other.draft.instructions[at].rule.bars_relatives
+  }
+
+  claim are_the_same(one.decide(amount, people), other.decide(amount, people))
+
+  prove one.bands.map(band => band.span) == other.bands.map(band => band.span)
+  prove every at, band in one.bands {
+    can_pay(one.roster, band.instruction.rule, anyone_else, people)
+      == can_pay(other.roster, other.bands[at].instruction.rule, anyone_else, people)
+  } by {
+    the_ways_decide(one.roster, band.instruction.rule, anyone_else)
+    the_ways_decide(other.roster, other.bands[at].instruction.rule, anyone_else)
+  }
+}
+
+pub spec fn are_the_same(one: Verdict, other: Verdict) -> Bool {
+  match (one, other) {
+    (:pay(_, _), :pay(_, _)) | (:refuse(_), :refuse(_)) => true
+    else => one == other
+  }
+}
+
+pub spec fn is_signed(committee: Committee, rule: Rule, group: Group, people: [Int]) -> Bool {
+  rule.ways.has(group.way) and fills_each_seat(committee, rule, group, people)
 }
 
 // Each seat has the signature of a different officer who may give it, and barred relatives don't
 // sign together.
-pub spec fn is_signed(committee: Committee, rule: Rule, group: Group, people: [Int]) -> Bool {
+pub spec fn fills_each_seat(committee: Committee, rule: Rule, group: Group, people: [Int]) -> Bool {
   (officers, signers) = (committee.officers, group.signers)
-  rule.ways.has(group.way)
-    and signers.size == group.way.seats.size
+  signers.size == group.way.seats.size
     and (every signer in signers { people.has(signer) and 0 <= signer < officers.size })
     and (every at, seat in group.way.seats {
       (if seat is :office(title) { officers[signers[at]].offices.has(title) })

@@ -76,7 +76,19 @@ pub spec fn is_exact_in_way(officer: Officer, way: Way) -> Bool {
   }
 }
 
-pub spec fn is_exact(one: Str, other: Str) -> Bool { is_same_name(one, other) == (one == other) }
+pub spec fn is_exact(one: Str, other: Str) -> Bool {
+  is_same_name(one, other) returns _ and is_same_name(one, other) == (one == other)
+}
+
+proof fn kept_names_are_exact(spellings: Spellings) {
+  claim every one: Text {
+    every other: Text {
+      if spellings.knows(one) and spellings.keeps(one) and spellings.keeps(other) {
+        is_exact(one, other)
+      }
+    }
+  }
+}
 
 // Each island and office is spelled as the first officer who has it spells it, unless a new
 // spelling is given for it.
@@ -90,6 +102,8 @@ pub fn with_one_spelling(
   (officers, home) = (draft.committee.officers, draft.details.home_island)
   islands = Spellings(new_islands.list() + officers.map(officer => Text(officer.island)))
   offices = Spellings(new_offices.list() + offices_in(draft))
+  proof kept_names_are_exact(islands)
+  proof kept_names_are_exact(offices)
   Draft {
     details: Details {
       ..draft.details,

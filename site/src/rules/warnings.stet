@@ -1,7 +1,7 @@
 // What a committee may not have meant, though a bank could act on it.
 import ./committee { Member }
 import ./groups { smallest_groups }
-import ./payee_warnings { Concern, find_payee_warnings, is_named }
+import ./payee_warnings { Concern, find_payee_warnings, is_raised, names_just_those }
 import ./payments { fills_stand_in }
 import ./review { Band, Review, is_worked_out }
 import ./signing { Group, Rule, has_one_among, is_among, is_valid, satisfies, the_list_decides }
@@ -41,8 +41,8 @@ pub spec fn is_true(review: Review, warning: Warning) -> Bool {
       and every group: Group {
         not fills_stand_in(roster, bands[at].instruction.rule, group)
       }
-    :for_payees(at, concern, named) => named.size > 0
-      and every place: Int { named.has(place) == is_named(review, at, concern, place) }
+    :for_payees(at, concern, named) =>
+      named.size > 0 and names_just_those(review, at, concern, named)
   }
 }
 
@@ -78,9 +78,7 @@ pub spec fn is_idle(review: Review, rule: Rule, way: Int) -> Bool {
 pub spec fn is_given(found: [Warning], warning: Warning) -> Bool {
   match warning {
     :shortcut(at, _) => any given in found { given is :shortcut(band, _) and band == at }
-    :for_payees(at, concern, _) => any given in found {
-      given is :for_payees(band, its_concern, _) and band == at and its_concern == concern
-    }
+    :for_payees(at, concern, _) => is_raised(found, at, concern)
     else => found.has(warning)
   }
 }
@@ -102,7 +100,9 @@ pub fn find_warnings(review: Review) -> List<Warning> {
   var found = List<Warning>()
   for at, band in review.bands {
     invariant every warning: Warning {
-      if is_true(review, warning) and warning.band() < at { is_given(found, warning) }
+      if is_true(review, warning) and warning is not :for_payees(_, _, _) and warning.band() < at {
+        is_given(found, warning)
+      }
     }
 
     if is_usable(band) { found.append(warnings_about(review, at)) }
@@ -117,7 +117,9 @@ fn warnings_about(review: Review, at: Int) -> List<Warning> {
   proved require is_in_use(review.bands, at)
   claim every warning in result { is_true(review, warning) }
   claim every warning: Warning {
-    if is_true(review, warning) and warning.band() == at { is_given(result, warning) }
+    if is_true(review, warning) and warning is not :for_payees(_, _, _) and warning.band() == at {
+      is_given(result, warning)
+    }
   }
 
   proof bypasses_is_exact(review, at)

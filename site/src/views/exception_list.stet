@@ -31,7 +31,9 @@ pub view ExceptionList(review: Review, exceptions: List<Exception>, stand_ins: v
 view Payees(review: Review, places: List<Int>) {
   for at, place in places key at {
     payee = review.payees.get(place) else continue
-    if at > 0 { {if at == places.size - 1 { " or " } else { ", " }} }
+    if at > 0 {
+      {if at == places.size - 1 { " or " } else { ", " }}
+    }
     <strong>{payee.name}</strong>
   }
 }

@@ -31,7 +31,8 @@ pub view GroupList(band: Band) {
           <ExceptionList review={form.review} exceptions={@listed}>
             view stand_ins(groups) { <GroupPills groups={groups}/> }
           </ExceptionList>
-          if band.instruction.rule.stand_in is not none and not @listed.any(it => it.terms.uses_stand_in) {
+          if band.instruction.rule.stand_in is not none
+              and not @listed.any(it => it.terms.uses_stand_in) {
             <p class="muted">"No payee needs the stand-in."</p>
           }
         </div>
