@@ -187,8 +187,6 @@ fn has_unpayable(review: Review, band: Band) -> Bool {
   if band.instruction.rule.aside == :nobody {
     prove every payee in review.payees {
       is_valid_for(review.roster, band.instruction.rule, payee, band.groups[0])
-    } by {
-      the_ways_decide(review.roster, band.instruction.rule, payee)
     }
 
     return false
@@ -234,8 +232,6 @@ fn repeats_a_name(payees: [Payee], at: Int) -> Bool {
   claim result == is_namesake(payees, at)
 
   for earlier in 0..at {
-    invariant every done in 0..earlier { are_told_apart(payees[done].name, payees[at].name) }
-
     if is_same_name(payees[earlier].name, payees[at].name) { return true }
   }
 
@@ -292,13 +288,6 @@ pub proof fn nobody_is_listed_twice(mandate: Mandate) {
     every earlier in 0..later {
       not is_same_name(mandate.review.payees[earlier].name, payee.name)
     }
-  }
-
-  payees = mandate.review.payees
-  prove every later, payee in payees {
-    every earlier in 0..later { are_told_apart(payees[earlier].name, payee.name) }
-  } by {
-    prove not is_namesake(payees, later)
   }
 }
 

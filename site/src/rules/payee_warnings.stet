@@ -105,7 +105,6 @@ pub fn find_payee_warnings(review: Review) -> List<Warning> {
 
   by_payee = review.payees.map(payee => bands_for(review, payee))
   for at in 0..review.bands.size {
-    invariant are_true(review, found)
     invariant every done in 0..at { misses_nobody(review, found, done) }
 
     found.append(warnings_in(review, by_payee, at))
@@ -120,7 +119,6 @@ fn warnings_in(review: Review, by_payee: [List<Band>], at: Int) -> List<Warning>
 
   var found = List<Warning>()
   for done, concern in Concern.all {
-    invariant are_true(review, found)
     invariant every earlier in Concern.all[..done] {
       every place: Int {
         if is_named(review, at, earlier, place) { is_raised(found, at, earlier) }
@@ -205,7 +203,6 @@ pub proof fn anyone_else_has_the_bands_warnings(review: Review, at: Int) {
     is_shortcut_for(review, at, lower, anyone_else) == is_true(review, :shortcut(at, lower))
   }
 
-  anyone_else_has_the_bands(review)
   usable_is_in_use(review, anyone_else, review.bands, at)
   the_ways_decide(review.roster, review.bands[at].instruction.rule, anyone_else)
   prove every lower in 0..review.bands.size {
@@ -227,12 +224,9 @@ pub proof fn nobody_pays_a_payee_alone_unnoticed(review: Review, at: Int, place:
   (band, payee) = (review.bands[at], review.payees[place])
   rule = band.instruction.rule
   listed = if calls_for_stand_in(review.roster, rule, payee) { band.stand_ins } else { band.groups }
-  anyone_else_has_the_bands_warnings(review, at)
   prove has_one_among(listed, [person])
   if listed.first_where(group => is_among(group.signers, [person])) is some(group) {
-    prove every seat in 0..group.signers.size { group.signers[seat] == person }
     if group.signers.size > 1 { prove group.signers[1] != group.signers[0] }
     prove is_listed_for(review.roster, band, payee, group)
-    prove is_in_use_for(review, at, payee)
   }
 }

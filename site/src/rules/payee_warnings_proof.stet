@@ -14,14 +14,6 @@ spec fn are_by_payee(review: Review, by_payee: [List<Band>]) -> Bool {
 
 proof fn anyone_else_has_the_bands(review: Review) {
   claim are_bands_for(review, anyone_else, review.bands)
-
-  prove every band in review.bands {
-    every group: Group {
-      band.groups.has(group) == is_listed_for(review.roster, band, anyone_else, group)
-    }
-  } by {
-    the_ways_decide(review.roster, band.instruction.rule, anyone_else)
-  }
 }
 
 // While nobody stands aside, each payee has just the warnings that their band has already.

@@ -155,13 +155,6 @@ pub fn unpayable(roster: [Member], band: Band, payees: [Payee]) -> List<Int> {
 
   var found = List<Int>()
   for at, payee in payees {
-    invariant if is_worked_out(roster, band) {
-      every done: Int {
-        found.has(done)
-          == (0 <= done < at and not is_payable(roster, band.instruction.rule, payees[done]))
-      }
-    }
-
     terms = terms_for(roster, band, payee)
     prove if is_worked_out(roster, band) {
       terms.groups.is_empty() != is_payable(roster, band.instruction.rule, payee)
@@ -210,15 +203,13 @@ pub proof fn the_payees_groups_are_complete(
   } by {
     listed = if calls_for_stand_in(roster, rule, payee) { band.stand_ins } else { band.groups }
     if is_valid_for(roster, rule, payee, group) {
-      prove has_one_among(listed, group.signers)
       if listed.first_where(it => is_among(it.signers, group.signers)) is some(smallest) {
+        // Nobody in the larger group stands aside, so nobody in this one does, and it's kept.
         prove all_count(roster, rule, payee, smallest.signers)
         prove groups.has(smallest)
       }
     }
   }
-
-  if groups.first() is some(first) { prove is_valid_for(roster, rule, payee, first) }
 }
 
 // People can pay a payee just when one of the payee's groups is among them.

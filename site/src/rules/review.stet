@@ -3,7 +3,6 @@ import ./amounts { Span, Stretch, covering, divide, is_division }
 import ./committee { Committee, Member, Officer, are_family, ids_differ, is_roster_of }
 import ./draft { Draft, Instruction }
 import ./groups { smallest_groups }
-import ./names { is_same_name }
 import ./payees { Payee, all_payees, are_payees_of }
 import ./payments {
   all_count, anyone_else, are_stand_ins, calls_for_stand_in, fills_stand_in, stands_aside,
@@ -155,8 +154,6 @@ pub proof fn a_payment_follows_the_draft(review: Review, amount: Int, people: [I
   ids_differ(review.draft.committee)
   prove every band in review.bands {
     not calls_for_stand_in(review.roster, band.instruction.rule, anyone_else)
-  } by {
-    the_ways_decide(review.roster, band.instruction.rule, anyone_else)
   }
 }
 

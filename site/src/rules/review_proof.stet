@@ -76,12 +76,6 @@ proof fn fills_the_same_seat(one: Officer, other: Officer, way: Way, other_way: 
   require is_exact_in_way(other, other_way)
   require 0 <= seat < way.seats.size and may_fill(one, way.seats[seat])
   claim may_fill(other, other_way.seats[seat])
-
-  if way.seats[seat] is :office(title) and other_way.seats[seat] is :office(other_title) {
-    prove is_same_name(title, other_title)
-    prove other.offices.any(held => is_same_name(held, title))
-    prove every held in other.offices { is_exact(held, other_title) }
-  }
 }
 
 proof fn likeness_is_mutual(one: Draft, other: Draft) {
