@@ -1,7 +1,9 @@
 // An island or an office is one thing, however it's spelled.
 import json
 import test_tabs { BrowserTab, css, open_tab }
-import ./helpers { add_officer, chair, fill, naviti, officer, open_draft, open_file, saved_draft }
+import ./helpers {
+  add_officer, chair, fill, naviti, officer, open_draft, open_file, saved_draft, with_aside,
+}
 import ./rules/committee { Name }
 import ./rules/draft { Draft }
 
@@ -213,4 +215,16 @@ test "what's retyped is corrected everywhere, and what's newly given takes the s
       tab.click("Redo")
     }
   }
+}
+
+test "an office that only a stand-in asks for is offered, filled and corrected like any other" {
+  tab = open_draft(with_aside([[chair]], stand_in: [:office("Harbour Master")]), "Officers")
+  add_officer(tab, "Eli", "Naviti", "harbour master")
+  expect saved_draft(tab).committee.officers[4].offices == ["Harbour Master"]
+  tab.click("Change Eli")
+  fill(tab, "Offices", "Harbour master")
+  tab.click("Save")
+  expect saved_draft(tab).instructions
+    == with_aside([[chair]], stand_in: [:office("Harbour master")]).instructions
+  expect tab.is_visible("Ready for the branch")
 }

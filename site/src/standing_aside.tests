@@ -5,7 +5,7 @@ import ./helpers {
   add_payee, button_in_card, chair, in_card, open_draft, open_file, relate, remove_officer,
   saved_draft, secretary, treasurer, try_payment, two_bands, with_aside,
 }
-import ./rules/committee { Tie }
+import ./rules/committee { Name, Tie }
 import ./rules/payees { Payee }
 import ./rules/signing { Seat, Way }
 
@@ -193,4 +193,20 @@ test "an older draft opens as it was, and keeps its stand-in through a reload an
   other = open_tab("/", browser: "the treasurer's")
   open_file(other, tab.downloads()[0].text())
   expect_magnus_is_paid_by_stand_in(other)
+}
+
+test "a payee with a long name fits a phone, and a sheet of paper" {
+  name = "Taumatawhakatangihangakoauau Deep Sea Fishing, Chandlery and Ice Company"
+  var draft = with_aside([[chair], [treasurer]], aside: :families, stand_in: [:anyone, :anyone])
+  draft.payees = [Payee { id: "firm", name: Name(name), connections: ["Ana", "Bo"] }]
+  tab = open_draft(draft, "Officers")
+  tab.resize(360, 740)
+  for step in ["Officers", "Instructions", "Try a payment", "Mandate"] {
+    tab.click(step)
+    expect (step, tab.overflows_horizontally(css("html"))) == (step, false)
+  }
+
+  tab.resize(688, 1000)
+  tab.set_printing(true)
+  expect tab.texts(css(".examples td")).has(name) and not tab.overflows_horizontally(css("html"))
 }

@@ -17,7 +17,7 @@ type Words = List<Word> where 1 <= it.size <= 2
 data Person { island: Word, offices: Words }
 type People = List<Person> where 2 <= it.size <= 5
 type Ways = List<Words> where 1 <= it.size <= 2
-data Sketch { home: Word?, people: People, lower: Ways, higher: Ways }
+data Sketch { home: Word?, people: People, lower: Ways, higher: Ways, stand_in: Words? = none }
 
 fn as_drawn(word: Word) -> Name { spelled[word.name][word.spelling] }
 
@@ -32,6 +32,8 @@ fn Sketch.draft(self, spell: fn(Word) -> Name) -> Draft {
   rules = [@lower, @higher].map(ways => Rule {
     ways: ways.map(words => Way { seats: words.map(word => Seat.office(spell(word))) }),
     bars_relatives: false,
+    aside: if @stand_in is none { :nobody } else { :connected },
+    stand_in: @stand_in.map(words => Way { seats: words.map(word => Seat.office(spell(word))) }),
   })
 
   limits = [
