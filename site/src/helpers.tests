@@ -10,6 +10,7 @@ import ./rules/signing { Aside, Rule, Seat, Way }
 pub const chair = Seat.office("Chair")
 pub const treasurer = Seat.office("Treasurer")
 pub const secretary = Seat.office("Secretary")
+pub const member = Seat.office("Committee member")
 
 // A small cooperative with no relatives, and one instruction for every amount.
 pub fn naviti(ways: List<List<Seat>>) -> Draft {
