@@ -249,6 +249,19 @@ fn read_people(text: Str) -> List<Int> {
     .map(name => Int(names.find_where(it => it == name) else panic("no such officer")))
 }
 
+// The groups that an entry stands for, as the mandate's steps say to read it.
+fn read_entry(text: Str) -> List<List<Int>> {
+  (start, some(end)) = text.cut_text(" of ") else return [read_people(text)]
+  parts = start.split_text(" + ")
+  required = parts[..parts.size - 1].flat_map(read_people)
+  choices = end.replace(" and ", ", ").split_text(", ").flat_map(read_people)
+  count = ["any one", "any two", "any three"].find(parts[parts.size - 1].lower_ascii())
+    else panic("the line has no number")
+  subsets()
+    .filter(it => it.size == count + 1 and it.all(who => choices.has(who)))
+    .map(it => required + it)
+}
+
 fn read_band(tab: BrowserTab, letter: Str) -> PrintedBand {
   section = "[aria-label=\"Band {letter}\"]"
   heading = tab.texts(css("{section} h3"))[0]
@@ -258,7 +271,7 @@ fn read_band(tab: BrowserTab, letter: Str) -> PrintedBand {
     letter,
     first: amounts.first() else 1,
     last: if has_no_limit { Int.max_value() } else { amounts[amounts.size - 1] },
-    groups: tab.texts(css("{section} .groups li")).map(read_people),
+    groups: tab.texts(css("{section} .groups li")).flat_map(read_entry),
     exceptions: List.filled_by(tab.count(css("{section} .exception")), at => {
       read_exception(tab, "{section} .exception:nth-child({at + 1} of .exception)")
     }),
@@ -299,6 +312,8 @@ fn expect_clerk_agrees(minutes: Minutes) {
     }
   }
 
+  expect tab.has_text(css(".document > section:first-of-type"), "A line that says")
+    == tab.texts(css(".band li")).any(it => it.contains(" of "))
   for band in bands {
     for group in band.groups {
       for gone in group {

@@ -1,6 +1,7 @@
 // Puts amounts, people and rules into plain English.
 import ./rules/amounts { Limit, Span }
 import ./rules/committee { Committee }
+import ./rules/lines { Line }
 import ./rules/names { tidy }
 import ./rules/review { Review }
 import ./rules/signing { Rule, Seat, Way }
@@ -67,6 +68,13 @@ pub fn payees(review: Review, places: [Int]) -> Text {
 // People who sign together, as in "Ana Leask + Bo Tait".
 pub fn signers(review: Review, people: [Int]) -> Text {
   people.map(place => Text(review.officer(place).name)).join(" + ")
+}
+
+// Many groups at once, as in "Ana Leask + any two of Bo Tait, Cal Reid and Dee Nair".
+pub fn line(review: Review, groups: Line) -> Text {
+  choice = "{number(groups.count)} of {names(review, groups.choices)}"
+  if groups.required.is_empty() { return "Any {choice}" }
+  "{signers(review, groups.required)} + any {choice}"
 }
 
 pub fn rule(committee: Committee, signing: Rule) -> Text {

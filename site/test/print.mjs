@@ -68,7 +68,7 @@ const click = (label) => inPage((label) => {
 
 const squeezed = (text) => text.normalize("NFKC").replace(/\s/g, "").toLowerCase();
 
-async function expectPrinted(title, groupCount) {
+async function expectPrinted(title, entryCount) {
   await inPage(() => window.print = () => window.hasPrinted = true);
   await click("Mandate");
   await click("Print");
@@ -77,7 +77,7 @@ async function expectPrinted(title, groupCount) {
     (selector) => [...document.querySelectorAll(selector)].map((it) => it.textContent),
     selector,
   );
-  assert.equal((await read(".document :is(.groups, .stand-ins) li")).length, groupCount);
+  assert.equal((await read(".document :is(.groups, .stand-ins) li")).length, entryCount);
   const shown = await read(".document :is(h2, h3, h4, p, dd, li, td, .blanks span)");
 
   const { data } = await send("Page.printToPDF", { paperWidth: 8.27, paperHeight: 11.69 });
@@ -97,11 +97,13 @@ async function expectPrinted(title, groupCount) {
   console.log(`${title}: all of it is on ${sheets.length} numbered sheets`);
 }
 
-// Ten officers and eight bands, in each of which any five can sign.
-function largestDraft() {
+// Ten officers and eight bands, in each of which any five can sign. All are Trustees, so a way
+// that asks for one has two choices, and has its groups listed in full.
+function largestDraft(firstSeat) {
   const count = (size, make) => Array.from({ length: size }, (_, at) => make(at));
-  const ways = count(4, () => ({ seats: count(5, () => "anyone") }));
-  const officer = (at) => ({ id: `${at}`, name: `Officer ${at}`, island: "Norra", offices: [] });
+  const ways = count(4, () => ({ seats: [firstSeat, ...count(4, () => "anyone")] }));
+  const offices = ["Trustee"];
+  const officer = (at) => ({ id: `${at}`, name: `Officer ${at}`, island: "Norra", offices });
   return {
     details: { cooperative: "Ten Boats" },
     committee: { officers: count(10, officer) },
@@ -115,8 +117,8 @@ function largestDraft() {
 
 // The same, with twelve more payees. Five officers have to sign by name, so those five and all the
 // twelve use the stand-in, which is any five.
-function largestDraftWithPayees() {
-  const draft = largestDraft();
+function largestDraftWithPayees(firstSeat) {
+  const draft = largestDraft(firstSeat);
   const seats = ["0", "1", "2", "3", "4"].map((person) => ({ person }));
   for (const it of draft.instructions) {
     it.rule = { ...it.rule, ways: [{ seats }], aside: "connected", stand_in: it.rule.ways[0] };
@@ -152,10 +154,12 @@ async function check() {
     await expectPrinted(`The example, from a ${value} screen`, 18);
   }
 
-  await open(largestDraft());
+  await open(largestDraft({ office: "Trustee" }));
   await expectPrinted("The largest mandate", 8 * 252);
-  await open(largestDraftWithPayees());
+  await open(largestDraftWithPayees({ office: "Trustee" }));
   await expectPrinted("The largest mandate with payees", 8 * (1 + 5 * 126 + 12 * 56));
+  await open(largestDraft("anyone"));
+  await expectPrinted("The largest mandate, in lines", 8);
 }
 
 try {

@@ -43,6 +43,7 @@ dd:empty { width: 12rem; border-bottom: 1px solid var(--input) }
 }
 
 .groups, .stand-ins { columns: 19rem; column-gap: 2.25rem; padding-inline-start: 2rem }
+.line { column-span: all }
 .groups li, .stand-ins li, .examples, .notes, .adoption { break-inside: avoid }
 
 .document :global(table) { font-size: 0.85rem }

@@ -4,6 +4,7 @@ import extra/data_table
 import ../findings
 import ../rules/examples { worked_examples }
 import ../rules/exceptions { exceptions }
+import ../rules/lines { Listing, set_out }
 import ../rules/mandate { Mandate }
 import ../rules/names { capitalized }
 import ../rules/review { Band, Review }
@@ -26,6 +27,7 @@ pub view Document(mandate: Mandate) {
     </header>
     <Directions
       has_payees={mandate.review.bands.any(band => band.instruction.rule.aside != :nobody)}
+      has_lines={mandate.review.bands.any(band => has_a_line(mandate.review, band))}
     />
     <Signatories mandate={mandate}/>
     for at, band in mandate.bands() key band.instruction.id {
@@ -38,7 +40,11 @@ pub view Document(mandate: Mandate) {
 
 fn band_letter(at: Int) -> Text { "{Char(u8(65 + at))}" }
 
-view Directions(has_payees: Bool) {
+fn has_a_line(review: Review, band: Band) -> Bool {
+  not set_out(review.roster, band.instruction.rule.ways, band.groups).lines.is_empty()
+}
+
+view Directions(has_payees: Bool, has_lines: Bool) {
   <section>
     <h3>"How to check a payment"</h3>
     <ol>
@@ -55,6 +61,11 @@ view Directions(has_payees: Bool) {
       } else {
         <li>
           "Pay it only if everyone in one of that band's groups has signed. Extra signatures do no harm."
+        </li>
+      }
+      if has_lines {
+        <li>
+          "A line that says “any … of” stands for several groups. Each is made of everyone who is named before “any”, with as many different people as it says from those named after “of”."
         </li>
       }
       <li>"Count each person once, however many offices they hold."</li>
@@ -106,6 +117,7 @@ fn signatories(mandate: Mandate) -> List<Signatory> {
 
 view BandSection(review: Review, band: Band, letter: Str) {
   live listed = exceptions(review, band)
+  live own = set_out(review.roster, band.instruction.rule.ways, band.groups)
 
   <section class="band" aria-label="Band {letter}">
     <h3>
@@ -123,16 +135,16 @@ view BandSection(review: Review, band: Band, letter: Str) {
       }
     </p>
     <h4>
-      if band.groups.size == 1 {
+      if not @own.lines.is_empty() {
+        "Any of these groups can sign"
+      } else if band.groups.size == 1 {
         "The only group that can sign"
       } else {
         "Any one of these {band.groups.size} groups can sign"
       }
       if not @listed.is_empty() { ", except as set out for the payees below" }
     </h4>
-    <ol class="groups">
-      for at, group in band.groups key at { <li>{words.signers(review, group.signers)}</li> }
-    </ol>
+    <ol class="groups"><Entries review={review} listing={@own}/></ol>
     if not @listed.is_empty() {
       <h4>"Payees in band {letter}"</h4>
       <ExceptionList review={review} exceptions={@listed}>
@@ -145,6 +157,11 @@ view BandSection(review: Review, band: Band, letter: Str) {
     }
     <Examples review={review} band={band} letter={letter}/>
   </section>
+}
+
+view Entries(review: Review, listing: Listing) {
+  for at, line in listing.lines key at { <li class="line">{words.line(review, line)}</li> }
+  for at, group in listing.groups key at { <li>{words.signers(review, group.signers)}</li> }
 }
 
 data ExampleRow { amount: Text, payee: Text, signers: Text, answer: Text, reason: Text }

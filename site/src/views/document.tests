@@ -1,5 +1,5 @@
 import test_tabs { BrowserTab, css }
-import ../helpers { chair, open_draft, open_mandate, treasurer, with_aside }
+import ../helpers { chair, member, open_draft, open_mandate, treasurer, with_aside }
 import ../rules/payees { Payee }
 import ../rules/committee { Committee, Officer, Tie }
 import ../rules/sample { sample }
@@ -70,10 +70,13 @@ test "long names and long lists stay on the sheet" {
 
   draft.instructions.truncate(1)
   draft.instructions[0].limits.end = :no_limit
-  draft.instructions[0].rule.ways = [Way { seats: List.filled(5, Seat.office("Committee member")) }]
+
+  // With two choices in the way, its groups are listed, and with one, they're a line.
+  (first, entries) = each((Seat.anyone, 252), (member, 1))
+  draft.instructions[0].rule.ways = [Way { seats: [first, member, member, member, member] }]
   tab = open_draft(draft, "Mandate")
   start_printing(tab)
-  expect tab.texts(css(".groups li")).size == 252
+  expect tab.texts(css(".groups li")).size == entries
   expect_fits_the_sheet(tab)
 
   // There's room to sign.

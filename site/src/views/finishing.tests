@@ -78,19 +78,21 @@ test "the bands are lettered by amount, and say when relatives are barred" {
     == [true, false, false]
 }
 
-test "the largest committee gets every one of its groups printed" {
+test "the largest committee gets every one of its groups printed, or said in a line" {
   var draft = sample()
   officers = List.filled_by(10, at => Officer {
     id: "{at}",
     name: "Officer {at}",
     island: "Norra",
-    offices: [],
+    offices: ["Trustee"],
   })
 
   draft.committee = Committee { officers }
   draft.instructions.truncate(1)
   draft.instructions[0].limits.end = :no_limit
-  draft.instructions[0].rule.ways = [Way { seats: List.filled(5, Seat.anyone) }]
+  draft.instructions[0].rule.ways = [
+    Way { seats: [:office("Trustee"), :anyone, :anyone, :anyone, :anyone] },
+  ]
 
   tab = open_tab("/")
   tab.store(:local, "mandate", json.encode(draft))
@@ -98,6 +100,13 @@ test "the largest committee gets every one of its groups printed" {
   tab.click("Mandate")
   expect Set.of(tab.texts(in_band("A", ".groups li"))).size == 252
   expect tab.count(css(".signatories tbody tr")) == 10
+
+  tab.click("Instructions")
+  tab.type("Who gives signature 1 of way 1", "any officer")
+  tab.click("Mandate")
+  expect tab.texts(in_band("A", ".groups li")) == [
+    "Any five of Officer 0, Officer 1, Officer 2, Officer 3, Officer 4, Officer 5, Officer 6, Officer 7, Officer 8 and Officer 9",
+  ]
 }
 
 test "the mandate is headed by the details that were entered, and needs a name" {
