@@ -228,7 +228,7 @@ fn read_exception(tab: BrowserTab, place: Str) -> PrintedException {
   PrintedException {
     payees: payees.map(read_payee),
     uncounted: everyone.filter(it => sentence.contains(names[it])),
-    stand_ins: tab.texts(css("{place} li")).map(read_people),
+    stand_ins: tab.texts(css("{place} li")).flat_map(read_entry),
   }
 }
 

@@ -3,9 +3,11 @@ import test_tabs { BrowserTab, css }
 import ./helpers {
   chair, member, naviti, officer, open_draft, remove_officer, secretary, treasurer,
 }
+import ./rules/amounts { Limits }
 import ./rules/committee { Name, Tie }
-import ./rules/draft { Draft }
-import ./rules/signing { Seat }
+import ./rules/draft { Draft, Instruction }
+import ./rules/payees { Payee }
+import ./rules/signing { Rule, Seat, Way }
 
 with test_tabs
 
@@ -92,4 +94,112 @@ test "barring two cousins turns a line back into its groups, less theirs" {
   tab.click("Bar relatives in instruction 1")
   expect band_a(tab)[0] == "Any one of these 27 groups can sign"
   expect band_a(tab).has("Dee + Fay") and not band_a(tab).has("Dee + Eli")
+}
+
+fn with_stand_in(seats: List<Seat>, stand_in: List<Seat>?) -> Rule {
+  Rule {
+    ways: [Way { seats }],
+    bars_relatives: false,
+    aside: :connected,
+    stand_in: stand_in.map(it => Way { seats: it }),
+  }
+}
+
+fn sea_spray() -> Payee {
+  Payee { id: "boat", name: "Sea Spray", connections: ["Ana", "Dee"] }
+}
+
+test "each payee's stand-in is a line, without those who stand aside" {
+  var draft = eight([[chair, treasurer]])
+  draft.instructions[0].rule = with_stand_in([chair, treasurer], [:anyone, :anyone, :anyone])
+  draft.payees = [sea_spray()]
+  tab = open_draft(draft, "Mandate")
+  expect band_a(tab)
+    == ["The only group that can sign, except as set out for the payees below", "Ana + Bo"]
+  expect on_mandate(tab, ".exception:has(li) :is(p, li)") == [
+    "On a payment to Ana, Ana's signature doesn't count. The stand-in applies, and any of these groups can sign instead:",
+    "Any three of Bo, Cal, Dee, Eli, Fay, Gus and Hal",
+    "On a payment to Bo, Bo's signature doesn't count. The stand-in applies, and any of these groups can sign instead:",
+    "Any three of Ana, Cal, Dee, Eli, Fay, Gus and Hal",
+    "On a payment to Sea Spray, the signatures of Ana and Dee don't count. The stand-in applies, and any of these groups can sign instead:",
+    "Any three of Bo, Cal, Eli, Fay, Gus and Hal",
+  ]
+
+  expect explains_lines(tab)
+  tab.click("Instructions")
+  expect tab.has_text(css("#instruction-1"), "any one of these 20 groups can sign instead:")
+  tab.click("Show all 20")
+  expect tab.count(css(".exception:last-child li")) == 20
+}
+
+test "a payee who is left with six groups has them listed, beside another's line" {
+  var draft = eight([[chair]])
+  draft.instructions[0].rule = with_stand_in([chair], [member, member])
+  draft.payees = [sea_spray()]
+  tab = open_draft(draft, "Mandate")
+  expect on_mandate(tab, ".exception li") == [
+    "Any two of Dee, Eli, Fay, Gus and Hal", "Eli + Fay", "Eli + Gus", "Eli + Hal", "Fay + Gus",
+    "Fay + Hal", "Gus + Hal",
+  ]
+
+  expect tab.has_text(css(".band"), "any one of these 6 groups can sign instead:")
+}
+
+test "a stand-in that nobody needs doesn't have the steps explain a line" {
+  var draft = eight([[chair]])
+  draft.instructions[0].rule = with_stand_in([chair], [:anyone])
+  draft.instructions[0].rule.ways.push(Way { seats: [treasurer] })
+  expect not explains_lines(open_draft(draft, "Mandate"))
+}
+
+fn three_bands() -> Draft {
+  var draft = eight([[chair]], more: ["Ivy", "Jon"])
+  draft.payees = [sea_spray(), Payee { id: "shop", name: "Reef Store", connections: ["Bo"] }]
+  draft.instructions = [
+    Instruction {
+      id: "small",
+      limits: Limits { start: :from, low: 1, end: :up_to, high: 500 },
+      rule: with_stand_in([:anyone, :anyone], none),
+    },
+    Instruction {
+      id: "middling",
+      limits: Limits { start: :from, low: 501, end: :up_to, high: 5000 },
+      rule: with_stand_in([treasurer, member, member], List.filled(3, Seat.anyone)),
+    },
+    Instruction {
+      id: "large",
+      limits: Limits { start: :from, low: 5001, end: :no_limit, high: 0 },
+      rule: with_stand_in([chair, treasurer, member, member], List.filled(4, Seat.anyone)),
+    },
+  ]
+
+  draft
+}
+
+test "493 groups are seven lines, which fit a sheet of paper and a phone" {
+  set_time_limit(120s)
+  tab = open_draft(three_bands(), "Mandate")
+  expect on_mandate(tab, ".band :is(.letter, li)") == [
+    "Band A",
+    "Any two of Ana, Bo, Cal, Dee, Eli, Fay, Gus, Hal, Ivy and Jon",
+    "Band B",
+    "Bo + any two of Dee, Eli, Fay, Gus, Hal, Ivy and Jon",
+    "Any three of Ana, Cal, Dee, Eli, Fay, Gus, Hal, Ivy and Jon",
+    "Band C",
+    "Ana + Bo + any two of Dee, Eli, Fay, Gus, Hal, Ivy and Jon",
+    "Any four of Bo, Cal, Dee, Eli, Fay, Gus, Hal, Ivy and Jon",
+    "Any four of Ana, Cal, Dee, Eli, Fay, Gus, Hal, Ivy and Jon",
+    "Any four of Bo, Cal, Eli, Fay, Gus, Hal, Ivy and Jon",
+  ]
+
+  for (width, is_printing) in [(360, false), (688, true)] {
+    tab.resize(width, 1000)
+    tab.set_printing(is_printing)
+    expect not tab.overflows_horizontally(css("html"))
+
+    // A line has the width of its list, and not of one of its columns.
+    for box in tab.bounding_boxes(css(".band li")) {
+      expect box.x >= 0.0 and box.x + box.width <= F64(width) and box.width > F64(width) / 2.0
+    }
+  }
 }

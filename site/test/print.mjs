@@ -160,6 +160,8 @@ async function check() {
   await expectPrinted("The largest mandate with payees", 8 * (1 + 5 * 126 + 12 * 56));
   await open(largestDraft("anyone"));
   await expectPrinted("The largest mandate, in lines", 8);
+  await open(largestDraftWithPayees("anyone"));
+  await expectPrinted("The largest mandate with payees, in lines", 8 * (1 + 5 + 12));
 }
 
 try {

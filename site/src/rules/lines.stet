@@ -1,5 +1,7 @@
 // Says many of a list's groups in one line, such as "Bo + any two of Dee, Eli, Fay, Gus and Hal".
 import ./committee { Member }
+import ./payments { Terms }
+import ./review { Band }
 import ./signing { Group, Seat, Way, is_among, may_fill }
 
 // A way that gives no more groups than this has them listed.
@@ -18,8 +20,21 @@ fn Line.stands_for(self, people: [Int]) -> Bool {
     and people.all(it => @required.has(it) or @choices.has(it))
 }
 
+pub fn band_listing(roster: [Member], band: Band) -> Listing {
+  set_out(roster, band.instruction.rule.ways, band.groups)
+}
+
+// What's listed under the payees who have these terms, which is nothing unless the stand-in
+// applies.
+pub fn stand_in_listing(roster: [Member], band: Band, terms: Terms) -> Listing {
+  match band.instruction.rule.stand_in {
+    some(way) if terms.uses_stand_in => set_out(roster, [way], terms.groups)
+    else => Listing { lines: [], groups: [] }
+  }
+}
+
 // Sets out some groups, with a line for each of these ways that can have one.
-pub fn set_out(roster: [Member], ways: [Way], groups: [Group]) -> Listing {
+fn set_out(roster: [Member], ways: [Way], groups: [Group]) -> Listing {
   var lines = List<Line>()
   for way in ways {
     line = line_for(roster, way, groups) else continue

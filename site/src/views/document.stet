@@ -4,7 +4,7 @@ import extra/data_table
 import ../findings
 import ../rules/examples { worked_examples }
 import ../rules/exceptions { exceptions }
-import ../rules/lines { Listing, set_out }
+import ../rules/lines { Listing, band_listing, stand_in_listing }
 import ../rules/mandate { Mandate }
 import ../rules/names { capitalized }
 import ../rules/review { Band, Review }
@@ -41,7 +41,9 @@ pub view Document(mandate: Mandate) {
 fn band_letter(at: Int) -> Text { "{Char(u8(65 + at))}" }
 
 fn has_a_line(review: Review, band: Band) -> Bool {
-  not set_out(review.roster, band.instruction.rule.ways, band.groups).lines.is_empty()
+  not band_listing(review.roster, band).lines.is_empty()
+    or exceptions(review, band)
+      .any(it => not stand_in_listing(review.roster, band, it.terms).lines.is_empty())
 }
 
 view Directions(has_payees: Bool, has_lines: Bool) {
@@ -117,7 +119,7 @@ fn signatories(mandate: Mandate) -> List<Signatory> {
 
 view BandSection(review: Review, band: Band, letter: Str) {
   live listed = exceptions(review, band)
-  live own = set_out(review.roster, band.instruction.rule.ways, band.groups)
+  live own = band_listing(review.roster, band)
 
   <section class="band" aria-label="Band {letter}">
     <h3>
@@ -147,11 +149,9 @@ view BandSection(review: Review, band: Band, letter: Str) {
     <ol class="groups"><Entries review={review} listing={@own}/></ol>
     if not @listed.is_empty() {
       <h4>"Payees in band {letter}"</h4>
-      <ExceptionList review={review} exceptions={@listed}>
-        view stand_ins(groups) {
-          <ul class="stand-ins">
-            for at, group in groups key at { <li>{words.signers(review, group.signers)}</li> }
-          </ul>
+      <ExceptionList review={review} band={band} exceptions={@listed} uses_lines={true}>
+        view stand_ins(listing) {
+          <ul class="stand-ins"><Entries review={review} listing={listing}/></ul>
         }
       </ExceptionList>
     }

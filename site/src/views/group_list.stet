@@ -28,8 +28,8 @@ pub view GroupList(band: Band) {
       if not @listed.is_empty() {
         <div class="payees">
           <h3>"Payees"</h3>
-          <ExceptionList review={form.review} exceptions={@listed}>
-            view stand_ins(groups) { <GroupPills groups={groups}/> }
+          <ExceptionList review={form.review} band={band} exceptions={@listed} uses_lines={false}>
+            view stand_ins(listing) { <GroupPills groups={listing.groups}/> }
           </ExceptionList>
           if band.instruction.rule.stand_in is not none
               and not @listed.any(it => it.terms.uses_stand_in) {
