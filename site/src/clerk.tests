@@ -11,11 +11,11 @@ import ./rules/signing { Aside, Rule, Seat, Way }
 
 with test_tabs
 
-const names: List<Text> = ["Ana", "Bo", "Cy", "Di", "Ed"]
+const names: List<Text> = ["Ana", "Bo", "Cy", "Di", "Ed", "Flo"]
 const payee_names: List<Text> = names + ["Boat", "Shop"]
 const titles: List<Text> = ["Chair", "Treasurer"]
 
-type Person = Int where 0 <= it <= 4
+type Person = Int where 0 <= it <= 5
 type Title = Int where 0 <= it <= 1
 type Ask = anyone | office(Title) | person(Person)
 type Asks = List<Ask> where 1 <= it.size <= 3
@@ -48,7 +48,7 @@ data Minutes {
   is_reversed: Bool,
 }
 
-const everyone: List<Int> = [0, 1, 2, 3, 4]
+const everyone: List<Int> = [0, 1, 2, 3, 4, 5]
 
 // A payee is given by their place in `payee_names`.
 const anyone_else = -1
@@ -59,6 +59,19 @@ fn Minutes.with_nobody_aside(take self) -> Minutes {
   for edit clause in @clauses { clause.aside = :nobody }
   self
 }
+
+// Few minutes would give a line by chance. In these, each way and stand-in keeps just its first
+// signature, and has two more from any officers.
+fn Minutes.with_long_lists(take self) -> Minutes {
+  for edit clause in @clauses {
+    clause.ways = clause.ways.map(with_any_two)
+    clause.stand_in = with_any_two(clause.stand_in else [:anyone])
+  }
+
+  self
+}
+
+fn with_any_two(asks: Asks) -> Asks { [asks[0], :anyone, :anyone] }
 
 fn Minutes.holds(self, person: Int, title: Int) -> Bool {
   person == title or @also_holds.any(((who, what)) => who == person and what == title)
@@ -147,7 +160,7 @@ fn Minutes.draft(self) -> Draft {
   var instructions = List.filled_by(@clauses.size, at => @instruction(at))
   if @is_reversed { instructions.reverse() }
   Draft {
-    details: Details { cooperative: "Five Boats", home_island: "Norra" },
+    details: Details { cooperative: "Six Boats", home_island: "Norra" },
     committee: Committee { officers, ties },
     instructions,
     payees: List.filled_by(@firms.size, at => Payee {
@@ -282,13 +295,18 @@ fn read_band(tab: BrowserTab, letter: Str) -> PrintedBand {
 }
 
 fn subsets() -> List<List<Int>> {
-  List.filled_by(32, bits => [0, 1, 2, 3, 4].filter(at => (bits >> at) & 1 == 1))
+  List.filled_by(64, bits => everyone.filter(at => (bits >> at) & 1 == 1))
 }
 
 test "a clerk who follows the mandate pays just what the minutes allow" (drawn: Minutes) {
   set_time_limit(120s)
   expect_clerk_agrees(drawn.with_nobody_aside())
   if drawn.clauses.any(it => it.aside != :nobody) { expect_clerk_agrees(drawn) }
+}
+
+test "so does a clerk whose mandate has lines" (drawn: Minutes) {
+  set_time_limit(120s)
+  expect_clerk_agrees(drawn.with_long_lists())
 }
 
 fn expect_clerk_agrees(minutes: Minutes) {
