@@ -1,8 +1,11 @@
 // Says many of a list's groups in one line, such as "Bo + any two of Dee, Eli, Fay, Gus and Hal".
 import ./committee { Member }
-import ./payments { Terms }
-import ./review { Band }
-import ./signing { Group, Seat, Way, is_among, may_fill }
+import ./payees { Payee }
+import ./payments { Terms, are_terms, can_pay, the_payees_groups_decide }
+import ./review { Band, is_worked_out }
+import ./signing {
+  Group, Seat, Way, has_one_among, is_among, max_ways, may_fill, satisfies, the_list_decides,
+}
 
 // A way that gives no more groups than this has them listed.
 const few_groups = 6
@@ -20,13 +23,61 @@ fn Line.stands_for(self, people: [Int]) -> Bool {
     and people.all(it => @required.has(it) or @choices.has(it))
 }
 
+// What a clerk looks for: a listed group, or all of a line's required people and enough of its
+// choices. Extra signatures do no harm.
+pub spec fn Listing.accepts(self, people: [Int]) -> Bool {
+  has_one_among(@groups, people) or any line in @lines { line.accepts(people) }
+}
+
+pub spec fn Line.accepts(self, people: [Int]) -> Bool {
+  is_among(@required, people) and @choices.count(it => people.has(it)) >= @count
+}
+
+// Nobody is named twice, and the choices are in the order of the officers' table.
+pub spec fn Line.is_tidy(self) -> Bool {
+  (every later, one in @required {
+    not @choices.has(one) and every earlier in 0..later { @required[earlier] != one }
+  })
+    and every later, one in @choices {
+      every earlier in 0..later { @choices[earlier] < one }
+    }
+}
+
+// The line stands for more than six of the groups, and for nothing else.
+pub spec fn is_line_of(groups: [Group], line: Line) -> Bool {
+  line.is_tidy()
+    and groups.count(group => line.stands_for(group.signers)) > 6
+    and (every people: List<Int> {
+      if line.stands_for(people) {
+        any group in groups { has_just(group, people) }
+      }
+    })
+    and every people: List<Int> {
+      if line.accepts(people) { has_one_among(groups, people) }
+    }
+}
+
+// Each group is in a line or else is listed as it was, and the list is no longer.
+pub spec fn is_listing_of(groups: [Group], listing: Listing) -> Bool {
+  (every line in listing.lines { is_line_of(groups, line) })
+    and listing.groups
+      == groups.filter(group => not listing.lines.any(it => it.stands_for(group.signers)))
+    and listing.lines.size + listing.groups.size <= groups.size
+}
+
 pub fn band_listing(roster: [Member], band: Band) -> Listing {
+  claim is_listing_of(band.groups, result)
+
   set_out(roster, band.instruction.rule.ways, band.groups)
 }
 
 // What's listed under the payees who have these terms, which is nothing unless the stand-in
 // applies.
 pub fn stand_in_listing(roster: [Member], band: Band, terms: Terms) -> Listing {
+  claim if terms.uses_stand_in and band.instruction.rule.stand_in is not none {
+    is_listing_of(terms.groups, result)
+  }
+
   match band.instruction.rule.stand_in {
     some(way) if terms.uses_stand_in => set_out(roster, [way], terms.groups)
     else => Listing { lines: [], groups: [] }
@@ -35,12 +86,26 @@ pub fn stand_in_listing(roster: [Member], band: Band, terms: Terms) -> Listing {
 
 // Sets out some groups, with a line for each of these ways that can have one.
 fn set_out(roster: [Member], ways: [Way], groups: [Group]) -> Listing {
+  proved require ways.size <= max_ways
+  claim is_listing_of(groups, result)
+
   var lines = List<Line>()
-  for way in ways {
+  for at, way in ways {
+    invariant lines.size <= at and every line in lines { is_line_of(groups, line) }
+
     line = line_for(roster, way, groups) else continue
     if lines.any(other => is_within(line, other, groups)) { continue }
     lines.retain(other => not is_within(other, line, groups))
     lines.push(line)
+  }
+
+  // The first line alone takes away more entries than all the lines add.
+  proof if lines.first() is some(first) {
+    counts_overlap(
+      groups,
+      group => first.stands_for(group.signers),
+      group => not lines.any(it => it.stands_for(group.signers)),
+    )
   }
 
   Listing {
@@ -55,18 +120,23 @@ fn is_within(line: Line, other: Line, groups: [Group]) -> Bool {
 
 // This goes by who is in each group, and not by its `way`, which is only the first that gives it.
 fn line_for(roster: [Member], way: Way, groups: [Group]) -> Line? {
+  claim if result is some(line) { is_line_of(groups, line) }
+
   widest = try as_line(roster, way)
   given = groups.filter(group => widest.stands_for(group.signers))
-  if given.size <= few_groups { return none }
   choices = widest.choices.filter(place => given.any(group => group.signers.has(place)))
+  line = Line { ..widest, choices }
+  if groups.count(group => line.stands_for(group.signers)) <= few_groups { return none }
 
   // A choice isn't listed if it joins barred relatives, or takes in another way's smaller group.
-  if not lists_every_choice(given, widest.required, widest.count, choices) { return none }
-  Line { ..widest, choices }
+  if not lists_every_choice(given, line.required, line.count, line.choices) { return none }
+  line
 }
 
 // A way that has one choice in it, with everyone who may fill that choice's seats.
 fn as_line(roster: [Member], way: Way) -> Line? {
+  claim if result is some(line) { line.is_tidy() and line.count >= 1 }
+
   var required = List<Int>(), open = List<Seat>()
   for seat in way.seats {
     if able_to_fill(roster, seat) is [only] {
@@ -85,6 +155,10 @@ fn as_line(roster: [Member], way: Way) -> Line? {
 }
 
 fn able_to_fill(roster: [Member], seat: Seat) -> List<Int> {
+  claim every later, one in result {
+    every earlier in 0..later { result[earlier] < one }
+  }
+
   var found = List<Int>()
   for place, member in roster {
     if may_fill(member.officer, seat) { found.push(place) }
@@ -95,6 +169,25 @@ fn able_to_fill(roster: [Member], seat: Seat) -> List<Int> {
 
 // Whether `chosen` make one of the groups with each `count` of `choices`.
 fn lists_every_choice(groups: [Group], chosen: [Int], count: Int, choices: [Int]) -> Bool {
+  proved require count >= 0
+  claim if result {
+    every people: List<Int> {
+      if is_among(chosen, people) and choices.count(it => people.has(it)) >= count {
+        has_one_among(groups, people)
+      }
+    }
+  }
+
+  claim if result {
+    every people: List<Int> {
+      if is_among(chosen, people)
+          and choices.count(it => people.has(it)) == count
+          and people.all(it => chosen.has(it) or choices.has(it)) {
+        any group in groups { has_just(group, people) }
+      }
+    }
+  }
+
   if count == 0 { return groups.any(group => has_just(group, chosen)) }
   next = choices.first() else return true
   lists_every_choice(groups, chosen.list() + [next], count - 1, choices[1..])
@@ -103,4 +196,64 @@ fn lists_every_choice(groups: [Group], chosen: [Int], count: Int, choices: [Int]
 
 fn has_just(group: Group, people: [Int]) -> Bool {
   is_among(group.signers, people) and is_among(people, group.signers)
+}
+
+// A clerk who reads the lines pays just when one who had every group would.
+pub proof fn lines_change_no_answer(groups: [Group], listing: Listing, people: List<Int>) {
+  require is_listing_of(groups, listing)
+  claim listing.accepts(people) == has_one_among(groups, people)
+  claim if listing.lines.is_empty() { listing.groups == groups }
+}
+
+// So a band's list never lets the wrong people pay, or refuses the right ones.
+pub proof fn the_bands_listing_decides(roster: [Member], band: Band, people: List<Int>) {
+  require is_worked_out(roster, band)
+  claim band_listing(roster, band).accepts(people)
+    == satisfies(roster, band.instruction.rule, people)
+
+  lines_change_no_answer(band.groups, band_listing(roster, band), people)
+  the_list_decides(roster, band.instruction.rule, band.groups, people)
+}
+
+// Nor does the list under a payee.
+pub proof fn the_stand_ins_listing_decides(
+  roster: [Member],
+  band: Band,
+  payee: Payee,
+  terms: Terms,
+  people: List<Int>,
+) {
+  require is_worked_out(roster, band)
+    and are_terms(roster, band, payee, terms)
+    and terms.uses_stand_in
+  claim stand_in_listing(roster, band, terms).accepts(people)
+    == can_pay(roster, band.instruction.rule, payee, people)
+
+  lines_change_no_answer(terms.groups, stand_in_listing(roster, band, terms), people)
+  the_payees_groups_decide(roster, band, payee, terms.groups, people)
+}
+
+// Each group that a band's line stands for satisfies the rule, and would fail if any member were
+// removed.
+pub proof fn a_lines_groups_are_minimal(
+  roster: [Member],
+  band: Band,
+  line: Line,
+  people: List<Int>,
+  removed: Int,
+) {
+  require is_worked_out(roster, band) and is_line_of(band.groups, line)
+  require line.stands_for(people) and people.has(removed)
+  claim satisfies(roster, band.instruction.rule, people)
+  claim not satisfies(roster, band.instruction.rule, people.filter(it => it != removed))
+
+  if band.groups.first_where(it => has_just(it, people)) is some(group) {
+    // A listed group among the rest would be inside this one, and so would be this one.
+    rest = people.filter(it => it != removed)
+    the_list_decides(roster, band.instruction.rule, band.groups, rest)
+    if band.groups.first_where(it => is_among(it.signers, rest)) is some(other) {
+      prove is_among(other.signers, group.signers)
+      prove other == group
+    }
+  }
 }
