@@ -253,7 +253,6 @@ pub proof fn a_lines_groups_are_minimal(
     the_list_decides(roster, band.instruction.rule, band.groups, rest)
     if band.groups.first_where(it => is_among(it.signers, rest)) is some(other) {
       prove is_among(other.signers, group.signers)
-      prove other == group
     }
   }
 }
