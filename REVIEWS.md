@@ -65,3 +65,65 @@ All of it was on the released page in Chromium, unless it says otherwise.
 
 The owner has already accepted that names which are merely alike get no warning, that part amounts
 round up, and that a killed browser may lose its last minute. So those aren't asked again.
+
+## 2027-01-09, at 71e58bc
+
+A second look at the same code, where the review above didn't go. One small bug was found, in
+typing. No warning, repair or verdict was wrong. The two bugs above are still open.
+
+### What was tried
+
+All of it was on the released page in Chromium.
+
+- About 960 random drafts of 2 to 7 officers, half with muddled limits of up to 12 figures, beside a
+  model written apart from the project's. They agreed on every gap and overlap, on the titles of
+  about 4,600 warnings, and on about 7,700 answers in Try a payment, with who else is needed. None of
+  about 500 repairs made a new gap or overlap.
+- About 5,000 random clicks, entries and keys, on a wide screen and a phone's. Nothing panicked.
+  After each run, either a reload drew the same page, or Undo led back to the start.
+- Undo's keys inside a dialog, double clicks on a dialog's suggestions, and holding Enter on a Remove
+  button. Going Back to the page, or waking it, after another tab had saved. Full storage, opening
+  one file twice, a file with Windows line ends and a byte order mark, and printing from a phone.
+  Nothing was lost.
+- Leaving the tab in the middle of typing, and the cases under "For the owner to decide".
+
+### Bugs
+
+**1. Looking at another tab in the middle of typing changes what was typed.**
+
+- Input: everyone lives on Selkie Holm, and any two officers sign. In Cooperative, type `Yasawa` and
+  a space. Switch to another tab, as if to check the minutes, come back, and type `Fishers`. Do the
+  same in Home island, with `Selkie`, a space and `Holm`.
+- Right answer: the mandate is headed "Yasawa Fishers" and has no warning, as when the same keys are
+  pressed without the switch. An officer's name keeps its space across the switch.
+- What it did: each space was dropped, with no message. The mandate was "Ready for the branch",
+  headed "YasawaFishers", with a false warning: "The officers on SelkieHolm can't sign by
+  themselves." An account number loses its space too. A limit typed as `1500`, a switch and `0`
+  became `1,5000`, which was refused with a message, and left the limit at 1,500 and not 15,000.
+
+### For the owner to decide
+
+The one that could hurt most is first. Ana is the Chair, Bo the Treasurer, Cal the Secretary and Dee
+a Committee member.
+
+- **Should a payee who becomes an officer keep their connections?** Kai, Ana's business partner, is a
+  payee connected to Ana, and the connected officers stand aside. Kai is elected, and the form says
+  to "remove them from the payees first". After that, Ana + Bo can pay Kai, which was refused
+  before, and nothing warns of it. An officer can't be connected to another, except as family.
+- **Should "Bar relatives" say when it lets new people sign?** Ana + Bo sign, or Cal + Dee, who are
+  siblings. The connected officers stand aside, and the stand-in is any two officers. Bo + Dee can't
+  pay Ana. Press "Bar relatives in instruction 1", and they can pay her any amount, since the
+  stand-in now applies. The only warning is that one way can't be used.
+- **Should a band's own shortcut hide one to a payee?** Up to $500, any two sign and the connected
+  officers stand aside. From $501 to $5,000, Ana + Bo sign and nobody stands aside. The form warns
+  that they can pay Ana's boat more, but not less. Add "or the Secretary alone" to the second band,
+  and that warning goes, as README.md says it will. The one in its place speaks only of one
+  signature against two, and Ana can still sign $5,000 to her own boat, but not $500.
+- **Should a comma in an office make two offices?** Type or paste `Secretary, Women's Committee` as
+  Dee's. The dialog shows two, and she can now sign as Secretary. The officers' table on the mandate
+  joins them with a comma again, so it reads just as it was typed.
+- **Should the home island follow the first officer when they move?** It's blank, Ana lives on
+  Naviti, and she signs with Bo from Waya. Change her island to Waya. The home island moves with
+  her, and the boat warning goes, with no message. Removing her would have kept it as Naviti.
+- **Is "no server" meant to include opening the page from a disk?** The released index.html then
+  shows only "This page doesn't run from a file. Put it on a web server."
