@@ -107,6 +107,7 @@ h1, h2, h3 { font-family: var(--font-heading) }
 .sheet p { margin: 0 }
 
 .field { display: grid; gap: 0.35rem }
+input[dir=auto] { text-align: left }
 .outlined { border: 1px solid var(--input); background: var(--card) }
 .outlined:hover { background: var(--accent) }
 .next { justify-self: end }

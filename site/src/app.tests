@@ -1,7 +1,8 @@
 import json
 import test_tabs { BrowserTab, css, open_tab }
 import ./helpers {
-  add_officer, each_match, fill, in_card, open_draft, open_file, relate, saved_draft,
+  add_officer, add_payee, each_match, fill, five_officers, in_card, open_draft, open_file, relate,
+  saved_draft,
 }
 import ./rules/draft { Draft, Instruction }
 import ./rules/sample { sample }
@@ -74,6 +75,23 @@ test "a draft that's downloaded can be opened on another computer" {
   other = open_tab("/", browser: "the treasurer's")
   open_file(other, tab.downloads()[0].text())
   expect officers(other) == officers(tab) and officers(other).has("Ana Leask")
+}
+
+test "names that run from right to left are downloaded just as they were typed" {
+  (owner, island, office, boat) = ("محمد علي", "مصيرة", "أمين الصندوق", "نجمة البحر")
+  tab = open_draft(five_officers(), "Officers")
+  add_officer(tab, owner, island, "{office},")
+  add_payee(tab, boat, ["Ana"])
+  for name in [owner, boat] {
+    tab.click("Change {name}")
+    tab.click("Save")
+  }
+
+  tab.click("Download")
+  draft = json.decode<Draft>(tab.downloads()[0].text())
+  added = draft.committee.officers[5]
+  expect added.name == owner and added.island == island and added.offices == [office]
+  expect draft.payees[0].name == boat
 }
 
 test "a file brings the whole draft, and undo and redo each restore all of one" {

@@ -47,15 +47,15 @@ pub fn for_blocker(review: Review, blocker: Blocker) -> Finding {
     }
     :unpayable(at) => no_group(review, review.bands[at])
     :unconnected(at) => Finding {
-      title: "{review.payees[at].name} is connected to no officer",
+      title: "{words.payees(review, [at])} is connected to no officer",
       detail: "Nobody would stand aside from a payment to them. Connect them to an officer, or remove them from the payees.",
     }
     :namesake(at) if at >= review.roster.size => Finding {
-      title: "Two payees are called {review.payees[at].name}",
+      title: "Two payees are called {words.payees(review, [at])}",
       detail: "The branch couldn't tell who stands aside. Every officer is a payee already, so remove one entry, or add something that tells them apart.",
     }
     :namesake(at) => Finding {
-      title: "Two officers are called {review.officer(at).name}",
+      title: "Two officers are called {words.officer(review, at)}",
       detail: "If they're one person, who could then sign twice, remove one entry and give the other all their offices. If not, add something that tells them apart.",
     }
     :no_name => Finding {
@@ -183,12 +183,12 @@ fn crossing(review: Review, band: Band) -> Finding {
   needed = if away.is_empty() {
     "someone from another island"
   } else {
-    words.series(away.map(officer => "{officer.name} from {officer.island}"))
+    words.series(away.map(it => "{words.isolated(it.name)} from {words.isolated(it.island)}"))
   }
 
   Finding {
     title: "Paying {amounts(review, band)} depends on a boat",
-    detail: "The officers on {home} can't sign by themselves. Every group needs {needed}.",
+    detail: "The officers on {words.isolated(home)} can't sign by themselves. Every group needs {needed}.",
   }
 }
 
@@ -198,7 +198,7 @@ fn why_unfilled(review: Review, way: Way) -> Text {
   for seat in way.seats {
     if review.roster.any(member => may_fill(member.officer, seat)) { continue }
     return if seat is :office(title) {
-      "Nobody holds the office of {title}."
+      "Nobody holds the office of {words.isolated(title)}."
     } else {
       "It names someone who is no longer an officer."
     }

@@ -29,6 +29,16 @@ pub fn naviti(ways: List<List<Seat>>) -> Draft {
   }
 }
 
+// Five officers on one island, of whom any two sign. Their ids are Ana, Bo, Cal, Dee and Eli,
+// whatever `names` they're given.
+pub fn five_officers(aside: Aside = :nobody, names: List<Name> = []) -> Draft {
+  var draft = with_aside([[:anyone, :anyone]], aside: aside)
+  draft.committee.officers[1].island = "Naviti"
+  draft.committee.officers.push(officer("Eli", "Committee member", "Naviti"))
+  for at, name in names { draft.committee.officers[at].name = name }
+  draft
+}
+
 // The same cooperative, with one way to sign up to a limit and another above it.
 pub fn two_bands(lower: List<Seat>, limit: Limit, higher: List<Seat>) -> Draft {
   up_to = Limits { start: :from, low: 1, end: :up_to, high: limit }

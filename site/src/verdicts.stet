@@ -31,7 +31,7 @@ pub fn explain(
   } else if people.is_empty() {
     "Nobody has signed."
   } else if terms.groups.is_empty() and not band.groups.is_empty() {
-    "No group of officers can pay this amount to {payee.name}."
+    "No group of officers can pay this amount to {words.isolated(payee.name)}."
   } else {
     refusal(review, band, terms, counted)
   }
@@ -50,9 +50,9 @@ fn uncounted(review: Review, people: [Int]) -> Text {
 
 fn acceptance(review: Review, group: Group, people: [Int]) -> Text {
   roles = List.filled_by(group.signers.size, at => {
-    name = review.officer(group.signers[at]).name
+    name = words.officer(review, group.signers[at])
     match group.way.seats[at] {
-      :office(title) => "{name} as {title}"
+      :office(title) => "{name} as {words.isolated(title)}"
       :anyone => "{name} as an officer"
       :person(_) => "{name} by name"
     }
@@ -75,8 +75,7 @@ fn refusal(review: Review, band: Band, terms: Terms, people: [Int]) -> Text {
 
   reason = match reason_for(review.roster, rule, people) {
     :relatives => "Relatives may not sign together. "
-    :two_offices(person, offices) =>
-      "{review.officer(person).name} is {words.series(offices)}, but counts once. "
+    :two_offices(person, offices) => "{words.officer(review, person)} is {words.series(offices.map(it => words.isolated(it)))}, but counts once. "
     :short => ""
   }
 

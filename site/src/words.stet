@@ -1,4 +1,5 @@
 // Puts amounts, people and rules into plain English.
+import unicode
 import ./rules/amounts { Limit, Span }
 import ./rules/committee { Committee }
 import ./rules/lines { Line }
@@ -50,6 +51,31 @@ pub fn signatures(count: Int) -> Text {
   "{number(count)} {if count == 1 { "signature" } else { "signatures" }}"
 }
 
+// Every name, island and office is drawn through this. A browser takes neighbors that run from
+// right to left for one phrase, and swaps them. So such a name goes between the two unseen marks
+// that make it a phrase by itself, which work in a toast or a select's option too, where <bdi>
+// can't go.
+pub fn isolated(name: Str) -> Text {
+  if unicode.split_where(name, mark => runs_leftward(mark) or steers(mark)).size == 1 {
+    return name
+  }
+
+  "\u{2068}{unicode.split_where(tidy(name), steers).join("")}\u{2069}"
+}
+
+// These are the blocks that Unicode keeps for such scripts, and its right-to-left mark.
+fn runs_leftward(mark: Char) -> Bool {
+  mark is '\u{590}'..='\u{8ff}' | '\u{200f}' | '\u{fb1d}'..='\u{fdff}' | '\u{fe70}'..='\u{fefe}'
+    or mark is '\u{10800}'..='\u{10fff}' | '\u{1e800}'..='\u{1efff}'
+}
+
+// Pasted text may have a control that would end the isolation early, or outlast it.
+fn steers(mark: Char) -> Bool {
+  mark is '\u{1c}'..='\u{1e}' | '\u{202a}'..='\u{202e}' | '\u{2066}'..='\u{2069}'
+}
+
+pub fn officer(review: Review, place: Int) -> Text { isolated(review.officer(place).name) }
+
 // Gives "A", "A and B" or "A, B and C".
 pub fn series(items: [Text], last_link: Str = "and") -> Text {
   if items.size < 2 { return items.join("") }
@@ -57,17 +83,17 @@ pub fn series(items: [Text], last_link: Str = "and") -> Text {
 }
 
 pub fn names(review: Review, people: [Int], last_link: Str = "and") -> Text {
-  series(people.map(place => Text(review.officer(place).name)), last_link: last_link)
+  series(people.map(place => officer(review, place)), last_link: last_link)
 }
 
 // Any of the payees at these positions, as in "Ana Leask or Sea Spray".
 pub fn payees(review: Review, places: [Int]) -> Text {
-  series(places.map(place => Text(review.payees[place].name)), last_link: "or")
+  series(places.map(place => isolated(review.payees[place].name)), last_link: "or")
 }
 
 // People who sign together, as in "Ana Leask + Bo Tait".
 pub fn signers(review: Review, people: [Int]) -> Text {
-  people.map(place => Text(review.officer(place).name)).join(" + ")
+  people.map(place => officer(review, place)).join(" + ")
 }
 
 // Many groups at once, as in "Ana Leask + any two of Bo Tait, Cal Reid and Dee Nair".
@@ -96,16 +122,20 @@ fn seats(committee: Committee, seat: Seat, count: Int, has_others: Bool) -> Text
   match seat {
     :anyone => any_of(count, if has_others { "other officer" } else { "officer" })
     :office(title) => {
-      holders = committee.officers.count(officer => officer.offices.has(title))
-      if count == 1 and holders <= 1 { "the {title}" } else { any_of(count, title) }
+      holders = committee.officers.count(it => it.offices.has(title))
+      if count == 1 and holders <= 1 {
+        "the {isolated(title)}"
+      } else {
+        any_of(count, isolated(title))
+      }
     }
     :person(id) => List.filled(count, person(committee, id)).join(" plus ")
   }
 }
 
 pub fn person(committee: Committee, id: Str) -> Text {
-  officer = committee.find(id) else return "a former officer"
-  officer.name
+  found = committee.find(id) else return "a former officer"
+  isolated(found.name)
 }
 
 fn any_of(count: Int, title: Str) -> Text {

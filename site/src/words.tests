@@ -14,6 +14,10 @@ expect plural("Deputy secretary") == "Deputy secretaries"
 expect plural("Member at large") == "Members at large"
 expect plural("Boatman") == "Boatmen"
 
+test "a name that runs from left to right is drawn with nothing added" {
+  for name in ["", "Sione ʻAkau", "Σοφία", "山田 太郎"] { expect isolated(name) == name }
+}
+
 test "an amount may have its sign and its thousands marked" {
   for typed in ["12500", "12,500", " £12 500 ", "12\u{202f}500"] {
     expect read_amount("£", typed) == 12_500

@@ -22,7 +22,7 @@ const drawn = (selector) => inPage((selector) => {
       while (getComputedStyle(block).display === "inline") block = block.parentElement;
 
       // An avatar's initials are no name, and what's only for a screen reader isn't drawn.
-      if (block.closest("[aria-hidden=true]") || block.offsetWidth <= 1) continue;
+      if (block.closest("[aria-hidden=true], form :is([aria-live], [role=status])")) continue;
       blocks.set(block, [...blocks.get(block) ?? [], node]);
     }
   }

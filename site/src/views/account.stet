@@ -3,6 +3,7 @@ import ../form
 import ../rules/draft { Details }
 import ../rules/names { tidy }
 import ../rules/spellings { set_home_island }
+import ../words
 import ./text_field { TextField }
 
 pub view Account() {
@@ -16,17 +17,24 @@ pub view Account() {
       <Detail
         id="cooperative"
         label="Cooperative"
+        dir="auto"
         text={@details.cooperative}
         on.set={set(Details { ..@details, cooperative: value })}
       />
       <Detail
         label="Home island"
+        dir="auto"
         hint="Where payments are made"
-        placeholder={form.draft.home_island()}
+        placeholder={words.isolated(form.draft.home_island())}
         text={@details.home_island}
         on.set={form.change((edit draft) => set_home_island(edit draft, value))}
       />
-      <Detail label="Bank" text={@details.bank} on.set={set(Details { ..@details, bank: value })}/>
+      <Detail
+        label="Bank"
+        dir="auto"
+        text={@details.bank}
+        on.set={set(Details { ..@details, bank: value })}
+      />
       <Detail
         label="Account number"
         text={@details.account}

@@ -5,6 +5,7 @@ import random
 import ../form
 import ../rules/committee { shared_families }
 import ../rules/warnings { residents }
+import ../words
 
 // `person` draws the officer who has a given place in the roster.
 pub view Chart(person: view(Int)) {
@@ -23,7 +24,7 @@ pub view Chart(person: view(Int)) {
           <path class="land" d={coast}/>
         </svg>
         <h3>
-          {island}
+          {words.isolated(island)}
           if at == 0 { <small><Icon name={icons.anchor}/>"Home"</small> }
         </h3>
         <div class="people">
@@ -40,8 +41,8 @@ pub view Marker(place: Int) {
   member = form.review.roster.get(place) else return
 
   <Avatar name={member.officer.name} aria-hidden="true"/>
-  <strong>{member.officer.name}</strong>
-  for office in member.officer.offices { <small>{office}</small> }
+  <strong>{words.isolated(member.officer.name)}</strong>
+  for office in member.officer.offices { <small>{words.isolated(office)}</small> }
   if shared_families(form.review.roster).find_where(family => family.has(place)) is some(family) {
     <FamilyBadge family={family}/>
   }

@@ -19,9 +19,9 @@ pub view Document(mandate: Mandate) {
   <article class="document light">
     <header>
       <p class="eyebrow">"Signing mandate"</p>
-      <h2>{@details.cooperative}</h2>
+      <h2>{words.isolated(@details.cooperative)}</h2>
       <dl>
-        <div><dt>"To"</dt><dd>{@details.bank}</dd></div>
+        <div><dt>"To"</dt><dd>{words.isolated(@details.bank)}</dd></div>
         <div><dt>"Account"</dt><dd>{@details.account}</dd></div>
       </dl>
     </header>
@@ -109,9 +109,9 @@ fn signatories(mandate: Mandate) -> List<Signatory> {
     }
 
     Signatory {
-      name: officer.name,
-      offices: officer.offices.join(", "),
-      island: officer.island,
+      name: words.isolated(officer.name),
+      offices: officer.offices.map(title => words.isolated(title)).join(", "),
+      island: words.isolated(officer.island),
       bands: if letters.is_empty() { "None" } else { letters.join(", ") },
     }
   })
@@ -178,7 +178,7 @@ view Examples(review: Review, band: Band, letter: Str) {
   ].filter(it => @has_payees or it.field != "payee")
   live rows = worked_examples(review, band).map(example => ExampleRow {
     amount: words.money(review.draft.details.currency, example.amount),
-    payee: example.payee.name,
+    payee: words.isolated(example.payee.name),
     signers: if example.people.is_empty() { "None" } else { words.signers(review, example.people) },
     answer: verdicts.heading(example.verdict),
     reason: verdicts.explain(review, example.verdict, example.people, payee: example.payee),

@@ -55,6 +55,6 @@ view Payees(review: Review, places: List<Int>) {
     if at > 0 {
       {if at == places.size - 1 { " or " } else { ", " }}
     }
-    <strong>{payee.name}</strong>
+    <strong>{words.isolated(payee.name)}</strong>
   }
 }

@@ -88,7 +88,7 @@ view OfficerChoice(label: Str, edit id: Text) {
   <select aria-label={label} value={edit @id}>
     <option value="">"Choose…"</option>
     for officer in form.draft.committee.officers {
-      <option value={officer.id}>{officer.name}</option>
+      <option value={officer.id}>{words.isolated(officer.name)}</option>
     }
   </select>
 }

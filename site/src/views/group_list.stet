@@ -75,7 +75,7 @@ view Reliance(band: Band) {
       if @islands.is_empty() {
         "No island can sign by itself."
       } else {
-        "With no boats running, it can be signed on {words.series(@islands, last_link: "or")}."
+        "With no boats running, it can be signed on {words.series(@islands.map(it => words.isolated(it)), last_link: "or")}."
       }
     </li>
     if not @needed.is_empty() {

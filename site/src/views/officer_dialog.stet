@@ -7,6 +7,7 @@ import ../form
 import ../rules/committee { max_officers }
 import ../rules/names { has_same_name, is_same_name }
 import ../rules/officers { Entry, Refusal, remove_officer, save_officer }
+import ../words
 
 // A stray click outside it doesn't close it, since that would lose what was typed.
 pub view OfficerDialog(first: Entry, on.close) {
@@ -33,10 +34,12 @@ pub view OfficerDialog(first: Entry, on.close) {
   fn remove() {
     before = copy form.draft.details.home_island
     form.change((edit draft) => remove_officer(edit draft, first.id))
-    toasts.show("Removed {first.name}. Undo will bring them back.")
+    toasts.show("Removed {words.isolated(first.name)}. Undo will bring them back.")
     home = form.draft.details.home_island
     if home != before {
-      toasts.show("The home island has been filled in as {home}, so that it doesn't move.")
+      toasts.show(
+        "The home island has been filled in as {words.isolated(home)}, so that it doesn't move."
+      )
     }
 
     on.close()
@@ -45,11 +48,14 @@ pub view OfficerDialog(first: Entry, on.close) {
   <AlertDialog aria-label={@title} on.close={on.close()}>
     <h2>{@title}</h2>
     <form on.submit={save()}>
-      <label>"Name" <input autofocus autocomplete="off" value={edit @entry.name}/></label>
+      <label>
+        "Name" <input autofocus dir="auto" autocomplete="off" value={edit @entry.name}/>
+      </label>
       <div class="field">
         <label for="offices">"Offices"</label>
         <MultiSelect
           id="offices"
+          dir="auto"
           placeholder={if @entry.offices.is_empty() { "Pick or type each one" } else { "" }}
           allows_custom={true}
           no_options=""
@@ -58,13 +64,17 @@ pub view OfficerDialog(first: Entry, on.close) {
             .map(title => offer(title, first.offices, @office_search))}
           on.search={@office_search = value}
           on.change={@entry.offices = value.map(it => it.value)}
-        />
+        >
+          view row(office) { <OfficeLabel office={office}/> }
+          view chip(office) { <OfficeLabel office={office}/> }
+        </MultiSelect>
         <small class="muted">"However many they hold, they give one signature."</small>
       </div>
       <div class="field">
         <label for="island">"Lives on"</label>
         <Combobox
           id="island"
+          dir="auto"
           placeholder="The name of an island"
           no_options=""
           text={@entry.island}
@@ -72,7 +82,7 @@ pub view OfficerDialog(first: Entry, on.close) {
           on.input={@entry.island = value}
           on.pick={@entry.island = value}
         >
-          view row(island) { {island} }
+          view row(island) { {words.isolated(island)} }
         </Combobox>
       </div>
       if @problem is some(message) { <p class="alert danger" role="alert">{message}</p> }
@@ -87,6 +97,11 @@ pub view OfficerDialog(first: Entry, on.close) {
       </footer>
     </form>
   </AlertDialog>
+}
+
+// A label is the office's title, and perhaps some words after it.
+view OfficeLabel(office: Option) {
+  "{words.isolated(office.value)}{office.label[office.value.size..]}"
 }
 
 // Enter picks the first, so that has to be the one that was typed in full, if there is one.
@@ -110,8 +125,8 @@ fn offer(title: Text, own: [Text], typed: Str) -> Option {
 fn explain(refusal: Refusal) -> Text {
   match refusal {
     :no_name => "Enter the officer's name."
-    :name_taken(name) => "{name} is already an officer. If this is the same person, add the office to their entry. If not, add something that tells them apart."
-    :name_of_payee(name) => "{name} is already a payee. If this is the same person, remove them from the payees first, since every officer is one. If not, add something that tells them apart."
+    :name_taken(name) => "{words.isolated(name)} is already an officer. If this is the same person, add the office to their entry. If not, add something that tells them apart."
+    :name_of_payee(name) => "{words.isolated(name)} is already a payee. If this is the same person, remove them from the payees first, since every officer is one. If not, add something that tells them apart."
     :no_island => "Enter the island that they live on."
     :too_many => "The form has room for {max_officers} officers."
   }

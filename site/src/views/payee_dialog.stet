@@ -3,6 +3,7 @@ import widgets/dialog { AlertDialog }
 import widgets/toasts
 import ../form
 import ../rules/payees { Entry, Refusal, max_payees, save_payee }
+import ../words
 
 // A stray click outside it doesn't close it, since that would lose what was typed.
 pub view PayeeDialog(first: Entry, on.close) {
@@ -32,14 +33,16 @@ pub view PayeeDialog(first: Entry, on.close) {
 
   fn remove() {
     form.change((edit draft) => draft.payees.retain(it => it.id != first.id))
-    toasts.show("Removed {first.name}. Undo will bring them back.")
+    toasts.show("Removed {words.isolated(first.name)}. Undo will bring them back.")
     on.close()
   }
 
   <AlertDialog aria-label={@title} on.close={on.close()}>
     <h2>{@title}</h2>
     <form on.submit={save()}>
-      <label>"Name" <input autofocus autocomplete="off" value={edit @entry.name}/></label>
+      <label>
+        "Name" <input autofocus dir="auto" autocomplete="off" value={edit @entry.name}/>
+      </label>
       <fieldset>
         <legend>"Connected to"</legend>
         for officer in form.draft.committee.officers {
@@ -49,7 +52,7 @@ pub view PayeeDialog(first: Entry, on.close) {
               checked={@entry.connections.has(officer.id)}
               on.change={connect(officer.id, checked)}
             />
-            {officer.name}
+            {words.isolated(officer.name)}
           </label>
         }
         <small class="muted">
@@ -75,7 +78,7 @@ pub view PayeeDialog(first: Entry, on.close) {
 fn explain(refusal: Refusal) -> Text {
   match refusal {
     :no_name => "Enter the payee's name."
-    :name_taken(name) => "{name} is already a payee, or an officer. If this is someone else, add something that tells them apart."
+    :name_taken(name) => "{words.isolated(name)} is already a payee, or an officer. If this is someone else, add something that tells them apart."
     :no_connection => "Choose at least one officer that they're connected to."
     :too_many => "The form has room for {max_payees} payees besides the officers."
   }

@@ -45,7 +45,7 @@ view PayeeRow(payee: Payee, on.open) {
 
   <li>
     <div>
-      <strong>{payee.name}</strong>
+      <strong>{words.isolated(payee.name)}</strong>
       if @connected.is_empty() {
         <small class="danger">"Connected to no officer"</small>
       } else {

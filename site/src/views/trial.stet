@@ -60,7 +60,7 @@ pub view Trial() {
 view Cheque() {
   <div class="cheque">
     <div class="top">
-      <strong>{form.draft.details.cooperative}</strong>
+      <strong>{words.isolated(form.draft.details.cooperative)}</strong>
       <span class="input amount">
         <span aria-hidden="true">{form.draft.details.currency}</span>
         <input
@@ -74,7 +74,7 @@ view Cheque() {
     <PayTo/>
     <div class="lines">
       <ul aria-label="Signatures">
-        for place in @people { <li>{form.review.officer(place).name}</li> }
+        for place in @people { <li>{words.officer(form.review, place)}</li> }
       </ul>
       if not @people.is_empty() {
         <button class="link" on.click={@signed = []}>"Clear signatures"</button>
@@ -102,7 +102,9 @@ view PayTo() {
       on.change={choose(value)}
     >
       <option value={-1}>{anyone_else.name}</option>
-      for at, it in form.review.payees key at { <option value={at}>{it.name}</option> }
+      for at, it in form.review.payees key at {
+        <option value={at}>{words.isolated(it.name)}</option>
+      }
     </select>
   </label>
 }

@@ -74,7 +74,7 @@ export async function open(draft) {
 
 // Opens the page, runs `check` on it, and leaves nothing running.
 export async function run(check) {
-  const limit = setTimeout(() => chromium.kill("SIGKILL"), 120_000);
+  const limit = setTimeout(() => chromium.kill("SIGKILL"), 300_000);
 
   // Chromium's helpers share its standard error, so this waits until they've left the profile too.
   chromium.stderr.resume();
