@@ -1,0 +1,72 @@
+// Names that the branch would take for one another. These are the cases that the cooperative gave.
+import json
+import test_tabs { BrowserTab, css, open_tab }
+import ./helpers {
+  add_officer, add_payee, chair, five_officers, naviti, officer, open_draft, open_file, saved_draft,
+  treasurer,
+}
+import ./rules/committee { Name }
+
+with test_tabs
+
+fn open_with_chair(name: Name) -> BrowserTab {
+  var draft = naviti([[:anyone, :anyone]])
+  draft.committee.officers = [officer(name, "Chair", "Naviti")]
+  open_draft(draft, "Officers")
+}
+
+fn expect_refused(tab: BrowserTab, why: Str) {
+  expect tab.has_text(css("dialog .alert"), why)
+  tab.click("Cancel")
+  expect tab.is_disabled("Undo")
+}
+
+test "a space that's added or left out doesn't make another officer" {
+  (first, second) =
+    each(("E. Tait", "E.Tait"), ("Mary-Ann Tait", "Mary - Ann Tait"), ("山田 太郎", "山田太郎"))
+  tab = open_with_chair(Name(first))
+  add_officer(tab, second, "Naviti", "Treasurer")
+  expect_refused(tab, "{first} is already an officer.")
+}
+
+test "nor does a mark that's written for an apostrophe" {
+  tab = open_with_chair("Sione 'Akau")
+  for mark in "\u{2bd}\u{201b}\u{2bf}\u{2be}\u{2b9}\u{a78c}\u{ff07}".chars {
+    add_officer(tab, "Sione {mark}Akau", "Naviti", "Treasurer")
+    expect_refused(tab, "Sione 'Akau is already an officer.")
+  }
+}
+
+test "a space that's left out doesn't make another payee" {
+  tab = open_draft(five_officers(), "Officers")
+  add_payee(tab, "Sea Spray", ["Ana"])
+  add_payee(tab, "Seaspray", ["Bo"])
+  expect tab.has_text(css("dialog .alert"), "Sea Spray is already a payee")
+}
+
+test "names that are merely alike are still taken" {
+  tab = open_with_chair("E. Tait")
+  for name in ["E Tait", "Erlend Tait"] { add_officer(tab, name, "Naviti", "Treasurer") }
+  expect tab.texts(css(".island strong")) == ["E. Tait", "E Tait", "Erlend Tait"]
+}
+
+test "an earlier draft that has one person twice opens, and is finished once one is renamed" {
+  var draft = naviti([[chair, treasurer]])
+  draft.details.home_island = "Vava'u"
+  draft.committee.officers = [
+    officer("E. Tait", "Chair", "Vava'u"),
+    officer("E.Tait", "Treasurer", "Vava\u{2bd}u"),
+  ]
+  is_saved = each(true, false)
+  tab = if is_saved { open_draft(draft, "Officers") } else { open_tab("/") }
+  if not is_saved { open_file(tab, json.encode(draft)) }
+  expect tab.texts(css(".findings h3")) == ["Two officers are called E.Tait"]
+
+  tab.click("Change E.Tait")
+  tab.type("Name", "Bo")
+  tab.click("Save")
+  tab.click("Mandate")
+  expect tab.texts(css(".band .groups li")) == ["E. Tait + Bo"]
+  expect tab.texts(css(".signatories td:nth-child(3)")) == ["Vava'u", "Vava'u"]
+  expect tab.texts(css(".summary .badge")) == ["Ready for the branch"]
+}
