@@ -29,3 +29,17 @@ test "names that a saved draft can't have together can't be entered together" (
     if is_same_saved_name(one, spelling) { expect is_same_name(one, spelling) }
   }
 }
+
+test "every letter is the same in either case" {
+  for code in 0..0x20000 {
+    letter = "{Char.of(code) else continue}"
+    for other in [unicode.upper(letter), unicode.lower(letter)] {
+      if other != letter {
+        expect (letter, is_same_name(letter, other)) == (letter, true)
+      }
+    }
+  }
+
+  // Turkish pairs the dotted letters with each other, and the dotless ones.
+  expect is_same_name("İPEK IŞIK", "ipek ışık")
+}

@@ -110,8 +110,24 @@ test "nobody can be entered again with a curled apostrophe" {
 const letters: List<List<Text>> = [
   ["a", "A", "a\u{ad}", "\u{200e}a"],
   ["\u{101}", "a\u{304}", "\u{100}"],
-  [" ", "  ", "\u{a0}", "\u{202f}"],
-  ["'", "\u{2019}", "\u{2018}", "\u{2bb}", "\u{2bc}", "`", "\u{b4}", "\u{2032}"],
+  [" ", "  ", "\u{a0}", "\u{202f}", ""],
+  [
+    "'",
+    "\u{2019}",
+    "\u{2018}",
+    "\u{2bb}",
+    "\u{2bc}",
+    "`",
+    "\u{b4}",
+    "\u{2032}",
+    "\u{2bd}",
+    "\u{201b}",
+    "\u{2bf}",
+    "\u{2be}",
+    "\u{2b9}",
+    "\u{a78c}",
+    "\u{ff07}",
+  ],
   ["-", "\u{2010}", "\u{2011}", "\u{2012}", "\u{2013}", "\u{2014}", "\u{2212}"],
 ]
 
