@@ -1,23 +1,29 @@
 // The names of people, islands and offices, as someone types them.
 import unicode
 
-// Case and spacing make no difference to a name, and nor do characters that can't be seen, or the
+// Case and spaces count for nothing in a name, and nor do characters that can't be seen, or the
 // shape of an apostrophe or a hyphen.
 pub fn is_same_name(one: Str, other: Str) -> Bool { key_of(one) == key_of(other) }
 
 pub fn has_same_name(names: [Text], name: Str) -> Bool { names.any(it => is_same_name(it, name)) }
 
 fn key_of(name: Str) -> Text {
-  visible = tidy(unicode.split_where(name, unicode.is_default_ignorable).join(""))
+  visible = unicode.split_where(name, unicode.is_default_ignorable).join("")
   var key = ""
-  for mark in unicode.name_key(visible).chars { key.push_char(plain(mark)) }
+  for mark in caseless(unicode.words(visible).join("")).chars { key.push_char(plain(mark)) }
   key
+}
+
+// I is the capital of both i and the Turkish ı, and İ is that of i, so all four are one letter.
+fn caseless(text: Str) -> Text {
+  unicode.name_key(text.replace("ı", "i")).replace("i\u{307}", "i")
 }
 
 // The ʻokina of Pacific names is among the apostrophes, since it's usually typed as one.
 fn plain(mark: Char) -> Char {
   match mark {
     '‘' | '’' | 'ʻ' | 'ʼ' | '`' | '´' | '′' => '\''
+    '\u{2bd}' | '\u{201b}' | '\u{2bf}' | '\u{2be}' | '\u{2b9}' | '\u{a78c}' | '\u{ff07}' => '\''
     '\u{2010}'..='\u{2014}' | '\u{2212}' => '-'
     else => mark
   }
