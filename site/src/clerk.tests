@@ -2,7 +2,7 @@
 // minutes are generated, and a slow model that shares no code with the rules works out their
 // meaning.
 import test_tabs { BrowserTab, css }
-import ./helpers { open_draft }
+import ./helpers { open_draft, remove_officer }
 import ./rules/amounts { Limits }
 import ./rules/committee { Committee, Officer, Tie }
 import ./rules/draft { Details, Draft, Instruction }
@@ -109,10 +109,14 @@ fn Minutes.clause_for(self, amount: Int) -> Clause {
   @clauses[at]
 }
 
-fn Minutes.stands_aside(self, clause: Clause, payee: Int, person: Int) -> Bool {
-  connected = everyone.filter(
-    it => it == payee or (payee >= names.size and @firms[payee - names.size].any(one => one == it))
-  )
+// An officer who has `gone` is connected to nobody, though their relatives stay one family.
+fn Minutes.stands_aside(self, clause: Clause, payee: Int, person: Int, gone: Int? = none) -> Bool {
+  connected = everyone
+    .filter(it => gone != it)
+    .filter(
+      it => it == payee
+        or (payee >= names.size and @firms[payee - names.size].any(one => one == it))
+    )
   match clause.aside {
     :nobody => false
     :connected => connected.has(person)
@@ -450,4 +454,29 @@ fn payees_named(tab: BrowserTab, list: Str, number: Int, kind: Str) -> List<List
   }
 
   found
+}
+
+fn Minutes.stops_standing_aside(self, payee: Int, person: Int, gone: Int) -> Bool {
+  person != gone and @clauses.any(clause => {
+    @stands_aside(clause, payee, person) and not @stands_aside(clause, payee, person, gone: gone)
+  })
+}
+
+test "a removal's message names just who stops standing aside, and for whom" (
+  minutes: Minutes,
+  gone: Person,
+) {
+  set_time_limit(120s)
+  tab = open_draft(minutes.draft(), "Officers")
+  remove_officer(tab, names[gone])
+  said = tab.texts(css(".toast")).first_where(it => it.contains(" aside for ")) else ""
+  (officers, payees) = said.cut('.').0.cut_text(" aside for ")
+  for person in everyone {
+    for payee in minutes.payees() {
+      is_named = officers.contains(names[person]) and (payees else "").contains(payee_names[payee])
+      expect is_named == minutes.stops_standing_aside(payee, person, gone)
+    }
+  }
+
+  expect said.is_empty() or everyone.any(person => minutes.stops_standing_aside(gone, person, gone))
 }
