@@ -1,4 +1,5 @@
 // Explains each blocker and warning to the secretary.
+import ./rules/lapses { Lapse }
 import ./rules/mandate { Blocker }
 import ./rules/names { capitalized }
 import ./rules/payee_warnings { Concern, bands_for }
@@ -222,6 +223,15 @@ fn some_groups(review: Review, groups: [Group]) -> Text {
     .map(it => words.signers(review, it.signers))
   if groups.size > named.size { named.push("{groups.size - named.size} other groups") }
   named.join(", or ") + if named.size > 1 { "," } else { "" }
+}
+
+// `before` is the review from before the officer was `removed`.
+pub fn for_lapse(before: Review, removed: Str, lapse: Lapse) -> Text {
+  officers = words.names(before, lapse.officers)
+  stand = if lapse.officers.size == 1 { "stands" } else { "stand" }
+  "{officers} no longer {stand} aside for {words.payees(before, lapse.payees)}. "
+    + "Connecting {officers} to {words.payees(before, lapse.payees, last_link: "and")} keeps them standing aside. "
+    + "For that, add {words.person(before.draft.committee, removed)} as a payee."
 }
 
 // What a repair's button says.

@@ -86,9 +86,9 @@ pub fn names(review: Review, people: [Int], last_link: Str = "and") -> Text {
   series(people.map(place => officer(review, place)), last_link: last_link)
 }
 
-// Any of the payees at these positions, as in "Ana Leask or Sea Spray".
-pub fn payees(review: Review, places: [Int]) -> Text {
-  series(places.map(place => isolated(review.payees[place].name)), last_link: "or")
+// The payees at these positions, as in "Ana Leask or Sea Spray".
+pub fn payees(review: Review, places: [Int], last_link: Str = "or") -> Text {
+  series(places.map(place => isolated(review.payees[place].name)), last_link: last_link)
 }
 
 // People who sign together, as in "Ana Leask + Bo Tait".

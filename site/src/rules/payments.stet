@@ -114,7 +114,7 @@ pub fn terms_for(roster: [Member], band: Band, payee: Payee) -> Terms {
   Terms { aside, uses_stand_in: false, groups: left }
 }
 
-fn standing_aside(roster: [Member], rule: Rule, payee: Payee) -> List<Int> {
+pub fn standing_aside(roster: [Member], rule: Rule, payee: Payee) -> List<Int> {
   claim every place: Int {
     result.has(place) == stands_aside(roster, rule, payee, place)
   }

@@ -3,8 +3,10 @@ import text_search
 import widgets/combobox { Combobox, MultiSelect, Option }
 import widgets/dialog { AlertDialog }
 import widgets/toasts
+import ../findings
 import ../form
 import ../rules/committee { max_officers }
+import ../rules/lapses { find_lapse }
 import ../rules/names { has_same_name, is_same_name }
 import ../rules/officers { Entry, Refusal, remove_officer, save_officer }
 import ../words
@@ -32,14 +34,19 @@ pub view OfficerDialog(first: Entry, on.close) {
   }
 
   fn remove() {
-    before = copy form.draft.details.home_island
+    before = copy form.review
     form.change((edit draft) => remove_officer(edit draft, first.id))
     toasts.show("Removed {words.isolated(first.name)}. Undo will bring them back.")
     home = form.draft.details.home_island
-    if home != before {
+    if home != before.draft.details.home_island {
       toasts.show(
         "The home island has been filled in as {words.isolated(home)}, so that it doesn't move."
       )
+    }
+
+    lapse = find_lapse(before, form.review.roster)
+    if not lapse.officers.is_empty() {
+      toasts.show(findings.for_lapse(before, first.id, lapse), kind: :warning, duration: 0s)
     }
 
     on.close()
