@@ -1,0 +1,65 @@
+// Looking at another tab changes nothing that's being typed. A page test's `hide` leaves the focus
+// where it is, so site/test/switching.mjs tries a real switch too.
+import test_tabs { BrowserTab, css }
+import ./helpers { five_officers, in_card, open_draft, saved_draft, two_bands }
+import ./rules/draft { Draft }
+
+with test_tabs
+
+fn look_away(tab: BrowserTab) {
+  tab.hide()
+  tab.show()
+}
+
+// Adds to what's in the field that has the focus.
+fn go_on(tab: BrowserTab, keys: Str) {
+  for key in keys.chars {
+    tab.press(if key == ' ' { "space" } else { "{key}" })
+  }
+}
+
+test "a space that's typed before a look at another tab is still there after it" {
+  var draft = five_officers()
+  draft.details.home_island = ""
+  for edit officer in draft.committee.officers { officer.island = "Selkie Holm" }
+  tab = open_draft(draft, "Officers")
+  tab.type("Cooperative", "Yasawa ")
+  tab.hide()
+  expect saved_draft(tab).details.cooperative == "Yasawa"
+  tab.show()
+  go_on(tab, "Fishers")
+  for (field, start, rest) in [
+    ("Home island", "Selkie ", "Holm"), ("Account number", "12 ", "34"),
+  ] {
+    tab.type(field, start)
+    look_away(tab)
+    go_on(tab, rest)
+  }
+
+  tab.click("Mandate")
+  expect tab.texts(css(".document > header :is(h2, dd)")).filter(it => it != "")
+    == ["Yasawa Fishers", "12 34"]
+  expect tab.texts(css(".summary .badge")) == ["Ready for the branch"]
+}
+
+fn split_at_500() -> Draft {
+  var draft = five_officers()
+  draft.instructions = two_bands([:anyone, :anyone], 500, [:anyone, :anyone]).instructions
+  draft.instructions[1].limits.start = :from
+  draft.instructions[1].limits.low = 501
+  draft
+}
+
+test "a limit is finished after a look at another tab, and is only refused if it's left unfinished" {
+  (start, rest, limit, complaints) =
+    each(("1500", "0", 15_000, 0), ("1,", "500", 1_500, 0), ("1,", "", 500, 1))
+  tab = open_draft(split_at_500(), "Instructions")
+  tab.type(in_card(1, "Upper limit"), start)
+  look_away(tab)
+  expect tab.count(css(".toast")) == 0
+  go_on(tab, rest)
+  tab.press("tab")
+  expect saved_draft(tab).instructions[0].limits.high == limit
+  expect tab.value(in_card(1, "Upper limit")) == limit.with_commas()
+  expect tab.count(css(".toast"), showing: "wasn't entered") == complaints
+}
