@@ -1,7 +1,8 @@
 // Looking at another tab changes nothing that's being typed. A page test's `hide` leaves the focus
 // where it is, so site/test/switching.mjs tries a real switch too.
-import test_tabs { BrowserTab, css }
-import ./helpers { five_officers, in_card, open_draft, saved_draft, two_bands }
+import json
+import test_tabs { BrowserTab, css, open_tab }
+import ./helpers { each_match, five_officers, in_card, open_draft, saved_draft, two_bands }
 import ./rules/draft { Draft }
 
 with test_tabs
@@ -62,4 +63,61 @@ test "a limit is finished after a look at another tab, and is only refused if it
   expect saved_draft(tab).instructions[0].limits.high == limit
   expect tab.value(in_card(1, "Upper limit")) == limit.with_commas()
   expect tab.count(css(".toast"), showing: "wasn't entered") == complaints
+}
+
+// Among them they make amounts, halves of amounts, and new spellings of both islands.
+const bursts: List<Text> = ["1", "500", ",", " ", "NAVITI", "waya"]
+
+type Burst = Int where 0 <= it <= 5
+type Keys = more(Burst) | instead(Burst) | backspace
+type Typing = List<Keys> where 1 <= it.size <= 4
+type Ending = tab | enter | close
+
+fn open_in(browser: Str, step: Str) -> BrowserTab {
+  var draft = split_at_500()
+  draft.committee.officers[1].island = "Waya"
+  tab = open_tab("/", browser: browser)
+  tab.store(:local, "mandate", json.encode(draft))
+  tab.click(step)
+  tab
+}
+
+test "in any field, the same keys enter the same thing with and without looks at another tab" (
+  is_limit: Bool,
+  which: u8,
+  typing: Typing,
+  ending: Ending,
+) {
+  set_time_limit(120s)
+  step = if is_limit { "Instructions" } else { "Officers" }
+  (steady, restless) = (open_in("steady", step), open_in("restless", step))
+  fields = each_match(steady, ".pages", "input:not([type=checkbox])")
+  field = fields[which % fields.size]
+  for keys in typing {
+    for tab in [steady, restless] {
+      match keys {
+        :more(burst) => {
+          tab.press_in(field, "end")
+          go_on(tab, bursts[burst])
+        }
+        :instead(burst) => tab.type(field, bursts[burst])
+        :backspace => for key in ["end", "backspace"] { tab.press_in(field, key) }
+      }
+    }
+
+    look_away(restless)
+    expect restless.screen() == steady.screen()
+  }
+
+  for tab in [steady, restless] {
+    if ending == :close { tab.close() } else { tab.press(ending.name) }
+  }
+
+  if ending != :close { expect restless.screen() == steady.screen() }
+  expect saved_draft(open_tab("/", browser: "restless"))
+    == saved_draft(open_tab("/", browser: "steady"))
+  if ending != :close and steady.is_enabled("Undo") {
+    for tab in [steady, restless] { tab.click("Undo") }
+    expect saved_draft(restless) == saved_draft(steady) and restless.is_disabled("Undo")
+  }
 }

@@ -2,7 +2,7 @@
 // Reads the built page from left to right, by where Chromium draws each letter. A page test sees
 // the order that text is stored in, which needn't be that one if a name runs from right to left.
 import assert from "node:assert/strict";
-import { click, inPage, open, run, send } from "./support/chromium.mjs";
+import { click, inPage, nextFrame, open, press, run, send, type } from "./support/chromium.mjs";
 
 // Each run of text under the selector, from left to right, without its spaces.
 const drawn = (selector) => inPage((selector) => {
@@ -125,24 +125,11 @@ function draftWith(name, isFaulty) {
   };
 }
 
-const press = (selector) => inPage((selector) => {
-  const found = document.querySelector(selector);
-  found?.click();
-  return found !== null;
-}, selector);
-
-async function type(selector, text) {
-  await inPage((selector) => !document.querySelector(selector).focus(), selector);
-  await inPage(() => !document.activeElement.select());
-  await send("Input.insertText", { text });
-}
-
 // All that's drawn in each part of the form, in its dialogs and messages, and on paper.
 async function tour(name) {
   const seen = [];
   async function look() {
-    const expression = "new Promise(requestAnimationFrame)";
-    await send("Runtime.evaluate", { expression, awaitPromise: true });
+    await nextFrame();
     seen.push(...await drawn("body"));
   }
 

@@ -63,6 +63,24 @@ export const click = (label) => inPage((label) => {
   return button !== undefined;
 }, label);
 
+export const press = (selector) => inPage((selector) => {
+  const found = document.querySelector(selector);
+  found?.click();
+  return found !== null;
+}, selector);
+
+// Types over what's in a field.
+export async function type(selector, text) {
+  await inPage((selector) => !document.querySelector(selector).focus(), selector);
+  await inPage(() => !document.activeElement.select());
+  await send("Input.insertText", { text });
+}
+
+export async function nextFrame() {
+  const expression = "new Promise(requestAnimationFrame)";
+  await send("Runtime.evaluate", { expression, awaitPromise: true });
+}
+
 export async function open(draft) {
   await inPage(
     (text) => window.isOld = !localStorage.setItem("mandate", text),
