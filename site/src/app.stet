@@ -1,4 +1,5 @@
 // A bank form that turns a cooperative's signing instructions into the groups who can sign.
+import browser
 import icons { Icon }
 import widgets/dialog
 import widgets/shortcuts { Command }
@@ -10,6 +11,7 @@ import ./views/findings_panel { FindingsPanel, Status }
 import ./views/finishing { Finishing }
 import ./views/instructions { Instructions }
 import ./views/people { People }
+import ./views/text_field { keep_switches_from_fields }
 import ./views/toolbar { Toolbar, UnreadableNotice, Welcome }
 import ./views/trial { Trial }
 
@@ -33,7 +35,7 @@ view Page() {
     }
   }
 
-  <div on.keydown={press(event)}>
+  <div on.keydown={press(event)} on.mount={keep_switches_from_fields(element)}>
     <Masthead/>
     <Steps/>
     <main class="desk">

@@ -2,7 +2,7 @@
 // where it is, so site/test/switching.mjs tries a real switch too.
 import json
 import test_tabs { BrowserTab, css, open_tab }
-import ./helpers { each_match, five_officers, in_card, open_draft, saved_draft, two_bands }
+import ./helpers { each_match, fill, five_officers, in_card, open_draft, saved_draft, two_bands }
 import ./rules/draft { Draft }
 
 with test_tabs
@@ -120,4 +120,35 @@ test "in any field, the same keys enter the same thing with and without looks at
     for tab in [steady, restless] { tab.click("Undo") }
     expect saved_draft(restless) == saved_draft(steady) and restless.is_disabled("Undo")
   }
+}
+
+test "typing that's saved unfinished gives way to what's typed after it" {
+  tab = open_draft(split_at_500(), "Instructions")
+  tab.type(in_card(1, "Upper limit"), "300")
+  tab.hide()
+  expect saved_draft(tab).instructions[0].limits.high == 300
+  tab.show()
+  go_on(tab, ",")
+  if each(true, false) { tab.hide() } else { tab.press("enter") }
+  expect saved_draft(tab) == split_at_500()
+}
+
+test "unfinished typing erases nothing that another tab of the form does meanwhile" {
+  (first, second) = (open_draft(split_at_500(), "Officers"), open_tab("/"))
+  first.type("Cooperative", "Reef ")
+  first.hide()
+  fill(second, "Cooperative", "Lau Fishers")
+  fill(second, "Bank", "Harbour Savings")
+  comes_back = each(true, false)
+  if comes_back {
+    first.show()
+    go_on(first, "Fishers")
+    first.press("enter")
+  } else {
+    first.close()
+  }
+
+  details = saved_draft(second).details
+  expect details.bank == "Harbour Savings"
+  expect details.cooperative == if comes_back { "Reef Fishers" } else { "Lau Fishers" }
 }

@@ -4,16 +4,19 @@
 import assert from "node:assert/strict";
 import { click, inPage, nextFrame, open, press, run, send, type } from "./support/chromium.mjs";
 
+// No field is left to its default, so this is the same once the form has saved it.
 const draft = {
-  details: { cooperative: "Two Boats", home_island: "Naviti" },
+  details: { cooperative: "Yasawa", bank: "", account: "", currency: "$", home_island: "Naviti" },
   committee: {
     officers: ["Ana", "Bo"].map((name) => ({ id: name, name, island: "Naviti", offices: [] })),
+    ties: [],
   },
   instructions: [{
     id: "small",
     limits: { start: "from", low: 1, end: "up_to", high: 500 },
-    rule: { ways: [{ seats: ["anyone", "anyone"] }], bars_relatives: false },
+    rule: { ways: [{ seats: ["anyone", "anyone"] }], bars_relatives: false, aside: "nobody" },
   }],
+  payees: [],
 };
 
 // Each has a way to reach it, and a selector for its fields.
@@ -26,7 +29,9 @@ const places = {
 };
 
 // What's typed before the switch and after it, and the key that ends it.
-const typings = [["Ice ", "plant", "Tab"], ["1,", "500", "Enter"], ["15", "x", "Tab"], ["15", "", "Enter"]];
+const typings = [
+  ["Ice ", "plant", "Tab"], ["1,", "500", "Enter"], ["15", "x", "Tab"], ["15", "", "Enter"],
+];
 
 const saved = () => inPage(() => localStorage.getItem("mandate"));
 
@@ -86,7 +91,7 @@ await run(async () => {
   }
 
   await open(draft);
-  await type("#cooperative", "Yasawa ");
-  assert.equal(JSON.parse(await lookAway()).details.cooperative, "Yasawa");
+  await type("#cooperative", "Reef ");
+  assert.equal(JSON.parse(await lookAway()).details.cooperative, "Reef");
   console.log("What has been typed is saved meanwhile");
 });

@@ -9,14 +9,11 @@ import ./text_field { TextField }
 pub view AmountField(label: Str, amount: Int, on.set: Limit) {
   live currency = form.draft.details.currency
 
-  fn enter(typed: Str) {
-    match words.read_amount(@currency, typed) {
-      some(read) => on.set(read)
-      none => toasts.show(
-        "“{typed}” wasn't entered. Use a whole amount of up to 12 figures, such as 2,500.",
-        kind: :error,
-      )
-    }
+  fn refuse(typed: Str) {
+    toasts.show(
+      "“{typed}” wasn't entered. Use a whole amount of up to 12 figures, such as 2,500.",
+      kind: :error,
+    )
   }
 
   <span class="input amount">
@@ -26,7 +23,8 @@ pub view AmountField(label: Str, amount: Int, on.set: Limit) {
       inputmode="numeric"
       autocomplete="off"
       text={amount.with_commas()}
-      on.set={enter(value)}
+      on.set={if words.read_amount(@currency, value) is some(read) { on.set(read) }}
+      on.finish={if words.read_amount(@currency, value) is none { refuse(value) }}
     />
   </span>
 }
