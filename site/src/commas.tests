@@ -1,8 +1,8 @@
 // A name with a comma in it reads as one name, in every list of officers or payees.
 import test_tabs { BrowserTab, css }
 import ./helpers {
-  chair, five_officers, member, open_draft, remove_officer, secretary, treasurer, try_payment,
-  two_bands,
+  chair, five_officers, member, naviti, open_draft, remove_officer, secretary, treasurer,
+  try_payment, two_bands,
 }
 import ./rules/committee { Name, Tie }
 import ./rules/draft { Draft }
@@ -109,4 +109,14 @@ test "wherever the form lists officers or payees, it has semicolons just if a na
   tab.click("Officers")
   remove_officer(tab, names[3])
   expect_all_are_parted(tab)
+}
+
+test "a comma in an island or an office leaves a list as it was" {
+  var draft = naviti([[treasurer, :office("Secretary, Women's Committee")]])
+  draft.committee.officers[2].offices = ["Secretary, Women's Committee"]
+  draft.committee.officers[2].island = "Yell, North"
+  tab = open_draft(draft, "Officers")
+  expect tab.has_text(css(".warnings p"), "needs Bo from Waya and Cal from Yell, North.")
+  expect try_payment(tab, "100", ["Bo", "Cal"])[1]
+    == "Signed by Bo as Treasurer and Cal as Secretary, Women's Committee."
 }

@@ -184,7 +184,7 @@ fn crossing(review: Review, band: Band) -> Finding {
   needed = if away.is_empty() {
     "someone from another island"
   } else {
-    words.series(away.map(it => "{words.isolated(it.name)} from {words.isolated(it.island)}"))
+    words.series(away.map(it => "{words.isolated(it.name)} from {words.isolated(it.island)}"), semicolons: words.needs_semicolons(away.map(it => Text(it.name))))
   }
 
   Finding {
@@ -217,12 +217,13 @@ fn amounts(review: Review, band: Band) -> Text {
   words.span(review.draft.details.currency, band.span)
 }
 
-// Names a few of the groups, and counts the rest.
+// Names a few of the groups, and counts the rest. Groups of one are just a list of officers.
 fn some_groups(review: Review, groups: [Group]) -> Text {
-  var named = groups.first_items(if groups.size > 3 { 2 } else { 3 })
-    .map(it => words.signers(review, it.signers))
+  few = groups.first_items(if groups.size > 3 { 2 } else { 3 })
+  var named = few.map(it => words.signers(review, it.signers))
+  semicolons = few.all(it => it.signers.size == 1) and words.needs_semicolons(named)
   if groups.size > named.size { named.push("{groups.size - named.size} other groups") }
-  named.join(", or ") + if named.size > 1 { "," } else { "" }
+  named.join(if semicolons { "; or " } else { ", or " }) + if named.size > 1 { "," } else { "" }
 }
 
 // `before` is the review from before the officer was `removed`.

@@ -59,7 +59,8 @@ fn acceptance(review: Review, group: Group, people: [Int]) -> Text {
   })
 
   spare = people.filter(person => not group.signers.has(person))
-  text = "Signed by {words.series(roles)}."
+  semicolons = words.needs_semicolons(group.signers.map(place => words.officer(review, place)))
+  text = "Signed by {words.series(roles, semicolons: semicolons)}."
   if spare.is_empty() {
     text
   } else {

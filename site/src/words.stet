@@ -76,19 +76,39 @@ fn steers(mark: Char) -> Bool {
 
 pub fn officer(review: Review, place: Int) -> Text { isolated(review.officer(place).name) }
 
-// Gives "A", "A and B" or "A, B and C".
-pub fn series(items: [Text], last_link: Str = "and") -> Text {
-  if items.size < 2 { return items.join("") }
-  "{items[..items.size - 1].join(", ")} {last_link} {items[items.size - 1]}"
+// Gives "A", "A and B" or "A, B and C", or with semicolons, "A; B; and C".
+pub fn series(items: [Text], last_link: Str = "and", semicolons: Bool = false) -> Text {
+  List
+    .filled_by(items.size, at => link_before(at, items.size, last_link, semicolons) + items[at])
+    .join("")
+}
+
+pub fn link_before(at: Int, count: Int, last_link: Str, semicolons: Bool) -> Text {
+  if at == 0 { return "" }
+  if at < count - 1 {
+    return if semicolons { "; " } else { ", " }
+  }
+
+  if semicolons { "; {last_link} " } else { " {last_link} " }
+}
+
+// A list of officers or payees needs semicolons if one of their names has a comma, which may be an
+// Arabic or an East Asian one.
+pub fn needs_semicolons(listed: [Text]) -> Bool {
+  listed.any(name => [",", "،", "，", "、"].any(comma => name.contains(comma)))
+}
+
+pub fn name_list(listed: [Text], last_link: Str = "and") -> Text {
+  series(listed, last_link: last_link, semicolons: needs_semicolons(listed))
 }
 
 pub fn names(review: Review, people: [Int], last_link: Str = "and") -> Text {
-  series(people.map(place => officer(review, place)), last_link: last_link)
+  name_list(people.map(place => officer(review, place)), last_link: last_link)
 }
 
 // The payees at these positions, as in "Ana Leask or Sea Spray".
 pub fn payees(review: Review, places: [Int], last_link: Str = "or") -> Text {
-  series(places.map(place => isolated(review.payees[place].name)), last_link: last_link)
+  name_list(places.map(place => isolated(review.payees[place].name)), last_link: last_link)
 }
 
 // People who sign together, as in "Ana Leask + Bo Tait".

@@ -18,6 +18,9 @@ test "a name that runs from left to right is drawn with nothing added" {
   for name in ["", "Sione ʻAkau", "Σοφία", "山田 太郎"] { expect isolated(name) == name }
 }
 
+expect name_list(["Reid, Callum"]) == "Reid, Callum"
+expect name_list(["山田、太郎", "Bo"], last_link: "or") == "山田、太郎; or Bo"
+
 test "an amount may have its sign and its thousands marked" {
   for typed in ["12500", "12,500", " £12 500 ", "12\u{202f}500"] {
     expect read_amount("£", typed) == 12_500

@@ -50,11 +50,11 @@ fn these_groups(listing: Listing) -> Text {
 
 // Each name is in bold by itself, since a firm's may have a comma or an "or" in it.
 view Payees(review: Review, places: List<Int>) {
-  for at, place in places key at {
-    payee = review.payees.get(place) else continue
-    if at > 0 {
-      {if at == places.size - 1 { " or " } else { ", " }}
-    }
-    <strong>{words.isolated(payee.name)}</strong>
+  live names = places.filter_map(place => review.payees.get(place).map(it => Text(it.name)))
+  live semicolons = words.needs_semicolons(@names)
+
+  for at, name in @names key at {
+    {words.link_before(at, @names.size, "or", @semicolons)}
+    <strong>{words.isolated(name)}</strong>
   }
 }

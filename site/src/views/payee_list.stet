@@ -49,7 +49,7 @@ view PayeeRow(payee: Payee, on.open) {
       if @connected.is_empty() {
         <small class="danger">"Connected to no officer"</small>
       } else {
-        <small>"Connected to {words.series(@connected)}"</small>
+        <small>"Connected to {words.name_list(@connected)}"</small>
       }
     </div>
     <button class="ghost small" aria-label="Change {payee.name}" on.click={on.open()}>
