@@ -6,6 +6,7 @@ import ./helpers {
   treasurer,
 }
 import ./rules/committee { Name }
+import ./rules/payees { Payee }
 
 with test_tabs
 
@@ -69,4 +70,39 @@ test "an earlier draft that has one person twice opens, and is finished once one
   expect tab.texts(css(".band .groups li")) == ["E. Tait + Bo"]
   expect tab.texts(css(".signatories td:nth-child(3)")) == ["Vava'u", "Vava'u"]
   expect tab.texts(css(".summary .badge")) == ["Ready for the branch"]
+}
+
+const why_not = "The mandate uses “Anyone else” for every payee that it doesn't name"
+
+test "no payee or officer can be called Anyone else" {
+  tab = open_draft(five_officers(), "Officers")
+  add_payee(tab, "Anyone else", ["Cal"])
+  expect_refused(tab, why_not)
+  add_officer(tab, "anyone  ELSE", "Naviti", "Manager")
+  expect_refused(tab, why_not)
+  tab.click("Change Cal")
+  tab.type("Name", "anyone  ELSE")
+  tab.click("Save")
+  expect_refused(tab, why_not)
+}
+
+test "a file with a payee or an officer called Anyone else opens, and that's the one thing to mend" {
+  (name, link) = each(("Anyone else", "See the payees"), ("AnyoneElse", "See the officers"))
+  var draft = five_officers(aside: :connected)
+  if link == "See the payees" {
+    draft.payees = [Payee { id: "shop", name: Name(name), connections: ["Cal", "Dee"] }]
+  } else {
+    draft.committee.officers[2].name = Name(name)
+  }
+
+  tab = open_tab("/")
+  open_file(tab, json.encode(draft))
+  tab.click("Mandate")
+  expect tab.count(css(".document")) == 0 and tab.count(css(".blockers li")) == 1
+  expect tab.has_text(css(".blockers h3"), "can't be called {name}")
+  tab.click(link)
+  tab.click("Change {name}")
+  tab.type("Name", "Reef Store")
+  tab.click("Save")
+  expect tab.is_visible("Ready for the branch")
 }
