@@ -289,6 +289,9 @@ pub proof fn nobody_is_listed_twice(mandate: Mandate) {
       not is_same_name(mandate.review.payees[earlier].name, payee.name)
     }
   }
+
+  // The worked examples name everyone who isn't among the payees, too.
+  claim every payee in mandate.review.payees { not is_same_name(payee.name, anyone_else.name) }
 }
 
 // The mandate prints each way of signing, and a clerk could pay on one that names someone who has
