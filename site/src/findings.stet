@@ -3,7 +3,7 @@ import ./rules/lapses { Lapse }
 import ./rules/mandate { Blocker }
 import ./rules/names { capitalized }
 import ./rules/payee_warnings { Concern, bands_for }
-import ./rules/payments { unpayable }
+import ./rules/payments { anyone_else, unpayable }
 import ./rules/repairs { Repair }
 import ./rules/review { Band, Review }
 import ./rules/signing { Group, Rule, Way, may_fill }
@@ -15,6 +15,8 @@ import ./rules/warnings {
 import ./words
 
 pub data Finding { title: Text, detail: Text }
+
+pub const why_reserved = "The mandate uses “{anyone_else.name}” for every payee that it doesn't name, so the branch couldn't tell who was meant. Use another name."
 
 pub fn for_blocker(review: Review, blocker: Blocker) -> Finding {
   currency = review.draft.details.currency
@@ -58,6 +60,10 @@ pub fn for_blocker(review: Review, blocker: Blocker) -> Finding {
     :namesake(at) => Finding {
       title: "Two officers are called {words.officer(review, at)}",
       detail: "If they're one person, who could then sign twice, remove one entry and give the other all their offices. If not, add something that tells them apart.",
+    }
+    :reserved_name(at) => Finding {
+      title: "{if at < review.roster.size { "An officer" } else { "A payee" }} can't be called {words.payees(review, [at])}",
+      detail: why_reserved,
     }
     :no_name => Finding {
       title: "The cooperative has no name",

@@ -26,14 +26,14 @@ test "a space that's added or left out doesn't make another officer" {
   (first, second) =
     each(("E. Tait", "E.Tait"), ("Mary-Ann Tait", "Mary - Ann Tait"), ("山田 太郎", "山田太郎"))
   tab = open_with_chair(Name(first))
-  add_officer(tab, second, "Naviti", "Treasurer")
+  add_officer(tab, second, "Naviti", "Treasurer,")
   expect_refused(tab, "{first} is already an officer.")
 }
 
 test "nor does a mark that's written for an apostrophe" {
   tab = open_with_chair("Sione 'Akau")
   for mark in "\u{2bd}\u{201b}\u{2bf}\u{2be}\u{2b9}\u{a78c}\u{ff07}".chars {
-    add_officer(tab, "Sione {mark}Akau", "Naviti", "Treasurer")
+    add_officer(tab, "Sione {mark}Akau", "Naviti", "Treasurer,")
     expect_refused(tab, "Sione 'Akau is already an officer.")
   }
 }
@@ -47,7 +47,7 @@ test "a space that's left out doesn't make another payee" {
 
 test "names that are merely alike are still taken" {
   tab = open_with_chair("E. Tait")
-  for name in ["E Tait", "Erlend Tait"] { add_officer(tab, name, "Naviti", "Treasurer") }
+  for name in ["E Tait", "Erlend Tait"] { add_officer(tab, name, "Naviti", "Treasurer,") }
   expect tab.texts(css(".island strong")) == ["E. Tait", "E Tait", "Erlend Tait"]
 }
 
@@ -78,7 +78,7 @@ test "no payee or officer can be called Anyone else" {
   tab = open_draft(five_officers(), "Officers")
   add_payee(tab, "Anyone else", ["Cal"])
   expect_refused(tab, why_not)
-  add_officer(tab, "anyone  ELSE", "Naviti", "Manager")
+  add_officer(tab, "anyone  ELSE", "Naviti", "Manager,")
   expect_refused(tab, why_not)
   tab.click("Change Cal")
   tab.type("Name", "anyone  ELSE")

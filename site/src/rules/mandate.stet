@@ -4,7 +4,7 @@ import ./amounts { Span, Stretch, is_true_of }
 import ./committee { Committee }
 import ./names { are_told_apart, is_same_name }
 import ./payees { Payee }
-import ./payments { anyone_else, is_payable, is_valid_for, the_ways_decide, unpayable }
+import ./payments { anyone_else, is_payable, is_reserved, is_valid_for, the_ways_decide, unpayable }
 import ./review { Band, Review, is_worked_out }
 import ./signing { Group, Way, is_valid }
 
@@ -18,6 +18,7 @@ pub type Blocker =
   | unpayable(band: Int)       // It can be signed, but not for some of the payees.
   | unconnected(payee: Int)
   | namesake(payee: Int)  // An earlier payee, who may be an officer, has this one's name.
+  | reserved_name(payee: Int)
   | no_name
 
 pub spec fn is_complete(review: Review) -> Bool {
@@ -27,6 +28,7 @@ pub spec fn is_complete(review: Review) -> Bool {
     and (every band in review.bands { not strands_a_payee(review, band) })
     and (every payee in review.payees { not payee.connections.is_empty() })
     and (every at in 0..review.payees.size { not is_namesake(review.payees, at) })
+    and (every payee in review.payees { are_told_apart(payee.name, anyone_else.name) })
     and not review.draft.details.cooperative.is_blank()
 }
 
@@ -44,6 +46,10 @@ pub spec fn strands_a_payee(review: Review, band: Band) -> Bool {
 pub spec fn is_namesake(payees: [Payee], at: Int) -> Bool {
   0 <= at < payees.size
     and any earlier in 0..at { not are_told_apart(payees[earlier].name, payees[at].name) }
+}
+
+pub spec fn has_reserved_name(payees: [Payee], at: Int) -> Bool {
+  0 <= at < payees.size and not are_told_apart(payees[at].name, anyone_else.name)
 }
 
 pub spec fn covers_each_amount_once(bands: [Band]) -> Bool {
@@ -75,6 +81,7 @@ pub spec fn is_true(review: Review, blocker: Blocker) -> Bool {
     :unpayable(at) => 0 <= at < bands.size and strands_a_payee(review, bands[at])
     :unconnected(at) => 0 <= at < review.payees.size and review.payees[at].connections.is_empty()
     :namesake(at) => is_namesake(review.payees, at)
+    :reserved_name(at) => has_reserved_name(review.payees, at)
     :no_name => review.draft.details.cooperative.is_blank()
   }
 }
@@ -105,6 +112,7 @@ pub fn find_blockers(review: Review) -> List<Blocker> {
   found.append(band_blockers(review.draft.committee, review.bands))
   found.append(payment_blockers(review))
   found.append(namesakes(review.payees))
+  found.append(reserved_names(review.payees))
   if review.draft.details.cooperative.is_blank() { found.push(:no_name) }
   found
 }
@@ -236,6 +244,20 @@ fn repeats_a_name(payees: [Payee], at: Int) -> Bool {
   }
 
   false
+}
+
+fn reserved_names(payees: [Payee]) -> List<Blocker> {
+  claim result.is_empty() == every payee in payees { are_told_apart(payee.name, anyone_else.name) }
+  claim every blocker: Blocker {
+    result.has(blocker) == (blocker is :reserved_name(at) and has_reserved_name(payees, at))
+  }
+
+  var found = List<Blocker>()
+  for at, payee in payees {
+    if is_reserved(payee.name) { found.push(:reserved_name(at)) }
+  }
+
+  found
 }
 
 pub type Mandate { pub readonly review: Review }

@@ -5,6 +5,7 @@ import ./names {
   Spellings, capitalized, distinct, has_same_name, is_same_name, respelled, retyped, tidy,
 }
 import ./payees { Payee }
+import ./payments { is_reserved }
 import ./spellings { are_alike, officers_are_alike, offices_in, with_one_spelling }
 
 part officers_proof
@@ -36,7 +37,7 @@ fn up_to_date(entered: Text, opened: [Text], now: [Text]) -> Text? {
   if current is none or opened.has(entered) { current } else { entered }
 }
 
-pub type Refusal = no_name | name_taken(Text) | name_of_payee(Text) | no_island | too_many
+pub type Refusal = no_name | reserved_name | name_taken(Text) | name_of_payee(Text) | no_island | too_many
 
 // Adds the officer, or replaces the one who has this id. If their own island or office was retyped,
 // its spelling is corrected everywhere.
@@ -87,6 +88,7 @@ fn enter_officer(edit draft: Draft, entry: Entry) {
 
   others = draft.committee.officers.filter(officer => officer.id != entry.id)
   name = Name.of(tidy(entry.name)) else fail Refusal.no_name
+  if is_reserved(name) { fail Refusal.reserved_name }
   if others.first_where(officer => is_same_name(officer.name, name)) is some(namesake) {
     fail Refusal.name_taken(namesake.name)
   }

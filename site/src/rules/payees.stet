@@ -3,6 +3,7 @@ import json { Json }
 import ./committee { Name, Officer }
 import ./draft { Draft }
 import ./names { is_same_name, tidy }
+import ./payments { is_reserved }
 
 // Besides the officers.
 pub const max_payees = 12
@@ -47,7 +48,7 @@ pub fn Entry.brought_up_to_date(self, opened: Entry, now: Payee) -> Entry {
   }
 }
 
-pub type Refusal = no_name | name_taken(Text) | no_connection | too_many
+pub type Refusal = no_name | reserved_name | name_taken(Text) | no_connection | too_many
 
 // Adds the payee, or replaces the one who has this id.
 pub fn save_payee(edit draft: Draft, entry: Entry) {
@@ -77,6 +78,7 @@ pub fn save_payee(edit draft: Draft, entry: Entry) {
   }
 
   name = Name.of(tidy(entry.name)) else fail Refusal.no_name
+  if is_reserved(name) { fail Refusal.reserved_name }
   if all_payees(draft).first_where(it => it.id != entry.id and is_same_name(it.name, name))
       is some(namesake) {
     fail Refusal.name_taken(namesake.name)

@@ -25,7 +25,7 @@ pub view Finishing() {
       <Icon name={icons.file_lock}/>
       <h2>"The mandate can't be finished yet"</h2>
       <p class="muted">
-        "It needs the cooperative's name, a different name for each officer and payee, exactly one instruction for every whole amount, and a group that can sign under each, whoever is paid. No instruction may name a former officer, and each payee has to be connected to an officer. "
+        "It needs the cooperative's name, a different name for each officer and payee, exactly one instruction for every whole amount, and a group that can sign under each, whoever is paid. Nobody may be called “Anyone else”, no instruction may name a former officer, and each payee has to be connected to an officer. "
         "It will appear here once you've dealt with everything under “To mend first”."
       </p>
     </section>

@@ -132,6 +132,7 @@ fn offer(title: Text, own: [Text], typed: Str) -> Option {
 fn explain(refusal: Refusal) -> Text {
   match refusal {
     :no_name => "Enter the officer's name."
+    :reserved_name => findings.why_reserved
     :name_taken(name) => "{words.isolated(name)} is already an officer. If this is the same person, add the office to their entry. If not, add something that tells them apart."
     :name_of_payee(name) => "{words.isolated(name)} is already a payee. If this is the same person, remove them from the payees first, since every officer is one. If not, add something that tells them apart."
     :no_island => "Enter the island that they live on."

@@ -1,6 +1,7 @@
 // The dialog in which a payee is added, changed or removed.
 import widgets/dialog { AlertDialog }
 import widgets/toasts
+import ../findings
 import ../form
 import ../rules/payees { Entry, Refusal, max_payees, save_payee }
 import ../words
@@ -78,6 +79,7 @@ pub view PayeeDialog(first: Entry, on.close) {
 fn explain(refusal: Refusal) -> Text {
   match refusal {
     :no_name => "Enter the payee's name."
+    :reserved_name => findings.why_reserved
     :name_taken(name) => "{words.isolated(name)} is already a payee, or an officer. If this is someone else, add something that tells them apart."
     :no_connection => "Choose at least one officer that they're connected to."
     :too_many => "The form has room for {max_payees} payees besides the officers."
