@@ -1,5 +1,9 @@
+import json
 import test_tabs { BrowserTab, css, open_tab }
-import ../helpers { add_officer, add_payee, naviti, open_draft, remove_officer, saved_draft, tick }
+import ../helpers {
+  add_officer, add_payee, five_officers, naviti, open_draft, open_file, remove_officer, saved_draft,
+  tick,
+}
 
 with test_tabs
 
@@ -83,6 +87,14 @@ test "a saved payee who has an officer's name stops the mandate until that's men
   tab.type("Name", "Ana's Store")
   tab.click("Save")
   expect tab.is_visible("Ready for the branch")
+}
+
+test "a connection that a file gives twice is shown once" {
+  var draft = five_officers()
+  draft.payees = [Payee { id: "boat", name: "Sea Spray", connections: ["Ana", "Ana"] }]
+  tab = open_tab("/")
+  open_file(tab, json.encode(draft))
+  expect payees(tab) == ["Sea Spray", "Connected to Ana"] and tab.is_visible("Ready for the branch")
 }
 
 type Change = rename | add_bo | add_cal | drop_ana
