@@ -97,6 +97,32 @@ test "a connection that a file gives twice is shown once" {
   expect payees(tab) == ["Sea Spray", "Connected to Ana"] and tab.is_visible("Ready for the branch")
 }
 
+type Place = Int where 0 <= it <= 4
+type Places = List<Place> where 1 <= it.size <= 6
+
+fn open_with_boat(places: [Place], browser: Str) -> BrowserTab {
+  var draft = five_officers(aside: :connected)
+  connections = places.map(at => copy draft.committee.officers[at].id)
+  draft.payees = [Payee { id: "boat", name: "Sea Spray", connections }]
+  tab = open_tab("/", browser: browser)
+  tab.store(:local, "mandate", json.encode(draft))
+  tab
+}
+
+test "repeating connections changes nothing in any part of the form" (places: Places) {
+  set_time_limit(120s)
+  var firsts = List<Place>()
+  for at in places {
+    if not firsts.has(at) { firsts.push(at) }
+  }
+
+  (repeated, once) = (open_with_boat(places, "one"), open_with_boat(firsts, "another"))
+  for step in ["Officers", "Instructions", "Mandate"] {
+    for tab in [repeated, once] { tab.click(step) }
+    expect repeated.screen() == once.screen()
+  }
+}
+
 type Change = rename | add_bo | add_cal | drop_ana
 
 fn make(tab: BrowserTab, change: Change) {
