@@ -41,7 +41,9 @@ pub view PayeeList() {
 }
 
 view PayeeRow(payee: Payee, on.open) {
-  live connected = payee.connections.map(id => words.person(form.draft.committee, id))
+  // A file may give a connection twice.
+  live connected =
+    Set.of(payee.connections).keys().map(id => words.person(form.draft.committee, id))
 
   <li>
     <div>
