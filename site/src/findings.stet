@@ -190,7 +190,10 @@ fn crossing(review: Review, band: Band) -> Finding {
   needed = if away.is_empty() {
     "someone from another island"
   } else {
-    words.series(away.map(it => "{words.isolated(it.name)} from {words.isolated(it.island)}"), semicolons: words.needs_semicolons(away.map(it => Text(it.name))))
+    words.series(
+      away.map(it => "{words.isolated(it.name)} from {words.isolated(it.island)}"),
+      semicolons: words.needs_semicolons(away.map(it => Text(it.name))),
+    )
   }
 
   Finding {

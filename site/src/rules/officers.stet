@@ -37,7 +37,13 @@ fn up_to_date(entered: Text, opened: [Text], now: [Text]) -> Text? {
   if current is none or opened.has(entered) { current } else { entered }
 }
 
-pub type Refusal = no_name | reserved_name | name_taken(Text) | name_of_payee(Text) | no_island | too_many
+pub type Refusal =
+  | no_name
+  | reserved_name
+  | name_taken(Text)
+  | name_of_payee(Text)
+  | no_island
+  | too_many
 
 // Adds the officer, or replaces the one who has this id. If their own island or office was retyped,
 // its spelling is corrected everywhere.
