@@ -1,7 +1,7 @@
 // A name with a comma in it reads as one name, in every list of officers or payees.
 import test_tabs { BrowserTab, css }
 import ./helpers {
-  chair, five_officers, member, naviti, open_draft, remove_officer, secretary, treasurer,
+  chair, five_officers, member, naviti, open_draft, remove_officer, sea_spray, secretary, treasurer,
   try_payment, two_bands,
 }
 import ./rules/committee { Name, Tie }
@@ -16,7 +16,7 @@ test "a list that has a name with a comma is parted by semicolons, and no other 
     "John Tait", "John Tait, Jr.", "Reid, Callum", "Ana", "Bo",
   ])
   draft.payees = [
-    Payee { id: "boat", name: "Sea Spray", connections: ["Bo", "Dee"] },
+    sea_spray(["Bo", "Dee"]),
     Payee { id: "shop", name: "Reef Store", connections: ["Ana", "Dee", "Eli"] },
   ]
 

@@ -1,9 +1,11 @@
-// Steps that several page tests take.
+// What several tests share: drafts to start from, steps to take on the page, and what to read off
+// it.
 import json
 import test_tabs { BrowserTab, css, open_tab }
 import ./rules/amounts { Limit, Limits }
 import ./rules/committee { Committee, Name, Officer }
 import ./rules/draft { Details, Draft, Instruction }
+import ./rules/payees { Payee }
 import ./rules/sample { sample }
 import ./rules/signing { Aside, Rule, Seat, Way }
 
@@ -11,6 +13,13 @@ pub const chair = Seat.office("Chair")
 pub const treasurer = Seat.office("Treasurer")
 pub const secretary = Seat.office("Secretary")
 pub const member = Seat.office("Committee member")
+
+// The example, with its gap closed.
+pub fn mended_sample() -> Draft {
+  var draft = sample()
+  draft.instructions[0].limits.end = :up_to
+  draft
+}
 
 // A small cooperative with no relatives, and one instruction for every amount.
 pub fn naviti(ways: List<List<Seat>>) -> Draft {
@@ -25,7 +34,7 @@ pub fn naviti(ways: List<List<Seat>>) -> Draft {
   Draft {
     details: Details { cooperative: "Yasawa Fishers", home_island: "Naviti" },
     committee: Committee { officers },
-    instructions: [Instruction { id: "first", limits, rule: either(ways) }],
+    instructions: [Instruction { id: "first", limits, rule: signed_by(ways) }],
   }
 }
 
@@ -46,8 +55,8 @@ pub fn two_bands(lower: List<Seat>, limit: Limit, higher: List<Seat>) -> Draft {
   Draft {
     ..naviti([lower]),
     instructions: [
-      Instruction { id: "lower", limits: up_to, rule: either([lower]) },
-      Instruction { id: "higher", limits: above, rule: either([higher]) },
+      Instruction { id: "lower", limits: up_to, rule: signed_by([lower]) },
+      Instruction { id: "higher", limits: above, rule: signed_by([higher]) },
     ],
   }
 }
@@ -59,21 +68,31 @@ pub fn with_aside(
   stand_in: List<Seat>? = none,
 ) -> Draft {
   var draft = naviti(ways)
-  draft.instructions[0].rule = Rule {
-    ..either(ways),
-    aside,
-    stand_in: stand_in.map(seats => Way { seats }),
-  }
-
+  draft.instructions[0].rule = signed_by(ways, aside: aside, stand_in: stand_in)
   draft
+}
+
+// A boat, and the ids of the officers that it's connected to.
+pub fn sea_spray(connections: List<Text>) -> Payee {
+  Payee { id: "boat", name: "Sea Spray", connections }
 }
 
 pub fn officer(name: Name, office: Text, island: Name) -> Officer {
   Officer { id: name, name, island, offices: [office] }
 }
 
-fn either(ways: List<List<Seat>>) -> Rule {
-  Rule { ways: ways.map(seats => Way { seats }), bars_relatives: false }
+pub fn signed_by(
+  ways: List<List<Seat>>,
+  bars_relatives: Bool = false,
+  aside: Aside = :nobody,
+  stand_in: List<Seat>? = none,
+) -> Rule {
+  Rule {
+    ways: ways.map(seats => Way { seats }),
+    bars_relatives,
+    aside,
+    stand_in: stand_in.map(seats => Way { seats }),
+  }
 }
 
 pub fn remove_officer(tab: BrowserTab, name: Str) {

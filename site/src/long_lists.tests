@@ -1,7 +1,8 @@
 // A long list of groups is said in one line. These are the cases that the cooperative gave.
 import test_tabs { BrowserTab, css }
 import ./helpers {
-  chair, member, naviti, officer, open_draft, remove_officer, secretary, treasurer,
+  chair, member, naviti, officer, open_draft, remove_officer, sea_spray, secretary, signed_by,
+  treasurer,
 }
 import ./rules/amounts { Limits }
 import ./rules/committee { Name, Tie }
@@ -96,23 +97,11 @@ test "barring two cousins turns a line back into its groups, less theirs" {
   expect band_a(tab).has("Dee + Fay") and not band_a(tab).has("Dee + Eli")
 }
 
-fn with_stand_in(seats: List<Seat>, stand_in: List<Seat>?) -> Rule {
-  Rule {
-    ways: [Way { seats }],
-    bars_relatives: false,
-    aside: :connected,
-    stand_in: stand_in.map(it => Way { seats: it }),
-  }
-}
-
-fn sea_spray() -> Payee {
-  Payee { id: "boat", name: "Sea Spray", connections: ["Ana", "Dee"] }
-}
-
 test "each payee's stand-in is a line, without those who stand aside" {
   var draft = eight([[chair, treasurer]])
-  draft.instructions[0].rule = with_stand_in([chair, treasurer], [:anyone, :anyone, :anyone])
-  draft.payees = [sea_spray()]
+  draft.instructions[0].rule =
+    signed_by([[chair, treasurer]], aside: :connected, stand_in: [:anyone, :anyone, :anyone])
+  draft.payees = [sea_spray(["Ana", "Dee"])]
   tab = open_draft(draft, "Mandate")
   expect band_a(tab)
     == ["The only group that can sign, except as set out for the payees below", "Ana + Bo"]
@@ -134,8 +123,8 @@ test "each payee's stand-in is a line, without those who stand aside" {
 
 test "a payee who is left with six groups has them listed, beside another's line" {
   var draft = eight([[chair]])
-  draft.instructions[0].rule = with_stand_in([chair], [member, member])
-  draft.payees = [sea_spray()]
+  draft.instructions[0].rule = signed_by([[chair]], aside: :connected, stand_in: [member, member])
+  draft.payees = [sea_spray(["Ana", "Dee"])]
   tab = open_draft(draft, "Mandate")
   expect on_mandate(tab, ".exception li") == [
     "Any two of Dee, Eli, Fay, Gus and Hal", "Eli + Fay", "Eli + Gus", "Eli + Hal", "Fay + Gus",
@@ -147,29 +136,40 @@ test "a payee who is left with six groups has them listed, beside another's line
 
 test "a stand-in that nobody needs doesn't have the steps explain a line" {
   var draft = eight([[chair]])
-  draft.instructions[0].rule = with_stand_in([chair], [:anyone])
+  draft.instructions[0].rule = signed_by([[chair]], aside: :connected, stand_in: [:anyone])
   draft.instructions[0].rule.ways.push(Way { seats: [treasurer] })
   expect not explains_lines(open_draft(draft, "Mandate"))
 }
 
 fn three_bands() -> Draft {
   var draft = eight([[chair]], more: ["Ivy", "Jon"])
-  draft.payees = [sea_spray(), Payee { id: "shop", name: "Reef Store", connections: ["Bo"] }]
+  draft.payees = [
+    sea_spray(["Ana", "Dee"]),
+    Payee { id: "shop", name: "Reef Store", connections: ["Bo"] },
+  ]
   draft.instructions = [
     Instruction {
       id: "small",
       limits: Limits { start: :from, low: 1, end: :up_to, high: 500 },
-      rule: with_stand_in([:anyone, :anyone], none),
+      rule: signed_by([[:anyone, :anyone]], aside: :connected),
     },
     Instruction {
       id: "middling",
       limits: Limits { start: :from, low: 501, end: :up_to, high: 5000 },
-      rule: with_stand_in([treasurer, member, member], List.filled(3, Seat.anyone)),
+      rule: signed_by(
+        [[treasurer, member, member]],
+        aside: :connected,
+        stand_in: List.filled(3, Seat.anyone),
+      ),
     },
     Instruction {
       id: "large",
       limits: Limits { start: :from, low: 5001, end: :no_limit, high: 0 },
-      rule: with_stand_in([chair, treasurer, member, member], List.filled(4, Seat.anyone)),
+      rule: signed_by(
+        [[chair, treasurer, member, member]],
+        aside: :connected,
+        stand_in: List.filled(4, Seat.anyone),
+      ),
     },
   ]
 

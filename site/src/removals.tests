@@ -1,6 +1,8 @@
 // An officer's family may stop standing aside when the officer is removed, and the form says so.
 import test_tabs { BrowserTab, css, wait }
-import ./helpers { add_payee, five_officers, open_draft, remove_officer, tick, try_payment }
+import ./helpers {
+  add_payee, five_officers, open_draft, remove_officer, sea_spray, tick, try_payment,
+}
 import ./rules/committee { Tie }
 import ./rules/payees { Payee }
 import ./rules/signing { Aside }
@@ -10,7 +12,7 @@ with test_tabs
 fn open_partners(aside: Aside = :families, shared_with: Text = "Dee") -> BrowserTab {
   var draft = five_officers(aside: aside)
   draft.committee.ties = [Tie { one: "Ana", kinship: :partner, other: "Bo" }]
-  draft.payees = [Payee { id: "boat", name: "Sea Spray", connections: ["Ana", shared_with] }]
+  draft.payees = [sea_spray(["Ana", shared_with])]
   open_draft(draft, "Officers")
 }
 

@@ -1,3 +1,4 @@
+import ./helpers { member, treasurer }
 import ./rules/sample { sample }
 
 expect money("£", 1_250_000) == "£1,250,000"
@@ -69,7 +70,6 @@ test "any amount that's shown reads back" (amount: Limit) {
 fn worded(seats: List<Seat>) -> Text { way(sample().committee, Way { seats }) }
 
 test "a way of signing reads as a sentence would" {
-  (treasurer, member) = (Seat.office("Treasurer"), Seat.office("Committee member"))
   expect worded([treasurer]) == "the Treasurer alone"
   expect worded([member, treasurer, member]) == "any two Committee members plus the Treasurer"
   expect worded([:anyone, :anyone]) == "any two officers"

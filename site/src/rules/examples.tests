@@ -1,4 +1,4 @@
-import ../helpers { chair, secretary, treasurer, with_aside }
+import ../helpers { chair, mended_sample, sea_spray, secretary, treasurer, with_aside }
 import ./draft { Draft }
 import ./sample { sample }
 import ./signing { Seat, Way }
@@ -10,8 +10,7 @@ fn outline(draft: Draft, band: Int) -> List<(Int, List<Int>, Bool)> {
 }
 
 test "a band's examples try both its ends, and each way to be refused" {
-  var draft = sample()
-  draft.instructions[0].limits.end = :up_to
+  var draft = mended_sample()
   draft.instructions[1].rule.bars_relatives = true
   expect outline(draft, 1) == [
     (501, [1, 0], true),
@@ -78,6 +77,6 @@ test "a group that the stand-in accepts isn't shown as the refusal" {
   expect naming_payees(with_aside([[chair, treasurer]], stand_in: [:anyone]))
     == [("Ana", [1], true)]
   var draft = with_aside([[chair, treasurer]], stand_in: [:anyone])
-  draft.payees = [Payee { id: "boat", name: "Sea Spray", connections: ["Ana", "Bo"] }]
+  draft.payees = [sea_spray(["Ana", "Bo"])]
   expect naming_payees(draft) == [("Sea Spray", [0, 1], false), ("Ana", [1], true)]
 }

@@ -1,3 +1,4 @@
+import ../helpers { signed_by, treasurer }
 import ./committee { Officer }
 import ./names { distinct }
 import ./signing { Seat }
@@ -6,15 +7,10 @@ fn member(id: Str, offices: List<Text>, family: Int) -> Member {
   Member { officer: Officer { id, name: "Officer {id}", island: "Norra", offices }, family }
 }
 
-fn either(ways: List<List<Seat>>, bars_relatives: Bool = false) -> Rule {
-  Rule { ways: ways.map(seats => Way { seats }), bars_relatives }
-}
-
 fn listed(roster: [Member], rule: Rule) -> List<List<Int>> {
   smallest_groups(roster, rule).map(group => group.signers)
 }
 
-const treasurer = Seat.office("Treasurer")
 const on_committee = Seat.office("Committee member")
 
 // The treasurer is also on the committee, as is her brother, who comes next.
@@ -27,25 +23,25 @@ fn three() -> List<Member> {
 }
 
 test "a treasurer who is on the committee can't be her own second signature" {
-  expect listed(three(), either([[treasurer, on_committee]])) == [[0, 1], [0, 2]]
-  expect listed(three()[..1], either([[treasurer, on_committee]])).is_empty()
+  expect listed(three(), signed_by([[treasurer, on_committee]])) == [[0, 1], [0, 2]]
+  expect listed(three()[..1], signed_by([[treasurer, on_committee]])).is_empty()
 }
 
 test "the only treasurer isn't used up by an earlier seat that others could fill" {
-  expect listed(three(), either([[on_committee, treasurer]])) == [[1, 0], [2, 0]]
+  expect listed(three(), signed_by([[on_committee, treasurer]])) == [[1, 0], [2, 0]]
 }
 
 test "a group isn't listed if part of it can sign in another way" {
-  expect listed(three(), either([[:anyone, :anyone], [treasurer]])) == [[1, 2], [0]]
+  expect listed(three(), signed_by([[:anyone, :anyone], [treasurer]])) == [[1, 2], [0]]
 }
 
 test "relatives can be barred from signing together" {
-  expect listed(three(), either([[:anyone, :anyone]], bars_relatives: true)) == [[0, 2], [1, 2]]
+  expect listed(three(), signed_by([[:anyone, :anyone]], bars_relatives: true)) == [[0, 2], [1, 2]]
 }
 
 test "any five of ten officers make 252 groups" {
   roster = List.filled_by(10, at => member("{at}", [], at))
-  expect listed(roster, either([List.filled(5, Seat.anyone)])).size == 252
+  expect listed(roster, signed_by([List.filled(5, Seat.anyone)])).size == 252
 }
 
 // A slow model, which tries every order of every set of people.
@@ -94,7 +90,7 @@ test "the groups agree with the model" (all: Sketches, choices: Choices, bars_re
     member("{at}", distinct(all[at].offices.map(office => "{office}")), all[at].family)
   })
 
-  rule = either(choices.map(asks => asks.map(seat_for)), bars_relatives: bars_relatives)
+  rule = signed_by(choices.map(asks => asks.map(seat_for)), bars_relatives: bars_relatives)
   expect listed(roster, rule).map(signers => signers.sorted()).sorted()
     == model_groups(all, choices, bars_relatives).sorted()
 }

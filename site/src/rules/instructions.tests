@@ -1,3 +1,4 @@
+import ../helpers { mended_sample }
 import ./sample { sample }
 
 fn spans(draft: Draft) -> List<Span> { draft.instructions.map(it => it.limits.span()) }
@@ -29,8 +30,7 @@ test "an upper limit that's turned on lies above the lower one" {
 }
 
 test "making room at the top changes only the upper limit of the highest instruction" {
-  var draft = sample()
-  draft.instructions[0].limits.end = :up_to
+  var draft = mended_sample()
   draft.instructions.reverse()
   var expected = copy draft.instructions
   expected[0].limits = Limits { start: :above, low: 20_000, end: :up_to, high: 100_000 }
@@ -40,8 +40,7 @@ test "making room at the top changes only the upper limit of the highest instruc
 }
 
 test "a top band that starts at the highest limit has room for just one more" {
-  var draft = sample()
-  draft.instructions[0].limits.end = :up_to
+  var draft = mended_sample()
   draft.instructions[2].limits.high = max_limit - 1
   draft.instructions[3].limits.low = max_limit - 1
   expect add_instruction(edit draft, "new") == 3

@@ -1,4 +1,4 @@
-import ../helpers { chair, member, secretary, treasurer }
+import ../helpers { chair, member, secretary, signed_by, treasurer }
 import ./committee { Officer }
 import ./groups { smallest_groups }
 import ./signing { Rule }
@@ -23,7 +23,7 @@ fn entries(
   seats: List<List<Seat>>,
   bars_relatives: Bool = false,
 ) -> (List<Line>, Int) {
-  rule = Rule { ways: seats.map(it => Way { seats: it }), bars_relatives }
+  rule = signed_by(seats, bars_relatives: bars_relatives)
   listing = set_out(roster, rule.ways, smallest_groups(roster, rule))
   (listing.lines, listing.groups.size)
 }

@@ -1,4 +1,5 @@
 import json
+import ../helpers { mended_sample }
 import ./mandate { find_blockers }
 import ./officers
 import ./review { Review }
@@ -9,8 +10,7 @@ const callum = "Callum Reid"
 
 // The example, with its gap closed and a boat that two officers share.
 fn with_boat() -> Draft {
-  var draft = sample()
-  draft.instructions[0].limits.end = :up_to
+  var draft = mended_sample()
   save_payee(edit draft, Entry { id: "boat", name: " Sea  Spray", connections: [callum, priya] })
   draft
 }

@@ -1,5 +1,5 @@
 import json
-import ../helpers { chair, secretary, treasurer, with_aside }
+import ../helpers { chair, sea_spray, secretary, treasurer, with_aside }
 import ./committee { Tie }
 import ./draft { Draft }
 import ./review { Review }
@@ -34,7 +34,7 @@ test "a signature that stands aside counts for nothing, and spoils nothing" {
 test "a connection makes nobody family" {
   var draft = with_aside([[:anyone, :anyone]], aside: :families)
   draft.instructions[0].rule.bars_relatives = true
-  draft.payees = [Payee { id: "boat", name: "Sea Spray", connections: ["Ana", "Dee"] }]
+  draft.payees = [sea_spray(["Ana", "Dee"])]
   expect groups_for(draft, 4) == [[bo, cal]]
   expect is_paid(draft, [ana, dee], bo) and is_paid(draft, [dee, cal], ana)
 }

@@ -1,5 +1,7 @@
 import test_tabs { BrowserTab, css }
-import ../helpers { chair, member, open_draft, open_mandate, treasurer, with_aside }
+import ../helpers {
+  chair, member, mended_sample, open_draft, open_mandate, sea_spray, treasurer, with_aside,
+}
 import ../rules/payees { Payee }
 import ../rules/committee { Committee, Officer, Tie }
 import ../rules/sample { sample }
@@ -86,9 +88,8 @@ test "long names and long lists stay on the sheet" {
 }
 
 test "every warning beside the form is printed, and a bar on relatives is spelled out" {
-  var draft = sample()
+  var draft = mended_sample()
   draft.details.home_island = "Selkie Holm"
-  draft.instructions[0].limits.end = :up_to
   draft.instructions[1].rule.bars_relatives = true
   tab = open_draft(draft, "Mandate")
   beside = tab.texts(css(".warnings :is(h3, p)")).chunks(2).map(parts => parts.join(". "))
@@ -120,9 +121,8 @@ test "a mandate with payees is right to the word, on the screen and on paper" {
 }
 
 test "while nobody stands aside, a payee changes no word of the mandate" {
-  var draft = sample()
-  draft.instructions[0].limits.end = :up_to
-  draft.payees = [Payee { id: "boat", name: "Sea Spray", connections: ["Erlend Tait"] }]
+  var draft = mended_sample()
+  draft.payees = [sea_spray(["Erlend Tait"])]
   expect open_draft(draft, "Mandate").texts(line())
     == sample_mandate.lines().map(text => Text(text))
 }

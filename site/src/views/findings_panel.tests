@@ -1,9 +1,8 @@
 import test_tabs { BrowserTab, css, open_tab }
 import ../helpers {
-  button_in_card, chair, fill, in_card, naviti, open_draft, open_instructions, relate, secretary,
-  treasurer, two_bands, with_aside,
+  button_in_card, chair, fill, in_card, mended_sample, naviti, open_draft, open_instructions,
+  relate, secretary, treasurer, two_bands, with_aside,
 }
-import ../rules/sample { sample }
 import ../rules/signing { Seat }
 
 with test_tabs
@@ -147,8 +146,7 @@ test "a double click makes one repair" {
 }
 
 test "an instruction that nobody can sign gives a reason for each way, and leads to its card" {
-  var draft = sample()
-  draft.instructions[0].limits.end = :up_to
+  var draft = mended_sample()
   draft.instructions[2].rule.ways[0].seats[0] = :office("Auditor")
   draft.instructions[2].rule.ways[1].seats[1] = :office("Manager")
   tab = open_draft(draft, "Officers")

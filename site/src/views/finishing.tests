@@ -1,8 +1,8 @@
 import json
 import test_tabs { BrowserTab, css, open_tab, wait }
 import ../helpers {
-  chair, fill, in_card, naviti, open_draft, open_instructions, open_mandate, remove_officer,
-  secretary, treasurer,
+  chair, fill, in_card, mended_sample, naviti, open_draft, open_instructions, open_mandate,
+  remove_officer, secretary, treasurer,
 }
 import ../rules/committee { Committee, Officer }
 import ../rules/sample { sample }
@@ -123,8 +123,7 @@ test "the mandate is headed by the details that were entered, and needs a name" 
 }
 
 test "a saved draft that has one person twice gets no mandate until that's mended" {
-  var draft = sample()
-  draft.instructions[0].limits.end = :up_to
+  var draft = mended_sample()
   draft.committee.officers[3].name = "Erlend\u{a0}Tait"
   tab = open_draft(draft, "Mandate")
   expect tab.count(css(".document")) == 0

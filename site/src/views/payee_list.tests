@@ -2,7 +2,7 @@ import json
 import test_tabs { BrowserTab, css, open_tab }
 import ../helpers {
   add_officer, add_payee, five_officers, naviti, open_draft, open_file, remove_officer, saved_draft,
-  tick,
+  sea_spray, tick,
 }
 
 with test_tabs
@@ -91,7 +91,7 @@ test "a saved payee who has an officer's name stops the mandate until that's men
 
 test "a connection that a file gives twice is shown once" {
   var draft = five_officers()
-  draft.payees = [Payee { id: "boat", name: "Sea Spray", connections: ["Ana", "Ana"] }]
+  draft.payees = [sea_spray(["Ana", "Ana"])]
   tab = open_tab("/")
   open_file(tab, json.encode(draft))
   expect payees(tab) == ["Sea Spray", "Connected to Ana"] and tab.is_visible("Ready for the branch")
@@ -103,7 +103,7 @@ type Places = List<Place> where 1 <= it.size <= 6
 fn open_with_boat(places: [Place], browser: Str) -> BrowserTab {
   var draft = five_officers(aside: :connected)
   connections = places.map(at => copy draft.committee.officers[at].id)
-  draft.payees = [Payee { id: "boat", name: "Sea Spray", connections }]
+  draft.payees = [sea_spray(connections)]
   tab = open_tab("/", browser: browser)
   tab.store(:local, "mandate", json.encode(draft))
   tab
