@@ -1,21 +1,18 @@
 import json
 import test_tabs { BrowserTab, css, open_tab }
 import ./helpers {
-  add_officer, add_payee, each_match, fill, five_officers, in_card, open_draft, open_file, relate,
-  saved_draft,
+  add_officer, add_payee, blocker_titles, close_the_gap, each_match, fill, five_officers, in_card,
+  officers_shown, open_draft, open_file, relate, saved_draft,
 }
 import ./rules/draft { Draft, Instruction }
 import ./rules/sample { sample }
 
 with test_tabs
 
-fn officers(tab: BrowserTab) -> List<Text> { tab.texts(css(".island strong")) }
-
 test "a secretary goes from a blank form to a finished mandate" {
   tab = open_tab("/")
   tab.click("Start your own")
-  expect tab.texts(css(".blockers h3"))
-    == ["There are no instructions yet", "The cooperative has no name"]
+  expect blocker_titles(tab) == ["There are no instructions yet", "The cooperative has no name"]
   add_officer(tab, "Mere Vula", "Lakeba", "Treasurer, Committee member")
   add_officer(tab, "Josefa Ledua", "Lakeba", "Committee member,")
   add_officer(tab, "Sala Tui", "Oneata", "Committee member,")
@@ -57,15 +54,15 @@ test "work is only replaced after asking, and the keys can undo that" {
   add_officer(tab, "Ana Leask", "Norra", "Manager")
   tab.click("Start your own")
   tab.click("Cancel")
-  expect officers(tab).size == 7
+  expect officers_shown(tab).size == 7
   tab.click("New")
   tab.click("A blank form")
   tab.click("Replace")
-  expect officers(tab).is_empty()
+  expect officers_shown(tab).is_empty()
   tab.press("ctrl+z")
-  expect officers(tab).size == 7
+  expect officers_shown(tab).size == 7
   tab.press("ctrl+shift+z")
-  expect officers(tab).is_empty()
+  expect officers_shown(tab).is_empty()
 }
 
 test "a draft that's downloaded can be opened on another computer" {
@@ -74,7 +71,7 @@ test "a draft that's downloaded can be opened on another computer" {
   tab.click("Download")
   other = open_tab("/", browser: "the treasurer's")
   open_file(other, tab.downloads()[0].text())
-  expect officers(other) == officers(tab) and officers(other).has("Ana Leask")
+  expect officers_shown(other) == officers_shown(tab) and officers_shown(other).has("Ana Leask")
 }
 
 test "names that run from right to left are downloaded just as they were typed" {
@@ -98,7 +95,7 @@ test "a file brings the whole draft, and undo and redo each restore all of one" 
   tab = open_tab("/")
   relate(tab, "Priya Nair", "Callum Reid")
   fill(tab, "Bank", "Harbour Savings")
-  tab.click("End instruction 1 at £500")
+  close_the_gap(tab)
   tab.click("Bar relatives in instruction 2")
   entered = saved_draft(tab)
   tab.click("Download")
@@ -127,7 +124,7 @@ test "a file or the example replaces even one changed limit only after asking" {
 
 test "the keys for undo are left to a text field that has the focus" {
   tab = open_tab("/")
-  tab.click("End instruction 1 at £500")
+  close_the_gap(tab)
   tab.press_in("Bank", "ctrl+z")
   expect tab.is_visible("Ready for the branch")
   tab.press_in("Download", "ctrl+z")
@@ -193,12 +190,12 @@ test "a saved draft that can't be read can be downloaded before a change replace
   tab = open_tab("/")
   tab.store(:local, "mandate", saved)
   tab.reload()
-  expect officers(tab).has("Morag Isbister")
+  expect officers_shown(tab).has("Morag Isbister")
   expect tab.has_text(css(".alert"), "Any change will replace what was saved.")
   tab.click("Download what was saved")
   expect tab.downloads().map(file => file.text()) == [saved]
 
-  tab.click("End instruction 1 at £500")
+  close_the_gap(tab)
   expect tab.count(css(".alert")) == 0 and saved_draft(tab).instructions[0].limits.end == :up_to
 }
 
@@ -229,7 +226,7 @@ test "no run of clicks and typing breaks the page" {
 test "every part of the form fits a phone, with all four tabs in sight" {
   tab = open_tab("/")
   tab.resize(360, 740)
-  tab.click("End instruction 1 at £500")
+  close_the_gap(tab)
   for step in ["Officers", "Instructions", "Try a payment", "Mandate"] {
     tab.click(step)
     expect not tab.overflows_horizontally(css("html"))

@@ -1,5 +1,4 @@
-// What several tests share: drafts to start from, steps to take on the page, and what to read off
-// it.
+// What several tests share: drafts to start from, steps to take, and ways to read the page.
 import json
 import test_tabs { BrowserTab, css, open_tab }
 import ./rules/amounts { Limit, Limits }
@@ -95,9 +94,17 @@ pub fn signed_by(
   }
 }
 
+// Presses the button that mends the example.
+pub fn close_the_gap(tab: BrowserTab) { tab.click("End instruction 1 at £500") }
+
 pub fn remove_officer(tab: BrowserTab, name: Str) {
   tab.click("Change {name}")
   tab.click("Remove officer")
+}
+
+pub fn remove_payee(tab: BrowserTab, name: Str) {
+  tab.click("Change {name}")
+  tab.click("Remove payee")
 }
 
 pub fn add_officer(tab: BrowserTab, name: Str, island: Str, offices: Str) {
@@ -163,6 +170,49 @@ pub fn try_payment(tab: BrowserTab, amount: Str, signers: [Str], to: Str? = none
 
 pub fn answer(tab: BrowserTab) -> List<Text> { tab.texts(css(".answer :is(.stamp, p)")) }
 
+pub fn is_paid(tab: BrowserTab, payee: Str, signers: [Str], amount: Str = "100") -> Bool {
+  try_payment(tab, amount, signers, to: payee)[0] == "Pay"
+}
+
+pub fn officers_shown(tab: BrowserTab) -> List<Text> { tab.texts(css(".island strong")) }
+
+// Each payee's name, and then who they're connected to.
+pub fn payees_shown(tab: BrowserTab) -> List<Text> {
+  tab.texts(css("#payees li :is(strong, small)"))
+}
+
+pub fn blocker_titles(tab: BrowserTab) -> List<Text> { tab.texts(css(".blockers h3")) }
+
+pub fn warning_titles(tab: BrowserTab) -> List<Text> { tab.texts(css(".warnings h3")) }
+
+// Each title is followed by its detail.
+pub fn blockers_in_full(tab: BrowserTab) -> List<Text> { tab.texts(css(".blockers :is(h3, p)")) }
+
+pub fn warnings_in_full(tab: BrowserTab) -> List<Text> { tab.texts(css(".warnings :is(h3, p)")) }
+
+// The warnings beside the form, each worded as one of the mandate's notes.
+pub fn warnings_as_notes(tab: BrowserTab) -> List<Text> {
+  warnings_in_full(tab).chunks(2).map(parts => parts.join(". "))
+}
+
+pub fn on_mandate(tab: BrowserTab, selector: Str) -> List<Text> {
+  tab.click("Mandate")
+  tab.texts(css(".document {selector}"))
+}
+
+// The elements that hold the mandate's words.
+pub fn mandate_text() -> Text {
+  css(".document :is(h2, h3, h4, p, dl > div, li, tr, .blanks span)")
+}
+
+// The branch acts on these words, so a change to this file needs reading as a clerk would read it.
+pub const sample_mandate: Str = embed "views/golden/sample_mandate.txt"
+
+// `golden` is one of the files in views/golden, and the mandate has to be open.
+pub fn expect_mandate_reads(tab: BrowserTab, golden: Str) {
+  expect tab.texts(mandate_text()) == golden.lines().map(text => Text(text))
+}
+
 pub fn open_instructions() -> BrowserTab {
   tab = open_tab("/")
   tab.click("Instructions")
@@ -173,12 +223,13 @@ pub fn open_instructions() -> BrowserTab {
 pub fn open_mandate() -> BrowserTab {
   tab = open_tab("/")
   tab.click("Mandate")
-  tab.click("End instruction 1 at £500")
+  close_the_gap(tab)
   tab
 }
 
-pub fn open_draft(draft: Draft, step: Str) -> BrowserTab {
-  tab = open_tab("/")
+// Tabs of one browser share their draft, so name another `browser` for one that doesn't.
+pub fn open_draft(draft: Draft, step: Str, browser: Str = "tab") -> BrowserTab {
+  tab = open_tab("/", browser: browser)
   tab.store(:local, "mandate", json.encode(draft))
   tab.click(step)
   tab
@@ -187,6 +238,14 @@ pub fn open_draft(draft: Draft, step: Str) -> BrowserTab {
 pub fn open_file(tab: BrowserTab, text: Str) {
   tab.add_file("draft.json", "application/json", text.bytes)
   tab.type(css("input[type=file]"), "draft.json")
+}
+
+// Opens a draft as one that the browser had saved, or else from a file.
+pub fn open_saved_or_file(draft: Draft, is_saved: Bool) -> BrowserTab {
+  if is_saved { return open_draft(draft, "Officers") }
+  tab = open_tab("/")
+  open_file(tab, json.encode(draft))
+  tab
 }
 
 // What the browser has saved. Until the first change it has nothing, and shows the example.

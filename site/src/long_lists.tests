@@ -1,8 +1,8 @@
 // A long list of groups is said in one line. These are the cases that the cooperative gave.
 import test_tabs { BrowserTab, css }
 import ./helpers {
-  chair, member, naviti, officer, open_draft, remove_officer, sea_spray, secretary, signed_by,
-  treasurer,
+  chair, expect_mandate_reads, member, naviti, officer, on_mandate, open_draft, remove_officer,
+  sea_spray, secretary, signed_by, treasurer,
 }
 import ./rules/amounts { Limits }
 import ./rules/committee { Name, Tie }
@@ -22,11 +22,6 @@ fn eight(ways: List<List<Seat>>, more: List<Name> = []) -> Draft {
   }
 
   draft
-}
-
-fn on_mandate(tab: BrowserTab, selector: Str) -> List<Text> {
-  tab.click("Mandate")
-  tab.texts(css(".document {selector}"))
 }
 
 // The first band's heading for its groups, and then its entries.
@@ -59,8 +54,8 @@ test "ten groups are a line that starts with the Treasurer, and six are listed" 
   expect band_a(tab) == [heading, "Bo + any two of Dee, Eli, Fay, Gus and Hal"]
   tab.click("Officers")
   remove_officer(tab, "Hal")
-  expect on_mandate(tab, ":is(h2, h3, h4, p, dl > div, li, tr, .blanks span)")
-    == six_groups_mandate.lines().map(text => Text(text))
+  tab.click("Mandate")
+  expect_mandate_reads(tab, six_groups_mandate)
   tab.click("Undo")
   expect band_a(tab) == [heading, "Bo + any two of Dee, Eli, Fay, Gus and Hal"]
 }

@@ -2,8 +2,8 @@
 import json
 import test_tabs { BrowserTab, css, open_tab }
 import ./helpers {
-  add_officer, add_payee, chair, five_officers, naviti, officer, open_draft, open_file, saved_draft,
-  treasurer,
+  add_officer, add_payee, chair, five_officers, naviti, officer, officers_shown, open_draft,
+  open_file, open_saved_or_file, saved_draft, treasurer,
 }
 import ./rules/committee { Name }
 import ./rules/payees { Payee }
@@ -48,7 +48,7 @@ test "a space that's left out doesn't make another payee" {
 test "names that are merely alike are still taken" {
   tab = open_with_chair("E. Tait")
   for name in ["E Tait", "Erlend Tait"] { add_officer(tab, name, "Naviti", "Treasurer,") }
-  expect tab.texts(css(".island strong")) == ["E. Tait", "E Tait", "Erlend Tait"]
+  expect officers_shown(tab) == ["E. Tait", "E Tait", "Erlend Tait"]
 }
 
 test "an earlier draft that has one person twice opens, and is finished once one is renamed" {
@@ -58,9 +58,7 @@ test "an earlier draft that has one person twice opens, and is finished once one
     officer("E. Tait", "Chair", "Vava'u"),
     officer("E.Tait", "Treasurer", "Vava\u{2bd}u"),
   ]
-  is_saved = each(true, false)
-  tab = if is_saved { open_draft(draft, "Officers") } else { open_tab("/") }
-  if not is_saved { open_file(tab, json.encode(draft)) }
+  tab = open_saved_or_file(draft, each(true, false))
   expect tab.texts(css(".findings h3")) == ["Two officers are called E.Tait"]
 
   tab.click("Change E.Tait")

@@ -1,7 +1,7 @@
 // An officer's family may stop standing aside when the officer is removed, and the form says so.
 import test_tabs { BrowserTab, css, wait }
 import ./helpers {
-  add_payee, five_officers, open_draft, remove_officer, sea_spray, tick, try_payment,
+  add_payee, five_officers, is_paid, open_draft, remove_officer, sea_spray, tick, try_payment,
 }
 import ./rules/committee { Tie }
 import ./rules/payees { Payee }
@@ -20,10 +20,6 @@ fn messages(tab: BrowserTab) -> List<Text> {
   tab.texts(css(".toast")).filter(it => it.contains("aside")).map(it => it.replace(" ×", ""))
 }
 
-fn bo_and_cal_pay(tab: BrowserTab, payee: Str) -> Bool {
-  try_payment(tab, "100", ["Bo", "Cal"], to: payee)[0] == "Pay"
-}
-
 test "removing Ana says that Bo no longer stands aside, until that's dismissed" {
   tab = open_partners()
   remove_officer(tab, "Ana")
@@ -34,9 +30,9 @@ test "removing Ana says that Bo no longer stands aside, until that's dismissed" 
 
   tab.click("Dismiss")
   wait(1s)
-  expect messages(tab).is_empty() and bo_and_cal_pay(tab, "Sea Spray")
+  expect messages(tab).is_empty() and is_paid(tab, "Sea Spray", ["Bo", "Cal"])
   tab.click("Undo")
-  expect not bo_and_cal_pay(tab, "Sea Spray") and tab.is_disabled("Undo")
+  expect not is_paid(tab, "Sea Spray", ["Bo", "Cal"]) and tab.is_disabled("Undo")
 }
 
 test "doing as the message says keeps Bo standing aside" {
@@ -46,7 +42,7 @@ test "doing as the message says keeps Bo standing aside" {
   tab.click("Change Sea Spray")
   tick(tab, "Bo")
   tab.click("Save")
-  expect not bo_and_cal_pay(tab, "Ana") and not bo_and_cal_pay(tab, "Sea Spray")
+  expect not is_paid(tab, "Ana", ["Bo", "Cal"]) and not is_paid(tab, "Sea Spray", ["Bo", "Cal"])
 }
 
 test "a boat that Bo is connected to himself is left out of the message" {

@@ -2,7 +2,8 @@
 import json
 import test_tabs { BrowserTab, css, open_tab }
 import ./helpers {
-  add_officer, chair, fill, naviti, officer, open_draft, open_file, saved_draft, with_aside,
+  add_officer, chair, fill, naviti, officer, open_draft, open_file, open_saved_or_file, saved_draft,
+  with_aside,
 }
 import ./rules/committee { Name }
 import ./rules/draft { Draft }
@@ -23,8 +24,7 @@ fn vavau() -> Draft {
 
 test "a saved draft or a file with several spellings has one island and one office" {
   is_saved = each(true, false)
-  tab = if is_saved { open_draft(vavau(), "Officers") } else { open_tab("/") }
-  if not is_saved { open_file(tab, json.encode(vavau())) }
+  tab = open_saved_or_file(vavau(), is_saved)
   for _ in 0..2 {
     expect tab.texts(css(".island h3")) == ["Vava'u Home"] and tab.value("Home island") == "Vava'u"
     tab.click("Mandate")

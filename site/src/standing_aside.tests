@@ -2,8 +2,10 @@
 // cooperative gave, each followed through the whole form.
 import test_tabs { BrowserTab, css, open_tab, wait }
 import ./helpers {
-  add_payee, button_in_card, chair, in_card, open_draft, open_file, relate, remove_officer,
-  saved_draft, secretary, treasurer, try_payment, two_bands, with_aside,
+  add_payee, blocker_titles, button_in_card, chair, close_the_gap, expect_mandate_reads, in_card,
+  is_paid, on_mandate, open_draft, open_file, relate, remove_officer, sample_mandate, saved_draft,
+  secretary, treasurer, try_payment, two_bands, warning_titles, warnings_as_notes, warnings_in_full,
+  with_aside,
 }
 import ./rules/committee { Name, Tie }
 import ./rules/payees { Payee }
@@ -12,19 +14,6 @@ import ./rules/signing { Seat, Way }
 with test_tabs
 
 const families = "the connected officers and their families"
-
-fn blockers(tab: BrowserTab) -> List<Text> { tab.texts(css(".blockers h3")) }
-
-fn warnings(tab: BrowserTab) -> List<Text> { tab.texts(css(".warnings h3")) }
-
-fn is_paid(tab: BrowserTab, payee: Str, signers: [Str], amount: Str = "100") -> Bool {
-  try_payment(tab, amount, signers, to: payee)[0] == "Pay"
-}
-
-fn on_mandate(tab: BrowserTab, selector: Str) -> List<Text> {
-  tab.click("Mandate")
-  tab.texts(css(".document {selector}"))
-}
 
 // The groups that the mandate lists under the first band's payee who is at this position.
 fn stand_ins(tab: BrowserTab, nth: Int) -> List<Text> {
@@ -59,7 +48,7 @@ test "an officer can't sign his own payment, and nor can his brother once famili
 test "a stand-in finishes a mandate under which the Chair and the Treasurer couldn't be paid" {
   tab = open_draft(with_aside([[chair, treasurer]]), "Mandate")
   expect tab.count(css(".document")) == 0
-  expect blockers(tab) == ["Nobody can pay any amount to Ana or Bo"]
+  expect blocker_titles(tab) == ["Nobody can pay any amount to Ana or Bo"]
   tab.click("Instructions")
   tab.click("Add a stand-in")
   expect stand_ins(tab, 1) == ["Bo + Cal", "Bo + Dee", "Cal + Dee"]
@@ -68,25 +57,25 @@ test "a stand-in finishes a mandate under which the Chair and the Treasurer coul
   expect on_mandate(tab, ".examples td")
     .chunks(5)
     .any(row => row[1..4] == ["Ana", "Ana + Bo", "Refuse"])
-  expect warnings(tab) == ["Paying any amount depends on a boat"]
+  expect warning_titles(tab) == ["Paying any amount depends on a boat"]
   expect not is_paid(tab, "Dee", ["Ana", "Cal"]) and not is_paid(tab, "Anyone else", ["Cal", "Dee"])
 }
 
 test "cousins who stand in are one family, and barring them leaves a payee waiting for a boat" {
   tab = chair_and_treasurer([:anyone, :anyone])
   relate(tab, "Cal", "Dee")
-  expect warnings(tab)
+  expect warning_titles(tab)
     == ["Paying any amount depends on a boat", "One family can pay any amount to Ana or Bo"]
   tab.click("Bar relatives in instruction 1")
-  expect warnings(tab)
+  expect warning_titles(tab)
     == ["Paying any amount depends on a boat", "Paying any amount to Ana depends on a boat"]
   expect stand_ins(tab, 1) == ["Bo + Cal", "Bo + Dee"]
 }
 
 test "a stand-in of one person is warned of, and a new top band keeps it" {
   tab = chair_and_treasurer([secretary])
-  expect blockers(tab).is_empty()
-  expect tab.texts(css(".warnings :is(h3, p)"))[2..] == [
+  expect blocker_titles(tab).is_empty()
+  expect warnings_in_full(tab)[2..] == [
     "One person can pay any amount to Ana or Bo",
     "Cal can sign alone, with no upper limit.",
     "Paying any amount to Ana or Bo takes fewer signatures",
@@ -105,7 +94,7 @@ test "two officers who share a boat both stand aside from it, and aren't family"
   draft.instructions[0].rule.bars_relatives = true
   tab = open_draft(draft, "Officers")
   add_payee(tab, "Sea Spray", ["Ana", "Dee"])
-  expect warnings(tab) == ["Paying any amount to Sea Spray depends on a boat"]
+  expect warning_titles(tab) == ["Paying any amount to Sea Spray depends on a boat"]
   expect is_paid(tab, "Sea Spray", ["Bo", "Cal"])
   for one in ["Bo", "Cal"] { expect not is_paid(tab, "Sea Spray", ["Ana", "Dee", one]) }
   expect is_paid(tab, "Bo", ["Ana", "Dee"]) and is_paid(tab, "Anyone else", ["Ana", "Dee"])
@@ -119,7 +108,7 @@ test "standing aside from only the smaller payments makes the larger a shortcut"
   tab = open_draft(draft, "Officers")
   expect is_paid(tab, "Bo", ["Ana", "Bo"], amount: "501")
   expect not is_paid(tab, "Bo", ["Ana", "Bo"], amount: "500")
-  expect tab.texts(css(".warnings :is(h3, p)")) == [
+  expect warnings_in_full(tab) == [
     "Paying $501 or more depends on a boat",
     "The officers on Naviti can't sign by themselves. Every group needs Bo from Waya.",
     "Paying $1 to $500 to Cal depends on a boat",
@@ -142,13 +131,12 @@ test "removing an officer leaves their payee, and any stand-in that names them, 
     "Nobody can pay any amount to Ana or Bo",
   ]
 
-  expect blockers(tab) == to_mend.first_items(if is_named { 3 } else { 1 })
+  expect blocker_titles(tab) == to_mend.first_items(if is_named { 3 } else { 1 })
   tab.click("Undo")
   expect saved_draft(tab) == draft and on_mandate(tab, "h2") == ["Yasawa Fishers"]
 }
 
 const older_example: Str = embed "views/golden/example_before_payees.json"
-const sample_mandate: Str = embed "views/golden/sample_mandate.txt"
 
 fn expect_magnus_is_paid_by_stand_in(tab: BrowserTab) {
   expect tab.is_visible("Ready for the branch")
@@ -171,15 +159,14 @@ test "an older draft opens as it was, and keeps its stand-in through a reload an
     tab.store(:local, "mandate", older_example)
   }
 
-  tab.click("End instruction 1 at £500")
-  expect on_mandate(tab, ":is(h2, h3, h4, p, dl > div, li, tr, .blanks span)")
-    == sample_mandate.lines().map(text => Text(text))
-  expect tab.texts(css(".warnings :is(h3, p)")).chunks(2).map(parts => parts.join(". "))
-    == on_mandate(tab, ".notes li")
+  close_the_gap(tab)
+  tab.click("Mandate")
+  expect_mandate_reads(tab, sample_mandate)
+  expect warnings_as_notes(tab) == on_mandate(tab, ".notes li")
 
   tab.click("Instructions")
   for number in 1..=4 { tab.type(in_card(number, "Who stands aside"), families) }
-  expect blockers(tab) == [
+  expect blocker_titles(tab) == [
     "Nobody can pay £20,001 or more to Morag Isbister, Erlend Tait, Inga Isbister or Magnus Tait",
   ]
   tab.click(button_in_card(4, "Add a stand-in"))

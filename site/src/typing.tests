@@ -73,15 +73,6 @@ type Keys = more(Burst) | instead(Burst) | backspace
 type Typing = List<Keys> where 1 <= it.size <= 4
 type Ending = tab | enter | close
 
-fn open_in(browser: Str, step: Str) -> BrowserTab {
-  var draft = split_at_500()
-  draft.committee.officers[1].island = "Waya"
-  tab = open_tab("/", browser: browser)
-  tab.store(:local, "mandate", json.encode(draft))
-  tab.click(step)
-  tab
-}
-
 test "in any field, the same keys enter the same thing with and without looks at another tab" (
   is_limit: Bool,
   which: u8,
@@ -90,7 +81,10 @@ test "in any field, the same keys enter the same thing with and without looks at
 ) {
   set_time_limit(120s)
   step = if is_limit { "Instructions" } else { "Officers" }
-  (steady, restless) = (open_in("steady", step), open_in("restless", step))
+  var draft = split_at_500()
+  draft.committee.officers[1].island = "Waya"
+  steady = open_draft(draft, step, browser: "steady")
+  restless = open_draft(draft, step, browser: "restless")
   fields = each_match(steady, ".pages", "input:not([type=checkbox])")
   field = fields[which % fields.size]
   for keys in typing {

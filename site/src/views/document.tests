@@ -1,6 +1,7 @@
 import test_tabs { BrowserTab, css }
 import ../helpers {
-  chair, member, mended_sample, open_draft, open_mandate, sea_spray, treasurer, with_aside,
+  chair, expect_mandate_reads, mandate_text, member, mended_sample, open_draft, open_mandate,
+  sample_mandate, sea_spray, treasurer, warnings_as_notes, with_aside,
 }
 import ../rules/payees { Payee }
 import ../rules/committee { Committee, Officer, Tie }
@@ -9,15 +10,8 @@ import ../rules/signing { Seat, Way }
 
 with test_tabs
 
-// The branch acts on these words, so a change to this file needs reading as a clerk would read it.
-const sample_mandate: Str = embed "golden/sample_mandate.txt"
-
 // A4, less the margins in style.css.
 const sheet_width = 688
-
-fn line() -> Text {
-  css(".document :is(h2, h3, h4, p, dl > div, li, tr, .blanks span)")
-}
 
 fn start_printing(tab: BrowserTab) {
   tab.resize(sheet_width, 1000)
@@ -25,7 +19,7 @@ fn start_printing(tab: BrowserTab) {
 }
 
 fn expect_fits_the_sheet(tab: BrowserTab) {
-  for box in tab.bounding_boxes(line()) {
+  for box in tab.bounding_boxes(mandate_text()) {
     expect box.x >= 0.0 and box.x + box.width <= F64(sheet_width) and box.height >= 10.0
   }
 
@@ -42,11 +36,9 @@ test "the directions ask for a whole group, round up, and count each person once
 
 test "the example's mandate is right to the word, on the screen and on paper" {
   tab = open_mandate()
-  expected = sample_mandate.lines().map(text => Text(text))
-  expect tab.texts(line()) == expected
+  expect_mandate_reads(tab, sample_mandate)
   start_printing(tab)
-
-  expect tab.texts(line()) == expected
+  expect_mandate_reads(tab, sample_mandate)
   expect_fits_the_sheet(tab)
 }
 
@@ -92,7 +84,7 @@ test "every warning beside the form is printed, and a bar on relatives is spelle
   draft.details.home_island = "Selkie Holm"
   draft.instructions[1].rule.bars_relatives = true
   tab = open_draft(draft, "Mandate")
-  beside = tab.texts(css(".warnings :is(h3, p)")).chunks(2).map(parts => parts.join(". "))
+  beside = warnings_as_notes(tab)
 
   // Each band has a crossing, the second has an idle way, and the last two are shortcuts.
   expect beside.size == 7 and tab.texts(css(".notes li")) == beside
@@ -113,18 +105,16 @@ test "a mandate with payees is right to the word, on the screen and on paper" {
   draft.committee.ties = [Tie { one: "Bo", kinship: :sibling, other: "Cal" }]
   draft.payees = [Payee { id: "shop", name: "Reef Store", connections: ["Dee"] }]
   tab = open_draft(draft, "Mandate")
-  expected = payees_mandate.lines().map(text => Text(text))
-  expect tab.texts(line()) == expected
+  expect_mandate_reads(tab, payees_mandate)
   start_printing(tab)
-  expect tab.texts(line()) == expected
+  expect_mandate_reads(tab, payees_mandate)
   expect_fits_the_sheet(tab)
 }
 
 test "while nobody stands aside, a payee changes no word of the mandate" {
   var draft = mended_sample()
   draft.payees = [sea_spray(["Erlend Tait"])]
-  expect open_draft(draft, "Mandate").texts(line())
-    == sample_mandate.lines().map(text => Text(text))
+  expect_mandate_reads(open_draft(draft, "Mandate"), sample_mandate)
 }
 
 test "a stand-in that nobody needs isn't offered to the branch, and signs in no band" {

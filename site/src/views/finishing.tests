@@ -1,8 +1,7 @@
-import json
 import test_tabs { BrowserTab, css, open_tab, wait }
 import ../helpers {
-  chair, fill, in_card, mended_sample, naviti, open_draft, open_instructions, open_mandate,
-  remove_officer, secretary, treasurer,
+  blocker_titles, chair, fill, in_card, mended_sample, naviti, open_draft, open_instructions,
+  open_mandate, remove_officer, secretary, treasurer, warning_titles,
 }
 import ../rules/committee { Committee, Officer }
 import ../rules/sample { sample }
@@ -94,8 +93,7 @@ test "the largest committee gets every one of its groups printed, or said in a l
     Way { seats: [:office("Trustee"), :anyone, :anyone, :anyone, :anyone] },
   ]
 
-  tab = open_tab("/")
-  tab.store(:local, "mandate", json.encode(draft))
+  tab = open_draft(draft, "Officers")
   expect tab.is_disabled("Add officer")
   tab.click("Mandate")
   expect Set.of(tab.texts(in_band("A", ".groups li"))).size == 252
@@ -127,7 +125,7 @@ test "a saved draft that has one person twice gets no mandate until that's mende
   draft.committee.officers[3].name = "Erlend\u{a0}Tait"
   tab = open_draft(draft, "Mandate")
   expect tab.count(css(".document")) == 0
-  expect tab.texts(css(".blockers h3")) == ["Two officers are called Erlend Tait"]
+  expect blocker_titles(tab) == ["Two officers are called Erlend Tait"]
 
   tab.click("See the officers")
   tab.click(css(`[aria-label="Norra"] button:last-child`))
@@ -142,9 +140,8 @@ test "a way that names an officer who has gone stops the mandate until it's remo
   remove_officer(tab, "Dee")
   tab.click("Mandate")
   expect tab.count(css(".document")) == 0
-  expect tab.texts(css(".blockers h3"))
-    == ["Instruction 1 names someone who is no longer an officer"]
-  expect tab.texts(css(".warnings h3")) == ["Paying any amount depends on a boat"]
+  expect blocker_titles(tab) == ["Instruction 1 names someone who is no longer an officer"]
+  expect warning_titles(tab) == ["Paying any amount depends on a boat"]
 
   tab.click(css(".blockers button"))
   expect tab.is_focused(css("#instruction-1"))

@@ -1,7 +1,7 @@
 import test_tabs { BrowserTab, css }
 import ../helpers {
   button_in_card, chair, fill, in_card, open_draft, open_instructions, saved_draft, secretary,
-  treasurer, two_bands, with_aside,
+  treasurer, two_bands, warning_titles, with_aside,
 }
 
 with test_tabs
@@ -183,7 +183,7 @@ test "a new top band keeps the rule that it takes over from" {
   expect headings(tab) == ["$1 to $500", "$501 to $1,000", "$1,001 or more"]
   expect tab.is_checked(css("#instruction-3 [type=checkbox]"))
   expect groups(tab, 3) == ["Ana + Bo + Cal"]
-  expect tab.texts(css(".warnings h3")) == headings(tab).map(it => "Paying {it} depends on a boat")
+  expect warning_titles(tab) == headings(tab).map(it => "Paying {it} depends on a boat")
 }
 
 test "the card says whose signatures don't count, who has no group, and who uses the stand-in" {

@@ -1,35 +1,33 @@
 import json
 import test_tabs { BrowserTab, css, open_tab }
 import ../helpers {
-  add_officer, add_payee, five_officers, naviti, open_draft, open_file, remove_officer, saved_draft,
-  sea_spray, tick,
+  add_officer, add_payee, blocker_titles, five_officers, naviti, open_draft, open_file,
+  payees_shown, remove_officer, remove_payee, saved_draft, sea_spray, tick,
 }
+import ../rules/draft { Draft }
 
 with test_tabs
 
 fn open_officers() -> BrowserTab { open_draft(naviti([[:anyone, :anyone]]), "Officers") }
 
-fn payees(tab: BrowserTab) -> List<Text> { tab.texts(css("#payees li :is(strong, small)")) }
-
 test "a payee is added, changed and removed, each as one step of Undo" {
   tab = open_officers()
   expect tab.is_visible("There are no other payees.")
   add_payee(tab, "Sea Spray", ["Dee", "Ana"])
-  expect payees(tab) == ["Sea Spray", "Connected to Ana and Dee"]
+  expect payees_shown(tab) == ["Sea Spray", "Connected to Ana and Dee"]
   expect tab.count(css(".family")) == 0
 
   tab.click("Change Sea Spray")
   tab.type("Name", "Sea Spray II")
   for name in ["Ana", "Bo"] { tick(tab, name) }
   tab.click("Save")
-  tab.click("Change Sea Spray II")
-  tab.click("Remove payee")
-  expect payees(tab).is_empty()
+  remove_payee(tab, "Sea Spray II")
+  expect payees_shown(tab).is_empty()
   tab.click("Undo")
-  expect payees(tab) == ["Sea Spray II", "Connected to Bo and Dee"]
+  expect payees_shown(tab) == ["Sea Spray II", "Connected to Bo and Dee"]
   tab.click("Undo")
   tab.reload()
-  expect payees(tab) == ["Sea Spray", "Connected to Ana and Dee"]
+  expect payees_shown(tab) == ["Sea Spray", "Connected to Ana and Dee"]
 }
 
 test "a half-filled payee is refused" {
@@ -40,7 +38,7 @@ test "a half-filled payee is refused" {
   tab.click("Save")
   expect tab.is_visible("Choose at least one officer that they're connected to.")
   tab.click("Cancel")
-  expect payees(tab).is_empty() and tab.is_disabled("Undo")
+  expect payees_shown(tab).is_empty() and tab.is_disabled("Undo")
 }
 
 test "a name that reads like a payee's or an officer's is refused to both" {
@@ -68,8 +66,8 @@ test "a payee whose only officer is removed has to be connected again" {
   tab = open_officers()
   add_payee(tab, "Reef Store", ["Dee"])
   remove_officer(tab, "Dee")
-  expect payees(tab) == ["Reef Store", "Connected to no officer"]
-  expect tab.texts(css(".blockers h3")) == ["Reef Store is connected to no officer"]
+  expect payees_shown(tab) == ["Reef Store", "Connected to no officer"]
+  expect blocker_titles(tab) == ["Reef Store is connected to no officer"]
   tab.click("See the payees")
   expect tab.is_focused(css("#payees"))
   tab.click("Change Reef Store")
@@ -82,7 +80,7 @@ test "a saved payee who has an officer's name stops the mandate until that's men
   var draft = naviti([[:anyone, :anyone]])
   draft.payees = [Payee { id: "shop", name: "ANA", connections: ["Bo"] }]
   tab = open_draft(draft, "Officers")
-  expect tab.texts(css(".blockers h3")) == ["Two payees are called ANA"]
+  expect blocker_titles(tab) == ["Two payees are called ANA"]
   tab.click("Change ANA")
   tab.type("Name", "Ana's Store")
   tab.click("Save")
@@ -94,19 +92,17 @@ test "a connection that a file gives twice is shown once" {
   draft.payees = [sea_spray(["Ana", "Ana"])]
   tab = open_tab("/")
   open_file(tab, json.encode(draft))
-  expect payees(tab) == ["Sea Spray", "Connected to Ana"] and tab.is_visible("Ready for the branch")
+  expect payees_shown(tab) == ["Sea Spray", "Connected to Ana"]
+    and tab.is_visible("Ready for the branch")
 }
 
 type Place = Int where 0 <= it <= 4
 type Places = List<Place> where 1 <= it.size <= 6
 
-fn open_with_boat(places: [Place], browser: Str) -> BrowserTab {
+fn with_boat(places: [Place]) -> Draft {
   var draft = five_officers(aside: :connected)
-  connections = places.map(at => copy draft.committee.officers[at].id)
-  draft.payees = [sea_spray(connections)]
-  tab = open_tab("/", browser: browser)
-  tab.store(:local, "mandate", json.encode(draft))
-  tab
+  draft.payees = [sea_spray(places.map(at => copy draft.committee.officers[at].id))]
+  draft
 }
 
 test "repeating connections changes nothing in any part of the form" (places: Places) {
@@ -116,7 +112,8 @@ test "repeating connections changes nothing in any part of the form" (places: Pl
     if not firsts.has(at) { firsts.push(at) }
   }
 
-  (repeated, once) = (open_with_boat(places, "one"), open_with_boat(firsts, "another"))
+  repeated = open_draft(with_boat(places), "Officers")
+  once = open_draft(with_boat(firsts), "Officers", browser: "another")
   for step in ["Officers", "Instructions", "Mandate"] {
     for tab in [repeated, once] { tab.click(step) }
     expect repeated.screen() == once.screen()
@@ -157,5 +154,5 @@ test "an officer who is removed in another tab isn't connected by a dialog that 
   for name in ["Ana", "Dee"] { tick(first, name) }
   remove_officer(second, "Dee")
   first.click("Save")
-  expect payees(second) == ["Sea Spray", "Connected to Ana"]
+  expect payees_shown(second) == ["Sea Spray", "Connected to Ana"]
 }

@@ -55,8 +55,7 @@ test "an island leaves the chart when its last officer moves" {
 
 test "removing an officer can be undone and redone" {
   tab = open_tab("/")
-  tab.click("Change Erlend Tait")
-  tab.click("Remove officer")
+  remove_officer(tab, "Erlend Tait")
   expect tab.texts(css(`[aria-label="Norra"] :is(strong, .family)`)) == ["Magnus Tait"]
   tab.click("Undo")
   expect tab.count(css(`[aria-label="Norra"] .family`)) == 2
@@ -96,8 +95,7 @@ test "a relationship needs two different people who are still officers" {
   relate(tab, "Priya Nair", "Priya Nair")
   expect tab.is_visible("Choose two different officers.")
   tab.type("Second relative", "Callum Reid")
-  tab.click("Change Callum Reid")
-  tab.click("Remove officer")
+  remove_officer(tab, "Callum Reid")
   tab.click("Add relationship")
   expect tab.is_visible("Choose the two officers.") and tab.count(css(".ties li")) == 2
 }
@@ -162,8 +160,7 @@ test "three relatives are still one family when the officer who linked them is r
   tab = open_tab("/")
   relate(tab, "Priya Nair", "Morag Isbister")
   relate(tab, "Callum Reid", "Morag Isbister")
-  tab.click("Change Morag Isbister")
-  tab.click("Remove officer")
+  remove_officer(tab, "Morag Isbister")
   expect tab.texts(css(".ties li span")) == [
     "Erlend Tait is Magnus Tait's brother or sister",
     "Inga Isbister is Priya Nair's relative",

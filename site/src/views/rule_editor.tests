@@ -1,6 +1,7 @@
 import test_tabs { css, wait }
 import ../helpers {
-  button_in_card, chair, in_card, naviti, open_draft, open_instructions, saved_draft, with_aside,
+  button_in_card, chair, in_card, naviti, open_draft, open_instructions, remove_officer,
+  saved_draft, with_aside,
 }
 import ../rules/sample { sample }
 
@@ -139,8 +140,7 @@ test "a signature whose officer has left doesn't pass for any officer's" {
   seat = in_card(4, "Who gives signature 1 of way 1")
   tab.type(seat, "Callum Reid")
   tab.click("Officers")
-  tab.click("Change Callum Reid")
-  tab.click("Remove officer")
+  remove_officer(tab, "Callum Reid")
   tab.click("Instructions")
   shown = tab.value(seat)
   tab.type(seat, "a former officer")

@@ -1,7 +1,7 @@
 import test_tabs { css, open_tab }
 import ../helpers {
-  add_payee, answer, chair, open_draft, open_instructions, remove_officer, secretary, treasurer,
-  try_payment, two_bands, with_aside,
+  add_payee, answer, chair, open_draft, open_instructions, remove_officer, remove_payee, secretary,
+  treasurer, try_payment, two_bands, with_aside,
 }
 import ../rules/committee { Tie }
 
@@ -64,8 +64,7 @@ test "a signature stays with its officer when another is removed" {
   tab = open_tab("/")
   _ = try_payment(tab, "100", ["Morag Isbister", "Inga Isbister"])
   tab.click("Officers")
-  tab.click("Change Morag Isbister")
-  tab.click("Remove officer")
+  remove_officer(tab, "Morag Isbister")
   tab.click("Try a payment")
   expect tab.texts(css(".cheque li")) == ["Inga Isbister"]
   tab.click(css(".signer[aria-pressed=true]"))
@@ -130,8 +129,7 @@ test "the payee stays chosen when another is removed, and is forgotten when they
   expect answer(tab)[1] == "Dee stands aside, so that signature doesn't count. It also needs Bo."
 
   tab.click("Officers")
-  tab.click(if is_officer { "Change Dee" } else { "Change Sea Spray" })
-  tab.click(if is_officer { "Remove officer" } else { "Remove payee" })
+  if is_officer { remove_officer(tab, "Dee") } else { remove_payee(tab, "Sea Spray") }
   tab.click("Try a payment")
   expect tab.value("Pay to") == anyone
   tab.click("Undo")
