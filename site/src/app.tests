@@ -1,7 +1,7 @@
 import json
-import test_tabs { BrowserTab, css, open_tab }
+import test_tabs { css, open_tab }
 import ./helpers {
-  add_officer, add_payee, blocker_titles, close_the_gap, each_match, fill, five_officers, in_card,
+  add_officer, add_payee, blocker_titles, close_the_gap, fill, five_officers, in_card,
   officers_shown, open_draft, open_file, relate, saved_draft,
 }
 import ./rules/draft { Draft, Instruction }
@@ -148,33 +148,6 @@ test "a file that breaks the form's rules changes nothing" {
     open_file(tab, bad)
     expect tab.has_text(css(".toast"), "That file isn't a draft from this form")
       and tab.is_disabled("Undo")
-  }
-}
-
-test "what's typed in any field is saved as Enter would save it, however the page is left" {
-  set_time_limit(120s)
-  (step, field_count) = each(("Officers", 5), ("Instructions", 7))
-  leaving = each("reload", "close", "hide")
-  (entering, watching) = (open_tab("/", browser: "another"), open_tab("/"))
-
-  // The example's notice goes at the first change, which would move the fields.
-  for tab in [entering, watching] { fill(tab, "Bank", "Harbour Savings") }
-  entering.click(step)
-  fields = each_match(entering, ".pages", "input:not([type=checkbox])")
-  expect fields.size == field_count
-  for at, field in fields {
-    fill(entering, field, "{700 + at}")
-    tab = open_tab("/")
-    tab.click(step)
-    tab.type(field, "{700 + at}")
-    match leaving {
-      "reload" => tab.reload()
-      "close" => tab.close()
-      else => tab.hide()
-    }
-
-    expect saved_draft(watching) == saved_draft(entering)
-    if leaving != "close" { tab.close() }
   }
 }
 

@@ -13,6 +13,24 @@ pub const treasurer = Seat.office("Treasurer")
 pub const secretary = Seat.office("Secretary")
 pub const member = Seat.office("Committee member")
 
+// The marks are those that README.md lists.
+pub const apostrophes: List<Text> = [
+  "'", "`", "\u{b4}", "\u{2b9}", "\u{2bb}", "\u{2bc}", "\u{2bd}", "\u{2be}", "\u{2bf}", "\u{2018}",
+  "\u{2019}", "\u{201b}", "\u{2032}", "\u{a78c}", "\u{ff07}",
+]
+
+pub const hyphens: List<Text> = [
+  "-",
+  "\u{2010}",
+  "\u{2011}",
+  "\u{2012}",
+  "\u{2013}",
+  "\u{2014}",
+  "\u{2212}",
+]
+
+pub const spaces: List<Text> = ["", " ", "  ", "\t", "\u{a0}", "\u{2009}", "\u{202f}", "\u{3000}"]
+
 // The example, with its gap closed.
 pub fn mended_sample() -> Draft {
   var draft = sample()
@@ -146,6 +164,11 @@ pub fn button_in_card(number: Int, text: Str) -> Text {
   css("#instruction-{number} button", text: text)
 }
 
+// What matches the selector in one of the mandate's bands.
+pub fn in_band(letter: Str, selector: Str) -> Text {
+  css("[aria-label=\"Band {letter}\"] {selector}")
+}
+
 // A target for each element under `within` that matches the selector.
 pub fn each_match(tab: BrowserTab, within: Str, selector: Str) -> List<Text> {
   var found = List<Text>()
@@ -180,6 +203,8 @@ pub fn officers_shown(tab: BrowserTab) -> List<Text> { tab.texts(css(".island st
 pub fn payees_shown(tab: BrowserTab) -> List<Text> {
   tab.texts(css("#payees li :is(strong, small)"))
 }
+
+pub fn instruction_headings(tab: BrowserTab) -> List<Text> { tab.texts(css(".instruction h2")) }
 
 pub fn blocker_titles(tab: BrowserTab) -> List<Text> { tab.texts(css(".blockers h3")) }
 

@@ -8,7 +8,7 @@ import ./rules/amounts { Limits }
 import ./rules/committee { Name, Tie }
 import ./rules/draft { Draft, Instruction }
 import ./rules/payees { Payee }
-import ./rules/signing { Rule, Seat, Way }
+import ./rules/signing { Seat, Way }
 
 with test_tabs
 

@@ -1,9 +1,10 @@
-// Names that the branch would take for one another. These are the cases that the cooperative gave.
+// Names that the branch would take for one another, as they are typed, saved or opened.
 import json
 import test_tabs { BrowserTab, css, open_tab }
 import ./helpers {
-  add_officer, add_payee, chair, five_officers, naviti, officer, officers_shown, open_draft,
-  open_file, open_saved_or_file, saved_draft, treasurer,
+  add_officer, add_payee, apostrophes, blocker_titles, chair, five_officers, in_band, mended_sample,
+  naviti, officer, officers_shown, open_draft, open_file, open_saved_or_file, saved_draft,
+  treasurer,
 }
 import ./rules/committee { Name }
 import ./rules/payees { Payee }
@@ -32,7 +33,7 @@ test "a space that's added or left out doesn't make another officer" {
 
 test "nor does a mark that's written for an apostrophe" {
   tab = open_with_chair("Sione 'Akau")
-  for mark in "\u{2bd}\u{201b}\u{2bf}\u{2be}\u{2b9}\u{a78c}\u{ff07}".chars {
+  for mark in apostrophes {
     add_officer(tab, "Sione {mark}Akau", "Naviti", "Treasurer,")
     expect_refused(tab, "Sione 'Akau is already an officer.")
   }
@@ -103,4 +104,53 @@ test "a file with a payee or an officer called Anyone else opens, and that's the
   tab.type("Name", "Reef Store")
   tab.click("Save")
   expect tab.is_visible("Ready for the branch")
+}
+
+test "an officer who is entered again for a second office is refused" {
+  tab = open_tab("/")
+  add_officer(tab, "erlend tait", "Norra", "Secretary")
+  expect tab.has_text(css("dialog .alert"), "Erlend Tait is already an officer.")
+  tab.click("Cancel")
+  expect tab.count(css(".island strong")) == 6 and tab.is_disabled("Undo")
+}
+
+test "a name that reads like a payee's or an officer's is refused to both" {
+  tab = open_draft(naviti([[:anyone, :anyone]]), "Officers")
+  add_payee(tab, "Sea Spray", ["Ana", "Dee"])
+  before = saved_draft(tab)
+  for (typed, taken) in [("sea  spray", "Sea Spray"), ("ANA", "Ana")] {
+    add_payee(tab, typed, ["Bo"])
+    expect tab.has_text(css("dialog .alert"), "{taken} is already a payee")
+    tab.click("Cancel")
+  }
+
+  add_officer(tab, "Sea Spray", "Naviti", "Manager")
+  expect tab.has_text(css("dialog .alert"), "Sea Spray is already a payee.")
+  expect saved_draft(tab) == before
+}
+
+test "a saved payee who has an officer's name stops the mandate until that's mended" {
+  var draft = naviti([[:anyone, :anyone]])
+  draft.payees = [Payee { id: "shop", name: "ANA", connections: ["Bo"] }]
+  tab = open_draft(draft, "Officers")
+  expect blocker_titles(tab) == ["Two payees are called ANA"]
+  tab.click("Change ANA")
+  tab.type("Name", "Ana's Store")
+  tab.click("Save")
+  expect tab.is_visible("Ready for the branch")
+}
+
+test "a saved draft that has one person twice gets no mandate until that's mended" {
+  var draft = mended_sample()
+  draft.committee.officers[3].name = "Erlend\u{a0}Tait"
+  tab = open_draft(draft, "Mandate")
+  expect tab.count(css(".document")) == 0
+  expect blocker_titles(tab) == ["Two officers are called Erlend Tait"]
+
+  tab.click("See the officers")
+  tab.click(css(`[aria-label="Norra"] button:last-child`))
+  tab.type("Name", "Erlend Tait Jr")
+  tab.click("Save")
+  tab.click("Mandate")
+  expect tab.texts(in_band("B", ".groups li")).has("Erlend Tait + Erlend Tait Jr")
 }

@@ -1,10 +1,10 @@
-// An officer's family may stop standing aside when the officer is removed, and the form says so.
+// What else changes when an officer is removed, and what the form says about it.
 import test_tabs { BrowserTab, css, wait }
 import ./helpers {
-  add_payee, five_officers, is_paid, open_draft, remove_officer, sea_spray, tick, try_payment,
+  add_payee, five_officers, is_paid, naviti, open_draft, remove_officer, saved_draft, sea_spray,
+  secretary, tick, treasurer,
 }
 import ./rules/committee { Tie }
-import ./rules/payees { Payee }
 import ./rules/signing { Aside }
 
 with test_tabs
@@ -58,4 +58,28 @@ test "there's no such message if everyone who is left stands aside as before" {
   tab = open_partners(aside: aside)
   remove_officer(tab, removed)
   expect tab.count(css(".toast")) == 1 and messages(tab).is_empty()
+}
+
+test "a blank home island is filled in when a removal would move it, in the same step of Undo" {
+  var draft = naviti([[treasurer, secretary]])
+  draft.details.home_island = ""
+  tab = open_draft(draft, "Officers")
+  remove_officer(tab, "Ana")
+  expect tab.value("Home island") == "Naviti"
+  expect tab.is_visible("The home island has been filled in as Naviti, so that it doesn't move.")
+  expect tab.texts(css(".warnings p"))
+    == ["The officers on Naviti can't sign by themselves. Every group needs Bo from Waya."]
+  tab.click("Undo")
+  expect saved_draft(tab) == draft and tab.value("Home island") == "" and tab.is_disabled("Undo")
+}
+
+test "a blank home island stays blank if a removal leaves it where it was, or leaves nobody" {
+  var draft = naviti([[treasurer, secretary]])
+  draft.details.home_island = ""
+  draft.committee.officers[2].island = "NAVITI"
+  tab = open_draft(draft, "Officers")
+  for name in ["Bo", "Ana", "Dee", "Cal"] {
+    remove_officer(tab, name)
+    expect tab.value("Home island") == "" and not tab.has_text(css("body"), "filled in as")
+  }
 }

@@ -1,8 +1,8 @@
 // An island or an office is one thing, however it's spelled.
 import json
-import test_tabs { BrowserTab, css, open_tab }
+import test_tabs { css, open_tab }
 import ./helpers {
-  add_officer, chair, fill, naviti, officer, open_draft, open_file, open_saved_or_file, saved_draft,
+  add_officer, chair, fill, naviti, officer, open_draft, open_saved_or_file, saved_draft,
   with_aside,
 }
 import ./rules/committee { Name }
@@ -227,4 +227,13 @@ test "an office that only a stand-in asks for is offered, filled and corrected l
   expect saved_draft(tab).instructions
     == with_aside([[chair]], stand_in: [:office("Harbour master")]).instructions
   expect tab.is_visible("Ready for the branch")
+}
+
+test "an island has one spelling, whether the home or an officer's was entered first" {
+  tab = open_tab("/")
+  fill(tab, "Home island", "selkie holm")
+  expect tab.texts(css(".island h3")) == ["Selkie Holm Home", "Haldersay", "Norra"]
+  fill(tab, "Home island", "Fair Isle")
+  add_officer(tab, "Ana Leask", "fair isle", "Manager")
+  expect tab.texts(css(`[aria-label="Fair Isle"] strong`)) == ["Ana Leask"]
 }

@@ -2,7 +2,10 @@
 // where it is, so site/test/switching.mjs tries a real switch too.
 import json
 import test_tabs { BrowserTab, css, open_tab }
-import ./helpers { each_match, fill, five_officers, in_card, open_draft, saved_draft, two_bands }
+import ./helpers {
+  each_match, fill, five_officers, in_card, instruction_headings, open_draft, open_instructions,
+  saved_draft, two_bands,
+}
 import ./rules/draft { Draft }
 
 with test_tabs
@@ -145,4 +148,46 @@ test "unfinished typing erases nothing that another tab of the form does meanwhi
   details = saved_draft(second).details
   expect details.bank == "Harbour Savings"
   expect details.cooperative == if comes_back { "Reef Fishers" } else { "Lau Fishers" }
+}
+
+test "an account number that's still being typed isn't lost at a reload" {
+  tab = open_tab("/")
+  tab.type("Account number", "7700 1234")
+  tab.reload()
+  expect tab.value("Account number") == "7700 1234"
+}
+
+test "a limit that's typed and left is kept when another part of the form is opened" {
+  tab = open_instructions()
+  tab.type(in_card(1, "Upper limit"), "300")
+  tab.click("Officers")
+  tab.click("Instructions")
+  expect instruction_headings(tab)[0] == "£1 to £299"
+}
+
+test "what's typed in any field is saved as Enter would save it, however the page is left" {
+  set_time_limit(120s)
+  (step, field_count) = each(("Officers", 5), ("Instructions", 7))
+  leaving = each("reload", "close", "hide")
+  (entering, watching) = (open_tab("/", browser: "another"), open_tab("/"))
+
+  // The example's notice goes at the first change, which would move the fields.
+  for tab in [entering, watching] { fill(tab, "Bank", "Harbour Savings") }
+  entering.click(step)
+  fields = each_match(entering, ".pages", "input:not([type=checkbox])")
+  expect fields.size == field_count
+  for at, field in fields {
+    fill(entering, field, "{700 + at}")
+    tab = open_tab("/")
+    tab.click(step)
+    tab.type(field, "{700 + at}")
+    match leaving {
+      "reload" => tab.reload()
+      "close" => tab.close()
+      else => tab.hide()
+    }
+
+    expect saved_draft(watching) == saved_draft(entering)
+    if leaving != "close" { tab.close() }
+  }
 }

@@ -35,24 +35,6 @@ test "a vacant office that an instruction asks for is filled however it's typed"
   expect Review(draft).decide(100, [6]) is :pay(0, _)
 }
 
-test "nobody can be entered twice, but an officer can keep their own name" {
-  var draft = sample()
-  expect save_officer(edit draft, Entry {
-    id: "new",
-    name: "erlend tait",
-    island: "Norra",
-  }) fails :name_taken("Erlend Tait")
-
-  save_officer(edit draft, Entry { id: "Erlend Tait", name: "Erlend Tait", island: "Haldersay" })
-  expect draft.committee.officers.size == 6 and draft.committee.officers[1].island == "Haldersay"
-}
-
-test "nobody can be entered again by pasting their name with a space that doesn't break" {
-  var draft = sample()
-  entry = Entry { id: "new", name: "Erlend\u{a0}Tait", island: "Norra" }
-  expect save_officer(edit draft, entry) fails :name_taken("Erlend Tait")
-}
-
 test "an eleventh officer is refused, and the tenth can still be changed" {
   var draft = Draft.blank()
   for n in 1..=10 {
@@ -96,70 +78,6 @@ test "a pair's new relationship replaces their old one" {
   var draft = sample()
   add_tie(edit draft, Tie { one: "Magnus Tait", kinship: :cousin, other: "Erlend Tait" })
   expect draft.committee.ties.map(tie => tie.kinship) == [:parent, :cousin]
-}
-
-// A phone or a word processor curls an apostrophe as it's typed.
-test "nobody can be entered again with a curled apostrophe" {
-  var draft = sample()
-  save_officer(edit draft, Entry { id: "one", name: "Sean O'Neill", island: "Norra" })
-  entry = Entry { id: "other", name: "Sean O\u{2019}Neill", island: "Norra" }
-  expect save_officer(edit draft, entry) fails :name_taken("Sean O'Neill")
-}
-
-// Each row is one thing to a reader, in the ways that keyboards and documents write it.
-const letters: List<List<Text>> = [
-  ["a", "A", "a\u{ad}", "\u{200e}a"],
-  ["\u{101}", "a\u{304}", "\u{100}"],
-  [" ", "  ", "\u{a0}", "\u{202f}", ""],
-  [
-    "'",
-    "\u{2019}",
-    "\u{2018}",
-    "\u{2bb}",
-    "\u{2bc}",
-    "`",
-    "\u{b4}",
-    "\u{2032}",
-    "\u{2bd}",
-    "\u{201b}",
-    "\u{2bf}",
-    "\u{2be}",
-    "\u{2b9}",
-    "\u{a78c}",
-    "\u{ff07}",
-  ],
-  ["-", "\u{2010}", "\u{2011}", "\u{2012}", "\u{2013}", "\u{2014}", "\u{2212}"],
-]
-
-type Row = Int where 0 <= it <= 4
-type Rows = List<Row> where it.size <= 5
-
-fn spelled(rows: [Row], choice: Size) -> Text {
-  "T{rows.map(row => "{letters[row][choice % letters[row].size]}u").join("")}"
-}
-
-test "names, islands and offices are the same just when they read the same" (
-  rows: Rows,
-  other_rows: Rows,
-  choice: u8,
-  other_choice: u8,
-) {
-  first = spelled(rows, choice)
-  for second_rows in [copy rows, other_rows] {
-    (second, reads_the_same) = (spelled(second_rows, other_choice), second_rows == rows)
-    var draft = Draft.blank()
-    save_officer(edit draft, Entry { id: "1", name: first, island: first, offices: [first] })
-    save_officer(edit draft, Entry { id: "2", name: "Ana", island: second, offices: [second] })
-    expect (draft.islands().size == 1) == reads_the_same
-    expect (held_offices(draft).size == 1) == reads_the_same
-
-    again = Entry { id: "3", name: second, island: "Norra" }
-    if reads_the_same {
-      expect save_officer(edit draft, again) fails :name_taken(_)
-    } else {
-      save_officer(edit draft, again)
-    }
-  }
 }
 
 test "a spelling that's corrected in one tab outlasts a dialog in another, and undoes nothing" {

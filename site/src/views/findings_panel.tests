@@ -1,8 +1,8 @@
-import test_tabs { BrowserTab, css, open_tab }
+import test_tabs { css, open_tab }
 import ../helpers {
-  blocker_titles, blockers_in_full, button_in_card, chair, fill, in_card, mended_sample, naviti,
-  open_draft, open_instructions, relate, remove_officer, secretary, treasurer, two_bands,
-  warnings_as_notes, warnings_in_full, with_aside,
+  blocker_titles, blockers_in_full, button_in_card, chair, fill, in_card, instruction_headings,
+  mended_sample, naviti, open_draft, open_instructions, relate, remove_officer, secretary,
+  treasurer, two_bands, warnings_as_notes, warnings_in_full, with_aside,
 }
 import ../rules/signing { Seat }
 
@@ -98,11 +98,11 @@ test "a crossing is found even where no one person is needed" {
 test "the gap can be closed from either side, and Undo opens it again" {
   tab = open_instructions()
   tab.click("End instruction 1 at £500")
-  expect tab.texts(css(".instruction h2"))[..2] == ["£1 to £500", "£501 to £5,000"]
+  expect instruction_headings(tab)[..2] == ["£1 to £500", "£501 to £5,000"]
   expect tab.is_visible("Ready for the branch")
   tab.click("Undo")
   tab.click("Start instruction 2 at £500")
-  expect tab.texts(css(".instruction h2"))[..2] == ["£1 to £499", "£500 to £5,000"]
+  expect instruction_headings(tab)[..2] == ["£1 to £499", "£500 to £5,000"]
 }
 
 test "a gap can have an instruction of its own, which opens to be filled in" {
@@ -131,13 +131,6 @@ test "barring relatives trades the family's finding for a crossing" {
     "One way to sign for £501 to £5,000 can't be used",
     "Every group for “The Chair plus the Secretary” has relatives in it, who may not sign together.",
   ]
-}
-
-test "a double click makes one repair" {
-  tab = open_instructions()
-  fill(tab, in_card(2, "Upper limit"), "4000")
-  tab.double_click("End instruction 1 at £500")
-  expect blocker_titles(tab) == ["Nothing covers £4,001 to £5,000"]
 }
 
 test "an instruction that nobody can sign gives a reason for each way, and leads to its card" {

@@ -1,15 +1,13 @@
-import test_tabs { BrowserTab, css, open_tab, wait }
+import test_tabs { css, open_tab, wait }
 import ../helpers {
-  blocker_titles, chair, fill, in_card, mended_sample, naviti, open_draft, open_instructions,
+  blocker_titles, chair, fill, in_band, in_card, naviti, open_draft, open_instructions,
   open_mandate, remove_officer, secretary, treasurer, warning_titles,
 }
 import ../rules/committee { Committee, Officer }
 import ../rules/sample { sample }
-import ../rules/signing { Seat, Way }
+import ../rules/signing { Way }
 
 with test_tabs
-
-fn in_band(letter: Str, selector: Str) -> Text { css("[aria-label=\"Band {letter}\"] {selector}") }
 
 test "there's nothing to print until the gap is closed, or once it's open again" {
   tab = open_tab("/")
@@ -118,21 +116,6 @@ test "the mandate is headed by the details that were entered, and needs a name" 
   fill(tab, "Cooperative", "  ")
   tab.click("Mandate")
   expect tab.is_visible("The mandate can't be finished yet")
-}
-
-test "a saved draft that has one person twice gets no mandate until that's mended" {
-  var draft = mended_sample()
-  draft.committee.officers[3].name = "Erlend\u{a0}Tait"
-  tab = open_draft(draft, "Mandate")
-  expect tab.count(css(".document")) == 0
-  expect blocker_titles(tab) == ["Two officers are called Erlend Tait"]
-
-  tab.click("See the officers")
-  tab.click(css(`[aria-label="Norra"] button:last-child`))
-  tab.type("Name", "Erlend Tait Jr")
-  tab.click("Save")
-  tab.click("Mandate")
-  expect tab.texts(in_band("B", ".groups li")).has("Erlend Tait + Erlend Tait Jr")
 }
 
 test "a way that names an officer who has gone stops the mandate until it's removed" {

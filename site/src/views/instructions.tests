@@ -1,20 +1,19 @@
 import test_tabs { BrowserTab, css }
 import ../helpers {
-  button_in_card, chair, fill, in_card, open_draft, open_instructions, saved_draft, secretary,
-  treasurer, two_bands, warning_titles, with_aside,
+  button_in_card, chair, fill, in_card, instruction_headings, open_draft, open_instructions,
+  saved_draft, secretary, treasurer, two_bands, warning_titles, with_aside,
 }
 
 with test_tabs
 
-fn headings(tab: BrowserTab) -> List<Text> { tab.texts(css(".instruction h2")) }
-
 test "each heading gives the whole amounts that the limits come to" {
   tab = open_instructions()
-  expect headings(tab) == ["£1 to £499", "£501 to £5,000", "£5,001 to £20,000", "£20,001 or more"]
+  expect instruction_headings(tab)
+    == ["£1 to £499", "£501 to £5,000", "£5,001 to £20,000", "£20,001 or more"]
   tab.type(in_card(2, "Kind of lower limit"), "from")
   fill(tab, in_card(2, "Upper limit"), "£7 500")
   tab.type(in_card(4, "Kind of upper limit"), "below")
-  expect headings(tab)
+  expect instruction_headings(tab)
     == ["£1 to £499", "£500 to £7,500", "£5,001 to £20,000", "£20,001 to £99,999"]
   expect tab.value(in_card(2, "Upper limit")) == "7,500"
 }
@@ -26,20 +25,12 @@ test "a limit that isn't a whole amount is turned down, and the old one shows ag
   expect tab.value(in_card(1, "Upper limit")) == "500" and tab.is_disabled("Undo")
 }
 
-test "a limit that's typed and left is kept when another part of the form is opened" {
-  tab = open_instructions()
-  tab.type(in_card(1, "Upper limit"), "300")
-  tab.click("Officers")
-  tab.click("Instructions")
-  expect headings(tab)[0] == "£1 to £299"
-}
-
 test "a new instruction fills the gap, and the next makes room at the top and says so" {
   tab = open_instructions()
   tab.click("Add instruction")
-  expect headings(tab)[1] == "Exactly £500" and tab.is_focused(css("#instruction-2"))
+  expect instruction_headings(tab)[1] == "Exactly £500" and tab.is_focused(css("#instruction-2"))
   tab.click("Add instruction")
-  expect headings(tab)[4..] == ["£20,001 to £100,000", "£100,001 or more"]
+  expect instruction_headings(tab)[4..] == ["£20,001 to £100,000", "£100,001 or more"]
   expect tab.is_visible("To make room, instruction 5 now covers £20,001 to £100,000.")
   tab.click("Add instruction")
   tab.click("Add instruction")
@@ -49,7 +40,7 @@ test "a new instruction fills the gap, and the next makes room at the top and sa
 test "removing an instruction leaves the others as they were" {
   tab = open_instructions()
   tab.click("Remove instruction 2")
-  expect headings(tab) == ["£1 to £499", "£5,001 to £20,000", "£20,001 or more"]
+  expect instruction_headings(tab) == ["£1 to £499", "£5,001 to £20,000", "£20,001 or more"]
   expect tab.value(in_card(2, "Lower limit")) == "5,000"
 }
 
@@ -157,13 +148,6 @@ test "every island that can sign by itself is named" {
     == ["With no boats running, it can be signed on Haldersay, Norra or Selkie Holm."]
 }
 
-test "a double click removes one signature" {
-  tab = open_instructions()
-  tab.double_click(in_card(3, "Remove signature 2 of way 1"))
-  expect saved_draft(tab).instructions[2].rule.ways[0].seats
-    == [:office("Treasurer"), :office("Committee member")]
-}
-
 test "with no room above the top band, no instruction is added, and the form says why" {
   draft = two_bands([chair, secretary], 999_999_999_999, [chair, secretary])
   tab = open_draft(draft, "Instructions")
@@ -180,10 +164,10 @@ test "a new top band keeps the rule that it takes over from" {
   draft.instructions[1].rule.bars_relatives = true
   tab = open_draft(draft, "Instructions")
   tab.click("Add instruction")
-  expect headings(tab) == ["$1 to $500", "$501 to $1,000", "$1,001 or more"]
+  expect instruction_headings(tab) == ["$1 to $500", "$501 to $1,000", "$1,001 or more"]
   expect tab.is_checked(css("#instruction-3 [type=checkbox]"))
   expect groups(tab, 3) == ["Ana + Bo + Cal"]
-  expect warning_titles(tab) == headings(tab).map(it => "Paying {it} depends on a boat")
+  expect warning_titles(tab) == instruction_headings(tab).map(it => "Paying {it} depends on a boat")
 }
 
 test "the card says whose signatures don't count, who has no group, and who uses the stand-in" {

@@ -1,8 +1,8 @@
 import json
 import test_tabs { BrowserTab, css, open_tab }
 import ../helpers {
-  add_officer, add_payee, blocker_titles, five_officers, naviti, open_draft, open_file,
-  payees_shown, remove_officer, remove_payee, saved_draft, sea_spray, tick,
+  add_payee, blocker_titles, five_officers, naviti, open_draft, open_file, payees_shown,
+  remove_officer, remove_payee, saved_draft, sea_spray, tick,
 }
 import ../rules/draft { Draft }
 
@@ -41,21 +41,6 @@ test "a half-filled payee is refused" {
   expect payees_shown(tab).is_empty() and tab.is_disabled("Undo")
 }
 
-test "a name that reads like a payee's or an officer's is refused to both" {
-  tab = open_officers()
-  add_payee(tab, "Sea Spray", ["Ana", "Dee"])
-  before = saved_draft(tab)
-  for (typed, taken) in [("sea  spray", "Sea Spray"), ("ANA", "Ana")] {
-    add_payee(tab, typed, ["Bo"])
-    expect tab.has_text(css("dialog .alert"), "{taken} is already a payee")
-    tab.click("Cancel")
-  }
-
-  add_officer(tab, "Sea Spray", "Naviti", "Manager")
-  expect tab.has_text(css("dialog .alert"), "Sea Spray is already a payee.")
-  expect saved_draft(tab) == before
-}
-
 test "twelve payees fill the form" {
   tab = open_officers()
   for n in 1..=max_payees { add_payee(tab, "No. {n}", ["Ana"]) }
@@ -72,17 +57,6 @@ test "a payee whose only officer is removed has to be connected again" {
   expect tab.is_focused(css("#payees"))
   tab.click("Change Reef Store")
   tick(tab, "Cal")
-  tab.click("Save")
-  expect tab.is_visible("Ready for the branch")
-}
-
-test "a saved payee who has an officer's name stops the mandate until that's mended" {
-  var draft = naviti([[:anyone, :anyone]])
-  draft.payees = [Payee { id: "shop", name: "ANA", connections: ["Bo"] }]
-  tab = open_draft(draft, "Officers")
-  expect blocker_titles(tab) == ["Two payees are called ANA"]
-  tab.click("Change ANA")
-  tab.type("Name", "Ana's Store")
   tab.click("Save")
   expect tab.is_visible("Ready for the branch")
 }

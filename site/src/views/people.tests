@@ -1,8 +1,5 @@
 import test_tabs { BrowserTab, css, open_tab }
-import ../helpers {
-  add_officer, fill, naviti, open_draft, relate, remove_officer, saved_draft, secretary, treasurer,
-}
-import ../rules/committee { Tie }
+import ../helpers { add_officer, fill, open_draft, relate, remove_officer, saved_draft }
 import ../rules/sample { sample }
 
 with test_tabs
@@ -22,14 +19,6 @@ test "a new officer appears on their island, and is still there after a reload" 
   expect tab.texts(css(`[aria-label="Norra"] strong`))
     == ["Erlend Tait", "Magnus Tait", "Ana Leask"]
   expect tab.texts(css(`[aria-label="Change Ana Leask"] small`)) == ["Manager", "Harbour master"]
-}
-
-test "an officer who is entered again for a second office is refused" {
-  tab = open_tab("/")
-  add_officer(tab, "erlend tait", "Norra", "Secretary")
-  expect tab.has_text(css("dialog .alert"), "Erlend Tait is already an officer.")
-  tab.click("Cancel")
-  expect tab.count(css(".island strong")) == 6 and tab.is_disabled("Undo")
 }
 
 test "a half-filled entry is refused, and is forgotten when it's canceled" {
@@ -147,15 +136,6 @@ test "an officer who is opened and saved is just as they were" {
   expect saved_draft(tab) == draft
 }
 
-test "an island has one spelling, whether the home or an officer's was entered first" {
-  tab = open_tab("/")
-  fill(tab, "Home island", "selkie holm")
-  expect tab.texts(css(".island h3")) == ["Selkie Holm Home", "Haldersay", "Norra"]
-  fill(tab, "Home island", "Fair Isle")
-  add_officer(tab, "Ana Leask", "fair isle", "Manager")
-  expect tab.texts(css(`[aria-label="Fair Isle"] strong`)) == ["Ana Leask"]
-}
-
 test "three relatives are still one family when the officer who linked them is removed" {
   tab = open_tab("/")
   relate(tab, "Priya Nair", "Morag Isbister")
@@ -166,21 +146,6 @@ test "three relatives are still one family when the officer who linked them is r
     "Inga Isbister is Priya Nair's relative",
     "Priya Nair is Callum Reid's relative",
   ]
-}
-
-test "a double click removes one relationship" {
-  var draft = sample()
-  draft.committee.ties[1] = Tie { one: "Morag Isbister", kinship: :parent, other: "Erlend Tait" }
-  tab = open_draft(draft, "Officers")
-  tab.double_click("Remove the relationship of Morag Isbister and Inga Isbister")
-  expect tab.texts(css(".ties li span")) == ["Morag Isbister is Erlend Tait's parent"]
-}
-
-test "an account number that's still being typed isn't lost at a reload" {
-  tab = open_tab("/")
-  tab.type("Account number", "7700 1234")
-  tab.reload()
-  expect tab.value("Account number") == "7700 1234"
 }
 
 test "an office that was taken away in another tab isn't given back by a dialog that was open" {
@@ -225,28 +190,4 @@ test "two tabs that change an officer at once both get their way" {
   expect erlend.offices.has("Auditor") == changes.has(:add_auditor)
   expect erlend.offices.has("Treasurer") != changes.has(:drop_treasurer)
   expect erlend.offices.has("Committee member") != changes.has(:drop_member)
-}
-
-test "a blank home island is filled in when a removal would move it, in the same step of Undo" {
-  var draft = naviti([[treasurer, secretary]])
-  draft.details.home_island = ""
-  tab = open_draft(draft, "Officers")
-  remove_officer(tab, "Ana")
-  expect tab.value("Home island") == "Naviti"
-  expect tab.is_visible("The home island has been filled in as Naviti, so that it doesn't move.")
-  expect tab.texts(css(".warnings p"))
-    == ["The officers on Naviti can't sign by themselves. Every group needs Bo from Waya."]
-  tab.click("Undo")
-  expect saved_draft(tab) == draft and tab.value("Home island") == "" and tab.is_disabled("Undo")
-}
-
-test "a blank home island stays blank if a removal leaves it where it was, or leaves nobody" {
-  var draft = naviti([[treasurer, secretary]])
-  draft.details.home_island = ""
-  draft.committee.officers[2].island = "NAVITI"
-  tab = open_draft(draft, "Officers")
-  for name in ["Bo", "Ana", "Dee", "Cal"] {
-    remove_officer(tab, name)
-    expect tab.value("Home island") == "" and not tab.has_text(css("body"), "filled in as")
-  }
 }
