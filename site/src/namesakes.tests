@@ -4,7 +4,7 @@ import test_tabs { BrowserTab, css, open_tab }
 import ./helpers {
   add_officer, add_payee, apostrophes, blocker_titles, chair, five_officers, in_band, mended_sample,
   naviti, officer, officers_shown, open_draft, open_file, open_saved_or_file, saved_draft,
-  treasurer,
+  sea_spray, treasurer,
 }
 import ./rules/committee { Name }
 import ./rules/payees { Payee }
@@ -71,7 +71,7 @@ test "an earlier draft that has one person twice opens, and is finished once one
   expect tab.texts(css(".summary .badge")) == ["Ready for the branch"]
 }
 
-const why_not = "The mandate uses “Anyone else” for every payee that it doesn't name"
+const why_not = "The mandate uses “Anyone else” for every payee that it doesn't name, so the branch couldn't tell who was meant. Use another name."
 
 test "no payee or officer can be called Anyone else" {
   tab = open_draft(five_officers(), "Officers")
@@ -153,4 +153,35 @@ test "a saved draft that has one person twice gets no mandate until that's mende
   tab.click("Save")
   tab.click("Mandate")
   expect tab.texts(in_band("B", ".groups li")).has("Erlend Tait + Erlend Tait Jr")
+}
+
+// What a dialog says when it's saved with each of these names, and nothing else.
+fn refusals(button: Str, names: [Str]) -> List<Text> {
+  var draft = five_officers()
+  draft.payees = [sea_spray(["Ana"])]
+  tab = open_draft(draft, "Officers")
+  tab.click(button)
+  names.flat_map(name => {
+    tab.type("Name", name)
+    tab.click("Save")
+    tab.texts(css("dialog .alert"))
+  })
+}
+
+test "an officer's name is checked before their island" {
+  expect refusals("Add officer", ["seaspray", "ana", "Anyone else", "Fay"]) == [
+    "Sea Spray is already a payee. If this is the same person, remove them from the payees first, since every officer is one. If not, add something that tells them apart.",
+    "Ana is already an officer. If this is the same person, add the office to their entry. If not, add something that tells them apart.",
+    why_not,
+    "Enter the island that they live on.",
+  ]
+}
+
+test "a payee's name is checked before their connections" {
+  expect refusals("Add payee", ["ana", "seaspray", "Anyone else", "Fay"]) == [
+    "Ana is already a payee, or an officer. If this is someone else, add something that tells them apart.",
+    "Sea Spray is already a payee, or an officer. If this is someone else, add something that tells them apart.",
+    why_not,
+    "Choose at least one officer that they're connected to.",
+  ]
 }

@@ -2,8 +2,8 @@
 import json
 import test_tabs { css, open_tab }
 import ./helpers {
-  add_officer, chair, fill, naviti, officer, open_draft, open_saved_or_file, saved_draft,
-  with_aside,
+  add_officer, chair, fill, five_officers, naviti, officer, open_draft, open_saved_or_file,
+  saved_draft, with_aside,
 }
 import ./rules/committee { Name }
 import ./rules/draft { Draft }
@@ -128,6 +128,17 @@ test "an office that's typed in full is the one that Enter gives, whatever other
   )
   tab.press_in("Name", "enter")
   expect saved_draft(tab).committee.officers[2].offices == ["Ice plant manager", title]
+}
+
+// README.md gives this as a limit.
+test "Enter takes a new office for a longer one that's in use" {
+  var draft = five_officers()
+  draft.committee.officers[3].offices = ["Senior Trustee"]
+  tab = open_draft(draft, "Officers")
+  tab.click("Change Eli")
+  fill(tab, "Offices", "Trustee")
+  tab.click("Save")
+  expect saved_draft(tab).committee.officers[4].offices == ["Committee member", "Senior Trustee"]
 }
 
 // Each row is one name, which serves for an island and for an office.

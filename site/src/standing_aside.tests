@@ -2,12 +2,14 @@
 // cooperative gave, each followed through the whole form.
 import test_tabs { BrowserTab, css, open_tab, wait }
 import ./helpers {
-  add_payee, blocker_titles, button_in_card, chair, close_the_gap, expect_mandate_reads, in_card,
-  is_paid, on_mandate, open_draft, open_file, relate, remove_officer, sample_mandate, saved_draft,
-  secretary, treasurer, try_payment, two_bands, warning_titles, warnings_as_notes, warnings_in_full,
-  with_aside,
+  add_payee, answer, blocker_titles, button_in_card, chair, close_the_gap, expect_mandate_reads,
+  five_officers, in_card, is_paid, on_mandate, open_draft, open_file, relate, remove_officer,
+  sample_mandate, saved_draft, sea_spray, secretary, signed_by, treasurer, try_payment, two_bands,
+  warning_titles, warnings_as_notes, warnings_in_full, with_aside,
 }
+import ./rules/amounts { Limits }
 import ./rules/committee { Name, Tie }
+import ./rules/draft { Instruction }
 import ./rules/payees { Payee }
 import ./rules/signing { Seat, Way }
 
@@ -115,6 +117,48 @@ test "standing aside from only the smaller payments makes the larger a shortcut"
     "The officers on Naviti can't sign by themselves. Every group needs Bo from Waya.",
     "Some people can pay more to Bo, but not less",
     "Ana + Bo can pay $501 or more, but would need more signatures for $1 to $500.",
+  ]
+}
+
+test "barring relatives can take a payee's last group, and so bring in the stand-in" {
+  var draft = five_officers()
+  draft.committee.ties = [Tie { one: "Cal", kinship: :cousin, other: "Dee" }]
+  ways: List<List<Seat>> = [[chair, treasurer], [secretary, :person("Dee")]]
+  draft.instructions[0].rule = signed_by(ways, aside: :connected, stand_in: [:anyone, :anyone])
+  tab = open_draft(draft, "Officers")
+  expect try_payment(tab, "100", ["Bo", "Dee"], to: "Ana") == ["Refuse", "It also needs Cal."]
+  tab.click("Bar relatives in instruction 1")
+  expect answer(tab)
+    == ["Pay", "The stand-in applies. Signed by Bo as an officer and Dee as an officer."]
+  expect stand_ins(tab, 1) == ["Bo + Cal", "Bo + Dee", "Bo + Eli", "Cal + Eli", "Dee + Eli"]
+  expect warning_titles(tab) == ["One way to sign for any amount can't be used"]
+}
+
+test "a band's own shortcut takes the place of its shortcut to some payees" {
+  var draft = five_officers(aside: :connected)
+  draft.payees = [sea_spray(["Ana"])]
+  draft.instructions[0].limits = Limits { start: :from, low: 1, end: :up_to, high: 500 }
+  draft.instructions.push(Instruction {
+    id: "middling",
+    limits: Limits { start: :from, low: 501, end: :up_to, high: 5000 },
+    rule: signed_by([[chair, treasurer]]),
+  })
+
+  draft.instructions.push(Instruction {
+    id: "large",
+    limits: Limits { start: :above, low: 5000, end: :no_limit, high: 0 },
+    rule: signed_by([[chair, treasurer, secretary]]),
+  })
+
+  tab = open_draft(draft, "Instructions")
+  expect warning_titles(tab) == ["Some people can pay more to Ana, Bo or Sea Spray, but not less"]
+  tab.click(button_in_card(2, "Another way to sign"))
+  tab.type(in_card(2, "Who gives signature 1 of way 2"), "the Secretary")
+  wait(1s)
+  tab.click(in_card(2, "Remove signature 2 of way 2"))
+  expect warnings_in_full(tab) == [
+    "A larger payment needs fewer signatures",
+    "Paying $501 to $5,000 takes one signature, but paying $1 to $500 takes two.",
   ]
 }
 

@@ -3,8 +3,8 @@
 import json
 import test_tabs { BrowserTab, css, open_tab }
 import ./helpers {
-  each_match, fill, five_officers, in_card, instruction_headings, open_draft, open_instructions,
-  saved_draft, two_bands,
+  blocker_titles, each_match, fill, five_officers, in_card, instruction_headings, open_draft,
+  open_instructions, saved_draft, two_bands,
 }
 import ./rules/draft { Draft }
 
@@ -117,6 +117,16 @@ test "in any field, the same keys enter the same thing with and without looks at
     for tab in [steady, restless] { tab.click("Undo") }
     expect saved_draft(restless) == saved_draft(steady) and restless.is_disabled("Undo")
   }
+}
+
+test "typing that's saved unfinished changes nothing on the form until it's reloaded" {
+  tab = open_draft(split_at_500(), "Instructions")
+  tab.type(in_card(1, "Upper limit"), "300")
+  look_away(tab)
+  expect instruction_headings(tab)[0] == "$1 to $500"
+  expect tab.is_visible("Ready for the branch") and tab.is_disabled("Undo")
+  tab.reload()
+  expect blocker_titles(tab) == ["Nothing covers $301 to $500"]
 }
 
 test "typing that's saved unfinished gives way to what's typed after it" {

@@ -1,9 +1,11 @@
 import test_tabs { css, open_tab }
 import ../helpers {
-  blocker_titles, blockers_in_full, button_in_card, chair, fill, in_card, instruction_headings,
-  mended_sample, naviti, open_draft, open_instructions, relate, remove_officer, secretary,
-  treasurer, two_bands, warnings_as_notes, warnings_in_full, with_aside,
+  blocker_titles, blockers_in_full, button_in_card, chair, fill, five_officers, in_card,
+  instruction_headings, mended_sample, naviti, open_draft, open_instructions, relate,
+  remove_officer, secretary, treasurer, two_bands, warnings_as_notes, warnings_in_full, with_aside,
 }
+import ../rules/amounts { Limits }
+import ../rules/payees { Payee }
 import ../rules/signing { Seat }
 
 with test_tabs
@@ -223,4 +225,30 @@ test "a warning about several payees gives each their own reason, and is printed
   ]
 
   expect tab.texts(css(".document .notes li")) == warnings_as_notes(tab)
+}
+
+test "seven things to mend come in order, and a name leads to the payees or to the officers" {
+  var draft = five_officers(names: ["Ana", "Bo", "Cal", "Dee", "Anyone else"])
+  draft.details.cooperative = ""
+  draft.payees = [
+    Payee { id: "shop", name: "Reef Store", connections: [] },
+    Payee { id: "namesake", name: "CAL", connections: ["Dee"] },
+  ]
+
+  draft.instructions = two_bands([:office("Auditor")], 500, [chair, treasurer]).instructions
+  draft.instructions[1].limits = Limits { start: :from, low: 601, end: :no_limit, high: 0 }
+  for edit instruction in draft.instructions { instruction.rule.aside = :connected }
+  tab = open_draft(draft, "Officers")
+  expect blocker_titles(tab) == [
+    "Nothing covers $501 to $600",
+    "Reef Store is connected to no officer",
+    "Nobody can sign under instruction 1",
+    "Nobody can pay $601 or more to Ana or Bo",
+    "Two payees are called CAL",
+    "An officer can't be called Anyone else",
+    "The cooperative has no name",
+  ]
+
+  expect tab.texts(css(".blockers li:nth-child(5) button")) == ["See the payees"]
+  expect tab.texts(css(".blockers li:nth-child(6) button")) == ["See the officers"]
 }

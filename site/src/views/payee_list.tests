@@ -130,3 +130,14 @@ test "an officer who is removed in another tab isn't connected by a dialog that 
   first.click("Save")
   expect payees_shown(second) == ["Sea Spray", "Connected to Ana"]
 }
+
+test "a payee who is removed in another tab is brought back by a dialog that was open" {
+  var draft = five_officers()
+  draft.payees = [sea_spray(["Ana", "Dee"])]
+  (first, second) = (open_draft(draft, "Officers"), open_tab("/"))
+  first.click("Change Sea Spray")
+  remove_payee(second, "Sea Spray")
+  expect first.texts(css("dialog :is(h2, footer button)")) == ["Add a payee", "Save", "Cancel"]
+  first.click("Save")
+  expect payees_shown(first) == ["Sea Spray", "Connected to Ana and Dee"]
+}

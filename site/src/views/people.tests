@@ -1,5 +1,9 @@
 import test_tabs { BrowserTab, css, open_tab }
-import ../helpers { add_officer, fill, open_draft, relate, remove_officer, saved_draft }
+import ../helpers {
+  add_officer, fill, five_officers, officers_shown, open_draft, payees_shown, relate,
+  remove_officer, saved_draft, sea_spray,
+}
+import ../rules/committee { Tie }
 import ../rules/sample { sample }
 
 with test_tabs
@@ -190,4 +194,18 @@ test "two tabs that change an officer at once both get their way" {
   expect erlend.offices.has("Auditor") == changes.has(:add_auditor)
   expect erlend.offices.has("Treasurer") != changes.has(:drop_treasurer)
   expect erlend.offices.has("Committee member") != changes.has(:drop_member)
+}
+
+test "an officer who is removed in another tab is added anew by a dialog that was open" {
+  var draft = five_officers()
+  draft.committee.ties = [Tie { one: "Ana", kinship: :cousin, other: "Bo" }]
+  draft.payees = [sea_spray(["Ana", "Dee"])]
+  (first, second) = (open_draft(draft, "Officers"), open_tab("/"))
+  first.click("Change Ana")
+  remove_officer(second, "Ana")
+  expect first.texts(css("dialog :is(h2, footer button)")) == ["Add an officer", "Save", "Cancel"]
+  first.click("Save")
+  expect officers_shown(first) == ["Bo", "Cal", "Dee", "Eli", "Ana"]
+  expect first.is_visible("No officers are related.")
+  expect payees_shown(first) == ["Sea Spray", "Connected to Dee"]
 }
