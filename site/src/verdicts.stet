@@ -1,8 +1,8 @@
 // Explains a verdict on a payment, for the secretary and for the branch.
 import ./rules/payees { Payee }
-import ./rules/payments { Terms, anyone_else, terms_for, under_terms }
+import ./rules/payments { Terms, anyone_else, terms_for }
 import ./rules/refusals { completions, reason_for }
-import ./rules/review { Band, Review, Verdict }
+import ./rules/review { Review, Verdict }
 import ./rules/signing { Group, Rule }
 import ./words
 
@@ -33,10 +33,10 @@ pub fn explain(
   } else if terms.groups.is_empty() and not band.groups.is_empty() {
     "No group of officers can pay this amount to {words.isolated(payee.name)}."
   } else {
-    refusal(review, band, terms, counted)
+    refusal(review, band.instruction.rule, terms, counted)
   }
 
-  stand_in = if terms.uses_stand_in { "The stand-in applies. " } else { "" }
+  stand_in = if terms.stand_in is not none { "The stand-in applies. " } else { "" }
   uncounted(review, people.filter(person => terms.aside.has(person))) + stand_in + outcome
 }
 
@@ -68,19 +68,15 @@ fn acceptance(review: Review, group: Group, people: [Int]) -> Text {
   }
 }
 
-fn refusal(review: Review, band: Band, terms: Terms, people: [Int]) -> Text {
-  rule = match band.instruction.rule.stand_in {
-    some(way) if terms.uses_stand_in => Rule { ..band.instruction.rule, ways: [way] }
-    else => band.instruction.rule
-  }
-
-  reason = match reason_for(review.roster, rule, people) {
+fn refusal(review: Review, rule: Rule, terms: Terms, people: [Int]) -> Text {
+  applied = if terms.stand_in is some(way) { Rule { ..rule, ways: [way] } } else { rule }
+  reason = match reason_for(review.roster, applied, people) {
     :relatives => "Relatives may not sign together. "
     :two_offices(person, offices) => "{words.officer(review, person)} is {words.series(offices.map(it => words.isolated(it)))}, but counts once. "
     :short => ""
   }
 
-  reason + what_is_missing(review, completions(under_terms(band, terms), people))
+  reason + what_is_missing(review, completions(terms.groups, people))
 }
 
 fn what_is_missing(review: Review, options: [List<Int>]) -> Text {

@@ -76,7 +76,7 @@ fn to_payees(review: Review, band: Band) -> List<Payment> {
 
   affected = exceptions(review, band)
     .filter(it => it.terms.groups != band.groups and not it.terms.groups.is_empty())
-    .sorted_by(it => not it.terms.uses_stand_in)
+    .sorted_by(it => it.terms.stand_in is none)
   first = affected.first() else return []
   amount = middle(band.span)
   paid = Payment {

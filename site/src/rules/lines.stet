@@ -71,17 +71,12 @@ pub fn band_listing(roster: [Member], band: Band) -> Listing {
   set_out(roster, band.instruction.rule.ways, band.groups)
 }
 
-// What's listed under the payees who have these terms, which is nothing unless the stand-in
-// applies.
-pub fn stand_in_listing(roster: [Member], band: Band, terms: Terms) -> Listing {
-  claim if terms.uses_stand_in and band.instruction.rule.stand_in is not none {
-    is_listing_of(terms.groups, result)
-  }
+// What's listed under the payees who have these terms, if the stand-in applies to them.
+pub fn stand_in_listing(roster: [Member], terms: Terms) -> Listing? {
+  claim (result is none) == (terms.stand_in is none)
+  claim if result is some(listing) { is_listing_of(terms.groups, listing) }
 
-  match band.instruction.rule.stand_in {
-    some(way) if terms.uses_stand_in => set_out(roster, [way], terms.groups)
-    else => Listing { lines: [], groups: [] }
-  }
+  set_out(roster, [try terms.stand_in], terms.groups)
 }
 
 // Sets out some groups, with a line for each of these ways that can have one.
@@ -225,11 +220,14 @@ pub proof fn the_stand_ins_listing_decides(
 ) {
   require is_worked_out(roster, band)
     and are_terms(roster, band, payee, terms)
-    and terms.uses_stand_in
-  claim stand_in_listing(roster, band, terms).accepts(people)
-    == can_pay(roster, band.instruction.rule, payee, people)
+    and terms.stand_in is not none
+  claim stand_in_listing(roster, terms) is some(listing)
+    and listing.accepts(people) == can_pay(roster, band.instruction.rule, payee, people)
 
-  lines_change_no_answer(terms.groups, stand_in_listing(roster, band, terms), people)
+  if stand_in_listing(roster, terms) is some(listing) {
+    lines_change_no_answer(terms.groups, listing, people)
+  }
+
   the_payees_groups_decide(roster, band, payee, terms.groups, people)
 }
 

@@ -152,7 +152,7 @@ fn named_payees(review: Review, by_payee: [List<Band>], at: Int, concern: Concer
     }
 
     is_left_out =
-      is_given_already and not terms_for(review.roster, review.bands[at], payee).uses_stand_in
+      is_given_already and terms_for(review.roster, review.bands[at], payee).stand_in is none
     is_wanted = not is_left_out and arises(review, by_payee[place], at, concern)
     prove are_bands_for(review, payee, by_payee[place])
     prove is_wanted == is_named(review, at, concern, place)

@@ -5,7 +5,7 @@ import ./names { is_same_name }
 import ./payees { Payee }
 import ./review { Band, is_worked_out }
 import ./signing {
-  Group, Rule, has_one_among, is_among, is_seated, is_valid, none_contains_another,
+  Group, Rule, Way, has_one_among, is_among, is_seated, is_valid, none_contains_another,
 }
 
 // Stands for everyone who isn't among the draft's payees.
@@ -75,8 +75,9 @@ pub fn stand_in_groups(roster: [Member], rule: Rule) -> List<Group> {
   smallest_groups(roster, Rule { ..rule, ways: [way] })
 }
 
-// What a band comes to for one payee. `aside` has places in the roster, in order.
-pub data Terms { aside: List<Int>, uses_stand_in: Bool, groups: List<Group> }
+// What a band comes to for one payee. `aside` has places in the roster, in order, and `stand_in` is
+// the band's only if it applies to this payee.
+pub data Terms { aside: List<Int>, stand_in: Way?, groups: List<Group> }
 
 // One of the smallest groups that can pay the payee.
 pub spec fn is_listed_for(roster: [Member], band: Band, payee: Payee, group: Group) -> Bool {
@@ -100,7 +101,8 @@ pub spec fn are_terms(roster: [Member], band: Band, payee: Payee, terms: Terms) 
   (every place: Int {
     terms.aside.has(place) == stands_aside(roster, rule, payee, place)
   })
-    and terms.uses_stand_in == calls_for_stand_in(roster, rule, payee)
+    and terms.stand_in
+      == (if calls_for_stand_in(roster, rule, payee) { rule.stand_in } else { none })
     and every group: Group {
       terms.groups.has(group) == is_listed_for(roster, band, payee, group)
     }
@@ -109,13 +111,14 @@ pub spec fn are_terms(roster: [Member], band: Band, payee: Payee, terms: Terms) 
 pub fn terms_for(roster: [Member], band: Band, payee: Payee) -> Terms {
   claim if is_worked_out(roster, band) { are_terms(roster, band, payee, result) }
 
-  aside = standing_aside(roster, band.instruction.rule, payee)
+  rule = band.instruction.rule
+  aside = standing_aside(roster, rule, payee)
   left = groups_without(band.groups, aside)
-  if left.is_empty() and not band.groups.is_empty() and band.instruction.rule.stand_in is not none {
-    return Terms { aside, uses_stand_in: true, groups: groups_without(band.stand_ins, aside) }
+  if left.is_empty() and not band.groups.is_empty() and rule.stand_in is some(way) {
+    return Terms { aside, stand_in: way, groups: groups_without(band.stand_ins, aside) }
   }
 
-  Terms { aside, uses_stand_in: false, groups: left }
+  Terms { aside, stand_in: none, groups: left }
 }
 
 pub fn standing_aside(roster: [Member], rule: Rule, payee: Payee) -> List<Int> {

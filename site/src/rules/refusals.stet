@@ -1,8 +1,7 @@
 // Why some signatures aren't enough, and what would make them so. Nothing here decides a payment.
 import ./committee { Member }
 import ./groups { smallest_groups }
-import ./review { Band }
-import ./signing { Rule, Way }
+import ./signing { Group, Rule, Way }
 
 pub type Reason =
   | relatives  // They would be enough, if relatives weren't barred.
@@ -29,29 +28,29 @@ fn can_fill(present: [Member], way: Way) -> Bool {
   not smallest_groups(present, Rule { ways: [way], bars_relatives: false }).is_empty()
 }
 
-// Each of the smallest sets of people whose signatures would complete a group.
-pub fn completions(band: Band, people: [Int]) -> List<List<Int>> {
+// Each of the smallest sets of people whose signatures would complete one of the groups.
+pub fn completions(groups: [Group], people: [Int]) -> List<List<Int>> {
   claim every more in result {
-    band.groups.any(group => group.signers.all(signer => people.has(signer) or more.has(signer)))
+    groups.any(group => group.signers.all(signer => people.has(signer) or more.has(signer)))
   }
 
   // Nobody is asked to sign again, and no group is nearer to complete.
-  claim result.is_empty() == band.groups.is_empty()
+  claim result.is_empty() == groups.is_empty()
   claim every more in result {
-    (every signer in more { not people.has(signer) }) and every group in band.groups {
+    (every signer in more { not people.has(signer) }) and every group in groups {
       more.size <= group.signers.count(signer => not people.has(signer))
     }
   }
 
   // No choice that's as short is left out.
-  claim every group in band.groups {
+  claim every group in groups {
     lacking = group.signers.filter(signer => not people.has(signer))
     result.has(lacking) or every more in result { more.size < lacking.size }
   }
 
-  missing = band.groups.map(group => group.signers.filter(signer => not people.has(signer)))
+  missing = groups.map(group => group.signers.filter(signer => not people.has(signer)))
   fewest = missing.map(more => more.size).min() else 0
-  prove every at, group in band.groups {
+  prove every at, group in groups {
     fewest <= missing[at].size
       and missing[at].size == group.signers.count(signer => not people.has(signer))
   }

@@ -3,18 +3,19 @@ import fields
 import extra/data_table
 import ../findings
 import ../rules/examples { worked_examples }
-import ../rules/exceptions { exceptions }
-import ../rules/lines { Listing, band_listing, stand_in_listing }
+import ../rules/lines { Listing }
 import ../rules/mandate { Mandate }
 import ../rules/names { capitalized }
 import ../rules/review { Band, Review }
+import ../rules/sections { Clause, Section, sections_of }
 import ../rules/warnings { find_warnings }
 import ../verdicts
 import ../words
-import ./exception_list { ExceptionList }
+import ./exception_note { ExceptionNote }
 
 pub view Document(mandate: Mandate) {
   live details = mandate.review.draft.details
+  live sections = sections_of(mandate)
 
   <article class="document light">
     <header>
@@ -27,11 +28,11 @@ pub view Document(mandate: Mandate) {
     </header>
     <Directions
       has_payees={mandate.review.bands.any(band => band.instruction.rule.aside != :nobody)}
-      has_lines={mandate.review.bands.any(band => has_a_line(mandate.review, band))}
+      has_lines={@sections.any(section => section.has_a_line())}
     />
-    <Signatories mandate={mandate}/>
-    for at, band in mandate.bands() key band.instruction.id {
-      <BandSection review={mandate.review} band={band} letter={band_letter(at)}/>
+    <Signatories review={mandate.review} sections={@sections}/>
+    for at, section in @sections key section.band.instruction.id {
+      <BandSection review={mandate.review} section={section} letter={band_letter(at)}/>
     }
     <Notes review={mandate.review}/>
     <Adoption/>
@@ -39,12 +40,6 @@ pub view Document(mandate: Mandate) {
 }
 
 fn band_letter(at: Int) -> Text { "{Char(u8(65 + at))}" }
-
-fn has_a_line(review: Review, band: Band) -> Bool {
-  not band_listing(review.roster, band).lines.is_empty()
-    or exceptions(review, band)
-      .any(it => not stand_in_listing(review.roster, band, it.terms).lines.is_empty())
-}
 
 view Directions(has_payees: Bool, has_lines: Bool) {
   <section>
@@ -78,7 +73,7 @@ view Directions(has_payees: Bool, has_lines: Bool) {
 data Signatory { name: Text, offices: Text, island: Text, bands: Text, specimen: Text = "" }
 Signatory is fields.Fields
 
-view Signatories(mandate: Mandate) {
+view Signatories(review: Review, sections: List<Section>) {
   live columns = [
     column("name", "Name"),
     column("offices", "Offices"),
@@ -86,7 +81,7 @@ view Signatories(mandate: Mandate) {
     column("bands", "Signs in bands"),
     data_table.column("specimen", "Specimen signature", sortable: false, cell_class: "specimen"),
   ]
-  live rows = signatories(mandate)
+  live rows = List.filled_by(review.roster.size, place => signatory(review, sections, place))
   live table = data_table.table(@rows, row => row.name, @columns)
 
   <section class="signatories">
@@ -95,31 +90,24 @@ view Signatories(mandate: Mandate) {
   </section>
 }
 
-fn signatories(mandate: Mandate) -> List<Signatory> {
-  groups_by_band = mandate.bands().map(band => {
-    standing_in = exceptions(mandate.review, band).filter(it => it.terms.uses_stand_in)
-    band.groups + standing_in.flat_map(it => it.terms.groups)
-  })
+fn signatory(review: Review, sections: [Section], place: Int) -> Signatory {
+  officer = review.officer(place)
+  var letters = List<Text>()
+  for at, section in sections {
+    if section.has_signer(place) { letters.push(band_letter(at)) }
+  }
 
-  List.filled_by(mandate.review.roster.size, place => {
-    officer = mandate.review.officer(place)
-    var letters = List<Text>()
-    for at, groups in groups_by_band {
-      if groups.any(group => group.signers.has(place)) { letters.push(band_letter(at)) }
-    }
-
-    Signatory {
-      name: words.isolated(officer.name),
-      offices: officer.offices.map(title => words.isolated(title)).join(", "),
-      island: words.isolated(officer.island),
-      bands: if letters.is_empty() { "None" } else { letters.join(", ") },
-    }
-  })
+  Signatory {
+    name: words.isolated(officer.name),
+    offices: officer.offices.map(title => words.isolated(title)).join(", "),
+    island: words.isolated(officer.island),
+    bands: if letters.is_empty() { "None" } else { letters.join(", ") },
+  }
 }
 
-view BandSection(review: Review, band: Band, letter: Str) {
-  live listed = exceptions(review, band)
-  live own = band_listing(review.roster, band)
+view BandSection(review: Review, section: Section, letter: Str) {
+  band = section.band
+  has_exceptions = not section.clauses.is_empty()
 
   <section class="band" aria-label="Band {letter}">
     <h3>
@@ -129,34 +117,38 @@ view BandSection(review: Review, band: Band, letter: Str) {
     <p class="rule">
       "Signed by {words.rule(review.draft.committee, band.instruction.rule)}."
       if band.instruction.rule.bars_relatives { " No two of them may be of one family." }
-      if not @listed.is_empty() {
+      if has_exceptions {
         " For the payees named below, {band.instruction.rule.aside.label} stand aside."
       }
-      if band.instruction.rule.stand_in is some(way) and @listed.any(it => it.terms.uses_stand_in) {
+      if section.stand_in() is some(way) {
         " Where that leaves no group, the stand-in is {words.way(review.draft.committee, way)}."
       }
     </p>
     <h4>
-      if not @own.lines.is_empty() {
+      if not section.listing.lines.is_empty() {
         "Any of these groups can sign"
       } else if band.groups.size == 1 {
         "The only group that can sign"
       } else {
         "Any one of these {band.groups.size} groups can sign"
       }
-      if not @listed.is_empty() { ", except as set out for the payees below" }
+      if has_exceptions { ", except as set out for the payees below" }
     </h4>
-    <ol class="groups"><Entries review={review} listing={@own}/></ol>
-    if not @listed.is_empty() {
+    <ol class="groups"><Entries review={review} listing={section.listing}/></ol>
+    if has_exceptions {
       <h4>"Payees in band {letter}"</h4>
-      <ExceptionList review={review} band={band} exceptions={@listed} uses_lines={true}>
-        view stand_ins(listing) {
-          <ul class="stand-ins"><Entries review={review} listing={listing}/></ul>
-        }
-      </ExceptionList>
+      for at, clause in section.clauses key at { <PayeeClause review={review} clause={clause}/> }
     }
     <Examples review={review} band={band} letter={letter}/>
   </section>
+}
+
+view PayeeClause(review: Review, clause: Clause) {
+  <ExceptionNote review={review} exception={clause.exception} has_a_line={clause.has_a_line()}>
+    if clause.stand_ins is some(listing) {
+      <ul class="stand-ins"><Entries review={review} listing={listing}/></ul>
+    }
+  </ExceptionNote>
 }
 
 view Entries(review: Review, listing: Listing) {

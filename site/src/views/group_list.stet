@@ -7,7 +7,7 @@ import ../rules/review { Band }
 import ../rules/signing { Group }
 import ../rules/warnings { can_sign_on, indispensable, is_one_family }
 import ../words
-import ./exception_list { ExceptionList }
+import ./exception_note { ExceptionNote }
 
 const shown_at_first = 12
 
@@ -28,11 +28,13 @@ pub view GroupList(band: Band) {
       if not @listed.is_empty() {
         <div class="payees">
           <h3>"Payees"</h3>
-          <ExceptionList review={form.review} band={band} exceptions={@listed} uses_lines={false}>
-            view stand_ins(listing) { <GroupPills groups={listing.groups}/> }
-          </ExceptionList>
+          for at, exception in @listed key at {
+            <ExceptionNote review={form.review} exception={exception}>
+              <GroupPills groups={exception.terms.groups}/>
+            </ExceptionNote>
+          }
           if band.instruction.rule.stand_in is not none
-              and not @listed.any(it => it.terms.uses_stand_in) {
+              and @listed.all(it => it.terms.stand_in is none) {
             <p class="muted">"No payee needs the stand-in."</p>
           }
         </div>

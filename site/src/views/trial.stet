@@ -116,8 +116,7 @@ view Answer(verdict: Verdict) {
     if verdict is :pay(at, _) | :refuse(at) and form.review.bands.get(at) is some(band) {
       <small class="muted">
         "Instruction {band.number} asks for {words.rule(form.draft.committee, band.instruction.rule)}."
-        if band.instruction.rule.stand_in is some(way)
-            and terms_for(form.review.roster, band, @payee).uses_stand_in {
+        if terms_for(form.review.roster, band, @payee).stand_in is some(way) {
           " Its stand-in is {words.way(form.draft.committee, way)}."
         }
       </small>
