@@ -4,14 +4,12 @@ import ./rules/mandate { Blocker }
 import ./rules/names { capitalized }
 import ./rules/payee_warnings { Concern, bands_for }
 import ./rules/payments { anyone_else, unpayable }
+import ./rules/reliance { fewest_signatures, indispensable }
 import ./rules/repairs { Repair }
 import ./rules/review { Band, Review }
 import ./rules/signing { Group, Rule, Way, may_fill }
 import ./rules/groups { smallest_groups }
-import ./rules/warnings {
-  Warning, bypassed_band, bypassing_groups, family_groups, fewest_signatures, indispensable,
-  sole_signers,
-}
+import ./rules/warnings { Warning, bypassed_band, bypassing_groups, family_groups, sole_signers }
 import ./words
 
 pub data Finding { title: Text, detail: Text }
@@ -151,7 +149,7 @@ fn reason_in(review: Review, bands: [Band], at: Int, concern: Concern) -> Text {
     }
     :one_family => one_family(review, band).detail
     :crossing => crossing(review, band).detail
-    :fewer_signatures => "The stand-in takes {words.signatures(fewest_signatures(band))}, where the band takes {words.number(fewest_signatures(review.bands[at]))}."
+    :fewer_signatures => "The stand-in takes {words.signatures(fewest_signatures(band.groups))}, where the band takes {words.number(fewest_signatures(review.bands[at].groups))}."
   }
 }
 
@@ -170,7 +168,7 @@ fn one_person(review: Review, band: Band) -> Finding {
 }
 
 fn shortcut(review: Review, higher: Band, lower: Band) -> Finding {
-  (fewer, more) = (fewest_signatures(higher), fewest_signatures(lower))
+  (fewer, more) = (fewest_signatures(higher.groups), fewest_signatures(lower.groups))
   if fewer < more {
     return Finding {
       title: "A larger payment needs fewer signatures",
@@ -186,7 +184,8 @@ fn shortcut(review: Review, higher: Band, lower: Band) -> Finding {
 
 fn crossing(review: Review, band: Band) -> Finding {
   home = review.draft.home_island()
-  away = indispensable(band).map(place => review.officer(place)).filter(it => it.island != home)
+  away =
+    indispensable(band.groups).map(place => review.officer(place)).filter(it => it.island != home)
   needed = if away.is_empty() {
     "someone from another island"
   } else {

@@ -128,7 +128,8 @@ pub fn Span.limits(self) -> Limits {
   claim if not @is_empty() { result.span() == self }
 
   is_above = @first > max_limit or (@first > 1 and @first % 10 == 1)
-  (start, low) = if is_above { (Start.above, @first - 1) } else { (Start.from, @first + 0) }
+  start: Start = if is_above { :above } else { :from }
+  low: Limit = if is_above { @first - 1 } else { @first }
   match @last {
     none => Limits { start, low, end: :no_limit, high: 0 }
     some(last) if last % 10 == 9 and last < max_limit => Limits {

@@ -152,3 +152,17 @@ pub fn shared_families(roster: [Member]) -> List<List<Int>> {
   for place, member in roster { families.get_or_insert(member.family, []).push(place) }
   families.values().filter(places => places.size > 1)
 }
+
+// The places of the officers who live on an island.
+pub fn residents(roster: [Member], island: Str) -> List<Int> {
+  claim every place: Int {
+    result.has(place) == (0 <= place < roster.size and roster[place].officer.island == island)
+  }
+
+  var found = List<Int>()
+  for place, member in roster {
+    if member.officer.island == island { found.push(place) }
+  }
+
+  found
+}

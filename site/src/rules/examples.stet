@@ -130,8 +130,8 @@ fn barred(review: Review, band: Band) -> List<Int>? {
 // Enough people, one of whom doesn't hold the right office.
 fn wrong_people(review: Review, band: Band) -> List<Int>? {
   group = try band.groups.first()
-  for stand_in in review.people(place => not group.signers.has(place)) {
-    people = group.signers[1..].list() + [stand_in]
+  for outsider in review.people(place => not group.signers.has(place)) {
+    people = group.signers[1..].list() + [outsider]
     if not has_one_among(band.groups, people) { return people }
   }
 

@@ -19,11 +19,12 @@ fn caseless(text: Str) -> Text {
   unicode.name_key(text.replace("ı", "i")).replace("i\u{307}", "i")
 }
 
-// The ʻokina of Pacific names is among the apostrophes, since it's usually typed as one.
+// Gives ' or - for the apostrophes and hyphens that README.md lists. The ʻokina of Pacific names,
+// U+02BB, is among them, since it's usually typed as an apostrophe.
 fn plain(mark: Char) -> Char {
   match mark {
-    '‘' | '’' | 'ʻ' | 'ʼ' | '`' | '´' | '′' => '\''
-    '\u{2bd}' | '\u{201b}' | '\u{2bf}' | '\u{2be}' | '\u{2b9}' | '\u{a78c}' | '\u{ff07}' => '\''
+    '\u{60}' | '\u{b4}' | '\u{2b9}' | '\u{2bb}'..='\u{2bf}' | '\u{2018}' | '\u{2019}' | '\u{201b}'
+      | '\u{2032}' | '\u{a78c}' | '\u{ff07}' => '\''
     '\u{2010}'..='\u{2014}' | '\u{2212}' => '-'
     else => mark
   }

@@ -1,14 +1,15 @@
 // What a committee may not have meant about payments to its payees.
+import ./committee { residents }
 import ./payees { Payee }
 import ./payments {
   anyone_else, are_groups_for, calls_for_stand_in, can_pay, is_listed_for, is_valid_for, terms_for,
   the_payees_groups_decide, the_ways_decide, under_terms,
 }
+import ./reliance { fewest_signatures }
 import ./review { Band, Review }
 import ./signing { Group, has_one_among, is_among }
 import ./warnings {
-  Warning, are_one_family, bypasses, fewest_signatures, is_in_use, is_one_family, is_true,
-  is_usable, residents, sole_signers,
+  Warning, are_one_family, bypasses, is_in_use, is_one_family, is_true, is_usable, sole_signers,
 }
 
 part payee_warnings_proof
@@ -176,7 +177,7 @@ fn arises(review: Review, bands: [Band], at: Int, concern: Concern) -> Bool {
     :shortcut => bands.any(lower => bypasses(band, lower))
     :one_family => band.groups.any(group => is_one_family(review.roster, group))
     :crossing => not has_one_among(band.groups, home)
-    :fewer_signatures => fewest_signatures(band) < fewest_signatures(review.bands[at])
+    :fewer_signatures => fewest_signatures(band.groups) < fewest_signatures(review.bands[at].groups)
   }
 
   prove every payee: Payee {

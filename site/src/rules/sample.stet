@@ -1,5 +1,6 @@
-// The cooperative that a first visit shows. Its instructions sound sensible, and have one of each
-// fault that the form looks for. The people and the islands are invented.
+// The cooperative that a first visit shows. Its instructions sound sensible, but leave a gap at
+// £500, and get three warnings: one family, a shortcut and a boat. The people and the islands are
+// invented.
 import ./amounts { Limits }
 import ./committee { Committee, Name, Officer, Tie }
 import ./draft { Details, Draft, Instruction }

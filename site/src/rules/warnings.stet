@@ -3,6 +3,7 @@ import ./committee { Member }
 import ./groups { smallest_groups }
 import ./payee_warnings { Concern, find_payee_warnings, is_raised, names_just_those }
 import ./payments { fills_stand_in }
+import ./reliance { can_sign_on, fewest_signatures, lives_on }
 import ./review { Band, Review, is_worked_out }
 import ./signing { Group, Rule, has_one_among, is_among, is_valid, satisfies, the_list_decides }
 
@@ -54,14 +55,6 @@ pub spec fn is_in_use(bands: [Band], at: Int) -> Bool {
 pub spec fn are_one_family(roster: [Member], people: [Int]) -> Bool {
   people.size >= 2 and (every one in people { 0 <= one < roster.size }) and every one in people {
     every other in people { roster[one].family == roster[other].family }
-  }
-}
-
-// Some group that satisfies the rule lives wholly on the island.
-pub spec fn lives_on(roster: [Member], rule: Rule, island: Str) -> Bool {
-  any group: Group {
-    is_valid(roster, rule, group)
-      and every signer in group.signers { roster[signer].officer.island == island }
   }
 }
 
@@ -182,14 +175,6 @@ pub proof fn nobody_pays_alone_unnoticed(review: Review, at: Int, person: Int) {
   }
 }
 
-// The fewest signatures that will do, or 0 if nobody can sign.
-pub fn fewest_signatures(band: Band) -> Int {
-  claim every group in band.groups { result <= group.signers.size }
-  claim band.groups.is_empty() or any group in band.groups { result == group.signers.size }
-
-  band.groups.map(group => group.signers.size).min() else 0
-}
-
 // The groups that can sign for `higher`, but would need more signatures for `lower`.
 pub fn bypassing_groups(higher: Band, lower: Band) -> List<Group> {
   claim every group: Group {
@@ -215,19 +200,24 @@ pub fn bypassed_band(bands: [Band], higher: Band) -> Int? {
   claim if result is some(at) { 0 <= at < bands.size and bypasses(higher, bands[at]) }
   claim if result is some(at) {
     every lower in bands {
-      if bypasses(higher, lower) { fewest_signatures(lower) <= fewest_signatures(bands[at]) }
+      if bypasses(higher, lower) {
+        fewest_signatures(lower.groups) <= fewest_signatures(bands[at].groups)
+      }
     }
   }
 
   var found: Int? = none, most = 0
   for at, lower in bands {
-    invariant if found is some(best) { 0 <= best < at and most == fewest_signatures(bands[best]) }
-    invariant every done in bands[..at] {
-      if bypasses(higher, done) { found is not none and fewest_signatures(done) <= most }
+    invariant if found is some(best) {
+      0 <= best < at and most == fewest_signatures(bands[best].groups)
     }
 
-    if bypasses(higher, lower) and (found is none or fewest_signatures(lower) >= most) {
-      (found, most) = (at, fewest_signatures(lower))
+    invariant every done in bands[..at] {
+      if bypasses(higher, done) { found is not none and fewest_signatures(done.groups) <= most }
+    }
+
+    if bypasses(higher, lower) and (found is none or fewest_signatures(lower.groups) >= most) {
+      (found, most) = (at, fewest_signatures(lower.groups))
     }
   }
 
@@ -304,40 +294,6 @@ pub fn family_groups(roster: [Member], band: Band) -> List<Group> {
   }
 
   band.groups.filter(group => is_one_family(roster, group))
-}
-
-pub fn residents(roster: [Member], island: Str) -> List<Int> {
-  claim every place: Int {
-    result.has(place) == (0 <= place < roster.size and roster[place].officer.island == island)
-  }
-
-  var found = List<Int>()
-  for place, member in roster {
-    if member.officer.island == island { found.push(place) }
-  }
-
-  found
-}
-
-// Whether those who live on an island can sign without anyone taking a boat.
-pub fn can_sign_on(roster: [Member], band: Band, island: Str) -> Bool {
-  claim if is_worked_out(roster, band) {
-    result == satisfies(roster, band.instruction.rule, residents(roster, island))
-      and result == lives_on(roster, band.instruction.rule, island)
-  }
-
-  has_one_among(band.groups, residents(roster, island))
-}
-
-// The people who are in every group, so that nothing in the band can be paid without them.
-pub fn indispensable(band: Band) -> List<Int> {
-  claim every person: Int {
-    result.has(person)
-      == (band.groups.size > 0 and every group in band.groups { group.signers.has(person) })
-  }
-
-  first = band.groups.first() else return []
-  first.signers.filter(signer => band.groups.all(group => group.signers.has(signer)))
 }
 
 // The positions of the ways whose seats these officers can't fill.

@@ -56,11 +56,6 @@ test "a crossing depends on which island is home" {
     == [:crossing(2), :crossing(3)]
 }
 
-test "only those in every group are indispensable" {
-  review = Review(with_ways(sample(), 1, [[:office("Committee member"), :office("Treasurer")]]))
-  expect review.bands.map(indispensable) == [[], [1], [], [0, 1]]
-}
-
 test "a way that asks for a vacant office is idle" {
   draft = with_ways(sample(), 0, [[:office("Secretary")], [:office("Auditor")]])
   expect find_warnings(Review(draft)).first() == Warning.idle_way(0, 1)

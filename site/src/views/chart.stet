@@ -3,8 +3,7 @@ import avatar { Avatar }
 import icons { Icon }
 import random
 import ../form
-import ../rules/committee { shared_families }
-import ../rules/warnings { residents }
+import ../rules/committee { residents, shared_families }
 import ../words
 
 // `person` draws the officer who has a given place in the roster.
@@ -75,12 +74,14 @@ fn coastline(island: Str) -> Text {
 fn smooth_loop(corners: [(F64, F64)]) -> Text {
   var path = "M{middle(corners[corners.size - 1], corners[0])}"
   for at, corner in corners {
-    path.add("Q{middle(corner, corner)} {middle(corner, corners[(at + 1) % corners.size])}")
+    path.add("Q{point(corner)} {middle(corner, corners[(at + 1) % corners.size])}")
   }
 
   path + "Z"
 }
 
 fn middle(from: (F64, F64), to: (F64, F64)) -> Text {
-  "{((from.0 + to.0) / 2.0).to_fixed(1)},{((from.1 + to.1) / 2.0).to_fixed(1)}"
+  point(((from.0 + to.0) / 2.0, (from.1 + to.1) / 2.0))
 }
+
+fn point(at: (F64, F64)) -> Text { "{at.0.to_fixed(1)},{at.1.to_fixed(1)}" }

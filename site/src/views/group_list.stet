@@ -3,9 +3,10 @@
 import icons { Icon }
 import ../form
 import ../rules/exceptions { exceptions }
+import ../rules/reliance { can_sign_on, indispensable }
 import ../rules/review { Band }
 import ../rules/signing { Group }
-import ../rules/warnings { can_sign_on, indispensable, is_one_family }
+import ../rules/warnings { is_one_family }
 import ../words
 import ./exception_note { ExceptionNote }
 
@@ -69,7 +70,7 @@ view GroupPill(group: Group) {
 view Reliance(band: Band) {
   live islands =
     form.draft.islands().filter(island => can_sign_on(form.review.roster, band, island))
-  live needed = indispensable(band)
+  live needed = indispensable(band.groups)
 
   <ul class="reliance">
     <li>

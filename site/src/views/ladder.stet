@@ -4,8 +4,9 @@ import icons { Icon }
 import ../form
 import ../rules/amounts { Stretch }
 import ../rules/names { capitalized }
+import ../rules/reliance { fewest_signatures }
 import ../rules/review { Band }
-import ../rules/warnings { bypassed_band, fewest_signatures }
+import ../rules/warnings { bypassed_band }
 import ../steps
 import ../words
 
@@ -41,10 +42,10 @@ view Rung(stretch: Stretch) {
 
 // A slip for each signature, and an empty one for each that a smaller payment would also need.
 view Pile(band: Band) {
-  live count = fewest_signatures(band)
+  live count = fewest_signatures(band.groups)
   live bypassed = bypassed_band(form.review.bands, band)
   live saved = if @bypassed is some(lower) {
-    max(fewest_signatures(form.review.bands[lower]) - @count, 0)
+    max(fewest_signatures(form.review.bands[lower].groups) - @count, 0)
   } else {
     0
   }
