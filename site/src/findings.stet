@@ -1,9 +1,10 @@
 // Explains each blocker and warning to the secretary.
+import ./rules/amounts { Span }
 import ./rules/lapses { Lapse }
 import ./rules/mandate { Blocker }
 import ./rules/names { capitalized }
-import ./rules/payee_warnings { Concern, bands_for }
-import ./rules/payments { anyone_else, unpayable }
+import ./rules/payee_warnings { Concern, terms_by_band }
+import ./rules/payments { Terms, anyone_else, ordinary_terms, unpayable }
 import ./rules/reliance { fewest_signatures, indispensable }
 import ./rules/repairs { Repair }
 import ./rules/review { Band, Review }
@@ -83,7 +84,7 @@ fn no_group(review: Review, band: Band) -> Finding {
     title: if band.span.is_empty() {
       "Nobody can pay {payees}"
     } else {
-      "Nobody can pay {amounts(review, band)} to {payees}"
+      "Nobody can pay {amounts(review, band.span)} to {payees}"
     },
     detail: "Every group under instruction {band.number} has someone in it who stands aside. {remedy}",
   }
@@ -91,18 +92,19 @@ fn no_group(review: Review, band: Band) -> Finding {
 
 pub fn for_warning(review: Review, warning: Warning) -> Finding {
   match warning {
-    :one_person(at) => one_person(review, review.bands[at])
-    :shortcut(at, lower) => shortcut(review, review.bands[at], review.bands[lower])
-    :one_family(at) => one_family(review, review.bands[at])
-    :crossing(at) => crossing(review, review.bands[at])
+    :one_person(at) => one_person(review, ordinary_terms(review.bands[at]))
+    :shortcut(at, lower) =>
+      shortcut(review, ordinary_terms(review.bands[at]), ordinary_terms(review.bands[lower]))
+    :one_family(at) => one_family(review, ordinary_terms(review.bands[at]))
+    :crossing(at) => crossing(review, ordinary_terms(review.bands[at]))
     :idle_way(at, way) => Finding {
-      title: "One way to sign for {amounts(review, review.bands[at])} can't be used",
+      title: "One way to sign for {amounts(review, review.bands[at].span)} can't be used",
       detail: why_unfilled(review, review.bands[at].instruction.rule.ways[way]),
     }
     :idle_stand_in(at) => {
       way = review.bands[at].instruction.rule.stand_in else panic("the warning is about a stand-in")
       Finding {
-        title: "The stand-in for {amounts(review, review.bands[at])} can't be used",
+        title: "The stand-in for {amounts(review, review.bands[at].span)} can't be used",
         detail: why_unfilled(review, way),
       }
     }
@@ -114,12 +116,12 @@ pub fn for_warning(review: Review, warning: Warning) -> Finding {
 fn for_payees(review: Review, at: Int, concern: Concern, named: [Int]) -> Finding {
   var reasons = Map<Text, List<Int>>()
   for place in named {
-    reason = reason_in(review, bands_for(review, review.payees[place]), at, concern)
+    reason = reason_in(review, terms_by_band(review, review.payees[place]), at, concern)
     reasons.get_or_insert(reason, []).push(place)
   }
 
   payees = words.payees(review, named)
-  payments = "{amounts(review, review.bands[at])} to {payees}"
+  payments = "{amounts(review, review.bands[at].span)} to {payees}"
   Finding {
     title: match concern {
       :one_person => "One person can pay {payments}"
@@ -138,54 +140,53 @@ fn for_payees(review: Review, at: Int, concern: Concern, named: [Int]) -> Findin
   }
 }
 
-// `bands` has one payee's groups.
-fn reason_in(review: Review, bands: [Band], at: Int, concern: Concern) -> Text {
-  band = bands[at]
+fn reason_in(review: Review, by_band: [Terms], at: Int, concern: Concern) -> Text {
+  terms = by_band[at]
   match concern {
-    :one_person => one_person(review, band).detail
+    :one_person => one_person(review, terms).detail
     :shortcut => {
-      lower = bypassed_band(bands, band) else panic("a shortcut gets past some band")
-      shortcut(review, band, bands[lower]).detail
+      lower = bypassed_band(by_band, terms) else panic("a shortcut gets past some band")
+      shortcut(review, terms, by_band[lower]).detail
     }
-    :one_family => one_family(review, band).detail
-    :crossing => crossing(review, band).detail
-    :fewer_signatures => "The stand-in takes {words.signatures(fewest_signatures(band.groups))}, where the band takes {words.number(fewest_signatures(review.bands[at].groups))}."
+    :one_family => one_family(review, terms).detail
+    :crossing => crossing(review, terms).detail
+    :fewer_signatures => "The stand-in takes {words.signatures(fewest_signatures(terms.groups))}, where the band takes {words.number(fewest_signatures(review.bands[at].groups))}."
   }
 }
 
-fn one_family(review: Review, band: Band) -> Finding {
+fn one_family(review: Review, terms: Terms) -> Finding {
   Finding {
-    title: "One family can pay {amounts(review, band)}",
-    detail: "{some_groups(review, family_groups(review.roster, band))} can sign with nobody from outside their family.",
+    title: "One family can pay {amounts(review, terms.span)}",
+    detail: "{some_groups(review, family_groups(review.roster, terms.groups))} can sign with nobody from outside their family.",
   }
 }
 
-fn one_person(review: Review, band: Band) -> Finding {
+fn one_person(review: Review, terms: Terms) -> Finding {
   Finding {
-    title: "One person can pay {amounts(review, band)}",
-    detail: "{words.names(review, sole_signers(band), last_link: "or")} can sign alone, with no upper limit.",
+    title: "One person can pay {amounts(review, terms.span)}",
+    detail: "{words.names(review, sole_signers(terms.groups), last_link: "or")} can sign alone, with no upper limit.",
   }
 }
 
-fn shortcut(review: Review, higher: Band, lower: Band) -> Finding {
+fn shortcut(review: Review, higher: Terms, lower: Terms) -> Finding {
   (fewer, more) = (fewest_signatures(higher.groups), fewest_signatures(lower.groups))
   if fewer < more {
     return Finding {
       title: "A larger payment needs fewer signatures",
-      detail: "Paying {amounts(review, higher)} takes {words.signatures(fewer)}, but paying {amounts(review, lower)} takes {words.number(more)}.",
+      detail: "Paying {amounts(review, higher.span)} takes {words.signatures(fewer)}, but paying {amounts(review, lower.span)} takes {words.number(more)}.",
     }
   }
 
   Finding {
     title: "Some people can pay more, but not less",
-    detail: "{some_groups(review, bypassing_groups(higher, lower))} can pay {amounts(review, higher)}, but would need more signatures for {amounts(review, lower)}.",
+    detail: "{some_groups(review, bypassing_groups(higher, lower))} can pay {amounts(review, higher.span)}, but would need more signatures for {amounts(review, lower.span)}.",
   }
 }
 
-fn crossing(review: Review, band: Band) -> Finding {
+fn crossing(review: Review, terms: Terms) -> Finding {
   home = review.draft.home_island()
   away =
-    indispensable(band.groups).map(place => review.officer(place)).filter(it => it.island != home)
+    indispensable(terms.groups).map(place => review.officer(place)).filter(it => it.island != home)
   needed = if away.is_empty() {
     "someone from another island"
   } else {
@@ -196,7 +197,7 @@ fn crossing(review: Review, band: Band) -> Finding {
   }
 
   Finding {
-    title: "Paying {amounts(review, band)} depends on a boat",
+    title: "Paying {amounts(review, terms.span)} depends on a boat",
     detail: "The officers on {words.isolated(home)} can't sign by themselves. Every group needs {needed}.",
   }
 }
@@ -221,9 +222,7 @@ fn why_unfilled(review: Review, way: Way) -> Text {
   }
 }
 
-fn amounts(review: Review, band: Band) -> Text {
-  words.span(review.draft.details.currency, band.span)
-}
+fn amounts(review: Review, span: Span) -> Text { words.span(review.draft.details.currency, span) }
 
 // Names a few of the groups, and counts the rest. Groups of one are just a list of officers.
 fn some_groups(review: Review, groups: [Group]) -> Text {

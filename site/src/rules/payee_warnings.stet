@@ -2,11 +2,11 @@
 import ./committee { residents }
 import ./payees { Payee }
 import ./payments {
-  anyone_else, are_groups_for, calls_for_stand_in, can_pay, is_listed_for, is_valid_for, terms_for,
-  the_payees_groups_decide, the_ways_decide, under_terms,
+  Terms, anyone_else, are_terms, calls_for_stand_in, can_pay, is_listed_for, is_valid_for,
+  ordinary_terms, terms_for, the_payees_groups_decide, the_ways_decide,
 }
 import ./reliance { fewest_signatures }
-import ./review { Band, Review }
+import ./review { Review }
 import ./signing { Group, has_one_among, is_among }
 import ./warnings {
   Warning, are_one_family, bypasses, is_in_use, is_one_family, is_true, is_usable, sole_signers,
@@ -104,18 +104,26 @@ pub fn find_payee_warnings(review: Review) -> List<Warning> {
     return found
   }
 
-  by_payee = review.payees.map(payee => bands_for(review, payee))
+  by_payee = review.payees.map(payee => terms_by_band(review, payee))
+  ordinary = review.bands.map(ordinary_terms)
+  proof anyone_else_has_ordinary_terms(review)
   for at in 0..review.bands.size {
     invariant every done in 0..at { misses_nobody(review, found, done) }
 
-    found.append(warnings_in(review, by_payee, at))
+    found.append(warnings_in(review, ordinary, by_payee, at))
   }
 
   found
 }
 
-fn warnings_in(review: Review, by_payee: [List<Band>], at: Int) -> List<Warning> {
+fn warnings_in(
+  review: Review,
+  ordinary: [Terms],
+  by_payee: [List<Terms>],
+  at: Int,
+) -> List<Warning> {
   proved require 0 <= at < review.bands.size and are_by_payee(review, by_payee)
+  proved require are_terms_by_band(review, anyone_else, ordinary)
   claim are_true(review, result) and misses_nobody(review, result, at)
 
   var found = List<Warning>()
@@ -126,36 +134,41 @@ fn warnings_in(review: Review, by_payee: [List<Band>], at: Int) -> List<Warning>
       }
     }
 
-    named = named_payees(review, by_payee, at, concern)
+    named = named_payees(review, ordinary, by_payee, at, concern)
     if not named.is_empty() { found.push(:for_payees(at, concern, named)) }
   }
 
   found
 }
 
-// Each band, with just the groups that can pay the payee.
-pub fn bands_for(review: Review, payee: Payee) -> List<Band> {
-  claim are_bands_for(review, payee, result)
+// What each band comes to for the payee.
+pub fn terms_by_band(review: Review, payee: Payee) -> List<Terms> {
+  claim are_terms_by_band(review, payee, result)
 
-  review.bands.map(band => under_terms(band, terms_for(review.roster, band, payee)))
+  review.bands.map(band => terms_for(review.roster, band, payee))
 }
 
-fn named_payees(review: Review, by_payee: [List<Band>], at: Int, concern: Concern) -> List<Int> {
+fn named_payees(
+  review: Review,
+  ordinary: [Terms],
+  by_payee: [List<Terms>],
+  at: Int,
+  concern: Concern,
+) -> List<Int> {
   proved require 0 <= at < review.bands.size and are_by_payee(review, by_payee)
+  proved require are_terms_by_band(review, anyone_else, ordinary)
   claim names_just_those(review, at, concern, result)
 
-  proof anyone_else_has_the_bands(review)
-  is_given_already = arises(review, review.bands, at, concern)
+  is_given_already = arises(review, ordinary, at, concern)
   var named = List<Int>()
   for place, payee in review.payees {
     invariant every done: Int {
       named.has(done) == (done < place and is_named(review, at, concern, done))
     }
 
-    is_left_out =
-      is_given_already and terms_for(review.roster, review.bands[at], payee).stand_in is none
+    is_left_out = is_given_already and by_payee[place][at].stand_in is none
     is_wanted = not is_left_out and arises(review, by_payee[place], at, concern)
-    prove are_bands_for(review, payee, by_payee[place])
+    prove are_terms_by_band(review, payee, by_payee[place])
     prove is_wanted == is_named(review, at, concern, place)
     if is_wanted { named.push(place) }
   }
@@ -163,30 +176,32 @@ fn named_payees(review: Review, by_payee: [List<Band>], at: Int, concern: Concer
   named
 }
 
-// `bands` has one payee's groups.
-fn arises(review: Review, bands: [Band], at: Int, concern: Concern) -> Bool {
-  proved require 0 <= at < bands.size
+fn arises(review: Review, by_band: [Terms], at: Int, concern: Concern) -> Bool {
+  proved require 0 <= at < by_band.size
   claim every payee: Payee {
-    if are_bands_for(review, payee, bands) { result == holds_for(review, at, concern, payee) }
+    if are_terms_by_band(review, payee, by_band) { result == holds_for(review, at, concern, payee) }
   }
 
-  band = bands[at]
+  terms = by_band[at]
   home = residents(review.roster, review.draft.home_island())
-  is_found = is_usable(band) and match concern {
-    :one_person => band.span.last is none and not sole_signers(band).is_empty()
-    :shortcut => bands.any(lower => bypasses(band, lower))
-    :one_family => band.groups.any(group => is_one_family(review.roster, group))
-    :crossing => not has_one_among(band.groups, home)
-    :fewer_signatures => fewest_signatures(band.groups) < fewest_signatures(review.bands[at].groups)
+  is_found = is_usable(terms) and match concern {
+    :one_person => terms.span.last is none and not sole_signers(terms.groups).is_empty()
+    :shortcut => by_band.any(lower => bypasses(terms, lower))
+    :one_family => terms.groups.any(group => is_one_family(review.roster, group))
+    :crossing => not has_one_among(terms.groups, home)
+    :fewer_signatures =>
+      fewest_signatures(terms.groups) < fewest_signatures(review.bands[at].groups)
   }
 
   prove every payee: Payee {
-    if are_bands_for(review, payee, bands) { is_found == holds_for(review, at, concern, payee) }
+    if are_terms_by_band(review, payee, by_band) {
+      is_found == holds_for(review, at, concern, payee)
+    }
   } by {
-    if are_bands_for(review, payee, bands) {
-      usable_is_in_use(review, payee, bands, at)
-      shortcuts_are_exact(review, payee, bands, at)
-      crossings_are_exact(review, payee, bands, at, home)
+    if are_terms_by_band(review, payee, by_band) {
+      usable_is_in_use(review, payee, by_band, at)
+      shortcuts_are_exact(review, payee, by_band, at)
+      crossings_are_exact(review, payee, by_band, at, home)
       cases concern
     }
   }
@@ -204,12 +219,13 @@ pub proof fn anyone_else_has_the_bands_warnings(review: Review, at: Int) {
     is_shortcut_for(review, at, lower, anyone_else) == is_true(review, :shortcut(at, lower))
   }
 
-  usable_is_in_use(review, anyone_else, review.bands, at)
+  anyone_else_has_ordinary_terms(review)
+  usable_is_in_use(review, anyone_else, review.bands.map(ordinary_terms), at)
   the_ways_decide(review.roster, review.bands[at].instruction.rule, anyone_else)
   prove every lower in 0..review.bands.size {
     is_shortcut_for(review, at, lower, anyone_else) == is_true(review, :shortcut(at, lower))
   } by {
-    usable_is_in_use(review, anyone_else, review.bands, lower)
+    usable_is_in_use(review, anyone_else, review.bands.map(ordinary_terms), lower)
     the_ways_decide(review.roster, review.bands[lower].instruction.rule, anyone_else)
   }
 }

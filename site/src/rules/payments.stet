@@ -1,4 +1,5 @@
 // Who can sign a payment to a payee, once those with an interest in it have stood aside.
+import ./amounts { Span }
 import ./committee { Member }
 import ./groups { smallest_groups }
 import ./names { is_same_name }
@@ -77,7 +78,7 @@ pub fn stand_in_groups(roster: [Member], rule: Rule) -> List<Group> {
 
 // What a band comes to for one payee. `aside` has places in the roster, in order, and `stand_in` is
 // the band's only if it applies to this payee.
-pub data Terms { aside: List<Int>, stand_in: Way?, groups: List<Group> }
+pub data Terms { span: Span, aside: List<Int>, stand_in: Way?, groups: List<Group> }
 
 // One of the smallest groups that can pay the payee.
 pub spec fn is_listed_for(roster: [Member], band: Band, payee: Payee, group: Group) -> Bool {
@@ -98,9 +99,10 @@ pub spec fn are_groups_for(roster: [Member], band: Band, payee: Payee, groups: [
 
 pub spec fn are_terms(roster: [Member], band: Band, payee: Payee, terms: Terms) -> Bool {
   rule = band.instruction.rule
-  (every place: Int {
-    terms.aside.has(place) == stands_aside(roster, rule, payee, place)
-  })
+  terms.span == band.span
+    and (every place: Int {
+      terms.aside.has(place) == stands_aside(roster, rule, payee, place)
+    })
     and terms.stand_in
       == (if calls_for_stand_in(roster, rule, payee) { rule.stand_in } else { none })
     and every group: Group {
@@ -115,10 +117,20 @@ pub fn terms_for(roster: [Member], band: Band, payee: Payee) -> Terms {
   aside = standing_aside(roster, rule, payee)
   left = groups_without(band.groups, aside)
   if left.is_empty() and not band.groups.is_empty() and rule.stand_in is some(way) {
-    return Terms { aside, stand_in: way, groups: groups_without(band.stand_ins, aside) }
+    return Terms {
+      span: band.span,
+      aside,
+      stand_in: way,
+      groups: groups_without(band.stand_ins, aside),
+    }
   }
 
-  Terms { aside, stand_in: none, groups: left }
+  Terms { span: band.span, aside, stand_in: none, groups: left }
+}
+
+// What a band comes to for anyone else.
+pub fn ordinary_terms(band: Band) -> Terms {
+  Terms { span: band.span, aside: [], stand_in: none, groups: band.groups }
 }
 
 pub fn standing_aside(roster: [Member], rule: Rule, payee: Payee) -> List<Int> {
@@ -175,17 +187,6 @@ pub fn unpayable(roster: [Member], band: Band, payees: [Payee]) -> List<Int> {
   }
 
   found
-}
-
-// The band with just the groups that can pay on these terms.
-pub fn under_terms(band: Band, terms: Terms) -> Band {
-  Band {
-    number: band.number,
-    instruction: band.instruction,
-    span: band.span,
-    groups: terms.groups,
-    stand_ins: [],
-  }
 }
 
 // Each of a payee's groups can pay them, and any group that can pay them contains one.

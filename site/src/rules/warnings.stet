@@ -2,10 +2,12 @@
 import ./committee { Member }
 import ./groups { smallest_groups }
 import ./payee_warnings { Concern, find_payee_warnings, is_raised, names_just_those }
-import ./payments { fills_stand_in }
+import ./payments { Terms, fills_stand_in, ordinary_terms }
 import ./reliance { can_sign_on, fewest_signatures, lives_on }
 import ./review { Band, Review, is_worked_out }
-import ./signing { Group, Rule, has_one_among, is_among, is_valid, satisfies, the_list_decides }
+import ./signing {
+  Group, Rule, are_smallest, has_one_among, is_among, is_valid, satisfies, the_list_decides,
+}
 
 // A band or a payee is given by its position in the review.
 pub type Warning =
@@ -91,23 +93,24 @@ pub fn find_warnings(review: Review) -> List<Warning> {
   }
 
   var found = List<Warning>()
-  for at, band in review.bands {
+  by_band = review.bands.map(ordinary_terms)
+  for at, terms in by_band {
     invariant every warning: Warning {
       if is_true(review, warning) and warning is not :for_payees(_, _, _) and warning.band() < at {
         is_given(found, warning)
       }
     }
 
-    if is_usable(band) { found.append(warnings_about(review, at)) }
+    if is_usable(terms) { found.append(warnings_about(review, by_band, at)) }
   }
 
   found + find_payee_warnings(review)
 }
 
-pub fn is_usable(band: Band) -> Bool { not band.span.is_empty() and not band.groups.is_empty() }
+pub fn is_usable(terms: Terms) -> Bool { not terms.span.is_empty() and not terms.groups.is_empty() }
 
-fn warnings_about(review: Review, at: Int) -> List<Warning> {
-  proved require is_in_use(review.bands, at)
+fn warnings_about(review: Review, by_band: [Terms], at: Int) -> List<Warning> {
+  proved require is_in_use(review.bands, at) and by_band == review.bands.map(ordinary_terms)
   claim every warning in result { is_true(review, warning) }
   claim every warning: Warning {
     if is_true(review, warning) and warning is not :for_payees(_, _, _) and warning.band() == at {
@@ -118,9 +121,12 @@ fn warnings_about(review: Review, at: Int) -> List<Warning> {
   proof bypasses_is_exact(review, at)
   band = review.bands[at]
   var found = List<Warning>()
-  if band.span.last is none and not sole_signers(band).is_empty() { found.push(:one_person(at)) }
-  if bypassed_band(review.bands, band) is some(lower) { found.push(:shortcut(at, lower)) }
-  if not family_groups(review.roster, band).is_empty() { found.push(:one_family(at)) }
+  if band.span.last is none and not sole_signers(band.groups).is_empty() {
+    found.push(:one_person(at))
+  }
+
+  if bypassed_band(by_band, by_band[at]) is some(lower) { found.push(:shortcut(at, lower)) }
+  if not family_groups(review.roster, band.groups).is_empty() { found.push(:one_family(at)) }
   if not can_sign_on(review.roster, band, review.draft.home_island()) { found.push(:crossing(at)) }
   found.append(idle_ways(review, band.instruction.rule).map(way => Warning.idle_way(at, way)))
   if has_idle_stand_in(review, at) { found.push(:idle_stand_in(at)) }
@@ -139,7 +145,8 @@ fn has_idle_stand_in(review: Review, at: Int) -> Bool {
 proof fn bypasses_is_exact(review: Review, at: Int) {
   require is_in_use(review.bands, at)
   claim every lower in 0..review.bands.size {
-    is_true(review, :shortcut(at, lower)) == bypasses(review.bands[at], review.bands[lower])
+    is_true(review, :shortcut(at, lower))
+      == bypasses(ordinary_terms(review.bands[at]), ordinary_terms(review.bands[lower]))
   }
 
   prove every lower in review.bands {
@@ -151,21 +158,21 @@ proof fn bypasses_is_exact(review: Review, at: Int) {
 }
 
 // The people who are each a group by themselves.
-pub fn sole_signers(band: Band) -> List<Int> {
+pub fn sole_signers(groups: [Group]) -> List<Int> {
   claim every person: Int {
-    result.has(person) == any group in band.groups { group.signers == [person] }
+    result.has(person) == any group in groups { group.signers == [person] }
   }
 
-  claim result.is_empty() == every group in band.groups { group.signers.size != 1 }
+  claim result.is_empty() == every group in groups { group.signers.size != 1 }
 
-  band.groups.filter(group => group.signers.size == 1).map(group => group.signers[0])
+  groups.filter(group => group.signers.size == 1).map(group => group.signers[0])
 }
 
 // Whoever can pay without limit on their own signature is warned of, and is among those named.
 pub proof fn nobody_pays_alone_unnoticed(review: Review, at: Int, person: Int) {
   require 0 <= at < review.bands.size and review.bands[at].span.last is none
   require satisfies(review.roster, review.bands[at].instruction.rule, [person])
-  claim is_true(review, :one_person(at)) and sole_signers(review.bands[at]).has(person)
+  claim is_true(review, :one_person(at)) and sole_signers(review.bands[at].groups).has(person)
 
   band = review.bands[at]
   the_list_decides(review.roster, band.instruction.rule, band.groups, [person])
@@ -176,7 +183,7 @@ pub proof fn nobody_pays_alone_unnoticed(review: Review, at: Int, person: Int) {
 }
 
 // The groups that can sign for `higher`, but would need more signatures for `lower`.
-pub fn bypassing_groups(higher: Band, lower: Band) -> List<Group> {
+pub fn bypassing_groups(higher: Terms, lower: Terms) -> List<Group> {
   claim every group: Group {
     result.has(group)
       == (higher.groups.has(group) and every other in lower.groups {
@@ -187,7 +194,7 @@ pub fn bypassing_groups(higher: Band, lower: Band) -> List<Group> {
   higher.groups.filter(group => not has_one_among(lower.groups, group.signers))
 }
 
-pub fn bypasses(higher: Band, lower: Band) -> Bool {
+pub fn bypasses(higher: Terms, lower: Terms) -> Bool {
   lower.span.first < higher.span.first
     and is_usable(lower)
     and higher.groups.any(group => not has_one_among(lower.groups, group.signers))
@@ -195,24 +202,24 @@ pub fn bypasses(higher: Band, lower: Band) -> Bool {
 
 // The band for smaller amounts that this one is a shortcut past. Of several, it's the one that
 // needs the most signatures, and of those the last.
-pub fn bypassed_band(bands: [Band], higher: Band) -> Int? {
-  claim (result is none) == every lower in bands { not bypasses(higher, lower) }
-  claim if result is some(at) { 0 <= at < bands.size and bypasses(higher, bands[at]) }
+pub fn bypassed_band(by_band: [Terms], higher: Terms) -> Int? {
+  claim (result is none) == every lower in by_band { not bypasses(higher, lower) }
+  claim if result is some(at) { 0 <= at < by_band.size and bypasses(higher, by_band[at]) }
   claim if result is some(at) {
-    every lower in bands {
+    every lower in by_band {
       if bypasses(higher, lower) {
-        fewest_signatures(lower.groups) <= fewest_signatures(bands[at].groups)
+        fewest_signatures(lower.groups) <= fewest_signatures(by_band[at].groups)
       }
     }
   }
 
   var found: Int? = none, most = 0
-  for at, lower in bands {
+  for at, lower in by_band {
     invariant if found is some(best) {
-      0 <= best < at and most == fewest_signatures(bands[best].groups)
+      0 <= best < at and most == fewest_signatures(by_band[best].groups)
     }
 
-    invariant every done in bands[..at] {
+    invariant every done in by_band[..at] {
       if bypasses(higher, done) { found is not none and fewest_signatures(done.groups) <= most }
     }
 
@@ -228,8 +235,8 @@ pub fn bypassed_band(bands: [Band], higher: Band) -> Int? {
 // larger never takes fewer signatures.
 pub proof fn no_shortcut_is_missed(roster: [Member], higher: Band, lower: Band, people: [Int]) {
   require is_worked_out(roster, higher) and is_worked_out(roster, lower)
-  require lower.span.first < higher.span.first and is_usable(lower)
-  require not bypasses(higher, lower)
+  require lower.span.first < higher.span.first and is_usable(ordinary_terms(lower))
+  require not bypasses(ordinary_terms(higher), ordinary_terms(lower))
   claim if satisfies(roster, higher.instruction.rule, people) {
     satisfies(roster, lower.instruction.rule, people)
   }
@@ -278,22 +285,20 @@ pub fn is_one_family(roster: [Member], group: Group) -> Bool {
     and group.signers.all(signer => roster[signer].family == roster[group.signers[0]].family)
 }
 
-pub fn family_groups(roster: [Member], band: Band) -> List<Group> {
-  claim if is_worked_out(roster, band) {
-    every group in band.groups {
-      result.has(group)
-        == (group.signers.size >= 2 and every one in group.signers {
-          every other in group.signers { roster[one].family == roster[other].family }
-        })
-    }
+pub fn family_groups(roster: [Member], groups: [Group]) -> List<Group> {
+  claim every group in groups {
+    result.has(group)
+      == (group.signers.size >= 2 and every one in group.signers {
+        every other in group.signers { roster[one].family == roster[other].family }
+      })
   }
 
-  claim every group in result { band.groups.has(group) }
-  claim if is_worked_out(roster, band) and band.instruction.rule.bars_relatives {
-    result.is_empty()
+  claim every group in result { groups.has(group) }
+  claim every rule: Rule {
+    if are_smallest(roster, rule, groups) and rule.bars_relatives { result.is_empty() }
   }
 
-  band.groups.filter(group => is_one_family(roster, group))
+  groups.filter(group => is_one_family(roster, group))
 }
 
 // The positions of the ways whose seats these officers can't fill.

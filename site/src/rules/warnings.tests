@@ -40,13 +40,14 @@ test "a band that nobody can sign isn't bypassed" {
 test "a group is one family only if all its members are" {
   var draft = sample()
   review = Review(draft)
-  expect family_groups(review.roster, review.bands[0]).is_empty()
-  expect family_groups(review.roster, review.bands[1]).map(it => it.signers) == [[1, 3], [0, 2]]
-  expect family_groups(review.roster, review.bands[2]).is_empty()
+  expect family_groups(review.roster, review.bands[0].groups).is_empty()
+  expect family_groups(review.roster, review.bands[1].groups).map(it => it.signers)
+    == [[1, 3], [0, 2]]
+  expect family_groups(review.roster, review.bands[2].groups).is_empty()
 
   draft.committee.ties.push(Tie { one: "Priya Nair", kinship: :partner, other: "Magnus Tait" })
   joined = Review(draft)
-  expect family_groups(joined.roster, joined.bands[2]).map(it => it.signers) == [[1, 3, 4]]
+  expect family_groups(joined.roster, joined.bands[2].groups).map(it => it.signers) == [[1, 3, 4]]
 }
 
 test "a crossing depends on which island is home" {

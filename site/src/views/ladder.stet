@@ -4,11 +4,14 @@ import icons { Icon }
 import ../form
 import ../rules/amounts { Stretch }
 import ../rules/names { capitalized }
+import ../rules/payments { ordinary_terms }
 import ../rules/reliance { fewest_signatures }
 import ../rules/review { Band }
 import ../rules/warnings { bypassed_band }
 import ../steps
 import ../words
+
+live by_band = form.review.bands.map(ordinary_terms)
 
 pub view Ladder() {
   <section class="sheet">
@@ -43,9 +46,9 @@ view Rung(stretch: Stretch) {
 // A slip for each signature, and an empty one for each that a smaller payment would also need.
 view Pile(band: Band) {
   live count = fewest_signatures(band.groups)
-  live bypassed = bypassed_band(form.review.bands, band)
+  live bypassed = bypassed_band(@by_band, ordinary_terms(band))
   live saved = if @bypassed is some(lower) {
-    max(fewest_signatures(form.review.bands[lower].groups) - @count, 0)
+    max(fewest_signatures(@by_band[lower].groups) - @count, 0)
   } else {
     0
   }
