@@ -1,4 +1,5 @@
 // Explains each blocker and warning to the secretary.
+import ./direction { isolated }
 import ./rules/amounts { Span }
 import ./rules/lapses { Lapse }
 import ./rules/mandate { Blocker }
@@ -191,14 +192,14 @@ fn crossing(review: Review, terms: Terms) -> Finding {
     "someone from another island"
   } else {
     words.series(
-      away.map(it => "{words.isolated(it.name)} from {words.isolated(it.island)}"),
+      away.map(it => "{isolated(it.name)} from {isolated(it.island)}"),
       semicolons: words.needs_semicolons(away.map(it => Text(it.name))),
     )
   }
 
   Finding {
     title: "Paying {amounts(review, terms.span)} depends on a boat",
-    detail: "The officers on {words.isolated(home)} can't sign by themselves. Every group needs {needed}.",
+    detail: "The officers on {isolated(home)} can't sign by themselves. Every group needs {needed}.",
   }
 }
 
@@ -208,7 +209,7 @@ fn why_unfilled(review: Review, way: Way) -> Text {
   for seat in way.seats {
     if review.roster.any(member => may_fill(member.officer, seat)) { continue }
     return if seat is :office(title) {
-      "Nobody holds the office of {words.isolated(title)}."
+      "Nobody holds the office of {isolated(title)}."
     } else {
       "It names someone who is no longer an officer."
     }

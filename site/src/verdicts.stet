@@ -1,4 +1,5 @@
 // Explains a verdict on a payment, for the secretary and for the branch.
+import ./direction { isolated }
 import ./rules/payees { Payee }
 import ./rules/payments { Terms, anyone_else, terms_for }
 import ./rules/refusals { completions, reason_for }
@@ -31,7 +32,7 @@ pub fn explain(
   } else if people.is_empty() {
     "Nobody has signed."
   } else if terms.groups.is_empty() and not band.groups.is_empty() {
-    "No group of officers can pay this amount to {words.isolated(payee.name)}."
+    "No group of officers can pay this amount to {isolated(payee.name)}."
   } else {
     refusal(review, band.instruction.rule, terms, counted)
   }
@@ -52,7 +53,7 @@ fn acceptance(review: Review, group: Group, people: [Int]) -> Text {
   roles = List.filled_by(group.signers.size, at => {
     name = words.officer(review, group.signers[at])
     match group.way.seats[at] {
-      :office(title) => "{name} as {words.isolated(title)}"
+      :office(title) => "{name} as {isolated(title)}"
       :anyone => "{name} as an officer"
       :person(_) => "{name} by name"
     }
@@ -72,7 +73,8 @@ fn refusal(review: Review, rule: Rule, terms: Terms, people: [Int]) -> Text {
   applied = if terms.stand_in is some(way) { Rule { ..rule, ways: [way] } } else { rule }
   reason = match reason_for(review.roster, applied, people) {
     :relatives => "Relatives may not sign together. "
-    :two_offices(person, offices) => "{words.officer(review, person)} is {words.series(offices.map(it => words.isolated(it)))}, but counts once. "
+    :two_offices(person, offices) =>
+      "{words.officer(review, person)} is {words.series(offices.map(isolated))}, but counts once. "
     :short => ""
   }
 

@@ -1,9 +1,8 @@
 // Puts amounts, people and rules into plain English.
-import unicode
-import ./rules/amounts { Limit, Span }
+import ./direction { isolated }
+import ./rules/amounts { Span }
 import ./rules/committee { Committee }
 import ./rules/lines { Line }
-import ./rules/names { tidy }
 import ./rules/review { Review }
 import ./rules/signing { Rule, Seat, Way }
 
@@ -11,20 +10,6 @@ import ./rules/signing { Rule, Seat, Way }
 pub fn money(currency: Str, amount: Int) -> Text {
   is_code = currency.bytes.last() is some('a'..='z' | 'A'..='Z')
   "{currency}{if is_code { " " } else { "" }}{amount.with_commas()}"
-}
-
-// Reads "5000", "5,000" or "£5 000". Anything that might have a decimal mark is refused, since
-// "5.000", "5,00", "0,500" and "2 500,000" mean very different things in different places.
-pub fn read_amount(currency: Str, typed: Str) -> Limit? {
-  text = tidy(typed)
-  figures = (text.strip_prefix(currency) else text).trim()
-  parts = figures.split(if figures.has(' ') { ' ' } else { ',' }).list()
-  if parts.size > 1 and not (1 <= parts[0].size <= 3 and parts[1..].all(it => it.size == 3)) {
-    return none
-  }
-
-  if parts.size > 1 and parts[0].starts_with("0") { return none }
-  Limit.of(try parts.join("").parse_digits(10))
 }
 
 pub fn span(currency: Str, amounts: Span) -> Text {
@@ -49,29 +34,6 @@ pub table number(n: Int) -> Str {
 
 pub fn signatures(count: Int) -> Text {
   "{number(count)} {if count == 1 { "signature" } else { "signatures" }}"
-}
-
-// Every name, island and office is drawn through this. A browser takes neighbors that run from
-// right to left for one phrase, and swaps them. So such a name goes between the two unseen marks
-// that make it a phrase by itself, which work in a toast or a select's option too, where <bdi>
-// can't go.
-pub fn isolated(name: Str) -> Text {
-  if unicode.split_where(name, mark => runs_leftward(mark) or steers(mark)).size == 1 {
-    return name
-  }
-
-  "\u{2068}{unicode.split_where(tidy(name), steers).join("")}\u{2069}"
-}
-
-// These are the blocks that Unicode keeps for such scripts, and its right-to-left mark.
-fn runs_leftward(mark: Char) -> Bool {
-  mark is '\u{590}'..='\u{8ff}' | '\u{200f}' | '\u{fb1d}'..='\u{fdff}' | '\u{fe70}'..='\u{fefe}'
-    or mark is '\u{10800}'..='\u{10fff}' | '\u{1e800}'..='\u{1efff}'
-}
-
-// Pasted text may have a control that would end the isolation early, or outlast it.
-fn steers(mark: Char) -> Bool {
-  mark is '\u{1c}'..='\u{1e}' | '\u{202a}'..='\u{202e}' | '\u{2066}'..='\u{2069}'
 }
 
 pub fn officer(review: Review, place: Int) -> Text { isolated(review.officer(place).name) }

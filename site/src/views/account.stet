@@ -1,4 +1,5 @@
 // The details that head the mandate.
+import ../direction { isolated }
 import ../form
 import ../rules/draft { Details }
 import ../rules/names { tidy }
@@ -25,7 +26,7 @@ pub view Account() {
         label="Home island"
         dir="auto"
         hint="Where payments are made"
-        placeholder={words.isolated(form.draft.home_island())}
+        placeholder={isolated(form.draft.home_island())}
         text={@details.home_island}
         on.set={form.change((edit draft) => set_home_island(edit draft, value))}
       />

@@ -2,6 +2,7 @@
 import widgets/toasts
 import ../form
 import ../rules/amounts { Limit, max_limit }
+import ../rules/figures { read_amount }
 import ../words
 import ./text_field { TextField }
 
@@ -23,8 +24,8 @@ pub view AmountField(label: Str, amount: Int, on.set: Limit) {
       inputmode="numeric"
       autocomplete="off"
       text={amount.with_commas()}
-      on.set={if words.read_amount(@currency, value) is some(read) { on.set(read) }}
-      on.finish={if words.read_amount(@currency, value) is none { refuse(value) }}
+      on.set={if read_amount(@currency, value) is some(read) { on.set(read) }}
+      on.finish={if read_amount(@currency, value) is none { refuse(value) }}
     />
   </span>
 }

@@ -2,6 +2,7 @@
 import avatar { Avatar }
 import icons { Icon }
 import random
+import ../direction { isolated }
 import ../form
 import ../rules/committee { residents, shared_families }
 import ../words
@@ -23,7 +24,7 @@ pub view Chart(person: view(Int)) {
           <path class="land" d={coast}/>
         </svg>
         <h3>
-          {words.isolated(island)}
+          {isolated(island)}
           if at == 0 { <small><Icon name={icons.anchor}/>"Home"</small> }
         </h3>
         <div class="people">
@@ -40,8 +41,8 @@ pub view Marker(place: Int) {
   member = form.review.roster.get(place) else return
 
   <Avatar name={member.officer.name} aria-hidden="true"/>
-  <strong>{words.isolated(member.officer.name)}</strong>
-  for office in member.officer.offices { <small>{words.isolated(office)}</small> }
+  <strong>{isolated(member.officer.name)}</strong>
+  for office in member.officer.offices { <small>{isolated(office)}</small> }
   if shared_families(form.review.roster).find_where(family => family.has(place)) is some(family) {
     <FamilyBadge family={family}/>
   }

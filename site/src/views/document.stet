@@ -1,6 +1,7 @@
 // The mandate that's printed for the branch. It can only be drawn from a finished Mandate.
 import fields
 import extra/data_table
+import ../direction { isolated }
 import ../findings
 import ../rules/examples { worked_examples }
 import ../rules/lines { Listing }
@@ -20,9 +21,9 @@ pub view Document(mandate: Mandate) {
   <article class="document light">
     <header>
       <p class="eyebrow">"Signing mandate"</p>
-      <h2>{words.isolated(@details.cooperative)}</h2>
+      <h2>{isolated(@details.cooperative)}</h2>
       <dl>
-        <div><dt>"To"</dt><dd>{words.isolated(@details.bank)}</dd></div>
+        <div><dt>"To"</dt><dd>{isolated(@details.bank)}</dd></div>
         <div><dt>"Account"</dt><dd>{@details.account}</dd></div>
       </dl>
     </header>
@@ -98,9 +99,9 @@ fn signatory(review: Review, sections: [Section], place: Int) -> Signatory {
   }
 
   Signatory {
-    name: words.isolated(officer.name),
-    offices: officer.offices.map(title => words.isolated(title)).join(", "),
-    island: words.isolated(officer.island),
+    name: isolated(officer.name),
+    offices: officer.offices.map(isolated).join(", "),
+    island: isolated(officer.island),
     bands: if letters.is_empty() { "None" } else { letters.join(", ") },
   }
 }
@@ -170,7 +171,7 @@ view Examples(review: Review, band: Band, letter: Str) {
   ].filter(it => @has_payees or it.field != "payee")
   live rows = worked_examples(review, band).map(example => ExampleRow {
     amount: words.money(review.draft.details.currency, example.amount),
-    payee: words.isolated(example.payee.name),
+    payee: isolated(example.payee.name),
     signers: if example.people.is_empty() { "None" } else { words.signers(review, example.people) },
     answer: verdicts.heading(example.verdict),
     reason: verdicts.explain(review, example.verdict, example.people, payee: example.payee),

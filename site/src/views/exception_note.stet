@@ -1,4 +1,5 @@
 // Whose signatures don't count for some payees in one band, and whether they use its stand-in.
+import ../direction { isolated }
 import ../rules/exceptions { Exception }
 import ../rules/review { Review }
 import ../words
@@ -43,6 +44,6 @@ view Payees(review: Review, places: List<Int>) {
 
   for at, name in @names key at {
     {words.link_before(at, @names.size, "or", @semicolons)}
-    <strong>{words.isolated(name)}</strong>
+    <strong>{isolated(name)}</strong>
   }
 }

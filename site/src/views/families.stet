@@ -1,5 +1,6 @@
 // The relationships between officers, listed by family.
 import icons { Icon }
+import ../direction { isolated }
 import ../form
 import ../rules/committee { Kinship, Tie, shared_families }
 import ../rules/officers { add_tie }
@@ -88,7 +89,7 @@ view OfficerChoice(label: Str, edit id: Text) {
   <select aria-label={label} value={edit @id}>
     <option value="">"Choose…"</option>
     for officer in form.draft.committee.officers {
-      <option value={officer.id}>{words.isolated(officer.name)}</option>
+      <option value={officer.id}>{isolated(officer.name)}</option>
     }
   </select>
 }

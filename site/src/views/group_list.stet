@@ -1,6 +1,7 @@
 // The smallest groups that can sign under one instruction, whom they rely on, and how that
 // differs for its payees.
 import icons { Icon }
+import ../direction { isolated }
 import ../form
 import ../rules/exceptions { exceptions }
 import ../rules/reliance { can_sign_on, indispensable }
@@ -78,7 +79,7 @@ view Reliance(band: Band) {
       if @islands.is_empty() {
         "No island can sign by itself."
       } else {
-        "With no boats running, it can be signed on {words.series(@islands.map(it => words.isolated(it)), last_link: "or")}."
+        "With no boats running, it can be signed on {words.series(@islands.map(isolated), last_link: "or")}."
       }
     </li>
     if not @needed.is_empty() {

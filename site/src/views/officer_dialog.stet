@@ -3,6 +3,7 @@ import text_search
 import widgets/combobox { Combobox, MultiSelect, Option }
 import widgets/dialog { AlertDialog }
 import widgets/toasts
+import ../direction { isolated }
 import ../findings
 import ../form
 import ../rules/committee { max_officers }
@@ -36,11 +37,11 @@ pub view OfficerDialog(first: Entry, on.close) {
   fn remove() {
     before = copy form.review
     form.change((edit draft) => remove_officer(edit draft, first.id))
-    toasts.show("Removed {words.isolated(first.name)}. Undo will bring them back.")
+    toasts.show("Removed {isolated(first.name)}. Undo will bring them back.")
     home = form.draft.details.home_island
     if home != before.draft.details.home_island {
       toasts.show(
-        "The home island has been filled in as {words.isolated(home)}, so that it doesn't move."
+        "The home island has been filled in as {isolated(home)}, so that it doesn't move."
       )
     }
 
@@ -89,7 +90,7 @@ pub view OfficerDialog(first: Entry, on.close) {
           on.input={@entry.island = value}
           on.pick={@entry.island = value}
         >
-          view row(island) { {words.isolated(island)} }
+          view row(island) { {isolated(island)} }
         </Combobox>
       </div>
       if @problem is some(message) { <p class="alert danger" role="alert">{message}</p> }
@@ -108,7 +109,7 @@ pub view OfficerDialog(first: Entry, on.close) {
 
 // A label is the office's title, and perhaps some words after it.
 view OfficeLabel(office: Option) {
-  "{words.isolated(office.value)}{office.label[office.value.size..]}"
+  "{isolated(office.value)}{office.label[office.value.size..]}"
 }
 
 // Enter picks the first, so that has to be the one that was typed in full, if there is one.
@@ -133,8 +134,8 @@ fn explain(refusal: Refusal) -> Text {
   match refusal {
     :no_name => "Enter the officer's name."
     :reserved_name => findings.why_reserved
-    :name_taken(name) => "{words.isolated(name)} is already an officer. If this is the same person, add the office to their entry. If not, add something that tells them apart."
-    :name_of_payee(name) => "{words.isolated(name)} is already a payee. If this is the same person, remove them from the payees first, since every officer is one. If not, add something that tells them apart."
+    :name_taken(name) => "{isolated(name)} is already an officer. If this is the same person, add the office to their entry. If not, add something that tells them apart."
+    :name_of_payee(name) => "{isolated(name)} is already a payee. If this is the same person, remove them from the payees first, since every officer is one. If not, add something that tells them apart."
     :no_island => "Enter the island that they live on."
     :too_many => "The form has room for {max_officers} officers."
   }

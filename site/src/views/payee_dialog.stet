@@ -1,6 +1,7 @@
 // The dialog in which a payee is added, changed or removed.
 import widgets/dialog { AlertDialog }
 import widgets/toasts
+import ../direction { isolated }
 import ../findings
 import ../form
 import ../rules/payees { Entry, Refusal, max_payees, save_payee }
@@ -34,7 +35,7 @@ pub view PayeeDialog(first: Entry, on.close) {
 
   fn remove() {
     form.change((edit draft) => draft.payees.retain(it => it.id != first.id))
-    toasts.show("Removed {words.isolated(first.name)}. Undo will bring them back.")
+    toasts.show("Removed {isolated(first.name)}. Undo will bring them back.")
     on.close()
   }
 
@@ -53,7 +54,7 @@ pub view PayeeDialog(first: Entry, on.close) {
               checked={@entry.connections.has(officer.id)}
               on.change={connect(officer.id, checked)}
             />
-            {words.isolated(officer.name)}
+            {isolated(officer.name)}
           </label>
         }
         <small class="muted">
@@ -80,7 +81,7 @@ fn explain(refusal: Refusal) -> Text {
   match refusal {
     :no_name => "Enter the payee's name."
     :reserved_name => findings.why_reserved
-    :name_taken(name) => "{words.isolated(name)} is already a payee, or an officer. If this is someone else, add something that tells them apart."
+    :name_taken(name) => "{isolated(name)} is already a payee, or an officer. If this is someone else, add something that tells them apart."
     :no_connection => "Choose at least one officer that they're connected to."
     :too_many => "The form has room for {max_payees} payees besides the officers."
   }

@@ -1,6 +1,7 @@
 // The payees who aren't officers, and the officers that each is connected to.
 import icons { Icon }
 import page
+import ../direction { isolated }
 import ../form
 import ../rules/payees { Entry, Payee, max_payees }
 import ../words
@@ -47,7 +48,7 @@ view PayeeRow(payee: Payee, on.open) {
 
   <li>
     <div>
-      <strong>{words.isolated(payee.name)}</strong>
+      <strong>{isolated(payee.name)}</strong>
       if @connected.is_empty() {
         <small class="danger">"Connected to no officer"</small>
       } else {

@@ -1,6 +1,8 @@
 // The third part of the form: a payment to try, with the answer that the branch would give.
 import icons { Icon }
+import ../direction { isolated }
 import ../form
+import ../rules/figures { read_amount }
 import ../rules/payments { anyone_else, terms_for }
 import ../rules/review { Verdict }
 import ../verdicts
@@ -13,7 +15,7 @@ var typed_amount = "2,500"
 var signed = List<Text>()
 var payee_id: Text? = none
 
-live amount = words.read_amount(form.draft.details.currency, @typed_amount)
+live amount = read_amount(form.draft.details.currency, @typed_amount)
 live people = form.review.people(place => @signed.has(form.review.officer(place).id))
 live payee_at = form.review.payees.find_where(it => @payee_id == it.id)
 live payee = if @payee_at is some(at) { form.review.payees[at] } else { anyone_else }
@@ -60,7 +62,7 @@ pub view Trial() {
 view Cheque() {
   <div class="cheque">
     <div class="top">
-      <strong>{words.isolated(form.draft.details.cooperative)}</strong>
+      <strong>{isolated(form.draft.details.cooperative)}</strong>
       <span class="input amount">
         <span aria-hidden="true">{form.draft.details.currency}</span>
         <input
@@ -103,7 +105,7 @@ view PayTo() {
     >
       <option value={-1}>{anyone_else.name}</option>
       for at, it in form.review.payees key at {
-        <option value={at}>{words.isolated(it.name)}</option>
+        <option value={at}>{isolated(it.name)}</option>
       }
     </select>
   </label>
