@@ -1,5 +1,6 @@
 // Explains each blocker and warning to the secretary.
 import ./direction { isolated }
+import ./lists
 import ./rules/amounts { Span }
 import ./rules/lapses { Lapse }
 import ./rules/mandate { Blocker }
@@ -31,7 +32,7 @@ pub fn for_blocker(review: Review, blocker: Blocker) -> Finding {
     }
     :overlap(stretch) => Finding {
       title: "Instructions overlap for {words.span(currency, stretch.span)}",
-      detail: "The branch wouldn't know whether to follow instruction {words.series(stretch.covered_by.map(at => "{at + 1}"), last_link: "or")}.",
+      detail: "The branch wouldn't know whether to follow instruction {lists.of_things(stretch.covered_by.map(at => "{at + 1}"), last_link: "or")}.",
     }
     :backward(at) => Finding {
       title: "Instruction {at + 1} covers no amount",
@@ -58,7 +59,7 @@ pub fn for_blocker(review: Review, blocker: Blocker) -> Finding {
       detail: "The branch couldn't tell who stands aside. Every officer is a payee already, so remove one entry, or add something that tells them apart.",
     }
     :namesake(at) => Finding {
-      title: "Two officers are called {words.officer(review, at)}",
+      title: "Two officers are called {words.officer_at(review, at)}",
       detail: "If they're one person, who could then sign twice, remove one entry and give the other all their offices. If not, add something that tells them apart.",
     }
     :reserved_name(at) => Finding {
@@ -165,7 +166,7 @@ fn one_family(review: Review, terms: Terms) -> Finding {
 fn one_person(review: Review, terms: Terms) -> Finding {
   Finding {
     title: "One person can pay {amounts(review, terms.span)}",
-    detail: "{words.names(review, sole_signers(terms.groups), last_link: "or")} can sign alone, with no upper limit.",
+    detail: "{words.officers(review, sole_signers(terms.groups), last_link: "or")} can sign alone, with no upper limit.",
   }
 }
 
@@ -191,10 +192,7 @@ fn crossing(review: Review, terms: Terms) -> Finding {
   needed = if away.is_empty() {
     "someone from another island"
   } else {
-    words.series(
-      away.map(it => "{isolated(it.name)} from {isolated(it.island)}"),
-      semicolons: words.needs_semicolons(away.map(it => Text(it.name))),
-    )
+    lists.of_names_with(away.map(it => Text(it.name)), away.map(it => "from {isolated(it.island)}"))
   }
 
   Finding {
@@ -225,22 +223,19 @@ fn why_unfilled(review: Review, way: Way) -> Text {
 
 fn amounts(review: Review, span: Span) -> Text { words.span(review.draft.details.currency, span) }
 
-// Names a few of the groups, and counts the rest. Groups of one are just a list of officers.
+// Names a few of the groups, and counts the rest.
 fn some_groups(review: Review, groups: [Group]) -> Text {
   few = groups.first_items(if groups.size > 3 { 2 } else { 3 })
-  var named = few.map(it => words.signers(review, it.signers))
-  semicolons = few.all(it => it.signers.size == 1) and words.needs_semicolons(named)
-  if groups.size > named.size { named.push("{groups.size - named.size} other groups") }
-  named.join(if semicolons { "; or " } else { ", or " }) + if named.size > 1 { "," } else { "" }
+  lists.of_groups(few.map(it => review.names_at(it.signers)), groups.size - few.size)
 }
 
 // `before` is the review from before the officer was `removed`.
 pub fn for_lapse(before: Review, removed: Str, lapse: Lapse) -> Text {
-  officers = words.names(before, lapse.officers)
+  officers = words.officers(before, lapse.officers)
   stand = if lapse.officers.size == 1 { "stands" } else { "stand" }
   "{officers} no longer {stand} aside for {words.payees(before, lapse.payees)}. "
     + "Connecting {officers} to {words.payees(before, lapse.payees, last_link: "and")} keeps them standing aside. "
-    + "For that, add {words.person(before.draft.committee, removed)} as a payee."
+    + "For that, add {words.officer_with_id(before.draft.committee, removed)} as a payee."
 }
 
 // What a repair's button says.

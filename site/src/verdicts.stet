@@ -1,5 +1,6 @@
 // Explains a verdict on a payment, for the secretary and for the branch.
 import ./direction { isolated }
+import ./lists
 import ./rules/payees { Payee }
 import ./rules/payments { Terms, anyone_else, terms_for }
 import ./rules/refusals { completions, reason_for }
@@ -44,28 +45,24 @@ pub fn explain(
 fn uncounted(review: Review, people: [Int]) -> Text {
   match people.size {
     0 => ""
-    1 => "{words.names(review, people)} stands aside, so that signature doesn't count. "
-    else => "{words.names(review, people)} stand aside, so those signatures don't count. "
+    1 => "{words.officers(review, people)} stands aside, so that signature doesn't count. "
+    else => "{words.officers(review, people)} stand aside, so those signatures don't count. "
   }
 }
 
 fn acceptance(review: Review, group: Group, people: [Int]) -> Text {
-  roles = List.filled_by(group.signers.size, at => {
-    name = words.officer(review, group.signers[at])
-    match group.way.seats[at] {
-      :office(title) => "{name} as {isolated(title)}"
-      :anyone => "{name} as an officer"
-      :person(_) => "{name} by name"
-    }
+  capacities = group.way.seats.map(seat => match seat {
+    :office(title) => "as {isolated(title)}"
+    :anyone => "as an officer"
+    :person(_) => "by name"
   })
 
   spare = people.filter(person => not group.signers.has(person))
-  semicolons = words.needs_semicolons(group.signers.map(place => words.officer(review, place)))
-  text = "Signed by {words.series(roles, semicolons: semicolons)}."
+  text = "Signed by {lists.of_names_with(review.names_at(group.signers), capacities)}."
   if spare.is_empty() {
     text
   } else {
-    "{text} It doesn't need {words.names(review, spare, last_link: "or")}."
+    "{text} It doesn't need {words.officers(review, spare, last_link: "or")}."
   }
 }
 
@@ -73,8 +70,7 @@ fn refusal(review: Review, rule: Rule, terms: Terms, people: [Int]) -> Text {
   applied = if terms.stand_in is some(way) { Rule { ..rule, ways: [way] } } else { rule }
   reason = match reason_for(review.roster, applied, people) {
     :relatives => "Relatives may not sign together. "
-    :two_offices(person, offices) =>
-      "{words.officer(review, person)} is {words.series(offices.map(isolated))}, but counts once. "
+    :two_offices(person, offices) => "{words.officer_at(review, person)} is {lists.of_things(offices.map(isolated))}, but counts once. "
     :short => ""
   }
 
@@ -85,12 +81,12 @@ fn what_is_missing(review: Review, options: [List<Int>]) -> Text {
   first = options.first() else return "No group of officers can sign for this amount."
   if first.size == 1 {
     anyone_of = review.people(place => options.any(more => more.has(place)))
-    return "It also needs {words.names(review, anyone_of, last_link: "or")}."
+    return "It also needs {words.officers(review, anyone_of, last_link: "or")}."
   }
 
   if options.size == 1 {
-    return "It needs at least {words.number(first.size)} more: {words.names(review, first)}."
+    return "It needs at least {words.number(first.size)} more: {words.officers(review, first)}."
   }
 
-  "It needs at least {words.number(first.size)} more, such as {words.names(review, first)}."
+  "It needs at least {words.number(first.size)} more, such as {words.officers(review, first)}."
 }

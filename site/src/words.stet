@@ -1,5 +1,6 @@
 // Puts amounts, people and rules into plain English.
 import ./direction { isolated }
+import ./lists
 import ./rules/amounts { Span }
 import ./rules/committee { Committee }
 import ./rules/lines { Line }
@@ -36,51 +37,31 @@ pub fn signatures(count: Int) -> Text {
   "{number(count)} {if count == 1 { "signature" } else { "signatures" }}"
 }
 
-pub fn officer(review: Review, place: Int) -> Text { isolated(review.officer(place).name) }
+// One officer, by their place in the roster.
+pub fn officer_at(review: Review, place: Int) -> Text { isolated(review.officer(place).name) }
 
-// Gives "A", "A and B" or "A, B and C", or with semicolons, "A; B; and C".
-pub fn series(items: [Text], last_link: Str = "and", semicolons: Bool = false) -> Text {
-  List
-    .filled_by(items.size, at => link_before(at, items.size, last_link, semicolons) + items[at])
-    .join("")
+// One officer, by an id that may have outlasted them.
+pub fn officer_with_id(committee: Committee, id: Str) -> Text {
+  found = committee.find(id) else return "a former officer"
+  isolated(found.name)
 }
 
-pub fn link_before(at: Int, count: Int, last_link: Str, semicolons: Bool) -> Text {
-  if at == 0 { return "" }
-  if at < count - 1 {
-    return if semicolons { "; " } else { ", " }
-  }
-
-  if semicolons { "; {last_link} " } else { " {last_link} " }
-}
-
-// A list of officers or payees needs semicolons if one of their names has a comma, which may be an
-// Arabic or an East Asian one.
-pub fn needs_semicolons(listed: [Text]) -> Bool {
-  listed.any(name => [",", "،", "，", "、"].any(comma => name.contains(comma)))
-}
-
-pub fn name_list(listed: [Text], last_link: Str = "and") -> Text {
-  series(listed, last_link: last_link, semicolons: needs_semicolons(listed))
-}
-
-pub fn names(review: Review, people: [Int], last_link: Str = "and") -> Text {
-  name_list(people.map(place => officer(review, place)), last_link: last_link)
+// The officers at these places, as in "Ana Leask and Bo Tait".
+pub fn officers(review: Review, places: [Int], last_link: Str = "and") -> Text {
+  lists.of_names(review.names_at(places), last_link: last_link)
 }
 
 // The payees at these positions, as in "Ana Leask or Sea Spray".
 pub fn payees(review: Review, places: [Int], last_link: Str = "or") -> Text {
-  name_list(places.map(place => isolated(review.payees[place].name)), last_link: last_link)
+  lists.of_names(places.map(place => Text(review.payees[place].name)), last_link: last_link)
 }
 
-// People who sign together, as in "Ana Leask + Bo Tait".
-pub fn signers(review: Review, people: [Int]) -> Text {
-  people.map(place => officer(review, place)).join(" + ")
-}
+// Officers who sign together, as in "Ana Leask + Bo Tait".
+pub fn signers(review: Review, places: [Int]) -> Text { lists.of_signers(review.names_at(places)) }
 
 // Many groups at once, as in "Ana Leask + any two of Bo Tait, Cal Reid and Dee Nair".
 pub fn line(review: Review, groups: Line) -> Text {
-  choice = "{number(groups.count)} of {names(review, groups.choices)}"
+  choice = "{number(groups.count)} of {officers(review, groups.choices)}"
   if groups.required.is_empty() { return "Any {choice}" }
   "{signers(review, groups.required)} + any {choice}"
 }
@@ -111,13 +92,8 @@ fn seats(committee: Committee, seat: Seat, count: Int, has_others: Bool) -> Text
         any_of(count, isolated(title))
       }
     }
-    :person(id) => List.filled(count, person(committee, id)).join(" plus ")
+    :person(id) => List.filled(count, officer_with_id(committee, id)).join(" plus ")
   }
-}
-
-pub fn person(committee: Committee, id: Str) -> Text {
-  found = committee.find(id) else return "a former officer"
-  isolated(found.name)
 }
 
 fn any_of(count: Int, title: Str) -> Text {

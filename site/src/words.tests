@@ -15,9 +15,6 @@ expect plural("Deputy secretary") == "Deputy secretaries"
 expect plural("Member at large") == "Members at large"
 expect plural("Boatman") == "Boatmen"
 
-expect name_list(["Reid, Callum"]) == "Reid, Callum"
-expect name_list(["山田、太郎", "Bo"], last_link: "or") == "山田、太郎; or Bo"
-
 fn worded(seats: List<Seat>) -> Text { way(sample().committee, Way { seats }) }
 
 test "a way of signing reads as a sentence would" {

@@ -80,6 +80,10 @@ pub fn Review.new(entered: Draft) -> Review {
 
 pub fn Review.officer(self, place: Int) -> read Officer { @roster[place].officer }
 
+pub fn Review.names_at(self, places: [Int]) -> List<Text> {
+  places.map(place => Text(@officer(place).name))
+}
+
 // The places in the roster of the officers who pass a test.
 pub fn Review.people(self, test: fn(Int) -> Bool) -> List<Int> {
   List.filled_by(@roster.size, place => Int(place)).filter(test)

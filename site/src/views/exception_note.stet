@@ -1,5 +1,5 @@
 // Whose signatures don't count for some payees in one band, and whether they use its stand-in.
-import ../direction { isolated }
+import ../lists
 import ../rules/exceptions { Exception }
 import ../rules/review { Review }
 import ../words
@@ -18,9 +18,9 @@ pub view ExceptionNote(
     <p>
       "On a payment to "<Payees review={review} places={exception.payees}/>", "
       if terms.aside.size == 1 {
-        "{words.names(review, terms.aside)}'s signature doesn't count."
+        "{words.officers(review, terms.aside)}'s signature doesn't count."
       } else {
-        "the signatures of {words.names(review, terms.aside)} don't count."
+        "the signatures of {words.officers(review, terms.aside)} don't count."
       }
       if terms.groups.is_empty() {
         " "<span class="danger">"No group can sign."</span>
@@ -40,10 +40,6 @@ fn these_groups(count: Int, has_a_line: Bool) -> Text {
 // Each name is in bold by itself, since a firm's may have a comma or an "or" in it.
 view Payees(review: Review, places: List<Int>) {
   live names = places.filter_map(place => review.payees.get(place).map(it => Text(it.name)))
-  live semicolons = words.needs_semicolons(@names)
 
-  for at, name in @names key at {
-    {words.link_before(at, @names.size, "or", @semicolons)}
-    <strong>{isolated(name)}</strong>
-  }
+  for at, piece in lists.pieces(@names, "or") key at { {piece.link}<strong>{piece.name}</strong> }
 }

@@ -39,8 +39,8 @@ pub view Families() {
 }
 
 view TieRow(tie: Tie) {
-  live one = words.person(form.draft.committee, tie.one)
-  live other = words.person(form.draft.committee, tie.other)
+  live one = words.officer_with_id(form.draft.committee, tie.one)
+  live other = words.officer_with_id(form.draft.committee, tie.other)
 
   <li>
     <span>"{@one} is {@other}'s {tie.kinship.label}"</span>

@@ -3,6 +3,7 @@
 import icons { Icon }
 import ../direction { isolated }
 import ../form
+import ../lists
 import ../rules/exceptions { exceptions }
 import ../rules/reliance { can_sign_on, indispensable }
 import ../rules/review { Band }
@@ -79,12 +80,12 @@ view Reliance(band: Band) {
       if @islands.is_empty() {
         "No island can sign by itself."
       } else {
-        "With no boats running, it can be signed on {words.series(@islands.map(isolated), last_link: "or")}."
+        "With no boats running, it can be signed on {lists.of_things(@islands.map(isolated), last_link: "or")}."
       }
     </li>
     if not @needed.is_empty() {
       <li>
-        <Icon name={icons.key_round}/>"Every group needs {words.names(form.review, @needed)}."
+        <Icon name={icons.key_round}/>"Every group needs {words.officers(form.review, @needed)}."
       </li>
     }
   </ul>

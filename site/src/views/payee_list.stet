@@ -3,8 +3,8 @@ import icons { Icon }
 import page
 import ../direction { isolated }
 import ../form
+import ../lists
 import ../rules/payees { Entry, Payee, max_payees }
-import ../words
 import ./payee_dialog { PayeeDialog }
 
 pub view PayeeList() {
@@ -43,8 +43,9 @@ pub view PayeeList() {
 
 view PayeeRow(payee: Payee, on.open) {
   // A file may give a connection twice.
-  live connected =
-    Set.of(payee.connections).keys().map(id => words.person(form.draft.committee, id))
+  live connected = Set.of(payee.connections)
+    .keys()
+    .filter_map(id => form.draft.committee.find(id).map(it => Text(it.name)))
 
   <li>
     <div>
@@ -52,7 +53,7 @@ view PayeeRow(payee: Payee, on.open) {
       if @connected.is_empty() {
         <small class="danger">"Connected to no officer"</small>
       } else {
-        <small>"Connected to {words.name_list(@connected)}"</small>
+        <small>"Connected to {lists.of_names(@connected)}"</small>
       }
     </div>
     <button class="ghost small" aria-label="Change {payee.name}" on.click={on.open()}>

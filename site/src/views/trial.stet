@@ -76,7 +76,7 @@ view Cheque() {
     <PayTo/>
     <div class="lines">
       <ul aria-label="Signatures">
-        for place in @people { <li>{words.officer(form.review, place)}</li> }
+        for place in @people { <li>{words.officer_at(form.review, place)}</li> }
       </ul>
       if not @people.is_empty() {
         <button class="link" on.click={@signed = []}>"Clear signatures"</button>

@@ -11,6 +11,9 @@ import ./rules/signing { Rule, Way }
 
 with test_tabs
 
+expect of_names(["Reid, Callum"]) == "Reid, Callum"
+expect of_names(["山田、太郎", "Bo"], last_link: "or") == "山田、太郎; or Bo"
+
 test "a list that has a name with a comma is parted by semicolons, and no other is" {
   var draft = five_officers(aside: :connected, names: [
     "John Tait", "John Tait, Jr.", "Reid, Callum", "Ana", "Bo",
