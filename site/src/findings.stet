@@ -6,7 +6,8 @@ import ./rules/lapses { Lapse }
 import ./rules/mandate { Blocker }
 import ./rules/names { capitalized }
 import ./rules/payee_warnings { Concern, terms_by_band }
-import ./rules/payments { Terms, anyone_else, ordinary_terms, unpayable }
+import ./rules/payees { anyone_else }
+import ./rules/payments { Terms, ordinary_terms, unpayable }
 import ./rules/reliance { fewest_signatures, indispensable }
 import ./rules/repairs { Repair }
 import ./rules/review { Band, Review }
@@ -54,16 +55,16 @@ pub fn for_blocker(review: Review, blocker: Blocker) -> Finding {
       title: "{words.payees(review, [at])} is connected to no officer",
       detail: "Nobody would stand aside from a payment to them. Connect them to an officer, or remove them from the payees.",
     }
-    :namesake(at) if at >= review.roster.size => Finding {
+    :namesake(:payee, at) => Finding {
       title: "Two payees are called {words.payees(review, [at])}",
       detail: "The branch couldn't tell who stands aside. Every officer is a payee already, so remove one entry, or add something that tells them apart.",
     }
-    :namesake(at) => Finding {
+    :namesake(:officer, at) => Finding {
       title: "Two officers are called {words.officer_at(review, at)}",
       detail: "If they're one person, who could then sign twice, remove one entry and give the other all their offices. If not, add something that tells them apart.",
     }
-    :reserved_name(at) => Finding {
-      title: "{if at < review.roster.size { "An officer" } else { "A payee" }} can't be called {words.payees(review, [at])}",
+    :reserved_name(role, at) => Finding {
+      title: "{capitalized(role.article)} {role.name} can't be called {words.payees(review, [at])}",
       detail: why_reserved,
     }
     :no_name => Finding {

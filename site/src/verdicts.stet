@@ -1,8 +1,8 @@
 // Explains a verdict on a payment, for the secretary and for the branch.
 import ./direction { isolated }
 import ./lists
-import ./rules/payees { Payee }
-import ./rules/payments { Terms, anyone_else, terms_for }
+import ./rules/payees { Payee, anyone_else }
+import ./rules/payments { Terms, terms_for }
 import ./rules/refusals { completions, reason_for }
 import ./rules/review { Review, Verdict }
 import ./rules/signing { Group, Rule }

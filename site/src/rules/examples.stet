@@ -3,8 +3,7 @@
 import ./amounts { Span }
 import ./exceptions { exceptions }
 import ./groups { smallest_groups }
-import ./payees { Payee }
-import ./payments { anyone_else }
+import ./payees { Payee, anyone_else }
 import ./refusals { reason_for }
 import ./review { Band, Review, Verdict }
 import ./signing { Group, Rule, has_one_among }

@@ -2,13 +2,15 @@
 // only way to get one.
 import ./amounts { Span, Stretch, is_true_of }
 import ./committee { Committee }
+import ./entries { Role, is_reserved }
 import ./names { are_told_apart, is_same_name }
-import ./payees { Payee }
-import ./payments { anyone_else, is_payable, is_reserved, is_valid_for, the_ways_decide, unpayable }
+import ./payees { Payee, anyone_else }
+import ./payments { is_payable, is_valid_for, the_ways_decide, unpayable }
 import ./review { Band, Review, is_worked_out }
 import ./signing { Group, Way, is_valid }
 
-// Something that has to be mended first. A band or a payee is given by its position in the review.
+// Something that has to be mended first. A band or a payee is given by its position in the review,
+// whose payees include the officers.
 pub type Blocker =
   | gap(Span)
   | overlap(Stretch)
@@ -17,8 +19,8 @@ pub type Blocker =
   | former_officer(band: Int)  // It can be signed, but one of its ways names someone who has gone.
   | unpayable(band: Int)       // It can be signed, but not for some of the payees.
   | unconnected(payee: Int)
-  | namesake(payee: Int)  // An earlier payee, who may be an officer, has this one's name.
-  | reserved_name(payee: Int)
+  | namesake(role: Role, payee: Int)  // Someone earlier among the payees has this one's name.
+  | reserved_name(role: Role, payee: Int)
   | no_name
 
 pub spec fn is_complete(review: Review) -> Bool {
@@ -52,6 +54,10 @@ pub spec fn has_reserved_name(payees: [Payee], at: Int) -> Bool {
   0 <= at < payees.size and not are_told_apart(payees[at].name, anyone_else.name)
 }
 
+pub spec fn has_role(review: Review, at: Int, role: Role) -> Bool {
+  (role == :officer) == (at < review.draft.committee.officers.size)
+}
+
 pub spec fn covers_each_amount_once(bands: [Band]) -> Bool {
   every amount: Int {
     if amount >= 1 { bands_with(bands, amount) == 1 }
@@ -80,8 +86,8 @@ pub spec fn is_true(review: Review, blocker: Blocker) -> Bool {
       and names_former_officer(review.draft.committee, bands[at])
     :unpayable(at) => 0 <= at < bands.size and strands_a_payee(review, bands[at])
     :unconnected(at) => 0 <= at < review.payees.size and review.payees[at].connections.is_empty()
-    :namesake(at) => is_namesake(review.payees, at)
-    :reserved_name(at) => has_reserved_name(review.payees, at)
+    :namesake(role, at) => is_namesake(review.payees, at) and has_role(review, at, role)
+    :reserved_name(role, at) => has_reserved_name(review.payees, at) and has_role(review, at, role)
     :no_name => review.draft.details.cooperative.is_blank()
   }
 }
@@ -111,8 +117,8 @@ pub fn find_blockers(review: Review) -> List<Blocker> {
   var found = amount_blockers(review) + unconnected(review.payees)
   found.append(band_blockers(review.draft.committee, review.bands))
   found.append(payment_blockers(review))
-  found.append(namesakes(review.payees))
-  found.append(reserved_names(review.payees))
+  found.append(namesakes(review))
+  found.append(reserved_names(review))
   if review.draft.details.cooperative.is_blank() { found.push(:no_name) }
   found
 }
@@ -221,15 +227,16 @@ fn unconnected(payees: [Payee]) -> List<Blocker> {
 }
 
 // The form refuses to enter such an officer or payee, but a saved draft or a file may have one.
-fn namesakes(payees: [Payee]) -> List<Blocker> {
-  claim result.is_empty() == every at in 0..payees.size { not is_namesake(payees, at) }
+fn namesakes(review: Review) -> List<Blocker> {
+  claim result.is_empty()
+    == every at in 0..review.payees.size { not is_namesake(review.payees, at) }
   claim every blocker: Blocker {
-    result.has(blocker) == (blocker is :namesake(at) and is_namesake(payees, at))
+    result.has(blocker) == (blocker is :namesake(_, _) and is_true(review, blocker))
   }
 
   var found = List<Blocker>()
-  for at in 0..payees.size {
-    if repeats_a_name(payees, at) { found.push(:namesake(at)) }
+  for at in 0..review.payees.size {
+    if repeats_a_name(review.payees, at) { found.push(:namesake(role_at(review, at), at)) }
   }
 
   found
@@ -246,18 +253,24 @@ fn repeats_a_name(payees: [Payee], at: Int) -> Bool {
   false
 }
 
-fn reserved_names(payees: [Payee]) -> List<Blocker> {
-  claim result.is_empty() == every payee in payees { are_told_apart(payee.name, anyone_else.name) }
+fn reserved_names(review: Review) -> List<Blocker> {
+  claim result.is_empty()
+    == every payee in review.payees { are_told_apart(payee.name, anyone_else.name) }
   claim every blocker: Blocker {
-    result.has(blocker) == (blocker is :reserved_name(at) and has_reserved_name(payees, at))
+    result.has(blocker) == (blocker is :reserved_name(_, _) and is_true(review, blocker))
   }
 
   var found = List<Blocker>()
-  for at, payee in payees {
-    if is_reserved(payee.name) { found.push(:reserved_name(at)) }
+  for at, payee in review.payees {
+    if is_reserved(payee.name) { found.push(:reserved_name(role_at(review, at), at)) }
   }
 
   found
+}
+
+// The officers come first among the payees.
+fn role_at(review: Review, at: Int) -> Role {
+  if at < review.roster.size { :officer } else { :payee }
 }
 
 pub type Mandate { pub readonly review: Review }

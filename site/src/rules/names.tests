@@ -59,7 +59,7 @@ test "nobody can be entered twice, but an officer can keep their own name" {
     id: "new",
     name: "erlend tait",
     island: "Norra",
-  }) fails :name_taken("Erlend Tait")
+  }) fails :name_of_officer("Erlend Tait")
 
   save_officer(edit draft, Entry { id: "Erlend Tait", name: "Erlend Tait", island: "Haldersay" })
   expect draft.committee.officers.size == 6 and draft.committee.officers[1].island == "Haldersay"
@@ -68,7 +68,7 @@ test "nobody can be entered twice, but an officer can keep their own name" {
 test "nobody can be entered again by pasting their name with a space that doesn't break" {
   var draft = sample()
   entry = Entry { id: "new", name: "Erlend\u{a0}Tait", island: "Norra" }
-  expect save_officer(edit draft, entry) fails :name_taken("Erlend Tait")
+  expect save_officer(edit draft, entry) fails :name_of_officer("Erlend Tait")
 }
 
 // A phone or a word processor curls an apostrophe as it's typed.
@@ -76,7 +76,7 @@ test "nobody can be entered again with a curled apostrophe" {
   var draft = sample()
   save_officer(edit draft, Entry { id: "one", name: "Sean O'Neill", island: "Norra" })
   entry = Entry { id: "other", name: "Sean O\u{2019}Neill", island: "Norra" }
-  expect save_officer(edit draft, entry) fails :name_taken("Sean O'Neill")
+  expect save_officer(edit draft, entry) fails :name_of_officer("Sean O'Neill")
 }
 
 // Each row is one thing to a reader, in the ways that keyboards and documents write it.
@@ -112,7 +112,7 @@ test "names, islands and offices are the same just when they read the same" (
 
     again = Entry { id: "3", name: second, island: "Norra" }
     if reads_the_same {
-      expect save_officer(edit draft, again) fails :name_taken(_)
+      expect save_officer(edit draft, again) fails :name_of_officer(_)
     } else {
       save_officer(edit draft, again)
     }

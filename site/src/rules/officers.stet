@@ -1,11 +1,11 @@
 // Changes to a draft's officers and their relationships.
 import ./committee { Name, Officer, Side, Tie, are_family, max_officers, parts_no_relatives }
 import ./draft { Details, Draft }
+import ./entries { Refusal, checked_name }
 import ./names {
   Spellings, capitalized, distinct, has_same_name, is_same_name, respelled, retyped, tidy,
 }
 import ./payees { Payee }
-import ./payments { is_reserved }
 import ./spellings { are_alike, officers_are_alike, offices_in, with_one_spelling }
 
 part officers_proof
@@ -36,14 +36,6 @@ fn up_to_date(entered: Text, opened: [Text], now: [Text]) -> Text? {
   if not has_same_name(opened, entered) { return current else entered }
   if current is none or opened.has(entered) { current } else { entered }
 }
-
-pub type Refusal =
-  | no_name
-  | reserved_name
-  | name_taken(Text)
-  | name_of_payee(Text)
-  | no_island
-  | too_many
 
 // Adds the officer, or replaces the one who has this id. If their own island or office was retyped,
 // its spelling is corrected everywhere.
@@ -93,16 +85,7 @@ fn enter_officer(edit draft: Draft, entry: Entry) {
   claim if succeeds { draft.committee.officers.any(it => it.id == entry.id) }
 
   others = draft.committee.officers.filter(officer => officer.id != entry.id)
-  name = Name.of(tidy(entry.name)) else fail Refusal.no_name
-  if is_reserved(name) { fail Refusal.reserved_name }
-  if others.first_where(officer => is_same_name(officer.name, name)) is some(namesake) {
-    fail Refusal.name_taken(namesake.name)
-  }
-
-  if draft.payees.first_where(payee => is_same_name(payee.name, name)) is some(namesake) {
-    fail Refusal.name_of_payee(namesake.name)
-  }
-
+  name = checked_name(entry.name, others, draft.payees)
   island = Name.of(respelled(entry.island, draft.islands())) else fail Refusal.no_island
   if others.size >= max_officers { fail Refusal.too_many }
 

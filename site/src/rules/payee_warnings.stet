@@ -1,9 +1,9 @@
 // What a committee may not have meant about payments to its payees.
 import ./committee { residents }
-import ./payees { Payee }
+import ./payees { Payee, anyone_else }
 import ./payments {
-  Terms, anyone_else, are_terms, calls_for_stand_in, can_pay, is_listed_for, is_valid_for,
-  ordinary_terms, terms_for, the_payees_groups_decide, the_ways_decide,
+  Terms, are_terms, calls_for_stand_in, can_pay, is_listed_for, is_valid_for, ordinary_terms,
+  terms_for, the_payees_groups_decide, the_ways_decide,
 }
 import ./reliance { fewest_signatures }
 import ./review { Review }

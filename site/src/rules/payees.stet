@@ -2,14 +2,16 @@
 import json { Json }
 import ./committee { Name, Officer }
 import ./draft { Draft }
-import ./names { is_same_name, tidy }
-import ./payments { is_reserved }
+import ./entries { Refusal, checked_name }
 
 // Besides the officers.
 pub const max_payees = 12
 
 // `connections` has the ids of officers.
 pub data Payee is Json { key id: Text, name: Name, connections: List<Text> }
+
+// Stands for everyone who isn't among the draft's payees.
+pub const anyone_else = Payee { id: "", name: "Anyone else", connections: [] }
 
 pub fn as_payee(officer: Officer) -> Payee {
   Payee { id: officer.id, name: officer.name, connections: [officer.id] }
@@ -48,8 +50,6 @@ pub fn Entry.brought_up_to_date(self, opened: Entry, now: Payee) -> Entry {
   }
 }
 
-pub type Refusal = no_name | reserved_name | name_taken(Text) | no_connection | too_many
-
 // Adds the payee, or replaces the one who has this id.
 pub fn save_payee(edit draft: Draft, entry: Entry) {
   spec was = old draft.payees
@@ -77,12 +77,8 @@ pub fn save_payee(edit draft: Draft, entry: Entry) {
     }
   }
 
-  name = Name.of(tidy(entry.name)) else fail Refusal.no_name
-  if is_reserved(name) { fail Refusal.reserved_name }
-  if all_payees(draft).first_where(it => it.id != entry.id and is_same_name(it.name, name))
-      is some(namesake) {
-    fail Refusal.name_taken(namesake.name)
-  }
+  others = draft.payees.filter(payee => payee.id != entry.id)
+  name = checked_name(entry.name, draft.committee.officers, others)
 
   // Another tab may have removed an officer who was chosen.
   connections = draft.committee.officers.map(it => it.id).filter(id => entry.connections.has(id))

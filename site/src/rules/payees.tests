@@ -25,10 +25,10 @@ test "no payee or officer can be entered under another's name, but a payee can k
   var draft = with_boat()
   entry = Entry { id: "new", connections: [priya] }
   expect save_payee(edit draft, entry) fails :no_name
-  expect save_payee(edit draft, Entry { ..entry, name: "sea\u{a0}spray" }) fails :name_taken(
+  expect save_payee(edit draft, Entry { ..entry, name: "sea\u{a0}spray" }) fails :name_of_payee(
     "Sea Spray"
   )
-  expect save_payee(edit draft, Entry { ..entry, name: "PRIYA NAIR" }) fails :name_taken(
+  expect save_payee(edit draft, Entry { ..entry, name: "PRIYA NAIR" }) fails :name_of_officer(
     "Priya Nair"
   )
   for id in ["new", priya] {
@@ -74,7 +74,7 @@ test "a saved payee who has another's name stops the mandate" {
     connections: [priya],
   })
 
-  expect find_blockers(Review(draft)) == [:namesake(7)]
+  expect find_blockers(Review(draft)) == [:namesake(:payee, 7)]
 }
 
 test "a saved draft isn't read if a payee has another's id or a stranger, or is one too many" {

@@ -2,18 +2,11 @@
 import ./amounts { Span }
 import ./committee { Member }
 import ./groups { smallest_groups }
-import ./names { is_same_name }
 import ./payees { Payee }
 import ./review { Band, is_worked_out }
 import ./signing {
   Group, Rule, Way, has_one_among, is_among, is_seated, is_valid, none_contains_another,
 }
-
-// Stands for everyone who isn't among the draft's payees.
-pub const anyone_else = Payee { id: "", name: "Anyone else", connections: [] }
-
-// No payee or officer may have such a name, since the branch would take them for everyone else.
-pub fn is_reserved(name: Str) -> Bool { is_same_name(name, anyone_else.name) }
 
 pub spec fn stands_aside(roster: [Member], rule: Rule, payee: Payee, place: Int) -> Bool {
   0 <= place < roster.size and match rule.aside {

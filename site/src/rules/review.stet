@@ -3,10 +3,10 @@ import ./amounts { Span, Stretch, covering, divide, is_division }
 import ./committee { Committee, Member, Officer, are_family, ids_differ, is_roster_of }
 import ./draft { Draft, Instruction }
 import ./groups { smallest_groups }
-import ./payees { Payee, all_payees, are_payees_of }
+import ./payees { Payee, all_payees, anyone_else, are_payees_of }
 import ./payments {
-  all_count, anyone_else, are_stand_ins, calls_for_stand_in, fills_stand_in, stands_aside,
-  the_ways_decide, can_pay, is_valid_for, stand_in_groups, terms_for, the_payees_groups_decide,
+  all_count, are_stand_ins, calls_for_stand_in, fills_stand_in, stands_aside, the_ways_decide,
+  can_pay, is_valid_for, stand_in_groups, terms_for, the_payees_groups_decide,
 }
 import ./signing {
   Aside, Group, Rule, Way, is_seated, are_smallest, is_among, is_valid, may_fill, satisfies,

@@ -37,13 +37,13 @@ view BlockerCard(blocker: Blocker) {
       :backward(at) | :unsignable(at) | :former_officer(at) | :unpayable(at) => <InstructionLink
         at={at}
       />
-      :namesake(at) | :reserved_name(at) if at < form.review.roster.size => <button
+      :namesake(:officer, _) | :reserved_name(:officer, _) => <button
         class="link"
         on.click={steps.show(:officers, "top")}
       >
         "See the officers"
       </button>
-      :unconnected(_) | :namesake(_) | :reserved_name(_) => <button
+      :unconnected(_) | :namesake(:payee, _) | :reserved_name(:payee, _) => <button
         class="link"
         on.click={steps.show(:officers, "payees")}
       >

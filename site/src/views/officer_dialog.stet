@@ -7,9 +7,10 @@ import ../direction { isolated }
 import ../findings
 import ../form
 import ../rules/committee { max_officers }
+import ../rules/entries { Refusal }
 import ../rules/lapses { find_lapse }
 import ../rules/names { has_same_name, is_same_name }
-import ../rules/officers { Entry, Refusal, remove_officer, save_officer }
+import ../rules/officers { Entry, remove_officer, save_officer }
 import ../words
 
 // A stray click outside it doesn't close it, since that would lose what was typed.
@@ -134,9 +135,10 @@ fn explain(refusal: Refusal) -> Text {
   match refusal {
     :no_name => "Enter the officer's name."
     :reserved_name => findings.why_reserved
-    :name_taken(name) => "{isolated(name)} is already an officer. If this is the same person, add the office to their entry. If not, add something that tells them apart."
+    :name_of_officer(name) => "{isolated(name)} is already an officer. If this is the same person, add the office to their entry. If not, add something that tells them apart."
     :name_of_payee(name) => "{isolated(name)} is already a payee. If this is the same person, remove them from the payees first, since every officer is one. If not, add something that tells them apart."
     :no_island => "Enter the island that they live on."
+    :no_connection => panic("an officer has no connections")
     :too_many => "The form has room for {max_officers} officers."
   }
 }

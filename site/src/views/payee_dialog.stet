@@ -4,7 +4,8 @@ import widgets/toasts
 import ../direction { isolated }
 import ../findings
 import ../form
-import ../rules/payees { Entry, Refusal, max_payees, save_payee }
+import ../rules/entries { Refusal }
+import ../rules/payees { Entry, max_payees, save_payee }
 import ../words
 
 // A stray click outside it doesn't close it, since that would lose what was typed.
@@ -81,8 +82,9 @@ fn explain(refusal: Refusal) -> Text {
   match refusal {
     :no_name => "Enter the payee's name."
     :reserved_name => findings.why_reserved
-    :name_taken(name) => "{isolated(name)} is already a payee, or an officer. If this is someone else, add something that tells them apart."
+    :name_of_officer(name) | :name_of_payee(name) => "{isolated(name)} is already a payee, or an officer. If this is someone else, add something that tells them apart."
     :no_connection => "Choose at least one officer that they're connected to."
+    :no_island => panic("a payee has no island")
     :too_many => "The form has room for {max_payees} payees besides the officers."
   }
 }

@@ -3,7 +3,8 @@ import icons { Icon }
 import ../direction { isolated }
 import ../form
 import ../rules/figures { read_amount }
-import ../rules/payments { anyone_else, terms_for }
+import ../rules/payees { anyone_else }
+import ../rules/payments { terms_for }
 import ../rules/review { Verdict }
 import ../verdicts
 import ../words
