@@ -2,7 +2,6 @@
 import ./direction { isolated }
 import ./lists
 import ./rules/amounts { Span }
-import ./rules/lapses { Lapse }
 import ./rules/mandate { Blocker }
 import ./rules/names { capitalized }
 import ./rules/payee_warnings { Concern, terms_by_band }
@@ -228,15 +227,6 @@ fn amounts(review: Review, span: Span) -> Text { words.span(review.draft.details
 fn some_groups(review: Review, groups: [Group]) -> Text {
   few = groups.first_items(if groups.size > 3 { 2 } else { 3 })
   lists.of_groups(few.map(it => review.names_at(it.signers)), groups.size - few.size)
-}
-
-// `before` is the review from before the officer was `removed`.
-pub fn for_lapse(before: Review, removed: Str, lapse: Lapse) -> Text {
-  officers = words.officers(before, lapse.officers)
-  stand = if lapse.officers.size == 1 { "stands" } else { "stand" }
-  "{officers} no longer {stand} aside for {words.payees(before, lapse.payees)}. "
-    + "Connecting {officers} to {words.payees(before, lapse.payees, last_link: "and")} keeps them standing aside. "
-    + "For that, add {words.officer_with_id(before.draft.committee, removed)} as a payee."
 }
 
 // What a repair's button says.

@@ -1,4 +1,3 @@
-// What else changes when an officer is removed, and what the form says about it.
 import test_tabs { BrowserTab, css, wait }
 import ./helpers {
   add_payee, five_officers, is_paid, naviti, open_draft, remove_officer, saved_draft, sea_spray,

@@ -18,8 +18,9 @@ const usual_offices: List<Text> = [
 pub data Entry { id: Text, name: Text = "", island: Text = "", offices: List<Text> = [] }
 
 // Another tab may have changed the officer since their details were `opened`. Whatever this entry
-// has left alone is as it is `now`.
-pub fn Entry.brought_up_to_date(self, opened: Entry, now: Officer) -> Entry {
+// has left alone is as it's `saved` now, unless they're new or have been removed.
+pub fn Entry.brought_up_to_date(self, opened: Entry, saved: Officer?) -> Entry {
+  now = saved else return self
   kept = @offices.filter_map(title => up_to_date(title, opened.offices, now.offices))
   Entry {
     id: @id,

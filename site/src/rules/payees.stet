@@ -39,8 +39,9 @@ pub fn all_payees(draft: Draft) -> List<Payee> {
 pub data Entry { id: Text, name: Text = "", connections: List<Text> = [] }
 
 // Another tab may have changed the payee since their details were `opened`. Whatever this entry has
-// left alone is as it is `now`.
-pub fn Entry.brought_up_to_date(self, opened: Entry, now: Payee) -> Entry {
+// left alone is as it's `saved` now, unless they're new or have been removed.
+pub fn Entry.brought_up_to_date(self, opened: Entry, saved: Payee?) -> Entry {
+  now = saved else return self
   added = @connections.filter(id => not opened.connections.has(id))
   kept = now.connections.filter(id => @connections.has(id) or not opened.connections.has(id))
   Entry {
