@@ -11,7 +11,6 @@ import ./views/findings_panel { FindingsPanel, Status }
 import ./views/finishing { Finishing }
 import ./views/instructions { Instructions }
 import ./views/people { People }
-import ./views/text_field { keep_switches_from_fields }
 import ./views/toolbar { Toolbar, UnreadableNotice, Welcome }
 import ./views/trial { Trial }
 
@@ -35,7 +34,7 @@ view Page() {
     }
   }
 
-  <div on.keydown={press(event)} on.mount={keep_switches_from_fields(element)}>
+  <div on.keydown={press(event)}>
     <Masthead/>
     <Steps/>
     <main class="desk">

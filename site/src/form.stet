@@ -7,18 +7,15 @@ import ./rules/officers { known_offices }
 import ./rules/review { Review }
 import ./rules/sample { sample }
 import ./rules/warnings { find_warnings }
-import ./words
+import ./typing
 
 const storage_key = "mandate"
 
 var history = undo.History<Draft>.new(max_steps: 200)
 
-// While what's saved has some unfinished typing in it, the form goes by this draft, which doesn't.
-var without_typing: Draft? = none
-
 live store = storage.slot(storage_key, sample(), on.outside_change: forget_earlier_drafts())
 
-pub live review = Review(@without_typing else @store.value)
+pub live review = Review(typing.draft_without_typing else @store.value)
 
 // This has one spelling of each island and office, whatever was saved.
 pub live draft = @review.draft
@@ -32,15 +29,16 @@ pub live can_redo = @history.can_redo()
 // What the browser holds, even if it can't be read as a draft.
 pub fn saved_text() -> Text? { Storage.get(:local, storage_key) }
 
-fn save(next: Draft) {
-  @without_typing = none
+// This makes no step of Undo, so the views call `change`.
+pub fn save(next: Draft) {
+  typing.forget_saved_typing()
   @store.set(next)
 }
 
 // After another tab has saved, going back to one of these would erase its work.
 fn forget_earlier_drafts() {
   @history.clear()
-  @without_typing = none
+  typing.forget_saved_typing()
 }
 
 // Makes a change as one step that can be undone. If it fails, nothing changes.
@@ -48,20 +46,6 @@ pub fn change<E>(make_change: fn(edit Draft) fails E) fails E {
   var changed = copy @draft
   @history.change(edit changed, make_change)
   if changed != @draft { save(changed) }
-}
-
-// Saves the change that `enter` makes, but leaves the form and its Undo as they were. So typing
-// that goes on later is entered into the draft that it began with.
-pub fn save_unfinished(enter: fn()) {
-  take_back_unfinished()
-  (before, steps) = (copy @draft, copy @history)
-  enter()
-  if @draft != before { @without_typing = before }
-  @history = steps
-}
-
-pub fn take_back_unfinished() {
-  if @without_typing is some(before) { save(copy before) }
 }
 
 pub fn undo_change() {

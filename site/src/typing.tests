@@ -1,6 +1,5 @@
 // Looking at another tab changes nothing that's being typed. A page test's `hide` leaves the focus
 // where it is, so site/test/switching.mjs tries a real switch too.
-import json
 import test_tabs { BrowserTab, css, open_tab }
 import ./helpers {
   blocker_titles, each_match, fill, five_officers, in_card, instruction_headings, open_draft,

@@ -77,6 +77,7 @@ view InstructionCard(band: Band) {
       </button>
     </header>
     <LimitsEditor
+      id={@id}
       limits={band.instruction.limits}
       on.set={form.change_instruction(@id, (edit it) => it.limits = copy value)}
     />
@@ -88,7 +89,7 @@ view InstructionCard(band: Band) {
   </section>
 }
 
-view LimitsEditor(limits: Limits, on.set: Limits) {
+view LimitsEditor(id: Str, limits: Limits, on.set: Limits) {
   fn choose_end(end: End) {
     var changed = copy limits
     set_end(edit changed, end)
@@ -106,22 +107,14 @@ view LimitsEditor(limits: Limits, on.set: Limits) {
         >
           for start in Start.all { <option value={start.name}>{start.label}</option> }
         </select>
-        <AmountField
-          label="Lower limit"
-          amount={limits.low}
-          on.set={on.set(Limits { ..limits, low: value })}
-        />
+        <AmountField label="Lower limit" field={:lower_limit(id)} amount={limits.low}/>
       </span>
       <span class="limit">
         <select aria-label="Kind of upper limit" value={limits.end} on.change={choose_end(value)}>
           for end in End.all { <option value={end.name}>{end.label}</option> }
         </select>
         if limits.end != :no_limit {
-          <AmountField
-            label="Upper limit"
-            amount={limits.high}
-            on.set={on.set(Limits { ..limits, high: value })}
-          />
+          <AmountField label="Upper limit" field={:upper_limit(id)} amount={limits.high}/>
         }
       </span>
     </div>
