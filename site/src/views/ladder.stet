@@ -4,9 +4,8 @@ import icons { Icon }
 import ../form
 import ../rules/amounts { Stretch }
 import ../rules/names { capitalized }
-import ../rules/payments { ordinary_terms }
+import ../rules/payments { Terms, ordinary_terms }
 import ../rules/reliance { fewest_signatures }
-import ../rules/review { Band }
 import ../rules/warnings { bypassed_band }
 import ../steps
 import ../words
@@ -34,7 +33,7 @@ view Rung(stretch: Stretch) {
   <li>
     match stretch.covered_by {
       [] => <div class="fault"><Icon name={icons.circle_off}/>"Not covered"</div>
-      [at] => if form.review.bands.get(at) is some(band) { <Pile band={band}/> }
+      [at] => if @by_band.get(at) is some(terms) { <Pile number={at + 1} terms={terms}/> }
       else => <div class="fault"><Icon name={icons.layers_2}/>"Overlap"</div>
     }
     <span class="amounts">
@@ -44,9 +43,9 @@ view Rung(stretch: Stretch) {
 }
 
 // A slip for each signature, and an empty one for each that a smaller payment would also need.
-view Pile(band: Band) {
-  live count = fewest_signatures(band.groups)
-  live bypassed = bypassed_band(@by_band, ordinary_terms(band))
+view Pile(number: Int, terms: Terms) {
+  live count = fewest_signatures(terms.groups)
+  live bypassed = bypassed_band(@by_band, terms)
   live saved = if @bypassed is some(lower) {
     max(fewest_signatures(@by_band[lower].groups) - @count, 0)
   } else {
@@ -59,7 +58,7 @@ view Pile(band: Band) {
     <button
       class="plain pile"
       class.shortcut={@bypassed is not none}
-      on.click={steps.show_instruction(band.number)}
+      on.click={steps.show_instruction(number)}
     >
       <span class="count">
         {capitalized(words.signatures(@count))}
