@@ -286,12 +286,7 @@ pub fn is_one_family(roster: [Member], group: Group) -> Bool {
 }
 
 pub fn family_groups(roster: [Member], groups: [Group]) -> List<Group> {
-  claim every group in groups {
-    result.has(group)
-      == (group.signers.size >= 2 and every one in group.signers {
-        every other in group.signers { roster[one].family == roster[other].family }
-      })
-  }
+  claim every group in groups { result.has(group) == are_one_family(roster, group.signers) }
 
   claim every group in result { groups.has(group) }
   claim every rule: Rule {
