@@ -219,7 +219,6 @@ pub proof fn anyone_else_has_the_bands_warnings(review: Review, at: Int) {
     is_shortcut_for(review, at, lower, anyone_else) == is_true(review, :shortcut(at, lower))
   }
 
-  anyone_else_has_ordinary_terms(review)
   usable_is_in_use(review, anyone_else, review.bands.map(ordinary_terms), at)
   the_ways_decide(review.roster, review.bands[at].instruction.rule, anyone_else)
   prove every lower in 0..review.bands.size {
