@@ -1,13 +1,41 @@
 import json
 import test_tabs { css, open_tab }
 import ./helpers {
-  add_officer, add_payee, blocker_titles, close_the_gap, fill, five_officers, in_card,
-  officers_shown, open_draft, open_file, relate, saved_draft,
+  add_officer, add_payee, answer, blocker_titles, close_the_gap, fill, five_officers, in_card,
+  officers_shown, on_mandate, open_draft, open_file, pick_signer, relate, saved_draft,
+  warning_titles,
 }
 import ./rules/draft { Draft, Instruction }
 import ./rules/sample { sample }
 
 with test_tabs
+
+test "the example in README.md runs as it's shown" {
+  tab = open_tab("/")
+  expect officers_shown(tab).size == 6
+  expect blocker_titles(tab) == ["Nothing covers exactly £500"] and warning_titles(tab).size == 3
+  tab.click("Instructions")
+  close_the_gap(tab)
+  expect tab.is_visible("Ready for the branch")
+
+  tab.click("Try a payment")
+  expect tab.value("Amount") == "2,500"
+  pick_signer(tab, "Erlend Tait")
+  expect answer(tab) == [
+    "Refuse",
+    "Erlend Tait is Treasurer and Committee member, but counts once. It also needs Morag Isbister, Magnus Tait, Priya Nair or Callum Reid.",
+  ]
+
+  pick_signer(tab, "Priya Nair")
+  expect answer(tab)
+    == ["Pay", "Signed by Erlend Tait as Treasurer and Priya Nair as Committee member."]
+
+  bands = on_mandate(tab, ".band h3")
+  expect bands.size == 4
+    and bands[0] == "Band A £1 to £500"
+    and bands[3] == "Band D £20,001 or more"
+  expect on_mandate(tab, ".notes li").size == 3 and tab.is_enabled("Print")
+}
 
 test "a secretary goes from a blank form to a finished mandate" {
   tab = open_tab("/")

@@ -187,9 +187,11 @@ pub fn try_payment(tab: BrowserTab, amount: Str, signers: [Str], to: Str? = none
   if tab.is_visible("Clear signatures") { tab.click("Clear signatures") }
   tab.type("Amount", amount)
   if to is some(payee) { tab.type("Pay to", payee) }
-  for name in signers { tab.click(css(".signer[aria-label=\"{name}\"]")) }
+  for name in signers { pick_signer(tab, name) }
   answer(tab)
 }
+
+pub fn pick_signer(tab: BrowserTab, name: Str) { tab.click(css(".signer[aria-label=\"{name}\"]")) }
 
 pub fn answer(tab: BrowserTab) -> List<Text> { tab.texts(css(".answer :is(.stamp, p)")) }
 
