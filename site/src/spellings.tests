@@ -1,5 +1,4 @@
 // An island or an office is one thing, however it's spelled.
-import json
 import test_tabs { css, open_tab }
 import ./helpers {
   add_officer, chair, fill, five_officers, naviti, officer, open_draft, open_saved_or_file,

@@ -3,7 +3,6 @@ import ../direction { isolated }
 import ../form
 import ../rules/text_fields { Field }
 import ../typing { TextField }
-import ../words
 
 pub view Account() {
   live details = form.draft.details

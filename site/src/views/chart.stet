@@ -5,7 +5,6 @@ import random
 import ../direction { isolated }
 import ../form
 import ../rules/committee { residents, shared_families }
-import ../words
 
 // `person` draws the officer who has a given place in the roster.
 pub view Chart(person: view(Int)) {
